@@ -1,0 +1,49 @@
+# Notes
+
+## Open questions
+The brief doesn't settle these. Each says what the app does today.
+
+- **How many times is "several"?** Three, and they needn't be in a row.
+- **Who pays a cent that can't be split?** Whoever paid for the purchase, so that nobody is asked for more than their percentage.
+- **Does a standing rule share a purchase by itself?** No. That would show it before it was put forward, so a rule only saves the other partner from having to accept.
+- **Does a debt carry into the next month?** No. Each month has its own figure, and links to the other months that aren't settled.
+- **What if the partners separate?** A household can't be ended, and an account can't be deleted. Who would keep the shared history is for the owner to decide.
+
+## Rules that always hold
+
+### Who may see and do what
+- A **visitor** can create an account, sign in and reset a password, and sees nothing else.
+- **Someone with no partner yet** can invite one by email address, and answer the invitations to their own address.
+- A **partner** sees their own private purchases, and all that either of the two has put forward, signed or repaid. They see nothing of any other household.
+- Nobody is in charge. There's no admin who can look at a household.
+
+### From the brief
+1. My partner can't see a purchase of mine, or tell from any total that it exists, until I put it forward.
+2. Our two shares add up to the price exactly, and neither is negative.
+3. No standing rule settles a purchase until we've both signed it.
+
+### So that an agreement means something
+4. Nobody becomes my partner unless one of us invited the other, who accepted. I'm in one household at most.
+5. Only I can add, change, delete, put forward or take back a purchase of mine.
+6. A purchase's price, date, category and description don't change while it's put forward.
+7. Nobody makes an offer or signs a rule in my name, and a rule's terms never change.
+8. A split only counts if one of us offered it and the other accepted, or it's the split of a standing rule in force.
+9. A split that was accepted keeps counting until we agree on another, or whoever paid takes the purchase back.
+10. A repayment only counts once whoever received it says so. After that, only its sender can remove it.
+11. We both see the same figure for a month: what I'm owed is what my partner owes.
+
+## Other rules that a user would notice
+- An invitation isn't mailed. It's shown to whoever signs in with that address. Each person has one out at a time.
+- The inviter chooses the household's currency, which can't be changed. Purchases can be entered once there's a household.
+- A price is from 0.01 to 1,000,000, so a refund can't be entered. A date is from the year 2000 to today, with a day's grace for time zones.
+- A split is a whole percentage or an exact amount. An amount that's exactly a whole percentage counts as that percentage.
+- Partners take turns: I can't answer or replace my own offer, and a counter has to differ from what it answers.
+- There's no "reject". To say that something isn't a household expense, counter that it's all the buyer's.
+- Whoever paid can take a purchase back at any time. It's private again, and its conversation is erased.
+- Either partner can propose a new split for an agreed purchase, and either can drop that proposal.
+- Proposing a new split for a purchase that a rule settled takes it out of the figure until the two agree, since the other partner never accepted that purchase.
+- "The same split" goes by person, whoever paid: 60% Ann's and 40% Bo's. Only accepted percentages count towards a suggestion. If two splits qualify, the one agreed most recently is suggested.
+- A category has one rule at a time. It settles only what's put forward at its split after the second signature. Any other split is an ordinary offer.
+- Either partner can decline a suggestion or end a rule. What it settled stays settled, and it takes three new agreements for that split to be suggested again.
+- A purchase belongs to the month of its date, whenever it's agreed. So a late agreement can unsettle a month.
+- A repayment is for one month, and for no more than is owed. A month has one unconfirmed repayment at a time.
