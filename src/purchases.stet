@@ -1,0 +1,35 @@
+// A person's private purchases. Nothing here touches what their partner can see.
+import calls
+import time
+import server/backend { Tx, User }
+import server/private_rows { Private }
+import ../share/purchase { Purchase }
+import ./access
+import ./state { State }
+
+pub data OwnPurchase { key id: Text, purchase: Purchase }
+
+// The last one to be entered comes first.
+export query list(user: User, db: State) -> List<OwnPurchase> {
+  access.purchases(db, user).reversed().map(((id, purchase)) => OwnPurchase { id, purchase })
+}
+
+// allow(mass-assignment): the buyer sets every field of a Purchase.
+export mutation add(edit db: State, edit tx: Tx, purchase: Purchase) -> OwnPurchase {
+  check_date(purchase.date, tx.now)
+  id = tx.new_id()
+  db.purchases.put((tx.user_id, id), Private(tx.user_id, purchase))
+  OwnPurchase { id, purchase }
+}
+
+// A slip in the year would file a purchase under a month that nobody looks at.
+fn check_date(date: time.Date, now: Moment) {
+  if date.year < 2000 {
+    fail calls.invalid("Enter a date in 2000 or later.", field: "date")
+  }
+
+  // East of Greenwich, it may already be tomorrow.
+  if date > time.date(now + 24h) {
+    fail calls.invalid("That day hasn't come yet.", field: "date")
+  }
+}
