@@ -1,9 +1,60 @@
 // Who may see what. Queries and mutations get their rows from these functions, and don't test the
 // user themselves.
+import calls
 import server/backend { User }
 import server/private_rows { Private }
 import ../share/purchase { Purchase }
+import ./model/household { Household, Invitation, Person, Side }
 import ./state { State }
+
+// ## People and invitations
+
+fn profile(db: State, user_id: Str) -> Person {
+  db.people.get(user_id) else panic("joining saves a profile")
+}
+
+pub fn own_profile(db: State, user: User) -> Person { profile(db, user.id) }
+
+pub fn sent_invitation(db: State, user: User) -> Invitation? { db.invitations.get(user.id) }
+
+// Each comes with its sender's id and profile.
+pub fn received_invitations(db: State, user: User) -> List<(Text, Person, Invitation)> {
+  rows = db.invitations.all_with_key(it => it.email, own_profile(db, user).email).to_list()
+  rows.map(((sender_id, invitation)) => (sender_id, profile(db, sender_id), invitation))
+}
+
+pub fn received_invitation(db: State, user_id: Str, sender_id: Str) -> Invitation {
+  if db.invitations.get(sender_id) is some(invitation)
+      and invitation.email == profile(db, user_id).email {
+    return invitation
+  }
+
+  fail calls.not_found("That invitation has been withdrawn.")
+}
+
+// ## Households
+
+// A user who has a partner. Only `viewer` makes one, so a query can't ask as someone else.
+pub check Viewer {
+  pub readonly household_id: Text,
+  pub readonly household: Household,
+  pub readonly side: Side,
+}
+
+pub fn viewer(db: State, user: User) -> Viewer {
+  claim if succeeds {
+    db.households.row(result.household_id)?.side_of(user.id) == result.side
+  }
+
+  (household_id, home) = db.households.find(it => it.partner, user.id)
+    else fail calls.forbidden("Set up a household with your partner first.").with_code("unpaired")
+  side = home.side_of(user.id) else panic("the index has only a household's partners")
+  Viewer { household_id, household: home, side }
+}
+
+pub fn partner_name(db: State, viewer: Viewer) -> Text {
+  profile(db, viewer.household.user_on(viewer.side.other())).name
+}
 
 // ## Private purchases
 

@@ -1,8 +1,9 @@
 import server/access_test { Customer }
-import server/scenarios { anonymous }
+import server/scenarios { TestClient, anonymous }
 import server/two_worlds
 import ./account { joined }
 import ./main { play }
+import ./pairing { couple, first_invitation, send_invitation }
 import ./purchases { bought }
 
 // This finds each export by itself, and fails if a stranger can use it to see or change anything.
@@ -16,7 +17,7 @@ test "each route keeps strangers apart" with scenarios {
 test "nobody else can tell that a private purchase exists" with scenarios {
   set_time_limit(5m)
   two_worlds.run(play, worlds => {
-    (ann, bo) = (joined("Ann"), joined("Bo"))
+    (ann, bo) = couple()
     _ = worlds.secretly(owner: ann, outsiders: [bo, anonymous()], () => {
       ann.post_call(Server.purchases.add(bought("Ring", 900.00)))
     })
@@ -25,8 +26,19 @@ test "nobody else can tell that a private purchase exists" with scenarios {
 
 // This is called twice, on one server.
 fn set_up_users(name: Str) -> Customer {
-  (user, signed_out) = (joined(name), joined("old-{name}"))
+  (user, partner, signed_out) = (joined(name), joined("partner-{name}"), joined("old-{name}"))
   expect signed_out.post("/_calls/sign_out", "").status() == 204
+  pair_at_the_third_try(user, partner, "partner-{name}")
   _ = user.send(Server.purchases.add(bought("Milk for {name}", 2.50)))
-  Customer { people: [user], refused: [(signed_out, "/_calls/account/my_name")] }
+  Customer { people: [user, partner], refused: [(signed_out, "/_calls/account/my_name")] }
+}
+
+// The test can only try a route that it has seen work.
+fn pair_at_the_third_try(user: TestClient, partner: TestClient, partner_name: Str) {
+  send_invitation(user, partner_name)
+  user.send(Server.pairing.withdraw())
+  send_invitation(user, partner_name)
+  partner.send(Server.pairing.decline(first_invitation(partner).value.sender_id))
+  send_invitation(user, partner_name)
+  partner.send(Server.pairing.accept(first_invitation(partner)))
 }

@@ -1,13 +1,11 @@
 // Joining, signing in, and a user's own account.
 import server/backend { Password, Session, User }
+import ./access
 import ./account_mail
+import ./model/household { Person, UserName }
 import ./state { database, State }
 
-pub type UserName = state.UserName
-
-pub fn name_of(db: State, user_id: Str) -> Text { db.names.get(user_id) else "" }
-
-export query my_name(user: User, db: State) -> Text { name_of(db, user.id) }
+export query my_name(user: User, db: State) -> Text { access.own_profile(db, user).name }
 
 // The page calls this twice: the first call mails a code, and the second brings it. Without that, a
 // stranger could take someone's address, and accept an invitation that was meant for them. The
@@ -24,7 +22,7 @@ export mutation join(
 
   account_mail.check_can_send()
   backend.sign_up_with_code(edit session, email, password, code, database, (draft, user) => {
-    draft.state.names.insert(user.id, name)
+    draft.state.people.insert(user.id, Person { name, email: user.name.lower_ascii() })
   })
 }
 

@@ -18,7 +18,7 @@ export query list(user: User, db: State) -> List<OwnPurchase> {
 export mutation add(edit db: State, edit tx: Tx, purchase: Purchase) -> OwnPurchase {
   check_date(purchase.date, tx.now)
   id = tx.new_id()
-  db.purchases.put((tx.user_id, id), Private(tx.user_id, purchase))
+  db.purchases.insert((tx.user_id, id), Private(tx.user_id, purchase))
   OwnPurchase { id, purchase }
 }
 

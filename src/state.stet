@@ -5,19 +5,40 @@ import server/private_rows { Private }
 import server/saved_state
 import server/store
 import ../share/purchase { Purchase }
-
-// A form shows the message that follows each `where`.
-pub type UserName = Text
-  where not it.is_blank() and it.char_count() <= 100, "Enter a name of up to 100 characters."
+import ./model/household { Household, Invitation, Person }
 
 pub type State {
-  pub names: store.Table<Text, UserName> = store.Table(),  // by user id
+  pub people: store.Table<Text, Person> = store.Table(),  // by user id
+
+  // By the sender's id.
+  pub invitations: store.Table<Text, Invitation, store.InMemory, InvitationIndexes> = store.Table(),
+  pub households: store.Table<Text, Household, store.InMemory, HouseholdIndexes> = store.Table(),
 
   // What hasn't been put forward, by its buyer and its id. The buyer owns the row.
   pub purchases: store.Table<(Text, Text), Private<Purchase>> = store.Table(),
 }
 
 pub State is store.Tables
+
+pub data InvitationIndexes { email: store.Index<Text> }
+
+pub InvitationIndexes is store.Indexes<Text, Invitation> {
+  fn add_keys(edit self, _sender_id: Text, invitation: Invitation) { @email.add(invitation.email) }
+}
+
+pub data HouseholdIndexes { partner: store.Index<Text> }
+
+pub HouseholdIndexes is store.Indexes<Text, Household> {
+  // The keys are unique, so the store refuses to put anyone in two households.
+  fn add_keys(edit self, _id: Text, home: Household) {
+    @partner.add_unique(home.first)
+    @partner.add_unique(home.second)
+  }
+}
+
+pub fn State.is_paired(self, user_id: Str) -> Bool {
+  @households.find(it => it.partner, user_id) is not none
+}
 
 pub const database = saved_state.Database<State>.new()
 
@@ -33,10 +54,29 @@ pub State is saved_state.Stored {
   // This runs after every change, and nothing is saved if a rule is broken. Each `proved require`
   // has `stet prove` show that no mutation can break that rule.
   fn rules(before: State, after: State, edit tx: saved_state.Tx) {
-    State { names, purchases } = after
+    State { people, invitations, households, purchases } = after
+    my_email = before.people.get(tx.user_id)?.email
 
-    own_name = names.all_changes(before.names, (id, _, _) => id == tx.user_id)
-    tx.guard_rule("nobody sets someone else's name", own_name)
+    own_profile = people.all_changes(before.people, (id, _, _) => id == tx.user_id)
+    tx.guard_rule("nobody sets someone else's name or address", own_profile)
+
+    own_invitations = invitations.all_changes(before.invitations, (sender_id, was, now) => {
+      sender_id == tx.user_id or (now is none and was?.email == my_email)
+    })
+
+    kept_invitations = tx.keeps_rule("nobody invites in someone else's name", own_invitations)
+    proved require kept_invitations
+
+    by_consent = households.all_changes(before.households, (_, was, now) => {
+      was is none
+        and now is some(home)
+        and home.second == tx.user_id
+        and before.invitations.get(home.first) is some(invitation)
+        and invitation.email == my_email
+    })
+
+    kept_consent = tx.keeps_rule("a household comes from an accepted invitation", by_consent)
+    proved require kept_consent
 
     own_purchases = purchases.all_old_rows(before.purchases, row => row.owner == tx.user_id)
       and purchases.all_new_values(before.purchases, row => row.owner, id => id == tx.user_id)

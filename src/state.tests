@@ -10,9 +10,45 @@ fn allows(before: State, user_id: Str, make_edit: fn(edit State)) -> Bool {
   tx.broken_rule is none
 }
 
-test "nobody sets someone else's name" {
-  expect allows(State {}, "ann", db => db.names.put("ann", "Ann"))
-  expect not allows(State {}, "bo", db => db.names.put("ann", "Ann"))
+fn person(id: Str) -> Person { Person { name: "Someone", email: "{id}@example.com" } }
+
+const to_bo = Invitation { email: "bo@example.com", currency: :usd }
+const ann_and_bo = Household { first: "ann", second: "bo", currency: :usd }
+
+// Ann, Bo and Mal have joined, and Ann has invited Bo.
+fn invited_state() -> State {
+  var db = State {}
+  for id in ["ann", "bo", "mal"] { db.people.put(id, person(id)) }
+  db.invitations.put("ann", to_bo)
+  db
+}
+
+fn paired_state() -> State {
+  var db = invited_state()
+  db.households.put("home", ann_and_bo)
+  db
+}
+
+test "nobody sets someone else's name or address" {
+  user = each("ann", "bo")
+  expect allows(State {}, user, db => db.people.put("ann", person("ann"))) == (user == "ann")
+}
+
+test "nobody invites in someone else's name" {
+  (before, user) = (invited_state(), each("ann", "bo", "mal"))
+  to_mal = Invitation { ..to_bo, email: "mal@example.com" }
+  expect allows(before, user, db => db.invitations.put("ann", to_mal)) == (user == "ann")
+  expect allows(before, user, db => db.invitations.remove("ann")) == (user != "mal")
+}
+
+test "a household comes from an accepted invitation, and never changes" {
+  user = each("ann", "bo", "mal")
+  with_mal = Household { ..ann_and_bo, second: "mal" }
+  expect allows(invited_state(), user, db => db.households.put("home", ann_and_bo))
+    == (user == "bo")
+  expect not allows(invited_state(), user, db => db.households.put("home", with_mal))
+  expect not allows(paired_state(), user, db => db.households.put("home", with_mal))
+  expect not allows(paired_state(), user, db => db.households.remove("home"))
 }
 
 test "only its buyer changes a private purchase" {

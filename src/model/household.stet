@@ -1,0 +1,35 @@
+// People, and how two of them become partners.
+import ../../share/money { Currency }
+
+pub type UserName = Text
+  where not it.is_blank() and it.char_count() <= 40, "Enter a name of up to 40 characters."
+
+// Every saved email address is in lower case.
+pub data Person { name: UserName, email: Text }
+
+pub data Invitation { email: Text, currency: Currency }
+
+// `first` is the id of the user who invited, and `second` of the one who accepted.
+pub data Household { first: Text, second: Text, currency: Currency } where first != second
+
+// One of a household's two partners.
+pub type Side = first | second
+
+pub fn Side.other(self) -> Side {
+  claim result != self
+
+  if self is :first { :second } else { :first }
+}
+
+pub fn Household.user_on(self, side: Side) -> Text {
+  if side is :first { @first } else { @second }
+}
+
+// Returns none for a stranger.
+pub fn Household.side_of(self, user_id: Str) -> Side? {
+  claim (result == Side.first) == (user_id == @first)
+  claim (result == Side.second) == (user_id == @second)
+
+  if user_id == @first { return Side.first }
+  if user_id == @second { Side.second } else { none }
+}

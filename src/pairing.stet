@@ -1,0 +1,96 @@
+// How two people set up a household: one names the other's email address, and the other accepts.
+import calls { Seen }
+import email { Email }
+import server/backend { Tx, User }
+import ../share/money { Currency }
+import ./access
+import ./model/household { Household, Invitation }
+import ./state { State }
+
+// What every screen needs to know about the user's household.
+pub data Home { my_name: Text, partner_name: Text, currency: Currency }
+
+pub data ReceivedInvitation { key sender_id: Text, name: Text, email: Text, currency: Currency }
+
+// `invited` is the address that the user is waiting for.
+pub data Progress {
+  is_paired: Bool,
+  my_email: Text,
+  invited: Text?,
+  received: List<ReceivedInvitation>,
+}
+
+export query home(user: User, db: State) -> Home {
+  viewer = access.viewer(db, user)
+  Home {
+    my_name: access.own_profile(db, user).name,
+    partner_name: access.partner_name(db, viewer),
+    currency: viewer.household.currency,
+  }
+}
+
+export query progress(user: User, db: State) -> Progress {
+  Progress {
+    is_paired: db.is_paired(user.id),
+    my_email: access.own_profile(db, user).email,
+    invited: access.sent_invitation(db, user)?.email,
+    received: received(db, user),
+  }
+}
+
+fn received(db: State, user: User) -> List<ReceivedInvitation> {
+  access.received_invitations(db, user).map(((sender_id, sender, invitation)) => {
+    ReceivedInvitation {
+      sender_id,
+      name: sender.name,
+      email: sender.email,
+      currency: invitation.currency,
+    }
+  })
+}
+
+// This replaces any earlier invitation. It doesn't tell whether the address has an account.
+export mutation invite(
+  user: User,
+  edit db: State,
+  edit tx: Tx,
+  address: Email,
+  currency: Currency,
+) {
+  check_unpaired(db, user)
+  invitation = Invitation { email: "{address}".lower_ascii(), currency }
+  if invitation.email == access.own_profile(db, user).email {
+    fail calls.invalid("That's your own address. Enter your partner's.", field: "address")
+  }
+
+  db.invitations.put(tx.user_id, invitation)
+}
+
+export mutation withdraw(user: User, edit db: State, edit tx: Tx) {
+  check_unpaired(db, user)
+  db.invitations.remove(tx.user_id)
+}
+
+export mutation accept(user: User, edit db: State, edit tx: Tx, seen: Seen<ReceivedInvitation>) {
+  check_unpaired(db, user)
+  sender_id = seen.value.sender_id
+  invitation = access.received_invitation(db, tx.user_id, sender_id)
+  seen.check_unchanged(ReceivedInvitation { ..seen.value, currency: invitation.currency })
+  db.households.insert(tx.new_id(), Household {
+    first: sender_id,
+    second: tx.user_id,
+    currency: invitation.currency,
+  })
+
+  db.invitations.remove(sender_id)
+  db.invitations.remove(tx.user_id)
+}
+
+export mutation decline(edit db: State, edit tx: Tx, sender_id: Text) {
+  _ = access.received_invitation(db, tx.user_id, sender_id)
+  db.invitations.remove(sender_id)
+}
+
+fn check_unpaired(db: State, user: User) {
+  if db.is_paired(user.id) { fail calls.invalid("You already have a partner.") }
+}

@@ -1,0 +1,91 @@
+import tasks
+import server/scenarios { TestClient }
+import ./account { joined }
+import ./main { play }
+
+// Two people who have joined, and set up a household in dollars.
+pub fn couple(first: Str = "Ann", second: Str = "Bo") -> (TestClient, TestClient) {
+  (inviter, invited) = (joined(first), joined(second))
+  send_invitation(inviter, second)
+  invited.send(Server.pairing.accept(first_invitation(invited)))
+  (inviter, invited)
+}
+
+pub fn send_invitation(sender: TestClient, name: Str, currency: Currency = :usd) {
+  address = Email.read("{name}@example.com") else panic("that isn't an address")
+  sender.send(Server.pairing.invite(address, currency))
+}
+
+pub fn first_invitation(person: TestClient) -> Seen<ReceivedInvitation> {
+  Seen.of(person.send(Server.pairing.progress()).received[0])
+}
+
+test "an invitation waits for its address to join, however that's capitalized" with scenarios {
+  play(() => {
+    ann = joined("Ann")
+    send_invitation(ann, "bO", :eur)
+    expect ann.send(Server.pairing.home()) fails e and e.code == "unpaired"
+    bo = joined("Bo")
+    bo.send(Server.pairing.accept(first_invitation(bo)))
+    expect ann.send(Server.pairing.home())
+      == Home { my_name: "Ann", partner_name: "Bo", currency: :eur }
+    expect bo.send(Server.pairing.home())
+      == Home { my_name: "Bo", partner_name: "Ann", currency: :eur }
+  })
+}
+
+test "only the person who was invited can see or answer an invitation" with scenarios {
+  play(() => {
+    (ann, bo, mal) = (joined("Ann"), joined("Bo"), joined("Mal"))
+    send_invitation(ann, "Bo")
+    seen = first_invitation(bo)
+    for other in [ann, mal] {
+      expect other.send(Server.pairing.progress()).received.is_empty()
+      expect other.send(Server.pairing.accept(seen)) fails e and e.kind is :not_found
+      expect other.send(Server.pairing.decline(seen.value.sender_id)) fails e
+        and e.kind is :not_found
+    }
+  })
+}
+
+test "an invitation that was changed, withdrawn or declined can't be accepted" with scenarios {
+  play(() => {
+    (ann, bo) = (joined("Ann"), joined("Bo"))
+    send_invitation(ann, "Bo")
+    seen = first_invitation(bo)
+    match each(1, 2, 3) {
+      1 => send_invitation(ann, "Bo", :gbp)
+      2 => ann.send(Server.pairing.withdraw())
+      else => bo.send(Server.pairing.decline(seen.value.sender_id))
+    }
+
+    expect bo.send(Server.pairing.accept(seen)) fails _
+    expect not bo.send(Server.pairing.progress()).is_paired
+  })
+}
+
+test "nobody pairs with themselves, or invites a second partner" with scenarios {
+  play(() => {
+    expect send_invitation(joined("Cy"), "CY") fails e and e.message.contains("your own address")
+    expect send_invitation(couple().0, "Cy") fails e and e.message == "You already have a partner."
+  })
+}
+
+test "of three acceptances at once that all involve Bo, just one succeeds" with scenarios {
+  play(() => {
+    simulate(only: [], () => {
+      (ann, bo, cy, di) = (joined("Ann"), joined("Bo"), joined("Cy"), joined("Di"))
+      send_invitation(ann, "Bo")
+      send_invitation(cy, "Bo")
+      send_invitation(bo, "Di")
+      to_bo = bo.send(Server.pairing.progress()).received
+      answers = [
+        (copy bo, Seen.of(to_bo[0])),
+        (bo, Seen.of(to_bo[1])),
+        (copy di, first_invitation(di)),
+      ]
+      replies = tasks.map_index(3, i => answers[i].0.post_call(Server.pairing.accept(answers[i].1)))
+      expect replies.count(reply => reply.status() == 200) == 1
+    })
+  })
+}
