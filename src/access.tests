@@ -30,7 +30,7 @@ fn set_up_users(name: Str) -> Customer {
   expect signed_out.post("/_calls/sign_out", "").status() == 204
   pair_at_the_third_try(user, partner, "partner-{name}")
   _ = user.send(Server.purchases.add(bought("Milk for {name}", 2.50)))
-  Customer { people: [user, partner], refused: [(signed_out, "/_calls/account/my_name")] }
+  Customer { people: [user, partner], refused: [(signed_out, "/_calls/pairing/progress")] }
 }
 
 // The test can only try a route that it has seen work.

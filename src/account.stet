@@ -1,11 +1,8 @@
 // Joining, signing in, and a user's own account.
 import server/backend { Password, Session, User }
-import ./access
 import ./account_mail
 import ./model/household { Person, UserName }
 import ./state { database, State }
-
-export query my_name(user: User, db: State) -> Text { access.own_profile(db, user).name }
 
 // The page calls this twice: the first call mails a code, and the second brings it. Without that, a
 // stranger could take someone's address, and accept an invitation that was meant for them. The

@@ -1,6 +1,7 @@
 import tasks
-import server/scenarios { TestClient }
-import ./account { joined }
+import test_tabs { css, open_tab }
+import server/scenarios { TestClient, becomes_true, wait }
+import ./account { join_by_form, joined }
 import ./main { play }
 
 // Two people who have joined, and set up a household in dollars.
@@ -87,5 +88,27 @@ test "of three acceptances at once that all involve Bo, just one succeeds" with 
       replies = tasks.map_index(3, i => answers[i].0.post_call(Server.pairing.accept(answers[i].1)))
       expect replies.count(reply => reply.status() == 200) == 1
     })
+  })
+}
+
+test "two newcomers pair up through the page, and both move in" with scenarios, test_tabs {
+  play(() => {
+    (ann, bo) = (open_tab("/"), joined("Bo").open_tab("/"))
+    join_by_form(ann, "Ann")
+    ann.type("Their email", "bob@example.com")
+    ann.click("Invite")
+    expect ann.has_text(css("article"), "as bob@example.com")
+    ann.click("Withdraw the invitation")
+    ann.type("Their email", "bo@example.com")
+    ann.click("Invite")
+
+    wait(2s)
+    expect bo.is_visible("Ann has invited you")
+    bo.click("Accept")
+    bo.click("Move in")
+    expect becomes_true(5s, () => ann.address() == "/private" and bo.address() == "/private")
+    ann.click("Your menu")
+    ann.click("Sign out")
+    expect ann.is_visible("Sign in")
   })
 }

@@ -1,18 +1,21 @@
 // A user's own account.
 import ../../src/account
-import ./layout { Field, Layout }
+import ../../src/pairing
+import ./layout { Field }
+import ./shell { Shell }
 
-view AccountScreen() at "/account" in Layout {
-  live name = await Server.account.my_name()
+view AccountScreen() at "/account" in Shell {
+  live home = await Server.pairing.home()
   var is_changed = false
 
   <title>"Your account"</title>
-  <nav class="row">
-    <a href="/">"Back"</a>
-  </nav>
-  <hgroup><h1>"Your account"</h1><p>"You're signed in as {@name}."</p></hgroup>
+  <hgroup>
+    <h1>"Your account"</h1>
+    <p>"You're {@home.my_name}, and you share a household with {@home.partner_name}."</p>
+  </hgroup>
   <form
     class="card"
+    style.max-width="28rem"
     on.submit={
       @is_changed = false
       await Server.account.change_password(form)

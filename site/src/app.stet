@@ -1,9 +1,11 @@
 // The page. Each screen is a view with an address. To add one, write it in a file of its own and
 // import that file here.
 import calls { CallError }
+import router
 import site
-import ./layout { Layout }
+import ./layout { Doorstep }
 import ./account_screen
+import ./pairing_screen
 import ./private_screen
 import ./reset_screens
 import ./sign_in { SignInForm }
@@ -13,9 +15,21 @@ const config = site.Config {}
 
 // This takes a screen's place if there's no such address, or if a query that the screen awaits is
 // refused.
-view ErrorPage(error: CallError) at else in Layout {
+view ErrorPage(error: CallError) at else in Doorstep {
+  task find_partner {
+    run while error.code == "unpaired"
+
+    router.replace("/welcome")
+  }
+
   // If a session has just ended, the layout is already offering a sign-in.
   if error.kind is :signed_out and not Server.session_ended {
+    <hgroup>
+      <h1>"Agree on what's shared"</h1>
+      <p>
+        "Keep your purchases private, put forward the ones you'd split, and end each month with one figure."
+      </p>
+    </hgroup>
     <SignInForm/>
   } else {
     <h1>{error.message}</h1>

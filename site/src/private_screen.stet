@@ -1,15 +1,16 @@
 // The purchases that only this person can see.
 import ../../src/purchases
-import ./layout { Layout }
+import ./shell { Shell }
 
-view PrivateScreen() at "/" in Layout {
+view PrivateScreen() at "/private" in Shell {
   live mine = await Server.purchases.list()
 
   <header>
     <h1>"Just mine"</h1>
-    <button on.click={Server.sign_out("/")}>"Sign out"</button>
   </header>
   <ul class="list">
     for own in @mine { <li>"{own.purchase.title}: {own.purchase.price}"</li> }
   </ul>
 }
+
+view FirstScreen() at "/" in Shell { <a href="/private">"Your private purchases"</a> }

@@ -1,0 +1,44 @@
+// The frame around the screens of someone who has a partner.
+import avatar { Avatar }
+import icons { Icon }
+import router
+import widgets/menus
+import ../../src/pairing
+import ./layout { Brand, Layout }
+
+pub view Shell(children: view()) in Layout {
+  live home = await Server.pairing.home()
+
+  // Shows what the partner does meanwhile.
+  task live { await Server.follow_changes() }
+
+  <div class="shell">
+    <header>
+      <Brand/>
+      <nav>
+        <NavLink section="private" href="/private"><Icon name={icons.lock}/>"Private"</NavLink>
+      </nav>
+      <AccountMenu name={@home.my_name}/>
+    </header>
+    <main class="flow">children()</main>
+  </div>
+}
+
+// `section` is the first segment of the paths that this link stands for.
+view NavLink(section: Str, children: view(), ...a) {
+  live is_current = (router.segments().first() else "") == section
+
+  <a aria-current={if @is_current { "page" }} ...>
+    children()
+  </a>
+}
+
+view AccountMenu(name: Str) {
+  <div class="row">
+    <menus.Menu aria-label="Your menu" class="ghost icon">
+      view label() { <Avatar name={name} class="mine"/> }
+      <menus.MenuLink href="/account">"Your account"</menus.MenuLink>
+      <menus.MenuItem on.click={Server.sign_out("/")}>"Sign out"</menus.MenuItem>
+    </menus.Menu>
+  </div>
+}
