@@ -1,4 +1,5 @@
 // What someone writes down about a purchase.
+import fields
 import json { Json }
 import time
 import ./money { Price }
@@ -27,3 +28,4 @@ pub data Purchase { title: Title, price: Price, category: Category, date: time.D
 
 // The buyer chooses every field, so the page may send one whole. Its owner is saved outside it.
 pub Purchase is Json
+pub Purchase is fields.Fields

@@ -30,3 +30,16 @@ main.doorstep { max-width: 30rem; padding-top: 8vh }
 .sign-in-again > .row { order: -1 }
 .sign-in-again::backdrop { background: var(--background) }
 fieldset[name=code] { display: contents }
+
+/* Purchases */
+.titled { display: flex; gap: 0.75rem; align-items: center; overflow-wrap: anywhere }
+.category-icon {
+  display: grid; place-items: center; flex: none; width: 2.25rem; height: 2.25rem; border-radius: 30%;
+  color: var(--primary-text); background: color-mix(in srgb, var(--primary) 11%, transparent);
+}
+.row-actions { flex-wrap: nowrap; justify-content: end; --gap: 0.25rem }
+.purchase-form { display: grid; grid-template-columns: 1fr 1fr; align-items: start; max-width: none }
+.purchase-form > :first-child { grid-column: span 2 }
+.purchase-form > button { margin-top: 1.7rem; justify-self: stretch }
+.purchase-form > .form-error { grid-column: 1 / -1 }
+@media (min-width: 56rem) { .purchase-form { grid-template-columns: 1fr 1fr 8rem 10rem 10rem auto } }

@@ -70,3 +70,11 @@ pub fn purchases(db: State, user: User) -> List<(Text, Purchase)> {
   rows = db.purchases.all().under(user.id).to_list()
   rows.filter_map(((key, stored)) => (key.1, try read_own(user, stored)))
 }
+
+pub fn own_purchase(db: State, user: User, id: Str) -> Purchase {
+  if db.purchases.get((user.id, id)) is some(stored) and read_own(user, stored) is some(own) {
+    return own
+  }
+
+  fail calls.not_found("That purchase has been deleted or put forward.")
+}

@@ -1,5 +1,6 @@
 // A person's private purchases. Nothing here touches what their partner can see.
-import calls
+import calls { Edit, Seen }
+import fields
 import time
 import server/backend { Tx, User }
 import server/private_rows { Private }
@@ -8,6 +9,8 @@ import ./access
 import ./state { State }
 
 pub data OwnPurchase { key id: Text, purchase: Purchase }
+
+pub OwnPurchase is fields.Fields
 
 // The last one to be entered comes first.
 export query list(user: User, db: State) -> List<OwnPurchase> {
@@ -20,6 +23,34 @@ export mutation add(edit db: State, edit tx: Tx, purchase: Purchase) -> OwnPurch
   id = tx.new_id()
   db.purchases.insert((tx.user_id, id), Private(tx.user_id, purchase))
   OwnPurchase { id, purchase }
+}
+
+// allow(mass-assignment): the buyer sets every field of a Purchase.
+export mutation update(
+  user: User,
+  edit db: State,
+  edit tx: Tx,
+  id: Text,
+  change: Edit<Purchase>,
+) -> Purchase {
+  edited = change.over(access.own_purchase(db, user, id))
+  check_date(edited.date, tx.now)
+  db.purchases.put((user.id, id), Private(user.id, edited))
+  edited
+}
+
+// allow(mass-assignment): `seen` is only compared.
+export mutation delete(user: User, edit db: State, seen: Seen<OwnPurchase>) {
+  _ = take_out(user, edit db, seen)
+}
+
+// Removes a purchase from the user's private list, unless it has changed since they saw it.
+pub fn take_out(user: User, edit db: State, seen: Seen<OwnPurchase>) -> Purchase {
+  id = seen.value.id
+  saved = access.own_purchase(db, user, id)
+  seen.check_unchanged(OwnPurchase { id, purchase: saved })
+  db.purchases.remove((user.id, id))
+  saved
 }
 
 // A slip in the year would file a purchase under a month that nobody looks at.

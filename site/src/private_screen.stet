@@ -1,16 +1,82 @@
 // The purchases that only this person can see.
-import ../../src/purchases
+import calls
+import icons { Icon }
+import extra/data_table
+import widgets/dialog
+import widgets/menus
+import ../../src/pairing { Home }
+import ../../src/purchases { OwnPurchase }
+import ./purchase_forms { NewPurchaseForm, PurchaseEditor }
+import ./purchase_table { PurchaseCell, PurchaseFilters, PurchaseFooter, purchase_columns }
 import ./shell { Shell }
+import ./words { cash }
 
 view PrivateScreen() at "/private" in Shell {
+  live home = await Server.pairing.home()
   live mine = await Server.purchases.list()
 
-  <header>
-    <h1>"Just mine"</h1>
-  </header>
-  <ul class="list">
-    for own in @mine { <li>"{own.purchase.title}: {own.purchase.price}"</li> }
-  </ul>
+  <title>"Private"</title>
+  <hgroup>
+    <h1>"Only you can see these"</h1>
+    <p>
+      "{@home.partner_name} sees nothing of a purchase, even in a total, until you put it forward."
+    </p>
+  </hgroup>
+  <NewPurchaseForm/>
+  if @mine.is_empty() {
+    <p class="empty">
+      "You have no private purchases. Add one above, and then decide whether to share it."
+    </p>
+  } else {
+    <PrivateTable home={@home} mine={@mine}/>
+  }
+}
+
+view PrivateTable(home: Home, mine: List<OwnPurchase>) {
+  live columns = purchase_columns() + [data_table.actions_column("Actions", 190)]
+  live table = data_table.table(mine, own => own.id, @columns, default_sort: "-purchase.date")
+  live shown = @table.matching_rows()
+  var edited_id = ""
+
+  <PurchaseFilters table={@table}>
+    total = @shown.sum(own => own.purchase.price)
+    <p class="end muted">"{@shown.size.with_noun("purchase", "purchases")}, {cash(home, total)}"</p>
+  </PurchaseFilters>
+  <data_table.Table table={@table} label="Private purchases">
+    view cell(own, field) {
+      if field == "actions" {
+        <RowActions own={own} on.change={@edited_id = own.id}/>
+      } else {
+        <PurchaseCell home={home} purchase={own.purchase} field={field}/>
+      }
+    }
+  </data_table.Table>
+  <PurchaseFooter table={@table}/>
+
+  if mine.first_where(own => own.id == @edited_id) is some(own) {
+    <PurchaseEditor own={own} on.close={@edited_id = ""}/>
+  }
+}
+
+view RowActions(own: OwnPurchase, on.change) {
+  live decision = calls.deciding_on(own)
+  live title = own.purchase.title
+
+  action delete() {
+    skip if running
+
+    if await dialog.confirm("Delete {@title}?", accept: "Delete it", is_destructive: true) {
+      await Server.purchases.delete(@decision.seen)
+    }
+  }
+
+  <div class="row row-actions">
+    <menus.Menu aria-label="More for {@title}" class="ghost icon small">
+      view label() { <Icon name={icons.ellipsis}/> }
+      <menus.MenuItem on.click={on.change()}>"Edit"</menus.MenuItem>
+      <menus.MenuItem on.click={delete()}>"Delete"</menus.MenuItem>
+    </menus.Menu>
+  </div>
 }
 
 view FirstScreen() at "/" in Shell { <a href="/private">"Your private purchases"</a> }

@@ -1,0 +1,77 @@
+// The forms that add a private purchase and edit one.
+import editing { Draft }
+import widgets/dialog
+import ../../share/purchase { Category, Purchase }
+import ../../src/purchases { OwnPurchase }
+import ./layout { Field }
+import ./words { today }
+
+pub view NewPurchaseForm() {
+  var day = today()
+  var draft = Draft<Purchase>.blank().preset((edit new) => {
+    new.category.set(:groceries)
+    new.date.set(@day)
+  })
+
+  // A tab that's left open overnight mustn't go on offering yesterday.
+  task follow_date {
+    loop {
+      await sleep(1m)
+      @day = today()
+    }
+  }
+
+  <form
+    class="card purchase-form"
+    aria-label="New purchase"
+    edits={edit @draft}
+    key={1}
+    on.submit={
+      _ = await Server.purchases.add(form)
+      form.reset()
+    }
+  >
+    <PurchaseFields purchase={edit @draft}/>
+    <button class="primary">"Add privately"</button>
+  </form>
+}
+
+pub view PurchaseEditor(own: OwnPurchase, on.close) {
+  var draft = Draft.of(own.purchase)
+
+  <dialog.Dialog aria-label="Edit a purchase" on.close={on.close()}>
+    <form
+      edits={edit @draft}
+      key={own.id}
+      on.submit={
+        await Server.purchases.update(own.id, form)
+        on.close()
+      }
+    >
+      <h2>"Edit a purchase"</h2>
+      <PurchaseFields purchase={edit @draft}/>
+      <footer>
+        <button type="button" on.click={on.close()}>"Cancel"</button>
+        <button class="primary">"Save"</button>
+      </footer>
+    </form>
+  </dialog.Dialog>
+}
+
+view PurchaseFields(edit purchase: Draft<Purchase>) {
+  <Field label="What did you buy?" value={edit @purchase.title} required autocomplete="off"/>
+  <Field
+    label="How much?"
+    value={edit @purchase.price}
+    required
+    inputmode="decimal"
+    placeholder="0.00"
+  />
+  <label>
+    "What kind?"
+    <select value={edit @purchase.category}>
+      for category in Category.all { <option value={category.name}>{category.label}</option> }
+    </select>
+  </label>
+  <Field label="When?" type="date" value={edit @purchase.date} required/>
+}
