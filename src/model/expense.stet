@@ -1,0 +1,95 @@
+// A purchase that has been put forward, and the moves by which two partners agree on its split.
+// Every Split here is the buyer's part.
+import calls
+import ../../share/purchase { Purchase }
+import ../../share/split { Split, shares }
+import ./household { Side }
+
+pub type Note = Text where it.char_count() <= 200, "Keep the note to 200 characters."
+
+pub data Offer { by: Side, split: Split }
+pub data Agreement { split: Split, at: Moment }
+
+pub type Move = offered | accepted | dropped
+pub data Step { by: Side, move: Move, split: Split, note: Note = "", at: Moment }
+
+// `agreed` is what counts, and `offer` is what waits for an answer. There are both while someone
+// is asking to change an agreement. `steps` is the conversation so far.
+pub data Expense {
+  purchase: Purchase,
+  buyer: Side,
+  offer: Offer?,
+  agreed: Agreement?,
+  steps: List<Step>,
+}
+  where (offer is not none or agreed is not none)
+    and (offer?.split.fits(purchase.price) else true)
+    and (agreed?.split.fits(purchase.price) else true)
+
+pub fn proposed(purchase: Purchase, buyer: Side, part: Split, note: Note, now: Moment) -> Expense {
+  require part.fits(purchase.price)
+
+  Expense {
+    purchase,
+    buyer,
+    offer: Offer { by: buyer, split: part },
+    agreed: none,
+    steps: [Step { by: buyer, move: :offered, split: part, note, at: now }],
+  }
+}
+
+// Answers the other partner's offer with a different one, or asks to change an agreement.
+pub fn Expense.countered(self, side: Side, part: Split, note: Note, now: Moment) -> Expense {
+  require part.fits(@purchase.price)
+  claim if succeeds { result.offer == Offer { by: side, split: part } }
+
+  if @offer?.by == side { fail not_your_turn() }
+  if @comes_to_the_same(part, @offer?.split) {
+    fail calls.invalid("That's what was offered. Accept it, or choose another split.")
+  }
+
+  if @comes_to_the_same(part, @agreed?.split) {
+    fail calls.invalid("That's the split that you already have.")
+  }
+
+  Expense {
+    ..self,
+    offer: Offer { by: side, split: part },
+    steps: @steps + [Step { by: side, move: :offered, split: part, note, at: now }],
+  }
+}
+
+pub fn Expense.accepted(self, side: Side, now: Moment) -> Expense {
+  claim succeeds == (@offer?.by == side.other())
+  claim if succeeds {
+    result.agreed?.split == @offer?.split and result.offer is none
+  }
+
+  offer = @offer else fail calls.invalid("You've already agreed on this.")
+  if offer.by == side { fail not_your_turn() }
+  Expense {
+    ..self,
+    offer: none,
+    agreed: Agreement { split: offer.split, at: now },
+    steps: @steps + [Step { by: side, move: :accepted, split: offer.split, at: now }],
+  }
+}
+
+// Drops a request to change an agreement, which either partner may do.
+pub fn Expense.kept_as_agreed(self, side: Side, now: Moment) -> Expense {
+  agreed = @agreed else fail calls.invalid("You haven't agreed on this yet.")
+  if @offer is none { fail calls.invalid("Nobody is asking to change this.") }
+  Expense {
+    ..self,
+    offer: none,
+    steps: @steps + [Step { by: side, move: :dropped, split: agreed.split, at: now }],
+  }
+}
+
+fn Expense.comes_to_the_same(self, part: Split, other: Split?) -> Bool {
+  other is some(known) and shares(@purchase.price, known) == shares(@purchase.price, part)
+}
+
+fn not_your_turn() -> calls.CallError {
+  calls.forbidden("That offer is yours, so it's your partner's turn to answer.")
+}

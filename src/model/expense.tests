@@ -1,0 +1,37 @@
+import ../purchases { bought }
+
+const now = Moment.epoch()
+
+// The first partner has offered to go halves.
+fn sofa() -> Expense {
+  proposed(bought("Sofa", 800.00), :first, :percent(50), "", now)
+}
+
+test "partners take turns, and the last offer is the one that's agreed" {
+  expect sofa().accepted(:first, now) fails e and e.kind is :forbidden
+  expect sofa().countered(:first, :percent(40), "", now) fails e and e.kind is :forbidden
+  countered = sofa().countered(:second, :percent(70), "You chose it", now)
+  expect countered.agreed is none
+  expect countered.accepted(:second, now) fails e and e.kind is :forbidden
+  agreed = countered.accepted(:first, now)
+  expect agreed.agreed?.split == Split.percent(70)
+  expect agreed.steps.map(step => step.move) == [:offered, :offered, :accepted]
+  expect agreed.accepted(:second, now) fails e and e.message == "You've already agreed on this."
+}
+
+test "a counter has to change the shares" {
+  same = each(Split.percent(50), Split.amount(400.00))
+  expect sofa().countered(:second, same, "", now) fails e and e.message.contains("Accept it")
+  expect sofa().accepted(:second, now).countered(:second, same, "", now) fails e
+    and e.message.contains("already have")
+}
+
+test "an agreement stands while one partner asks to change it, and either can drop that" {
+  agreed = sofa().accepted(:second, now)
+  reopened = agreed.countered(:second, :percent(100), "", now)
+  expect reopened.agreed == agreed.agreed
+  kept = reopened.kept_as_agreed(each(Side.first, Side.second), now)
+  expect kept.agreed == agreed.agreed and kept.offer is none
+  expect kept.kept_as_agreed(:first, now) fails _
+  expect sofa().kept_as_agreed(:second, now) fails _
+}
