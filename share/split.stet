@@ -57,3 +57,19 @@ pub fn Split.simplified(self, price: Price) -> Split {
   :amount(part) = self else return self
   if part.units * 100 % price.units == 0 { :percent(part.units * 100 / price.units) } else { self }
 }
+
+// A split as one of the two people sees it.
+pub data Division { my_part: Split, mine: Share, theirs: Share }
+
+pub fn divide(price: Price, my_part: Split, is_buyer: Bool) -> Division {
+  require my_part.fits(price)
+  claim result.mine + result.theirs == price
+
+  if is_buyer {
+    Shares { buyer, partner } = shares(price, my_part)
+    return Division { my_part, mine: buyer, theirs: partner }
+  }
+
+  Shares { buyer, partner } = shares(price, my_part.rest(price))
+  Division { my_part, mine: partner, theirs: buyer }
+}

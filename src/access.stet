@@ -2,8 +2,9 @@
 // user themselves.
 import calls
 import server/backend { User }
-import server/private_rows { Private }
+import server/private_rows { Private, Reader }
 import ../share/purchase { Purchase }
+import ./model/expense { Expense }
 import ./model/household { Household, Invitation, Person, Side }
 import ./state { State }
 
@@ -39,6 +40,7 @@ pub check Viewer {
   pub readonly household_id: Text,
   pub readonly household: Household,
   pub readonly side: Side,
+  reader: Reader,
 }
 
 pub fn viewer(db: State, user: User) -> Viewer {
@@ -46,14 +48,32 @@ pub fn viewer(db: State, user: User) -> Viewer {
     db.households.row(result.household_id)?.side_of(user.id) == result.side
   }
 
+  claim if succeeds { result.reader.owner == result.household_id }
+
   (household_id, home) = db.households.find(it => it.partner, user.id)
     else fail calls.forbidden("Set up a household with your partner first.").with_code("unpaired")
   side = home.side_of(user.id) else panic("the index has only a household's partners")
-  Viewer { household_id, household: home, side }
+  Viewer { household_id, household: home, side, reader: private_rows.read_as(household_id) }
 }
 
 pub fn partner_name(db: State, viewer: Viewer) -> Text {
   profile(db, viewer.household.user_on(viewer.side.other())).name
+}
+
+// The key of one of this household's rows.
+pub fn Viewer.key(self, id: Str) -> (Text, Text) { (@household_id, id) }
+
+// ## Purchases that have been put forward
+
+// Wraps a row so that just the two partners can read it.
+pub fn Viewer.shared(self, take row: Expense) -> Private<Expense> { Private(@household_id, row) }
+
+pub fn expense(db: State, viewer: Viewer, id: Str) -> Expense {
+  if db.expenses.get(viewer.key(id)) is some(stored) and stored.read(viewer.reader) is some(row) {
+    return row
+  }
+
+  fail calls.not_found("That purchase isn't shared with you. It may have been taken back.")
 }
 
 // ## Private purchases

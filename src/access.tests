@@ -3,6 +3,7 @@ import server/scenarios { TestClient, anonymous }
 import server/two_worlds
 import ./account { joined }
 import ./main { play }
+import ./negotiation { agree_to, latest, offer }
 import ./pairing { couple, first_invitation, send_invitation }
 import ./purchases { bought }
 
@@ -30,6 +31,7 @@ fn set_up_users(name: Str) -> Customer {
   expect signed_out.post("/_calls/sign_out", "").status() == 204
   pair_at_the_third_try(user, partner, "partner-{name}")
   _ = user.send(Server.purchases.add(bought("Milk for {name}", 2.50)))
+  negotiate(user, partner, name)
   Customer { people: [user, partner], refused: [(signed_out, "/_calls/pairing/progress")] }
 }
 
@@ -41,4 +43,12 @@ fn pair_at_the_third_try(user: TestClient, partner: TestClient, partner_name: St
   partner.send(Server.pairing.decline(first_invitation(partner).value.sender_id))
   send_invitation(user, partner_name)
   partner.send(Server.pairing.accept(first_invitation(partner)))
+}
+
+fn negotiate(user: TestClient, partner: TestClient, name: Str) {
+  id = offer(user, bought("Sofa for {name}", 800.00))
+  agree_to(partner, id)
+  user.send(Server.negotiation.counter(latest(user, id), :percent(40), "From {name}"))
+  partner.send(Server.negotiation.keep_as_agreed(latest(partner, id)))
+  _ = offer(partner, bought("Lamp for {name}", 30.00))
 }

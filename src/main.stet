@@ -16,8 +16,9 @@ import ./access
 import ./routes
 import ./state { database }
 
-// Only these can look inside a private row. Each has a claim about whom it reads for.
-claim never uses private_rows.read_as except [access.read_own]
+// Only these can look inside a private row. The first two have claims about whom they read for, and
+// the rules return nothing.
+claim never uses private_rows.read_as except [access.read_own, access.viewer, state.State.rules]
 
 fn main() {
   system.private_file_modes()  // so that this machine's other users can't read what it saves

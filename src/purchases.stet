@@ -20,6 +20,10 @@ export query list(user: User, db: State) -> List<OwnPurchase> {
 // allow(mass-assignment): the buyer sets every field of a Purchase.
 export mutation add(edit db: State, edit tx: Tx, purchase: Purchase) -> OwnPurchase {
   check_date(purchase.date, tx.now)
+  save_new(edit db, edit tx, purchase)
+}
+
+pub fn save_new(edit db: State, edit tx: Tx, purchase: Purchase) -> OwnPurchase {
   id = tx.new_id()
   db.purchases.insert((tx.user_id, id), Private(tx.user_id, purchase))
   OwnPurchase { id, purchase }

@@ -5,7 +5,9 @@ import server/private_rows { Private }
 import server/saved_state
 import server/store
 import ../share/purchase { Purchase }
-import ./model/household { Household, Invitation, Person }
+import ./consent
+import ./model/expense { Expense }
+import ./model/household { Household, Invitation, Person, Side }
 
 pub type State {
   pub people: store.Table<Text, Person> = store.Table(),  // by user id
@@ -16,6 +18,9 @@ pub type State {
 
   // What hasn't been put forward, by its buyer and its id. The buyer owns the row.
   pub purchases: store.Table<(Text, Text), Private<Purchase>> = store.Table(),
+
+  // What has been put forward, by its household and its id. The household owns the row.
+  pub expenses: store.Table<(Text, Text), Private<Expense>> = store.Table(),
 }
 
 pub State is store.Tables
@@ -54,7 +59,7 @@ pub State is saved_state.Stored {
   // This runs after every change, and nothing is saved if a rule is broken. Each `proved require`
   // has `stet prove` show that no mutation can break that rule.
   fn rules(before: State, after: State, edit tx: saved_state.Tx) {
-    State { people, invitations, households, purchases } = after
+    State { people, invitations, households, purchases, expenses } = after
     my_email = before.people.get(tx.user_id)?.email
 
     own_profile = people.all_changes(before.people, (id, _, _) => id == tx.user_id)
@@ -82,5 +87,26 @@ pub State is saved_state.Stored {
       and purchases.all_new_values(before.purchases, row => row.owner, id => id == tx.user_id)
     kept_own_purchases = tx.keeps_rule("only its buyer changes a private purchase", own_purchases)
     proved require kept_own_purchases
+
+    fair_expenses = expenses.all_changes(before.expenses, (key, old_row, new_row) => {
+      side = before.side_in(key.0, tx.user_id) else return false
+      (was, now) = (unwrapped(old_row), unwrapped(new_row))
+      consent.respects_buyer(side, was, now)
+        and consent.offers_for_self(side, was, now)
+        and consent.is_mutual(side, was, now)
+    })
+
+    kept_expenses = tx.keeps_rule("a split takes both partners", fair_expenses)
+    proved require kept_expenses
   }
+}
+
+fn State.side_in(self, household_id: Str, user_id: Str) -> Side? {
+  @households.get(household_id)?.side_of(user_id)
+}
+
+// This reads any household's row. The claim in main.stet keeps all but the rules from calling it.
+fn unwrapped(row: Private<Expense>?) -> Expense? {
+  stored = try row
+  stored.read(private_rows.read_as(stored.owner))
 }

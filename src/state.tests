@@ -1,5 +1,6 @@
 // These tests break each rule in `State.rules` on purpose. The mutations never do, so nothing else
 // would notice if a rule were weakened or removed.
+import ./model/expense { Agreement, Offer }
 import ./purchases { bought }
 
 // Returns whether the rules let `user_id` make this edit to `before`.
@@ -58,4 +59,57 @@ test "only its buyer changes a private purchase" {
   tea = Private("ann", bought("Tea", 4.00))
   expect allows(before, user, db => db.purchases.put(("ann", id), tea)) == (user == "ann")
   expect allows(before, user, db => db.purchases.remove(("ann", "1"))) == (user == "ann")
+}
+
+// ## Purchases that have been put forward
+
+const key: (Text, Text) = ("home", "1")
+const halves = Agreement { split: :percent(50), at: Moment.epoch() }
+
+// Ann has offered to go halves.
+fn offered() -> Expense {
+  expense.proposed(bought("Market", 80.00), :first, :percent(50), "", Moment.epoch())
+}
+
+fn agreed_on(agreement: Agreement) -> Expense {
+  Expense { ..offered(), offer: none, agreed: agreement }
+}
+
+// Lists those whom the rules let make this edit.
+fn who_may(before: State, make_edit: fn(edit State)) -> Text {
+  ["ann", "bo", "mal"].filter(user => allows(before, user, make_edit)).join(" ")
+}
+
+fn who_may_change(was: Expense?, now: Expense?) -> Text {
+  var before = paired_state()
+  if was is some(row) { before.expenses.put(key, Private("home", row)) }
+  who_may(before, db => {
+    if now is some(row) {
+      db.expenses.put(key, Private("home", row))
+    } else {
+      db.expenses.remove(key)
+    }
+  })
+}
+
+test "only its buyer puts a purchase forward or takes it back, and nobody alters it" {
+  expect who_may_change(none, offered()) == "ann"
+  expect who_may_change(offered(), none) == "ann"
+  expect who_may_change(offered(), Expense { ..offered(), purchase: bought("Market", 800.00) })
+    == ""
+  expect who_may_change(offered(), Expense { ..offered(), buyer: :second }) == ""
+}
+
+test "nobody makes an offer in their partner's name" {
+  countered = Expense { ..offered(), offer: Offer { by: :second, split: :percent(0) } }
+  expect who_may_change(offered(), countered) == "bo"
+}
+
+test "an agreement comes from accepting the other's offer, and lasts" {
+  all_bos = Agreement { ..halves, split: :percent(0) }
+  expect who_may_change(offered(), agreed_on(halves)) == "bo"
+  expect who_may_change(offered(), agreed_on(all_bos)) == ""
+  expect who_may_change(none, agreed_on(halves)) == ""
+  expect who_may_change(agreed_on(halves), agreed_on(all_bos)) == ""
+  expect who_may_change(agreed_on(halves), offered()) == ""
 }

@@ -1,0 +1,57 @@
+// The purchases that have been put forward, as one partner sees them.
+import server/backend { User }
+import ../share/purchase { Purchase }
+import ../share/split { Division, Split, divide }
+import ./access
+import ./model/expense { Expense, Move }
+import ./model/household { Side }
+import ./state { State }
+
+// An answer names the version that it's for. Every move adds a step, so none comes twice.
+pub data Version { id: Text, step_count: Int }
+
+pub fn Version.new(id: Str, saved: Expense) -> Version {
+  Version { id, step_count: saved.steps.size }
+}
+
+pub data Turn { is_mine: Bool, move: Move, division: Division, note: Text, at: Moment }
+
+pub data SharedPurchase {
+  version: Version,
+  purchase: Purchase,
+  is_mine: Bool,
+  agreed: Division?,
+  offer: Turn?,
+  conversation: List<Turn>,
+}
+
+export query one(user: User, db: State, id: Text) -> SharedPurchase {
+  viewer = access.viewer(db, user)
+  SharedPurchase(id, access.expense(db, viewer, id), viewer.side)
+}
+
+pub fn SharedPurchase.new(id: Str, saved: Expense, side: Side) -> SharedPurchase {
+  conversation = saved.steps.map(step => Turn {
+    is_mine: step.by == side,
+    move: step.move,
+    division: division_for(side, saved, step.split),
+    note: step.note,
+    at: step.at,
+  })
+
+  SharedPurchase {
+    version: Version(id, saved),
+    purchase: saved.purchase,
+    is_mine: saved.buyer == side,
+    agreed: saved.agreed.map(agreed => division_for(side, saved, agreed.split)),
+    offer: if saved.offer is none { none } else { conversation.last() },
+    conversation,
+  }
+}
+
+pub fn division_for(side: Side, saved: Expense, buyers_part: Split) -> Division {
+  claim result.mine + result.theirs == saved.purchase.price
+
+  (price, is_buyer) = (saved.purchase.price, saved.buyer == side)
+  divide(price, if is_buyer { buyers_part } else { buyers_part.rest(price) }, is_buyer)
+}
