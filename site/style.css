@@ -43,3 +43,19 @@ fieldset[name=code] { display: contents }
 .purchase-form > button { margin-top: 1.7rem; justify-self: stretch }
 .purchase-form > .form-error { grid-column: 1 / -1 }
 @media (min-width: 56rem) { .purchase-form { grid-template-columns: 1fr 1fr 8rem 10rem 10rem auto } }
+.titled h3 { font-size: 1.1rem }
+.titled a { color: inherit; text-decoration: none }
+.titled a:hover { text-decoration: underline }
+.price { margin-inline-start: auto; font-size: 1.15rem; white-space: nowrap }
+
+/* Splits */
+.bar { display: flex; gap: 2px; height: 0.6rem; border-radius: 1rem; overflow: hidden; print-color-adjust: exact }
+.bar > span { flex-basis: 0; min-width: 2px; background: var(--person) }
+.split-bar { display: grid; grid-template-columns: auto auto; gap: 0.35rem 1rem }
+.split-bar .bar { grid-column: span 2 }
+.share { color: var(--person); font-variant-numeric: tabular-nums }
+.split-bar .share.theirs { text-align: end }
+.split-dialog { width: 30rem }
+.split-dialog .segmented { display: flex; width: 100% }
+.split-dialog .segmented > button { flex: 1 }
+.split-dialog [type=range] { width: 100%; accent-color: var(--mine) }

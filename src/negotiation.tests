@@ -1,9 +1,10 @@
 import tasks
-import server/scenarios { TestClient }
+import test_tabs { css }
+import server/scenarios { TestClient, wait }
 import ../share/purchase { Purchase }
 import ./main { play }
 import ./pairing { couple }
-import ./purchases { bought }
+import ./purchases { add_by_form, bought }
 
 // Enters a purchase and puts it forward. Returns its id.
 pub fn offer(
@@ -98,5 +99,75 @@ test "a purchase isn't lost or doubled by a crash as it's put forward" with scen
     _ = simulate(() => retrying.post_call(call))
     expect bo.send(Server.shared.one(retrying.send(call))).purchase == sofa.purchase
     expect ann.send(Server.purchases.list()).is_empty()
+  })
+}
+
+// ## Through the page
+
+test "the dialog shows both shares of whatever is chosen" with scenarios, test_tabs {
+  play(() => {
+    tab = couple().0.open_tab("/private")
+    add_by_form(tab, "Market", "10.01")
+    tab.click("Put forward Market")
+    expect tab.texts(css(".share")) == ["You $5.01 50%", "Bo $5.00 50%"]
+    tab.click("All Bo's")
+    expect tab.texts(css(".share")) == ["You $0.00 0%", "Bo $10.01 100%"]
+    tab.type("Your percentage", "70")
+    expect tab.texts(css(".share")) == ["You $7.01 70%", "Bo $3.00 30%"]
+    expect tab.attribute(css(".bar .mine"), "style")?.contains("701") == true
+    expect tab.attribute(css(".bar .theirs"), "style")?.contains("300") == true
+
+    tab.click("Name an exact amount")
+    for mistake in ["10.02", "-1", "two", ""] {
+      tab.type("Your share", "2.5")
+      expect tab.texts(css(".share")) == ["You $2.50", "Bo $7.51"]
+      tab.type("Your share", mistake)
+      expect tab.is_visible("Enter an amount from 0 to $10.01.") and tab.is_disabled("Send to Bo")
+    }
+  })
+}
+
+test "two partners haggle, and each sees the other's moves" with scenarios, test_tabs {
+  play(() => {
+    (anns_account, bos_account) = couple()
+    address = "/shared/{offer(anns_account, bought("Market", 10.01))}"
+    (ann, bo) = (anns_account.open_tab(address), bos_account.open_tab(address))
+    expect not ann.is_visible("Accept Market") and not bo.is_visible("Take back Market")
+    expect bo.is_visible("Groceries · Mar 1, 2027 · Ann paid")
+    bo.click("Counter Market")
+    bo.click("Send to Ann")
+    expect bo.is_visible("That's what was offered. Accept it, or choose another split.")
+    bo.type("Your percentage", "30")
+    expect bo.texts(css("dialog .share")) == ["You $3.00 30%", "Ann $7.01 70%"]
+    bo.type("Say why (optional)", "Mostly your wine")
+    bo.click("Send to Ann")
+
+    wait(2s)
+    expect ann.is_visible("Bo: “Mostly your wine”")
+    ann.click("Accept Market")
+    expect ann.texts(css(".conversation p")) == [
+      "You offered $5.01 for you and $5.00 for Bo",
+      "Bo offered $7.01 for you and $3.00 for Bo",
+      "“Mostly your wine”",
+      "You accepted $7.01 for you and $3.00 for Bo",
+    ]
+  })
+}
+
+test "an agreement is reopened, kept, and then taken back" with scenarios, test_tabs {
+  play(() => {
+    (ann, bo) = couple()
+    id = offer(ann, bought("Sofa", 800.00), :percent(60))
+    agree_to(bo, id)
+    tab = ann.open_tab("/shared/{id}")
+    tab.click("Propose another split")
+    tab.click("All Bo's")
+    tab.click("Send to Bo")
+    expect tab.is_visible("Until you both agree to change it, your share stays $480.00.")
+    tab.click("Keep as agreed")
+    expect tab.texts(css(".share")) == ["You $480.00 60%", "Bo $320.00 40%"]
+    tab.click("Take back Sofa")
+    tab.click("Make it private")
+    expect tab.address() == "/private" and tab.is_visible("1 purchase, $800.00")
   })
 }

@@ -8,6 +8,7 @@ import ./account_screen
 import ./pairing_screen
 import ./private_screen
 import ./reset_screens
+import ./shared_screen
 import ./sign_in { SignInForm }
 
 // The page's settings, which an ordinary app leaves as they are.

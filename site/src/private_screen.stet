@@ -8,6 +8,7 @@ import ../../src/pairing { Home }
 import ../../src/purchases { OwnPurchase }
 import ./purchase_forms { NewPurchaseForm, PurchaseEditor }
 import ./purchase_table { PurchaseCell, PurchaseFilters, PurchaseFooter, purchase_columns }
+import ./put_forward { PutForward }
 import ./shell { Shell }
 import ./words { cash }
 
@@ -37,6 +38,7 @@ view PrivateTable(home: Home, mine: List<OwnPurchase>) {
   live table = data_table.table(mine, own => own.id, @columns, default_sort: "-purchase.date")
   live shown = @table.matching_rows()
   var edited_id = ""
+  var offered_id = ""
 
   <PurchaseFilters table={@table}>
     total = @shown.sum(own => own.purchase.price)
@@ -45,7 +47,7 @@ view PrivateTable(home: Home, mine: List<OwnPurchase>) {
   <data_table.Table table={@table} label="Private purchases">
     view cell(own, field) {
       if field == "actions" {
-        <RowActions own={own} on.change={@edited_id = own.id}/>
+        <RowActions own={own} on.offer={@offered_id = own.id} on.change={@edited_id = own.id}/>
       } else {
         <PurchaseCell home={home} purchase={own.purchase} field={field}/>
       }
@@ -53,12 +55,15 @@ view PrivateTable(home: Home, mine: List<OwnPurchase>) {
   </data_table.Table>
   <PurchaseFooter table={@table}/>
 
+  if mine.first_where(own => own.id == @offered_id) is some(own) {
+    <PutForward home={home} own={own} on.close={@offered_id = ""}/>
+  }
   if mine.first_where(own => own.id == @edited_id) is some(own) {
     <PurchaseEditor own={own} on.close={@edited_id = ""}/>
   }
 }
 
-view RowActions(own: OwnPurchase, on.change) {
+view RowActions(own: OwnPurchase, on.offer, on.change) {
   live decision = calls.deciding_on(own)
   live title = own.purchase.title
 
@@ -71,6 +76,9 @@ view RowActions(own: OwnPurchase, on.change) {
   }
 
   <div class="row row-actions">
+    <button class="small" aria-label="Put forward {@title}" on.click={on.offer()}>
+      "Put forward"
+    </button>
     <menus.Menu aria-label="More for {@title}" class="ghost icon small">
       view label() { <Icon name={icons.ellipsis}/> }
       <menus.MenuItem on.click={on.change()}>"Edit"</menus.MenuItem>

@@ -11,3 +11,8 @@ pub fn today() -> time.Date {
   now = Clock.now()
   locale.local_date(now) else time.date(now)
 }
+
+// The subject of a sentence.
+pub fn who(home: Home, is_me: Bool) -> Text {
+  if is_me { "You" } else { home.partner_name }
+}

@@ -1,0 +1,92 @@
+// A purchase that has been put forward, with its split and the moves that the reader can make.
+import calls
+import router
+import widgets/dialog
+import widgets/toasts
+import ../../src/negotiation
+import ../../src/pairing { Home }
+import ../../src/shared { SharedPurchase }
+import ./purchase_heading { PurchaseHeading }
+import ./split_bar { SplitBar }
+import ./split_dialog { Proposal, SplitDialog }
+import ./words { cash, who }
+
+pub view PurchaseCard(home: Home, item: SharedPurchase) {
+  <article class="card stack purchase-card">
+    <PurchaseHeading home={home} purchase={item.purchase} is_mine={item.is_mine}>
+      <h3><a href="/shared/{item.version.id}">{item.purchase.title}</a></h3>
+    </PurchaseHeading>
+    if item.offer is some(offer) {
+      <SplitBar home={home} division={offer.division}/>
+      if not offer.note.is_blank() {
+        <p class="note">"{who(home, offer.is_mine)}: “{offer.note}”"</p>
+      }
+      if item.agreed is some(agreed) {
+        <p class="muted">
+          "Until you both agree to change it, your share stays {cash(home, agreed.mine)}."
+        </p>
+      }
+    } else if item.agreed is some(agreed) {
+      <SplitBar home={home} division={agreed}/>
+    }
+    <Moves home={home} item={item}/>
+  </article>
+}
+
+view Moves(home: Home, item: SharedPurchase) {
+  live decision = calls.deciding_on(item.version)
+  live title = item.purchase.title
+  var is_countering = false
+
+  fn accept() {
+    done = "You've agreed on {@title}."
+    await Server.negotiation.accept(@decision.seen)
+    toasts.show(done, kind: :success)
+  }
+
+  fn counter(proposal: Proposal) {
+    await Server.negotiation.counter(@decision.seen, proposal.my_part, proposal.note)
+    @is_countering = false
+  }
+
+  fn take_back() {
+    detail = "It will be private again, and {home.partner_name} will owe nothing for it."
+    if await dialog.confirm("Take back {@title}?", detail: detail, accept: "Make it private") {
+      await Server.negotiation.take_back(@decision.seen)
+      router.push("/private")
+    }
+  }
+
+  <div class="row moves">
+    if item.offer is none {
+      <button on.click={@is_countering = true}>"Propose another split"</button>
+    } else if item.offer?.is_mine == false {
+      <button class="primary" aria-label="Accept {@title}" on.click={await accept()}>
+        "Accept"
+      </button>
+      <button aria-label="Counter {@title}" on.click={@is_countering = true}>"Counter"</button>
+    } else {
+      <span class="status">"{home.partner_name}'s turn"</span>
+    }
+    if item.offer is not none and item.agreed is not none {
+      <button on.click={await Server.negotiation.keep_as_agreed(@decision.seen)}>
+        "Keep as agreed"
+      </button>
+    }
+    if item.is_mine {
+      <button class="ghost end" aria-label="Take back {@title}" on.click={await take_back()}>
+        "Take back"
+      </button>
+    }
+  </div>
+  if @is_countering and item.conversation.last() is some(latest) {
+    <SplitDialog
+      home={home}
+      purchase={item.purchase}
+      is_mine={item.is_mine}
+      start={latest.division.my_part}
+      on.send={await counter(value)}
+      on.close={@is_countering = false}
+    />
+  }
+}

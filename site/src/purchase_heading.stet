@@ -1,0 +1,19 @@
+import locale
+import ../../share/purchase { Purchase }
+import ../../src/pairing { Home }
+import ./category_icon { CategoryIcon }
+import ./words { cash, who }
+
+// `children` is the purchase's title, as a heading or a link.
+pub view PurchaseHeading(home: Home, purchase: Purchase, is_mine: Bool, children: view()) {
+  <div class="titled">
+    <CategoryIcon category={purchase.category}/>
+    <div>
+      children()
+      <small class="muted">
+        "{purchase.category.label} · {locale.date(purchase.date)} · {who(home, is_mine)} paid"
+      </small>
+    </div>
+    <strong class="price">{cash(home, purchase.price)}</strong>
+  </div>
+}
