@@ -59,3 +59,12 @@ fieldset[name=code] { display: contents }
 .split-dialog .segmented { display: flex; width: 100% }
 .split-dialog .segmented > button { flex: 1 }
 .split-dialog [type=range] { width: 100%; accent-color: var(--mine) }
+
+/* Negotiating */
+.with-aside { display: grid; gap: 2.5rem; grid-template-columns: minmax(0, 1fr); align-items: start }
+.with-aside > .stack { gap: 2rem }
+@media (min-width: 56rem) { .with-aside { grid-template-columns: minmax(0, 1fr) 20rem } }
+.note { padding: 0.45rem 0.8rem; width: fit-content; border-radius: 0.2rem 1rem 1rem; background: var(--muted) }
+.conversation { display: grid; gap: 1.25rem; padding: 0; list-style: none }
+.conversation li { display: flex; gap: 0.75rem }
+.conversation li > div { display: grid; gap: 0.25rem }

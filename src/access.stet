@@ -68,6 +68,12 @@ pub fn Viewer.key(self, id: Str) -> (Text, Text) { (@household_id, id) }
 // Wraps a row so that just the two partners can read it.
 pub fn Viewer.shared(self, take row: Expense) -> Private<Expense> { Private(@household_id, row) }
 
+// Each comes with its id, in the order that they were put forward.
+pub fn expenses(db: State, viewer: Viewer) -> List<(Text, Expense)> {
+  rows = db.expenses.all().under(viewer.household_id).to_list()
+  rows.filter_map(((key, stored)) => (key.1, try stored.read(viewer.reader)))
+}
+
 pub fn expense(db: State, viewer: Viewer, id: Str) -> Expense {
   if db.expenses.get(viewer.key(id)) is some(stored) and stored.read(viewer.reader) is some(row) {
     return row

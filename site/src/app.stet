@@ -5,6 +5,7 @@ import router
 import site
 import ./layout { Doorstep }
 import ./account_screen
+import ./agenda_screen
 import ./pairing_screen
 import ./private_screen
 import ./reset_screens

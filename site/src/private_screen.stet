@@ -86,5 +86,3 @@ view RowActions(own: OwnPurchase, on.offer, on.change) {
     </menus.Menu>
   </div>
 }
-
-view FirstScreen() at "/" in Shell { <a href="/private">"Your private purchases"</a> }

@@ -3,11 +3,13 @@ import avatar { Avatar }
 import icons { Icon }
 import router
 import widgets/menus
+import ../../src/agenda { Agenda }
 import ../../src/pairing
 import ./layout { Brand, Layout }
 
 pub view Shell(children: view()) in Layout {
   live home = await Server.pairing.home()
+  live todo = await Server.agenda.current()
 
   // Shows what the partner does meanwhile.
   task live { await Server.follow_changes() }
@@ -16,6 +18,13 @@ pub view Shell(children: view()) in Layout {
     <header>
       <Brand/>
       <nav>
+        <NavLink section="" href="/">
+          <Icon name={icons.messages_square}/>
+          "To decide"
+          if decision_count(@todo) > 0 {
+            <span class="badge primary">"{decision_count(@todo)}"</span>
+          }
+        </NavLink>
         <NavLink section="private" href="/private"><Icon name={icons.lock}/>"Private"</NavLink>
       </nav>
       <AccountMenu name={@home.my_name}/>
@@ -23,6 +32,9 @@ pub view Shell(children: view()) in Layout {
     <main class="flow">children()</main>
   </div>
 }
+
+// How many things are waiting for the reader's answer.
+pub fn decision_count(todo: Agenda) -> Int { todo.my_turn.size }
 
 // `section` is the first segment of the paths that this link stands for.
 view NavLink(section: Str, children: view(), ...a) {

@@ -1,0 +1,70 @@
+// The first screen has everything that's waiting for either partner.
+import ../../src/agenda { Agenda }
+import ../../src/pairing { Home }
+import ../../src/shared { SharedPurchase }
+import ./category_icon { CategoryIcon }
+import ./purchase_card { PurchaseCard }
+import ./shell { Shell, decision_count }
+import ./words { cash }
+
+view AgendaScreen() at "/" in Shell {
+  live home = await Server.pairing.home()
+  live todo = await Server.agenda.current()
+
+  <title>"To decide"</title>
+  <header>
+    <h1>"{@home.my_name} & {@home.partner_name}"</h1>
+    <a class="button" href="/private">"Add a purchase"</a>
+  </header>
+  <div class="with-aside">
+    <div class="stack">
+      <MyTurn home={@home} todo={@todo}/>
+      <TheirTurn home={@home} todo={@todo}/>
+    </div>
+    <aside class="stack">
+      <LatelyAgreed home={@home} items={@todo.lately_agreed}/>
+    </aside>
+  </div>
+}
+
+view MyTurn(home: Home, todo: Agenda) {
+  <div class="stack" id="my-turn">
+    <h2>"Your turn"</h2>
+    if decision_count(todo) == 0 {
+      <p class="empty">
+        "Nothing needs your answer. What {home.partner_name} puts forward will show here."
+      </p>
+    }
+    for item in todo.my_turn key item.version.id { <PurchaseCard home={home} item={item}/> }
+  </div>
+}
+
+view TheirTurn(home: Home, todo: Agenda) {
+  if not todo.their_turn.is_empty() {
+    <div class="stack" id="their-turn">
+      <h2>"Waiting for {home.partner_name}"</h2>
+      for item in todo.their_turn key item.version.id { <PurchaseCard home={home} item={item}/> }
+    </div>
+  }
+}
+
+view LatelyAgreed(home: Home, items: List<SharedPurchase>) {
+  <div class="stack">
+    <h2>"Lately agreed"</h2>
+    if items.is_empty() { <p class="muted">"You haven't agreed on a purchase yet."</p> }
+    <ul class="list">
+      for item in items key item.version.id {
+        agreed = item.agreed else continue
+        <li class="titled">
+          <CategoryIcon category={item.purchase.category}/>
+          <div>
+            <a href="/shared/{item.version.id}">{item.purchase.title}</a>
+            <small>
+              "Your share: {cash(home, agreed.mine)} of {cash(home, item.purchase.price)}"
+            </small>
+          </div>
+        </li>
+      }
+    </ul>
+  </div>
+}

@@ -1,0 +1,32 @@
+// What a household has to decide, and what it decided last.
+import server/backend { User }
+import ./access
+import ./shared { SharedPurchase }
+import ./state { State }
+
+const recent_count = 6
+
+pub data Agenda {
+  my_turn: List<SharedPurchase>,
+  their_turn: List<SharedPurchase>,
+  lately_agreed: List<SharedPurchase>,
+}
+
+export query current(user: User, db: State) -> Agenda {
+  viewer = access.viewer(db, user)
+  expenses = access.expenses(db, viewer)
+  open = expenses
+    .filter(((_, saved)) => saved.offer is not none)
+    .map(((id, saved)) => SharedPurchase(id, saved, viewer.side))
+
+  var agreed = expenses.filter(((_, saved)) => saved.offer is none)
+  agreed.sort_by(((_, saved)) => saved.agreed?.at else Moment.epoch())
+  agreed.reverse()
+  agreed.truncate(recent_count)
+
+  Agenda {
+    my_turn: open.filter(item => item.offer?.is_mine == false),
+    their_turn: open.filter(item => item.offer?.is_mine == true),
+    lately_agreed: agreed.map(((id, saved)) => SharedPurchase(id, saved, viewer.side)),
+  }
+}
