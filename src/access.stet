@@ -3,9 +3,10 @@
 import calls
 import server/backend { User }
 import server/private_rows { Private, Reader }
-import ../share/purchase { Purchase }
+import ../share/purchase { Category, Purchase }
 import ./model/expense { Expense }
 import ./model/household { Household, Invitation, Person, Side }
+import ./model/standing_rule { StandingRule }
 import ./state { State }
 
 // ## People and invitations
@@ -80,6 +81,19 @@ pub fn expense(db: State, viewer: Viewer, id: Str) -> Expense {
   }
 
   fail calls.not_found("That purchase isn't shared with you. It may have been taken back.")
+}
+
+// ## Standing rules
+
+pub fn standing_rules(db: State, viewer: Viewer) -> List<StandingRule> {
+  db.standing_rules.all().under(viewer.household_id).values()
+}
+
+// The category's rule and its id, whether or not both have signed it.
+pub fn current_rule(db: State, viewer: Viewer, category: Category) -> (Text, StandingRule)? {
+  ((_, id), _) = try db.standing_rules.find(it => it.current, viewer.key(category.name))
+  rule = try db.standing_rules.get(viewer.key(id))
+  if rule.is_current_for(category) { (id, rule) } else { none }
 }
 
 // ## Private purchases

@@ -6,6 +6,7 @@ import ./main { play }
 import ./negotiation { agree_to, latest, offer }
 import ./pairing { couple, first_invitation, send_invitation }
 import ./purchases { bought }
+import ./standing_rules { sign_grocery_rule }
 
 // This finds each export by itself, and fails if a stranger can use it to see or change anything.
 test "each route keeps strangers apart" with scenarios {
@@ -32,6 +33,7 @@ fn set_up_users(name: Str) -> Customer {
   pair_at_the_third_try(user, partner, "partner-{name}")
   _ = user.send(Server.purchases.add(bought("Milk for {name}", 2.50)))
   negotiate(user, partner, name)
+  sign_grocery_rule(user, partner)
   Customer { people: [user, partner], refused: [(signed_out, "/_calls/pairing/progress")] }
 }
 

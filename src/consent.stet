@@ -4,6 +4,7 @@
 // `was` is none for a row that's being added, and `now` for one that's being removed.
 import ./model/expense { Expense }
 import ./model/household { Side }
+import ./model/standing_rule { StandingRule }
 
 // Only its buyer puts a purchase forward or takes it back, and it doesn't change in between.
 pub fn respects_buyer(side: Side, was: Expense?, now: Expense?) -> Bool {
@@ -24,4 +25,16 @@ pub fn is_mutual(side: Side, was: Expense?, now: Expense?) -> Bool {
   if later.agreed == was?.agreed { return true }
   agreed = later.agreed else return false
   was?.offer is some(offer) and offer.by != side and offer.split == agreed.split
+}
+
+// Nobody touches their partner's signature, changes what was signed or brings back an ended rule.
+pub fn signs_for_self(side: Side, was: StandingRule?, now: StandingRule?) -> Bool {
+  later = now else return false
+  earlier = was else StandingRule { terms: later.terms }
+  keeps_their_signature = match side {
+    :first => later.second_signed == earlier.second_signed
+    :second => later.first_signed == earlier.first_signed
+  }
+
+  keeps_their_signature and later.terms == earlier.terms and earlier.ended is none
 }

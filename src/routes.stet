@@ -9,6 +9,7 @@ import ./pairing
 import ./purchases
 import ./reset
 import ./shared
+import ./standing_rules
 import ./state { database }
 
 // To keep one user from filling the server, add `calls_per_tenant` (`stet doc OVERLOAD`).
@@ -27,6 +28,7 @@ pub fn add(edit router: backend.Router) {
   purchases.add_routes(edit router)
   reset.add_routes(edit router)
   shared.add_routes(edit router)
+  standing_rules.add_routes(edit router)
   backend.add_sign_out(edit router, database)
   router.background(() => account_mail.send_codes(database))
   router.background(() => account_mail.send_links(database))

@@ -8,6 +8,7 @@ import ../share/purchase { Purchase }
 import ./consent
 import ./model/expense { Expense }
 import ./model/household { Household, Invitation, Person, Side }
+import ./model/standing_rule { StandingRule }
 
 pub type State {
   pub people: store.Table<Text, Person> = store.Table(),  // by user id
@@ -21,6 +22,10 @@ pub type State {
 
   // What has been put forward, by its household and its id. The household owns the row.
   pub expenses: store.Table<(Text, Text), Private<Expense>> = store.Table(),
+
+  // By household and id.
+  pub standing_rules: store.Table<(Text, Text), StandingRule, store.InMemory, RuleIndexes> =
+    store.Table(),
 }
 
 pub State is store.Tables
@@ -38,6 +43,15 @@ pub HouseholdIndexes is store.Indexes<Text, Household> {
   fn add_keys(edit self, _id: Text, home: Household) {
     @partner.add_unique(home.first)
     @partner.add_unique(home.second)
+  }
+}
+
+pub data RuleIndexes { current: store.Index<(Text, Text)> }
+
+pub RuleIndexes is store.Indexes<(Text, Text), StandingRule> {
+  // A household has one rule at a time for each category.
+  fn add_keys(edit self, key: (Text, Text), rule: StandingRule) {
+    if rule.ended is none { @current.add_unique((key.0, rule.terms.category.name)) }
   }
 }
 
@@ -59,7 +73,7 @@ pub State is saved_state.Stored {
   // This runs after every change, and nothing is saved if a rule is broken. Each `proved require`
   // has `stet prove` show that no mutation can break that rule.
   fn rules(before: State, after: State, edit tx: saved_state.Tx) {
-    State { people, invitations, households, purchases, expenses } = after
+    State { people, invitations, households, purchases, expenses, standing_rules } = after
     my_email = before.people.get(tx.user_id)?.email
 
     own_profile = people.all_changes(before.people, (id, _, _) => id == tx.user_id)
@@ -98,6 +112,13 @@ pub State is saved_state.Stored {
 
     kept_expenses = tx.keeps_rule("a split takes both partners", fair_expenses)
     proved require kept_expenses
+
+    own_signatures = standing_rules.all_changes(before.standing_rules, (key, was, now) => {
+      before.side_in(key.0, tx.user_id) is some(side) and consent.signs_for_self(side, was, now)
+    })
+
+    kept_signatures = tx.keeps_rule("nobody signs for their partner", own_signatures)
+    proved require kept_signatures
   }
 }
 

@@ -1,6 +1,7 @@
 // These tests break each rule in `State.rules` on purpose. The mutations never do, so nothing else
 // would notice if a rule were weakened or removed.
 import ./model/expense { Agreement, Offer }
+import ./model/standing_rule { Ending, Terms }
 import ./purchases { bought }
 
 // Returns whether the rules let `user_id` make this edit to `before`.
@@ -112,4 +113,27 @@ test "an agreement comes from accepting the other's offer, and lasts" {
   expect who_may_change(none, agreed_on(halves)) == ""
   expect who_may_change(agreed_on(halves), agreed_on(all_bos)) == ""
   expect who_may_change(agreed_on(halves), offered()) == ""
+}
+
+// ## Standing rules
+
+const unsigned = StandingRule { terms: Terms { category: :groceries, first_percent: 60 } }
+const signed_by_ann = unsigned.signed(:first, Moment.epoch())
+const signed_by_both = signed_by_ann.signed(:second, Moment.epoch())
+const ended = StandingRule { ..signed_by_both, ended: Ending { by: :first, at: Moment.epoch() } }
+
+fn who_may_save_rule(was: StandingRule?, now: StandingRule) -> Text {
+  var before = paired_state()
+  if was is some(rule) { before.standing_rules.put(key, rule) }
+  who_may(before, db => db.standing_rules.put(key, now))
+}
+
+test "nobody signs for their partner, changes a rule's terms or revives it" {
+  expect who_may_save_rule(none, signed_by_ann) == "ann"
+  expect who_may_save_rule(signed_by_ann, signed_by_both) == "bo"
+  expect who_may_save_rule(none, signed_by_both) == ""
+  expect who_may_save_rule(signed_by_both, ended) == "ann bo"
+  expect who_may_save_rule(ended, signed_by_both) == ""
+  all_bos = Terms { category: :groceries, first_percent: 0 }
+  expect who_may_save_rule(signed_by_both, StandingRule { ..signed_by_both, terms: all_bos }) == ""
 }

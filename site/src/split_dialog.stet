@@ -28,6 +28,7 @@ pub view SplitDialog(
   }
 
   <dialog.Dialog aria-label="Propose a split" class="split-dialog" on.close={on.close()}>
+    // allow(unchecked-edit): a proposal is new, and its caller says what it answers.
     <form on.submit={await send(form)}>
       <PurchaseHeading home={home} purchase={purchase} is_mine={is_mine}>
         <h2>{purchase.title}</h2>
