@@ -19,12 +19,25 @@ pub fn offers_for_self(side: Side, was: Expense?, now: Expense?) -> Bool {
   offer.by == side or was?.offer == offer
 }
 
-// An agreement only comes from accepting the other partner's offer, and then it lasts.
+// Unless it names a standing rule, an agreement only comes from accepting the other partner's
+// offer, and then it lasts.
 pub fn is_mutual(side: Side, was: Expense?, now: Expense?) -> Bool {
   later = now else return true
   if later.agreed == was?.agreed { return true }
-  agreed = later.agreed else return false
+  agreed = later.agreed else return was?.agreed?.rule_id is not none
+  if agreed.rule_id is not none { return was is none }
   was?.offer is some(offer) and offer.by != side and offer.split == agreed.split
+}
+
+// Whether both partners have signed a rule that gives this purchase its agreed split.
+pub fn is_covered(saved: Expense, rule: StandingRule) -> Bool {
+  some(:percent(buyers_percent)) = saved.agreed?.split else return false
+  first_percent = if saved.buyer is :first { buyers_percent } else { 100 - buyers_percent }
+  rule.first_signed is not none
+    and rule.second_signed is not none
+    and rule.ended is none
+    and rule.terms.category == saved.purchase.category
+    and rule.terms.first_percent == first_percent
 }
 
 // Nobody touches their partner's signature, changes what was signed or brings back an ended rule.

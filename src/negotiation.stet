@@ -21,13 +21,16 @@ export mutation put_forward(
   viewer = access.viewer(db, user)
   purchase = purchases.take_out(user, edit db, seen)
   part = buyers_part(purchase.price, my_part, is_buyer: true)
+  var shared_row = expense.proposed(purchase, viewer.side, part, note, tx.now)
+  if access.current_rule(db, viewer, purchase.category) is some((rule_id, rule))
+      and rule.is_in_force()
+      and part == :percent(rule.terms.percent_of(viewer.side)) {
+    shared_row = shared_row.settled_by_rule(rule_id, tx.now)
+  }
 
   // An id shows when it was made, so the old one would tell how long this was kept private.
   id = tx.new_id()
-  db.expenses.insert(
-    viewer.key(id),
-    viewer.shared(expense.proposed(purchase, viewer.side, part, note, tx.now)),
-  )
+  db.expenses.insert(viewer.key(id), viewer.shared(shared_row))
   id
 }
 

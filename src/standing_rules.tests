@@ -2,7 +2,7 @@ import calls { Seen }
 import tasks
 import server/scenarios { TestClient }
 import ./main { play }
-import ./negotiation { agree_to, offer }
+import ./negotiation { agree_to, agreed_shares, latest, offer }
 import ./pairing { couple }
 import ./purchases { bought }
 
@@ -61,5 +61,37 @@ test "once a suggestion is declined, it can't be signed until three more agreeme
       and e.message == "That rule has been set aside, or is no longer suggested."
     agree_on_groceries(ann, bo, times: 1)
     ann.send(Server.standing_rules.sign(anns_terms))
+  })
+}
+
+test "a rule settles what's put forward after the second signature, until it's ended"
+    with scenarios {
+  play(() => {
+    (ann, bo) = couple()
+    bread = bought("Bread", 5.00)
+    agree_on_groceries(ann, bo)
+    for _ in 0..2 { ann.send(Server.standing_rules.sign(anns_terms)) }
+    too_early = offer(ann, bread, :percent(60))
+    bo.send(Server.standing_rules.sign(bos_terms))
+    covered = [offer(ann, bread, :percent(60)), offer(bo, bread, :percent(40))]
+    other_split = offer(bo, bread, :percent(60))
+    other_category = offer(ann, bought("Vet", 90.00, :pets), :percent(60))
+    bo.send(Server.standing_rules.set_aside(Seen.of(rules_of(bo).in_force[0])))
+    too_late = offer(ann, bread, :percent(60))
+
+    for id in covered { expect agreed_shares(ann, id) == "3.00 and 2.00" }
+    for id in [too_early, other_split, other_category, too_late] {
+      expect agreed_shares(ann, id) is none
+    }
+  })
+}
+
+test "a purchase that a rule settled stops counting if it's questioned" with scenarios {
+  play(() => {
+    (ann, bo) = couple()
+    sign_grocery_rule(ann, bo)
+    id = offer(ann, bought("Television", 900.00), :percent(60))
+    bo.send(Server.negotiation.counter(latest(bo, id), :percent(0), "That isn't food"))
+    expect agreed_shares(bo, id) is none
   })
 }

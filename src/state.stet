@@ -119,6 +119,17 @@ pub State is saved_state.Stored {
 
     kept_signatures = tx.keeps_rule("nobody signs for their partner", own_signatures)
     proved require kept_signatures
+
+    both_signed = expenses.all_changes(before.expenses, (key, old_row, new_row) => {
+      saved = unwrapped(new_row) else return true
+      rule_id = saved.agreed?.rule_id else return true
+      saved.agreed == unwrapped(old_row)?.agreed
+        or (before.standing_rules.get((key.0, rule_id)) is some(rule)
+          and consent.is_covered(saved, rule))
+    })
+
+    kept_both_signed = tx.keeps_rule("no standing rule applies until both have signed", both_signed)
+    proved require kept_both_signed
   }
 }
 

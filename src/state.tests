@@ -1,5 +1,6 @@
 // These tests break each rule in `State.rules` on purpose. The mutations never do, so nothing else
 // would notice if a rule were weakened or removed.
+import ../share/split { Percent }
 import ./model/expense { Agreement, Offer }
 import ./model/standing_rule { Ending, Terms }
 import ./purchases { bought }
@@ -136,4 +137,21 @@ test "nobody signs for their partner, changes a rule's terms or revives it" {
   expect who_may_save_rule(ended, signed_by_both) == ""
   all_bos = Terms { category: :groceries, first_percent: 0 }
   expect who_may_save_rule(signed_by_both, StandingRule { ..signed_by_both, terms: all_bos }) == ""
+}
+
+// Ann puts forward some groceries, and says that `rule` has settled them.
+fn settles(rule: StandingRule?, anns_percent: Percent = 60) -> Bool {
+  var before = paired_state()
+  if rule is some(saved) { before.standing_rules.put(key, saved) }
+  by_rule = agreed_on(Agreement { ..halves, split: :percent(anns_percent), rule_id: key.1 })
+  allows(before, "ann", db => db.expenses.put(key, Private("home", by_rule)))
+}
+
+test "no standing rule applies until both have signed, and then only on its terms" {
+  expect settles(signed_by_both)
+  expect not settles(none)
+  expect not settles(each(unsigned, signed_by_ann, unsigned.signed(:second, Moment.epoch()), ended))
+  expect not settles(signed_by_both, anns_percent: 40)
+  for_pets = Terms { category: :pets, first_percent: 60 }
+  expect not settles(StandingRule { ..signed_by_both, terms: for_pets })
 }

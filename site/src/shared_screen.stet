@@ -51,7 +51,8 @@ view TurnRow(home: Home, turn: Turn) {
 }
 
 table verb(move: Move) -> Str {
-  :offered  => "offered"
-  :accepted => "accepted"
-  :dropped  => "kept it at"
+  :offered   => "offered"
+  :accepted  => "accepted"
+  :dropped   => "kept it at"
+  :used_rule => "used your standing rule:"
 }

@@ -8,9 +8,11 @@ import ./household { Side }
 pub type Note = Text where it.char_count() <= 200, "Keep the note to 200 characters."
 
 pub data Offer { by: Side, split: Split }
-pub data Agreement { split: Split, at: Moment }
 
-pub type Move = offered | accepted | dropped
+// `rule_id` names the standing rule that settled it. It's none if a partner accepted it.
+pub data Agreement { split: Split, at: Moment, rule_id: Text? = none }
+
+pub type Move = offered | accepted | dropped | used_rule
 pub data Step { by: Side, move: Move, split: Split, note: Note = "", at: Moment }
 
 // `agreed` is what counts, and `offer` is what waits for an answer. There are both while someone
@@ -38,6 +40,19 @@ pub fn proposed(purchase: Purchase, buyer: Side, part: Split, note: Note, now: M
   }
 }
 
+// Turns a first offer into an agreement, for a purchase that a standing rule covers.
+pub fn Expense.settled_by_rule(self, rule_id: Str, now: Moment) -> Expense {
+  offer = @offer else return self
+  Expense {
+    ..self,
+    offer: none,
+    agreed: Agreement { split: offer.split, at: now, rule_id: Text(rule_id) },
+    steps: @steps.map(step => Step { ..step, move: :used_rule }),
+  }
+}
+
+pub fn Expense.is_settled_by_rule(self) -> Bool { @agreed?.rule_id is not none }
+
 // Answers the other partner's offer with a different one, or asks to change an agreement.
 pub fn Expense.countered(self, side: Side, part: Split, note: Note, now: Moment) -> Expense {
   require part.fits(@purchase.price)
@@ -55,6 +70,8 @@ pub fn Expense.countered(self, side: Side, part: Split, note: Note, now: Moment)
   Expense {
     ..self,
     offer: Offer { by: side, split: part },
+    // Nobody accepted what a rule settled. If that stood too, a television could pass as groceries.
+    agreed: if @is_settled_by_rule() { none } else { @agreed },
     steps: @steps + [Step { by: side, move: :offered, split: part, note, at: now }],
   }
 }

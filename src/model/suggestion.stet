@@ -14,6 +14,7 @@ pub data Habit { terms: Terms, times: Int }
 pub fn Habit.is_suggested(self) -> Bool { @times >= agreements_needed }
 
 pub fn precedent(saved: Expense) -> Precedent? {
+  if saved.is_settled_by_rule() { return none }
   agreed = try saved.agreed
   :percent(percent) = agreed.split else return none
   Precedent { terms: Terms.giving(saved.purchase.category, saved.buyer, percent), at: agreed.at }

@@ -43,7 +43,7 @@ test "a split that was declined needs three new agreements, and other splits don
 
 fn terms_agreed(buyer: Side, buyers_part: Split) -> Terms? {
   offered = expense.proposed(bought("Market", 10.00), buyer, buyers_part, "", day(0))
-  expect precedent(offered) is none
+  expect precedent(offered) is none and precedent(offered.settled_by_rule("1", day(0))) is none
   precedent(offered.accepted(buyer.other(), day(1)))?.terms
 }
 
