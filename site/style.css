@@ -68,3 +68,11 @@ fieldset[name=code] { display: contents }
 .conversation { display: grid; gap: 1.25rem; padding: 0; list-style: none }
 .conversation li { display: flex; gap: 0.75rem }
 .conversation li > div { display: grid; gap: 0.25rem }
+
+/* Standing rules */
+.rule-card { background: color-mix(in srgb, var(--primary) 4%, var(--card)) }
+.signatures { display: grid; grid-template-columns: 1fr 1fr; gap: 2rem; align-items: end }
+.signatures p {
+  min-height: 2.4rem; border-bottom: 1px solid var(--muted-foreground);
+  font: italic 1.7rem/1.3 "Snell Roundhand", "Segoe Script", var(--font-heading); color: var(--person);
+}

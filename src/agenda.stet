@@ -2,6 +2,7 @@
 import server/backend { User }
 import ./access
 import ./shared { SharedPurchase }
+import ./standing_rules { Rule }
 import ./state { State }
 
 const recent_count = 6
@@ -9,6 +10,8 @@ const recent_count = 6
 pub data Agenda {
   my_turn: List<SharedPurchase>,
   their_turn: List<SharedPurchase>,
+  rules_to_sign: List<Rule>,
+  rules_for_partner: List<Rule>,
   lately_agreed: List<SharedPurchase>,
 }
 
@@ -24,9 +27,12 @@ export query current(user: User, db: State) -> Agenda {
   agreed.reverse()
   agreed.truncate(recent_count)
 
+  book = standing_rules.rulebook(db, viewer)
   Agenda {
     my_turn: open.filter(item => item.offer?.is_mine == false),
     their_turn: open.filter(item => item.offer?.is_mine == true),
+    rules_to_sign: book.to_sign,
+    rules_for_partner: book.waiting_for_partner,
     lately_agreed: agreed.map(((id, saved)) => SharedPurchase(id, saved, viewer.side)),
   }
 }

@@ -1,10 +1,11 @@
 import calls { Seen }
 import tasks
-import server/scenarios { TestClient }
+import test_tabs { css }
+import server/scenarios { TestClient, wait }
 import ./main { play }
 import ./negotiation { agree_to, agreed_shares, latest, offer }
 import ./pairing { couple }
-import ./purchases { bought }
+import ./purchases { add_by_form, bought }
 
 // Groceries are 60% Ann's and 40% Bo's.
 pub const anns_terms = MyTerms { category: :groceries, my_percent: 60 }
@@ -93,5 +94,50 @@ test "a purchase that a rule settled stops counting if it's questioned" with sce
     id = offer(ann, bought("Television", 900.00), :percent(60))
     bo.send(Server.negotiation.counter(latest(bo, id), :percent(0), "That isn't food"))
     expect agreed_shares(bo, id) is none
+  })
+}
+
+// ## Through the page
+
+test "a habit becomes a suggestion, which each partner signs" with scenarios, test_tabs {
+  play(() => {
+    (anns_account, bos_account) = couple()
+    agree_on_groceries(anns_account, bos_account, times: 1)
+    (ann, bo) = (anns_account.open_tab("/"), bos_account.open_tab("/rules"))
+    expect bo.texts(css("aside p, aside small"))
+      == ["Groceries: you 40%, Ann 60%", "2 more agreements to go"]
+
+    agree_on_groceries(anns_account, bos_account, times: 2)
+    wait(2s)
+    expect ann.texts(css("#my-turn h3")) == ["Groceries: you 60%, Bo 40%"]
+    expect ann.texts(css("nav .badge")) == ["1"]
+    ann.click("Sign the rule for Groceries")
+    expect ann.texts(css("#their-turn h3")) == ["Groceries: you 60%, Bo 40%"]
+
+    wait(2s)
+    expect bo.texts(css("#suggested .signatures small"))
+      == ["Bo hasn't signed", "Ann signed on Mar 1, 2027"]
+    bo.click("Sign the rule for Groceries")
+    expect bo.texts(css("#in-force h3")) == ["Groceries: you 40%, Ann 60%"]
+  })
+}
+
+test "the dialog starts at the rule's split, and the rule can be ended" with scenarios, test_tabs {
+  play(() => {
+    (ann, bo) = couple()
+    sign_grocery_rule(ann, bo)
+    tab = bo.open_tab("/private")
+    add_by_form(tab, "Bread", "5")
+    tab.click("Put forward Bread")
+    expect tab.texts(css(".share")) == ["You $2.00 40%", "Ann $3.00 60%"]
+    tab.click("Send to Ann")
+    tab.click("To decide")
+    tab.click("Bread")
+    expect tab.is_visible("You used your standing rule: $2.00 for you and $3.00 for Ann")
+
+    tab.click("Rules")
+    tab.click("End the rule for Groceries")
+    tab.click("Set it aside")
+    expect tab.is_visible("You ended it on Mar 1, 2027") and tab.count(css(".rule-card")) == 0
   })
 }

@@ -4,6 +4,7 @@ import ../../src/pairing { Home }
 import ../../src/shared { SharedPurchase }
 import ./category_icon { CategoryIcon }
 import ./purchase_card { PurchaseCard }
+import ./rule_card { RuleCard }
 import ./shell { Shell, decision_count }
 import ./words { cash }
 
@@ -35,14 +36,18 @@ view MyTurn(home: Home, todo: Agenda) {
         "Nothing needs your answer. What {home.partner_name} puts forward will show here."
       </p>
     }
+    for rule in todo.rules_to_sign key rule.terms.category { <RuleCard home={home} rule={rule}/> }
     for item in todo.my_turn key item.version.id { <PurchaseCard home={home} item={item}/> }
   </div>
 }
 
 view TheirTurn(home: Home, todo: Agenda) {
-  if not todo.their_turn.is_empty() {
+  if todo.their_turn.size + todo.rules_for_partner.size > 0 {
     <div class="stack" id="their-turn">
       <h2>"Waiting for {home.partner_name}"</h2>
+      for rule in todo.rules_for_partner key rule.terms.category {
+        <RuleCard home={home} rule={rule}/>
+      }
       for item in todo.their_turn key item.version.id { <PurchaseCard home={home} item={item}/> }
     </div>
   }

@@ -9,6 +9,7 @@ import ./agenda_screen
 import ./pairing_screen
 import ./private_screen
 import ./reset_screens
+import ./rules_screen
 import ./shared_screen
 import ./sign_in { SignInForm }
 

@@ -6,6 +6,7 @@ import widgets/dialog
 import widgets/menus
 import ../../src/pairing { Home }
 import ../../src/purchases { OwnPurchase }
+import ../../src/standing_rules { Rule }
 import ./purchase_forms { NewPurchaseForm, PurchaseEditor }
 import ./purchase_table { PurchaseCell, PurchaseFilters, PurchaseFooter, purchase_columns }
 import ./put_forward { PutForward }
@@ -15,6 +16,7 @@ import ./words { cash }
 view PrivateScreen() at "/private" in Shell {
   live home = await Server.pairing.home()
   live mine = await Server.purchases.list()
+  live rules = await Server.standing_rules.list()
 
   <title>"Private"</title>
   <hgroup>
@@ -29,11 +31,11 @@ view PrivateScreen() at "/private" in Shell {
       "You have no private purchases. Add one above, and then decide whether to share it."
     </p>
   } else {
-    <PrivateTable home={@home} mine={@mine}/>
+    <PrivateTable home={@home} mine={@mine} in_force={@rules.in_force}/>
   }
 }
 
-view PrivateTable(home: Home, mine: List<OwnPurchase>) {
+view PrivateTable(home: Home, mine: List<OwnPurchase>, in_force: List<Rule>) {
   live columns = purchase_columns() + [data_table.actions_column("Actions", 190)]
   live table = data_table.table(mine, own => own.id, @columns, default_sort: "-purchase.date")
   live shown = @table.matching_rows()
@@ -56,7 +58,7 @@ view PrivateTable(home: Home, mine: List<OwnPurchase>) {
   <PurchaseFooter table={@table}/>
 
   if mine.first_where(own => own.id == @offered_id) is some(own) {
-    <PutForward home={home} own={own} on.close={@offered_id = ""}/>
+    <PutForward home={home} own={own} in_force={in_force} on.close={@offered_id = ""}/>
   }
   if mine.first_where(own => own.id == @edited_id) is some(own) {
     <PurchaseEditor own={own} on.close={@edited_id = ""}/>

@@ -4,10 +4,13 @@ import widgets/toasts
 import ../../src/negotiation
 import ../../src/pairing { Home }
 import ../../src/purchases { OwnPurchase }
+import ../../src/standing_rules { Rule }
 import ./split_dialog { Proposal, SplitDialog }
+import ./words { terms_text }
 
-pub view PutForward(home: Home, own: OwnPurchase, on.close) {
+pub view PutForward(home: Home, own: OwnPurchase, in_force: List<Rule>, on.close) {
   live decision = calls.deciding_on(own)
+  live terms = in_force.first_where(rule => rule.terms.category == own.purchase.category)?.terms
 
   fn send(proposal: Proposal) {
     done = "{home.partner_name} can now see {own.purchase.title}."
@@ -19,8 +22,14 @@ pub view PutForward(home: Home, own: OwnPurchase, on.close) {
     home={home}
     purchase={own.purchase}
     is_mine={true}
-    start={:percent(50)}
+    start={:percent(@terms?.my_percent else 50)}
     on.send={await send(value)}
     on.close={on.close()}
-  />
+  >
+    if @terms is some(terms) {
+      <p class="alert">
+        "You have a rule for {terms_text(home, terms)}. That split is agreed at once, and any other waits for {home.partner_name}."
+      </p>
+    }
+  </SplitDialog>
 }

@@ -26,6 +26,7 @@ pub view Shell(children: view()) in Layout {
           }
         </NavLink>
         <NavLink section="private" href="/private"><Icon name={icons.lock}/>"Private"</NavLink>
+        <NavLink section="rules" href="/rules"><Icon name={icons.signature}/>"Rules"</NavLink>
       </nav>
       <AccountMenu name={@home.my_name}/>
     </header>
@@ -34,7 +35,7 @@ pub view Shell(children: view()) in Layout {
 }
 
 // How many things are waiting for the reader's answer.
-pub fn decision_count(todo: Agenda) -> Int { todo.my_turn.size }
+pub fn decision_count(todo: Agenda) -> Int { todo.my_turn.size + todo.rules_to_sign.size }
 
 // `section` is the first segment of the paths that this link stands for.
 view NavLink(section: Str, children: view(), ...a) {

@@ -19,6 +19,7 @@ pub view SplitDialog(
   start: Split,
   on.send: Proposal,
   on.close,
+  children: view(),
 ) {
   var my_part: Split? = start
 
@@ -33,6 +34,7 @@ pub view SplitDialog(
       <PurchaseHeading home={home} purchase={purchase} is_mine={is_mine}>
         <h2>{purchase.title}</h2>
       </PurchaseHeading>
+      children()
       <SplitPicker home={home} price={purchase.price} is_buyer={is_mine} my_part={edit @my_part}/>
       <Field label="Say why (optional)" name="note" autocomplete="off"/>
       <footer>

@@ -1,8 +1,9 @@
-// How the screens word amounts and dates.
+// How the screens word amounts, dates and people.
 import locale
 import time
 import ../../share/money { Money }
 import ../../src/pairing { Home }
+import ../../src/standing_rules { MyTerms }
 
 pub fn cash(home: Home, amount: Money) -> Text { locale.money(amount, home.currency.code) }
 
@@ -15,4 +16,15 @@ pub fn today() -> time.Date {
 // The subject of a sentence.
 pub fn who(home: Home, is_me: Bool) -> Text {
   if is_me { "You" } else { home.partner_name }
+}
+
+pub fn terms_text(home: Home, terms: MyTerms) -> Text {
+  split = match terms.my_percent {
+    0 => "all {home.partner_name}'s"
+    50 => "half each"
+    100 => "all yours"
+    else => "you {terms.my_percent}%, {home.partner_name} {100 - terms.my_percent}%"
+  }
+
+  "{terms.category.label}: {split}"
 }
