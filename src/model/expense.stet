@@ -1,6 +1,7 @@
 // A purchase that has been put forward, and the moves by which two partners agree on its split.
 // Every Split here is the buyer's part.
 import calls
+import time
 import ../../share/purchase { Purchase }
 import ../../share/split { Split, shares }
 import ./household { Side }
@@ -27,6 +28,8 @@ pub data Expense {
   where (offer is not none or agreed is not none)
     and (offer?.split.fits(purchase.price) else true)
     and (agreed?.split.fits(purchase.price) else true)
+
+pub fn Expense.month(self) -> time.YearMonth { @purchase.date.year_month() }
 
 pub fn proposed(purchase: Purchase, buyer: Side, part: Split, note: Note, now: Moment) -> Expense {
   require part.fits(purchase.price)

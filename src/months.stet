@@ -1,0 +1,68 @@
+// A month's statement: one figure for who owes whom, and what's behind it.
+import fields
+import time { YearMonth }
+import server/backend { User }
+import ../share/money { Money }
+import ../share/purchase { Purchase }
+import ./access
+import ./model/expense { Expense }
+import ./model/household { Side }
+import ./model/ledger
+import ./shared
+import ./state { State }
+
+// An agreed purchase, with the reader's share and their partner's.
+pub data Line {
+  key id: Text,
+  purchase: Purchase,
+  is_mine: Bool,
+  is_by_rule: Bool,
+  mine: Money,
+  theirs: Money,
+}
+
+pub Line is fields.Fields
+
+// `balance` is what the reader is owed. `open_count` is how many of the month's purchases have an
+// offer waiting.
+pub data Statement { balance: Money, lines: List<Line>, open_count: Int }
+
+pub data MonthBalance { month: YearMonth, balance: Money }
+
+export query statement(user: User, db: State, month: YearMonth) -> Statement {
+  viewer = access.viewer(db, user)
+  in_month = access.expenses(db, viewer).filter(((_, saved)) => saved.month() == month)
+  Statement {
+    balance: ledger.balance(viewer.side, month, in_month.map(row => row.1)),
+    lines: in_month.filter_map(((id, saved)) => line(id, saved, viewer.side)),
+    open_count: in_month.count(((_, saved)) => saved.offer is not none),
+  }
+}
+
+fn line(id: Str, saved: Expense, side: Side) -> Line? {
+  claim (result is none) == (saved.agreed is none)
+  claim if result is some(shown) { shown.mine + shown.theirs == shown.purchase.price }
+
+  division = shared.division_for(side, saved, (try saved.agreed).split)
+  Line {
+    id,
+    purchase: saved.purchase,
+    is_mine: saved.buyer == side,
+    is_by_rule: saved.is_settled_by_rule(),
+    mine: division.mine,
+    theirs: division.theirs,
+  }
+}
+
+// The months for which someone owes something, latest first.
+export query unsettled(user: User, db: State) -> List<MonthBalance> {
+  viewer = access.viewer(db, user)
+  expenses = access.expenses(db, viewer).map(row => row.1)
+  var balances = List<MonthBalance>()
+  for month in Set.of(expenses.map(saved => saved.month())) {
+    balance = ledger.balance(viewer.side, month, expenses)
+    if balance != 0 { balances.push(MonthBalance { month, balance }) }
+  }
+
+  balances.sorted_by(it => it.month).reversed()
+}
