@@ -76,3 +76,24 @@ fieldset[name=code] { display: contents }
   min-height: 2.4rem; border-bottom: 1px solid var(--muted-foreground);
   font: italic 1.7rem/1.3 "Snell Roundhand", "Segoe Script", var(--font-heading); color: var(--person);
 }
+
+/* Months */
+.figure, .month-link {
+  display: grid; border-radius: 1.1rem; color: inherit; text-decoration: none;
+  background: linear-gradient(110deg,
+    color-mix(in srgb, var(--mine) 15%, var(--card)),
+    color-mix(in srgb, var(--primary) 11%, var(--card)),
+    color-mix(in srgb, var(--theirs) 16%, var(--card)));
+}
+.figure { gap: 1rem; padding: 2.25rem 1.25rem; justify-items: center; text-align: center }
+#figure { font: 1.5rem var(--font-heading) }
+#figure strong { display: block; font-size: clamp(2.5rem, 9vw, 4rem); line-height: 1.15 }
+.month-link { padding: 0.8rem 1.1rem }
+.month-link span { font: 1.25rem var(--font-heading) }
+.month-link:hover span { text-decoration: underline }
+.working { display: grid; grid-template-columns: 1fr; gap: 0.5rem; font-variant-numeric: tabular-nums }
+.working > div { display: flex; justify-content: space-between; gap: 1rem }
+.working > :last-child { padding-top: 0.5rem; border-top: 1px solid var(--border); font-weight: 600 }
+.by-category { display: grid; grid-template-columns: auto 1fr auto; gap: 0.7rem 1rem; align-items: center }
+.by-category > * { grid-column: auto; margin: 0 }
+.by-category .bar { min-width: 6px }

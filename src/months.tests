@@ -1,3 +1,4 @@
+import test_tabs { css }
 import server/scenarios { TestClient }
 import ./main { play }
 import ./negotiation { agree_to, latest, offer }
@@ -46,5 +47,50 @@ test "a purchase counts in the month of its date, and a month that's even isn't 
     agree_to(bo, offer(ann, bought("Hat", 8.00, on: "2027-01-01"), :percent(100)))
     expect bo.send(Server.months.unsettled()).map(it => "{it.month}: {it.balance}")
       == ["2027-03: -382.50", "2027-02: 30.00", "2026-03: -4.00"]
+  })
+}
+
+// ## Through the page
+
+test "both partners see one figure, and how it adds up" with scenarios, test_tabs {
+  play(() => {
+    (anns_account, bos_account) = couple_with_history()
+    (ann, bo) = (anns_account.open_tab("/"), bos_account.open_tab("/months/2027-03"))
+    expect ann.texts(css(".month-link > *"))
+      == ["March 2027", "Bo owes you $382.50", "February 2027", "You owe Bo $30.00"]
+    ann.click("Month")
+    expect ann.texts(css("#figure")) == ["Bo owes you $382.50"]
+    expect bo.texts(css("#figure")) == ["You owe Ann $382.50"]
+    expect ann.texts(css(".working dd")) == ["$1,010.01", "$627.51", "$382.50"]
+    expect bo.texts(css(".working dd")) == ["$30.00", "$412.50", "$382.50"]
+    expect bo.is_visible("1 open offer isn't counted")
+    expect bo.texts(css(".month-link > *")) == ["February 2027", "Ann owes you $30.00"]
+
+    ann.click("Previous month")
+    expect ann.texts(css("#figure")) == ["You owe Bo $30.00"]
+    bo.click("Next month")
+    expect bo.texts(css("h1, #figure")) == ["April 2027", "You're even"]
+  })
+}
+
+test "the table and the categories have just the month's agreed purchases"
+    with scenarios, test_tabs {
+  play(() => {
+    tab = couple_with_history().0.open_tab("/months/2027-03")
+    expect tab.texts(css("td")).chunks(7).map(row => row.join(" | ")) == [
+      "Market | Groceries | Mar 1, 2027 | $10.01 | You | $5.01 | $5.00",
+      "Cheese | Groceries | Mar 1, 2027 | $30.00 | Bo | $22.50 | $7.50",
+      "Rent | Housing | Mar 1, 2027 | $1,000.00 | You | $600.00 | $400.00",
+    ]
+    expect tab.is_visible("Where $1,040.01 went")
+    expect tab.is_visible("You $627.51") and tab.is_visible("Bo $412.50")
+    expect tab.texts(css(".by-category dt, .by-category .number"))
+      == ["Housing", "$1,000.00", "Groceries", "$40.01"]
+
+    // Each bar is as long as its total, and is divided as the shares are.
+    bars = tab.bounding_boxes(css(".bar")).map(box => box.width)
+    anns_parts = tab.bounding_boxes(css(".bar .mine")).map(box => box.width)
+    expect (bars[1] / bars[0]).to_fixed(2) == "0.04"
+    expect (anns_parts[0] / bars[0]).to_fixed(2) == "0.60"
   })
 }

@@ -1,16 +1,19 @@
 // The first screen has everything that's waiting for either partner.
 import ../../src/agenda { Agenda }
+import ../../src/months
 import ../../src/pairing { Home }
 import ../../src/shared { SharedPurchase }
 import ./category_icon { CategoryIcon }
 import ./purchase_card { PurchaseCard }
 import ./rule_card { RuleCard }
 import ./shell { Shell, decision_count }
+import ./unsettled_months { UnsettledMonths }
 import ./words { cash }
 
 view AgendaScreen() at "/" in Shell {
   live home = await Server.pairing.home()
   live todo = await Server.agenda.current()
+  live unsettled = await Server.months.unsettled()
 
   <title>"To decide"</title>
   <header>
@@ -23,6 +26,7 @@ view AgendaScreen() at "/" in Shell {
       <TheirTurn home={@home} todo={@todo}/>
     </div>
     <aside class="stack">
+      <UnsettledMonths title="Who owes whom" home={@home} months={@unsettled}/>
       <LatelyAgreed home={@home} items={@todo.lately_agreed}/>
     </aside>
   </div>

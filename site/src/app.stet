@@ -6,6 +6,7 @@ import site
 import ./layout { Doorstep }
 import ./account_screen
 import ./agenda_screen
+import ./month_screen
 import ./pairing_screen
 import ./private_screen
 import ./reset_screens

@@ -3,23 +3,14 @@ import editing { Draft }
 import widgets/dialog
 import ../../share/purchase { Category, Purchase }
 import ../../src/purchases { OwnPurchase }
+import ./calendar
 import ./layout { Field }
-import ./words { today }
 
 pub view NewPurchaseForm() {
-  var day = today()
   var draft = Draft<Purchase>.blank().preset((edit new) => {
     new.category.set(:groceries)
-    new.date.set(@day)
+    new.date.set(calendar.today)
   })
-
-  // A tab that's left open overnight mustn't go on offering yesterday.
-  task follow_date {
-    loop {
-      await sleep(1m)
-      @day = today()
-    }
-  }
 
   <form
     class="card purchase-form"

@@ -5,6 +5,7 @@ import router
 import widgets/menus
 import ../../src/agenda { Agenda }
 import ../../src/pairing
+import ./calendar
 import ./layout { Brand, Layout }
 
 pub view Shell(children: view()) in Layout {
@@ -26,6 +27,9 @@ pub view Shell(children: view()) in Layout {
           }
         </NavLink>
         <NavLink section="private" href="/private"><Icon name={icons.lock}/>"Private"</NavLink>
+        <NavLink section="months" href="/months/{calendar.today.year_month()}">
+          <Icon name={icons.scale}/>"Month"
+        </NavLink>
         <NavLink section="rules" href="/rules"><Icon name={icons.signature}/>"Rules"</NavLink>
       </nav>
       <AccountMenu name={@home.my_name}/>

@@ -7,10 +7,12 @@ import ../../src/standing_rules { MyTerms }
 
 pub fn cash(home: Home, amount: Money) -> Text { locale.money(amount, home.currency.code) }
 
-// The date where the reader is.
-pub fn today() -> time.Date {
-  now = Clock.now()
-  locale.local_date(now) else time.date(now)
+pub fn month_name(month: time.YearMonth) -> Text { locale.date(month.first_day(), :month_and_year) }
+
+// Says who owes whom, given what the reader is owed.
+pub fn direction(home: Home, balance: Money) -> Text {
+  if balance == 0 { return "You're even" }
+  if balance > 0 { "{home.partner_name} owes you" } else { "You owe {home.partner_name}" }
 }
 
 // The subject of a sentence.

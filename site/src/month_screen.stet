@@ -1,0 +1,67 @@
+// The monthly page has one figure for who owes whom, and then what's behind it.
+import icons { Icon }
+import time { YearMonth }
+import ../../src/months { Statement }
+import ../../src/pairing { Home }
+import ./month_details { ByCategory, LinesTable, Working }
+import ./shell { Shell }
+import ./unsettled_months { UnsettledMonths }
+import ./words { cash, direction, month_name }
+
+view MonthScreen(month: YearMonth) at "/months/{month}" in Shell {
+  live home = await Server.pairing.home()
+  live statement = await Server.months.statement(month)
+  live unsettled = await Server.months.unsettled()
+  live others = @unsettled.filter(it => it.month != month)
+
+  <title>{month_name(month)}</title>
+  <header>
+    <h1>{month_name(month)}</h1>
+    <div class="row">
+      if month.plus_months(-1) is some(previous) {
+        <a class="button icon" href="/months/{previous}" aria-label="Previous month">
+          <Icon name={icons.chevron_left}/>
+        </a>
+      }
+      if month.plus_months(1) is some(next) {
+        <a class="button icon" href="/months/{next}" aria-label="Next month">
+          <Icon name={icons.chevron_right}/>
+        </a>
+      }
+    </div>
+  </header>
+  <div class="with-aside">
+    <div class="stack">
+      <Figure home={@home} statement={@statement}/>
+      if not @statement.lines.is_empty() { <ByCategory home={@home} lines={@statement.lines}/> }
+    </div>
+    <aside class="stack">
+      <Working home={@home} statement={@statement}/>
+      if not @others.is_empty() {
+        <UnsettledMonths title="Other months" home={@home} months={@others}/>
+      }
+    </aside>
+  </div>
+  <section>
+    <h2>"What you agreed"</h2>
+    if @statement.lines.is_empty() {
+      <p class="empty">"You haven't agreed on any purchase from this month."</p>
+    } else {
+      <LinesTable home={@home} lines={@statement.lines}/>
+    }
+  </section>
+}
+
+view Figure(home: Home, statement: Statement) {
+  <div class="figure">
+    <p id="figure">
+      {direction(home, statement.balance)}
+      if statement.balance != 0 { " " <strong>{cash(home, statement.balance.abs())}</strong> }
+    </p>
+    if statement.open_count > 0 {
+      <a href="/">
+        "{statement.open_count.with_noun("open offer isn't", "open offers aren't")} counted"
+      </a>
+    }
+  </div>
+}
