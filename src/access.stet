@@ -6,6 +6,7 @@ import server/private_rows { Private, Reader }
 import ../share/purchase { Category, Purchase }
 import ./model/expense { Expense }
 import ./model/household { Household, Invitation, Person, Side }
+import ./model/ledger { Repayment }
 import ./model/standing_rule { StandingRule }
 import ./state { State }
 
@@ -94,6 +95,16 @@ pub fn current_rule(db: State, viewer: Viewer, category: Category) -> (Text, Sta
   ((_, id), _) = try db.standing_rules.find(it => it.current, viewer.key(category.name))
   rule = try db.standing_rules.get(viewer.key(id))
   if rule.is_current_for(category) { (id, rule) } else { none }
+}
+
+// ## Repayments
+
+pub fn repayments(db: State, viewer: Viewer) -> List<(Text, Repayment)> {
+  db.repayments.all().under(viewer.household_id).to_list().map(((key, saved)) => (key.1, saved))
+}
+
+pub fn repayment(db: State, viewer: Viewer, id: Str) -> Repayment {
+  db.repayments.get(viewer.key(id)) else fail calls.not_found("That repayment has been removed.")
 }
 
 // ## Private purchases

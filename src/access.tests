@@ -3,9 +3,11 @@ import server/scenarios { TestClient, anonymous }
 import server/two_worlds
 import ./account { joined }
 import ./main { play }
+import ./months { march_balance }
 import ./negotiation { agree_to, latest, offer }
 import ./pairing { couple, first_invitation, send_invitation }
 import ./purchases { bought }
+import ./repayments { repaying }
 import ./standing_rules { sign_grocery_rule }
 
 // This finds each export by itself, and fails if a stranger can use it to see or change anything.
@@ -34,6 +36,7 @@ fn set_up_users(name: Str) -> Customer {
   _ = user.send(Server.purchases.add(bought("Milk for {name}", 2.50)))
   negotiate(user, partner, name)
   sign_grocery_rule(user, partner)
+  partner.send(repaying(1.00, march_balance(partner)))
   Customer { people: [user, partner], refused: [(signed_out, "/_calls/pairing/progress")] }
 }
 

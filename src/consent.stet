@@ -4,6 +4,7 @@
 // `was` is none for a row that's being added, and `now` for one that's being removed.
 import ./model/expense { Expense }
 import ./model/household { Side }
+import ./model/ledger { Repayment }
 import ./model/standing_rule { StandingRule }
 
 // Only its buyer puts a purchase forward or takes it back, and it doesn't change in between.
@@ -50,4 +51,15 @@ pub fn signs_for_self(side: Side, was: StandingRule?, now: StandingRule?) -> Boo
   }
 
   keeps_their_signature and later.terms == earlier.terms and earlier.ended is none
+}
+
+// Only its receiver confirms a repayment, and then only its sender can remove it.
+pub fn respects_receiver(side: Side, was: Repayment?, now: Repayment?) -> Bool {
+  match (was, now) {
+    (none, none) => true
+    (none, some(added)) => not added.is_confirmed or added.sender != side
+    (some(removed), none) => not removed.is_confirmed or removed.sender == side
+    (some(earlier), some(later)) => earlier.sender != side
+      and later == Repayment { ..earlier, is_confirmed: true }
+  }
 }

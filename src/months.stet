@@ -4,10 +4,10 @@ import time { YearMonth }
 import server/backend { User }
 import ../share/money { Money }
 import ../share/purchase { Purchase }
-import ./access
+import ./access { Viewer }
 import ./model/expense { Expense }
 import ./model/household { Side }
-import ./model/ledger
+import ./model/ledger { Repayment }
 import ./shared
 import ./state { State }
 
@@ -23,18 +23,47 @@ pub data Line {
 
 pub Line is fields.Fields
 
+pub data ShownRepayment {
+  key id: Text,
+  month: YearMonth,
+  is_mine: Bool,
+  amount: Money,
+  at: Moment,
+  is_confirmed: Bool,
+}
+
+pub fn ShownRepayment.new(id: Str, saved: Repayment, side: Side) -> ShownRepayment {
+  Repayment { month, sender, amount, at, is_confirmed } = saved
+  ShownRepayment { id, month, is_mine: sender == side, amount, at, is_confirmed }
+}
+
 // `balance` is what the reader is owed. `open_count` is how many of the month's purchases have an
 // offer waiting.
-pub data Statement { balance: Money, lines: List<Line>, open_count: Int }
+pub data Statement {
+  balance: Money,
+  lines: List<Line>,
+  repayments: List<ShownRepayment>,
+  open_count: Int,
+}
 
 pub data MonthBalance { month: YearMonth, balance: Money }
 
 export query statement(user: User, db: State, month: YearMonth) -> Statement {
-  viewer = access.viewer(db, user)
+  statement_for(db, access.viewer(db, user), month)
+}
+
+pub fn statement_for(db: State, viewer: Viewer, month: YearMonth) -> Statement {
   in_month = access.expenses(db, viewer).filter(((_, saved)) => saved.month() == month)
+  repaid = access.repayments(db, viewer).filter(((_, saved)) => saved.month == month)
   Statement {
-    balance: ledger.balance(viewer.side, month, in_month.map(row => row.1)),
+    balance: ledger.balance(
+      viewer.side,
+      month,
+      in_month.map(row => row.1),
+      repaid.map(row => row.1),
+    ),
     lines: in_month.filter_map(((id, saved)) => line(id, saved, viewer.side)),
+    repayments: repaid.map(((id, saved)) => ShownRepayment(id, saved, viewer.side)),
     open_count: in_month.count(((_, saved)) => saved.offer is not none),
   }
 }
@@ -58,9 +87,10 @@ fn line(id: Str, saved: Expense, side: Side) -> Line? {
 export query unsettled(user: User, db: State) -> List<MonthBalance> {
   viewer = access.viewer(db, user)
   expenses = access.expenses(db, viewer).map(row => row.1)
+  repayments = access.repayments(db, viewer).map(row => row.1)
   var balances = List<MonthBalance>()
-  for month in Set.of(expenses.map(saved => saved.month())) {
-    balance = ledger.balance(viewer.side, month, expenses)
+  for month in Set.of(expenses.map(saved => saved.month()) + repayments.map(saved => saved.month)) {
+    balance = ledger.balance(viewer.side, month, expenses, repayments)
     if balance != 0 { balances.push(MonthBalance { month, balance }) }
   }
 

@@ -8,6 +8,7 @@ import ./months
 import ./negotiation
 import ./pairing
 import ./purchases
+import ./repayments
 import ./reset
 import ./shared
 import ./standing_rules
@@ -28,6 +29,7 @@ pub fn add(edit router: backend.Router) {
   negotiation.add_routes(edit router)
   pairing.add_routes(edit router)
   purchases.add_routes(edit router)
+  repayments.add_routes(edit router)
   reset.add_routes(edit router)
   shared.add_routes(edit router)
   standing_rules.add_routes(edit router)

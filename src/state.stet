@@ -8,6 +8,7 @@ import ../share/purchase { Purchase }
 import ./consent
 import ./model/expense { Expense }
 import ./model/household { Household, Invitation, Person, Side }
+import ./model/ledger { Repayment }
 import ./model/standing_rule { StandingRule }
 
 pub type State {
@@ -24,6 +25,7 @@ pub type State {
   pub expenses: store.Table<(Text, Text), Private<Expense>> = store.Table(),
 
   // By household and id.
+  pub repayments: store.Table<(Text, Text), Repayment> = store.Table(),
   pub standing_rules: store.Table<(Text, Text), StandingRule, store.InMemory, RuleIndexes> =
     store.Table(),
 }
@@ -73,7 +75,8 @@ pub State is saved_state.Stored {
   // This runs after every change, and nothing is saved if a rule is broken. Each `proved require`
   // has `stet prove` show that no mutation can break that rule.
   fn rules(before: State, after: State, edit tx: saved_state.Tx) {
-    State { people, invitations, households, purchases, expenses, standing_rules } = after
+    State { people, invitations, households, purchases, expenses, repayments, standing_rules } =
+      after
     my_email = before.people.get(tx.user_id)?.email
 
     own_profile = people.all_changes(before.people, (id, _, _) => id == tx.user_id)
@@ -130,6 +133,13 @@ pub State is saved_state.Stored {
 
     kept_both_signed = tx.keeps_rule("no standing rule applies until both have signed", both_signed)
     proved require kept_both_signed
+
+    fair_repayments = repayments.all_changes(before.repayments, (key, was, now) => {
+      before.side_in(key.0, tx.user_id) is some(side) and consent.respects_receiver(side, was, now)
+    })
+
+    kept_repayments = tx.keeps_rule("a repayment counts on its receiver's word", fair_repayments)
+    proved require kept_repayments
   }
 }
 

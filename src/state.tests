@@ -3,6 +3,7 @@
 import ../share/split { Percent }
 import ./model/expense { Agreement, Offer }
 import ./model/standing_rule { Ending, Terms }
+import ./months { march }
 import ./purchases { bought }
 
 // Returns whether the rules let `user_id` make this edit to `before`.
@@ -154,4 +155,31 @@ test "no standing rule applies until both have signed, and then only on its term
   expect not settles(signed_by_both, anns_percent: 40)
   for_pets = Terms { category: :pets, first_percent: 60 }
   expect not settles(StandingRule { ..signed_by_both, terms: for_pets })
+}
+
+// ## Repayments
+
+fn who_may_change_repayment(was: Repayment?, now: Repayment?) -> Text {
+  var before = paired_state()
+  if was is some(row) { before.repayments.put(key, row) }
+  who_may(before, db => {
+    if now is some(row) { db.repayments.put(key, row) } else { db.repayments.remove(key) }
+  })
+}
+
+test "only its receiver confirms a repayment, and then only its sender removes it" {
+  from_bo = Repayment {
+    month: march,
+    sender: :second,
+    amount: 5.00,
+    at: Moment.epoch(),
+    is_confirmed: false,
+  }
+
+  confirmed = Repayment { ..from_bo, is_confirmed: true }
+  expect who_may_change_repayment(each(none, some(from_bo)), confirmed) == "ann"
+  expect who_may_change_repayment(from_bo, Repayment { ..confirmed, amount: 1.00 }) == ""
+  expect who_may_change_repayment(confirmed, from_bo) == ""
+  expect who_may_change_repayment(from_bo, none) == "ann bo"
+  expect who_may_change_repayment(confirmed, none) == "bo"
 }

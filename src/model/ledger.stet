@@ -5,9 +5,21 @@ import ../../share/split { shares }
 import ./expense { Expense }
 import ./household { Side }
 
+pub type Sum = Money where it > 0, "Enter an amount above zero."
+
+// Money that one partner has sent the other. It's confirmed once the receiver says that it came.
+pub data Repayment { month: YearMonth, sender: Side, amount: Sum, at: Moment, is_confirmed: Bool }
+
 // What `side` is owed for a month. It's negative if they owe.
-pub fn balance(side: Side, month: YearMonth, expenses: [Expense]) -> Money {
-  claim result.units == expenses.sum(saved => overpaid_cents(side, month, saved))
+pub fn balance(
+  side: Side,
+  month: YearMonth,
+  expenses: [Expense],
+  repayments: [Repayment],
+) -> Money {
+  claim result.units
+    == expenses.sum(saved => overpaid_cents(side, month, saved))
+      + repayments.sum(it => sent_cents(side, month, it) - sent_cents(side.other(), month, it))
 
   var total: Money = 0
   for saved in expenses {
@@ -15,6 +27,11 @@ pub fn balance(side: Side, month: YearMonth, expenses: [Expense]) -> Money {
     agreed = saved.agreed else continue
     owed = shares(saved.purchase.price, agreed.split).partner
     if saved.buyer == side { total += owed } else { total -= owed }
+  }
+
+  for repayment in repayments {
+    if repayment.month != month or not repayment.is_confirmed { continue }
+    if repayment.sender == side { total += repayment.amount } else { total -= repayment.amount }
   }
 
   total
@@ -29,7 +46,13 @@ spec fn overpaid_cents(side: Side, month: YearMonth, saved: Expense) -> Int {
   if saved.buyer == side { price.units - parts.buyer.units } else { 0 - parts.partner.units }
 }
 
+spec fn sent_cents(side: Side, month: YearMonth, repayment: Repayment) -> Int {
+  counts = repayment.is_confirmed and repayment.sender == side and repayment.month == month
+  if counts { repayment.amount.units } else { 0 }
+}
+
 // What one partner is owed is exactly what the other owes.
-pub proof fn figures_mirror(month: YearMonth, expenses: [Expense]) {
-  claim balance(:first, month, expenses).units == -balance(:second, month, expenses).units
+pub proof fn figures_mirror(month: YearMonth, expenses: [Expense], repayments: [Repayment]) {
+  claim balance(:first, month, expenses, repayments).units
+    == -balance(:second, month, expenses, repayments).units
 }

@@ -1,0 +1,55 @@
+// Settling up. The money moves outside the app, and the partners record that here.
+import calls { Seen }
+import server/backend { Tx, User }
+import ./access
+import ./model/ledger { Repayment, Sum }
+import ./months { MonthBalance, ShownRepayment }
+import ./state { State }
+
+// Whoever owes is the sender. It counts at once if it's the other partner who records it.
+export mutation record(
+  user: User,
+  edit db: State,
+  edit tx: Tx,
+  seen: Seen<MonthBalance>,
+  amount: Sum,
+) {
+  viewer = access.viewer(db, user)
+  month = seen.value.month
+  current = months.statement_for(db, viewer, month)
+  seen.check_unchanged(MonthBalance { month, balance: current.balance })
+  if current.repayments.any(it => not it.is_confirmed) {
+    fail calls.invalid("A repayment for this month is already waiting to be confirmed.")
+  }
+
+  if amount > current.balance.abs() {
+    fail calls.invalid("That's more than is owed.", field: "amount")
+  }
+
+  is_owed = current.balance > 0
+  sender = if is_owed { viewer.side.other() } else { viewer.side }
+  repayment = Repayment { month, sender, amount, at: tx.now, is_confirmed: is_owed }
+  db.repayments.insert(viewer.key(tx.new_id()), repayment)
+}
+
+export mutation confirm(user: User, edit db: State, id: Text) {
+  viewer = access.viewer(db, user)
+  saved = access.repayment(db, viewer, id)
+  if saved.sender == viewer.side {
+    fail calls.forbidden("Only your partner can say that it arrived.")
+  }
+
+  db.repayments.put(viewer.key(id), Repayment { ..saved, is_confirmed: true })
+}
+
+export mutation remove(user: User, edit db: State, seen: Seen<ShownRepayment>) {
+  viewer = access.viewer(db, user)
+  id = seen.value.id
+  saved = access.repayment(db, viewer, id)
+  seen.check_unchanged(ShownRepayment(id, saved, viewer.side))
+  if saved.is_confirmed and saved.sender != viewer.side {
+    fail calls.forbidden("Your partner would owe this again, so only they can remove it.")
+  }
+
+  db.repayments.remove(viewer.key(id))
+}
