@@ -1,6 +1,7 @@
 // What a household has to decide, and what it decided last.
 import server/backend { User }
 import ./access
+import ./months { ShownRepayment }
 import ./shared { SharedPurchase }
 import ./standing_rules { Rule }
 import ./state { State }
@@ -12,6 +13,7 @@ pub data Agenda {
   their_turn: List<SharedPurchase>,
   rules_to_sign: List<Rule>,
   rules_for_partner: List<Rule>,
+  unconfirmed: List<ShownRepayment>,
   lately_agreed: List<SharedPurchase>,
 }
 
@@ -27,12 +29,15 @@ export query current(user: User, db: State) -> Agenda {
   agreed.reverse()
   agreed.truncate(recent_count)
 
+  repayments =
+    access.repayments(db, viewer).map(((id, saved)) => ShownRepayment(id, saved, viewer.side))
   book = standing_rules.rulebook(db, viewer)
   Agenda {
     my_turn: open.filter(item => item.offer?.is_mine == false),
     their_turn: open.filter(item => item.offer?.is_mine == true),
     rules_to_sign: book.to_sign,
     rules_for_partner: book.waiting_for_partner,
+    unconfirmed: repayments.filter(it => not it.is_confirmed),
     lately_agreed: agreed.map(((id, saved)) => SharedPurchase(id, saved, viewer.side)),
   }
 }

@@ -1,6 +1,7 @@
 import calls { ExportCall }
 import tasks
-import server/scenarios { TestClient }
+import test_tabs { css }
+import server/scenarios { TestClient, wait }
 import ../share/money { Money }
 import ./main { play }
 import ./months { couple_with_history, march, march_balance }
@@ -56,5 +57,53 @@ test "if a purchase is taken back after it was repaid, the money is owed back" w
     expect ann.send(repaying(0.01, 0)) fails e and e.message == "That's more than is owed."
     ann.send(Server.negotiation.take_back(latest(ann, id)))
     expect bo.send(Server.months.unsettled()) == [MonthBalance { month: march, balance: 400.00 }]
+  })
+}
+
+// ## Through the page
+
+test "Bo repays part of March, Ann confirms it, and she records the rest"
+    with scenarios, test_tabs {
+  play(() => {
+    (anns_account, bos_account) = couple_with_history()
+    (ann, bo) = (anns_account.open_tab("/"), bos_account.open_tab("/months/2027-03"))
+    bo.click("Settle up")
+    bo.type("Amount", "382.51")
+    bo.click("Record it")
+    expect bo.is_visible("That's more than is owed.")
+    bo.type("Amount", "300")
+    bo.click("Record it")
+    expect bo.is_visible("You paid Ann $300.00") and not bo.is_visible("It arrived")
+    expect not bo.is_visible("Settle up")
+    expect bo.texts(css(".working dd")) == ["$30.00", "$412.50", "$382.50"]
+
+    wait(2s)
+    expect ann.texts(css("#my-turn h3")) == ["Bo paid you $300.00", "Unanswered"]
+    expect ann.texts(css("nav .badge")) == ["2"]
+    ann.click("It arrived")
+    ann.click("Month")
+    expect ann.texts(css(".working dt"))
+      == ["You paid", "Less your share", "Less what Bo repaid", "Bo owes you"]
+    expect not ann.is_visible("Remove")
+    ann.click("Settle up")
+    expect ann.value("Amount") == "82.50"
+    ann.set_network(:lost_reply(1))
+    ann.click("Record it")
+
+    wait(45s)
+    expect bo.texts(css("#figure")) == ["You're even"]
+    expect bo.texts(css(".working dd")) == ["$30.00", "$412.50", "$382.50", "$0.00"]
+  })
+}
+
+test "a repayment that never came is removed" with scenarios, test_tabs {
+  play(() => {
+    (ann, bo) = couple_with_history()
+    bo.send(repaying(300.00, -382.50))
+    expect ann.send(repaying(300.00, 382.50)) fails e and e.message.contains("already waiting")
+    tab = ann.open_tab("/months/2027-03")
+    tab.click("Remove")
+    tab.click("Remove it")
+    expect tab.is_visible("Settle up") and tab.texts(css("#figure")) == ["Bo owes you $382.50"]
   })
 }

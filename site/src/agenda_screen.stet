@@ -5,6 +5,7 @@ import ../../src/pairing { Home }
 import ../../src/shared { SharedPurchase }
 import ./category_icon { CategoryIcon }
 import ./purchase_card { PurchaseCard }
+import ./repayment_parts { RepaymentCard }
 import ./rule_card { RuleCard }
 import ./shell { Shell, decision_count }
 import ./unsettled_months { UnsettledMonths }
@@ -40,15 +41,21 @@ view MyTurn(home: Home, todo: Agenda) {
         "Nothing needs your answer. What {home.partner_name} puts forward will show here."
       </p>
     }
+    for repayment in todo.unconfirmed if not repayment.is_mine {
+      <RepaymentCard home={home} repayment={repayment}/>
+    }
     for rule in todo.rules_to_sign key rule.terms.category { <RuleCard home={home} rule={rule}/> }
     for item in todo.my_turn key item.version.id { <PurchaseCard home={home} item={item}/> }
   </div>
 }
 
 view TheirTurn(home: Home, todo: Agenda) {
-  if todo.their_turn.size + todo.rules_for_partner.size > 0 {
+  live sent = todo.unconfirmed.filter(it => it.is_mine)
+
+  if todo.their_turn.size + todo.rules_for_partner.size + @sent.size > 0 {
     <div class="stack" id="their-turn">
       <h2>"Waiting for {home.partner_name}"</h2>
+      for repayment in @sent { <RepaymentCard home={home} repayment={repayment}/> }
       for rule in todo.rules_for_partner key rule.terms.category {
         <RuleCard home={home} rule={rule}/>
       }

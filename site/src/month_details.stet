@@ -10,19 +10,32 @@ import ./words { cash, direction, who }
 
 pub view Working(home: Home, statement: Statement) {
   live paid = statement.lines.filter(line => line.is_mine).sum(line => line.purchase.price)
+  live confirmed = statement.repayments.filter(it => it.is_confirmed)
+  live sent = @confirmed.filter(it => it.is_mine).sum(it => it.amount)
+  live received = @confirmed.filter(it => not it.is_mine).sum(it => it.amount)
 
   <div class="stack">
     <h2>"How it adds up"</h2>
     <dl class="working">
-      <div><dt>"You paid"</dt><dd>{cash(home, @paid)}</dd></div>
-      <div>
-        <dt>"Less your share"</dt><dd>{cash(home, statement.lines.sum(line => line.mine))}</dd>
-      </div>
-      <div>
-        <dt>{direction(home, statement.balance)}</dt><dd>{cash(home, statement.balance.abs())}</dd>
-      </div>
+      <Term home={home} label="You paid" amount={@paid}/>
+      <Term home={home} label="Less your share" amount={statement.lines.sum(line => line.mine)}/>
+      if @sent > 0 {
+        <Term home={home} label="Plus what you repaid" amount={@sent}/>
+      }
+      if @received > 0 {
+        <Term home={home} label="Less what {home.partner_name} repaid" amount={@received}/>
+      }
+      <Term
+        home={home}
+        label={direction(home, statement.balance)}
+        amount={statement.balance.abs()}
+      />
     </dl>
   </div>
+}
+
+view Term(home: Home, label: Str, amount: Money) {
+  <div><dt>{label}</dt><dd>{cash(home, amount)}</dd></div>
 }
 
 data Spending { key category: Category, mine: Money, theirs: Money }

@@ -1,9 +1,10 @@
 // The monthly page has one figure for who owes whom, and then what's behind it.
 import icons { Icon }
 import time { YearMonth }
-import ../../src/months { Statement }
+import ../../src/months { MonthBalance, Statement }
 import ../../src/pairing { Home }
 import ./month_details { ByCategory, LinesTable, Working }
+import ./repayment_parts { RepaymentCard, SettleUp }
 import ./shell { Shell }
 import ./unsettled_months { UnsettledMonths }
 import ./words { cash, direction, month_name }
@@ -32,7 +33,8 @@ view MonthScreen(month: YearMonth) at "/months/{month}" in Shell {
   </header>
   <div class="with-aside">
     <div class="stack">
-      <Figure home={@home} statement={@statement}/>
+      <Figure home={@home} month={month} statement={@statement}/>
+      for repayment in @statement.repayments { <RepaymentCard home={@home} repayment={repayment}/> }
       if not @statement.lines.is_empty() { <ByCategory home={@home} lines={@statement.lines}/> }
     </div>
     <aside class="stack">
@@ -52,12 +54,15 @@ view MonthScreen(month: YearMonth) at "/months/{month}" in Shell {
   </section>
 }
 
-view Figure(home: Home, statement: Statement) {
+view Figure(home: Home, month: YearMonth, statement: Statement) {
   <div class="figure">
     <p id="figure">
       {direction(home, statement.balance)}
       if statement.balance != 0 { " " <strong>{cash(home, statement.balance.abs())}</strong> }
     </p>
+    if statement.balance != 0 and statement.repayments.all(it => it.is_confirmed) {
+      <SettleUp home={home} owed={MonthBalance { month, balance: statement.balance }}/>
+    }
     if statement.open_count > 0 {
       <a href="/">
         "{statement.open_count.with_noun("open offer isn't", "open offers aren't")} counted"

@@ -39,7 +39,9 @@ pub view Shell(children: view()) in Layout {
 }
 
 // How many things are waiting for the reader's answer.
-pub fn decision_count(todo: Agenda) -> Int { todo.my_turn.size + todo.rules_to_sign.size }
+pub fn decision_count(todo: Agenda) -> Int {
+  todo.my_turn.size + todo.rules_to_sign.size + todo.unconfirmed.count(it => not it.is_mine)
+}
 
 // `section` is the first segment of the paths that this link stands for.
 view NavLink(section: Str, children: view(), ...a) {

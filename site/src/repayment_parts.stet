@@ -1,0 +1,87 @@
+// Recording a repayment, and answering one.
+import calls
+import locale
+import widgets/dialog
+import ../../src/months { MonthBalance, ShownRepayment }
+import ../../src/pairing { Home }
+import ../../src/repayments
+import ./layout { Field }
+import ./words { cash, month_name }
+
+pub view SettleUp(home: Home, owed: MonthBalance) {
+  live decision = calls.deciding_on(owed)
+  var is_open = false
+
+  <button class="primary" on.click={@is_open = true}>"Settle up"</button>
+  if @is_open {
+    <dialog.Dialog aria-label="Record a repayment" on.close={@is_open = false}>
+      <form
+        on.submit={
+          await Server.repayments.record(@decision.seen, form)
+          @is_open = false
+        }
+      >
+        <h2>"Settle up for {month_name(owed.month)}"</h2>
+        <p>
+          if owed.balance > 0 {
+            "Record what {home.partner_name} has paid you. It counts at once."
+          } else {
+            "Record what you've paid {home.partner_name}. It counts when they confirm it."
+          }
+        </p>
+        <Field
+          label="Amount"
+          name="amount"
+          inputmode="decimal"
+          required
+          value="{owed.balance.abs()}"
+        />
+        <footer>
+          <button type="button" on.click={@is_open = false}>"Cancel"</button>
+          <button class="primary">"Record it"</button>
+        </footer>
+      </form>
+    </dialog.Dialog>
+  }
+}
+
+pub view RepaymentCard(home: Home, repayment: ShownRepayment) {
+  live decision = calls.deciding_on(repayment)
+  live amount = cash(home, repayment.amount)
+
+  fn remove() {
+    if await dialog.confirm(
+      "Remove the repayment of {@amount}?",
+      accept: "Remove it",
+      is_destructive: true,
+    ) {
+      await Server.repayments.remove(@decision.seen)
+    }
+  }
+
+  <article class="card row repayment">
+    <div>
+      <h3>
+        if repayment.is_mine {
+          "You paid {home.partner_name} {@amount}"
+        } else {
+          "{home.partner_name} paid you {@amount}"
+        }
+      </h3>
+      <small class="muted">
+        "For {month_name(repayment.month)} · {locale.moment_date(repayment.at)} · "
+        if repayment.is_confirmed { "Received" } else { "Not confirmed yet" }
+      </small>
+    </div>
+    <div class="row end">
+      if not repayment.is_confirmed and not repayment.is_mine {
+        <button class="primary" on.click={await Server.repayments.confirm(repayment.id)}>
+          "It arrived"
+        </button>
+      }
+      if not repayment.is_confirmed or repayment.is_mine {
+        <button class="ghost" on.click={await remove()}>"Remove"</button>
+      }
+    </div>
+  </article>
+}
