@@ -1,14 +1,15 @@
+import calls { Seen }
 import server/access_test { Customer }
 import server/scenarios { TestClient, anonymous }
 import server/two_worlds
 import ./account { joined }
 import ./main { play }
-import ./months { march_balance }
+import ./months { couple_with_history, march_balance }
 import ./negotiation { agree_to, latest, offer }
-import ./pairing { couple, first_invitation, send_invitation }
+import ./pairing { first_invitation, send_invitation }
 import ./purchases { bought }
-import ./repayments { repaying }
-import ./standing_rules { sign_grocery_rule }
+import ./repayments { first_repayment, repaying }
+import ./standing_rules { agree_on_groceries, bos_terms, rules_of, sign_grocery_rule }
 
 // This finds each export by itself, and fails if a stranger can use it to see or change anything.
 test "each route keeps strangers apart" with scenarios {
@@ -21,10 +22,18 @@ test "each route keeps strangers apart" with scenarios {
 test "nobody else can tell that a private purchase exists" with scenarios {
   set_time_limit(5m)
   two_worlds.run(play, worlds => {
-    (ann, bo) = couple()
-    _ = worlds.secretly(owner: ann, outsiders: [bo, anonymous()], () => {
+    (ann, bo) = couple_with_history()
+    agree_on_groceries(ann, bo)
+    _ = worlds.secretly(owner: ann, outsiders: [bo, joined("Mal"), anonymous()], () => {
       ann.post_call(Server.purchases.add(bought("Ring", 900.00)))
     })
+
+    // These calls only work with the right arguments, which the test wouldn't guess.
+    bo.send(Server.standing_rules.sign(bos_terms))
+    bo.send(Server.standing_rules.set_aside(Seen.of(rules_of(bo).waiting_for_partner[0])))
+    bo.send(repaying(1.00, march_balance(bo)))
+    bo.send(Server.repayments.remove(Seen.of(first_repayment(bo))))
+    negotiate(ann, bo, "Ann")
   })
 }
 
@@ -37,6 +46,8 @@ fn set_up_users(name: Str) -> Customer {
   negotiate(user, partner, name)
   sign_grocery_rule(user, partner)
   partner.send(repaying(1.00, march_balance(partner)))
+  partner.send(Server.repayments.remove(Seen.of(first_repayment(partner))))
+  partner.send(repaying(2.00, march_balance(partner)))
   Customer { people: [user, partner], refused: [(signed_out, "/_calls/pairing/progress")] }
 }
 

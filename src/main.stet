@@ -14,6 +14,7 @@ import server/private_rows
 import server/saved_state
 import ./access
 import ./routes
+import ./secrecy  // so that a release proves it
 import ./state { database }
 
 // Only these can look inside a private row. The first two have claims about whom they read for, and
