@@ -15,15 +15,20 @@
 .avatar:is(.mine, .theirs) { background: var(--person); color: var(--background) }
 
 h1 { font-size: 2rem }
-h2 { font-size: 1.3rem }
+h2 { font: 600 1.35rem var(--font-heading) }
+:is(article, dialog form, .figure, .conversation) :is(h2, h3, p) { margin: 0 }
+main > hgroup { margin-bottom: 0.75rem }
 h1, h2, h3, p { overflow-wrap: anywhere }
-.shell > main { max-width: 68rem }
+.shell nav .badge { background: var(--primary); color: var(--primary-foreground) }
 .brand { font-family: var(--font-heading); font-size: 1.2rem }
 .brand svg { width: 2.1rem; height: 1.4rem }
 
 /* Signing in, and the other screens that come before there's a household. */
 main.doorstep { max-width: 30rem; padding-top: 8vh }
-.doorstep .brand { display: flex; gap: 0.5rem; align-items: center; color: inherit; text-decoration: none }
+.doorstep .brand {
+  display: flex; gap: 0.5rem; align-items: center; margin-bottom: 1rem;
+  font-weight: 600; color: inherit; text-decoration: none;
+}
 .signed-out { visibility: hidden }
 .sign-in-again { width: 26rem; border: 0; background: none; box-shadow: none }
 .sign-in-again[open] { display: grid; gap: 1rem }
@@ -37,6 +42,7 @@ fieldset[name=code] { display: contents }
   display: grid; place-items: center; flex: none; width: 2.25rem; height: 2.25rem; border-radius: 30%;
   color: var(--primary-text); background: color-mix(in srgb, var(--primary) 11%, transparent);
 }
+td .category-icon { width: 1.8rem; height: 1.8rem }
 .row-actions { flex-wrap: nowrap; justify-content: end; --gap: 0.25rem }
 .purchase-form { display: grid; grid-template-columns: 1fr 1fr; align-items: start; max-width: none }
 .purchase-form > :first-child { grid-column: span 2 }
@@ -58,7 +64,7 @@ fieldset[name=code] { display: contents }
 .split-dialog { width: 30rem }
 .split-dialog .segmented { display: flex; width: 100% }
 .split-dialog .segmented > button { flex: 1 }
-.split-dialog [type=range] { width: 100%; accent-color: var(--mine) }
+.split-dialog [type=range] { width: 100% }
 
 /* Negotiating */
 .with-aside { display: grid; gap: 2.5rem; grid-template-columns: minmax(0, 1fr); align-items: start }
@@ -92,8 +98,11 @@ fieldset[name=code] { display: contents }
 .month-link span { font: 1.25rem var(--font-heading) }
 .month-link:hover span { text-decoration: underline }
 .working { display: grid; grid-template-columns: 1fr; gap: 0.5rem; font-variant-numeric: tabular-nums }
-.working > div { display: flex; justify-content: space-between; gap: 1rem }
+.working > div { display: flex; justify-content: space-between; align-items: baseline; gap: 1rem }
+:is(.working, .by-category) :is(dt, dd) { margin: 0; font-size: inherit; color: inherit }
 .working > :last-child { padding-top: 0.5rem; border-top: 1px solid var(--border); font-weight: 600 }
 .by-category { display: grid; grid-template-columns: auto 1fr auto; gap: 0.7rem 1rem; align-items: center }
-.by-category > * { grid-column: auto; margin: 0 }
+.by-category .number { text-align: end }
+.repayment { align-items: center }
 .by-category .bar { min-width: 6px }
+.agreed { margin-top: 1.25rem }

@@ -132,6 +132,9 @@ test "the dialog starts at the rule's split, and the rule can be ended" with sce
     expect tab.texts(css(".share")) == ["You $2.00 40%", "Ann $3.00 60%"]
     tab.click("Send to Ann")
     tab.click("To decide")
+    expect tab.is_visible("Your share: $2.00 of $5.00, by rule")
+    tab.click("Month")
+    expect tab.texts(css("td:has(.badge) a")) == ["Bread"]
     tab.click("Bread")
     expect tab.is_visible("You used your standing rule: $2.00 for you and $3.00 for Ann")
 

@@ -64,10 +64,10 @@ pub view ByCategory(home: Home, lines: List<Line>) {
   <div class="stack">
     <div class="row">
       <h2>"Where {cash(home, @rows.sum(row => row.total()))} went"</h2>
-      <span class="share mine end">"You {cash(home, @rows.sum(row => row.mine))}"</span>
-      <span class="share theirs">
-        "{home.partner_name} {cash(home, @rows.sum(row => row.theirs))}"
-      </span>
+      <div class="row end">
+        <span class="share mine">"You {cash(home, @rows.sum(row => row.mine))}"</span>
+        <span class="share theirs">"{home.partner_name} {cash(home, @rows.sum(row => row.theirs))}"</span>
+      </div>
     </div>
     <dl class="by-category">
       for row in @rows {
@@ -89,7 +89,7 @@ pub view LinesTable(home: Home, lines: List<Line>) {
   live columns = purchase_columns() + [
     data_table.column("is_mine", "Paid by", searchable: false),
     data_table.column("mine", "Your share"),
-    data_table.column("theirs", "{home.partner_name}'s share"),
+    data_table.column("theirs", "{home.partner_name}'s share", cell_class: "wide-only"),
   ]
   live table = data_table.table(lines, line => line.id, @columns, default_sort: "-purchase.date")
 

@@ -44,14 +44,14 @@ view MonthScreen(month: YearMonth) at "/months/{month}" in Shell {
       }
     </aside>
   </div>
-  <section>
+  <div class="stack agreed">
     <h2>"What you agreed"</h2>
     if @statement.lines.is_empty() {
       <p class="empty">"You haven't agreed on any purchase from this month."</p>
     } else {
       <LinesTable home={@home} lines={@statement.lines}/>
     }
-  </section>
+  </div>
 }
 
 view Figure(home: Home, month: YearMonth, statement: Statement) {

@@ -12,7 +12,7 @@ import ./split_dialog { Proposal, SplitDialog }
 import ./words { cash, who }
 
 pub view PurchaseCard(home: Home, item: SharedPurchase) {
-  <article class="card stack purchase-card">
+  <article class="card stack">
     <PurchaseHeading home={home} purchase={item.purchase} is_mine={item.is_mine}>
       <h3><a href="/shared/{item.version.id}">{item.purchase.title}</a></h3>
     </PurchaseHeading>
@@ -57,7 +57,7 @@ view Moves(home: Home, item: SharedPurchase) {
     }
   }
 
-  <div class="row moves">
+  <div class="row">
     if item.offer is none {
       <button on.click={@is_countering = true}>"Propose another split"</button>
     } else if item.offer?.is_mine == false {

@@ -18,7 +18,7 @@ pub fn purchase_columns() -> List<Column> {
       cell_class: "wide-only",
     ),
     data_table.column("purchase.date", "Date"),
-    data_table.column("purchase.price", "Price"),
+    data_table.column("purchase.price", "Price", cell_class: "card-top"),
   ]
 }
 

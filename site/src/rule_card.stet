@@ -18,7 +18,7 @@ pub view RuleCard(home: Home, rule: Rule) {
           if is_in_force(rule) {
             "What either of you puts forward at this split is agreed at once."
           } else {
-            "You keep agreeing on this split. If you both sign, it will need no answer."
+            "You keep agreeing on this split. Make it a standing rule? It takes both signatures."
           }
         </small>
       </div>
