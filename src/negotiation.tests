@@ -171,3 +171,15 @@ test "an agreement is reopened, kept, and then taken back" with scenarios, test_
     expect tab.address() == "/private" and tab.is_visible("1 purchase, $800.00")
   })
 }
+
+test "the purchase that was just added can be put forward from its toast"
+    with scenarios, test_tabs {
+  play(() => {
+    tab = couple().0.open_tab("/private")
+    add_by_form(tab, "Ring", "900")
+    add_by_form(tab, "Milk", "2")
+    tab.click("Put it forward")
+    tab.click("Send to Bo")
+    expect tab.is_visible("Bo can now see Milk.") and tab.is_visible("1 purchase, $900.00")
+  })
+}

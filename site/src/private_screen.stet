@@ -4,9 +4,10 @@ import icons { Icon }
 import extra/data_table
 import widgets/dialog
 import widgets/menus
+import widgets/toasts
 import ../../src/pairing { Home }
 import ../../src/purchases { OwnPurchase }
-import ../../src/standing_rules { Rule }
+import ../../src/standing_rules
 import ./purchase_forms { NewPurchaseForm, PurchaseEditor }
 import ./purchase_table { PurchaseCell, PurchaseFilters, PurchaseFooter, purchase_columns }
 import ./put_forward { PutForward }
@@ -17,6 +18,23 @@ view PrivateScreen() at "/private" in Shell {
   live home = await Server.pairing.home()
   live mine = await Server.purchases.list()
   live rules = await Server.standing_rules.list()
+  var offered_id = ""
+  var just_added: OwnPurchase? = none
+
+  // This saves looking for the new row, which an old date or a filter may have put out of sight.
+  task announce {
+    restart on @just_added
+
+    added = @just_added else return
+    if await toasts.show_with_button("{added.purchase.title} is saved privately.", "Put it forward") {
+      @offered_id = added.id
+    }
+  }
+
+  fn offer(id: Str) {
+    @just_added = none
+    @offered_id = id
+  }
 
   <title>"Private"</title>
   <hgroup>
@@ -25,22 +43,24 @@ view PrivateScreen() at "/private" in Shell {
       "{@home.partner_name} sees nothing of a purchase, even in a total, until you put it forward."
     </p>
   </hgroup>
-  <NewPurchaseForm/>
+  <NewPurchaseForm on.add={@just_added = value}/>
   if @mine.is_empty() {
     <p class="empty">
       "You have no private purchases. Add one above, and then decide whether to share it."
     </p>
   } else {
-    <PrivateTable home={@home} mine={@mine} in_force={@rules.in_force}/>
+    <PrivateTable home={@home} mine={@mine} on.offer={offer(value)}/>
+  }
+  if @mine.first_where(own => own.id == @offered_id) is some(own) {
+    <PutForward key={own.id} home={@home} own={own} in_force={@rules.in_force} on.close={@offered_id = ""}/>
   }
 }
 
-view PrivateTable(home: Home, mine: List<OwnPurchase>, in_force: List<Rule>) {
+view PrivateTable(home: Home, mine: List<OwnPurchase>, on.offer: Text) {
   live columns = purchase_columns() + [data_table.actions_column("Actions", 190)]
   live table = data_table.table(mine, own => own.id, @columns, default_sort: "-purchase.date")
   live shown = @table.matching_rows()
   var edited_id = ""
-  var offered_id = ""
 
   <PurchaseFilters table={@table}>
     total = @shown.sum(own => own.purchase.price)
@@ -49,7 +69,7 @@ view PrivateTable(home: Home, mine: List<OwnPurchase>, in_force: List<Rule>) {
   <data_table.Table table={@table} label="Private purchases">
     view cell(own, field) {
       if field == "actions" {
-        <RowActions own={own} on.offer={@offered_id = own.id} on.change={@edited_id = own.id}/>
+        <RowActions own={own} on.offer={on.offer(own.id)} on.change={@edited_id = own.id}/>
       } else {
         <PurchaseCell home={home} purchase={own.purchase} field={field}/>
       }
@@ -57,9 +77,6 @@ view PrivateTable(home: Home, mine: List<OwnPurchase>, in_force: List<Rule>) {
   </data_table.Table>
   <PurchaseFooter table={@table}/>
 
-  if mine.first_where(own => own.id == @offered_id) is some(own) {
-    <PutForward home={home} own={own} in_force={in_force} on.close={@offered_id = ""}/>
-  }
   if mine.first_where(own => own.id == @edited_id) is some(own) {
     <PurchaseEditor own={own} on.close={@edited_id = ""}/>
   }

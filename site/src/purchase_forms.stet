@@ -6,7 +6,7 @@ import ../../src/purchases { OwnPurchase }
 import ./calendar
 import ./layout { Field }
 
-pub view NewPurchaseForm() {
+pub view NewPurchaseForm(on.add: OwnPurchase) {
   var draft = Draft<Purchase>.blank().preset((edit new) => {
     new.category.set(:groceries)
     new.date.set(calendar.today)
@@ -18,8 +18,9 @@ pub view NewPurchaseForm() {
     edits={edit @draft}
     key={1}
     on.submit={
-      _ = await Server.purchases.add(form)
+      added = await Server.purchases.add(form)
       form.reset()
+      await on.add(added)
     }
   >
     <PurchaseFields purchase={edit @draft}/>
