@@ -94,3 +94,16 @@ test "the table and the categories have just the month's agreed purchases"
     expect (anns_parts[0] / bars[0]).to_fixed(2) == "0.60"
   })
 }
+
+test "a month can be downloaded as a spreadsheet" with scenarios, test_tabs {
+  play(() => {
+    tab = couple_with_history().1.open_tab("/months/2027-03")
+    tab.click("Download the month")
+    expect tab.downloads()[0].text().trim().split_text("\r\n").list() == [
+      "\u{feff}Date,Purchase,Category,Paid by,Price (USD),Bo's share,Ann's share",
+      "2027-03-01,Market,Groceries,Ann,10.01,5.00,5.01",
+      "2027-03-01,Cheese,Groceries,Bo,30.00,7.50,22.50",
+      "2027-03-01,Rent,Housing,Ann,1000.00,400.00,600.00",
+    ]
+  })
+}

@@ -1,4 +1,7 @@
 // What's behind a month's figure.
+import browser
+import icons { Icon }
+import time
 import extra/data_table
 import ../../share/purchase { Category }
 import ../../share/money { Money }
@@ -6,6 +9,7 @@ import ../../src/months { Line, Statement }
 import ../../src/pairing { Home }
 import ./purchase_table { PurchaseCell, PurchaseFilters, PurchaseFooter, purchase_columns }
 import ./split_bar { Bar }
+import ./spreadsheet
 import ./words { cash, direction, who }
 
 pub view Working(home: Home, statement: Statement) {
@@ -66,7 +70,9 @@ pub view ByCategory(home: Home, lines: List<Line>) {
       <h2>"Where {cash(home, @rows.sum(row => row.total()))} went"</h2>
       <div class="row end">
         <span class="share mine">"You {cash(home, @rows.sum(row => row.mine))}"</span>
-        <span class="share theirs">"{home.partner_name} {cash(home, @rows.sum(row => row.theirs))}"</span>
+        <span class="share theirs">
+          "{home.partner_name} {cash(home, @rows.sum(row => row.theirs))}"
+        </span>
       </div>
     </div>
     <dl class="by-category">
@@ -85,7 +91,7 @@ pub view ByCategory(home: Home, lines: List<Line>) {
   </div>
 }
 
-pub view LinesTable(home: Home, lines: List<Line>) {
+pub view LinesTable(home: Home, month: time.YearMonth, lines: List<Line>) {
   live columns = purchase_columns() + [
     data_table.column("is_mine", "Paid by", searchable: false),
     data_table.column("mine", "Your share"),
@@ -93,7 +99,14 @@ pub view LinesTable(home: Home, lines: List<Line>) {
   ]
   live table = data_table.table(lines, line => line.id, @columns, default_sort: "-purchase.date")
 
-  <PurchaseFilters table={@table}/>
+  <PurchaseFilters table={@table}>
+    <button
+      class="ghost end"
+      on.click={Files.download(File([spreadsheet.text(home, lines)], "ours-{month}.csv"))}
+    >
+      <Icon name={icons.download}/>"Download the month"
+    </button>
+  </PurchaseFilters>
   <data_table.Table table={@table} label="Agreed purchases">
     view cell(line, field) { <LineCell home={home} line={line} field={field}/> }
   </data_table.Table>

@@ -49,7 +49,7 @@ view MonthScreen(month: YearMonth) at "/months/{month}" in Shell {
     if @statement.lines.is_empty() {
       <p class="empty">"You haven't agreed on any purchase from this month."</p>
     } else {
-      <LinesTable home={@home} lines={@statement.lines}/>
+      <LinesTable home={@home} month={month} lines={@statement.lines}/>
     }
   </div>
 }

@@ -26,7 +26,10 @@ view PrivateScreen() at "/private" in Shell {
     restart on @just_added
 
     added = @just_added else return
-    if await toasts.show_with_button("{added.purchase.title} is saved privately.", "Put it forward") {
+    if await toasts.show_with_button(
+      "{added.purchase.title} is saved privately.",
+      "Put it forward",
+    ) {
       @offered_id = added.id
     }
   }
@@ -52,7 +55,13 @@ view PrivateScreen() at "/private" in Shell {
     <PrivateTable home={@home} mine={@mine} on.offer={offer(value)}/>
   }
   if @mine.first_where(own => own.id == @offered_id) is some(own) {
-    <PutForward key={own.id} home={@home} own={own} in_force={@rules.in_force} on.close={@offered_id = ""}/>
+    <PutForward
+      key={own.id}
+      home={@home}
+      own={own}
+      in_force={@rules.in_force}
+      on.close={@offered_id = ""}
+    />
   }
 }
 
