@@ -18,7 +18,8 @@ export query list(user: User, db: State) -> List<OwnPurchase> {
 }
 
 // allow(mass-assignment): the buyer sets every field of a Purchase.
-export mutation add(edit db: State, edit tx: Tx, purchase: Purchase) -> OwnPurchase {
+export mutation add(user: User, edit db: State, edit tx: Tx, purchase: Purchase) -> OwnPurchase {
+  _ = access.viewer(db, user)  // A price means nothing until a household gives it a currency.
   check_date(purchase.date, tx.now)
   save_new(edit db, edit tx, purchase)
 }

@@ -18,7 +18,7 @@ pub fn bought(
 
 test "each person's list has only their own purchases" with scenarios {
   play(() => {
-    (ann, bo) = (joined("Ann"), joined("Bo"))
+    (ann, bo) = couple()
     milk = ann.send(Server.purchases.add(bought("Milk", 2.50)))
     expect ann.send(Server.purchases.list()) == [milk]
     expect bo.send(Server.purchases.list()).is_empty()
@@ -26,9 +26,16 @@ test "each person's list has only their own purchases" with scenarios {
   })
 }
 
+test "someone with no partner can't enter a purchase yet" with scenarios {
+  play(() => {
+    expect joined("Cy").send(Server.purchases.add(bought("Milk", 2.50))) fails e
+      and e.code == "unpaired"
+  })
+}
+
 test "a purchase is dated from 2000 to tomorrow" with scenarios {
   play(() => {
-    ann = joined("Ann")
+    ann = couple().0
     for day in ["2000-01-01", "2027-03-02"] {
       _ = ann.send(Server.purchases.add(bought("Milk", 2.50, on: day)))
     }
@@ -53,7 +60,7 @@ test "not even a partner can edit or delete a private purchase" with scenarios {
 
 test "a screen that's behind can't overwrite or delete a purchase" with scenarios {
   play(() => {
-    ann = joined("Ann")
+    ann = couple().0
     milk = ann.send(Server.purchases.add(bought("Milk", 2.50)))
     _ = ann.send(Server.purchases.update(milk.id, Edit.of(milk.purchase, bought("Tea", 4.00))))
     late = Edit.of(milk.purchase, bought("Jam", 3.00))
