@@ -1,7 +1,7 @@
 // The purchases that have been put forward, as one partner sees them.
 import server/backend { User }
 import ../share/purchase { Purchase }
-import ../share/split { Division, Split, divide }
+import ../share/split { Division, Split, divide, shares }
 import ./access
 import ./model/expense { Expense, Move }
 import ./model/household { Side }
@@ -16,12 +16,14 @@ pub fn Version.new(id: Str, saved: Expense) -> Version {
 
 pub data Turn { is_mine: Bool, move: Move, division: Division, note: Text, at: Moment }
 
+pub data OpenOffer { is_mine: Bool, division: Division, note: Text }
+
 pub data SharedPurchase {
   version: Version,
   purchase: Purchase,
   is_mine: Bool,
   agreed: Division?,
-  offer: Turn?,
+  offer: OpenOffer?,
   conversation: List<Turn>,
 }
 
@@ -44,13 +46,21 @@ pub fn SharedPurchase.new(id: Str, saved: Expense, side: Side) -> SharedPurchase
     purchase: saved.purchase,
     is_mine: saved.buyer == side,
     agreed: saved.agreed.map(agreed => division_for(side, saved, agreed.split)),
-    offer: if saved.offer is none { none } else { conversation.last() },
+    offer: saved.offer.map(offer => OpenOffer {
+      is_mine: offer.by == side,
+      division: division_for(side, saved, offer.split),
+      note: saved.steps.last()?.note else "",
+    }),
     conversation,
   }
 }
 
 pub fn division_for(side: Side, saved: Expense, buyers_part: Split) -> Division {
   claim result.mine + result.theirs == saved.purchase.price
+
+  // Both partners are shown the share that the month's figure counts.
+  claim shares(saved.purchase.price, buyers_part).partner
+    == if saved.buyer == side { result.theirs } else { result.mine }
 
   (price, is_buyer) = (saved.purchase.price, saved.buyer == side)
   divide(price, if is_buyer { buyers_part } else { buyers_part.rest(price) }, is_buyer)
