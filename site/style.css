@@ -29,6 +29,7 @@ main.doorstep { max-width: 30rem; padding-top: 8vh }
   display: flex; gap: 0.5rem; align-items: center; margin-bottom: 1rem;
   font-weight: 600; color: inherit; text-decoration: none;
 }
+.problem { max-width: 34rem; margin-inline: auto; padding: 12vh 1rem; text-align: center }
 .signed-out { visibility: hidden }
 .sign-in-again { width: 26rem; border: 0; background: none; box-shadow: none }
 .sign-in-again[open] { display: grid; gap: 1rem }
@@ -105,4 +106,4 @@ td .category-icon { width: 1.8rem; height: 1.8rem }
 .by-category .number { text-align: end }
 .repayment { align-items: center }
 .by-category .bar { min-width: 6px }
-.agreed { margin-top: 1.25rem }
+.agreed { padding-top: 1.25rem }

@@ -133,7 +133,7 @@ test "two partners haggle, and each sees the other's moves" with scenarios, test
     address = "/shared/{offer(anns_account, bought("Market", 10.01))}"
     (ann, bo) = (anns_account.open_tab(address), bos_account.open_tab(address))
     expect not ann.is_visible("Accept Market") and not bo.is_visible("Take back Market")
-    expect bo.is_visible("Groceries · Mar 1, 2027 · Ann paid")
+    expect bo.is_visible("Ann paid · Mar 1, 2027 · Groceries")
     bo.click("Counter Market")
     bo.click("Send to Ann")
     expect bo.is_visible("That's what was offered. Accept it, or choose another split.")

@@ -109,6 +109,6 @@ test "two newcomers pair up through the page, and both move in" with scenarios, 
     expect becomes_true(5s, () => ann.address() == "/private" and bo.address() == "/private")
     ann.click("Your menu")
     ann.click("Sign out")
-    expect ann.is_visible("Sign in")
+    expect ann.is_visible("Sign in") and ann.has_text(css("main"), "Yours, Mine or Ours")
   })
 }

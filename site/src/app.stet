@@ -3,7 +3,7 @@
 import calls { CallError }
 import router
 import site
-import ./layout { Doorstep }
+import ./layout { Layout, Porch }
 import ./account_screen
 import ./agenda_screen
 import ./month_screen
@@ -19,7 +19,7 @@ const config = site.Config {}
 
 // This takes a screen's place if there's no such address, or if a query that the screen awaits is
 // refused.
-view ErrorPage(error: CallError) at else in Doorstep {
+view ErrorPage(error: CallError) at else in Layout {
   task find_partner {
     run while error.code == "unpaired"
 
@@ -28,15 +28,20 @@ view ErrorPage(error: CallError) at else in Doorstep {
 
   // If a session has just ended, the layout is already offering a sign-in.
   if error.kind is :signed_out and not Server.session_ended {
-    <hgroup>
-      <h1>"Agree on what's shared"</h1>
-      <p>
-        "Keep your purchases private, put forward the ones you'd split, and end each month with one figure."
-      </p>
-    </hgroup>
-    <SignInForm/>
+    <Porch>
+      <hgroup>
+        <h1>"Agree on what's shared"</h1>
+        <p>
+          "Keep your purchases private, put forward the ones you'd split, and end each month with one figure."
+        </p>
+      </hgroup>
+      <SignInForm/>
+    </Porch>
   } else {
-    <h1>{error.message}</h1>
-    <a href="/">"Go to the first page"</a>
+    // This may be drawn inside the app's frame or with none, so it's centered by itself.
+    <div class="stack problem">
+      <h1>{error.message}</h1>
+      <a href="/">"Go to the first page"</a>
+    </div>
   }
 }

@@ -20,7 +20,10 @@ pub view Layout(children: view()) {
 }
 
 // Goes around the screens that come before there's a household.
-pub view Doorstep(children: view()) in Layout {
+pub view Doorstep(children: view()) in Layout { <Porch>children()</Porch> }
+
+// A narrow column under the app's name.
+pub view Porch(children: view()) {
   <main class="flow doorstep">
     <Brand/>
     children()

@@ -11,7 +11,7 @@ pub view PurchaseHeading(home: Home, purchase: Purchase, is_mine: Bool, children
     <div>
       children()
       <small class="muted">
-        "{purchase.category.label} · {locale.date(purchase.date)} · {who(home, is_mine)} paid"
+        "{who(home, is_mine)} paid · {locale.date(purchase.date)} · {purchase.category.label}"
       </small>
     </div>
     <strong class="price">{cash(home, purchase.price)}</strong>
