@@ -45,3 +45,11 @@ test "the first screen sorts purchases by whose turn it is, after a restart too"
       == ["Your share: $24.00 of $30.00", "Your share: $1.50 of $2.00"]
   })
 }
+
+test "only the six latest agreements are listed" with scenarios, test_tabs {
+  play(() => {
+    (ann, bo) = couple()
+    for number in 1..=7 { agree_to(bo, offer(ann, bought("{number}", 2.00))) }
+    expect bo.open_tab("/").texts(css("aside li a")) == ["7", "6", "5", "4", "3", "2"]
+  })
+}

@@ -134,6 +134,7 @@ test "two partners haggle, and each sees the other's moves" with scenarios, test
     (ann, bo) = (anns_account.open_tab(address), bos_account.open_tab(address))
     expect not ann.is_visible("Accept Market") and not bo.is_visible("Take back Market")
     expect bo.is_visible("Ann paid · Mar 1, 2027 · Groceries")
+    expect ann.texts(css("h1")) == ["Waiting for Bo"] and bo.texts(css("h1")) == ["Your turn"]
     bo.click("Counter Market")
     bo.click("Send to Ann")
     expect bo.is_visible("That's what was offered. Accept it, or choose another split.")
@@ -166,9 +167,12 @@ test "an agreement is reopened, kept, and then taken back" with scenarios, test_
     expect tab.is_visible("Until you both agree to change it, your share stays $480.00.")
     tab.click("Keep as agreed")
     expect tab.texts(css(".share")) == ["You $480.00 60%", "Bo $320.00 40%"]
+    watching = bo.open_tab("/shared/{id}")
     tab.click("Take back Sofa")
     tab.click("Make it private")
     expect tab.address() == "/private" and tab.is_visible("1 purchase, $800.00")
+    wait(5s)
+    expect watching.has_text(css("h1"), "taken back") and not watching.screen().contains("Sofa")
   })
 }
 

@@ -3,6 +3,7 @@ import test_tabs { css, open_tab }
 import server/scenarios { TestClient, becomes_true, wait }
 import ./account { join_by_form, joined }
 import ./main { play }
+import ./purchases { add_by_form }
 
 // Two people who have joined, and set up a household in dollars.
 pub fn couple(first: Str = "Ann", second: Str = "Bo") -> (TestClient, TestClient) {
@@ -100,6 +101,7 @@ test "two newcomers pair up through the page, and both move in" with scenarios, 
     expect ann.has_text(css("article"), "as bob@example.com")
     ann.click("Withdraw the invitation")
     ann.type("Their email", "bo@example.com")
+    ann.type("Your currency", "eur")
     ann.click("Invite")
 
     wait(2s)
@@ -107,6 +109,8 @@ test "two newcomers pair up through the page, and both move in" with scenarios, 
     bo.click("Accept")
     bo.click("Move in")
     expect becomes_true(5s, () => ann.address() == "/private" and bo.address() == "/private")
+    add_by_form(bo, "Milk", "2")
+    expect bo.is_visible("1 purchase, €2.00")
     ann.click("Your menu")
     ann.click("Sign out")
     expect ann.is_visible("Sign in") and ann.has_text(css("main"), "Yours, Mine or Ours")

@@ -144,3 +144,15 @@ test "the dialog starts at the rule's split, and the rule can be ended" with sce
     expect tab.is_visible("You ended it on Mar 1, 2027") and tab.count(css(".rule-card")) == 0
   })
 }
+
+test "whoever signed is told that their partner declined" with scenarios, test_tabs {
+  play(() => {
+    (ann, bo) = couple()
+    agree_on_groceries(ann, bo)
+    ann.send(Server.standing_rules.sign(anns_terms))
+    tab = bo.open_tab("/")
+    tab.click("Decline the rule for Groceries")
+    tab.click("Set it aside")
+    expect ann.open_tab("/rules").is_visible("Bo declined it on Mar 1, 2027")
+  })
+}
