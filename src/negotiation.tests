@@ -80,10 +80,10 @@ test "only the buyer can take a purchase back, and then it's private again" with
 
 test "if one accepts as the other takes back, just one of them succeeds" with scenarios {
   play(() => {
+    (ann, bo) = couple()
+    seen = latest(bo, offer(ann, bought("Sofa", 800.00)))
+    moves = [(ann, Server.negotiation.take_back(seen)), (bo, Server.negotiation.accept(seen))]
     simulate(only: [], () => {
-      (ann, bo) = couple()
-      seen = latest(bo, offer(ann, bought("Sofa", 800.00)))
-      moves = [(ann, Server.negotiation.take_back(seen)), (bo, Server.negotiation.accept(seen))]
       replies = tasks.map_index(2, i => moves[i].0.post_call(moves[i].1))
       expect replies.count(reply => reply.status() == 200) == 1
     })

@@ -75,17 +75,17 @@ test "nobody pairs with themselves, or invites a second partner" with scenarios 
 
 test "of three acceptances at once that all involve Bo, just one succeeds" with scenarios {
   play(() => {
+    (ann, bo, cy, di) = (joined("Ann"), joined("Bo"), joined("Cy"), joined("Di"))
+    send_invitation(ann, "Bo")
+    send_invitation(cy, "Bo")
+    send_invitation(bo, "Di")
+    to_bo = bo.send(Server.pairing.progress()).received
+    answers = [
+      (copy bo, Seen.of(to_bo[0])),
+      (bo, Seen.of(to_bo[1])),
+      (copy di, first_invitation(di)),
+    ]
     simulate(only: [], () => {
-      (ann, bo, cy, di) = (joined("Ann"), joined("Bo"), joined("Cy"), joined("Di"))
-      send_invitation(ann, "Bo")
-      send_invitation(cy, "Bo")
-      send_invitation(bo, "Di")
-      to_bo = bo.send(Server.pairing.progress()).received
-      answers = [
-        (copy bo, Seen.of(to_bo[0])),
-        (bo, Seen.of(to_bo[1])),
-        (copy di, first_invitation(di)),
-      ]
       replies = tasks.map_index(3, i => answers[i].0.post_call(Server.pairing.accept(answers[i].1)))
       expect replies.count(reply => reply.status() == 200) == 1
     })

@@ -39,9 +39,9 @@ test "a repayment counts once its receiver confirms it, who then can't remove it
 
 test "a repayment that both partners record at once is saved once" with scenarios {
   play(() => {
+    (ann, bo) = couple_with_history()
+    both = [(copy ann, repaying(100.00, 382.50)), (bo, repaying(100.00, -382.50))]
     simulate(only: [], () => {
-      (ann, bo) = couple_with_history()
-      both = [(copy ann, repaying(100.00, 382.50)), (bo, repaying(100.00, -382.50))]
       _ = tasks.map_index(2, i => both[i].0.post_call(both[i].1))
       expect ann.send(Server.months.statement(march)).repayments.size == 1
     })

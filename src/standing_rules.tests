@@ -41,10 +41,10 @@ test "only a suggested split can be signed, and the third agreement suggests it"
 
 test "partners who sign at the same moment sign the same rule" with scenarios {
   play(() => {
+    (ann, bo) = couple()
+    agree_on_groceries(ann, bo)
+    signers = [(copy ann, anns_terms), (bo, bos_terms)]
     simulate(only: [], () => {
-      (ann, bo) = couple()
-      agree_on_groceries(ann, bo)
-      signers = [(copy ann, anns_terms), (bo, bos_terms)]
       _ = tasks.map_index(2, i => signers[i].0.post_call(Server.standing_rules.sign(signers[i].1)))
       expect rules_of(ann).in_force.map(rule => rule.terms) == [anns_terms]
     })
