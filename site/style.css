@@ -93,6 +93,7 @@ td .category-icon { width: 1.8rem; height: 1.8rem }
     color-mix(in srgb, var(--theirs) 16%, var(--card)));
 }
 .figure { gap: 1rem; padding: 2.25rem 1.25rem; justify-items: center; text-align: center }
+.figure dialog { text-align: start }
 #figure { font: 1.5rem var(--font-heading) }
 #figure strong { display: block; font-size: clamp(2.5rem, 9vw, 4rem); line-height: 1.15 }
 .month-link { padding: 0.8rem 1.1rem }
