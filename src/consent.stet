@@ -5,7 +5,7 @@
 import ./model/expense { Expense }
 import ./model/household { Side }
 import ./model/ledger { Repayment }
-import ./model/standing_rule { StandingRule }
+import ./model/standing_rule { Ending, StandingRule }
 
 // Only its buyer puts a purchase forward or takes it back, and it doesn't change in between.
 pub fn respects_buyer(side: Side, was: Expense?, now: Expense?) -> Bool {
@@ -51,6 +51,15 @@ pub fn signs_for_self(side: Side, was: StandingRule?, now: StandingRule?) -> Boo
   }
 
   keeps_their_signature and later.terms == earlier.terms and earlier.ended is none
+}
+
+// A rule ends in the name of whoever ends it, and at that time. A signature stays as it was given,
+// since erasing one would end the rule in nobody's name.
+pub fn ends_for_self(side: Side, at: Moment, was: StandingRule?, now: StandingRule?) -> Bool {
+  later = now else return false
+  keeps_signatures = (was?.first_signed is none or later.first_signed == was?.first_signed)
+    and (was?.second_signed is none or later.second_signed == was?.second_signed)
+  keeps_signatures and (later.ended == was?.ended or later.ended == Ending { by: side, at })
 }
 
 // Only its receiver confirms a repayment, and then only its sender can remove it.

@@ -95,6 +95,7 @@ pub State is saved_state.Stored {
         and home.second == tx.user_id
         and before.invitations.get(home.first) is some(invitation)
         and invitation.email == my_email
+        and invitation.currency == home.currency
     })
 
     kept_consent = tx.keeps_rule("a household comes from an accepted invitation", by_consent)
@@ -122,6 +123,14 @@ pub State is saved_state.Stored {
 
     kept_signatures = tx.keeps_rule("nobody signs for their partner", own_signatures)
     proved require kept_signatures
+
+    own_endings = standing_rules.all_changes(before.standing_rules, (key, was, now) => {
+      before.side_in(key.0, tx.user_id) is some(side)
+        and consent.ends_for_self(side, tx.now, was, now)
+    })
+
+    kept_endings = tx.keeps_rule("a standing rule says who ended it", own_endings)
+    proved require kept_endings
 
     both_signed = expenses.all_changes(before.expenses, (key, old_row, new_row) => {
       saved = unwrapped(new_row) else return true

@@ -55,6 +55,11 @@ test "a household comes from an accepted invitation, and never changes" {
   expect not allows(paired_state(), user, db => db.households.remove("home"))
 }
 
+test "a household has its invitation's currency" {
+  in_euros = Household { ..ann_and_bo, currency: :eur }
+  expect not allows(invited_state(), "bo", db => db.households.put("home", in_euros))
+}
+
 test "only its buyer changes a private purchase" {
   var before = State {}
   before.purchases.put(("ann", "1"), Private("ann", bought("Milk", 2.50)))
@@ -134,10 +139,23 @@ test "nobody signs for their partner, changes a rule's terms or revives it" {
   expect who_may_save_rule(none, signed_by_ann) == "ann"
   expect who_may_save_rule(signed_by_ann, signed_by_both) == "bo"
   expect who_may_save_rule(none, signed_by_both) == ""
-  expect who_may_save_rule(signed_by_both, ended) == "ann bo"
   expect who_may_save_rule(ended, signed_by_both) == ""
   all_bos = Terms { category: :groceries, first_percent: 0 }
   expect who_may_save_rule(signed_by_both, StandingRule { ..signed_by_both, terms: all_bos }) == ""
+}
+
+test "either partner ends a rule, in their own name and at the true time" {
+  by_bo = Ending { by: :second, at: Moment.epoch() }
+  misdated = Ending { ..by_bo, at: Moment.epoch() + 1h }
+  expect who_may_save_rule(signed_by_both, ended) == "ann"
+  expect who_may_save_rule(signed_by_both, StandingRule { ..ended, ended: by_bo }) == "bo"
+  expect who_may_save_rule(none, StandingRule { ..unsigned, ended: by_bo }) == "bo"
+  expect who_may_save_rule(signed_by_both, StandingRule { ..ended, ended: misdated }) == ""
+}
+
+test "nobody ends a rule by erasing their own signature" {
+  half_signed = unsigned.signed(each(Side.first, Side.second), Moment.epoch())
+  expect who_may_save_rule(signed_by_both, half_signed) == ""
 }
 
 // Ann puts forward some groceries, and says that `rule` has settled them.
