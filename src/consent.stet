@@ -2,7 +2,7 @@
 // these. They're written apart from the moves in model/, so that a slip there is caught here.
 //
 // `was` is none for a row that's being added, and `now` for one that's being removed.
-import ./model/expense { Expense }
+import ./model/expense { Agreement, Expense, Offer, Step }
 import ./model/household { Side }
 import ./model/ledger { Repayment }
 import ./model/standing_rule { Ending, StandingRule }
@@ -28,6 +28,30 @@ pub fn is_mutual(side: Side, was: Expense?, now: Expense?) -> Bool {
   agreed = later.agreed else return was?.agreed?.rule_id is not none
   if agreed.rule_id is not none { return was is none }
   was?.offer is some(offer) and offer.by != side and offer.split == agreed.split
+}
+
+// Each change adds one step to the conversation, in the name of whoever made it and at that time.
+// The earlier steps stay as they were.
+pub fn adds_own_step(side: Side, at: Moment, was: Expense?, now: Expense?) -> Bool {
+  later = now else return true
+  step = later.steps.last() else return false
+  step.by == side and step.at == at and later.steps == (was?.steps else []) + [step]
+}
+
+// The last step says what the change did to the offer and the agreement.
+pub fn records_the_move(was: Expense?, now: Expense?) -> Bool {
+  later = now else return true
+  Step { by, move, split, at, .. } = later.steps.last() else return false
+  is_settled = later.offer is none and later.agreed?.split == split
+  is_agreement_kept = later.agreed == was?.agreed
+  match move {
+    :offered => later.offer == Offer { by, split } and (is_agreement_kept or later.agreed is none)
+    :accepted => is_settled
+      and later.agreed == Agreement { split, at }
+      and was?.offer == Offer { by: by.other(), split }
+    :dropped => is_settled and is_agreement_kept and was?.offer is not none
+    :used_rule => is_settled and later.agreed?.rule_id is not none and was is none
+  }
 }
 
 // Whether both partners have signed a rule that gives this purchase its agreed split.

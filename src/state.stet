@@ -117,6 +117,15 @@ pub State is saved_state.Stored {
     kept_expenses = tx.keeps_rule("a split takes both partners", fair_expenses)
     proved require kept_expenses
 
+    true_steps = expenses.all_changes(before.expenses, (key, old_row, new_row) => {
+      side = before.side_in(key.0, tx.user_id) else return false
+      (was, now) = (unwrapped(old_row), unwrapped(new_row))
+      consent.adds_own_step(side, tx.now, was, now) and consent.records_the_move(was, now)
+    })
+
+    kept_steps = tx.keeps_rule("a conversation says who did what", true_steps)
+    proved require kept_steps
+
     own_signatures = standing_rules.all_changes(before.standing_rules, (key, was, now) => {
       before.side_in(key.0, tx.user_id) is some(side) and consent.signs_for_self(side, was, now)
     })

@@ -1,17 +1,24 @@
 // These tests break each rule in `State.rules` on purpose. The mutations never do, so nothing else
 // would notice if a rule were weakened or removed.
 import ../share/split { Percent }
-import ./model/expense { Agreement, Offer }
+import ./model/expense { Agreement, Move, Step }
 import ./model/standing_rule { Ending, Terms }
 import ./months { march }
 import ./purchases { bought }
 
-// Returns whether the rules let `user_id` make this edit to `before`.
-fn allows(before: State, user_id: Str, make_edit: fn(edit State)) -> Bool {
-  var after = copy before, tx = saved_state.fake_tx(user_id, Moment.epoch())
+// Every change here is made at this time.
+const today = Moment.epoch()
+
+// Returns the first rule that `user_id` would break by making this edit to `before`.
+fn broken_rule(before: State, user_id: Str, make_edit: fn(edit State)) -> Text? {
+  var after = copy before, tx = saved_state.fake_tx(user_id, today)
   make_edit(edit after)
   saved_state.run_rules(before, after, edit tx)
-  tx.broken_rule is none
+  tx.broken_rule.map(rule => "{rule.text()}")
+}
+
+fn allows(before: State, user_id: Str, make_edit: fn(edit State)) -> Bool {
+  broken_rule(before, user_id, make_edit) is none
 }
 
 fn person(id: Str) -> Person { Person { name: "Someone", email: "{id}@example.com" } }
@@ -72,62 +79,121 @@ test "only its buyer changes a private purchase" {
 // ## Purchases that have been put forward
 
 const key: (Text, Text) = ("home", "1")
-const halves = Agreement { split: :percent(50), at: Moment.epoch() }
+const halves = Agreement { split: :percent(50), at: today }
 
 // Ann has offered to go halves.
 fn offered() -> Expense {
-  expense.proposed(bought("Market", 80.00), :first, :percent(50), "", Moment.epoch())
+  expense.proposed(bought("Market", 80.00), :first, :percent(50), "", today)
 }
 
-fn agreed_on(agreement: Agreement) -> Expense {
-  Expense { ..offered(), offer: none, agreed: agreement }
-}
+fn accepted() -> Expense { offered().accepted(:second, today) }
+fn countered() -> Expense { offered().countered(:second, :percent(100), "", today) }
+
+fn agreed_on(agreement: Agreement) -> Expense { Expense { ..accepted(), agreed: agreement } }
 
 // Lists those whom the rules let make this edit.
 fn who_may(before: State, make_edit: fn(edit State)) -> Text {
   ["ann", "bo", "mal"].filter(user => allows(before, user, make_edit)).join(" ")
 }
 
-fn who_may_change(was: Expense?, now: Expense?) -> Text {
-  var before = paired_state()
-  if was is some(row) { before.expenses.put(key, Private("home", row)) }
-  who_may(before, db => {
-    if now is some(row) {
-      db.expenses.put(key, Private("home", row))
-    } else {
-      db.expenses.remove(key)
-    }
-  })
+// Several rules judge these rows, so this also expects that a partner who's refused is refused by
+// `rule`. Otherwise one rule could hide that another had been weakened.
+fn who_may_change(rule: Str, was: Expense?, now: Expense?) -> Text {
+  before = state_with(was)
+  for user in ["ann", "bo"] {
+    expect (broken_rule(before, user, db => save(edit db, now)) else rule) == rule
+  }
+
+  who_may(before, db => save(edit db, now))
 }
 
+fn state_with(saved: Expense?) -> State {
+  var db = paired_state()
+  save(edit db, saved)
+  db
+}
+
+fn save(edit db: State, saved: Expense?) {
+  if saved is some(row) {
+    db.expenses.put(key, Private("home", row))
+  } else {
+    db.expenses.remove(key)
+  }
+}
+
+const takes_both = "a split takes both partners"
+
 test "only its buyer puts a purchase forward or takes it back, and nobody alters it" {
-  expect who_may_change(none, offered()) == "ann"
-  expect who_may_change(offered(), none) == "ann"
-  expect who_may_change(offered(), Expense { ..offered(), purchase: bought("Market", 800.00) })
-    == ""
-  expect who_may_change(offered(), Expense { ..offered(), buyer: :second }) == ""
+  expect who_may_change(takes_both, none, offered()) == "ann"
+  expect who_may_change(takes_both, offered(), none) == "ann"
+  dearer = Expense { ..countered(), purchase: bought("Market", 800.00) }
+  expect who_may_change(takes_both, offered(), dearer) == ""
+  expect who_may_change(takes_both, offered(), Expense { ..countered(), buyer: :second }) == ""
 }
 
 test "nobody makes an offer in their partner's name" {
-  countered = Expense { ..offered(), offer: Offer { by: :second, split: :percent(0) } }
-  expect who_may_change(offered(), countered) == "bo"
+  expect who_may_change(takes_both, offered(), countered()) == "bo"
 }
 
 test "an agreement comes from accepting the other's offer, and lasts" {
   all_bos = Agreement { ..halves, split: :percent(0) }
-  expect who_may_change(offered(), agreed_on(halves)) == "bo"
-  expect who_may_change(offered(), agreed_on(all_bos)) == ""
-  expect who_may_change(none, agreed_on(halves)) == ""
-  expect who_may_change(agreed_on(halves), agreed_on(all_bos)) == ""
-  expect who_may_change(agreed_on(halves), offered()) == ""
+  expect who_may_change(takes_both, offered(), accepted()) == "bo"
+  expect who_may_change(takes_both, offered(), agreed_on(all_bos)) == ""
+  expect who_may_change(takes_both, none, accepted()) == ""
+  expect who_may_change(takes_both, accepted(), agreed_on(all_bos)) == ""
+  expect who_may_change(takes_both, accepted(), offered()) == ""
+}
+
+// ## The conversation
+
+// Whether the rule about conversations is the one that stops Bo from saving these steps.
+fn is_misreported(was: Expense, now: Expense, steps: List<Step>) -> Bool {
+  broken_rule(state_with(was), "bo", db => save(edit db, Expense { ..now, steps }))
+    == "a conversation says who did what"
+}
+
+test "a move adds one step, and leaves the earlier ones alone" {
+  (was, now) = (offered(), countered())
+  (anns, bos) = (now.steps[0], now.steps[1])
+  expect not is_misreported(was, now, [anns, bos])
+  expect is_misreported(was, now, [Step { ..anns, note: "I'll pay next time" }, bos])
+  expect is_misreported(was, now, [])
+  expect is_misreported(was, now, [anns])
+  expect is_misreported(was, now, [bos])
+  expect is_misreported(was, now, [anns, bos, bos])
+}
+
+test "a step has the name, the time, the move and the split of what was done" {
+  reopened = accepted().countered(:first, :percent(0), "", today)
+  (was, now) = each(
+    (offered(), countered()),
+    (offered(), accepted()),
+    (reopened, reopened.kept_as_agreed(:second, today)),
+  )
+
+  step = now.steps[was.steps.size]
+  expect is_misreported(was, now, was.steps + [Step { ..step, by: :first }])
+  expect is_misreported(was, now, was.steps + [Step { ..step, at: today + 1h }])
+  expect is_misreported(was, now, was.steps + [Step { ..step, split: :percent(1) }])
+  for move in Move.all {
+    expect is_misreported(was, now, was.steps + [Step { ..step, move }]) == (move != step.move)
+  }
+}
+
+test "no step is added when nothing was done" {
+  was = each(offered(), accepted())
+  for move in Move.all {
+    step = Step { by: :second, move, split: :percent(50), at: today }
+    expect is_misreported(was, was, was.steps + [step])
+  }
 }
 
 // ## Standing rules
 
 const unsigned = StandingRule { terms: Terms { category: :groceries, first_percent: 60 } }
-const signed_by_ann = unsigned.signed(:first, Moment.epoch())
-const signed_by_both = signed_by_ann.signed(:second, Moment.epoch())
-const ended = StandingRule { ..signed_by_both, ended: Ending { by: :first, at: Moment.epoch() } }
+const signed_by_ann = unsigned.signed(:first, today)
+const signed_by_both = signed_by_ann.signed(:second, today)
+const ended = StandingRule { ..signed_by_both, ended: Ending { by: :first, at: today } }
 
 fn who_may_save_rule(was: StandingRule?, now: StandingRule) -> Text {
   var before = paired_state()
@@ -145,8 +211,8 @@ test "nobody signs for their partner, changes a rule's terms or revives it" {
 }
 
 test "either partner ends a rule, in their own name and at the true time" {
-  by_bo = Ending { by: :second, at: Moment.epoch() }
-  misdated = Ending { ..by_bo, at: Moment.epoch() + 1h }
+  by_bo = Ending { by: :second, at: today }
+  misdated = Ending { ..by_bo, at: today + 1h }
   expect who_may_save_rule(signed_by_both, ended) == "ann"
   expect who_may_save_rule(signed_by_both, StandingRule { ..ended, ended: by_bo }) == "bo"
   expect who_may_save_rule(none, StandingRule { ..unsigned, ended: by_bo }) == "bo"
@@ -154,22 +220,22 @@ test "either partner ends a rule, in their own name and at the true time" {
 }
 
 test "nobody ends a rule by erasing their own signature" {
-  half_signed = unsigned.signed(each(Side.first, Side.second), Moment.epoch())
+  half_signed = unsigned.signed(each(Side.first, Side.second), today)
   expect who_may_save_rule(signed_by_both, half_signed) == ""
 }
 
 // Ann puts forward some groceries, and says that `rule` has settled them.
 fn settles(rule: StandingRule?, anns_percent: Percent = 60) -> Bool {
-  var before = paired_state()
+  var before = state_with(none)
   if rule is some(saved) { before.standing_rules.put(key, saved) }
-  by_rule = agreed_on(Agreement { ..halves, split: :percent(anns_percent), rule_id: key.1 })
-  allows(before, "ann", db => db.expenses.put(key, Private("home", by_rule)))
+  proposal = expense.proposed(offered().purchase, :first, :percent(anns_percent), "", today)
+  allows(before, "ann", db => save(edit db, proposal.settled_by_rule(key.1, today)))
 }
 
 test "no standing rule applies until both have signed, and then only on its terms" {
   expect settles(signed_by_both)
   expect not settles(none)
-  expect not settles(each(unsigned, signed_by_ann, unsigned.signed(:second, Moment.epoch()), ended))
+  expect not settles(each(unsigned, signed_by_ann, unsigned.signed(:second, today), ended))
   expect not settles(signed_by_both, anns_percent: 40)
   for_pets = Terms { category: :pets, first_percent: 60 }
   expect not settles(StandingRule { ..signed_by_both, terms: for_pets })
@@ -190,7 +256,7 @@ test "only its receiver confirms a repayment, and then only its sender removes i
     month: march,
     sender: :second,
     amount: 5.00,
-    at: Moment.epoch(),
+    at: today,
     is_confirmed: false,
   }
 
