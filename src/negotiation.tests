@@ -5,6 +5,7 @@ import ../share/purchase { Purchase }
 import ./main { play }
 import ./pairing { couple }
 import ./purchases { add_by_form, bought }
+import ./agenda
 
 // Enters a purchase and puts it forward. Returns its id.
 pub fn offer(
@@ -78,6 +79,20 @@ test "only the buyer can take a purchase back, and then it's private again" with
   })
 }
 
+test "of two purchases that are alike, only the one that's named moves" with scenarios {
+  play(() => {
+    (ann, bo) = couple()
+    milk = bought("Milk", 2.50)
+    kept_private = ann.send(Server.purchases.add(milk))
+    (first, second) = (offer(ann, milk), offer(ann, milk))
+    expect ann.send(Server.purchases.list()) == [kept_private]
+
+    ann.send(Server.negotiation.take_back(latest(ann, second)))
+    expect bo.send(Server.agenda.current()).my_turn.map(it => it.version.id) == [first]
+    expect ann.send(Server.purchases.list()).map(own => own.purchase) == [milk, milk]
+  })
+}
+
 test "if one accepts as the other takes back, just one of them succeeds" with scenarios {
   play(() => {
     (ann, bo) = couple()
@@ -99,6 +114,18 @@ test "a purchase isn't lost or doubled by a crash as it's put forward" with scen
     _ = simulate(() => retrying.post_call(call))
     expect bo.send(Server.shared.one(retrying.send(call))).purchase == sofa.purchase
     expect ann.send(Server.purchases.list()).is_empty()
+  })
+}
+
+test "a purchase isn't lost or doubled by a crash as it's taken back" with scenarios {
+  play(() => {
+    (ann, bo) = couple()
+    call = Server.negotiation.take_back(latest(ann, offer(ann, bought("Sofa", 800.00))))
+    retrying = ann.with_header("idempotency-key", "sofa")
+    _ = simulate(() => retrying.post_call(call))
+    retrying.send(call)
+    expect bo.send(Server.agenda.current()).my_turn.is_empty()
+    expect ann.send(Server.purchases.list()).map(own => own.purchase) == [bought("Sofa", 800.00)]
   })
 }
 

@@ -61,6 +61,9 @@ pub fn State.is_paired(self, user_id: Str) -> Bool {
   @households.find(it => it.partner, user_id) is not none
 }
 
+// What's inside a row, whoever owns it. Only proofs can call this.
+pub spec fn inside<T: Copy>(row: Private<T>?) -> T? { unwrapped(row) }
+
 pub const database = saved_state.Database<State>.new()
 
 // Users sign in with an email address that they've shown is theirs. Their session is in a cookie.
@@ -126,6 +129,20 @@ pub State is saved_state.Stored {
     kept_steps = tx.keeps_rule("a conversation says who did what", true_steps)
     proved require kept_steps
 
+    moves_whole = expenses.all_changes(before.expenses, (key, old_row, new_row) => {
+      (old_row is not none and new_row is not none)
+        or moves_just(
+          before,
+          after,
+          key,
+          unwrapped(old_row)?.purchase,
+          unwrapped(new_row)?.purchase,
+        )
+    })
+
+    kept_moves = tx.keeps_rule("a purchase is either private or put forward", moves_whole)
+    proved require kept_moves
+
     own_signatures = standing_rules.all_changes(before.standing_rules, (key, was, now) => {
       before.side_in(key.0, tx.user_id) is some(side) and consent.signs_for_self(side, was, now)
     })
@@ -165,8 +182,25 @@ fn State.side_in(self, household_id: Str, user_id: Str) -> Side? {
   @households.get(household_id)?.side_of(user_id)
 }
 
-// This reads any household's row. The claim in main.stet keeps all but the rules from calling it.
-fn unwrapped(row: Private<Expense>?) -> Expense? {
+// Whether the shared row at `key` is the only one to change, and one private row makes up for it.
+fn moves_just(
+  before: State,
+  after: State,
+  key: (Text, Text),
+  taken_back: Purchase?,
+  put_forward: Purchase?,
+) -> Bool {
+  after.expenses.all_changes(before.expenses, (changed, _, _) => changed == key)
+    and after.purchases.all_changes(before.purchases, (_, was, now) => {
+      unwrapped(was) == put_forward and unwrapped(now) == taken_back
+    })
+    and after.purchase_count() == before.purchase_count()
+}
+
+fn State.purchase_count(self) -> Int { @purchases.size() + @expenses.size() }
+
+// This reads anyone's row. The claim in main.stet keeps all but the rules from calling it.
+fn unwrapped<T: Copy>(row: Private<T>?) -> T? {
   stored = try row
   stored.read(private_rows.read_as(stored.owner))
 }

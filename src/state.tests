@@ -96,12 +96,14 @@ fn who_may(before: State, make_edit: fn(edit State)) -> Text {
   ["ann", "bo", "mal"].filter(user => allows(before, user, make_edit)).join(" ")
 }
 
+const takes_both = "a split takes both partners"
+
 // Several rules judge these rows, so this also expects that a partner who's refused is refused by
-// `rule`. Otherwise one rule could hide that another had been weakened.
-fn who_may_change(rule: Str, was: Expense?, now: Expense?) -> Text {
+// `takes_both`. Otherwise another rule could hide that it had been weakened.
+fn who_may_change(was: Expense?, now: Expense?) -> Text {
   before = state_with(was)
   for user in ["ann", "bo"] {
-    expect (broken_rule(before, user, db => save(edit db, now)) else rule) == rule
+    expect (broken_rule(before, user, db => save(edit db, now)) else takes_both) == takes_both
   }
 
   who_may(before, db => save(edit db, now))
@@ -113,35 +115,90 @@ fn state_with(saved: Expense?) -> State {
   db
 }
 
-fn save(edit db: State, saved: Expense?) {
+// While there's no shared row, the purchase is on the keeper's private list.
+fn save(edit db: State, saved: Expense?, keeper: Str = "ann") {
   if saved is some(row) {
     db.expenses.put(key, Private("home", row))
+    db.purchases.remove((keeper, "1"))
   } else {
     db.expenses.remove(key)
+    db.purchases.put((keeper, "1"), Private(keeper, offered().purchase))
   }
 }
 
-const takes_both = "a split takes both partners"
+// Like `who_may_change`, where each user moves the purchase to or from their own private list.
+fn who_may_move(was: Expense?, now: Expense?) -> Text {
+  allowed = ["ann", "bo", "mal"].filter(user => {
+    var before = paired_state()
+    save(edit before, was, keeper: user)
+    broken = broken_rule(before, user, db => save(edit db, now, keeper: user))
+    expect (broken else takes_both) == takes_both
+    broken is none
+  })
+
+  allowed.join(" ")
+}
 
 test "only its buyer puts a purchase forward or takes it back, and nobody alters it" {
-  expect who_may_change(takes_both, none, offered()) == "ann"
-  expect who_may_change(takes_both, offered(), none) == "ann"
+  expect who_may_move(none, offered()) == "ann"
+  expect who_may_move(offered(), none) == "ann"
   dearer = Expense { ..countered(), purchase: bought("Market", 800.00) }
-  expect who_may_change(takes_both, offered(), dearer) == ""
-  expect who_may_change(takes_both, offered(), Expense { ..countered(), buyer: :second }) == ""
+  expect who_may_change(offered(), dearer) == ""
+  expect who_may_change(offered(), Expense { ..countered(), buyer: :second }) == ""
 }
 
 test "nobody makes an offer in their partner's name" {
-  expect who_may_change(takes_both, offered(), countered()) == "bo"
+  expect who_may_change(offered(), countered()) == "bo"
 }
 
 test "an agreement comes from accepting the other's offer, and lasts" {
   all_bos = Agreement { ..halves, split: :percent(0) }
-  expect who_may_change(takes_both, offered(), accepted()) == "bo"
-  expect who_may_change(takes_both, offered(), agreed_on(all_bos)) == ""
-  expect who_may_change(takes_both, none, accepted()) == ""
-  expect who_may_change(takes_both, accepted(), agreed_on(all_bos)) == ""
-  expect who_may_change(takes_both, accepted(), offered()) == ""
+  expect who_may_change(offered(), accepted()) == "bo"
+  expect who_may_change(offered(), agreed_on(all_bos)) == ""
+  expect who_may_move(none, accepted()) == ""
+  expect who_may_change(accepted(), agreed_on(all_bos)) == ""
+  expect who_may_change(accepted(), offered()) == ""
+}
+
+// ## Putting forward and taking back
+
+// Whether Ann's move is refused for losing, doubling or altering a purchase, if it ends with
+// `slip`.
+fn is_mismoved(was: Expense?, now: Expense?, slip: fn(edit State)) -> Bool {
+  var before = state_with(was)
+  keep_private(edit before, "twin", offered().purchase)
+  broken = broken_rule(before, "ann", db => {
+    save(edit db, now)
+    slip(edit db)
+  })
+
+  broken == "a purchase is either private or put forward"
+}
+
+fn keep_private(edit db: State, id: Str, purchase: Purchase) {
+  db.purchases.put(("ann", id), Private("ann", purchase))
+}
+
+test "putting forward moves one purchase, unchanged" {
+  dearer = Private("home", Expense { ..offered(), purchase: bought("Market", 800.00) })
+  again = Private("home", offered())
+  expect not is_mismoved(none, offered(), _ => {})
+  expect is_mismoved(none, offered(), db => keep_private(edit db, "1", offered().purchase))
+  expect is_mismoved(none, offered(), db => db.purchases.remove(("ann", "twin")))
+  expect is_mismoved(none, offered(), db => db.expenses.put(key, dearer))
+  expect is_mismoved(none, offered(), db => {
+    db.purchases.remove(("ann", "twin"))
+    db.expenses.put(("home", "2"), again)
+  })
+}
+
+test "taking back moves one purchase, unchanged" {
+  expect not is_mismoved(offered(), none, _ => {})
+  expect is_mismoved(offered(), none, db => db.purchases.remove(("ann", "1")))
+  expect is_mismoved(offered(), none, db => keep_private(edit db, "2", offered().purchase))
+  for id in ["1", "twin"] {
+    expect is_mismoved(offered(), none, db => keep_private(edit db, id, bought("Market", 8.00)))
+  }
 }
 
 // ## The conversation
