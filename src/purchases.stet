@@ -19,6 +19,8 @@ export query list(user: User, db: State) -> List<OwnPurchase> {
 
 // allow(mass-assignment): the buyer sets every field of a Purchase.
 export mutation add(user: User, edit db: State, edit tx: Tx, purchase: Purchase) -> OwnPurchase {
+  claim changes_nothing_shared(old db, db)
+
   _ = access.viewer(db, user)  // A price means nothing until a household gives it a currency.
   check_date(purchase.date, tx.now)
   save_new(edit db, edit tx, purchase)
@@ -38,6 +40,8 @@ export mutation update(
   id: Text,
   change: Edit<Purchase>,
 ) -> Purchase {
+  claim changes_nothing_shared(old db, db)
+
   edited = change.over(access.own_purchase(db, user, id))
   check_date(edited.date, tx.now)
   db.purchases.put((user.id, id), Private(user.id, edited))
@@ -46,6 +50,8 @@ export mutation update(
 
 // allow(mass-assignment): `seen` is only compared.
 export mutation delete(user: User, edit db: State, seen: Seen<OwnPurchase>) {
+  claim changes_nothing_shared(old db, db)
+
   _ = take_out(user, edit db, seen)
 }
 
@@ -56,6 +62,10 @@ pub fn take_out(user: User, edit db: State, seen: Seen<OwnPurchase>) -> Purchase
   seen.check_unchanged(OwnPurchase { id, purchase: saved })
   db.purchases.remove((user.id, id))
   saved
+}
+
+spec fn changes_nothing_shared(before: State, after: State) -> Bool {
+  identical(after, State { ..before, purchases: after.purchases })
 }
 
 // A slip in the year would file a purchase under a month that nobody looks at.

@@ -1,25 +1,41 @@
-// Proves that no screen gives away a private purchase. Nothing calls these functions.
+// Proves that no query or write gives away a private purchase. Nothing calls these functions.
+import calls { Edit, Seen }
+import email { Email }
 import time { YearMonth }
-import server/backend { User }
+import server/backend { Tx, User }
 import server/private_rows { Private }
 import server/store
+import ../share/money { Currency }
 import ../share/purchase { Purchase }
+import ../share/split { Split }
 import ./agenda
-import ./months
-import ./pairing
-import ./shared
-import ./standing_rules
+import ./model/expense { Note }
+import ./model/ledger { Sum }
+import ./months { MonthBalance, ShownRepayment }
+import ./negotiation
+import ./pairing { ReceivedInvitation }
+import ./purchases { OwnPurchase }
+import ./repayments
+import ./shared { Version }
+import ./standing_rules { MyTerms, Rule }
 import ./state { State }
+
+// Everybody's private purchases.
+pub type Secrets = store.Table<(Text, Text), Private<Purchase>>
+
+pub type Verdict = ProofOnly<Bool>
+
+// ## Queries
 
 // Replace everybody's private purchases with any others, and each of these queries gives the same
 // answer or the same refusal. They're all the queries but `purchases.list`, so add a new one here.
 pub fn hides_private_purchases(
   edit db: State,
-  take others: store.Table<(Text, Text), Private<Purchase>>,
+  take others: Secrets,
   user: User,
   id: Text,
   month: YearMonth,
-) -> ProofOnly<Bool> fails nothing {
+) -> Verdict fails nothing {
   claim result
 
   before = (
@@ -44,6 +60,164 @@ pub fn hides_private_purchases(
   )
 
   proof_only(identical(before, after))
+}
+
+// ## Writes
+
+// Two servers that are about to make the same change. One has `db`, and the other has the same but
+// for its private purchases, which are `others`.
+pub data Worlds { db: State, others: Secrets, tx: Tx }
+
+// Whether a write gets the same answer or the same refusal in both worlds, and leaves them
+// differing only where they did before. So no later query or write can tell them apart either.
+fn Worlds.agree_on<T, E>(self, write: fn(edit State, edit Tx) -> T fails E) -> Verdict {
+  (reply, saved) = run(copy @db, copy @tx, write)
+  (other_reply, other_saved) = run(State { ..copy @db, purchases: copy @others }, copy @tx, write)
+  proof_only(
+    identical(reply, other_reply)
+      and identical(saved, State { ..other_saved, purchases: saved.purchases })
+      and every key: (Text, Text) {
+        if identical(@db.purchases.row(key), @others.row(key)) {
+          identical(saved.purchases.row(key), other_saved.purchases.row(key))
+        }
+      }
+  )
+}
+
+fn run<T, E>(
+  take db: State,
+  take tx: Tx,
+  write: fn(edit State, edit Tx) -> T fails E,
+) -> (Outcome<T, E>, State) {
+  // allow(lost-edit): only the reply and the tables are compared.
+  reply = outcome(() => write(edit db, edit tx))
+  (reply, db)
+}
+
+// A write may depend on one private purchase: the caller's own, which it names.
+pub spec fn Worlds.agree_about(self, user: User, id: Text) -> Bool {
+  identical(@db.purchases.row((user.id, id)), @others.row((user.id, id)))
+}
+
+pub fn add(worlds: Worlds, user: User, purchase: Purchase) -> Verdict fails nothing {
+  claim result
+
+  worlds.agree_on((db, tx) => purchases.add(user, edit db, edit tx, purchase))
+}
+
+pub fn update(worlds: Worlds, user: User, id: Text, change: Edit<Purchase>) -> Verdict
+    fails nothing {
+  proved require worlds.agree_about(user, id)
+  claim result
+
+  worlds.agree_on((db, tx) => purchases.update(user, edit db, edit tx, id, change))
+}
+
+pub fn delete(worlds: Worlds, user: User, seen: Seen<OwnPurchase>) -> Verdict fails nothing {
+  proved require worlds.agree_about(user, seen.value.id)
+  claim result
+
+  worlds.agree_on((db, _) => purchases.delete(user, edit db, seen))
+}
+
+pub fn put_forward(
+  worlds: Worlds,
+  user: User,
+  seen: Seen<OwnPurchase>,
+  part: Split,
+  note: Note,
+) -> Verdict fails nothing {
+  proved require worlds.agree_about(user, seen.value.id)
+  claim result
+
+  worlds.agree_on((db, tx) => negotiation.put_forward(user, edit db, edit tx, seen, part, note))
+}
+
+pub fn accept(worlds: Worlds, user: User, seen: Seen<Version>) -> Verdict fails nothing {
+  claim result
+
+  worlds.agree_on((db, tx) => negotiation.accept(user, edit db, edit tx, seen))
+}
+
+pub fn counter(worlds: Worlds, user: User, seen: Seen<Version>, part: Split, note: Note) -> Verdict
+    fails nothing {
+  claim result
+
+  worlds.agree_on((db, tx) => negotiation.counter(user, edit db, edit tx, seen, part, note))
+}
+
+pub fn keep_as_agreed(worlds: Worlds, user: User, seen: Seen<Version>) -> Verdict fails nothing {
+  claim result
+
+  worlds.agree_on((db, tx) => negotiation.keep_as_agreed(user, edit db, edit tx, seen))
+}
+
+pub fn take_back(worlds: Worlds, user: User, seen: Seen<Version>) -> Verdict fails nothing {
+  claim result
+
+  worlds.agree_on((db, tx) => negotiation.take_back(user, edit db, edit tx, seen))
+}
+
+pub fn invite(worlds: Worlds, user: User, address: Email, currency: Currency) -> Verdict
+    fails nothing {
+  claim result
+
+  worlds.agree_on((db, tx) => pairing.invite(user, edit db, edit tx, address, currency))
+}
+
+pub fn withdraw_invitation(worlds: Worlds, user: User) -> Verdict fails nothing {
+  claim result
+
+  worlds.agree_on((db, tx) => pairing.withdraw(user, edit db, edit tx))
+}
+
+pub fn accept_invitation(worlds: Worlds, user: User, seen: Seen<ReceivedInvitation>) -> Verdict
+    fails nothing {
+  claim result
+
+  worlds.agree_on((db, tx) => pairing.accept(user, edit db, edit tx, seen))
+}
+
+pub fn decline_invitation(worlds: Worlds, sender_id: Text) -> Verdict fails nothing {
+  claim result
+
+  worlds.agree_on((db, tx) => pairing.decline(edit db, edit tx, sender_id))
+}
+
+pub fn record_repayment(
+  worlds: Worlds,
+  user: User,
+  seen: Seen<MonthBalance>,
+  amount: Sum,
+) -> Verdict fails nothing {
+  claim result
+
+  worlds.agree_on((db, tx) => repayments.record(user, edit db, edit tx, seen, amount))
+}
+
+pub fn confirm_repayment(worlds: Worlds, user: User, id: Text) -> Verdict fails nothing {
+  claim result
+
+  worlds.agree_on((db, _) => repayments.confirm(user, edit db, id))
+}
+
+pub fn remove_repayment(worlds: Worlds, user: User, seen: Seen<ShownRepayment>) -> Verdict
+    fails nothing {
+  claim result
+
+  worlds.agree_on((db, _) => repayments.remove(user, edit db, seen))
+}
+
+pub fn sign(worlds: Worlds, user: User, terms: MyTerms) -> Verdict fails nothing {
+  claim result
+
+  worlds.agree_on((db, tx) => standing_rules.sign(user, edit db, edit tx, terms))
+}
+
+pub fn set_aside(worlds: Worlds, user: User, seen: Seen<Rule>) -> Verdict fails nothing {
+  claim result
+
+  worlds.agree_on((db, tx) => standing_rules.set_aside(user, edit db, edit tx, seen))
 }
 
 type Outcome<T, E> = replied(T) | refused(E)

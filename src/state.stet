@@ -109,6 +109,19 @@ pub State is saved_state.Stored {
     kept_own_purchases = tx.keeps_rule("only its buyer changes a private purchase", own_purchases)
     proved require kept_own_purchases
 
+    leaves_no_trace = purchases.all_changes(before.purchases, (_, _, _) => {
+      people.all_changes(before.people, (_, _, _) => false)
+        and invitations.all_changes(before.invitations, (_, _, _) => false)
+        and households.all_changes(before.households, (_, _, _) => false)
+        and repayments.all_changes(before.repayments, (_, _, _) => false)
+        and standing_rules.all_changes(before.standing_rules, (_, _, _) => false)
+        // It may be put forward or taken back, which `moves_whole` judges.
+        and expenses.all_changes(before.expenses, (_, was, now) => was is none or now is none)
+    })
+
+    kept_no_trace = tx.keeps_rule("a private change leaves no trace elsewhere", leaves_no_trace)
+    proved require kept_no_trace
+
     fair_expenses = expenses.all_changes(before.expenses, (key, old_row, new_row) => {
       side = before.side_in(key.0, tx.user_id) else return false
       (was, now) = (unwrapped(old_row), unwrapped(new_row))

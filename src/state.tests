@@ -76,6 +76,30 @@ test "only its buyer changes a private purchase" {
   expect allows(before, user, db => db.purchases.remove(("ann", "1"))) == (user == "ann")
 }
 
+test "a change to a private purchase leaves no trace in any other table" {
+  var before = state_with(offered())
+  before.invitations.put("mal", to_bo)
+  place = each("people", "invitations", "households", "expenses", "repayments", "rules")
+  expect allows(before, "bo", db => leave_trace(edit db, place))
+  broken = broken_rule(before, "bo", db => {
+    db.purchases.put(("bo", "1"), Private("bo", bought("Ring", 900.00)))
+    leave_trace(edit db, place)
+  })
+
+  expect broken == "a private change leaves no trace elsewhere"
+}
+
+fn leave_trace(edit db: State, place: Str) {
+  match place {
+    "people" => db.people.put("bo", Person { ..person("bo"), name: "Big spender" })
+    "invitations" => db.invitations.remove("mal")
+    "households" => db.households.put("new", Household { ..ann_and_bo, first: "mal" })
+    "expenses" => save(edit db, countered())
+    "repayments" => db.repayments.put(key, from_bo)
+    else => db.standing_rules.put(key, unsigned)
+  }
+}
+
 // ## Purchases that have been put forward
 
 const key: (Text, Text) = ("home", "1")
@@ -300,6 +324,14 @@ test "no standing rule applies until both have signed, and then only on its term
 
 // ## Repayments
 
+const from_bo = Repayment {
+  month: march,
+  sender: :second,
+  amount: 5.00,
+  at: today,
+  is_confirmed: false,
+}
+
 fn who_may_change_repayment(was: Repayment?, now: Repayment?) -> Text {
   var before = paired_state()
   if was is some(row) { before.repayments.put(key, row) }
@@ -309,14 +341,6 @@ fn who_may_change_repayment(was: Repayment?, now: Repayment?) -> Text {
 }
 
 test "only its receiver confirms a repayment, and then only its sender removes it" {
-  from_bo = Repayment {
-    month: march,
-    sender: :second,
-    amount: 5.00,
-    at: today,
-    is_confirmed: false,
-  }
-
   confirmed = Repayment { ..from_bo, is_confirmed: true }
   expect who_may_change_repayment(each(none, some(from_bo)), confirmed) == "ann"
   expect who_may_change_repayment(from_bo, Repayment { ..confirmed, amount: 1.00 }) == ""
