@@ -118,6 +118,10 @@ pub fn read_own(user: User, stored: Private<Purchase>) -> Purchase? {
 
 // The user's private purchases, each with its id.
 pub fn purchases(db: State, user: User) -> List<(Text, Purchase)> {
+  claim every (id, own) in result {
+    db.purchases.row((user.id, id)) is some(stored) and read_own(user, stored) == own
+  }
+
   rows = db.purchases.all().under(user.id).to_list()
   rows.filter_map(((key, stored)) => (key.1, try read_own(user, stored)))
 }

@@ -1,4 +1,5 @@
 // Proves that no query or write gives away a private purchase. Nothing calls these functions.
+// secrecy.tests fails if a route is left out. Pass a route all its arguments, even optional ones.
 import calls { Edit, Seen }
 import email { Email }
 import time { YearMonth }
@@ -28,7 +29,7 @@ pub type Verdict = ProofOnly<Bool>
 // ## Queries
 
 // Replace everybody's private purchases with any others, and each of these queries gives the same
-// answer or the same refusal. They're all the queries but `purchases.list`, so add a new one here.
+// answer or the same refusal. They're all the queries but `purchases.list`.
 pub fn hides_private_purchases(
   edit db: State,
   take others: Secrets,
