@@ -1,5 +1,12 @@
-import server/scenarios
+import test_tabs
+import server/scenarios { Reply, TestClient, wait }
+import server/two_worlds
+import ./access { negotiate }
 import ./main { play }
+import ./negotiation { latest, offer }
+import ./pairing { couple }
+import ./purchases { bought }
+import ./standing_rules { sign_grocery_rule }
 
 const proofs: [u8] = embed "secrecy.stet"
 
@@ -28,5 +35,74 @@ test "every route is in the proofs of privacy, apart from these" with scenarios 
       "/assets/*",
       "/healthz",
     ]
+  })
+}
+
+// ## Through the real server
+// The proofs don't see ids, headers or the routes above, and these tests do.
+
+type Secret = added | edited | deleted | edited_once_taken_back | offered_and_taken_back
+
+// `ring` was never put forward. `wine` was settled by a rule, and then taken back.
+data Scene { ann: TestClient, bo: TestClient, ring: OwnPurchase, wine: OwnPurchase }
+
+// A rule is in force, which would cover every purchase here.
+fn set_scene() -> Scene {
+  (ann, bo) = couple()
+  sign_grocery_rule(ann, bo)
+  id = offer(ann, bought("Wine", 40.00), :percent(60))
+  ann.send(Server.negotiation.take_back(latest(bo, id)))
+  wine = copy ann.send(Server.purchases.list())[0]
+  ring = ann.send(Server.purchases.add(bought("Ring", 900.00)))
+  Scene { ann, bo, ring, wine }
+}
+
+fn Scene.make(self, secret: Secret) -> Reply {
+  caviar = bought("Caviar", 75.00, on: "2027-02-14")
+  match secret {
+    :added => @ann.post_call(Server.purchases.add(caviar))
+    :edited => @ann.post_call(Server.purchases.update(@ring.id, Edit.of(@ring.purchase, caviar)))
+    :deleted => @ann.post_call(Server.purchases.delete(Seen.of(@ring)))
+    :edited_once_taken_back =>
+      @ann.post_call(Server.purchases.update(@wine.id, Edit.of(@wine.purchase, caviar)))
+    :offered_and_taken_back => {
+      id = offer(@ann, caviar, :percent(60))
+      @ann.post_call(Server.negotiation.take_back(latest(@ann, id)))
+    }
+  }
+}
+
+test "a partner can't tell what's done to a private purchase, even one that a rule would cover"
+    with scenarios {
+  set_time_limit(10m)
+  secret = each(Secret.all)
+  two_worlds.run(play, worlds => {
+    scene = set_scene()
+    _ = worlds.secretly(owner: scene.ann, outsiders: [scene.bo], () => scene.make(secret))
+
+    // Bo tries to find the ring by its id, and by buying the same.
+    Scene { ann, bo, ring, .. } = scene
+    _ = bo.post_call(Server.purchases.update(ring.id, Edit.of(ring.purchase, ring.purchase)))
+    _ = bo.post_call(Server.negotiation.put_forward(Seen.of(ring), :percent(40), ""))
+    _ = bo.post_call(Server.purchases.delete(Seen.of(ring)))
+    _ = offer(bo, ring.purchase, :percent(40))
+    negotiate(ann, bo, "Ann")
+  })
+}
+
+test "a partner's open page is sent nothing when a private purchase changes"
+    with scenarios, test_tabs {
+  play(() => {
+    scene = set_scene()
+    tab = scene.bo.open_tab("/")
+    wait(2s)
+    before = tab.received_text()
+    expect scene.make(each(:added, :edited, :deleted)).status() == 200
+    wait(2s)
+    expect tab.received_text() == before
+
+    _ = offer(scene.ann, bought("Bread", 5.00))
+    wait(2s)
+    expect tab.received_text().contains("Bread")
   })
 }
