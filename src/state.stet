@@ -75,6 +75,16 @@ pub State is saved_state.Stored {
   keeps_members = true
   keeps_jobs = true
 
+  // A row with the wrong owner would be skipped, and so drop out of a list or a month's figure. A
+  // new build also checks this of the rows that are already saved.
+  fn invariants(before: State, after: State, edit checks: saved_state.Checks) {
+    State { purchases, expenses, .. } = after
+    filed_by_owner = purchases.all_changes(before.purchases, (key, _, row) => is_filed(key, row))
+      and expenses.all_changes(before.expenses, (key, _, row) => is_filed(key, row))
+    kept_filing = checks.keeps_rule("a purchase is filed under its owner", filed_by_owner)
+    proved require kept_filing
+  }
+
   // This runs after every change, and nothing is saved if a rule is broken. Each `proved require`
   // has `stet prove` show that no mutation can break that rule.
   fn rules(before: State, after: State, edit tx: saved_state.Tx) {
@@ -190,6 +200,8 @@ pub State is saved_state.Stored {
     proved require kept_repayments
   }
 }
+
+fn is_filed<T>(key: (Text, Text), row: Private<T>?) -> Bool { row is none or row?.owner == key.0 }
 
 fn State.side_in(self, household_id: Str, user_id: Str) -> Side? {
   @households.get(household_id)?.side_of(user_id)

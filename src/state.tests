@@ -76,6 +76,14 @@ test "only its buyer changes a private purchase" {
   expect allows(before, user, db => db.purchases.remove(("ann", "1"))) == (user == "ann")
 }
 
+test "a purchase is filed under its owner" {
+  before = state_with(offered())
+  (tea, answer) = (Private("bo", bought("Tea", 4.00)), Private("bo", countered()))
+  misfiled = "a purchase is filed under its owner"
+  expect broken_rule(before, "bo", db => db.purchases.put(("ann", "2"), tea)) == misfiled
+  expect broken_rule(before, "bo", db => db.expenses.put(key, answer)) == misfiled
+}
+
 test "a change to a private purchase leaves no trace in any other table" {
   var before = state_with(offered())
   before.invitations.put("mal", to_bo)
