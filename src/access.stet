@@ -4,6 +4,7 @@ import calls
 import server/backend { User }
 import server/private_rows { Private, Reader }
 import ../share/purchase { Category, Purchase }
+import ./lemmas
 import ./model/expense { Expense }
 import ./model/household { Household, Invitation, Person, Side }
 import ./model/ledger { Repayment }
@@ -72,8 +73,30 @@ pub fn Viewer.shared(self, take row: Expense) -> Private<Expense> { Private(@hou
 
 // Each comes with its id, in the order that they were put forward.
 pub fn expenses(db: State, viewer: Viewer) -> List<(Text, Expense)> {
+  claim every (id, saved) in result { saved_expense(db, viewer, id) == saved }
+  claim every id: Text {
+    if saved_expense(db, viewer, id) is some(saved) { result.has((id, saved)) }
+  }
+
+  claim result.all_distinct(row => row.0)
+
   rows = db.expenses.all().under(viewer.household_id).to_list()
-  rows.filter_map(((key, stored)) => (key.1, try stored.read(viewer.reader)))
+  found = rows.filter_map(row => viewer.opened(row))
+  prove found.all_distinct(row => row.0) by {
+    lemmas.ids_stay_distinct(rows, row => viewer.opened(row), row => row.0.1, row => row.0)
+  }
+
+  found
+}
+
+fn Viewer.opened(self, row: ((Text, Text), Private<Expense>)) -> (Text, Expense)? {
+  (key, stored) = row
+  (key.1, try stored.read(@reader))
+}
+
+pub spec fn saved_expense(db: State, viewer: Viewer, id: Text) -> Expense? {
+  stored = try db.expenses.row((viewer.household_id, id))
+  stored.read(viewer.reader)
 }
 
 pub fn expense(db: State, viewer: Viewer, id: Str) -> Expense {
@@ -100,6 +123,13 @@ pub fn current_rule(db: State, viewer: Viewer, category: Category) -> (Text, Sta
 // ## Repayments
 
 pub fn repayments(db: State, viewer: Viewer) -> List<(Text, Repayment)> {
+  claim every (id, saved) in result { db.repayments.row((viewer.household_id, id)) == saved }
+  claim every id: Text {
+    if db.repayments.row((viewer.household_id, id)) is some(saved) { result.has((id, saved)) }
+  }
+
+  claim result.all_distinct(row => row.0)
+
   db.repayments.all().under(viewer.household_id).to_list().map(((key, saved)) => (key.1, saved))
 }
 

@@ -5,11 +5,15 @@ import server/backend { User }
 import ../share/money { Money }
 import ../share/purchase { Purchase }
 import ./access { Viewer }
+import ./lemmas
 import ./model/expense { Expense }
 import ./model/household { Side }
 import ./model/ledger { Repayment }
 import ./shared
 import ./state { State }
+import ./statement_spec {
+  adds_up, has_the_purchases, has_the_repayments, lists_purchases, lists_repayments,
+}
 
 // An agreed purchase, with the reader's share and their partner's.
 pub data Line {
@@ -49,21 +53,50 @@ pub data Statement {
 pub data MonthBalance { month: YearMonth, balance: Money }
 
 export query statement(user: User, db: State, month: YearMonth) -> Statement {
+  claim succeeds == db.is_paired(user.id)
+  claim if succeeds { adds_up(result) }
+  claim if succeeds { has_the_purchases(result.lines, db, user.id, month) }
+  claim if succeeds { has_the_repayments(result.repayments, db, user.id, month) }
+
   statement_for(db, access.viewer(db, user), month)
 }
 
 pub fn statement_for(db: State, viewer: Viewer, month: YearMonth) -> Statement {
-  in_month = access.expenses(db, viewer).filter(((_, saved)) => saved.month() == month)
-  repaid = access.repayments(db, viewer).filter(((_, saved)) => saved.month == month)
+  Statement(viewer.side, month, access.expenses(db, viewer), access.repayments(db, viewer))
+}
+
+fn Statement.new(
+  side: Side,
+  month: YearMonth,
+  expenses: [(Text, Expense)],
+  repayments: [(Text, Repayment)],
+) -> Statement {
+  claim adds_up(result)
+  claim lists_purchases(result.lines, expenses, side, month)
+  claim lists_repayments(result.repayments, repayments, side, month)
+
+  in_month = expenses.filter(((_, saved)) => saved.month() == month)
+  repaid = repayments.filter(((_, saved)) => saved.month == month)
+  lines = in_month.filter_map(((id, saved)) => line(id, saved, side))
+  shown = repaid.map(((id, saved)) => ShownRepayment(id, saved, side))
+  prove if in_month.all_distinct(row => row.0) { lines.all_distinct(it => it.id) } by {
+    lemmas.ids_stay_distinct(
+      in_month,
+      ((id, saved)) => line(id, saved, side),
+      row => row.0,
+      it => it.id,
+    )
+  }
+
+  prove lines.sum(statement_spec.line_cents)
+    == in_month.map(row => row.1).sum(saved => ledger.overpaid_cents(side, month, saved))
+  prove shown.sum(statement_spec.repaid_cents) == repaid
+    .map(row => row.1)
+    .sum(it => ledger.sent_cents(side, month, it) - ledger.sent_cents(side.other(), month, it))
   Statement {
-    balance: ledger.balance(
-      viewer.side,
-      month,
-      in_month.map(row => row.1),
-      repaid.map(row => row.1),
-    ),
-    lines: in_month.filter_map(((id, saved)) => line(id, saved, viewer.side)),
-    repayments: repaid.map(((id, saved)) => ShownRepayment(id, saved, viewer.side)),
+    balance: ledger.balance(side, month, in_month.map(row => row.1), repaid.map(row => row.1)),
+    lines,
+    repayments: shown,
     open_count: in_month.count(((_, saved)) => saved.offer is not none),
   }
 }

@@ -38,7 +38,7 @@ pub fn balance(
 }
 
 // What someone paid for one of a month's agreed purchases, less their own share of it.
-spec fn overpaid_cents(side: Side, month: YearMonth, saved: Expense) -> Int {
+pub spec fn overpaid_cents(side: Side, month: YearMonth, saved: Expense) -> Int {
   agreed = saved.agreed else return 0
   (date, price) = (saved.purchase.date, saved.purchase.price)
   if date.year != month.year or date.month != month.month { return 0 }
@@ -46,7 +46,7 @@ spec fn overpaid_cents(side: Side, month: YearMonth, saved: Expense) -> Int {
   if saved.buyer == side { price.units - parts.buyer.units } else { 0 - parts.partner.units }
 }
 
-spec fn sent_cents(side: Side, month: YearMonth, repayment: Repayment) -> Int {
+pub spec fn sent_cents(side: Side, month: YearMonth, repayment: Repayment) -> Int {
   counts = repayment.is_confirmed and repayment.sender == side and repayment.month == month
   if counts { repayment.amount.units } else { 0 }
 }
