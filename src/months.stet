@@ -8,11 +8,11 @@ import ./access { Viewer }
 import ./lemmas
 import ./model/expense { Expense }
 import ./model/household { Side }
-import ./model/ledger { Repayment }
+import ./model/ledger { Repayment, owed_cents }
 import ./shared
 import ./state { State }
 import ./statement_spec {
-  adds_up, has_the_purchases, has_the_repayments, lists_purchases, lists_repayments,
+  adds_up, figure, has_the_purchases, has_the_repayments, lists_purchases, lists_repayments,
 }
 
 // An agreed purchase, with the reader's share and their partner's.
@@ -54,7 +54,10 @@ pub data MonthBalance { month: YearMonth, balance: Money }
 
 export query statement(user: User, db: State, month: YearMonth) -> Statement {
   claim succeeds == db.is_paired(user.id)
-  claim if succeeds { adds_up(result) }
+  claim if succeeds {
+    adds_up(result) and result.balance.units == figure(db, user, month)
+  }
+
   claim if succeeds { has_the_purchases(result.lines, db, user.id, month) }
   claim if succeeds { has_the_repayments(result.repayments, db, user.id, month) }
 
@@ -72,6 +75,8 @@ fn Statement.new(
   repayments: [(Text, Repayment)],
 ) -> Statement {
   claim adds_up(result)
+  claim result.balance.units
+    == owed_cents(side, month, expenses.map(row => row.1), repayments.map(row => row.1))
   claim lists_purchases(result.lines, expenses, side, month)
   claim lists_repayments(result.repayments, repayments, side, month)
 
@@ -79,6 +84,8 @@ fn Statement.new(
   repaid = repayments.filter(((_, saved)) => saved.month == month)
   lines = in_month.filter_map(((id, saved)) => line(id, saved, side))
   shown = repaid.map(((id, saved)) => ShownRepayment(id, saved, side))
+
+  // No row gets two lines, and each row adds as much to what's shown as it does to the figure.
   prove if in_month.all_distinct(row => row.0) { lines.all_distinct(it => it.id) } by {
     lemmas.ids_stay_distinct(
       in_month,
@@ -118,12 +125,53 @@ fn line(id: Str, saved: Expense, side: Side) -> Line? {
 
 // The months for which someone owes something, latest first.
 export query unsettled(user: User, db: State) -> List<MonthBalance> {
+  claim if succeeds {
+    every it in result {
+      it.balance != 0 and it.balance.units == figure(db, user, it.month)
+    }
+  }
+
+  claim if succeeds {
+    every month: YearMonth {
+      figure(db, user, month) == 0 or any it in result { it.month == month }
+    }
+  }
+
   viewer = access.viewer(db, user)
   expenses = access.expenses(db, viewer).map(row => row.1)
   repayments = access.repayments(db, viewer).map(row => row.1)
+  uneven_months(viewer.side, expenses, repayments)
+}
+
+fn uneven_months(side: Side, expenses: [Expense], repayments: [Repayment]) -> List<MonthBalance> {
+  claim every it in result {
+    it.balance != 0 and it.balance.units == owed_cents(side, it.month, expenses, repayments)
+  }
+
+  claim every month: YearMonth {
+    owed_cents(side, month, expenses, repayments) == 0 or any it in result { it.month == month }
+  }
+
+  months = Set.of(expenses.map(saved => saved.month()) + repayments.map(saved => saved.month))
+  prove every month: YearMonth {
+    if not months.has(month) { owed_cents(side, month, expenses, repayments) == 0 }
+  } by {
+    ledger.empty_month_is_even(side, month, expenses, repayments)
+  }
+
   var balances = List<MonthBalance>()
-  for month in Set.of(expenses.map(saved => saved.month()) + repayments.map(saved => saved.month)) {
-    balance = ledger.balance(viewer.side, month, expenses, repayments)
+  for month in months {
+    invariant every it in balances {
+      it.balance != 0 and it.balance.units == owed_cents(side, it.month, expenses, repayments)
+    }
+
+    invariant every done in months {
+      _rest.has(done)
+        or owed_cents(side, done, expenses, repayments) == 0
+        or any it in balances { it.month == done }
+    }
+
+    balance = ledger.balance(side, month, expenses, repayments)
     if balance != 0 { balances.push(MonthBalance { month, balance }) }
   }
 

@@ -1,10 +1,13 @@
-// What a month's statement has to say. months.stet claims these, and shares no code with them but
-// `shares`, which has claims of its own.
+// What a month's statement has to say, which months.stet claims. It's written apart from that code,
+// so that one slip can't change both.
+import calls
 import time { YearMonth }
+import server/backend { User }
 import ../share/split { shares }
+import ./access
 import ./model/expense { Expense }
 import ./model/household { Side }
-import ./model/ledger { Repayment }
+import ./model/ledger { Repayment, owed_cents }
 import ./months { Line, ShownRepayment, Statement }
 import ./state { State, inside }
 
@@ -133,4 +136,32 @@ pub spec fn lists_repayments(
         any shown in listed { shown.id == id }
       }
     }
+}
+
+// ## Every screen has the same figure
+
+// The cents that the user is owed. Both queries claim to give this, so they agree with each other.
+pub spec fn figure(db: State, user: User, month: YearMonth) -> Int fails calls.CallError {
+  viewer = access.viewer(db, user)
+  expenses = access.expenses(db, viewer).map(row => row.1)
+  owed_cents(viewer.side, month, expenses, access.repayments(db, viewer).map(row => row.1))
+}
+
+// What one partner's page says that they're owed, the other's says that they owe.
+pub proof fn partners_see_one_figure(db: State, one: User, other: User, month: YearMonth) {
+  require one.id != other.id
+  require access.viewer(db, one).household_id == access.viewer(db, other).household_id
+  claim months.statement(one, db, month).balance.units
+    == -months.statement(other, db, month).balance.units
+
+  (a, b) = (access.viewer(db, one), access.viewer(db, other))
+  prove a.side == b.side.other()
+  prove identical(access.repayments(db, a), access.repayments(db, b))
+  prove identical(access.expenses(db, a), access.expenses(db, b))
+  ledger.figures_mirror(
+    month,
+    access.expenses(db, a).map(row => row.1),
+    access.repayments(db, a).map(row => row.1),
+  )
+  prove figure(db, one, month) == -figure(db, other, month)
 }

@@ -17,9 +17,7 @@ pub fn balance(
   expenses: [Expense],
   repayments: [Repayment],
 ) -> Money {
-  claim result.units
-    == expenses.sum(saved => overpaid_cents(side, month, saved))
-      + repayments.sum(it => sent_cents(side, month, it) - sent_cents(side.other(), month, it))
+  claim result.units == owed_cents(side, month, expenses, repayments)
 
   var total: Money = 0
   for saved in expenses {
@@ -35,6 +33,16 @@ pub fn balance(
   }
 
   total
+}
+
+pub spec fn owed_cents(
+  side: Side,
+  month: YearMonth,
+  expenses: [Expense],
+  repayments: [Repayment],
+) -> Int {
+  expenses.sum(saved => overpaid_cents(side, month, saved))
+    + repayments.sum(it => sent_cents(side, month, it) - sent_cents(side.other(), month, it))
 }
 
 // What someone paid for one of a month's agreed purchases, less their own share of it.
@@ -53,6 +61,18 @@ pub spec fn sent_cents(side: Side, month: YearMonth, repayment: Repayment) -> In
 
 // What one partner is owed is exactly what the other owes.
 pub proof fn figures_mirror(month: YearMonth, expenses: [Expense], repayments: [Repayment]) {
-  claim balance(:first, month, expenses, repayments).units
-    == -balance(:second, month, expenses, repayments).units
+  claim owed_cents(:first, month, expenses, repayments)
+    == -owed_cents(:second, month, expenses, repayments)
+}
+
+// Nothing is owed for a month that has no purchase and no repayment.
+pub proof fn empty_month_is_even(
+  side: Side,
+  month: YearMonth,
+  expenses: [Expense],
+  repayments: [Repayment],
+) {
+  require every saved in expenses { saved.month() != month }
+  require every repayment in repayments { repayment.month != month }
+  claim owed_cents(side, month, expenses, repayments) == 0
 }
