@@ -73,3 +73,14 @@ pub fn divide(price: Price, my_part: Split, is_buyer: Bool) -> Division {
   Shares { buyer, partner } = shares(price, my_part.rest(price))
   Division { my_part, mine: partner, theirs: buyer }
 }
+
+// My share is the amount that I named, or within a cent of my percentage.
+pub proof fn my_share_is_as_named(price: Price, my_part: Split, is_buyer: Bool) {
+  require my_part.fits(price)
+
+  spec mine = divide(price, my_part, is_buyer).mine
+  claim match my_part {
+    :amount(part) => mine == part
+    :percent(percent) => -100 < mine.units * 100 - price.units * percent < 100
+  }
+}

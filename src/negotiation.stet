@@ -5,9 +5,10 @@ import ../share/money { Price }
 import ../share/split { Split }
 import ./access { Viewer }
 import ./model/expense { Expense, Note }
+import ./negotiation_spec
 import ./purchases { OwnPurchase }
 import ./shared { Version }
-import ./state { State, inside }
+import ./state { State }
 
 // allow(mass-assignment): `seen` is only compared.
 export mutation put_forward(
@@ -18,13 +19,6 @@ export mutation put_forward(
   my_part: Split,
   note: Note,
 ) -> Text {
-  // `State.rules` says that just one purchase moves. This says that it's the one that was named.
-  claim if succeeds {
-    inside(old db.purchases.row((user.id, seen.value.id))) == seen.value.purchase
-      and db.purchases.row((user.id, seen.value.id)) is none
-      and saved_row(db, user, result)?.purchase == seen.value.purchase
-  }
-
   viewer = access.viewer(db, user)
   purchase = purchases.take_out(user, edit db, seen)
   part = buyers_part(purchase.price, my_part, is_buyer: true)
@@ -70,12 +64,6 @@ export mutation keep_as_agreed(user: User, edit db: State, edit tx: Tx, seen: Se
 
 // Makes a purchase private again. The partner needn't agree, since they can only owe less for it.
 export mutation take_back(user: User, edit db: State, edit tx: Tx, seen: Seen<Version>) {
-  // As with `put_forward`, the one purchase that moves is the one that was named.
-  claim if succeeds {
-    saved_row(old db, user, seen.value.id) is not none
-      and saved_row(db, user, seen.value.id) is none
-  }
-
   viewer = access.viewer(db, user)
   saved = as_seen(db, viewer, seen)
   if saved.buyer != viewer.side {
@@ -94,16 +82,12 @@ fn as_seen(db: State, viewer: Viewer, seen: Seen<Version>) -> Expense {
 }
 
 fn buyers_part(price: Price, my_part: Split, is_buyer: Bool) -> Split {
+  claim if succeeds { negotiation_spec.comes_to(price, result, my_part, is_buyer) }
+
   if not my_part.fits(price) {
     fail calls.invalid("Your share can't be more than the price.")
   }
 
   part = if is_buyer { my_part } else { my_part.rest(price) }
   part.simplified(price)
-}
-
-// The purchase that has this id in the user's household.
-spec fn saved_row(db: State, user: User, id: Text) -> Expense? {
-  (household_id, _) = try db.households.find(it => it.partner, user.id)
-  inside(db.expenses.row((household_id, id)))
 }

@@ -93,7 +93,8 @@ pub State is saved_state.Stored {
     my_email = before.people.get(tx.user_id)?.email
 
     own_profile = people.all_changes(before.people, (id, _, _) => id == tx.user_id)
-    tx.guard_rule("nobody sets someone else's name or address", own_profile)
+    kept_profile = tx.keeps_rule("nobody sets someone else's name or address", own_profile)
+    proved require kept_profile
 
     own_invitations = invitations.all_changes(before.invitations, (sender_id, was, now) => {
       sender_id == tx.user_id or (now is none and was?.email == my_email)
