@@ -61,7 +61,7 @@ fn pair_at_the_third_try(user: TestClient, partner: TestClient, partner_name: St
   partner.send(Server.pairing.accept(first_invitation(partner)))
 }
 
-pub fn negotiate(user: TestClient, partner: TestClient, name: Str) {
+fn negotiate(user: TestClient, partner: TestClient, name: Str) {
   id = offer(user, bought("Sofa for {name}", 800.00))
   agree_to(partner, id)
   user.send(Server.negotiation.counter(latest(user, id), :percent(40), "From {name}"))

@@ -1,9 +1,8 @@
 import test_tabs
 import server/scenarios { Reply, TestClient, wait }
 import server/two_worlds
-import ./access { negotiate }
 import ./main { play }
-import ./negotiation { latest, offer }
+import ./negotiation { agree_to, latest, offer }
 import ./pairing { couple }
 import ./purchases { bought }
 import ./standing_rules { sign_grocery_rule }
@@ -85,8 +84,13 @@ test "a partner can't tell what's done to a private purchase, even one that a ru
     _ = bo.post_call(Server.purchases.update(ring.id, Edit.of(ring.purchase, ring.purchase)))
     _ = bo.post_call(Server.negotiation.put_forward(Seen.of(ring), :percent(40), ""))
     _ = bo.post_call(Server.purchases.delete(Seen.of(ring)))
-    _ = offer(bo, ring.purchase, :percent(40))
-    negotiate(ann, bo, "Ann")
+    id = offer(bo, ring.purchase, :percent(40))
+
+    // The test can only try a write that it has seen work.
+    ann.send(Server.negotiation.counter(latest(ann, id), :percent(50), ""))
+    agree_to(bo, id)
+    bo.send(Server.negotiation.counter(latest(bo, id), :percent(40), ""))
+    bo.send(Server.negotiation.keep_as_agreed(latest(bo, id)))
   })
 }
 
