@@ -269,6 +269,12 @@ test "a step has the name, the time, the move and the split of what was done" {
   }
 }
 
+test "an agreement isn't misdated, or made by a step that says it's an offer" {
+  misdated = agreed_on(Agreement { ..halves, at: today + 1h })
+  expect is_misreported(offered(), misdated, accepted().steps)
+  expect is_misreported(offered(), Expense { ..countered(), agreed: halves }, countered().steps)
+}
+
 test "no step is added when nothing was done" {
   was = each(offered(), accepted())
   for move in Move.all {
