@@ -23,14 +23,15 @@ The brief doesn't settle these. Each says what the app does today.
 3. No standing rule settles a purchase until we've both signed it.
 
 ### So that an agreement means something
-4. Nobody becomes my partner unless one of us invited the other, who accepted. I'm in one household at most.
-5. Only I can add, change, delete, put forward or take back a purchase of mine.
+4. Nobody becomes my partner unless one of us invited the other, who accepted. I'm in one household at most, and it has its invitation's currency.
+5. Only I can add, change, delete, put forward or take back a purchase of mine. Putting forward and taking back move just that one, unchanged, so it's never in both places or in neither.
 6. A purchase's price, date, category and description don't change while it's put forward.
-7. Nobody makes an offer or signs a rule in my name, and a rule's terms never change.
+7. Nobody makes an offer, or signs or ends a rule, in my name. A rule's terms and signatures never change once they're there.
 8. A split only counts if one of us offered it and the other accepted, or it's the split of a standing rule in force.
 9. A split that was accepted keeps counting until we agree on another, or whoever paid takes the purchase back.
 10. A repayment only counts once whoever received it says so. After that, only its sender can remove it.
-11. We both see the same figure for a month: what I'm owed is what my partner owes.
+11. We both see the same figure for a month: what I'm owed is what my partner owes. It counts each of that month's agreed purchases and confirmed repayments once, and they're all listed under it.
+12. Each move adds one step to a purchase's conversation, which says who did what and when. No step is ever rewritten.
 
 ## Other rules that a user would notice
 - An invitation isn't mailed. It's shown to whoever signs in with that address. Each person has one out at a time.

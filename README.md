@@ -9,27 +9,42 @@ A household expense app for two. Each partner enters purchases privately and put
 Create two accounts, in two browsers. `stet run` prints the codes that it would mail. Then have one invite the other's address. A server can hold many households, and has no admin. NOTES.md has the rules in full, and the open questions.
 
 ## What's proved
-- **Private purchases stay private.** Every query but your own private list gives the same answer, whatever private purchases anyone has. That list can only read rows that you own. That no *write* gives one away is only tested.
-- **Two shares add up to the price exactly,** and neither is negative. Whoever didn't pay is never asked for more than their percentage.
-- **No standing rule applies until both have signed it,** and then only to its own category and split. Nobody can sign for their partner, or change a rule's terms.
-- **Any other split takes one partner's offer and the other's acceptance.** It then lasts until they agree on another, or the buyer takes the purchase back. A purchase can't be altered while it's put forward.
+- **No query gives away a private purchase.** Each gives the same answer or refusal whatever private purchases anyone has, apart from your own list, which can only read your own.
+- **Nor does a write.** Adding, editing or deleting a private purchase changes no other table. Each write to purchases, invitations, rules or repayments answers and saves the same whatever private purchases there are, apart from the one of your own that it names.
+- **A purchase is either private or put forward.** Putting forward and taking back move just the one that was named, unchanged. Only its buyer can do that, and nobody can alter it in between.
+- **Two shares add up to the price exactly,** and neither is negative. An offer gives you the amount that you sent, or your percentage to within a cent. Whoever didn't pay is never asked for more than their percentage.
+- **No standing rule applies until both have signed it,** and then only to its own category and split. Nobody can sign for their partner, erase a signature or change a rule's terms. An ended rule is saved with who really ended it, and when.
+- **Any other split takes one partner's offer and the other's acceptance** of the version that they saw. It then lasts until they agree on another, or the buyer takes the purchase back.
+- **A conversation is never rewritten.** Each move saves one step, which says who made it, what it was and when. Taking the purchase back erases them all.
 - **Only its receiver can confirm a repayment,** and then only its sender can remove it.
-- **A household only comes from an accepted invitation,** and nobody outside it can change its purchases, rules or repayments.
-- **A month's figure** is what you paid for its agreed purchases, less your shares, and adjusted by confirmed repayments. What one partner is owed, the other owes. Finding the rows to add up is only tested.
+- **A household only comes from an accepted invitation, and has its currency.** Nobody outside it can change its purchases, rules or repayments, and nobody can set another's name or address.
+- **A month's page is sent each of its agreed purchases and repayments once,** and none from another month or household. Its figure is what you paid for those, less your shares, and adjusted by the confirmed repayments. What one partner is owed, the other owes. The list of unsettled months has the same figures, and leaves out only those that are zero.
+
+### Where the proofs stop
+- They're about what the server's functions return and save, in calls that don't panic. They take Stet's store and sign-in on trust.
+- The proofs of privacy name each route, and a test fails if one is left out. It excuses the routes for accounts and passwords, and Stet's own, such as live updates.
+- They say nothing of timing. A new id shows when it was made, and may show that another was made in the same millisecond.
+- The rules about changes don't vouch for rows that an earlier build saved.
 
 ## What's only tested
-- Everything that the page draws, and the spreadsheet.
-- Which rule is suggested, and that a signed rule does settle what it covers.
-- That the split which is saved is the one that was typed.
-- That one household can't read another's rules or repayments, or an invitation to someone else.
+- Everything that the page draws or sends, and the spreadsheet.
+- That a fair move is accepted, and that a signed rule does settle what it covers. src/routes.tests plays random moves against a plain model. It also covers taking turns, and the limits on a repayment.
+- Which rule is suggested, and how the saved offers, conversations and rules are listed for each partner.
+- That your private list leaves out none of your purchases, and has no hint of anyone else's, such as a count.
+- That headers, ids, live updates and the routes for accounts give away no private purchase. The tests hide an added, an edited and a deleted one, and one that was taken back, while a rule would cover them. They don't reach setting a password by a mailed link.
+- That one household can't read another's rules or repayments by any other query, or an invitation to someone else.
 - Old screens, two people acting at once, lost replies and crashes. test/five_years.sh runs 3,000 purchases through the built server.
 
-The store checks on every write that nobody is in two households. Its files aren't encrypted, so whoever runs the server can read private purchases. That matters if it's one of the partners.
+## What's checked as it runs
+The store refuses a write that would put someone in two households, or give a category two rules at once. It also checks the proved rules in src/state.stet again at each write, and a new build doesn't start unless every purchase is filed under its owner.
+
+Its files aren't encrypted, so whoever runs the server can read private purchases. That matters if it's one of the partners.
 
 ## Reading the code
 - share/ has money and splits, which both the server and the page use.
 - src/model/ has the negotiation, the suggestions and the month's figure, as plain functions.
-- src/state.stet has the tables and the rules for every change, which src/consent.stet spells out. src/access.stet says who may see what, and src/secrecy.stet is the proof of privacy. Most other files in src/ export what the page calls.
+- src/state.stet has the tables and the rules for every change, which src/consent.stet spells out. src/access.stet says who may see what. Most other files in src/ export what the page calls.
+- src/secrecy.stet, src/negotiation_spec.stet and src/statement_spec.stet never run. They say what's proved of privacy, of each move and of a month.
 - site/ is the page, which starts in site/src/app.stet.
 
 The page uses Stet's look, data table, dialogs, menus, toasts, avatars, icons and relative times. It leaves out tabs, since each screen has an address of its own, and the combobox, since a select suits 14 fixed categories. It has no tooltips or shortcuts, since nearly every button has its words on it, and it's meant for a phone as much as a desk. The bars are drawn by hand, since Stet has no part for charts.

@@ -13,6 +13,7 @@ import server/http
 import server/private_rows
 import server/saved_state
 import ./access
+import ./negotiation_spec  // so that a release proves it
 import ./routes
 import ./secrecy  // so that a release proves it
 import ./state { database }

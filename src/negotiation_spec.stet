@@ -61,8 +61,7 @@ pub fn counter(
 }
 
 pub fn accept(user: User, edit db: State, edit tx: Tx, seen: Seen<Version>) {
-  // What's agreed is the offer that was on the screen, since any later move would have added a
-  // step.
+  // What's agreed is the offer that was on the screen, since a later move would add a step.
   claim if succeeds {
     saved_row(old db, user, seen.value.id) is some(was)
       and was.steps.size == seen.value.step_count

@@ -194,8 +194,7 @@ test "an agreement comes from accepting the other's offer, and lasts" {
 
 // ## Putting forward and taking back
 
-// Whether Ann's move is refused for losing, doubling or altering a purchase, if it ends with
-// `slip`.
+// Whether Ann's move, followed by `slip`, is refused for losing, doubling or altering a purchase.
 fn is_mismoved(was: Expense?, now: Expense?, slip: fn(edit State)) -> Bool {
   var before = state_with(was)
   keep_private(edit before, "twin", offered().purchase)
