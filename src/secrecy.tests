@@ -110,3 +110,25 @@ test "a partner's open page is sent nothing when a private purchase changes"
     expect tab.received_text().contains("Bread")
   })
 }
+
+// ## Ids
+
+// The 14 digits that an id starts with aren't random.
+fn serial(id: Str) -> Int {
+  id.first_bytes(14).parse_digits(16) else panic("an id is in hex")
+}
+
+test "a partner can't count private purchases by the gap between two ids of their own"
+    with scenarios {
+  play(() => {
+    (ann, bo) = couple()
+
+    // The store's time now stands still, as it does for requests that share a millisecond.
+    scenarios.move_clock(-30s)
+    milk = Server.purchases.add(bought("Milk", 2.50))
+    (first, second) = (bo.send(milk).id, bo.send(milk).id)
+    _ = ann.send(Server.purchases.add(bought("Ring", 900.00)))
+    third = bo.send(milk).id
+    expect serial(third) - serial(second) == serial(second) - serial(first)
+  })
+}
