@@ -22,6 +22,9 @@ import ./state { database }
 // the rules return nothing.
 claim never uses private_rows.read_as except [access.read_own, access.viewer, state.State.rules]
 
+// The store's ids have a counter that everyone shares, whose gaps would count private purchases.
+claim never uses saved_state.Tx.new_id
+
 fn main() {
   system.private_file_modes()  // so that this machine's other users can't read what it saves
   host = settings.host("HOST") else "127.0.0.1"
