@@ -23,7 +23,7 @@ Create two accounts, in two browsers. `stet run` prints the codes that it would 
 ### Where the proofs stop
 - They're about what the server's functions return and save, in calls that don't panic. They take Stet's store and sign-in on trust.
 - The proofs of privacy name each route, and a test fails if one is left out. It excuses the routes for accounts and passwords, and Stet's own, such as live updates.
-- They say nothing of timing. A new id shows when it was made, and may show that another was made in the same millisecond.
+- They say nothing of timing. They take new ids as given. The compiler checks that those all come from src/ids.stet, which is tested to show only when each was made.
 - The rules about changes don't vouch for rows that an earlier build saved.
 
 ## What's only tested

@@ -13,6 +13,7 @@ import server/http
 import server/private_rows
 import server/saved_state
 import ./access
+import ./ids
 import ./negotiation_spec  // so that a release proves it
 import ./routes
 import ./secrecy  // so that a release proves it
@@ -23,7 +24,7 @@ import ./state { database }
 claim never uses private_rows.read_as except [access.read_own, access.viewer, state.State.rules]
 
 // The store's ids have a counter that everyone shares, whose gaps would count private purchases.
-claim never uses saved_state.Tx.new_id
+claim never uses saved_state.Tx.new_id except [ids.new]
 
 fn main() {
   system.private_file_modes()  // so that this machine's other users can't read what it saves

@@ -4,6 +4,7 @@ import server/backend { Tx, User }
 import ../share/money { Price }
 import ../share/split { Split }
 import ./access { Viewer }
+import ./ids
 import ./model/expense { Expense, Note }
 import ./negotiation_spec
 import ./purchases { OwnPurchase }
@@ -30,7 +31,7 @@ export mutation put_forward(
   }
 
   // An id shows when it was made, so the old one would tell how long this was kept private.
-  id = tx.new_id()
+  id = ids.new(edit tx)
   db.expenses.insert(viewer.key(id), viewer.shared(shared_row))
   id
 }

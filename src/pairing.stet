@@ -4,6 +4,7 @@ import email { Email }
 import server/backend { Tx, User }
 import ../share/money { Currency }
 import ./access
+import ./ids
 import ./model/household { Household, Invitation }
 import ./state { State }
 
@@ -76,7 +77,7 @@ export mutation accept(user: User, edit db: State, edit tx: Tx, seen: Seen<Recei
   sender_id = seen.value.sender_id
   invitation = access.received_invitation(db, tx.user_id, sender_id)
   seen.check_unchanged(ReceivedInvitation { ..seen.value, currency: invitation.currency })
-  db.households.insert(tx.new_id(), Household {
+  db.households.insert(ids.new(edit tx), Household {
     first: sender_id,
     second: tx.user_id,
     currency: invitation.currency,

@@ -6,6 +6,7 @@ import server/backend { Tx, User }
 import server/private_rows { Private }
 import ../share/purchase { Purchase }
 import ./access
+import ./ids
 import ./state { State }
 
 pub data OwnPurchase { key id: Text, purchase: Purchase }
@@ -27,7 +28,7 @@ export mutation add(user: User, edit db: State, edit tx: Tx, purchase: Purchase)
 }
 
 pub fn save_new(edit db: State, edit tx: Tx, purchase: Purchase) -> OwnPurchase {
-  id = tx.new_id()
+  id = ids.new(edit tx)
   db.purchases.insert((tx.user_id, id), Private(tx.user_id, purchase))
   OwnPurchase { id, purchase }
 }

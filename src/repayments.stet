@@ -2,6 +2,7 @@
 import calls { Seen }
 import server/backend { Tx, User }
 import ./access
+import ./ids
 import ./model/ledger { Repayment, Sum }
 import ./months { MonthBalance, ShownRepayment }
 import ./state { State }
@@ -29,7 +30,7 @@ export mutation record(
   is_owed = current.balance > 0
   sender = if is_owed { viewer.side.other() } else { viewer.side }
   repayment = Repayment { month, sender, amount, at: tx.now, is_confirmed: is_owed }
-  db.repayments.insert(viewer.key(tx.new_id()), repayment)
+  db.repayments.insert(viewer.key(ids.new(edit tx)), repayment)
 }
 
 export mutation confirm(user: User, edit db: State, id: Text) {

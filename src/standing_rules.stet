@@ -4,6 +4,7 @@ import server/backend { Tx, User }
 import ../share/purchase { Category }
 import ../share/split { Percent }
 import ./access { Viewer }
+import ./ids
 import ./model/household { Side }
 import ./model/standing_rule { Ending, StandingRule, Terms }
 import ./model/suggestion { Habit }
@@ -103,7 +104,7 @@ fn find_or_draft(db: State, edit tx: Tx, viewer: Viewer, named: MyTerms) -> (Tex
     fail calls.invalid("That rule has been set aside, or is no longer suggested.")
   }
 
-  new_id = tx.new_id()
+  new_id = ids.new(edit tx)
   if db.standing_rules.has(viewer.key(new_id)) { panic("a new id is already in use") }
   (new_id, StandingRule { terms })
 }
