@@ -1,9 +1,14 @@
+import calls { Seen }
 import test_tabs { css }
-import server/scenarios { kill, start, wait }
+import server/scenarios { TestClient, kill, start, wait }
+import ../share/money { Money }
 import ./main { play }
-import ./negotiation { agree_to, offer }
+import ./months { march_balance }
+import ./negotiation { agree_to, latest, offer }
 import ./pairing { couple }
 import ./purchases { add_by_form, bought }
+import ./repayments { first_repayment, repaying }
+import ./standing_rules { agree_on_groceries, rules_of }
 
 test "a purchase reaches the partner's browser only once it's put forward"
     with scenarios, test_tabs {
@@ -51,5 +56,67 @@ test "only the six latest agreements are listed" with scenarios, test_tabs {
     (ann, bo) = couple()
     for number in 1..=7 { agree_to(bo, offer(ann, bought("{number}", 2.00))) }
     expect bo.open_tab("/").texts(css("aside li a")) == ["7", "6", "5", "4", "3", "2"]
+  })
+}
+
+// ## A card that changes just before it's pressed
+
+table Swap  | button: Str {
+  split     | "Accept Sofa"
+  price     | "Accept Sofa"
+  rule      | "Sign the rule for Groceries"
+  repayment | "It arrived"
+}
+
+// Gives Bo a fair card to answer, runs `meanwhile`, and then puts a worse one in its place.
+fn swap_card(swap: Swap, ann: TestClient, bo: TestClient, meanwhile: fn()) {
+  match swap {
+    :split => {
+      id = offer(ann, bought("Sofa", 800.00))
+      agree_to(bo, id)
+      ann.send(Server.negotiation.counter(latest(ann, id), :percent(60), ""))
+      meanwhile()
+      ann.send(Server.negotiation.keep_as_agreed(latest(ann, id)))
+      wait(300ms)
+      ann.send(Server.negotiation.counter(latest(ann, id), :percent(0), ""))
+    }
+    :price => {
+      id = offer(ann, bought("Sofa", 80.00))
+      meanwhile()
+      ann.send(Server.negotiation.take_back(latest(ann, id)))
+      _ = offer(ann, bought("Sofa", 800.00))
+    }
+    :rule => {
+      agree_on_groceries(ann, bo)
+      waiting = List.filled_by(3, _ => offer(bo, bought("Beer", 10.00), :percent(90)))
+      meanwhile()
+      for id in waiting { agree_to(ann, id) }
+    }
+    :repayment => {
+      agree_to(ann, offer(bo, bought("Sofa", 800.00)))
+      ann.send(repaying(40.00, -400.00))
+      meanwhile()
+      ann.send(Server.repayments.remove(Seen.of(first_repayment(ann))))
+      ann.send(repaying(400.00, -400.00))
+    }
+  }
+
+  wait(1s)
+}
+
+// What someone owes, and what they've signed.
+fn commitments(person: TestClient) -> (Money, List<Rule>) {
+  (march_balance(person), rules_of(person).waiting_for_partner)
+}
+
+test "one press doesn't commit anyone to a card that has just replaced the one they read"
+    with scenarios, test_tabs {
+  play(() => {
+    (ann, bo) = couple()
+    (swap, tab) = (each(Swap.all), bo.open_tab("/"))
+    swap_card(swap, ann, bo, () => wait(5s))
+    before = commitments(bo)
+    tab.click(swap.button)
+    expect commitments(bo) == before
   })
 }
