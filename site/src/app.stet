@@ -3,6 +3,11 @@
 import calls { CallError }
 import router
 import site
+import widgets/dialog
+import ../../src/negotiation
+import ../../src/pairing
+import ../../src/repayments
+import ../../src/standing_rules
 import ./layout { Layout, Porch }
 import ./account_screen
 import ./agenda_screen
@@ -13,6 +18,12 @@ import ./reset_screens
 import ./rules_screen
 import ./shared_screen
 import ./sign_in { SignInForm }
+
+// Someone else can replace a card just before it's pressed, so consent always takes a second yes.
+claim before Server.negotiation.accept { dialog.confirm returned true }
+claim before Server.pairing.accept { dialog.confirm returned true }
+claim before Server.repayments.confirm { dialog.confirm returned true }
+claim before Server.standing_rules.sign { dialog.confirm returned true }
 
 // The page's settings, which an ordinary app leaves as they are.
 const config = site.Config {}
