@@ -45,6 +45,7 @@ test "the first screen sorts purchases by whose turn it is, after a restart too"
       and tab.texts(css("nav .badge")) == ["2"]
     expect tab.texts(css("#their-turn h3")) == ["Sofa"]
     tab.click("Accept Lamp")
+    tab.click("Agree")
     expect tab.texts(css("aside li a")) == ["Lamp", "Milk"]
     expect tab.texts(css("aside li small"))
       == ["Your share: $24.00 of $30.00", "Your share: $1.50 of $2.00"]
@@ -61,11 +62,12 @@ test "only the six latest agreements are listed" with scenarios, test_tabs {
 
 // ## A card that changes just before it's pressed
 
-table Swap  | button: Str {
-  split     | "Accept Sofa"
-  price     | "Accept Sofa"
-  rule      | "Sign the rule for Groceries"
-  repayment | "It arrived"
+// `question` is what's asked about the new card.
+table Swap  | button: Str                   | question: Str            | yes: Str {
+  split     | "Accept Sofa"                 | "is $800.00 of $800.00?" | "Agree"
+  price     | "Accept Sofa"                 | "is $400.00 of $800.00?" | "Agree"
+  rule      | "Sign the rule for Groceries" | "you 90%, Ann 10%"       | "Sign it"
+  repayment | "It arrived"                  | "receive $400.00?"       | "I did"
 }
 
 // Gives Bo a fair card to answer, runs `meanwhile`, and then puts a worse one in its place.
@@ -117,6 +119,27 @@ test "one press doesn't commit anyone to a card that has just replaced the one t
     swap_card(swap, ann, bo, () => wait(5s))
     before = commitments(bo)
     tab.click(swap.button)
+    expect commitments(bo) == before
+    expect tab.has_text(css("dialog"), swap.question)
+    tab.click(swap.yes)
+    expect commitments(bo) != before
+  })
+}
+
+test "a yes isn't taken for a card that came while the question was open"
+    with scenarios, test_tabs {
+  play(() => {
+    (ann, bo) = couple()
+    (swap, tab) = (each(Swap.all), bo.open_tab("/"))
+    swap_card(swap, ann, bo, () => {
+      wait(5s)
+      tab.click(swap.button)
+    })
+
+    // A question goes when its card does. Only a rule's card stays, with other terms.
+    before = commitments(bo)
+    expect tab.screen().contains("changed before you could answer") == (swap is not :rule)
+    if swap is :rule { tab.click(swap.yes) }
     expect commitments(bo) == before
   })
 }

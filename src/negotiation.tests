@@ -173,6 +173,7 @@ test "two partners haggle, and each sees the other's moves" with scenarios, test
     wait(2s)
     expect ann.is_visible("Bo: “Mostly your wine”")
     ann.click("Accept Market")
+    ann.click("Agree")
     expect ann.texts(css(".conversation p")) == [
       "You offered $5.01 for you and $5.00 for Bo",
       "Bo offered $7.01 for you and $3.00 for Bo",

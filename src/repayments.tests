@@ -81,6 +81,7 @@ test "Bo repays part of March, Ann confirms it, and she records the rest"
     expect ann.texts(css("#my-turn h3")) == ["Bo paid you $300.00", "Unanswered"]
     expect ann.texts(css("nav .badge")) == ["2"]
     ann.click("It arrived")
+    ann.click("I did")
     ann.click("Month")
     expect ann.texts(css(".working dt"))
       == ["You paid", "Less your share", "Less what Bo repaid", "Bo owes you"]

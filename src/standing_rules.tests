@@ -112,12 +112,14 @@ test "a habit becomes a suggestion, which each partner signs" with scenarios, te
     expect ann.texts(css("#my-turn h3")) == ["Groceries: you 60%, Bo 40%"]
     expect ann.texts(css("nav .badge")) == ["1"]
     ann.click("Sign the rule for Groceries")
+    ann.click("Sign it")
     expect ann.texts(css("#their-turn h3")) == ["Groceries: you 60%, Bo 40%"]
 
     wait(2s)
     expect bo.texts(css("#suggested .signatures small"))
       == ["Bo hasn't signed", "Ann signed on Mar 1, 2027"]
     bo.click("Sign the rule for Groceries")
+    bo.click("Sign it")
     expect bo.texts(css("#in-force h3")) == ["Groceries: you 40%, Ann 60%"]
   })
 }

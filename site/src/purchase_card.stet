@@ -39,9 +39,13 @@ view Moves(home: Home, item: SharedPurchase) {
   var is_countering = false
 
   fn accept() {
+    offer = item.offer else return
+    terms = "{cash(home, offer.division.mine)} of {cash(home, item.purchase.price)}"
     done = "You've agreed on {@title}."
-    await Server.negotiation.accept(@decision.seen)
-    toasts.show(done, kind: :success)
+    if await dialog.confirm("Agree that your share is {terms}?", detail: @title, accept: "Agree") {
+      await Server.negotiation.accept(@decision.seen)
+      toasts.show(done, kind: :success)
+    }
   }
 
   fn counter(proposal: Proposal) {

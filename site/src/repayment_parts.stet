@@ -49,6 +49,13 @@ pub view RepaymentCard(home: Home, repayment: ShownRepayment) {
   live decision = calls.deciding_on(repayment)
   live amount = cash(home, repayment.amount)
 
+  fn confirm() {
+    detail = "Once you say so, only {home.partner_name} can remove it."
+    if await dialog.confirm("Did you receive {@amount}?", detail: detail, accept: "I did") {
+      await Server.repayments.confirm(repayment.id)
+    }
+  }
+
   fn remove() {
     if await dialog.confirm(
       "Remove the repayment of {@amount}?",
@@ -75,9 +82,7 @@ pub view RepaymentCard(home: Home, repayment: ShownRepayment) {
     </div>
     <div class="row end">
       if not repayment.is_confirmed and not repayment.is_mine {
-        <button class="primary" on.click={await Server.repayments.confirm(repayment.id)}>
-          "It arrived"
-        </button>
+        <button class="primary" on.click={await confirm()}>"It arrived"</button>
       }
       if not repayment.is_confirmed or repayment.is_mine {
         <button class="ghost" on.click={await remove()}>"Remove"</button>

@@ -27,7 +27,7 @@ pub view RuleCard(home: Home, rule: Rule) {
       <Signature class="mine" name={home.my_name} signed={rule.my_signature}/>
       <Signature class="theirs" name={home.partner_name} signed={rule.their_signature}/>
     </div>
-    <RuleButtons rule={rule}/>
+    <RuleButtons home={home} rule={rule}/>
   </article>
 }
 
@@ -50,14 +50,17 @@ view Signature(name: Str, signed: Moment?, ...div) {
   </div>
 }
 
-view RuleButtons(rule: Rule) {
+view RuleButtons(home: Home, rule: Rule) {
   live decision = calls.deciding_on(rule)
   live name = "the rule for {rule.terms.category.label}"
 
   fn sign() {
-    done = "You've signed {@name}."
-    await Server.standing_rules.sign(rule.terms)
-    toasts.show(done, kind: :success)
+    // Another split may be suggested while the question is open.
+    (terms, done) = (rule.terms, "You've signed {@name}.")
+    if await dialog.confirm("Sign for “{terms_text(home, terms)}”?", accept: "Sign it") {
+      await Server.standing_rules.sign(terms)
+      toasts.show(done, kind: :success)
+    }
   }
 
   fn set_aside() {
