@@ -66,6 +66,23 @@ test "an old screen can't accept an offer that has been replaced" with scenarios
   })
 }
 
+test "one partner can't make a conversation grow for ever" with scenarios {
+  play(() => {
+    (ann, bo) = couple()
+    id = offer(ann, bought("Sofa", 800.00))
+    agree_to(bo, id)
+    for _ in 0..49 {
+      bo.send(Server.negotiation.counter(latest(bo, id), :percent(10), ""))
+      bo.send(Server.negotiation.keep_as_agreed(latest(bo, id)))
+    }
+
+    expect bo.send(Server.negotiation.counter(latest(bo, id), :percent(10), "")) fails e
+      and e.message.contains("can't have any more offers")
+    expect agreed_shares(bo, id) == "400.00 and 400.00"
+    ann.send(Server.negotiation.take_back(latest(ann, id)))
+  })
+}
+
 test "only the buyer can take a purchase back, and then it's private again" with scenarios {
   play(() => {
     (ann, bo) = couple()
