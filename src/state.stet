@@ -153,6 +153,15 @@ pub State is saved_state.Stored {
     kept_steps = tx.keeps_rule("a conversation says who did what", true_steps)
     proved require kept_steps
 
+    // Each move saves the whole row again. Any step but an offer answers one, so this bounds both.
+    has_an_end = expenses.all_changes(before.expenses, (_, _, new_row) => {
+      saved = unwrapped(new_row) else return true
+      saved.offer is none or saved.steps.size < 100
+    })
+
+    kept_end = tx.keeps_rule("a conversation has at most 100 steps", has_an_end)
+    proved require kept_end
+
     moves_whole = expenses.all_changes(before.expenses, (key, old_row, new_row) => {
       (old_row is not none and new_row is not none)
         or moves_just(

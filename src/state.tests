@@ -282,6 +282,13 @@ test "no step is added when nothing was done" {
   }
 }
 
+test "an offer leaves room for its answer within 100 steps" {
+  size = each(98, 99)
+  was = Expense { ..offered(), steps: List.filled_by(size, _ => offered().steps[0]) }
+  now = Expense { ..countered(), steps: was.steps + [countered().steps[1]] }
+  expect allows(state_with(was), "bo", db => save(edit db, now)) == (size == 98)
+}
+
 // ## Standing rules
 
 const unsigned = StandingRule { terms: Terms { category: :groceries, first_percent: 60 } }
