@@ -39,6 +39,7 @@ The brief doesn't settle these. Each says what the app does today.
 - A price is from 0.01 to 1,000,000, so a refund can't be entered. A date is from the year 2000 to today, with a day's grace for time zones.
 - A split is a whole percentage or an exact amount. An amount that's exactly a whole percentage counts as that percentage.
 - Partners take turns: I can't accept or counter my own offer, and a counter has to differ from what it answers.
+- A conversation has at most 100 steps. Its last offer can still be accepted, and the purchase can still be taken back.
 - Accepting an offer, signing a rule and confirming a repayment each ask first, and repeat the terms, since a partner can replace a card just before it's pressed.
 - There's no "reject". To say that something isn't a household expense, counter that it's all the buyer's.
 - Whoever paid can take a purchase back at any time. It's private again, and its conversation is erased.

@@ -6,6 +6,8 @@ import ../../share/purchase { Purchase }
 import ../../share/split { Split, shares }
 import ./household { Side }
 
+const max_steps = 100
+
 pub type Note = Text where it.char_count() <= 200, "Keep the note to 200 characters."
 
 pub data Offer { by: Side, split: Split }
@@ -62,6 +64,14 @@ pub fn Expense.countered(self, side: Side, part: Split, note: Note, now: Moment)
   claim if succeeds { result.offer == Offer { by: side, split: part } }
 
   if @offer?.by == side { fail not_your_turn() }
+
+  // An offer takes one step, and its answer another.
+  if @steps.size + 2 > max_steps {
+    fail calls.invalid(
+      "This purchase can't have any more offers. Whoever paid can take it back and start again."
+    )
+  }
+
   if @comes_to_the_same(part, @offer?.split) {
     fail calls.invalid("That's what was offered. Accept it, or choose another split.")
   }
