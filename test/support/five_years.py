@@ -1,72 +1,12 @@
 """Two partners enter 3,000 purchases at the same time. The server is then killed and restarted,
 and each month's figure has to equal one that's worked out here, in whole cents."""
-import collections, contextlib, http.client, json, os, random, re, socket, subprocess, sys
-import tempfile, time, uuid
+import collections, random, tempfile, time
 from concurrent.futures import ThreadPoolExecutor
-from decimal import Decimal
 from pathlib import Path
 
+from built_server import couple, running_server
+
 PURCHASES_EACH = 1500
-
-
-def free_port():
-    with socket.socket() as probe:
-        probe.bind(("127.0.0.1", 0))
-        return probe.getsockname()[1]
-
-
-PORT = free_port()
-
-
-def wait_for(attempt):
-    for _ in range(600):
-        if result := attempt():
-            return result
-        time.sleep(0.1)
-    sys.exit("The server took over a minute.")
-
-
-def is_listening():
-    with socket.socket() as probe:
-        return probe.connect_ex(("127.0.0.1", PORT)) == 0
-
-
-@contextlib.contextmanager
-def running_server(folder):
-    settings = {**os.environ, "PORT": str(PORT), "DATA": str(folder / "data"), "SMTP": "log"}
-    with open(folder / "log", "a") as log:
-        server = subprocess.Popen([sys.argv[1]], env=settings, stdout=log, stderr=log)
-    try:
-        wait_for(is_listening)
-        yield
-    finally:
-        server.kill()
-        server.wait()
-
-
-class Person:
-    def __init__(self, name, log):
-        self.cookie = ""
-        details = {"name": name, "email": f"{name}@example.com", "password": "a-long-password"}
-        seen = len(log.read_text())
-        self.call("account/join", **details, code=None)
-        mail = wait_for(lambda: re.search(r"mail:   ([\w-]+)\n", log.read_text()[seen:]))
-        self.call("account/join", **details, code=mail[1])
-
-    def call(self, export, /, **arguments):
-        headers = {
-            "Content-Type": "application/json",
-            "Cookie": self.cookie,
-            "Idempotency-Key": str(uuid.uuid4()),
-            "Origin": f"http://127.0.0.1:{PORT}",
-        }
-        with contextlib.closing(http.client.HTTPConnection("127.0.0.1", PORT, timeout=60)) as line:
-            line.request("POST", f"/_calls/{export}", json.dumps(arguments, default=float), headers)
-            reply = line.getresponse()
-            body = reply.read()
-        assert reply.status == 200, (export, reply.status, body)
-        self.cookie = reply.getheader("Set-Cookie", self.cookie).split(";")[0]
-        return json.loads(body, parse_float=Decimal)
 
 
 def shop(buyer, partner, seed):
@@ -98,9 +38,7 @@ def check_figures(person, credits, debts):
 
 def main(folder):
     with running_server(folder):
-        ann, bo = Person("ann", folder / "log"), Person("bo", folder / "log")
-        ann.call("pairing/invite", address="bo@example.com", currency="usd")
-        bo.call("pairing/accept", seen=bo.call("pairing/progress")["received"][0])
+        ann, bo = couple(folder)
         with ThreadPoolExecutor() as pool:
             to_ann, to_bo = pool.map(shop, [ann, bo], [bo, ann], [1, 2])
 
