@@ -368,3 +368,42 @@ test "only its receiver confirms a repayment, and then only its sender removes i
   expect who_may_change_repayment(from_bo, none) == "ann bo"
   expect who_may_change_repayment(confirmed, none) == "bo"
 }
+
+// ## Limits
+
+// The tables in which one person can add many rows.
+type Growing = purchases | expenses | repayments | standing_rules
+
+// Adds a row as Ann would, where she has a private purchase with this id to put forward.
+fn add_row(edit db: State, growing: Growing, id: Str) {
+  match growing {
+    :purchases => keep_private(edit db, "new {id}", offered().purchase)
+    :expenses => {
+      db.purchases.remove(("ann", id))
+      db.expenses.put(("home", id), Private("home", offered()))
+    }
+    :repayments => db.repayments.put(("home", id), Repayment { ..from_bo, is_confirmed: true })
+    :standing_rules =>
+      db.standing_rules.put(("home", id), StandingRule { ..unsigned, ended: ended.ended })
+  }
+}
+
+test "nobody adds to a table in which they have 20,000 rows, and that hinders nothing else" {
+  set_time_limit(120s)
+  full = each(Growing.all)
+  var before = paired_state()
+  for id in ["last", "extra"] { keep_private(edit before, id, offered().purchase) }
+  for i in (if full is :purchases { 2 } else { 0 })..19_999 { add_row(edit before, full, "{i}") }
+  expect allows(before, "ann", db => add_row(edit db, full, "last"))
+
+  add_row(edit before, full, "last")
+  for growing in Growing.all {
+    expect allows(before, "ann", db => add_row(edit db, growing, "extra")) == (growing != full)
+  }
+
+  expect allows(
+    before,
+    "bo",
+    db => db.purchases.put(("bo", "1"), Private("bo", bought("Tea", 4.00))),
+  )
+}
