@@ -37,6 +37,7 @@ The brief doesn't settle these. Each says what the app does today.
 - An invitation isn't mailed. It's shown to whoever signs in with that address. Each person has one out at a time.
 - The inviter chooses the household's currency, which can't be changed. Purchases can be entered once there's a household.
 - A price is from 0.01 to 1,000,000, so a refund can't be entered. A date is from the year 2000 to today, with a day's grace for time zones.
+- Nobody can enter a purchase while they have 20,000 private ones. A household can have 20,000 purchases put forward, and as many repayments and rules, counting those set aside.
 - A split is a whole percentage or an exact amount. An amount that's exactly a whole percentage counts as that percentage.
 - Partners take turns: I can't accept or counter my own offer, and a counter has to differ from what it answers.
 - A conversation has at most 100 steps. Its last offer can still be accepted, and the purchase can still be taken back.

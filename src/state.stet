@@ -208,8 +208,36 @@ pub State is saved_state.Stored {
 
     kept_repayments = tx.keeps_rule("a repayment counts on its receiver's word", fair_repayments)
     proved require kept_repayments
+
+    // Taking a purchase back makes no new one, so it works even when the private list is full.
+    tx.guard_rule(
+      "a private list has a limit",
+      after.purchase_count() <= before.purchase_count()
+        or purchases.count_under(tx.user_id) <= max_rows,
+      message: "Your private list is full. Delete a purchase, or put one forward.",
+    )
+
+    household_has_room = expenses.all_changes(before.expenses, (key, was, _) => {
+      was is not none or expenses.count_under(key.0) <= max_rows
+    })
+      and repayments.all_changes(before.repayments, (key, was, _) => {
+        was is not none or repayments.count_under(key.0) <= max_rows
+      })
+      and standing_rules.all_changes(before.standing_rules, (key, was, _) => {
+        was is not none or standing_rules.count_under(key.0) <= max_rows
+      })
+
+    tx.guard_rule(
+      "a household's rows have a limit",
+      household_has_room,
+      message: "Your household has no room for any more of these.",
+    )
   }
 }
+
+// The limit for one owner in one table. If private purchases shared theirs with anything that a
+// partner can add, a refusal would count them.
+const max_rows = 20_000
 
 fn is_filed<T>(key: (Text, Text), row: Private<T>?) -> Bool { row is none or row?.owner == key.0 }
 
