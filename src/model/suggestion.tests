@@ -41,6 +41,16 @@ test "a split that was declined needs three new agreements, and other splits don
   expect suggested([50, 50, 50], [declined]) == 50
 }
 
+// Comparing each agreement with each rule would run far past the test's time limit.
+test "a long history of declined suggestions is read quickly" {
+  percents: List<Percent> = List.filled_by(300_000, _ => 60)
+  rules = List.filled_by(100_000, i => {
+    StandingRule { terms: groceries(60), ended: Ending { by: :first, at: day(3 * i + 2) } }
+  })
+
+  expect suggested(percents, rules) is none
+}
+
 fn terms_agreed(buyer: Side, buyers_part: Split) -> Terms? {
   offered = expense.proposed(bought("Market", 10.00), buyer, buyers_part, "", day(0))
   expect precedent(offered) is none and precedent(offered.settled_by_rule("1", day(0))) is none
