@@ -42,13 +42,18 @@ test "a split that was declined needs three new agreements, and other splits don
 }
 
 // Comparing each agreement with each rule would run far past the test's time limit.
-test "a long history of declined suggestions is read quickly" {
-  percents: List<Percent> = List.filled_by(300_000, _ => 60)
-  rules = List.filled_by(100_000, i => {
-    StandingRule { terms: groceries(60), ended: Ending { by: :first, at: day(3 * i + 2) } }
+test "a long history of declined suggestions is read quickly, in any order" {
+  (split_count, is_reversed) = (each(1, 101), each(false, true))
+  percents: List<Percent> = List.filled_by(150_003, i => i / 3 % split_count)
+  var rules = List.filled_by(50_000, i => StandingRule {
+    terms: groceries(i % split_count),
+    ended: Ending { by: :first, at: day(3 * i + 2) },
   })
 
-  expect suggested(percents, rules) is none
+  // Each three agreements were declined, apart from the last three.
+  if is_reversed { rules.reverse() }
+  expect suggested(percents[..150_002], rules) is none
+  expect suggested(percents, rules) == percents.last()
 }
 
 fn terms_agreed(buyer: Side, buyers_part: Split) -> Terms? {
