@@ -25,16 +25,25 @@ pub fn precedent(saved: Expense) -> Precedent? {
 pub fn habit(category: Category, precedents: [Precedent], rules: [StandingRule]) -> Habit? {
   if rules.any(rule => rule.is_current_for(category)) { return none }
 
-  fresh = precedents.filter(it => it.terms.category == category and not is_spent(it, rules))
+  endings = last_endings(rules)
+  fresh = precedents.filter(it => it.terms.category == category and not is_spent(it, endings))
   var times = Map<Terms, Int>()
   for agreed in fresh { times.get_or_insert(agreed.terms, 0) += 1 }
   nearest = try fresh.max_by(it => (min(times[it.terms], agreements_needed), it.at))
   Habit { terms: nearest.terms, times: times[nearest.terms] }
 }
 
-// Whether a rule for this split has been declined or ended since.
-fn is_spent(agreed: Precedent, rules: [StandingRule]) -> Bool {
-  rules.any(
-    rule => rule.terms == agreed.terms and rule.ended is some(ending) and agreed.at <= ending.at
-  )
+// When a rule for each split was last declined or ended.
+fn last_endings(rules: [StandingRule]) -> Map<Terms, Moment> {
+  var last = Map<Terms, Moment>()
+  for rule in rules {
+    ending = rule.ended else continue
+    last[rule.terms] = max(ending.at, last.get(rule.terms) else ending.at)
+  }
+
+  last
+}
+
+fn is_spent(agreed: Precedent, endings: Map<Terms, Moment>) -> Bool {
+  endings.get(agreed.terms) is some(ended_at) and agreed.at <= ended_at
 }
