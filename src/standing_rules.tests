@@ -158,3 +158,14 @@ test "whoever signed is told that their partner declined" with scenarios, test_t
     expect ann.open_tab("/rules").is_visible("Bo declined it on Mar 1, 2027")
   })
 }
+
+test "the dialog says that questioning what a rule settled stops it from counting"
+    with scenarios, test_tabs {
+  play(() => {
+    (ann, bo) = couple()
+    sign_grocery_rule(ann, bo)
+    tab = ann.open_tab("/shared/{offer(ann, bought("Feast", 1000.00), :percent(60))}")
+    tab.click("Propose another split")
+    expect tab.has_text(css("dialog"), "out of the month's figure")
+  })
+}
