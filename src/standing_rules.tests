@@ -2,7 +2,9 @@ import calls { Seen }
 import tasks
 import test_tabs { css }
 import server/scenarios { TestClient, wait }
+import ./agenda
 import ./main { play }
+import ./months { march_balance }
 import ./negotiation { agree_to, agreed_shares, latest, offer }
 import ./pairing { couple }
 import ./purchases { add_by_form, bought }
@@ -159,13 +161,21 @@ test "whoever signed is told that their partner declined" with scenarios, test_t
   })
 }
 
-test "the dialog says that questioning what a rule settled stops it from counting"
-    with scenarios, test_tabs {
+test "the dialog warns of just those proposals that change the figure" with scenarios, test_tabs {
   play(() => {
     (ann, bo) = couple()
     sign_grocery_rule(ann, bo)
-    tab = ann.open_tab("/shared/{offer(ann, bought("Feast", 1000.00), :percent(60))}")
-    tab.click("Propose another split")
-    expect tab.has_text(css("dialog"), "out of the month's figure")
+    stage = each("by rule", "accepted", "offered")
+    proposer = if stage == "offered" or each(false, true) { bo } else { ann }
+    id = offer(ann, bought("Feast", 1000.00), :percent(if stage == "by rule" { 60 } else { 50 }))
+    if stage == "accepted" { agree_to(bo, id) }
+
+    (tab, figure) = (proposer.open_tab("/shared/{id}"), march_balance(ann))
+    tab.click(if stage == "offered" { "Counter Feast" } else { "Propose another split" })
+    is_warned = tab.has_text(css("dialog"), "out of the month's figure")
+    tab.click("All mine")
+    tab.click(css("dialog .primary"))
+    expect proposer.send(Server.agenda.current()).their_turn.size == 1
+    expect is_warned == (march_balance(ann) != figure)
   })
 }
