@@ -44,8 +44,8 @@ The brief doesn't settle these. Each says what the app does today.
 - Accepting an offer, signing a rule and confirming a repayment each ask first, and repeat the terms, since a partner can replace a card just before it's pressed.
 - There's no "reject". To say that something isn't a household expense, counter that it's all the buyer's.
 - Whoever paid can take a purchase back at any time. It's private again, and its conversation is erased.
-- Either partner can propose a new split for an agreed purchase, and either can drop that proposal.
-- Proposing a new split for a purchase that a rule settled takes it out of the figure until the two agree, since the other partner never accepted that purchase.
+- Either partner can propose a new split for a purchase that was accepted, and either can drop that proposal.
+- Proposing a new split for a purchase that a rule settled takes it out of the figure until the two agree, since the other partner never accepted that purchase. That proposal can't be dropped, so the dialog warns first.
 - "The same split" goes by person, whoever paid: 60% Ann's and 40% Bo's. Only accepted percentages count towards a suggestion. If two splits qualify, the one agreed most recently is suggested.
 - A category has one rule at a time. It settles only what's put forward at its split after the second signature. Any other split is an ordinary offer.
 - Either partner can decline a suggestion or end a rule. What it settled stays settled, and it takes three new agreements for that split to be suggested again.

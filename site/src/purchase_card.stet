@@ -91,6 +91,12 @@ view Moves(home: Home, item: SharedPurchase) {
       start={latest.division.my_part}
       on.send={await counter(value)}
       on.close={@is_countering = false}
-    />
+    >
+      if latest.move is :used_rule {
+        <p class="alert">
+          "Your standing rule settled this. Proposing another split takes it out of the month's figure until you both agree on one."
+        </p>
+      }
+    </SplitDialog>
   }
 }
