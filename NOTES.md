@@ -23,7 +23,7 @@ The brief doesn't settle these. Each says what the app does today.
 3. No standing rule settles a purchase until we've both signed it.
 
 ### So that an agreement means something
-4. Nobody becomes my partner unless one of us invited the other, who accepted. I'm in one household at most, and it has its invitation's currency.
+4. Nobody becomes my partner unless one of us invited the other, who accepted. An invitation goes by the address that someone joined with, which never changes. I'm in one household at most, and it has its invitation's currency.
 5. Only I can add, change, delete, put forward or take back a purchase of mine. Putting forward and taking back move just that one, unchanged, so it's never in both places or in neither.
 6. A purchase's price, date, category and description don't change while it's put forward.
 7. Nobody makes an offer, or signs or ends a rule, in my name. A rule's terms and signatures never change once they're there.

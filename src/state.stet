@@ -96,6 +96,14 @@ pub State is saved_state.Stored {
     kept_profile = tx.keeps_rule("nobody sets someone else's name or address", own_profile)
     proved require kept_profile
 
+    // An invitation goes by this address, which a mailed code confirmed as its owner joined.
+    same_address = people.all_changes(before.people, (_, was, now) => {
+      was is none or now?.email == was?.email
+    })
+
+    kept_address = tx.keeps_rule("a saved address never changes", same_address)
+    proved require kept_address
+
     own_invitations = invitations.all_changes(before.invitations, (sender_id, was, now) => {
       sender_id == tx.user_id or (now is none and was?.email == my_email)
     })

@@ -45,6 +45,13 @@ test "nobody sets someone else's name or address" {
   expect allows(State {}, user, db => db.people.put("ann", person("ann"))) == (user == "ann")
 }
 
+test "nobody takes on another address, and with it someone else's invitations" {
+  renamed = Person { ..person("mal"), name: "Malcolm" }
+  expect allows(invited_state(), "mal", db => db.people.put("mal", renamed))
+  expect not allows(invited_state(), "mal", db => db.people.put("mal", person("bo")))
+  expect not allows(invited_state(), "mal", db => db.people.remove("mal"))
+}
+
 test "nobody invites in someone else's name" {
   (before, user) = (invited_state(), each("ann", "bo", "mal"))
   to_mal = Invitation { ..to_bo, email: "mal@example.com" }
