@@ -13,7 +13,7 @@ Create two accounts, in two browsers. `stet run` prints the codes that it would 
 - **Nor does a write.** Adding, editing or deleting a private purchase changes no other table. Each write to purchases, invitations, rules or repayments answers and saves the same whatever private purchases there are, apart from the one of your own that it names.
 - **A purchase is either private or put forward.** Putting forward and taking back move just the one that was named, unchanged. Only its buyer can do that, and nobody can alter it in between.
 - **Two shares add up to the price exactly,** and neither is negative. An offer gives you the amount that you sent, or your percentage to within a cent. Whoever didn't pay is never asked for more than their percentage.
-- **No standing rule applies until both have signed it,** and then only to its own category and split. Nobody can sign for their partner, erase a signature or change a rule's terms. An ended rule is saved with who really ended it, and when.
+- **No standing rule applies until both have signed it,** and then only to its own category and split. Signing touches no rule but one with the terms that were sent. Nobody can sign for their partner, erase a signature or change a rule's terms. An ended rule is saved with who really ended it, and when.
 - **Any other split takes one partner's offer and the other's acceptance** of the version that they saw. It then lasts until they agree on another, or the buyer takes the purchase back.
 - **A conversation is never rewritten.** Each move saves one step, which says who made it, what it was and when. Taking the purchase back erases them all.
 - **Only its receiver can confirm a repayment,** and then only its sender can remove it.

@@ -14,9 +14,13 @@ import server/private_rows
 import server/saved_state
 import ./access
 import ./ids
+import ./model/expense
+import ./model/standing_rule
+import ./negotiation
 import ./negotiation_spec  // so that a release proves it
 import ./routes
 import ./secrecy  // so that a release proves it
+import ./standing_rules
 import ./state { database }
 
 // Only these can look inside a private row. The first two have claims about whom they read for, and
@@ -25,6 +29,10 @@ claim never uses private_rows.read_as except [access.read_own, access.viewer, st
 
 // The store's ids have a counter that everyone shares, whose gaps would count private purchases.
 claim never uses saved_state.Tx.new_id except [ids.new]
+
+// `State.rules` can tell who gave their consent, but not whether they asked to.
+claim never uses standing_rule.StandingRule.signed except [standing_rules.sign]
+claim never uses expense.Expense.accepted except [negotiation.accept]
 
 fn main() {
   system.private_file_modes()  // so that this machine's other users can't read what it saves
