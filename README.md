@@ -16,7 +16,7 @@ Create two accounts, in two browsers. `stet run` prints the codes that it would 
 - **No standing rule applies until both have signed it,** and then only to its own category and split. Signing touches no rule but one with the terms that were sent. Nobody can sign for their partner, erase a signature or change a rule's terms. An ended rule is saved with who really ended it, and when.
 - **Any other split takes one partner's offer and the other's acceptance** of the version that they saw. It then lasts until they agree on another, or the buyer takes the purchase back.
 - **A conversation is never rewritten.** Each move saves one step, which says who made it, what it was and when. Taking the purchase back erases them all.
-- **Only its receiver can confirm a repayment,** and then only its sender can remove it.
+- **Only its receiver can confirm a repayment,** and then only its sender can remove it. It's saved with the month and amount that were sent, as coming from whoever the page showed to owe.
 - **A household only comes from an accepted invitation, and has its currency.** Nobody outside it can change its purchases, rules or repayments, and nobody can set another's name or address, or change their own address.
 - **A month's page is sent each of its agreed purchases and repayments once,** and none from another month or household. Its figure is what you paid for those, less your shares, and adjusted by the confirmed repayments. What one partner is owed, the other owes. The list of unsettled months has the same figures, and leaves out only those that are zero.
 

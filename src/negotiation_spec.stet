@@ -8,9 +8,12 @@ import ../share/split { Split, divide, shares }
 import ./access
 import ./model/expense { Expense, Note }
 import ./model/household { Side }
+import ./model/ledger { Sum }
 import ./model/standing_rule { StandingRule }
+import ./months { MonthBalance }
 import ./negotiation
 import ./purchases { OwnPurchase }
+import ./repayments
 import ./shared { Version }
 import ./standing_rules { MyTerms }
 import ./state { State, inside }
@@ -93,6 +96,21 @@ spec fn is_signed_for(rule: StandingRule, side: Side, terms: MyTerms) -> Bool {
     :first => rule.first_signed is not none and rule.terms.first_percent == terms.my_percent
     :second => rule.second_signed is not none and rule.terms.first_percent + terms.my_percent == 100
   }
+}
+
+pub fn repay(user: User, edit db: State, edit tx: Tx, seen: Seen<MonthBalance>, amount: Sum) {
+  // All that's saved has the month and amount that were sent, and comes from whoever was shown to owe.
+  claim if succeeds {
+    every key: (Text, Text) {
+      db.repayments.row(key) == (old db).repayments.row(key)
+        or (db.repayments.row(key) is some(saved)
+          and saved.month == seen.value.month
+          and saved.amount == amount
+          and (saved.sender == access.viewer(db, user).side) == (seen.value.balance < 0))
+    }
+  }
+
+  repayments.record(user, edit db, edit tx, seen, amount)
 }
 
 // The purchase that has this id in the user's household.
