@@ -10,7 +10,7 @@ Create two accounts, in two browsers. `stet run` prints the codes that it would 
 
 ## What's proved
 - **No query gives away a private purchase.** Each gives the same answer or refusal whatever private purchases anyone has, apart from your own list, which can only read your own.
-- **Nor does a write.** Adding, editing or deleting a private purchase changes no other table. Each write to purchases, invitations, rules or repayments answers and saves the same whatever private purchases there are, apart from the one of your own that it names.
+- **Nor does a write.** Adding, editing or deleting a private purchase changes no other purchase or table. Each write to purchases, invitations, rules or repayments answers and saves the same whatever private purchases there are, apart from the one of your own that it names.
 - **A purchase is either private or put forward.** Putting forward and taking back move just the one that was named, unchanged. Only its buyer can do that, and nobody can alter it in between.
 - **Two shares add up to the price exactly,** and neither is negative. An offer gives you the amount that you sent, or your percentage to within a cent. Whoever didn't pay is never asked for more than their percentage.
 - **No standing rule applies until both have signed it,** and then only to its own category and split. Signing touches no rule but one with the terms that were sent. Nobody can sign for their partner, erase a signature or change a rule's terms. An ended rule is saved with who really ended it, and when.

@@ -7,7 +7,7 @@ import server/private_rows { Private }
 import ../share/purchase { Purchase }
 import ./access
 import ./ids
-import ./state { State }
+import ./state { State, inside }
 
 pub data OwnPurchase { key id: Text, purchase: Purchase }
 
@@ -21,6 +21,7 @@ export query list(user: User, db: State) -> List<OwnPurchase> {
 // allow(mass-assignment): the buyer sets every field of a Purchase.
 export mutation add(user: User, edit db: State, edit tx: Tx, purchase: Purchase) -> OwnPurchase {
   claim changes_nothing_shared(old db, db)
+  claim if succeeds { sets_only(old db, db, (tx.user_id, result.id), purchase) }
 
   _ = access.viewer(db, user)  // A price means nothing until a household gives it a currency.
   check_date(purchase.date, tx.now)
@@ -42,6 +43,7 @@ export mutation update(
   change: Edit<Purchase>,
 ) -> Purchase {
   claim changes_nothing_shared(old db, db)
+  claim if succeeds { sets_only(old db, db, (user.id, id), result) }
 
   edited = change.over(access.own_purchase(db, user, id))
   check_date(edited.date, tx.now)
@@ -52,6 +54,7 @@ export mutation update(
 // allow(mass-assignment): `seen` is only compared.
 export mutation delete(user: User, edit db: State, seen: Seen<OwnPurchase>) {
   claim changes_nothing_shared(old db, db)
+  claim if succeeds { sets_only(old db, db, (user.id, seen.value.id), none) }
 
   _ = take_out(user, edit db, seen)
 }
@@ -67,6 +70,12 @@ pub fn take_out(user: User, edit db: State, seen: Seen<OwnPurchase>) -> Purchase
 
 spec fn changes_nothing_shared(before: State, after: State) -> Bool {
   identical(after, State { ..before, purchases: after.purchases })
+}
+
+spec fn sets_only(before: State, after: State, key: (Text, Text), purchase: Purchase?) -> Bool {
+  inside(after.purchases.row(key)) == purchase and every other: (Text, Text) {
+    other == key or identical(after.purchases.row(other), before.purchases.row(other))
+  }
 }
 
 // A slip in the year would file a purchase under a month that nobody looks at.
