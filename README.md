@@ -31,7 +31,7 @@ Create two accounts, in two browsers. `stet run` prints the codes that it would 
 - That a fair move is accepted, and that a signed rule does settle what it covers. src/routes.tests plays random moves against a plain model. It also covers taking turns, and the limits on a repayment.
 - Which rule is suggested, and how the saved offers, conversations and rules are listed for each partner.
 - That your private list leaves out none of your purchases, and has no hint of anyone else's, such as a count.
-- That headers, ids, live updates and the routes for accounts give away no private purchase. The tests hide an added, an edited and a deleted one, and one that was taken back, while a rule would cover them. They don't reach setting a password by a mailed link.
+- That headers, ids, live updates and the routes for accounts give away no private purchase. The tests hide an added, an edited and a deleted one, and one that was taken back, while a rule would cover them. Setting a password by a mailed link is only tried with an added one, and for a stranger's account.
 - That one household can't read another's rules or repayments by any other query, or an invitation to someone else.
 - Old screens, two people acting at once, lost replies and crashes. test/five_years.sh runs 3,000 purchases through the built server.
 

@@ -1,14 +1,15 @@
 import calls { Seen }
 import server/access_test { Customer }
-import server/scenarios { TestClient, anonymous }
+import server/scenarios { TestClient, anonymous, checkpoint }
 import server/two_worlds
-import ./account { joined }
+import ./account { joined, mailed_code }
 import ./main { play }
 import ./months { couple_with_history, march_balance }
 import ./negotiation { agree_to, latest, offer }
 import ./pairing { first_invitation, send_invitation }
 import ./purchases { bought }
 import ./repayments { first_repayment, repaying }
+import ./reset
 import ./standing_rules { agree_on_groceries, bos_terms, rules_of, sign_grocery_rule }
 
 // This finds each export by itself, and fails if a stranger can use it to see or change anything.
@@ -24,7 +25,8 @@ test "nobody else can tell that a private purchase exists" with scenarios {
   two_worlds.run(play, worlds => {
     (ann, bo) = couple_with_history()
     agree_on_groceries(ann, bo)
-    _ = worlds.secretly(owner: ann, outsiders: [bo, joined("Mal"), anonymous()], () => {
+    (mal, visitor, _) = (joined("Mal"), anonymous(), joined("cy"))
+    _ = worlds.secretly(owner: ann, outsiders: [bo, mal, visitor], () => {
       ann.post_call(Server.purchases.add(bought("Ring", 900.00)))
     })
 
@@ -34,6 +36,11 @@ test "nobody else can tell that a private purchase exists" with scenarios {
     bo.send(repaying(1.00, march_balance(bo)))
     bo.send(Server.repayments.remove(Seen.of(first_repayment(bo))))
     negotiate(ann, bo, "Ann")
+    send_invitation(mal, "Ann")
+    mal.send(Server.pairing.withdraw())
+    since = checkpoint()
+    visitor.send(Server.reset.send_link("cy@example.com"))
+    visitor.send(Server.reset.set_password(mailed_code("cy", since), "another-password"))
   })
 }
 

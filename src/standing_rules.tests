@@ -89,6 +89,22 @@ test "a rule settles what's put forward after the second signature, until it's e
   })
 }
 
+test "every category can have a rule, which another household can't see or sign" with scenarios {
+  play(() => {
+    ((ann, bo), (mal, _)) = (couple(), couple("Mal", "Cy"))
+    for i, category in Category.all {
+      (terms, purchase) = (MyTerms { category, my_percent: i }, bought("Thing", 10.00, category))
+      for _ in 0..3 { agree_to(bo, offer(ann, purchase, :percent(i))) }
+      ann.send(Server.standing_rules.sign(terms))
+      expect mal.send(Server.standing_rules.sign(terms)) fails e and e.kind is :invalid
+      bo.send(Server.standing_rules.sign(MyTerms { category, my_percent: 100 - i }))
+      expect agreed_shares(bo, offer(ann, purchase, :percent(i))) is not none
+    }
+
+    expect rules_of(bo).in_force.size == Category.all.size and rules_of(mal) == Rulebook {}
+  })
+}
+
 test "a purchase that a rule settled stops counting if it's questioned" with scenarios {
   play(() => {
     (ann, bo) = couple()
