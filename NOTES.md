@@ -3,6 +3,16 @@
 ## Open questions
 The brief doesn't settle these. Each says what the app does today.
 
+### To answer before a release, since each can harm someone
+- **How binding is a standing rule?** Whoever owes can take anything that it settled out of the figure, alone and at any time, by proposing another split. If Bo has repaid 400.00 for it, the page then says that Ann owes him 400.00. It could instead keep counting, or only be open to question for a week.
+- **Can a rule override an objection?** Yes. If Bo says that a television isn't groceries, Ann can take it back and put it forward again. It counts at once, his objection is erased, and he isn't asked. A rule could have a price limit, or taking back could leave a record.
+- **Can a buyer erase an agreed purchase from a month that's been repaid?** Yes. The money is then owed back, and nothing shows why. It could need the partner's consent, or leave a record.
+- **Can I correct a repayment that I recorded as received?** No. If I type 400 for 40, only my partner can remove it. Whoever recorded it could have a few minutes to undo it.
+- **Should anyone be able to join?** They can. Each account is limited, but a script with several of them, or with long conversations on many purchases, can still fill the server and stop everyone from saving. Joining could be by invitation.
+- **Must a purchase be hidden from a partner who runs the server?** It isn't. The files aren't encrypted, and the log shows when someone adds one. Hiding them would take encryption in the browser.
+
+### Others
+- **Should an address such as émile@example.com be invitable?** It can join, but has to be the one who invites. Two such addresses can't pair.
 - **How many times is "several"?** Three, and they needn't be in a row.
 - **Who pays a cent that can't be split?** Whoever paid for the purchase, so that nobody is asked for more than their percentage.
 - **Does a standing rule share a purchase by itself?** No. That would show it before it was put forward, so a rule only saves the other partner from having to accept.

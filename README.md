@@ -10,33 +10,35 @@ Create two accounts, in two browsers. `stet run` prints the codes that it would 
 
 ## What's proved
 - **No query gives away a private purchase.** Each gives the same answer or refusal whatever private purchases anyone has, apart from your own list, which can only read your own.
-- **Nor does a write.** Adding, editing or deleting a private purchase changes no other purchase or table. Each write to purchases, invitations, rules or repayments answers and saves the same whatever private purchases there are, apart from the one of your own that it names.
+- **Nor does a write.** Adding, editing or deleting a private purchase changes no other purchase or table. Each write to purchases, invitations, rules or repayments answers and saves the same whatever private purchases there are, apart from the one of your own that it names. The store can still refuse an addition if your own list is full.
 - **A purchase is either private or put forward.** Putting forward and taking back move just the one that was named, unchanged. Only its buyer can do that, and nobody can alter it in between.
 - **Two shares add up to the price exactly,** and neither is negative. An offer gives you the amount that you sent, or your percentage to within a cent. Whoever didn't pay is never asked for more than their percentage.
 - **No standing rule applies until both have signed it,** and then only to its own category and split. Signing touches no rule but one with the terms that were sent. Nobody can sign for their partner, erase a signature or change a rule's terms. An ended rule is saved with who really ended it, and when.
-- **Any other split takes one partner's offer and the other's acceptance** of the version that they saw. It then lasts until they agree on another, or the buyer takes the purchase back.
-- **A conversation is never rewritten.** Each move saves one step, which says who made it, what it was and when. Taking the purchase back erases them all.
+- **Any other split takes one partner's offer and the other's acceptance** of the version that their page names. It then lasts until they agree on another, or the buyer takes the purchase back.
+- **The page asks before it consents for you.** It only accepts an offer or an invitation, signs a rule or confirms a repayment after a yes in a dialog. What that dialog says is only tested.
+- **A conversation is never rewritten.** Each move saves one step, which says who made it, what it was and when. No offer is saved unless its answer would fit within 100 steps. Taking the purchase back erases them all.
 - **Only its receiver can confirm a repayment,** and then only its sender can remove it. It's saved with the month and amount that were sent, as coming from whoever the page showed to owe.
 - **A household only comes from an accepted invitation, and has its currency.** Nobody outside it can change its purchases, rules or repayments, and nobody can set another's name or address, or change their own address.
 - **A month's page is sent each of its agreed purchases and repayments once,** and none from another month or household. Its figure is what you paid for those, less your shares, and adjusted by the confirmed repayments. What one partner is owed, the other owes. The list of unsettled months has the same figures, and leaves out only those that are zero.
 
 ### Where the proofs stop
-- They're about what the server's functions return and save, in calls that don't panic. They take Stet's store and sign-in on trust.
+- Apart from the one about dialogs, they're about what the server's functions return and save, in calls that don't panic. They take Stet's store, sign-in and page runtime on trust.
+- The proofs of privacy don't see a refusal by the store's limits. That a full private list doesn't hinder a partner is only tested.
 - The proofs of privacy name each route, and a test fails if one is left out. It excuses the routes for accounts and passwords, and Stet's own, such as live updates.
 - They say nothing of timing. They take new ids as given. The compiler checks that those all come from src/ids.stet, which is tested to show only when each was made.
 - The rules about changes don't vouch for rows that an earlier build saved.
 
 ## What's only tested
 - Everything that the page draws or sends, and the spreadsheet.
-- That a fair move is accepted, and that a signed rule does settle what it covers. src/routes.tests plays random moves against a plain model. It also covers taking turns, and the limits on a repayment.
+- That a fair move is accepted, that a signature or a repayment is saved at all, and that a signed rule does settle what it covers. src/routes.tests plays random moves against a plain model. It also covers taking turns, and the limits on a repayment.
 - Which rule is suggested, and how the saved offers, conversations and rules are listed for each partner.
 - That your private list leaves out none of your purchases, and has no hint of anyone else's, such as a count.
 - That headers, ids, live updates and the routes for accounts give away no private purchase. The tests hide an added, an edited and a deleted one, and one that was taken back, while a rule would cover them. Setting a password by a mailed link is only tried with an added one, and for a stranger's account.
 - That one household can't read another's rules or repayments by any other query, or an invitation to someone else.
-- Old screens, two people acting at once, lost replies and crashes. test/five_years.sh runs 3,000 purchases through the built server.
+- Old screens, two people acting at once, lost replies and crashes. test/five_years.sh runs 3,000 purchases through the built server, and test/full_list.sh fills a private list.
 
 ## What's checked as it runs
-The store refuses a write that would put someone in two households, or give a category two rules at once. It also checks the proved rules in src/state.stet again at each write, and a new build doesn't start unless every purchase is filed under its owner.
+The store refuses a write that would put someone in two households, give a category two rules at once, or go over the limits on rows in NOTES.md. It also checks the proved rules in src/state.stet again at each write, and a new build doesn't start unless every purchase is filed under its owner.
 
 Its files aren't encrypted, so whoever runs the server can read private purchases. That matters if it's one of the partners.
 
