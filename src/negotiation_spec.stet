@@ -99,7 +99,7 @@ spec fn is_signed_for(rule: StandingRule, side: Side, terms: MyTerms) -> Bool {
 }
 
 pub fn repay(user: User, edit db: State, edit tx: Tx, seen: Seen<MonthBalance>, amount: Sum) {
-  // All that's saved has the month and amount that were sent, and comes from whoever was shown to owe.
+  // What's saved has the month and amount that were sent, and is from whoever was shown to owe.
   claim if succeeds {
     every key: (Text, Text) {
       db.repayments.row(key) == (old db).repayments.row(key)
