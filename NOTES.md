@@ -3,28 +3,14 @@
 ## Open questions
 The brief doesn't settle these. Each says what the app does today.
 
-### To answer before a release, since each can harm someone
-- **How binding is a standing rule?** Whoever owes can take anything that it settled out of the figure, alone and at any time, by proposing another split. If Bo has repaid 400.00 for it, the page then says that Ann owes him 400.00. It could instead keep counting, or only be open to question for a week.
-- **Can a rule override an objection?** Yes. If Bo says that a television isn't groceries, Ann can take it back and put it forward again. It counts at once, his objection is erased, and he isn't asked. A rule could have a price limit, or taking back could leave a record.
-- **Can a buyer erase an agreed purchase from a month that's been repaid?** Yes. The money is then owed back, and nothing shows why. It could need the partner's consent, or leave a record.
-- **Can I correct a repayment that I recorded as received?** No. If I type 400 for 40, only my partner can remove it. Whoever recorded it could have a few minutes to undo it.
-- **Should anyone be able to join?** They can. Each account is limited, but a script with several of them, or with long conversations on many purchases, can still fill the server and stop everyone from saving. Joining could be by invitation.
-- **Must a purchase be hidden from a partner who runs the server?** It isn't. The files aren't encrypted, and the log shows when someone adds one. Hiding them would take encryption in the browser.
-
-### Others
 - **Should an address such as émile@example.com be invitable?** It can join, but has to be the one who invites. Two such addresses can't pair.
-- **How many times is "several"?** Three, and they needn't be in a row.
-- **Who pays a cent that can't be split?** Whoever paid for the purchase, so that nobody is asked for more than their percentage.
-- **Does a standing rule share a purchase by itself?** No. That would show it before it was put forward, so a rule only saves the other partner from having to accept.
-- **Does a debt carry into the next month?** No. Each month has its own figure, and links to the other months that aren't settled.
-- **What if the partners separate?** A household can't be ended, and an account can't be deleted. Who would keep the shared history is for the owner to decide.
 
 ## Rules that always hold
 
 ### Who may see and do what
 - A **visitor** can create an account, sign in and reset a password, and sees nothing else.
 - **Someone with no partner yet** can invite one by email address, and answer the invitations to their own address.
-- A **partner** sees their own private purchases, and all that either of the two has put forward, signed or repaid. They see nothing of any other household.
+- A **partner** sees their own private purchases, and all that either of the two has put forward, signed or repaid, and the records of what was taken back. They see nothing of any other household.
 - Nobody is in charge. There's no admin who can look at a household.
 
 ### From the brief
@@ -38,26 +24,36 @@ The brief doesn't settle these. Each says what the app does today.
 6. A purchase's price, date, category and description don't change while it's put forward.
 7. Nobody makes an offer, or signs or ends a rule, in my name. A rule's terms and signatures never change once they're there.
 8. A split only counts if one of us offered it and the other accepted, or it's the split of a standing rule in force.
-9. A split that was accepted keeps counting until we agree on another, or whoever paid takes the purchase back.
-10. A repayment only counts once whoever received it says so. After that, only its sender can remove it.
+9. A split that counts keeps counting until we both agree on another, or its buyer takes the purchase back and leaves a record. The one exception is a proposal less than 168 hours after a rule settled it.
+10. A repayment only counts once whoever received it says so. After that, only its sender can remove it, except that a receiver who recorded it can for less than 15 minutes from then.
 11. We both see the same figure for a month: what I'm owed is what my partner owes. It counts each of that month's agreed purchases and confirmed repayments once, and they're all listed under it.
 12. Each move adds one step to a purchase's conversation, which says who did what and when. No step is ever rewritten.
+13. A purchase that has been taken back only counts again once one of us has accepted the other's offer, even if it has been edited.
+14. A record says who took a purchase back and when, with its description, date, price and two shares as they counted then. It's in no total, and nobody can change or remove it.
+15. A record shows only what we had both already seen. My partner learns nothing of what I do with the purchase while it's private again.
 
 ## Other rules that a user would notice
 - An invitation isn't mailed. It's shown to whoever signs in with that address. Each person has one out at a time.
 - The inviter chooses the household's currency, which can't be changed. Purchases can be entered once there's a household.
+- A household can't be ended, and an account can't be deleted.
 - A price is from 0.01 to 1,000,000, so a refund can't be entered. A date is from the year 2000 to today, with a day's grace for time zones.
-- Nobody can enter a purchase while they have 20,000 private ones. A household can have 20,000 purchases put forward, and as many repayments and rules, counting those set aside.
+- Nobody can enter a purchase while they have 20,000 private ones. A household can have 20,000 purchases put forward, and as many repayments, records and rules, counting those set aside.
 - A split is a whole percentage or an exact amount. An amount that's exactly a whole percentage counts as that percentage.
+- Whoever paid also pays a cent that can't be split.
 - Partners take turns: I can't accept or counter my own offer, and a counter has to differ from what it answers.
 - A conversation has at most 100 steps. Its last offer can still be accepted, and the purchase can still be taken back.
 - Accepting an offer, signing a rule and confirming a repayment each ask first, and repeat the terms, since a partner can replace a card just before it's pressed.
 - There's no "reject". To say that something isn't a household expense, counter that it's all the buyer's.
-- Whoever paid can take a purchase back at any time. It's private again, and its conversation is erased.
-- Either partner can propose a new split for a purchase that was accepted, and either can drop that proposal.
-- Proposing a new split for a purchase that a rule settled takes it out of the figure until the two agree, since the other partner never accepted that purchase. That proposal can't be dropped, so the dialog warns first.
-- "The same split" goes by person, whoever paid: 60% Ann's and 40% Bo's. Only accepted percentages count towards a suggestion. If two splits qualify, the one agreed most recently is suggested.
-- A category has one rule at a time. It settles only what's put forward at its split after the second signature. Any other split is an ordinary offer.
+- Whoever paid can take a purchase back. It's private again, and its conversation is erased. If it was counting, its month's page shows both partners a record, and the buyer is told so first. Otherwise it leaves none.
+- Once a household has 20,000 records, a purchase that counts can't be taken back.
+- A purchase that was taken back goes forward as an ordinary offer, and the dialog says so. One that's typed in afresh is a new purchase.
+- Either partner can propose a new split for a purchase that was accepted, or that a rule settled 168 hours ago or more, and either can drop that proposal. Until they agree on another, what a rule settled is still marked so.
+- For less than 168 hours after a rule settled a purchase, a proposal by either partner takes it out of the figure until the two agree. That proposal can't be dropped, so the dialog warns first.
+- My first screen lists every purchase of my partner's that I can still take out in that way, and says until when.
+- The 168 hours and the 15 minutes go by the server's clock, and not a device's.
+- A rule is suggested after three agreements on the same split, which needn't be in a row.
+- "The same split" goes by person, whoever paid: 60% Ann's and 40% Bo's. Only accepted percentages count towards a suggestion, and never what a rule settled. If two splits qualify, the one agreed most recently is suggested.
+- A category has one rule at a time. It shares nothing by itself, and settles only what's put forward at its split after the second signature. Any other split is an ordinary offer.
 - Either partner can decline a suggestion or end a rule. What it settled stays settled, and it takes three new agreements for that split to be suggested again.
-- A purchase belongs to the month of its date, whenever it's agreed. So a late agreement can unsettle a month.
+- A purchase belongs to the month of its date, whenever it's agreed. So a late agreement can unsettle a month. A debt doesn't carry into the next month.
 - A repayment is for one month, and for no more than is owed. A month has one unconfirmed repayment at a time.
