@@ -2,9 +2,10 @@
 // moves on both the server and a plain model of NOTES.md, which have to allow the same ones.
 import calls { Seen }
 import random
-import server/scenarios { Reply, TestClient }
+import server/scenarios { Reply, TestClient, wait }
 import ../share/money { Money }
 import ../share/split { Percent }
+import ./account { signed_in }
 import ./main { play }
 import ./months { march, march_balance }
 import ./negotiation { latest, offer }
@@ -29,12 +30,22 @@ fn Terms.percent_of(self, who: Who) -> Percent {
 type Action = buy | accept | counter | keep | take_back | repay | confirm | remove
 data Turn { who: Who, action: Action, terms: Terms }
 
+// One of these passes before each turn.
+const pauses = [0s, 0s, 0s, 0s, 0s, 8m, 8m, 100h, 168h]
+
 // ## The model
 
 const price_cents = 1001
 const repaid_cents = 400
 
-data Item { buyer: Who, offer: (Who, Terms)?, agreed: Terms?, is_by_rule: Bool = false }
+data Item {
+  buyer: Who,
+  offer: (Who, Terms)?,
+  agreed: Terms?,
+  is_by_rule: Bool = false,
+  age: Duration = 0s,
+}
+
 data Payment { sender: Who, is_confirmed: Bool }
 data Model { items: List<Item> = [], payments: List<Payment> = [], private: List<Who> = [] }
 
@@ -54,6 +65,10 @@ fn Model.owed_to_ann(self) -> Int {
   }
 
   cents
+}
+
+fn Model.wait(edit self, time: Duration) {
+  for edit item in @items { item.age += time }
 }
 
 // Returns whether the turn is allowed.
@@ -96,12 +111,16 @@ fn Item.answer(edit self, turn: Turn) -> Bool {
   match (action, copy @offer) {
     (:accept, some((by, offered))) if by != who => {
       @agreed = offered
+      @is_by_rule = false
       @offer = none
     }
     (:keep, some(_)) if @agreed is not none => @offer = none
     (:counter, open) if open?.0 != who and open?.1 != terms and @agreed != terms => {
-      if @is_by_rule { @agreed = none }
-      @is_by_rule = false
+      if @is_by_rule and @age < 168h {
+        @agreed = none
+        @is_by_rule = false
+      }
+
       @offer = (who, terms)
     }
     else => return false
@@ -142,9 +161,13 @@ test "the server allows what the notes allow, and gives the same figure" (seed: 
   play(() => {
     (ann, bo) = couple()
     sign_grocery_rule(ann, bo)
-    people = [ann, bo]
+    var people = [ann, bo]
     var model = Model {}, ids = List<Text>(), dice = random.new(seed)
     for _ in 0..40 {
+      pause = pauses[dice.below(pauses.size)]
+      wait(pause, jumps: 1)
+      model.wait(pause)
+      if pause > 24h { people = [signed_in("Ann"), signed_in("Bo")] }  // A session would run out.
       turn = Turn {
         who: Who.all[dice.below(2)],
         action: Action.all[dice.below(Action.all.size)],

@@ -3,7 +3,7 @@
 import calls { Edit, Seen }
 import email { Email }
 import time { YearMonth }
-import server/backend { Tx, User }
+import server/backend { Now, Tx, User }
 import server/private_rows { Private }
 import server/store
 import ../share/money { Currency }
@@ -34,6 +34,7 @@ pub fn hides_private_purchases(
   edit db: State,
   take others: Secrets,
   user: User,
+  now: Now,
   id: Text,
   month: YearMonth,
 ) -> Verdict fails nothing {
@@ -45,6 +46,7 @@ pub fn hides_private_purchases(
     outcome(() => months.unsettled(user, db)),
     outcome(() => pairing.home(user, db)),
     outcome(() => pairing.progress(user, db)),
+    outcome(() => shared.is_open_to_question(user, db, now, id)),
     outcome(() => shared.one(user, db, id)),
     outcome(() => standing_rules.list(user, db)),
   )
@@ -56,6 +58,7 @@ pub fn hides_private_purchases(
     outcome(() => months.unsettled(user, db)),
     outcome(() => pairing.home(user, db)),
     outcome(() => pairing.progress(user, db)),
+    outcome(() => shared.is_open_to_question(user, db, now, id)),
     outcome(() => shared.one(user, db, id)),
     outcome(() => standing_rules.list(user, db)),
   )

@@ -1,5 +1,5 @@
 // The purchases that have been put forward, as one partner sees them.
-import server/backend { User }
+import server/backend { Now, User }
 import ../share/purchase { Purchase }
 import ../share/split { Division, Split, divide, shares }
 import ./access
@@ -23,6 +23,7 @@ pub data SharedPurchase {
   purchase: Purchase,
   is_mine: Bool,
   agreed: Division?,
+  is_by_rule: Bool,
   offer: OpenOffer?,
   conversation: List<Turn>,
 }
@@ -30,6 +31,11 @@ pub data SharedPurchase {
 export query one(user: User, db: State, id: Text) -> SharedPurchase {
   viewer = access.viewer(db, user)
   SharedPurchase(id, access.expense(db, viewer, id), viewer.side)
+}
+
+// Whether a proposal would take this purchase out of the figure.
+export query is_open_to_question(user: User, db: State, now: Now, id: Text) -> Bool {
+  access.expense(db, access.viewer(db, user), id).open_to_question_until(now) is not none
 }
 
 pub fn SharedPurchase.new(id: Str, saved: Expense, side: Side) -> SharedPurchase {
@@ -46,6 +52,7 @@ pub fn SharedPurchase.new(id: Str, saved: Expense, side: Side) -> SharedPurchase
     purchase: saved.purchase,
     is_mine: saved.buyer == side,
     agreed: saved.agreed.map(agreed => division_for(side, saved, agreed.split)),
+    is_by_rule: saved.is_settled_by_rule(),
     offer: saved.offer.map(offer => OpenOffer {
       is_mine: offer.by == side,
       division: division_for(side, saved, offer.split),

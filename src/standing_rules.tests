@@ -2,12 +2,14 @@ import calls { Seen }
 import tasks
 import test_tabs { css }
 import server/scenarios { TestClient, wait }
+import ../share/split { Split }
 import ./agenda
 import ./main { play }
-import ./months { march_balance }
+import ./months { march, march_balance }
 import ./negotiation { agree_to, agreed_shares, latest, offer }
 import ./pairing { couple }
 import ./purchases { add_by_form, bought }
+import ./repayments { repaying }
 
 // Groceries are 60% Ann's and 40% Bo's.
 pub const anns_terms = MyTerms { category: :groceries, my_percent: 60 }
@@ -23,6 +25,20 @@ pub fn sign_grocery_rule(ann: TestClient, bo: TestClient) {
   agree_on_groceries(ann, bo)
   ann.send(Server.standing_rules.sign(anns_terms))
   bo.send(Server.standing_rules.sign(bos_terms))
+}
+
+// They've signed for half each of the groceries. They're even, and have nothing in March.
+pub fn couple_with_rule() -> (TestClient, TestClient) {
+  (ann, bo) = couple()
+  for _ in 0..3 {
+    agree_to(bo, offer(ann, bought("Sweet", 0.01, on: "2027-01-01")))
+  }
+
+  for person in [copy ann, copy bo] {
+    person.send(Server.standing_rules.sign(MyTerms { category: :groceries, my_percent: 50 }))
+  }
+
+  (ann, bo)
 }
 
 pub fn rules_of(person: TestClient) -> Rulebook { person.send(Server.standing_rules.list()) }
@@ -115,7 +131,76 @@ test "a purchase that a rule settled stops counting if it's questioned" with sce
   })
 }
 
+test "after a week, what a rule settled is the rule's until they agree on another split"
+    with scenarios {
+  play(() => {
+    (ann, bo) = couple_with_rule()
+    id = offer(ann, bought("Television", 800.00))
+    bo.send(Server.standing_rules.set_aside(Seen.of(rules_of(bo).in_force[0])))
+    wait(168h)
+    bo.send(Server.negotiation.counter(latest(bo, id), :percent(0), ""))
+    bo.send(Server.negotiation.keep_as_agreed(latest(bo, id)))
+    bo.send(Server.negotiation.counter(latest(bo, id), :percent(0), ""))
+    ann.send(Server.negotiation.counter(latest(ann, id), :percent(75), ""))
+    lines = bo.send(Server.months.statement(march)).lines
+    expect lines.map(it => "{it.mine} {it.is_by_rule}") == ["400.00 true"]
+    expect rules_of(bo).forming.is_empty()
+
+    agree_to(bo, id)
+    new_lines = bo.send(Server.months.statement(march)).lines
+    expect new_lines.map(it => "{it.mine} {it.is_by_rule}") == ["200.00 false"]
+    expect rules_of(bo).forming.map(it => it.terms.my_percent) == [25]
+  })
+}
+
 // ## Through the page
+
+test "a proposal after 168 hours changes a repaid month only if it's accepted"
+    with scenarios, test_tabs {
+  play(() => {
+    (ann, bo) = couple_with_rule()
+    address = "/shared/{offer(ann, bought("Television", 800.00))}"
+    ann.send(repaying(400.00, 400.00))
+    wait(168h)
+    bos_tab = bo.open_tab(address)
+    bos_tab.click("Propose another split")
+    expect bos_tab.count(css("dialog .alert")) == 0
+    bos_tab.click("All Ann's")
+    bos_tab.click("Send to Ann")
+    expect march_balance(ann) == 0
+
+    tab = ann.open_tab("/")
+    expect tab.is_visible("Until you both agree to change it, your share stays $400.00.")
+    if each(true, false) {
+      tab.click("Keep as agreed")
+      expect tab.is_visible("Your share: $400.00 of $800.00, by rule")
+      tab.click("Month")
+      expect tab.texts(css("#figure, td .badge")) == ["You're even", "By rule"]
+    } else {
+      tab.click("Accept Television")
+      tab.click("Agree")
+      expect tab.is_visible("Your share: $800.00 of $800.00")
+      tab.click("Month")
+      expect tab.texts(css("#figure, td .badge")) == ["You owe Bo $400.00"]
+    }
+  })
+}
+
+test "the warning leaves an open dialog when the week ends" with scenarios, test_tabs {
+  play(() => {
+    (ann, bo) = couple_with_rule()
+    id = offer(ann, bought("Television", 800.00))
+    wait(167h + 59m)
+    tab = bo.open_tab("/shared/{id}")
+    tab.click("Propose another split")
+    expect tab.has_text(css("dialog .alert"), "out of the month's figure")
+    wait(65s)
+    expect tab.count(css("dialog .alert")) == 0
+    tab.click("All Ann's")
+    tab.click("Send to Ann")
+    expect tab.is_visible("Until you both agree to change it, your share stays $400.00.")
+  })
+}
 
 test "a habit becomes a suggestion, which each partner signs" with scenarios, test_tabs {
   play(() => {
@@ -181,9 +266,11 @@ test "the dialog warns of just those proposals that change the figure" with scen
   play(() => {
     (ann, bo) = couple()
     sign_grocery_rule(ann, bo)
-    stage = each("by rule", "accepted", "offered")
+    stage = each("by rule", "by rule a week ago", "accepted", "offered")
     proposer = if stage == "offered" or each(false, true) { bo } else { ann }
-    id = offer(ann, bought("Feast", 1000.00), :percent(if stage == "by rule" { 60 } else { 50 }))
+    anns_part = Split.percent(if stage.starts_with("by rule") { 60 } else { 50 })
+    id = offer(ann, bought("Feast", 1000.00), anns_part)
+    if stage == "by rule a week ago" { wait(168h) }
     if stage == "accepted" { agree_to(bo, id) }
 
     (tab, figure) = (proposer.open_tab("/shared/{id}"), march_balance(ann))

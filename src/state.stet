@@ -146,7 +146,7 @@ pub State is saved_state.Stored {
       (was, now) = (unwrapped(old_row), unwrapped(new_row))
       consent.respects_buyer(side, was, now)
         and consent.offers_for_self(side, was, now)
-        and consent.is_mutual(side, was, now)
+        and consent.is_mutual(side, tx.now, was, now)
     })
 
     kept_expenses = tx.keeps_rule("a split takes both partners", fair_expenses)

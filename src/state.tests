@@ -199,6 +199,17 @@ test "an agreement comes from accepting the other's offer, and lasts" {
   expect who_may_change(accepted(), offered()) == ""
 }
 
+test "what a rule settled can only be undone alone in its first 168 hours" {
+  age = each(0s, 168h - 1ms, 168h, 9000h)
+  was = offered().settled_by_rule("1", today - age)
+  undone = Expense { ..was.countered(:second, :percent(100), "", today), agreed: none }
+  expect who_may_change(was, undone) == if age < 168h { "bo" } else { "" }
+}
+
+test "nobody shortens or stretches that week by misdating it" {
+  expect who_may_move(none, offered().settled_by_rule("1", today + each(-1h, 1h))) == ""
+}
+
 // ## Putting forward and taking back
 
 // Whether Ann's move, followed by `slip`, is refused for losing, doubling or altering a purchase.

@@ -1,6 +1,5 @@
 // The first screen has everything that's waiting for either partner.
 import ../../src/agenda { Agenda }
-import ../../src/model/expense { Move }
 import ../../src/months
 import ../../src/pairing { Home }
 import ../../src/shared { SharedPurchase }
@@ -78,7 +77,7 @@ view LatelyAgreed(home: Home, items: List<SharedPurchase>) {
             <a href="/shared/{item.version.id}">{item.purchase.title}</a>
             <small>
               "Your share: {cash(home, agreed.mine)} of {cash(home, item.purchase.price)}"
-              if item.conversation.last()?.move == Move.used_rule { ", by rule" }
+              if item.is_by_rule { ", by rule" }
             </small>
           </div>
         </li>

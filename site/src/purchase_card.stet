@@ -11,7 +11,8 @@ import ./split_bar { SplitBar }
 import ./split_dialog { Proposal, SplitDialog }
 import ./words { cash, who }
 
-pub view PurchaseCard(home: Home, item: SharedPurchase) {
+// A purchase that has an offer waiting is never open to question.
+pub view PurchaseCard(home: Home, item: SharedPurchase, is_open_to_question: Bool = false) {
   <article class="card stack">
     <PurchaseHeading home={home} purchase={item.purchase} is_mine={item.is_mine}>
       <h3><a href="/shared/{item.version.id}">{item.purchase.title}</a></h3>
@@ -29,11 +30,11 @@ pub view PurchaseCard(home: Home, item: SharedPurchase) {
     } else if item.agreed is some(agreed) {
       <SplitBar home={home} division={agreed}/>
     }
-    <Moves home={home} item={item}/>
+    <Moves home={home} item={item} is_open_to_question={is_open_to_question}/>
   </article>
 }
 
-view Moves(home: Home, item: SharedPurchase) {
+view Moves(home: Home, item: SharedPurchase, is_open_to_question: Bool) {
   live decision = calls.deciding_on(item.version)
   live title = item.purchase.title
   var is_countering = false
@@ -92,7 +93,7 @@ view Moves(home: Home, item: SharedPurchase) {
       on.send={await counter(value)}
       on.close={@is_countering = false}
     >
-      if latest.move is :used_rule {
+      if is_open_to_question {
         <p class="alert">
           "Your standing rule settled this. Proposing another split takes it out of the month's figure until you both agree on one."
         </p>

@@ -11,6 +11,7 @@ import ./words { cash, who }
 view SharedScreen(id: Text) at "/shared/{id}" in Shell {
   live home = await Server.pairing.home()
   live item = await Server.shared.one(id)
+  live is_open_to_question = await Server.shared.is_open_to_question(id)
 
   <title>{@item.purchase.title}</title>
   <h1>
@@ -21,7 +22,7 @@ view SharedScreen(id: Text) at "/shared/{id}" in Shell {
     }
   </h1>
   <div class="columns">
-    <div><PurchaseCard home={@home} item={@item}/></div>
+    <div><PurchaseCard home={@home} item={@item} is_open_to_question={@is_open_to_question}/></div>
     <div class="stack">
       <h2>"How you got here"</h2>
       <ol class="conversation">

@@ -7,6 +7,7 @@ import ../../share/split { Split, shares }
 import ./household { Side }
 
 const max_steps = 100
+const time_to_question = 168h
 
 pub type Note = Text where it.char_count() <= 200, "Keep the note to 200 characters."
 
@@ -58,6 +59,13 @@ pub fn Expense.settled_by_rule(self, rule_id: Str, now: Moment) -> Expense {
 
 pub fn Expense.is_settled_by_rule(self) -> Bool { @agreed?.rule_id is not none }
 
+// Nobody accepted what a rule settled. If that bound at once, a television could pass as groceries.
+// Returns when it will bind, or none if a proposal made now wouldn't take it out of the figure.
+pub fn Expense.open_to_question_until(self, now: Moment) -> Moment? {
+  deadline = (try @agreed).at + time_to_question
+  if @is_settled_by_rule() and now < deadline { deadline } else { none }
+}
+
 // Answers the other partner's offer with a different one, or asks to change an agreement.
 pub fn Expense.countered(self, side: Side, part: Split, note: Note, now: Moment) -> Expense {
   require part.fits(@purchase.price)
@@ -83,8 +91,7 @@ pub fn Expense.countered(self, side: Side, part: Split, note: Note, now: Moment)
   Expense {
     ..self,
     offer: Offer { by: side, split: part },
-    // Nobody accepted what a rule settled. If that stood too, a television could pass as groceries.
-    agreed: if @is_settled_by_rule() { none } else { @agreed },
+    agreed: if @open_to_question_until(now) is none { @agreed } else { none },
     steps: @steps + [Step { by: side, move: :offered, split: part, note, at: now }],
   }
 }

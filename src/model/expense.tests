@@ -35,3 +35,14 @@ test "an agreement stands while one partner asks to change it, and either can dr
   expect kept.kept_as_agreed(:first, now) fails _
   expect sofa().kept_as_agreed(:second, now) fails _
 }
+
+test "a proposal undoes what a rule settled for less than 168 hours, whoever makes it" {
+  (settled, side) = (sofa().settled_by_rule("1", now), each(Side.all))
+  for age in [0s, 168h - 1ms] {
+    expect settled.countered(side, :percent(100), "", now + age).agreed is none
+  }
+
+  for age in [168h, 168h + 1ms, 24h * 36_500] {
+    expect settled.countered(side, :percent(100), "", now + age).agreed == settled.agreed
+  }
+}
