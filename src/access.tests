@@ -52,6 +52,7 @@ fn set_up_users(name: Str) -> Customer {
   _ = user.send(Server.purchases.add(bought("Milk for {name}", 2.50)))
   negotiate(user, partner, name)
   sign_grocery_rule(user, partner)
+  _ = offer(partner, bought("Bread for {name}", 5.00), :percent(40))
   partner.send(repaying(1.00, march_balance(partner)))
   partner.send(Server.repayments.remove(Seen.of(first_repayment(partner))))
   partner.send(repaying(2.00, march_balance(partner)))

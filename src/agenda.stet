@@ -1,5 +1,7 @@
 // What a household has to decide, and what it decided last.
-import server/backend { User }
+import server/backend { Now, User }
+import ../share/purchase { Purchase }
+import ../share/split { Share }
 import ./access
 import ./months { ShownRepayment }
 import ./shared { SharedPurchase }
@@ -40,4 +42,19 @@ export query current(user: User, db: State) -> Agenda {
     unconfirmed: repayments.filter(it => not it.is_confirmed),
     lately_agreed: agreed.map(((id, saved)) => SharedPurchase(id, saved, viewer.side)),
   }
+}
+
+// A purchase of the partner's, which the reader can take out of the figure before `until`.
+pub data OpenToQuestion { key id: Text, purchase: Purchase, my_share: Share, until: Moment }
+
+// The oldest comes first. A page reruns a query that reads the clock every two seconds, so this
+// isn't part of `current`, which every screen shows.
+export query open_to_question(user: User, db: State, now: Now) -> List<OpenToQuestion> {
+  viewer = access.viewer(db, user)
+  access.expenses(db, viewer).filter_map(((id, saved)) => {
+    if saved.buyer == viewer.side { return none }
+    until = try saved.open_to_question_until(now)
+    my_share = shared.division_for(viewer.side, saved, (try saved.agreed).split).mine
+    OpenToQuestion { id, purchase: saved.purchase, my_share, until }
+  })
 }

@@ -1,6 +1,6 @@
 import calls { Seen }
 import test_tabs { css }
-import server/scenarios { TestClient, kill, start, wait }
+import server/scenarios { TestClient, becomes_true, kill, start, wait }
 import ../share/money { Money }
 import ./main { play }
 import ./months { march_balance }
@@ -8,7 +8,7 @@ import ./negotiation { agree_to, latest, offer }
 import ./pairing { couple }
 import ./purchases { add_by_form, bought }
 import ./repayments { first_repayment, repaying }
-import ./standing_rules { agree_on_groceries, rules_of }
+import ./standing_rules { agree_on_groceries, couple_with_rule, rules_of }
 
 test "a purchase reaches the partner's browser only once it's put forward"
     with scenarios, test_tabs {
@@ -57,6 +57,53 @@ test "only the six latest agreements are listed" with scenarios, test_tabs {
     (ann, bo) = couple()
     for number in 1..=7 { agree_to(bo, offer(ann, bought("{number}", 2.00))) }
     expect bo.open_tab("/").texts(css("aside li a")) == ["7", "6", "5", "4", "3", "2"]
+  })
+}
+
+// ## What's open to question
+
+test "the first screen lists all ten purchases that a rule settled, until their week is over"
+    with scenarios, test_tabs {
+  play(() => {
+    (ann, bo) = couple_with_rule()
+    titles = List.filled_by(10, i => "Shop {i}")
+    for title in titles {
+      _ = offer(ann, bought(title, 10.00))
+      wait(1m)
+    }
+
+    tab = bo.open_tab("/")
+    expect tab.texts(css("#open-to-question a")) == titles
+    expect tab.texts(css("#open-to-question small:last-child"))
+      == List.filled_by(10, i => "Until Mar 8, 2027, 9:0{i} AM")
+    expect tab.is_visible("You owe Ann $50.00")
+
+    wait(24h * 8)
+    expect becomes_true(1m, () => not tab.is_visible("Open to question"))
+    expect tab.is_visible("You owe Ann $50.00")
+  })
+}
+
+test "it lists only a partner's purchases, and only those that a proposal would take out"
+    with scenarios, test_tabs {
+  play(() => {
+    (ann, bo) = couple_with_rule()
+    _ = offer(ann, bought("Last week's", 10.00))
+    wait(168h)
+    _ = offer(bo, bought("His own", 10.00))
+    _ = offer(ann, bought("Unanswered", 10.00), :percent(70))
+    agree_to(bo, offer(ann, bought("Accepted", 10.00), :percent(70)))
+    _ = offer(ann, bought("Old receipt", 10.01, on: "2026-01-01"))
+
+    tab = bo.open_tab("/")
+    expect tab.texts(css("#open-to-question a, #open-to-question small"))
+      == ["Old receipt", "Your share: $5.00 of $10.01", "Until Mar 15, 2027, 9:00 AM"]
+    tab.click(css("#open-to-question a"))
+    tab.click("Propose another split")
+    tab.click("All Ann's")
+    tab.click("Send to Ann")
+    tab.back()
+    expect not tab.is_visible("Open to question")
   })
 }
 

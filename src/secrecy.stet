@@ -42,6 +42,7 @@ pub fn hides_private_purchases(
 
   before = (
     outcome(() => agenda.current(user, db)),
+    outcome(() => agenda.open_to_question(user, db, now)),
     outcome(() => months.statement(user, db, month)),
     outcome(() => months.unsettled(user, db)),
     outcome(() => pairing.home(user, db)),
@@ -54,6 +55,7 @@ pub fn hides_private_purchases(
   db.purchases = others
   after = (
     outcome(() => agenda.current(user, db)),
+    outcome(() => agenda.open_to_question(user, db, now)),
     outcome(() => months.statement(user, db, month)),
     outcome(() => months.unsettled(user, db)),
     outcome(() => pairing.home(user, db)),

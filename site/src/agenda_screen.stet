@@ -1,5 +1,6 @@
 // The first screen has everything that's waiting for either partner.
-import ../../src/agenda { Agenda }
+import locale
+import ../../src/agenda { Agenda, OpenToQuestion }
 import ../../src/months
 import ../../src/pairing { Home }
 import ../../src/shared { SharedPurchase }
@@ -14,6 +15,7 @@ import ./words { cash }
 view AgendaScreen() at "/" in Shell {
   live home = await Server.pairing.home()
   live todo = await Server.agenda.current()
+  live open_to_question = await Server.agenda.open_to_question()
   live unsettled = await Server.months.unsettled()
 
   <title>"To decide"</title>
@@ -24,6 +26,9 @@ view AgendaScreen() at "/" in Shell {
   <div class="with-aside">
     <div class="stack">
       <MyTurn home={@home} todo={@todo}/>
+      if not @open_to_question.is_empty() {
+        <SettledThisWeek home={@home} items={@open_to_question}/>
+      }
       <TheirTurn home={@home} todo={@todo}/>
     </div>
     <aside class="stack">
@@ -46,6 +51,29 @@ view MyTurn(home: Home, todo: Agenda) {
     }
     for rule in todo.rules_to_sign key rule.terms.category { <RuleCard home={home} rule={rule}/> }
     for item in todo.my_turn key item.version.id { <PurchaseCard home={home} item={item}/> }
+  </div>
+}
+
+view SettledThisWeek(home: Home, items: List<OpenToQuestion>) {
+  <div class="stack" id="open-to-question">
+    <h2>"Open to question"</h2>
+    <p class="muted">
+      "A standing rule settled these for {home.partner_name}. For a week, you can take one out of the figure by proposing another split."
+    </p>
+    <ul class="list">
+      for item in items {
+        <li class="titled">
+          <CategoryIcon category={item.purchase.category}/>
+          <div>
+            <a href="/shared/{item.id}">{item.purchase.title}</a>
+            <small>
+              "Your share: {cash(home, item.my_share)} of {cash(home, item.purchase.price)}"
+            </small>
+            <small>"Until {locale.date_time(item.until)}"</small>
+          </div>
+        </li>
+      }
+    </ul>
   </div>
 }
 
