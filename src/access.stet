@@ -3,11 +3,12 @@
 import calls
 import server/backend { User }
 import server/private_rows { Private, Reader }
-import ../share/purchase { Category, Purchase }
+import ../share/purchase { Category }
 import ./lemmas
 import ./model/expense { Expense }
 import ./model/household { Household, Invitation, Person, Side }
 import ./model/ledger { Repayment }
+import ./model/private_purchase { PrivatePurchase }
 import ./model/standing_rule { StandingRule }
 import ./state { State }
 
@@ -140,14 +141,14 @@ pub fn repayment(db: State, viewer: Viewer, id: Str) -> Repayment {
 // ## Private purchases
 
 // This is the only way to look inside a private purchase.
-pub fn read_own(user: User, stored: Private<Purchase>) -> Purchase? {
+pub fn read_own(user: User, stored: Private<PrivatePurchase>) -> PrivatePurchase? {
   claim (result is not none) == (stored.owner == user.id)
 
   stored.read(private_rows.read_as(user.id))
 }
 
 // The user's private purchases, each with its id.
-pub fn purchases(db: State, user: User) -> List<(Text, Purchase)> {
+pub fn purchases(db: State, user: User) -> List<(Text, PrivatePurchase)> {
   claim every (id, own) in result {
     db.purchases.row((user.id, id)) is some(stored) and read_own(user, stored) == own
   }
@@ -156,7 +157,7 @@ pub fn purchases(db: State, user: User) -> List<(Text, Purchase)> {
   rows.filter_map(((key, stored)) => (key.1, try read_own(user, stored)))
 }
 
-pub fn own_purchase(db: State, user: User, id: Str) -> Purchase {
+pub fn own_purchase(db: State, user: User, id: Str) -> PrivatePurchase {
   if db.purchases.get((user.id, id)) is some(stored) and read_own(user, stored) is some(own) {
     return own
   }

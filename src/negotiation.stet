@@ -6,6 +6,7 @@ import ../share/split { Split }
 import ./access { Viewer }
 import ./ids
 import ./model/expense { Expense, Note }
+import ./model/private_purchase { PrivatePurchase }
 import ./negotiation_spec
 import ./purchases { OwnPurchase }
 import ./shared { Version }
@@ -21,10 +22,11 @@ export mutation put_forward(
   note: Note,
 ) -> Text {
   viewer = access.viewer(db, user)
-  purchase = purchases.take_out(user, edit db, seen)
+  PrivatePurchase { purchase, was_taken_back } = purchases.take_out(user, edit db, seen)
   part = buyers_part(purchase.price, my_part, is_buyer: true)
   var shared_row = expense.proposed(purchase, viewer.side, part, note, tx.now)
-  if access.current_rule(db, viewer, purchase.category) is some((rule_id, rule))
+  if not was_taken_back
+      and access.current_rule(db, viewer, purchase.category) is some((rule_id, rule))
       and rule.is_in_force()
       and part == :percent(rule.terms.percent_of(viewer.side)) {
     shared_row = shared_row.settled_by_rule(rule_id, tx.now)
@@ -72,7 +74,8 @@ export mutation take_back(user: User, edit db: State, edit tx: Tx, seen: Seen<Ve
   }
 
   db.expenses.remove(viewer.key(seen.value.id))
-  _ = purchases.save_new(edit db, edit tx, saved.purchase)
+  marked = PrivatePurchase { purchase: saved.purchase, was_taken_back: true }
+  _ = purchases.save_new(edit db, edit tx, marked)
 }
 
 // Refuses if there has been a move since the viewer's screen was drawn.

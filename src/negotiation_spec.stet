@@ -28,7 +28,7 @@ pub fn put_forward(
 ) -> Text {
   // The rules say that just one purchase moves. This says that it's the one that was named.
   claim if succeeds {
-    inside(old db.purchases.row((user.id, seen.value.id))) == seen.value.purchase
+    inside(old db.purchases.row((user.id, seen.value.id)))?.purchase == seen.value.purchase
       and db.purchases.row((user.id, seen.value.id)) is none
       and saved_row(db, user, result)?.purchase == seen.value.purchase
   }

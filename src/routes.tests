@@ -27,7 +27,7 @@ fn Terms.percent_of(self, who: Who) -> Percent {
 }
 
 // Each is about the latest purchase or repayment.
-type Action = buy | accept | counter | keep | take_back | repay | confirm | remove
+type Action = buy | accept | counter | keep | take_back | offer_again | repay | confirm | remove
 data Turn { who: Who, action: Action, terms: Terms }
 
 // One of these passes before each turn.
@@ -83,6 +83,11 @@ fn Model.play(edit self, turn: Turn) -> Bool {
       if @items.last()?.buyer != who { return false }
       _ = @items.pop()
       @private.push(who)
+    }
+    :offer_again => {
+      at = @private.find(who) else return false
+      _ = @private.remove(at)
+      @items.push(Item { buyer: who, offer: (who, terms), agreed: none })
     }
     :repay => {
       owed = @owed_to_ann()
@@ -145,6 +150,11 @@ fn is_served(person: TestClient, turn: Turn, edit ids: List<Text>) -> Bool? {
     :counter => person.post_call(Server.negotiation.counter(try seen, :percent(percent), ""))
     :keep => person.post_call(Server.negotiation.keep_as_agreed(try seen))
     :take_back => person.post_call(Server.negotiation.take_back(try seen))
+    :offer_again => {
+      own = try copy person.send(Server.purchases.list()).first()
+      ids.push(person.send(Server.negotiation.put_forward(Seen.of(own), :percent(percent), "")))
+      return true
+    }
     :repay => person.post_call(repaying(Money.units(repaid_cents), march_balance(person)))
     :confirm => person.post_call(Server.repayments.confirm((try repayment).id))
     :remove => person.post_call(Server.repayments.remove(Seen.of(try repayment)))

@@ -12,6 +12,7 @@ import ../share/split { Split }
 import ./agenda
 import ./model/expense { Note }
 import ./model/ledger { Sum }
+import ./model/private_purchase { PrivatePurchase }
 import ./months { MonthBalance, ShownRepayment }
 import ./negotiation
 import ./pairing { ReceivedInvitation }
@@ -22,7 +23,7 @@ import ./standing_rules { MyTerms, Rule }
 import ./state { State }
 
 // Everybody's private purchases.
-pub type Secrets = store.Table<(Text, Text), Private<Purchase>>
+pub type Secrets = store.Table<(Text, Text), Private<PrivatePurchase>>
 
 pub type Verdict = ProofOnly<Bool>
 

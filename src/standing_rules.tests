@@ -155,6 +155,41 @@ test "after a week, what a rule settled is the rule's until they agree on anothe
 
 // ## Through the page
 
+test "a purchase that's questioned, taken back and edited has to be accepted"
+    with scenarios, test_tabs {
+  play(() => {
+    (ann, bo) = couple_with_rule()
+    id = offer(ann, bought("Television", 800.00))
+    expect march_balance(ann) == 400.00
+    wait(167h + 59m)
+    bos_tab = bo.open_tab("/shared/{id}")
+    bos_tab.click("Propose another split")
+    expect bos_tab.has_text(css("dialog .alert"), "out of the month's figure")
+    bos_tab.click("All Ann's")
+    bos_tab.click("Send to Ann")
+    expect march_balance(ann) == 0
+
+    tab = ann.open_tab("/")
+    tab.click("Take back Television")
+    tab.click("Make it private")
+    tab.click("More for Television")
+    tab.click("Edit")
+    tab.type(css("dialog [autocomplete=off]"), "Big shop")
+    tab.type(css("dialog [inputmode=decimal]"), "799")
+    tab.click("Save")
+    tab.click("Put forward Big shop")
+    expect tab.has_text(css("dialog"), "It goes forward as an ordinary offer")
+    expect not tab.has_text(css("dialog"), "agreed at once")
+    tab.click("Send to Bo")
+    expect march_balance(ann) == 0
+
+    bos_tab.visit("/")
+    bos_tab.click("Accept Big shop")
+    bos_tab.click("Agree")
+    expect bos_tab.is_visible("You owe Ann $399.50")
+  })
+}
+
 test "a proposal after 168 hours changes a repaid month only if it's accepted"
     with scenarios, test_tabs {
   play(() => {
@@ -234,6 +269,7 @@ test "the dialog starts at the rule's split, and the rule can be ended" with sce
     tab = bo.open_tab("/private")
     add_by_form(tab, "Bread", "5")
     tab.click("Put forward Bread")
+    expect tab.has_text(css("dialog"), "agreed at once")
     expect tab.texts(css(".share")) == ["You $2.00 40%", "Ann $3.00 60%"]
     tab.click("Send to Ann")
     tab.click("To decide")

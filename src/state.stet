@@ -9,6 +9,7 @@ import ./consent
 import ./model/expense { Expense }
 import ./model/household { Household, Invitation, Person, Side }
 import ./model/ledger { Repayment }
+import ./model/private_purchase { PrivatePurchase }
 import ./model/standing_rule { StandingRule }
 
 pub type State {
@@ -19,7 +20,7 @@ pub type State {
   pub households: store.Table<Text, Household, store.InMemory, HouseholdIndexes> = store.Table(),
 
   // What hasn't been put forward, by its buyer and its id. The buyer owns the row.
-  pub purchases: store.Table<(Text, Text), Private<Purchase>> = store.Table(),
+  pub purchases: store.Table<(Text, Text), Private<PrivatePurchase>> = store.Table(),
 
   // What has been put forward, by its household and its id. The household owns the row.
   pub expenses: store.Table<(Text, Text), Private<Expense>> = store.Table(),
@@ -184,6 +185,25 @@ pub State is saved_state.Stored {
     kept_moves = tx.keeps_rule("a purchase is either private or put forward", moves_whole)
     proved require kept_moves
 
+    // It's marked as it's taken back, keeps the mark through edits, and goes forward unsettled.
+    marks_all = purchases.all_changes(before.purchases, (_, _, now) => {
+      unwrapped(now)?.was_taken_back != false
+    })
+
+    settles_none =
+      expenses.all_changes(before.expenses, (_, _, now) => { unwrapped(now)?.agreed is none })
+
+    needs_acceptance = expenses.all_changes(
+      before.expenses,
+      (_, _, now) => now is not none or marks_all,
+    )
+      and purchases.all_changes(before.purchases, (_, was, _) => {
+        unwrapped(was)?.was_taken_back != true or (marks_all and settles_none)
+      })
+
+    kept_acceptance = tx.keeps_rule("no rule settles what was taken back", needs_acceptance)
+    proved require kept_acceptance
+
     own_signatures = standing_rules.all_changes(before.standing_rules, (key, was, now) => {
       before.side_in(key.0, tx.user_id) is some(side) and consent.signs_for_self(side, was, now)
     })
@@ -263,7 +283,7 @@ fn moves_just(
 ) -> Bool {
   after.expenses.all_changes(before.expenses, (changed, _, _) => changed == key)
     and after.purchases.all_changes(before.purchases, (_, was, now) => {
-      unwrapped(was) == put_forward and unwrapped(now) == taken_back
+      unwrapped(was)?.purchase == put_forward and unwrapped(now)?.purchase == taken_back
     })
     and after.purchase_count() == before.purchase_count()
 }

@@ -23,6 +23,14 @@ fn allows(before: State, user_id: Str, make_edit: fn(edit State)) -> Bool {
 
 fn person(id: Str) -> Person { Person { name: "Someone", email: "{id}@example.com" } }
 
+fn private_row(
+  owner: Str,
+  purchase: Purchase,
+  was_taken_back: Bool = false,
+) -> Private<PrivatePurchase> {
+  Private(owner, PrivatePurchase { purchase, was_taken_back })
+}
+
 const to_bo = Invitation { email: "bo@example.com", currency: :usd }
 const ann_and_bo = Household { first: "ann", second: "bo", currency: :usd }
 
@@ -76,16 +84,16 @@ test "a household has its invitation's currency" {
 
 test "only its buyer changes a private purchase" {
   var before = State {}
-  before.purchases.put(("ann", "1"), Private("ann", bought("Milk", 2.50)))
+  before.purchases.put(("ann", "1"), private_row("ann", bought("Milk", 2.50)))
   (user, id) = (each("ann", "bo"), each("1", "2"))
-  tea = Private("ann", bought("Tea", 4.00))
+  tea = private_row("ann", bought("Tea", 4.00))
   expect allows(before, user, db => db.purchases.put(("ann", id), tea)) == (user == "ann")
   expect allows(before, user, db => db.purchases.remove(("ann", "1"))) == (user == "ann")
 }
 
 test "a purchase is filed under its owner" {
   before = state_with(offered())
-  (tea, answer) = (Private("bo", bought("Tea", 4.00)), Private("bo", countered()))
+  (tea, answer) = (private_row("bo", bought("Tea", 4.00)), Private("bo", countered()))
   misfiled = "a purchase is filed under its owner"
   expect broken_rule(before, "bo", db => db.purchases.put(("ann", "2"), tea)) == misfiled
   expect broken_rule(before, "bo", db => db.expenses.put(key, answer)) == misfiled
@@ -97,7 +105,7 @@ test "a change to a private purchase leaves no trace in any other table" {
   place = each("people", "invitations", "households", "expenses", "repayments", "rules")
   expect allows(before, "bo", db => leave_trace(edit db, place))
   broken = broken_rule(before, "bo", db => {
-    db.purchases.put(("bo", "1"), Private("bo", bought("Ring", 900.00)))
+    db.purchases.put(("bo", "1"), private_row("bo", bought("Ring", 900.00)))
     leave_trace(edit db, place)
   })
 
@@ -160,8 +168,9 @@ fn save(edit db: State, saved: Expense?, keeper: Str = "ann") {
     db.expenses.put(key, Private("home", row))
     db.purchases.remove((keeper, "1"))
   } else {
+    own = private_row(keeper, offered().purchase, was_taken_back: db.expenses.has(key))
     db.expenses.remove(key)
-    db.purchases.put((keeper, "1"), Private(keeper, offered().purchase))
+    db.purchases.put((keeper, "1"), own)
   }
 }
 
@@ -225,7 +234,7 @@ fn is_mismoved(was: Expense?, now: Expense?, slip: fn(edit State)) -> Bool {
 }
 
 fn keep_private(edit db: State, id: Str, purchase: Purchase) {
-  db.purchases.put(("ann", id), Private("ann", purchase))
+  db.purchases.put(("ann", id), private_row("ann", purchase))
 }
 
 test "putting forward moves one purchase, unchanged" {
@@ -360,6 +369,32 @@ test "no standing rule applies until both have signed, and then only on its term
   expect not settles(StandingRule { ..signed_by_both, terms: for_pets })
 }
 
+test "a purchase that's taken back is marked, stays marked, and isn't settled by a rule" {
+  overrides = "no rule settles what was taken back"
+  (market, edited) = (offered().purchase, bought("Big shop", 79.00))
+  var before = state_with(offered())
+  before.standing_rules.put(key, signed_by_both)
+  expect overrides == broken_rule(before, "ann", db => {
+    save(edit db, none)
+    keep_private(edit db, "1", market)
+  })
+
+  save(edit before, none)
+  still_marked = private_row("ann", edited, was_taken_back: true)
+  expect allows(before, "ann", db => db.purchases.put(("ann", "1"), still_marked))
+  for id in ["1", "another"] {
+    expect overrides == broken_rule(before, "ann", db => {
+      db.purchases.remove(("ann", "1"))
+      keep_private(edit db, id, edited)
+    })
+  }
+
+  again = expense.proposed(market, :first, :percent(60), "", today)
+  expect allows(before, "ann", db => save(edit db, again))
+  settled = again.settled_by_rule(key.1, today)
+  expect overrides == broken_rule(before, "ann", db => save(edit db, settled))
+}
+
 // ## Repayments
 
 const from_bo = Repayment {
@@ -422,6 +457,6 @@ test "nobody adds to a table in which they have 20,000 rows, and that hinders no
   expect allows(
     before,
     "bo",
-    db => db.purchases.put(("bo", "1"), Private("bo", bought("Tea", 4.00))),
+    db => db.purchases.put(("bo", "1"), private_row("bo", bought("Tea", 4.00))),
   )
 }

@@ -26,7 +26,11 @@ pub view PutForward(home: Home, own: OwnPurchase, in_force: List<Rule>, on.close
     on.send={await send(value)}
     on.close={on.close()}
   >
-    if @terms is some(terms) {
+    if own.was_taken_back {
+      <p class="alert">
+        "You took this back, so no standing rule applies to it. It goes forward as an ordinary offer, and waits for {home.partner_name}."
+      </p>
+    } else if @terms is some(terms) {
       <p class="alert">
         "You have a rule for {terms_text(home, terms)}. That split is agreed at once, and any other waits for {home.partner_name}."
       </p>
