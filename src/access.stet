@@ -10,6 +10,7 @@ import ./model/household { Household, Invitation, Person, Side }
 import ./model/ledger { Repayment }
 import ./model/private_purchase { PrivatePurchase }
 import ./model/standing_rule { StandingRule }
+import ./model/take_back { TakeBack }
 import ./state { State }
 
 // ## People and invitations
@@ -70,7 +71,7 @@ pub fn Viewer.key(self, id: Str) -> (Text, Text) { (@household_id, id) }
 // ## Purchases that have been put forward
 
 // Wraps a row so that just the two partners can read it.
-pub fn Viewer.shared(self, take row: Expense) -> Private<Expense> { Private(@household_id, row) }
+pub fn Viewer.shared<T>(self, take row: T) -> Private<T> { Private(@household_id, row) }
 
 // Each comes with its id, in the order that they were put forward.
 pub fn expenses(db: State, viewer: Viewer) -> List<(Text, Expense)> {
@@ -90,7 +91,7 @@ pub fn expenses(db: State, viewer: Viewer) -> List<(Text, Expense)> {
   found
 }
 
-fn Viewer.opened(self, row: ((Text, Text), Private<Expense>)) -> (Text, Expense)? {
+fn Viewer.opened<T: Copy>(self, row: ((Text, Text), Private<T>)) -> (Text, T)? {
   (key, stored) = row
   (key.1, try stored.read(@reader))
 }
@@ -106,6 +107,13 @@ pub fn expense(db: State, viewer: Viewer, id: Str) -> Expense {
   }
 
   fail calls.not_found("That purchase isn't shared with you. It may have been taken back.")
+}
+
+// ## Records of what was taken back
+
+pub fn take_backs(db: State, viewer: Viewer) -> List<(Text, TakeBack)> {
+  rows = db.take_backs.all().under(viewer.household_id).to_list()
+  rows.filter_map(row => viewer.opened(row))
 }
 
 // ## Standing rules

@@ -53,6 +53,8 @@ fn set_up_users(name: Str) -> Customer {
   negotiate(user, partner, name)
   sign_grocery_rule(user, partner)
   _ = offer(partner, bought("Bread for {name}", 5.00), :percent(40))
+  wine = offer(user, bought("Wine for {name}", 9.00), :percent(60))
+  user.send(Server.negotiation.take_back(latest(user, wine)))
   partner.send(repaying(1.00, march_balance(partner)))
   partner.send(Server.repayments.remove(Seen.of(first_repayment(partner))))
   partner.send(repaying(2.00, march_balance(partner)))

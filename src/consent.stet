@@ -2,10 +2,12 @@
 // these. They're written apart from the moves in model/, so that a slip there is caught here.
 //
 // `was` is none for a row that's being added, and `now` for one that's being removed.
+import ../share/split { shares }
 import ./model/expense { Agreement, Expense, Offer, Step }
 import ./model/household { Side }
 import ./model/ledger { Repayment }
 import ./model/standing_rule { Ending, StandingRule }
+import ./model/take_back { TakeBack }
 
 // Only its buyer puts a purchase forward or takes it back, and it doesn't change in between.
 pub fn respects_buyer(side: Side, was: Expense?, now: Expense?) -> Bool {
@@ -54,6 +56,13 @@ pub fn records_the_move(was: Expense?, now: Expense?) -> Bool {
     :dropped => is_settled and is_agreement_kept and was?.offer is not none
     :used_rule => is_settled and later.agreed?.rule_id is not none and was is none
   }
+}
+
+// Whether a record has the true time, and otherwise just what both partners could see was counting.
+pub fn is_record_of(at: Moment, was: Expense?, record: TakeBack?) -> Bool {
+  Expense { purchase, buyer, agreed, .. } = was else return false
+  counted = agreed else return false
+  record == TakeBack { purchase, buyer, shares: shares(purchase.price, counted.split), at }
 }
 
 // Whether both partners have signed a rule that gives this purchase its agreed split.

@@ -2,11 +2,12 @@
 import calls { Seen }
 import server/backend { Tx, User }
 import ../share/money { Price }
-import ../share/split { Split }
+import ../share/split { Split, shares }
 import ./access { Viewer }
 import ./ids
 import ./model/expense { Expense, Note }
 import ./model/private_purchase { PrivatePurchase }
+import ./model/take_back { TakeBack }
 import ./negotiation_spec
 import ./purchases { OwnPurchase }
 import ./shared { Version }
@@ -71,6 +72,12 @@ export mutation take_back(user: User, edit db: State, edit tx: Tx, seen: Seen<Ve
   saved = as_seen(db, viewer, seen)
   if saved.buyer != viewer.side {
     fail calls.forbidden("Only whoever paid for a purchase can take it back.")
+  }
+
+  if saved.agreed is some(agreed) {
+    counted = shares(saved.purchase.price, agreed.split)
+    record = TakeBack { purchase: saved.purchase, buyer: saved.buyer, shares: counted, at: tx.now }
+    db.take_backs.insert(viewer.key(seen.value.id), viewer.shared(record))
   }
 
   db.expenses.remove(viewer.key(seen.value.id))

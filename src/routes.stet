@@ -13,6 +13,7 @@ import ./reset
 import ./shared
 import ./standing_rules
 import ./state { database }
+import ./take_backs
 
 pub fn config() -> http.Config {
   http.Config {
@@ -32,6 +33,7 @@ pub fn add(edit router: backend.Router) {
   reset.add_routes(edit router)
   shared.add_routes(edit router)
   standing_rules.add_routes(edit router)
+  take_backs.add_routes(edit router)
   backend.add_sign_out(edit router, database)
   router.background(() => account_mail.send_codes(database))
   router.background(() => account_mail.send_links(database))

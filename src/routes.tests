@@ -13,6 +13,7 @@ import ./pairing { couple }
 import ./purchases { bought }
 import ./repayments { repaying }
 import ./standing_rules { sign_grocery_rule }
+import ./take_backs { march_records }
 
 type Who = ann | bo
 
@@ -47,7 +48,13 @@ data Item {
 }
 
 data Payment { sender: Who, is_confirmed: Bool }
-data Model { items: List<Item> = [], payments: List<Payment> = [], private: List<Who> = [] }
+
+data Model {
+  items: List<Item> = [],
+  payments: List<Payment> = [],
+  private: List<Who> = [],
+  record_count: Int = 0,
+}
 
 fn Model.owed_to_ann(self) -> Int {
   var cents = 1200  // for the three purchases that led to the rule
@@ -81,7 +88,7 @@ fn Model.play(edit self, turn: Turn) -> Bool {
     :accept | :counter | :keep => return @items[@items.size - 1].answer(turn)
     :take_back => {
       if @items.last()?.buyer != who { return false }
-      _ = @items.pop()
+      if @items.pop()?.agreed is not none { @record_count += 1 }
       @private.push(who)
     }
     :offer_again => {
@@ -188,6 +195,7 @@ test "the server allows what the notes allow, and gives the same figure" (seed: 
       expect is_allowed == model.play(turn)
       owed = model.owed_to_ann()
       expect people.map(person => march_balance(person).units) == [owed, -owed]
+      expect march_records(people[1]).size == model.record_count
     }
 
     for who in Who.all {

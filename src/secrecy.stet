@@ -21,6 +21,7 @@ import ./repayments
 import ./shared { Version }
 import ./standing_rules { MyTerms, Rule }
 import ./state { State }
+import ./take_backs
 
 // Everybody's private purchases.
 pub type Secrets = store.Table<(Text, Text), Private<PrivatePurchase>>
@@ -51,6 +52,7 @@ pub fn hides_private_purchases(
     outcome(() => shared.is_open_to_question(user, db, now, id)),
     outcome(() => shared.one(user, db, id)),
     outcome(() => standing_rules.list(user, db)),
+    outcome(() => take_backs.list(user, db, month)),
   )
 
   db.purchases = others
@@ -64,6 +66,7 @@ pub fn hides_private_purchases(
     outcome(() => shared.is_open_to_question(user, db, now, id)),
     outcome(() => shared.one(user, db, id)),
     outcome(() => standing_rules.list(user, db)),
+    outcome(() => take_backs.list(user, db, month)),
   )
 
   proof_only(identical(before, after))

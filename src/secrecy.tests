@@ -40,9 +40,16 @@ test "every route is in the proofs of privacy, apart from these" with scenarios 
 // ## Through the real server
 // The proofs don't see ids, headers or the routes above, and these tests do.
 
-type Secret = added | edited | deleted | edited_once_taken_back | offered_and_taken_back
+type Secret =
+  | added
+  | edited
+  | deleted
+  | edited_once_taken_back
+  | deleted_once_taken_back
+  | offered_and_taken_back
 
-// `ring` was never put forward. `wine` was settled by a rule, and then taken back.
+// `ring` was never put forward. `wine` was settled by a rule, and then taken back, which left a
+// record.
 data Scene { ann: TestClient, bo: TestClient, ring: OwnPurchase, wine: OwnPurchase }
 
 // A rule is in force, which would cover every purchase here.
@@ -64,8 +71,9 @@ fn Scene.make(self, secret: Secret) -> Reply {
     :deleted => @ann.post_call(Server.purchases.delete(Seen.of(@ring)))
     :edited_once_taken_back =>
       @ann.post_call(Server.purchases.update(@wine.id, Edit.of(@wine.purchase, caviar)))
+    :deleted_once_taken_back => @ann.post_call(Server.purchases.delete(Seen.of(@wine)))
     :offered_and_taken_back => {
-      id = offer(@ann, caviar, :percent(60))
+      id = offer(@ann, caviar, :percent(50))  // At the rule's split, it would leave a record.
       @ann.post_call(Server.negotiation.take_back(latest(@ann, id)))
     }
   }

@@ -11,6 +11,7 @@ import ./model/household { Household, Invitation, Person, Side }
 import ./model/ledger { Repayment }
 import ./model/private_purchase { PrivatePurchase }
 import ./model/standing_rule { StandingRule }
+import ./model/take_back { TakeBack }
 
 pub type State {
   pub people: store.Table<Text, Person> = store.Table(),  // by user id
@@ -24,6 +25,9 @@ pub type State {
 
   // What has been put forward, by its household and its id. The household owns the row.
   pub expenses: store.Table<(Text, Text), Private<Expense>> = store.Table(),
+
+  // What was taken back while it counted, by the key that it had. The household owns the row.
+  pub take_backs: store.Table<(Text, Text), Private<TakeBack>> = store.Table(),
 
   // By household and id.
   pub repayments: store.Table<(Text, Text), Repayment> = store.Table(),
@@ -79,9 +83,10 @@ pub State is saved_state.Stored {
   // A row with the wrong owner would be skipped, and so drop out of a list or a month's figure. A
   // new build also checks this of the rows that are already saved.
   fn invariants(before: State, after: State, edit checks: saved_state.Checks) {
-    State { purchases, expenses, .. } = after
+    State { purchases, expenses, take_backs, .. } = after
     filed_by_owner = purchases.all_changes(before.purchases, (key, _, row) => is_filed(key, row))
       and expenses.all_changes(before.expenses, (key, _, row) => is_filed(key, row))
+      and take_backs.all_changes(before.take_backs, (key, _, row) => is_filed(key, row))
     kept_filing = checks.keeps_rule("a purchase is filed under its owner", filed_by_owner)
     proved require kept_filing
   }
@@ -89,8 +94,17 @@ pub State is saved_state.Stored {
   // This runs after every change, and nothing is saved if a rule is broken. Each `proved require`
   // has `stet prove` show that no mutation can break that rule.
   fn rules(before: State, after: State, edit tx: saved_state.Tx) {
-    State { people, invitations, households, purchases, expenses, repayments, standing_rules } =
-      after
+    State {
+      people,
+      invitations,
+      households,
+      purchases,
+      expenses,
+      take_backs,
+      repayments,
+      standing_rules,
+    } = after
+
     my_email = before.people.get(tx.user_id)?.email
 
     own_profile = people.all_changes(before.people, (id, _, _) => id == tx.user_id)
@@ -135,7 +149,7 @@ pub State is saved_state.Stored {
         and households.all_changes(before.households, (_, _, _) => false)
         and repayments.all_changes(before.repayments, (_, _, _) => false)
         and standing_rules.all_changes(before.standing_rules, (_, _, _) => false)
-        // It may be put forward or taken back, which `moves_whole` judges.
+        // It may be put forward or taken back, which `moves_whole` and `true_records` judge.
         and expenses.all_changes(before.expenses, (_, was, now) => was is none or now is none)
     })
 
@@ -204,6 +218,20 @@ pub State is saved_state.Stored {
     kept_acceptance = tx.keeps_rule("no rule settles what was taken back", needs_acceptance)
     proved require kept_acceptance
 
+    true_records = expenses.all_changes(before.expenses, (key, was, now) => {
+      now is not none
+        or unwrapped(was)?.agreed is none
+        or consent.is_record_of(tx.now, unwrapped(was), unwrapped(take_backs.get(key)))
+    })
+      and take_backs.all_changes(before.take_backs, (key, was, _) => {
+        was is none
+          and unwrapped(before.expenses.get(key))?.agreed is not none
+          and not expenses.has(key)
+      })
+
+    kept_records = tx.keeps_rule("taking back what counts leaves a lasting record", true_records)
+    proved require kept_records
+
     own_signatures = standing_rules.all_changes(before.standing_rules, (key, was, now) => {
       before.side_in(key.0, tx.user_id) is some(side) and consent.signs_for_self(side, was, now)
     })
@@ -259,6 +287,14 @@ pub State is saved_state.Stored {
       "a household's rows have a limit",
       household_has_room,
       message: "Your household has no room for any more of these.",
+    )
+
+    tx.guard_rule(
+      "a household's records have a limit",
+      take_backs.all_changes(before.take_backs, (key, _, _) => {
+        take_backs.count_under(key.0) <= max_rows
+      }),
+      message: "Your household has no room for another record, so this can't be taken back.",
     )
   }
 }

@@ -1,6 +1,6 @@
 // These tests break each rule in `State.rules` on purpose. The mutations never do, so nothing else
 // would notice if a rule were weakened or removed.
-import ../share/split { Percent }
+import ../share/split { Percent, Shares }
 import ./model/expense { Agreement, Move, Step }
 import ./model/standing_rule { Ending, Terms }
 import ./months { march }
@@ -97,6 +97,10 @@ test "a purchase is filed under its owner" {
   misfiled = "a purchase is filed under its owner"
   expect broken_rule(before, "bo", db => db.purchases.put(("ann", "2"), tea)) == misfiled
   expect broken_rule(before, "bo", db => db.expenses.put(key, answer)) == misfiled
+  expect misfiled == broken_rule(state_with(accepted()), "ann", db => {
+    save(edit db, none)
+    db.take_backs.put(key, Private("ann", market_record))
+  })
 }
 
 test "a change to a private purchase leaves no trace in any other table" {
@@ -257,6 +261,50 @@ test "taking back moves one purchase, unchanged" {
   for id in ["1", "twin"] {
     expect is_mismoved(offered(), none, db => keep_private(edit db, id, bought("Market", 8.00)))
   }
+}
+
+const market_record = TakeBack {
+  purchase: bought("Market", 80.00),
+  buyer: :first,
+  shares: Shares { buyer: 40.00, partner: 40.00 },
+  at: today,
+}
+
+const leaves_record = "taking back what counts leaves a lasting record"
+
+fn may_take_back(was: Expense, leaving: TakeBack?) -> Bool {
+  broken = broken_rule(state_with(was), "ann", db => {
+    save(edit db, none)
+    if leaving is some(record) { db.take_backs.put(key, Private("home", record)) }
+  })
+
+  expect (broken else leaves_record) == leaves_record
+  broken is none
+}
+
+test "taking back leaves a true record if the purchase counted, and none if it didn't" {
+  expect may_take_back(offered(), none) and not may_take_back(offered(), market_record)
+  counting = each(accepted(), accepted().countered(:second, :percent(100), "", today))
+  expect may_take_back(counting, market_record) and not may_take_back(counting, none)
+  for false_record in [
+    TakeBack { ..market_record, purchase: bought("Gift", 80.00) },
+    TakeBack { ..market_record, buyer: :second },
+    TakeBack { ..market_record, shares: Shares { buyer: 80.00, partner: 0 } },
+    TakeBack { ..market_record, at: today + 1h },
+  ] {
+    expect not may_take_back(counting, false_record)
+  }
+}
+
+test "nobody changes, removes or invents a record" {
+  (user, record) = (each("ann", "bo", "mal"), Private("home", market_record))
+  var before = state_with(each(none, some(accepted())))
+  expect broken_rule(before, user, db => db.take_backs.put(key, record)) == leaves_record
+
+  before.take_backs.put(key, record)
+  altered = Private("home", TakeBack { ..market_record, buyer: :second })
+  expect broken_rule(before, user, db => db.take_backs.put(key, altered)) == leaves_record
+  expect broken_rule(before, user, db => db.take_backs.remove(key)) == leaves_record
 }
 
 // ## The conversation
@@ -425,15 +473,25 @@ test "only its receiver confirms a repayment, and then only its sender removes i
 // ## Limits
 
 // The tables in which one person can add many rows.
-type Growing = purchases | expenses | repayments | standing_rules
+type Growing = purchases | expenses | take_backs | repayments | standing_rules
 
-// Adds a row as Ann would, where she has a private purchase with this id to put forward.
+// Adds a row as Ann would, where this id has a purchase for her to put forward, and one to take
+// back.
 fn add_row(edit db: State, growing: Growing, id: Str) {
   match growing {
     :purchases => keep_private(edit db, "new {id}", offered().purchase)
     :expenses => {
       db.purchases.remove(("ann", id))
       db.expenses.put(("home", id), Private("home", offered()))
+    }
+    :take_backs => {
+      if db.expenses.has(("home", "agreed {id}")) {
+        db.expenses.remove(("home", "agreed {id}"))
+        own = private_row("ann", offered().purchase, was_taken_back: true)
+        db.purchases.put(("ann", "back {id}"), own)
+      }
+
+      db.take_backs.put(("home", "agreed {id}"), Private("home", market_record))
     }
     :repayments => db.repayments.put(("home", id), Repayment { ..from_bo, is_confirmed: true })
     :standing_rules =>
@@ -445,8 +503,15 @@ test "nobody adds to a table in which they have 20,000 rows, and that hinders no
   set_time_limit(120s)
   full = each(Growing.all)
   var before = paired_state()
-  for id in ["last", "extra"] { keep_private(edit before, id, offered().purchase) }
-  for i in (if full is :purchases { 2 } else { 0 })..19_999 { add_row(edit before, full, "{i}") }
+  for id in ["last", "extra"] {
+    keep_private(edit before, id, offered().purchase)
+    before.expenses.put(("home", "agreed {id}"), Private("home", accepted()))
+  }
+
+  for i in (if full is :purchases | :expenses { 2 } else { 0 })..19_999 {
+    add_row(edit before, full, "{i}")
+  }
+
   expect allows(before, "ann", db => add_row(edit db, full, "last"))
 
   add_row(edit before, full, "last")
