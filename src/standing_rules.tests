@@ -10,6 +10,7 @@ import ./negotiation { agree_to, agreed_shares, latest, offer }
 import ./pairing { couple }
 import ./purchases { add_by_form, bought }
 import ./repayments { repaying }
+import ./take_backs { march_records }
 
 // Groceries are 60% Ann's and 40% Bo's.
 pub const anns_terms = MyTerms { category: :groceries, my_percent: 60 }
@@ -172,6 +173,7 @@ test "a purchase that's questioned, taken back and edited has to be accepted"
     tab = ann.open_tab("/")
     tab.click("Take back Television")
     tab.click("Make it private")
+    expect march_records(bo).is_empty()
     tab.click("More for Television")
     tab.click("Edit")
     tab.type(css("dialog [autocomplete=off]"), "Big shop")

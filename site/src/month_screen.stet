@@ -3,15 +3,18 @@ import icons { Icon }
 import time { YearMonth }
 import ../../src/months { MonthBalance, Statement }
 import ../../src/pairing { Home }
+import ../../src/take_backs
 import ./month_details { ByCategory, LinesTable, Working }
 import ./repayment_parts { RepaymentCard, SettleUp }
 import ./shell { Shell }
+import ./taken_back { TakenBack }
 import ./unsettled_months { UnsettledMonths }
 import ./words { cash, direction, month_name }
 
 view MonthScreen(month: YearMonth) at "/months/{month}" in Shell {
   live home = await Server.pairing.home()
   live statement = await Server.months.statement(month)
+  live records = await Server.take_backs.list(month)
   live unsettled = await Server.months.unsettled()
   live others = @unsettled.filter(it => it.month != month)
 
@@ -36,6 +39,7 @@ view MonthScreen(month: YearMonth) at "/months/{month}" in Shell {
       <Figure home={@home} month={month} statement={@statement}/>
       for repayment in @statement.repayments { <RepaymentCard home={@home} repayment={repayment}/> }
       if not @statement.lines.is_empty() { <ByCategory home={@home} lines={@statement.lines}/> }
+      if not @records.is_empty() { <TakenBack home={@home} records={@records}/> }
     </div>
     <aside class="stack">
       <Working home={@home} statement={@statement}/>

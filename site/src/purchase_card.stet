@@ -9,7 +9,7 @@ import ../../src/shared { SharedPurchase }
 import ./purchase_heading { PurchaseHeading }
 import ./split_bar { SplitBar }
 import ./split_dialog { Proposal, SplitDialog }
-import ./words { cash, who }
+import ./words { cash, month_name, who }
 
 // A purchase that has an offer waiting is never open to question.
 pub view PurchaseCard(home: Home, item: SharedPurchase, is_open_to_question: Bool = false) {
@@ -55,7 +55,13 @@ view Moves(home: Home, item: SharedPurchase, is_open_to_question: Bool) {
   }
 
   fn take_back() {
-    detail = "It will be private again, and {home.partner_name} will owe nothing for it."
+    var detail = "It will be private again, and {home.partner_name} will owe nothing for it."
+    if item.agreed is not none {
+      month = month_name(item.purchase.date.year_month())
+      detail += " A record of it will stay on the page for {month}, which you can both see."
+    }
+
+    detail += " If you put it forward again, no standing rule will settle it."
     if await dialog.confirm("Take back {@title}?", detail: detail, accept: "Make it private") {
       await Server.negotiation.take_back(@decision.seen)
       router.push("/private")
