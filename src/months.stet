@@ -37,7 +37,7 @@ pub data ShownRepayment {
 }
 
 pub fn ShownRepayment.new(id: Str, saved: Repayment, side: Side) -> ShownRepayment {
-  Repayment { month, sender, amount, at, is_confirmed } = saved
+  Repayment { month, sender, amount, at, is_confirmed, .. } = saved
   ShownRepayment { id, month, is_mine: sender == side, amount, at, is_confirmed }
 }
 

@@ -1,6 +1,6 @@
 // Settling up. The money moves outside the app, and the partners record that here.
 import calls { Seen }
-import server/backend { Tx, User }
+import server/backend { Now, Tx, User }
 import ./access
 import ./ids
 import ./model/ledger { Repayment, Sum }
@@ -29,7 +29,15 @@ export mutation record(
 
   is_owed = current.balance > 0
   sender = if is_owed { viewer.side.other() } else { viewer.side }
-  repayment = Repayment { month, sender, amount, at: tx.now, is_confirmed: is_owed }
+  repayment = Repayment {
+    month,
+    sender,
+    amount,
+    at: tx.now,
+    is_confirmed: is_owed,
+    is_recorded_by_receiver: is_owed,
+  }
+
   db.repayments.insert(viewer.key(ids.new(edit tx)), repayment)
 }
 
@@ -43,12 +51,22 @@ export mutation confirm(user: User, edit db: State, id: Text) {
   db.repayments.put(viewer.key(id), Repayment { ..saved, is_confirmed: true })
 }
 
-export mutation remove(user: User, edit db: State, seen: Seen<ShownRepayment>) {
+// The ids of the repayments that the user recorded as received, and can still remove.
+export query undoable(user: User, db: State, now: Now) -> List<Text> {
+  viewer = access.viewer(db, user)
+  access.repayments(db, viewer)
+    .filter(((_, saved)) => saved.can_be_undone_by(viewer.side, now))
+    .map(row => row.0)
+}
+
+export mutation remove(user: User, edit db: State, now: Now, seen: Seen<ShownRepayment>) {
   viewer = access.viewer(db, user)
   id = seen.value.id
   saved = access.repayment(db, viewer, id)
   seen.check_unchanged(ShownRepayment(id, saved, viewer.side))
-  if saved.is_confirmed and saved.sender != viewer.side {
+  if saved.is_confirmed
+      and saved.sender != viewer.side
+      and not saved.can_be_undone_by(viewer.side, now) {
     fail calls.forbidden("Your partner would owe this again, so only they can remove it.")
   }
 

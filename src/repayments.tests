@@ -1,7 +1,7 @@
 import calls { ExportCall }
 import tasks
 import test_tabs { css }
-import server/scenarios { TestClient, wait }
+import server/scenarios { TestClient, becomes_true, wait }
 import ../share/money { Money }
 import ./main { play }
 import ./months { couple_with_history, march, march_balance }
@@ -60,7 +60,51 @@ test "if a purchase is taken back after it was repaid, the money is owed back" w
   })
 }
 
+test "confirming a repayment again doesn't give its receiver longer to remove it" with scenarios {
+  play(() => {
+    (ann, bo) = couple_with_history()
+    ann.send(repaying(300.00, 382.50))
+    wait(15m)
+    ann.send(Server.repayments.confirm(first_repayment(ann).id))
+    expect ann.send(Server.repayments.remove(Seen.of(first_repayment(ann)))) fails e
+      and e.kind is :forbidden
+    bo.send(Server.repayments.remove(Seen.of(first_repayment(bo))))
+    expect march_balance(ann) == 382.50
+  })
+}
+
 // ## Through the page
+
+test "Ann has 15 minutes to remove a repayment that she mistyped, and none for one of Bo's"
+    with scenarios, test_tabs {
+  play(() => {
+    (ann, bo) = couple()
+    agree_to(bo, offer(ann, bought("Sofa", 800.00)))
+    ann.send(repaying(400.00, 400.00))
+    wait(14m + 59s)
+    tab = ann.open_tab("/months/2027-03")
+    tab.click("Remove")
+    tab.click("Remove it")
+    tab.click("Settle up")
+    tab.type("Amount", "40")
+    tab.click("Record it")
+    expect tab.texts(css("#figure")) == ["Bo owes you $360.00"] and tab.is_visible("Remove")
+
+    wait(15m)
+    expect ann.send(Server.repayments.remove(Seen.of(first_repayment(ann)))) fails e
+      and e.kind is :forbidden
+    expect becomes_true(5s, () => not tab.is_visible("Remove"))
+    expect bo.open_tab("/months/2027-03").is_visible("Remove")
+
+    bo.send(repaying(10.00, -360.00))
+    wait(5s)
+    tab.click("It arrived")
+    tab.click("I did")
+    expect tab.texts(css("#figure")) == ["Bo owes you $350.00"] and not tab.is_visible("Remove")
+    bos_own = copy ann.send(Server.months.statement(march)).repayments[1]
+    expect ann.send(Server.repayments.remove(Seen.of(bos_own))) fails e and e.kind is :forbidden
+  })
+}
 
 test "Bo repays part of March, Ann confirms it, and she records the rest"
     with scenarios, test_tabs {

@@ -47,7 +47,7 @@ data Item {
   age: Duration = 0s,
 }
 
-data Payment { sender: Who, is_confirmed: Bool }
+data Payment { sender: Who, is_confirmed: Bool, recorder: Who, age: Duration = 0s }
 
 data Model {
   items: List<Item> = [],
@@ -76,6 +76,7 @@ fn Model.owed_to_ann(self) -> Int {
 
 fn Model.wait(edit self, time: Duration) {
   for edit item in @items { item.age += time }
+  for edit payment in @payments { payment.age += time }
 }
 
 // Returns whether the turn is allowed.
@@ -100,7 +101,7 @@ fn Model.play(edit self, turn: Turn) -> Bool {
       owed = @owed_to_ann()
       if owed.abs() < repaid_cents or @payments.any(it => not it.is_confirmed) { return false }
       sender: Who = if owed > 0 { :bo } else { :ann }
-      @payments.push(Payment { sender, is_confirmed: sender != who })
+      @payments.push(Payment { sender, is_confirmed: sender != who, recorder: who })
     }
     :confirm => {
       if @payments.last()?.sender == who { return false }
@@ -108,7 +109,7 @@ fn Model.play(edit self, turn: Turn) -> Bool {
     }
     :remove => {
       if @payments.last() is some(last) and last.is_confirmed and last.sender != who {
-        return false
+        if last.recorder != who or last.age >= 15m { return false }
       }
 
       _ = @payments.pop()

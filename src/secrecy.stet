@@ -49,6 +49,7 @@ pub fn hides_private_purchases(
     outcome(() => months.unsettled(user, db)),
     outcome(() => pairing.home(user, db)),
     outcome(() => pairing.progress(user, db)),
+    outcome(() => repayments.undoable(user, db, now)),
     outcome(() => shared.is_open_to_question(user, db, now, id)),
     outcome(() => shared.one(user, db, id)),
     outcome(() => standing_rules.list(user, db)),
@@ -63,6 +64,7 @@ pub fn hides_private_purchases(
     outcome(() => months.unsettled(user, db)),
     outcome(() => pairing.home(user, db)),
     outcome(() => pairing.progress(user, db)),
+    outcome(() => repayments.undoable(user, db, now)),
     outcome(() => shared.is_open_to_question(user, db, now, id)),
     outcome(() => shared.one(user, db, id)),
     outcome(() => standing_rules.list(user, db)),
@@ -211,11 +213,11 @@ pub fn confirm_repayment(worlds: Worlds, user: User, id: Text) -> Verdict fails 
   worlds.agree_on((db, _) => repayments.confirm(user, edit db, id))
 }
 
-pub fn remove_repayment(worlds: Worlds, user: User, seen: Seen<ShownRepayment>) -> Verdict
+pub fn remove_repayment(worlds: Worlds, user: User, now: Now, seen: Seen<ShownRepayment>) -> Verdict
     fails nothing {
   claim result
 
-  worlds.agree_on((db, _) => repayments.remove(user, edit db, seen))
+  worlds.agree_on((db, _) => repayments.remove(user, edit db, now, seen))
 }
 
 pub fn sign(worlds: Worlds, user: User, terms: MyTerms) -> Verdict fails nothing {

@@ -259,7 +259,8 @@ pub State is saved_state.Stored {
     proved require kept_both_signed
 
     fair_repayments = repayments.all_changes(before.repayments, (key, was, now) => {
-      before.side_in(key.0, tx.user_id) is some(side) and consent.respects_receiver(side, was, now)
+      before.side_in(key.0, tx.user_id) is some(side)
+        and consent.respects_receiver(side, tx.now, was, now)
     })
 
     kept_repayments = tx.keeps_rule("a repayment counts on its receiver's word", fair_repayments)

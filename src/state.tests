@@ -453,6 +453,8 @@ const from_bo = Repayment {
   is_confirmed: false,
 }
 
+const received = Repayment { ..from_bo, is_confirmed: true, is_recorded_by_receiver: true }
+
 fn who_may_change_repayment(was: Repayment?, now: Repayment?) -> Text {
   var before = paired_state()
   if was is some(row) { before.repayments.put(key, row) }
@@ -463,11 +465,26 @@ fn who_may_change_repayment(was: Repayment?, now: Repayment?) -> Text {
 
 test "only its receiver confirms a repayment, and then only its sender removes it" {
   confirmed = Repayment { ..from_bo, is_confirmed: true }
-  expect who_may_change_repayment(each(none, some(from_bo)), confirmed) == "ann"
+  expect who_may_change_repayment(none, received) == "ann"
+  expect who_may_change_repayment(from_bo, confirmed) == "ann"
   expect who_may_change_repayment(from_bo, Repayment { ..confirmed, amount: 1.00 }) == ""
   expect who_may_change_repayment(confirmed, from_bo) == ""
   expect who_may_change_repayment(from_bo, none) == "ann bo"
   expect who_may_change_repayment(confirmed, none) == "bo"
+}
+
+test "a receiver who recorded a repayment can remove it for less than 15 minutes" {
+  age = each(0s, 15m - 1ms, 15m, 9000h)
+  expect who_may_change_repayment(Repayment { ..received, at: today - age }, none)
+    == if age < 15m { "ann bo" } else { "bo" }
+}
+
+test "a repayment says who really recorded it, and when" {
+  expect who_may_change_repayment(none, from_bo) == "bo"
+  expect who_may_change_repayment(none, Repayment { ..from_bo, is_confirmed: true }) == ""
+  expect who_may_change_repayment(from_bo, received) == ""
+  postdated = Repayment { ..received, at: today + 1h }
+  expect who_may_change_repayment(each(none, some(received)), postdated) == ""
 }
 
 // ## Limits
@@ -493,7 +510,7 @@ fn add_row(edit db: State, growing: Growing, id: Str) {
 
       db.take_backs.put(("home", "agreed {id}"), Private("home", market_record))
     }
-    :repayments => db.repayments.put(("home", id), Repayment { ..from_bo, is_confirmed: true })
+    :repayments => db.repayments.put(("home", id), received)
     :standing_rules =>
       db.standing_rules.put(("home", id), StandingRule { ..unsigned, ended: ended.ended })
   }

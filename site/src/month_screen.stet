@@ -3,6 +3,7 @@ import icons { Icon }
 import time { YearMonth }
 import ../../src/months { MonthBalance, Statement }
 import ../../src/pairing { Home }
+import ../../src/repayments
 import ../../src/take_backs
 import ./month_details { ByCategory, LinesTable, Working }
 import ./repayment_parts { RepaymentCard, SettleUp }
@@ -15,6 +16,7 @@ view MonthScreen(month: YearMonth) at "/months/{month}" in Shell {
   live home = await Server.pairing.home()
   live statement = await Server.months.statement(month)
   live records = await Server.take_backs.list(month)
+  live undoable = await Server.repayments.undoable()
   live unsettled = await Server.months.unsettled()
   live others = @unsettled.filter(it => it.month != month)
 
@@ -37,7 +39,13 @@ view MonthScreen(month: YearMonth) at "/months/{month}" in Shell {
   <div class="with-aside">
     <div class="stack">
       <Figure home={@home} month={month} statement={@statement}/>
-      for repayment in @statement.repayments { <RepaymentCard home={@home} repayment={repayment}/> }
+      for repayment in @statement.repayments {
+        <RepaymentCard
+          home={@home}
+          repayment={repayment}
+          is_undoable={@undoable.has(repayment.id)}
+        />
+      }
       if not @statement.lines.is_empty() { <ByCategory home={@home} lines={@statement.lines}/> }
       if not @records.is_empty() { <TakenBack home={@home} records={@records}/> }
     </div>

@@ -24,7 +24,7 @@ pub view SettleUp(home: Home, owed: MonthBalance) {
         <h2>"Settle up for {month_name(owed.month)}"</h2>
         <p>
           if owed.balance > 0 {
-            "Record what {home.partner_name} has paid you. It counts at once."
+            "Record what {home.partner_name} has paid you. It counts at once, and you have 15 minutes to remove it."
           } else {
             "Record what you've paid {home.partner_name}. It counts when they confirm it."
           }
@@ -45,7 +45,7 @@ pub view SettleUp(home: Home, owed: MonthBalance) {
   }
 }
 
-pub view RepaymentCard(home: Home, repayment: ShownRepayment) {
+pub view RepaymentCard(home: Home, repayment: ShownRepayment, is_undoable: Bool = false) {
   live decision = calls.deciding_on(repayment)
   live amount = cash(home, repayment.amount)
 
@@ -84,7 +84,7 @@ pub view RepaymentCard(home: Home, repayment: ShownRepayment) {
       if not repayment.is_confirmed and not repayment.is_mine {
         <button class="primary" on.click={await confirm()}>"It arrived"</button>
       }
-      if not repayment.is_confirmed or repayment.is_mine {
+      if not repayment.is_confirmed or repayment.is_mine or is_undoable {
         <button class="ghost" on.click={await remove()}>"Remove"</button>
       }
     </div>

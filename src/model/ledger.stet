@@ -5,10 +5,24 @@ import ../../share/split { shares }
 import ./expense { Expense }
 import ./household { Side }
 
+const time_to_undo = 15m
+
 pub type Sum = Money where it > 0, "Enter an amount above zero."
 
 // Money that one partner has sent the other. It's confirmed once the receiver says that it came.
-pub data Repayment { month: YearMonth, sender: Side, amount: Sum, at: Moment, is_confirmed: Bool }
+pub data Repayment {
+  month: YearMonth,
+  sender: Side,
+  amount: Sum,
+  at: Moment,
+  is_confirmed: Bool,
+  is_recorded_by_receiver: Bool = false,
+}
+
+// Whether `side` recorded this as received, and is still in time to correct a slip.
+pub fn Repayment.can_be_undone_by(self, side: Side, now: Moment) -> Bool {
+  @is_recorded_by_receiver and side != @sender and now < @at + time_to_undo
+}
 
 // What `side` is owed for a month. It's negative if they owe.
 pub fn balance(
