@@ -116,3 +116,17 @@ test "two newcomers pair up through the page, and both move in" with scenarios, 
     expect ann.is_visible("Sign in") and ann.has_text(css("main"), "Yours, Mine or Ours")
   })
 }
+
+test "two people whose addresses have accents pair up" with scenarios, test_tabs {
+  play(() => {
+    (emile, zoe) = (joined("émile").open_tab("/"), joined("zoë").open_tab("/"))
+    emile.type("Their email", "zoë@example.com")
+    emile.click("Invite")
+    expect emile.is_visible("Now tell your partner")
+
+    wait(2s)
+    zoe.click("Accept")
+    zoe.click("Move in")
+    expect becomes_true(5s, () => emile.address() == "/private" and zoe.address() == "/private")
+  })
+}
