@@ -1,7 +1,7 @@
 import tasks
 import test_tabs { css, open_tab }
-import server/scenarios { TestClient, becomes_true, wait }
-import ./account { join_by_form, joined }
+import server/scenarios { TestClient, anonymous, becomes_true, checkpoint, wait }
+import ./account { join_by_form, joined, mailed_code, sign_in_by_form }
 import ./main { play }
 import ./purchases { add_by_form }
 
@@ -117,6 +117,8 @@ test "two newcomers pair up through the page, and both move in" with scenarios, 
   })
 }
 
+// ## Addresses
+
 test "two people whose addresses have accents pair up" with scenarios, test_tabs {
   play(() => {
     (emile, zoe) = (joined("émile").open_tab("/"), joined("zoë").open_tab("/"))
@@ -128,5 +130,67 @@ test "two people whose addresses have accents pair up" with scenarios, test_tabs
     zoe.click("Accept")
     zoe.click("Move in")
     expect becomes_true(5s, () => emile.address() == "/private" and zoe.address() == "/private")
+  })
+}
+
+// Whether `person` is shown an invitation to this address. If so, they accept it.
+fn is_reached(person: TestClient, address: Str) -> Bool {
+  call = `{"currency":"usd","address":"` + address + `"}`
+  expect joined("Ann").post("/_calls/pairing/invite", call).status() == 200
+  if person.send(Server.pairing.progress()).received.is_empty() { return false }
+  person.send(Server.pairing.accept(first_invitation(person)))
+  true
+}
+
+// Each row has spellings that might be taken for each other.
+const spellings: List<List<Text>> = [
+  ["émile", "ÉMILE", "e\u{301}mile", "emile"],
+  ["οδος", "ΟΔΟΣ"],
+  ["straße", "strasse"],
+  ["ipek", "İpek"],
+  ["kim", "\u{212a}im"],
+  ["josé", "joſé", "JOſÉ"],
+  ["\u{1f0}o", "J\u{30c}o"],
+  ["李"],
+  ["o'hara+home"],
+  ["a/b?"],
+  ["a..b"],
+]
+
+test "an invitation reaches an account just if that address signs in to it" with scenarios {
+  set_time_limit(2m)
+  play(() => {
+    alike = each(spellings)
+    (person, typed) = (joined(each(alike)), "{each(alike)}@example.com")
+    signs_in = anonymous().post_call(Server.account.sign_in(typed, "a-password")).status() == 200
+    expect is_reached(person, typed) == signs_in
+  })
+}
+
+test "a domain is reached in either of the forms that browsers send" with scenarios {
+  play(() => {
+    forms = ["müller.de", "xn--mller-kva.de"]
+    expect is_reached(joined("bo", each(forms)), "bo@{each(forms)}")
+  })
+}
+
+test "every form takes an address that the server does" with scenarios, test_tabs {
+  set_time_limit(2m)
+  play(() => {
+    (name, tab) = (each("émile", "李", "a/b?"), open_tab("/"))
+    join_by_form(tab, name)
+    tab.type("Their email", "{name}2@example.com")
+    tab.click("Invite")
+    expect tab.is_visible("Now tell your partner")
+
+    tab.click("Sign out")
+    sign_in_by_form(tab, name, "a-password")
+    expect tab.is_visible("Now tell your partner")
+
+    tab.visit("/forgot-password")
+    tab.type("Email", "{name}@example.com")
+    since = checkpoint()
+    tab.click("Send a link")
+    expect not mailed_code(name, since).is_empty()
   })
 }
