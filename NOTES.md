@@ -3,7 +3,7 @@
 ## Open questions
 The brief doesn't settle these. Each says what the app does today.
 
-- **Should an address such as émile@example.com be invitable?** It can join, but has to be the one who invites. Two such addresses can't pair.
+- **Should a buyer's own proposal in the first week spare them a record?** It does. Ann can propose another split for what a rule has just settled, which takes it out of the figure, and then take it back. If Bo has already repaid it, his month then shows a debt and no record. Only the other partner's proposal could have that effect.
 
 ## Rules that always hold
 
@@ -34,6 +34,7 @@ The brief doesn't settle these. Each says what the app does today.
 
 ## Other rules that a user would notice
 - An invitation isn't mailed. It's shown to whoever signs in with that address. Each person has one out at a time.
+- Any address that can join can be invited. As in signing in, É and é are the same letter, but é and e aren't.
 - The inviter chooses the household's currency, which can't be changed. Purchases can be entered once there's a household.
 - A household can't be ended, and an account can't be deleted.
 - A price is from 0.01 to 1,000,000, so a refund can't be entered. A date is from the year 2000 to today, with a day's grace for time zones.

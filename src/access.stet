@@ -8,6 +8,7 @@ import ./lemmas
 import ./model/expense { Expense }
 import ./model/household { Household, Invitation, Person, Side }
 import ./model/ledger { Repayment }
+import ./model/mailbox
 import ./model/private_purchase { PrivatePurchase }
 import ./model/standing_rule { StandingRule }
 import ./model/take_back { TakeBack }
@@ -25,13 +26,14 @@ pub fn sent_invitation(db: State, user: User) -> Invitation? { db.invitations.ge
 
 // Each comes with its sender's id and profile.
 pub fn received_invitations(db: State, user: User) -> List<(Text, Person, Invitation)> {
-  rows = db.invitations.all_with_key(it => it.email, own_profile(db, user).email).to_list()
+  my_key = mailbox.key(own_profile(db, user).email)
+  rows = db.invitations.all_with_key(it => it.email, my_key).to_list()
   rows.map(((sender_id, invitation)) => (sender_id, profile(db, sender_id), invitation))
 }
 
 pub fn received_invitation(db: State, user_id: Str, sender_id: Str) -> Invitation {
   if db.invitations.get(sender_id) is some(invitation)
-      and invitation.email == profile(db, user_id).email {
+      and invitation.is_for(profile(db, user_id)) {
     return invitation
   }
 

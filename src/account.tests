@@ -1,5 +1,5 @@
 // Scenes get their users from `joined` and `join_by_form`.
-import test_tabs { BrowserTab, open_tab }
+import test_tabs { BrowserTab, css, open_tab }
 import server/scenarios {
   Checkpoint, Reply, TestClient, anonymous, as_user, becomes_true, checkpoint, last_as_reply,
 }
@@ -26,7 +26,8 @@ fn post_join(name: Str, code: Text?, domain: Str = "example.com") -> Reply {
 // Returns the code in the newest mail to them, which starts with that or with a link that ends in
 // it.
 pub fn mailed_code(name: Str, since: Checkpoint) -> Text {
-  to_them: Text = "MAIL {name.lower_ascii()}@"
+  quote = if name.contains("..") { `"` } else { "" }  // as SMTP has it
+  to_them: Text = "MAIL {quote}{name.lower_ascii()}{quote}@"
   expect becomes_true(20s, () => not since.outgoing_calls(to_them).is_empty())
   line = copy last_as_reply(since.outgoing_calls(to_them)).body.lines()[0]
   Text(line.cut('#').1 else line)
@@ -69,5 +70,25 @@ test "nobody joins without the code that was mailed to their address" with scena
     _ = post_join("ann", none)
     expect post_join("bo", mailed_code("ann", since)).contains("That code is wrong")
     expect anonymous().send(Server.account.sign_in("bo@example.com", "a-password")) fails _
+  })
+}
+
+test "the forms that leave an address to the server still point out what's missing"
+    with scenarios, test_tabs {
+  play(() => {
+    tab = open_tab("/")
+    tab.click("Create an account")
+    tab.type("Email", "ann@example.com")
+    tab.type("Name", "Ann")
+    tab.click("Join")
+    expect tab.is_visible("Choose a password.")
+    tab.type("Password", "a-password")
+    for _ in 0..2 { tab.click("Join") }
+    expect tab.is_visible("Enter the code.")
+
+    tab.visit("/forgot-password")
+    tab.type("Email", "ann")
+    tab.click("Send a link")
+    expect tab.has_text(css("form"), "must be an email address")
   })
 }

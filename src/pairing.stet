@@ -1,11 +1,11 @@
 // How two people set up a household: one names the other's email address, and the other accepts.
 import calls { Seen }
-import email { Email }
 import server/backend { Tx, User }
 import ../share/money { Currency }
 import ./access
 import ./ids
 import ./model/household { Household, Invitation }
+import ./model/mailbox
 import ./state { State }
 
 // What every screen needs to know about the user's household.
@@ -51,16 +51,11 @@ fn received(db: State, user: User) -> List<ReceivedInvitation> {
 }
 
 // This replaces any earlier invitation. It doesn't tell whether the address has an account.
-export mutation invite(
-  user: User,
-  edit db: State,
-  edit tx: Tx,
-  address: Email,
-  currency: Currency,
-) {
+export mutation invite(user: User, edit db: State, edit tx: Tx, address: Text, currency: Currency) {
   check_unpaired(db, user)
-  invitation = Invitation { email: "{address}".lower_ascii(), currency }
-  if invitation.email == access.own_profile(db, user).email {
+  invitation = Invitation { email: address.trim().lower_ascii(), currency }
+  mailbox.check_can_join(invitation.email, field: "address")
+  if invitation.is_for(access.own_profile(db, user)) {
     fail calls.invalid("That's your own address. Enter your partner's.", field: "address")
   }
 

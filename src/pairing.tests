@@ -14,8 +14,7 @@ pub fn couple(first: Str = "Ann", second: Str = "Bo") -> (TestClient, TestClient
 }
 
 pub fn send_invitation(sender: TestClient, name: Str, currency: Currency = :usd) {
-  address = Email.read("{name}@example.com") else panic("that isn't an address")
-  sender.send(Server.pairing.invite(address, currency))
+  sender.send(Server.pairing.invite("{name}@example.com", currency))
 }
 
 pub fn first_invitation(person: TestClient) -> Seen<ReceivedInvitation> {
@@ -135,8 +134,7 @@ test "two people whose addresses have accents pair up" with scenarios, test_tabs
 
 // Whether `person` is shown an invitation to this address. If so, they accept it.
 fn is_reached(person: TestClient, address: Str) -> Bool {
-  call = `{"currency":"usd","address":"` + address + `"}`
-  expect joined("Ann").post("/_calls/pairing/invite", call).status() == 200
+  joined("Ann").send(Server.pairing.invite(address, :usd))
   if person.send(Server.pairing.progress()).received.is_empty() { return false }
   person.send(Server.pairing.accept(first_invitation(person)))
   true
@@ -171,6 +169,17 @@ test "a domain is reached in either of the forms that browsers send" with scenar
   play(() => {
     forms = ["müller.de", "xn--mller-kva.de"]
     expect is_reached(joined("bo", each(forms)), "bo@{each(forms)}")
+  })
+}
+
+test "what can't join can't be invited" with scenarios {
+  play(() => {
+    ann = joined("Ann")
+    for address in ["", "bo", "bo@example", "b o@example.com", "{"b".repeat(65)}@example.com"] {
+      expect anonymous().send(Server.account.join("Bo", address, "a-password", none)) fails _
+      expect ann.send(Server.pairing.invite(address, :usd)) fails e
+        and e.message.contains("must be an email address")
+    }
   })
 }
 

@@ -2,11 +2,13 @@
 import server/backend { Password, Session }
 import server/backend_password_reset
 import ./account_mail
+import ./model/mailbox
 import ./state { database }
 
 // This succeeds whether or not the address has an account, so it can't be used to look for members.
 export mutation send_link(edit session: Session, email: Text) by anyone {
   account_mail.check_can_send()
+  mailbox.check_can_join(email, field: "email")
   backend_password_reset.request(session, email, database)
 }
 

@@ -1,7 +1,6 @@
 // Proves that no query or write gives away a private purchase. Nothing calls these functions.
 // secrecy.tests fails if a route is left out. Pass a route all its arguments, even optional ones.
 import calls { Edit, Seen }
-import email { Email }
 import time { YearMonth }
 import server/backend { Now, Tx, User }
 import server/private_rows { Private }
@@ -170,7 +169,7 @@ pub fn take_back(worlds: Worlds, user: User, seen: Seen<Version>) -> Verdict fai
   worlds.agree_on((db, tx) => negotiation.take_back(user, edit db, edit tx, seen))
 }
 
-pub fn invite(worlds: Worlds, user: User, address: Email, currency: Currency) -> Verdict
+pub fn invite(worlds: Worlds, user: User, address: Text, currency: Currency) -> Verdict
     fails nothing {
   claim result
 

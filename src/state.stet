@@ -9,6 +9,7 @@ import ./consent
 import ./model/expense { Expense }
 import ./model/household { Household, Invitation, Person, Side }
 import ./model/ledger { Repayment }
+import ./model/mailbox
 import ./model/private_purchase { PrivatePurchase }
 import ./model/standing_rule { StandingRule }
 import ./model/take_back { TakeBack }
@@ -40,7 +41,9 @@ pub State is store.Tables
 pub data InvitationIndexes { email: store.Index<Text> }
 
 pub InvitationIndexes is store.Indexes<Text, Invitation> {
-  fn add_keys(edit self, _sender_id: Text, invitation: Invitation) { @email.add(invitation.email) }
+  fn add_keys(edit self, _sender_id: Text, invitation: Invitation) {
+    @email.add(mailbox.key(invitation.email))
+  }
 }
 
 pub data HouseholdIndexes { partner: store.Index<Text> }
@@ -105,8 +108,6 @@ pub State is saved_state.Stored {
       standing_rules,
     } = after
 
-    my_email = before.people.get(tx.user_id)?.email
-
     own_profile = people.all_changes(before.people, (id, _, _) => id == tx.user_id)
     kept_profile = tx.keeps_rule("nobody sets someone else's name or address", own_profile)
     proved require kept_profile
@@ -120,7 +121,7 @@ pub State is saved_state.Stored {
     proved require kept_address
 
     own_invitations = invitations.all_changes(before.invitations, (sender_id, was, now) => {
-      sender_id == tx.user_id or (now is none and was?.email == my_email)
+      sender_id == tx.user_id or (now is none and before.is_invited(tx.user_id, was))
     })
 
     kept_invitations = tx.keeps_rule("nobody invites in someone else's name", own_invitations)
@@ -131,7 +132,7 @@ pub State is saved_state.Stored {
         and now is some(home)
         and home.second == tx.user_id
         and before.invitations.get(home.first) is some(invitation)
-        and invitation.email == my_email
+        and before.is_invited(tx.user_id, invitation)
         and invitation.currency == home.currency
     })
 
@@ -305,6 +306,10 @@ pub State is saved_state.Stored {
 const max_rows = 20_000
 
 fn is_filed<T>(key: (Text, Text), row: Private<T>?) -> Bool { row is none or row?.owner == key.0 }
+
+fn State.is_invited(self, user_id: Str, invitation: Invitation?) -> Bool {
+  invitation is some(sent) and @people.get(user_id) is some(person) and sent.is_for(person)
+}
 
 fn State.side_in(self, household_id: Str, user_id: Str) -> Side? {
   @households.get(household_id)?.side_of(user_id)

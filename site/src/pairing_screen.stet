@@ -55,7 +55,7 @@ view InvitationCard(invitation: ReceivedInvitation) {
 }
 
 view InviteForm() {
-  <form class="card" on.submit={await Server.pairing.invite(form)}>
+  <form class="card" novalidate on.submit={await Server.pairing.invite(form)}>
     <h2>"Invite your partner"</h2>
     <Field label="Their email" name="address" type="email" required autocomplete="off"/>
     <label>

@@ -10,6 +10,7 @@ view ForgotPassword() at "/forgot-password" in Doorstep {
   <h1>"Forgot your password?"</h1>
   <form
     class="card"
+    novalidate
     on.submit={
       @is_sent = false
       await Server.reset.send_link(form)

@@ -12,7 +12,7 @@ pub view SignInForm() {
     if @is_joining {
       <JoinForm/>
     } else {
-      <form on.submit={await Server.account.sign_in(form)}>
+      <form novalidate on.submit={await Server.account.sign_in(form)}>
         <Field label="Email" name="email" type="email" required autocomplete="username"/>
         <Field
           label="Password"
@@ -39,6 +39,8 @@ view JoinForm() {
   action join(name: UserName, email: Text, password: Text, code: Text?) {
     skip if running
 
+    if password.is_empty() { fail calls.invalid("Choose a password.", field: "password") }
+    if @needs_code and code is none { fail calls.invalid("Enter the code.", field: "code") }
     await Server.account.join(name, email, password, code) catch error {
       if error.kind is :uncertain and code is not none {
         fail calls.invalid("Your account may have been created. If you can't sign in, try again.")
@@ -50,7 +52,7 @@ view JoinForm() {
     if code is none { @needs_code = true }
   }
 
-  <form on.submit={join(form)}>
+  <form novalidate on.submit={join(form)}>
     <Field
       label="Email"
       name="email"

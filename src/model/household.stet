@@ -1,13 +1,18 @@
 // People, and how two of them become partners.
 import ../../share/money { Currency }
+import ./mailbox
 
 pub type UserName = Text
   where not it.is_blank() and it.char_count() <= 40, "Enter a name of up to 40 characters."
 
-// Every saved email address is in lower case.
+// Every saved email address has its ASCII letters in lower case. Compare two by `mailbox.key`.
 pub data Person { name: UserName, email: Text }
 
 pub data Invitation { email: Text, currency: Currency }
+
+pub fn Invitation.is_for(self, person: Person) -> Bool {
+  mailbox.key(@email) == mailbox.key(person.email)
+}
 
 // `first` is the id of the user who invited, and `second` of the one who accepted.
 pub data Household { first: Text, second: Text, currency: Currency } where first != second
