@@ -300,6 +300,18 @@ test "whoever signed is told that their partner declined" with scenarios, test_t
   })
 }
 
+test "whoever withdraws their signature is told that they withdrew" with scenarios, test_tabs {
+  play(() => {
+    (ann, bo) = couple()
+    agree_on_groceries(ann, bo)
+    ann.send(Server.standing_rules.sign(anns_terms))
+    tab = ann.open_tab("/rules")
+    tab.click("Withdraw the rule for Groceries")
+    tab.click("Set it aside")
+    expect tab.texts(css("aside small")) == ["You withdrew on Mar 1, 2027"]
+  })
+}
+
 test "the dialog warns of just those proposals that change the figure" with scenarios, test_tabs {
   play(() => {
     (ann, bo) = couple()
