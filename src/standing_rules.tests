@@ -300,15 +300,30 @@ test "whoever signed is told that their partner declined" with scenarios, test_t
   })
 }
 
-test "whoever withdraws their signature is told that they withdrew" with scenarios, test_tabs {
+test "whoever has signed, both partners read what the button that set a rule aside said"
+    with scenarios, test_tabs {
   play(() => {
     (ann, bo) = couple()
-    agree_on_groceries(ann, bo)
-    ann.send(Server.standing_rules.sign(anns_terms))
-    tab = ann.open_tab("/rules")
-    tab.click("Withdraw the rule for Groceries")
+    for _ in 0..3 {
+      agree_to(bo, offer(ann, bought("Lunch", 20.00, :eating_out)))
+    }
+
+    (name, actor, partner) = if each(true, false) { ("Ann", ann, bo) } else { ("Bo", bo, ann) }
+    (actor_signs, partner_signs, button, deed) = each(
+      (false, false, "Decline", "declined it"),
+      (false, true, "Decline", "declined it"),
+      (true, false, "Withdraw", "withdrew"),
+      (true, true, "End", "ended it"),
+    )
+
+    signing = Server.standing_rules.sign(MyTerms { category: :eating_out, my_percent: 50 })
+    if actor_signs { actor.send(signing) }
+    if partner_signs { partner.send(signing) }
+    tab = actor.open_tab("/rules")
+    tab.click("{button} the rule for Eating out")
     tab.click("Set it aside")
-    expect tab.texts(css("aside small")) == ["You withdrew on Mar 1, 2027"]
+    expect tab.texts(css("aside small")) == ["You {deed} on Mar 1, 2027"]
+    expect partner.open_tab("/rules").texts(css("aside small")) == ["{name} {deed} on Mar 1, 2027"]
   })
 }
 
