@@ -55,6 +55,6 @@ The brief doesn't settle these. Each says what the app does today.
 - A rule is suggested after three agreements on the same split, which needn't be in a row.
 - "The same split" goes by person, whoever paid: 60% Ann's and 40% Bo's. Only accepted percentages count towards a suggestion, and never what a rule settled. If two splits qualify, the one agreed most recently is suggested.
 - A category has one rule at a time. It shares nothing by itself, and settles only what's put forward at its split after the second signature. Any other split is an ordinary offer.
-- Either partner can decline a suggestion or end a rule. What it settled stays settled, and it takes three new agreements for that split to be suggested again.
+- Either partner can decline a suggestion, withdraw their signature before the other signs, or end a rule, and both read which it was. What it settled stays settled, and it takes three new agreements for that split to be suggested again.
 - A purchase belongs to the month of its date, whenever it's agreed. So a late agreement can unsettle a month. A debt doesn't carry into the next month.
 - A repayment is for one month, and for no more than is owed. A month has one unconfirmed repayment at a time.

@@ -32,7 +32,16 @@ fn Rule.new(saved: StandingRule, side: Side) -> Rule {
 // A split that will be suggested after `missing` more agreements.
 pub data Forming { terms: MyTerms, missing: Int }
 
-pub data PastRule { terms: MyTerms, was_in_force: Bool, is_ended_by_me: Bool, ended_at: Moment }
+pub type Fate = declined | withdrawn | ended
+
+// `ender` is whoever set the rule aside.
+table fate(has_ender_signed: Bool, has_other_signed: Bool) -> Fate {
+  false | _     => :declined
+  true  | false => :withdrawn
+  true  | true  => :ended
+}
+
+pub data PastRule { terms: MyTerms, fate: Fate, is_ended_by_me: Bool, ended_at: Moment }
 
 pub data Rulebook {
   to_sign: List<Rule> = [],
@@ -57,9 +66,12 @@ fn Rulebook.add_rule(edit self, saved: StandingRule, side: Side) {
     (none, none, _) => @to_sign.push(rule)
     (none, some(_), none) => @waiting_for_partner.push(rule)
     (none, some(_), some(_)) => @in_force.push(rule)
-    (some(ending), mine, theirs) => @past.push(PastRule {
+    (some(ending), _, _) => @past.push(PastRule {
       terms: rule.terms,
-      was_in_force: mine is not none and theirs is not none,
+      fate: fate(
+        saved.signature(ending.by) is not none,
+        saved.signature(ending.by.other()) is not none,
+      ),
       is_ended_by_me: ending.by == side,
       ended_at: ending.at,
     })

@@ -1,7 +1,7 @@
 // The household's standing rules: those in force, those to sign, and those on their way.
 import locale
 import ../../src/pairing { Home }
-import ../../src/standing_rules { Forming, MyTerms, PastRule, Rule }
+import ../../src/standing_rules { Fate, Forming, MyTerms, PastRule, Rule }
 import ./category_icon { CategoryIcon }
 import ./rule_card { RuleCard }
 import ./shell { Shell }
@@ -64,13 +64,18 @@ view SetAside(home: Home, rules: List<PastRule>) {
     <h2>"Set aside"</h2>
     <ul class="list">
       for i, rule in rules.reversed() key i {
-        verb = if rule.was_in_force { "ended" } else { "declined" }
         <TermsRow home={home} terms={rule.terms}>
-          "{who(home, rule.is_ended_by_me)} {verb} it on {locale.moment_date(rule.ended_at)}"
+          "{who(home, rule.is_ended_by_me)} {verb(rule.fate)} on {locale.moment_date(rule.ended_at)}"
         </TermsRow>
       }
     </ul>
   </div>
+}
+
+table verb(fate: Fate) -> Str {
+  :declined  => "declined it"
+  :withdrawn => "withdrew"
+  :ended     => "ended it"
 }
 
 view TermsRow(home: Home, terms: MyTerms, children: view()) {
