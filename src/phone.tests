@@ -1,17 +1,97 @@
 // These measure the page in Chromium, at a phone's width.
-import test_tabs { css }
-import server/scenarios
+import calls { Seen }
+import test_tabs { BrowserTab, css }
+import server/scenarios { TestClient }
+import ./account { joined }
 import ./main { play }
-import ./negotiation { offer }
-import ./pairing { couple }
+import ./months { march_balance }
+import ./negotiation { agree_to, latest, offer }
+import ./pairing { couple, send_invitation }
 import ./purchases { bought }
+import ./repayments { repaying }
+import ./standing_rules { rules_of, sign_grocery_rule }
 
-test "whose turn it is fits on a phone, with a name of 40 W's" with scenarios, test_tabs {
+const phone_width = 390
+
+// Each is as long as a name can be.
+const name_pairs: List<(Text, Text)> = [("Ann", "W".repeat(40)), ("M".repeat(40), "W".repeat(40))]
+
+fn open_phone(person: TestClient) -> BrowserTab {
+  tab = person.open_tab("/")
+  tab.resize(phone_width, 800)
+  tab
+}
+
+// Nothing is off the side of the screen, or spills out of what holds it.
+fn expect_to_fit(tab: BrowserTab) {
+  holders = ["html", "dialog", "form", ".card", ".figure", "button", "li", "td", "dl"]
+  expect holders.filter(it => tab.count(css(it)) > 0 and tab.overflows_horizontally(css(it))) == []
+  boxes = tab.bounding_boxes(css("h1, h2, h3, p, small, a, button, dt, dd, .share, .status"))
+  expect boxes.filter(it => it.x < 0.0 or it.x + it.width > F64(phone_width)) == []
+}
+
+// Gives each screen one of everything that has a name in it. Returns an offer that waits for Bo.
+fn fill_screens(ann: TestClient, bo: TestClient) -> Text {
+  sign_grocery_rule(ann, bo)
+  for _ in 0..3 {
+    agree_to(bo, offer(ann, bought("Lunch", 20.00, :eating_out), :percent(0)))
+    agree_to(ann, offer(bo, bought("Vet", 20.00, :pets), :percent(70)))
+  }
+
+  bo.send(Server.standing_rules.set_aside(Seen.of(rules_of(bo).to_sign[0])))
+  agree_to(bo, offer(ann, bought("House", 1_000_000.00, :housing), :percent(10)))
+  agree_to(ann, offer(bo, bought("Gas", 60.00, :bills, on: "2027-02-28")))
+  _ = offer(ann, bought("Bread", 5.00), :percent(60))
+  ann.send(
+    Server.negotiation.take_back(latest(ann, offer(ann, bought("Wine", 9.00), :percent(60))))
+  )
+  for person in [copy ann, copy bo] {
+    person.send(repaying(1.00, march_balance(person)))
+    _ = person.send(Server.purchases.add(bought("Milk", 2.50)))
+  }
+
+  offer(ann, bought("Sofa", 800.00), note: "We both sit on it")
+}
+
+test "the longest names fit on every screen and dialog of a household" with scenarios, test_tabs {
+  set_time_limit(5m)
   play(() => {
-    (ann, _) = couple("Ann", "W".repeat(40))
-    _ = offer(ann, bought("Sofa", 800.00))
-    tab = ann.open_tab("/")
-    tab.resize(390, 800)
-    expect not tab.overflows_horizontally(css("html"))
+    (anns_name, bos_name) = each(name_pairs)
+    (ann, bo) = couple(anns_name, bos_name)
+    sofa = "/shared/{fill_screens(ann, bo)}"
+    (anns_tab, bos_tab) = (open_phone(ann), open_phone(bo))
+    for tab in [copy anns_tab, copy bos_tab] {
+      for address in ["/", copy sofa, "/months/2027-03", "/rules", "/private", "/account"] {
+        tab.visit(address)
+        expect_to_fit(tab)
+      }
+    }
+
+    for (tab, address, button) in [
+      (copy anns_tab, "/", "Take back Sofa"),
+      (copy anns_tab, "/", "It arrived"),
+      (copy anns_tab, "/", "Sign the rule for Pets"),
+      (copy anns_tab, "/months/2027-02", "Settle up"),
+      (copy anns_tab, "/private", "Put forward Milk"),
+      (bos_tab, "/", "Counter Sofa"),
+    ] {
+      tab.visit(address)
+      tab.click(button)
+      expect_to_fit(tab)
+    }
+
+    anns_tab.click("Send to {bos_name}")
+    expect anns_tab.is_visible("{bos_name} can now see Milk.")
+    expect_to_fit(anns_tab)
+  })
+}
+
+test "the longest names fit on an invitation" with scenarios, test_tabs {
+  set_time_limit(2m)
+  play(() => {
+    (anns_name, bos_name) = name_pairs[1]
+    (ann, bo) = (joined(anns_name), joined(bos_name))
+    send_invitation(ann, bos_name)
+    for person in [ann, bo] { expect_to_fit(open_phone(person)) }
   })
 }
