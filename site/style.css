@@ -18,10 +18,17 @@ h1 { font-size: 2rem }
 h2 { font: 600 1.35rem var(--font-heading) }
 :is(article, dialog form, .figure, .conversation) :is(h2, h3, p) { margin: 0 }
 main > hgroup { margin-bottom: 0.75rem }
-h1, h2, h3, p { overflow-wrap: anywhere }
 .shell nav .badge { background: var(--primary); color: var(--primary-foreground) }
 .brand { font-family: var(--font-heading); font-size: 1.2rem }
 .brand svg { width: 2.1rem; height: 1.4rem }
+
+/* A name can be 40 letters with no space, so whatever may hold one breaks it where it has to. */
+h1, h2, h3, p, small, .status, .row > .share, .month-link, .working dt, .split-dialog button, .toasts,
+.paid-by, .agreed th:last-child * {
+  white-space: normal; overflow-wrap: anywhere;
+}
+.paid-by { min-width: 6rem; max-width: 10rem }
+.agreed th:last-child button { height: auto; min-width: 6rem; max-width: 10rem }
 
 /* Signing in, and the other screens that come before there's a household. */
 main.doorstep { max-width: 30rem; padding-top: 8vh }

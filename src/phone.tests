@@ -83,6 +83,14 @@ test "the longest names fit on every screen and dialog of a household" with scen
     anns_tab.click("Send to {bos_name}")
     expect anns_tab.is_visible("{bos_name} can now see Milk.")
     expect_to_fit(anns_tab)
+
+    // On a wider screen, the month's purchases are a table that has a name in two columns.
+    anns_tab.visit("/months/2027-03")
+    for width in [900, 1280] {
+      anns_tab.resize(width, 800)
+      table = anns_tab.bounding_box(css("table"))
+      expect table.x + table.width <= F64(width)
+    }
   })
 }
 

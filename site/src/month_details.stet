@@ -93,7 +93,7 @@ pub view ByCategory(home: Home, lines: List<Line>) {
 
 pub view LinesTable(home: Home, month: time.YearMonth, lines: List<Line>) {
   live columns = purchase_columns() + [
-    data_table.column("is_mine", "Paid by", searchable: false),
+    data_table.column("is_mine", "Paid by", cell_class: "paid-by", searchable: false),
     data_table.column("mine", "Your share"),
     data_table.column("theirs", "{home.partner_name}'s share", cell_class: "wide-only"),
   ]
