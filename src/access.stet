@@ -32,8 +32,7 @@ pub fn received_invitations(db: State, user: User) -> List<(Text, Person, Invita
 }
 
 pub fn received_invitation(db: State, user_id: Str, sender_id: Str) -> Invitation {
-  if db.invitations.get(sender_id) is some(invitation)
-      and invitation.is_for(profile(db, user_id)) {
+  if db.invitations.get(sender_id) is some(invitation) and invitation.is_for(profile(db, user_id)) {
     return invitation
   }
 
@@ -114,8 +113,18 @@ pub fn expense(db: State, viewer: Viewer, id: Str) -> Expense {
 // ## Records of what was taken back
 
 pub fn take_backs(db: State, viewer: Viewer) -> List<(Text, TakeBack)> {
+  claim every (id, saved) in result { saved_take_back(db, viewer, id) == saved }
+  claim every id: Text {
+    if saved_take_back(db, viewer, id) is some(saved) { result.has((id, saved)) }
+  }
+
   rows = db.take_backs.all().under(viewer.household_id).to_list()
   rows.filter_map(row => viewer.opened(row))
+}
+
+pub spec fn saved_take_back(db: State, viewer: Viewer, id: Text) -> TakeBack? {
+  stored = try db.take_backs.row((viewer.household_id, id))
+  stored.read(viewer.reader)
 }
 
 // ## Standing rules

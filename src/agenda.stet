@@ -2,7 +2,9 @@
 import server/backend { Now, User }
 import ../share/purchase { Purchase }
 import ../share/split { Share }
-import ./access
+import ./access { Viewer }
+import ./model/expense { Expense }
+import ./model/household { Side }
 import ./months { ShownRepayment }
 import ./shared { SharedPurchase }
 import ./standing_rules { Rule }
@@ -50,11 +52,40 @@ pub data OpenToQuestion { key id: Text, purchase: Purchase, my_share: Share, unt
 // The oldest comes first. A page reruns a query that reads the clock every two seconds, so this
 // isn't part of `current`, which every screen shows.
 export query open_to_question(user: User, db: State, now: Now) -> List<OpenToQuestion> {
+  claim if succeeds {
+    has_the_weeks_purchases(result, db, access.viewer(db, user), now)
+  }
+
   viewer = access.viewer(db, user)
-  access.expenses(db, viewer).filter_map(((id, saved)) => {
-    if saved.buyer == viewer.side { return none }
-    until = try saved.open_to_question_until(now)
-    my_share = shared.division_for(viewer.side, saved, (try saved.agreed).split).mine
-    OpenToQuestion { id, purchase: saved.purchase, my_share, until }
-  })
+  access.expenses(db, viewer).filter_map(((id, saved)) => if_open(id, saved, viewer.side, now))
+}
+
+fn if_open(id: Str, saved: Expense, side: Side, now: Moment) -> OpenToQuestion? {
+  if saved.buyer == side { return none }
+  until = try saved.open_to_question_until(now)
+  my_share = shared.division_for(side, saved, (try saved.agreed).split).mine
+  OpenToQuestion { id, purchase: saved.purchase, my_share, until }
+}
+
+spec fn has_the_weeks_purchases(
+  listed: [OpenToQuestion],
+  db: State,
+  viewer: Viewer,
+  now: Moment,
+) -> Bool {
+  every item in listed {
+    week_end(db, viewer, item.id) == item.until and now < item.until
+  }
+    and every id: Text {
+      if week_end(db, viewer, id) is some(until) and now < until {
+        any item in listed { item.id == id }
+      }
+    }
+}
+
+// This is none unless the purchase is the partner's, and a rule settled it.
+spec fn week_end(db: State, viewer: Viewer, id: Text) -> Moment? {
+  saved = try access.saved_expense(db, viewer, id)
+  agreed = try saved.agreed
+  if saved.buyer != viewer.side and agreed.rule_id is not none { agreed.at + 168h } else { none }
 }

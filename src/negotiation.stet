@@ -2,12 +2,11 @@
 import calls { Seen }
 import server/backend { Tx, User }
 import ../share/money { Price }
-import ../share/split { Split, shares }
+import ../share/split { Split }
 import ./access { Viewer }
 import ./ids
 import ./model/expense { Expense, Note }
 import ./model/private_purchase { PrivatePurchase }
-import ./model/take_back { TakeBack }
 import ./negotiation_spec
 import ./purchases { OwnPurchase }
 import ./shared { Version }
@@ -74,15 +73,12 @@ export mutation take_back(user: User, edit db: State, edit tx: Tx, seen: Seen<Ve
     fail calls.forbidden("Only whoever paid for a purchase can take it back.")
   }
 
-  if saved.agreed is some(agreed) {
-    counted = shares(saved.purchase.price, agreed.split)
-    record = TakeBack { purchase: saved.purchase, buyer: saved.buyer, shares: counted, at: tx.now }
-    db.take_backs.insert(viewer.key(seen.value.id), viewer.shared(record))
-  }
-
   db.expenses.remove(viewer.key(seen.value.id))
   marked = PrivatePurchase { purchase: saved.purchase, was_taken_back: true }
   _ = purchases.save_new(edit db, edit tx, marked)
+  if saved.record_if_taken_back(tx.now) is some(record) {
+    db.take_backs.insert(viewer.key(seen.value.id), viewer.shared(record))
+  }
 }
 
 // Refuses if there has been a move since the viewer's screen was drawn.

@@ -63,6 +63,13 @@ pub fn counter(
       and gives_me(saved, my_part, is_buyer: saved.buyer == access.viewer(db, user).side)
   }
 
+  // It's taken out of the figure just when the page, asking at that moment, is told to warn.
+  claim if succeeds {
+    shared.is_open_to_question(user, old db, old tx.now, seen.value.id)
+      == (saved_row(old db, user, seen.value.id)?.agreed is not none
+        and saved_row(db, user, seen.value.id)?.agreed is none)
+  }
+
   negotiation.counter(user, edit db, edit tx, seen, my_part, note)
 }
 

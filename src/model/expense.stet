@@ -5,6 +5,7 @@ import time
 import ../../share/purchase { Purchase }
 import ../../share/split { Split, shares }
 import ./household { Side }
+import ./take_back { TakeBack }
 
 const max_steps = 100
 const time_to_question = 168h
@@ -121,6 +122,12 @@ pub fn Expense.kept_as_agreed(self, side: Side, now: Moment) -> Expense {
     offer: none,
     steps: @steps + [Step { by: side, move: :dropped, split: agreed.split, at: now }],
   }
+}
+
+// A purchase that doesn't count leaves none.
+pub fn Expense.record_if_taken_back(self, now: Moment) -> TakeBack? {
+  counted = shares(@purchase.price, (try @agreed).split)
+  TakeBack { purchase: @purchase, buyer: @buyer, shares: counted, at: now }
 }
 
 fn Expense.comes_to_the_same(self, part: Split, other: Split?) -> Bool {
