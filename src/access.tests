@@ -57,6 +57,7 @@ fn set_up_users(name: Str) -> Customer {
   user.send(Server.negotiation.take_back(latest(user, wine)))
   partner.send(repaying(1.00, march_balance(partner)))
   partner.send(Server.repayments.remove(Seen.of(first_repayment(partner))))
+  user.send(repaying(3.00, march_balance(user)))
   partner.send(repaying(2.00, march_balance(partner)))
   Customer { people: [user, partner], refused: [(signed_out, "/_calls/pairing/progress")] }
 }
@@ -76,5 +77,5 @@ fn negotiate(user: TestClient, partner: TestClient, name: Str) {
   agree_to(partner, id)
   user.send(Server.negotiation.counter(latest(user, id), :percent(40), "From {name}"))
   partner.send(Server.negotiation.keep_as_agreed(latest(partner, id)))
-  _ = offer(partner, bought("Lamp for {name}", 30.00))
+  _ = offer(partner, bought("Lamp for {name}", 30.00), :amount(10.00))
 }
