@@ -3,14 +3,14 @@
 ## Open questions
 The brief doesn't settle these. Each says what the app does today.
 
-- **Should a buyer's own proposal in the first week spare them a record?** It does. Ann can propose another split for what a rule has just settled, which takes it out of the figure, and then take it back. If Bo has already repaid it, his month then shows a debt and no record. Only the other partner's proposal could have that effect.
+- **Should two accounts' statements be told apart?** They aren't. If two of my cards each have a 3.50 coffee with the same description on one day, the second file shows it as already imported, and I have to type it in. One set of choices is remembered too, so I make them again when I change banks.
 
 ## Rules that always hold
 
 ### Who may see and do what
 - A **visitor** can create an account, sign in and reset a password, and sees nothing else.
 - **Someone with no partner yet** can invite one by email address, and answer the invitations to their own address.
-- A **partner** sees their own private purchases, and all that either of the two has put forward, signed or repaid, and the records of what was taken back. They see nothing of any other household.
+- A **partner** sees their own private purchases and imports, and all that either of the two has put forward, signed or repaid, and the records of what was taken back. They see nothing of any other household.
 - Nobody is in charge. There's no admin who can look at a household.
 
 ### From the brief
@@ -20,11 +20,11 @@ The brief doesn't settle these. Each says what the app does today.
 
 ### So that an agreement means something
 4. Nobody becomes my partner unless one of us invited the other, who accepted. An invitation goes by the address that someone joined with, which never changes. I'm in one household at most, and it has its invitation's currency.
-5. Only I can add, change, delete, put forward or take back a purchase of mine. Putting forward and taking back move just that one, unchanged, so it's never in both places or in neither.
+5. Only I can add, change, delete, put forward or take back a purchase of mine. Putting forward and taking back move just those that I name, unchanged, so none is ever in both places or in neither.
 6. A purchase's price, date, category and description don't change while it's put forward.
 7. Nobody makes an offer, or signs or ends a rule, in my name. A rule's terms and signatures never change once they're there.
 8. A split only counts if one of us offered it and the other accepted, or it's the split of a standing rule in force.
-9. A split that counts keeps counting until we both agree on another, or its buyer takes the purchase back and leaves a record. The one exception is a proposal less than 168 hours after a rule settled it.
+9. A split that counts keeps counting until we both agree on another, or its buyer takes the purchase back and leaves a record. The one exception is a proposal by whoever didn't pay, less than 168 hours after a rule settled it.
 10. A repayment only counts once whoever received it says so. After that, only its sender can remove it, except that a receiver who recorded it can for less than 15 minutes from then.
 11. We both see the same figure for a month: what I'm owed is what my partner owes. It counts each of that month's agreed purchases and confirmed repayments once, and they're all listed under it.
 12. Each move adds one step to a purchase's conversation, which says who did what and when. No step is ever rewritten.
@@ -32,24 +32,29 @@ The brief doesn't settle these. Each says what the app does today.
 14. A record says who took a purchase back and when, with its description, date, price and two shares as they counted then. It's in no total, and nobody can change or remove it.
 15. A record shows only what we had both already seen. My partner learns nothing of what I do with the purchase while it's private again.
 
+### Importing, and several at once
+16. My partner learns nothing of an import, apart from the purchases that I put forward.
+17. No row is imported twice, even from two tabs at once or after a lost reply. An import adds all of its ticked rows or none.
+18. Acting on several purchases does just what acting on each in turn would, on the terms that I was shown, or does nothing.
+
 ## Other rules that a user would notice
 - An invitation isn't mailed. It's shown to whoever signs in with that address. Each person has one out at a time.
 - Any address that can join can be invited. As in signing in, É and é are the same letter, but é and e aren't.
 - The inviter chooses the household's currency, which can't be changed. Purchases can be entered once there's a household.
 - A household can't be ended, and an account can't be deleted.
 - A price is from 0.01 to 1,000,000, so a refund can't be entered. A date is from the year 2000 to today, with a day's grace for time zones.
-- Nobody can enter a purchase while they have 20,000 private ones. A household can have 20,000 purchases put forward, and as many repayments, records and rules, counting those set aside.
-- A split is a whole percentage or an exact amount. An amount that's exactly a whole percentage counts as that percentage.
+- Nobody can enter or import a purchase that would give them over 20,000 private ones, or import over 40,000 rows in all. A household can have 20,000 purchases put forward, and as many repayments, records and rules, counting those set aside.
+- A split is a whole percentage or an exact amount, and either can be typed. An amount that's exactly a whole percentage counts as that percentage.
 - Whoever paid also pays a cent that can't be split.
 - Partners take turns: I can't accept or counter my own offer, and a counter has to differ from what it answers.
-- A conversation has at most 100 steps. Its last offer can still be accepted, and the purchase can still be taken back.
+- A conversation has at most 100 steps. Its last offer can still be accepted, and the purchase can still be taken back. While a purchase is open to question, its buyer can't use up the steps that questioning it would take.
 - Accepting an offer, signing a rule and confirming a repayment each ask first, and repeat the terms, since a partner can replace a card just before it's pressed.
 - There's no "reject". To say that something isn't a household expense, counter that it's all the buyer's.
 - Whoever paid can take a purchase back. It's private again, and its conversation is erased. If it was counting, its month's page shows both partners a record, and the buyer is told so first. Otherwise it leaves none.
 - Once a household has 20,000 records, a purchase that counts can't be taken back.
 - A purchase that was taken back goes forward as an ordinary offer, and the dialog says so. One that's typed in afresh is a new purchase.
 - Either partner can propose a new split for a purchase that was accepted, or that a rule settled 168 hours ago or more, and either can drop that proposal. Until they agree on another, what a rule settled is still marked so.
-- For less than 168 hours after a rule settled a purchase, a proposal by either partner takes it out of the figure until the two agree. That proposal can't be dropped, so the dialog warns first.
+- For less than 168 hours after a rule settled a purchase, a proposal by whoever didn't pay takes it out of the figure until the two agree, even if it counters the buyer's. That proposal can't be dropped, so the dialog warns first. The buyer's own leaves it counting, has no warning, and can be dropped.
 - My first screen lists every purchase of my partner's that I can still take out in that way, and says until when.
 - The 168 hours and the 15 minutes go by the server's clock, and not a device's.
 - A rule is suggested after three agreements on the same split, which needn't be in a row.
@@ -58,3 +63,17 @@ The brief doesn't settle these. Each says what the app does today.
 - Either partner can decline a suggestion, withdraw their signature before the other signs, or end a rule, and both read which it was. What it settled stays settled, and it takes three new agreements for that split to be suggested again.
 - A purchase belongs to the month of its date, whenever it's agreed. So a late agreement can unsettle a month. A debt doesn't carry into the next month.
 - A repayment is for one month, and for no more than is owed. A month has one unconfirmed repayment at a time.
+
+### Importing
+- A preview shows each row as new, already imported, not spending (money in, zero or blank) or unusable, with its line and the reason. README.md says which files, dates and amounts can be read.
+- A description is trimmed and cut to 80 characters. Otherwise a typed purchase's rules apply, and nothing is rounded.
+- A row is already imported if I've imported one with that date, amount and description, in the same case, whatever has since become of it. Identical rows are counted: if the file has three and I've imported two, the last is new. Unticked rows aren't remembered.
+- A new row starts ticked, unless I have a purchase with its date and price, private or put forward. It starts in the category of my latest-dated purchase with its description, ignoring case, or else in Other. My partner's purchases play no part in either.
+- If a row like a ticked one has been imported since the preview, nothing is added, and I'm shown the rows afresh.
+- My choices of columns and formats are remembered with my account once they've been previewed, even if I import nothing. A column is remembered by its heading, so I'm asked again if a file doesn't have it.
+
+### Several at once
+- I can put forward, delete or accept up to 200 ticked purchases together. If a search finds more, I can tick the first 200. Changing the search or the filter clears the ticks.
+- Those that a rule in force can settle go forward at its split, and the rest at one percentage that I choose, with no note.
+- A dialog keeps the terms that it opened with. If a listed purchase, offer or rule has changed since, a rule has come into force for one, or a limit would be passed, nothing is done and I'm told why.
+- Offers are listed, and accepted, in the order that they were put forward. So of those that are accepted together, the last is the one agreed most recently.
