@@ -61,8 +61,7 @@ export query open_to_question(user: User, db: State, now: Now) -> List<OpenToQue
 }
 
 fn if_open(id: Str, saved: Expense, side: Side, now: Moment) -> OpenToQuestion? {
-  if saved.buyer == side { return none }
-  until = try saved.open_to_question_until(now)
+  until = try saved.open_to_question_until(side, now)
   my_share = shared.division_for(side, saved, (try saved.agreed).split).mine
   OpenToQuestion { id, purchase: saved.purchase, my_share, until }
 }

@@ -23,12 +23,15 @@ pub fn offers_for_self(side: Side, was: Expense?, now: Expense?) -> Bool {
 }
 
 // Unless it names a standing rule, an agreement only comes from accepting the other partner's
-// offer. It then lasts, and so does one that names a rule, once it's a week old.
+// offer. It then lasts. So does one that names a rule, except that whoever didn't pay can undo that
+// until it's a week old.
 pub fn is_mutual(side: Side, at: Moment, was: Expense?, now: Expense?) -> Bool {
   later = now else return true
   if later.agreed == was?.agreed { return true }
-  agreed = later.agreed
-    else return was?.agreed is some(undone) and undone.rule_id is not none and at < undone.at + 168h
+  agreed = later.agreed else {
+    undone = was?.agreed else return false
+    return undone.rule_id is not none and side != later.buyer and at < undone.at + 168h
+  }
 
   if agreed.rule_id is not none { return was is none and agreed.at == at }
   was?.offer is some(offer) and offer.by != side and offer.split == agreed.split

@@ -129,7 +129,7 @@ fn Item.answer(edit self, turn: Turn) -> Bool {
     }
     (:keep, some(_)) if @agreed is not none => @offer = none
     (:counter, open) if open?.0 != who and open?.1 != terms and @agreed != terms => {
-      if @is_by_rule and @age < 168h {
+      if @is_by_rule and who != @buyer and @age < 168h {
         @agreed = none
         @is_by_rule = false
       }

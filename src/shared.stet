@@ -33,9 +33,10 @@ export query one(user: User, db: State, id: Text) -> SharedPurchase {
   SharedPurchase(id, access.expense(db, viewer, id), viewer.side)
 }
 
-// Whether a proposal would take this purchase out of the figure.
+// Whether a proposal by this user would take this purchase out of the figure.
 export query is_open_to_question(user: User, db: State, now: Now, id: Text) -> Bool {
-  access.expense(db, access.viewer(db, user), id).open_to_question_until(now) is not none
+  viewer = access.viewer(db, user)
+  access.expense(db, viewer, id).open_to_question_until(viewer.side, now) is not none
 }
 
 pub fn SharedPurchase.new(id: Str, saved: Expense, side: Side) -> SharedPurchase {

@@ -42,6 +42,22 @@ pub fn couple_with_rule() -> (TestClient, TestClient) {
   (ann, bo)
 }
 
+// They've signed for groceries that are 60% Ann's. They're even, and have nothing in 2027.
+pub fn couple_with_sixty_forty() -> (TestClient, TestClient) {
+  (ann, bo) = couple()
+  sign_sixty_forty(ann, bo)
+  (ann, bo)
+}
+
+pub fn sign_sixty_forty(ann: TestClient, bo: TestClient) {
+  for _ in 0..3 {
+    agree_to(bo, offer(ann, bought("Sweet", 0.01, on: "2026-12-01"), :percent(60)))
+  }
+
+  ann.send(Server.standing_rules.sign(anns_terms))
+  bo.send(Server.standing_rules.sign(bos_terms))
+}
+
 pub fn rules_of(person: TestClient) -> Rulebook { person.send(Server.standing_rules.list()) }
 
 test "only a suggested split can be signed, and the third agreement suggests it" with scenarios {
@@ -219,6 +235,45 @@ test "a proposal after 168 hours changes a repaid month only if it's accepted"
       expect tab.is_visible("Your share: $800.00 of $800.00")
       tab.click("Month")
       expect tab.texts(css("#figure, td .badge")) == ["You owe Bo $400.00"]
+    }
+  })
+}
+
+test "a buyer's own proposal leaves it counting and open to question, and spares them no record"
+    with scenarios, test_tabs {
+  play(() => {
+    (ann, bo) = couple_with_sixty_forty()
+    address = "/shared/{offer(ann, bought("Feast", 100.00), :percent(60))}"
+    ann.send(repaying(40.00, 40.00))
+    wait(1h)
+    tab = ann.open_tab(address)
+    tab.click("Propose another split")
+    expect tab.count(css("dialog .alert")) == 0
+    tab.click("Half each")
+    tab.click("Send to Bo")
+    expect march_balance(ann) == 0
+    bos_tab = bo.open_tab("/")
+    expect bos_tab.texts(css("#open-to-question a")) == ["Feast"]
+
+    match each("takes it back", "drops it", "is countered", "is countered on its page") {
+      "takes it back" => {
+        tab.click("Take back Feast")
+        tab.click("Make it private")
+        expect march_balance(ann) == -40.00
+        expect march_records(ann) + march_records(bo) == ["60.00 and 40.00", "40.00 and 60.00"]
+      }
+      "drops it" => {
+        tab.click("Keep as agreed")
+        expect march_balance(ann) == 0 and bo.send(Server.agenda.open_to_question()).size == 1
+      }
+      next => {
+        if next.ends_with("page") { bos_tab.visit(address) }
+        bos_tab.click("Counter Feast")
+        expect bos_tab.has_text(css("dialog .alert"), "out of the month's figure")
+        bos_tab.click("All Ann's")
+        bos_tab.click("Send to Ann")
+        expect bo.send(Server.months.statement(march)).lines.is_empty()
+      }
     }
   })
 }

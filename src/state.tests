@@ -219,6 +219,13 @@ test "what a rule settled can only be undone alone in its first 168 hours" {
   expect who_may_change(was, undone) == if age < 168h { "bo" } else { "" }
 }
 
+test "its buyer can never undo it alone" {
+  was = offered().settled_by_rule("1", today)
+  proposal = was.countered(:first, :percent(100), "", today)
+  expect who_may_change(was, proposal) == "ann"
+  expect who_may_change(was, Expense { ..proposal, agreed: none }) == ""
+}
+
 test "nobody shortens or stretches that week by misdating it" {
   expect who_may_move(none, offered().settled_by_rule("1", today + each(-1h, 1h))) == ""
 }

@@ -25,7 +25,7 @@ view AgendaScreen() at "/" in Shell {
   </header>
   <div class="with-aside">
     <div class="stack">
-      <MyTurn home={@home} todo={@todo}/>
+      <MyTurn home={@home} todo={@todo} open_to_question={@open_to_question}/>
       if not @open_to_question.is_empty() {
         <SettledThisWeek home={@home} items={@open_to_question}/>
       }
@@ -38,7 +38,9 @@ view AgendaScreen() at "/" in Shell {
   </div>
 }
 
-view MyTurn(home: Home, todo: Agenda) {
+view MyTurn(home: Home, todo: Agenda, open_to_question: List<OpenToQuestion>) {
+  live questionable_ids = Set.of(open_to_question.map(it => it.id))
+
   <div class="stack" id="my-turn">
     <h2>"Your turn"</h2>
     if decision_count(todo) == 0 {
@@ -50,7 +52,9 @@ view MyTurn(home: Home, todo: Agenda) {
       <RepaymentCard home={home} repayment={repayment}/>
     }
     for rule in todo.rules_to_sign key rule.terms.category { <RuleCard home={home} rule={rule}/> }
-    for item in todo.my_turn key item.version.id { <PurchaseCard home={home} item={item}/> }
+    for item in todo.my_turn key item.version.id {
+      <PurchaseCard home={home} item={item} is_open_to_question={@questionable_ids.has(item.version.id)}/>
+    }
   </div>
 }
 

@@ -11,7 +11,7 @@ import ./split_bar { SplitBar }
 import ./split_dialog { Proposal, SplitDialog }
 import ./words { cash, month_name, who }
 
-// A purchase that has an offer waiting is never open to question.
+// `is_open_to_question` says that a proposal by the reader would take it out of the figure.
 pub view PurchaseCard(home: Home, item: SharedPurchase, is_open_to_question: Bool = false) {
   <article class="card stack">
     <PurchaseHeading home={home} purchase={item.purchase} is_mine={item.is_mine}>

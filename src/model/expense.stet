@@ -61,10 +61,11 @@ pub fn Expense.settled_by_rule(self, rule_id: Str, now: Moment) -> Expense {
 pub fn Expense.is_settled_by_rule(self) -> Bool { @agreed?.rule_id is not none }
 
 // Nobody accepted what a rule settled. If that bound at once, a television could pass as groceries.
-// Returns when it will bind, or none if a proposal made now wouldn't take it out of the figure.
-pub fn Expense.open_to_question_until(self, now: Moment) -> Moment? {
+// Returns when it will bind, or none if a proposal by `side` wouldn't take it out of the figure.
+// The buyer's never does, or they could then take the purchase back and leave no record.
+pub fn Expense.open_to_question_until(self, side: Side, now: Moment) -> Moment? {
   deadline = (try @agreed).at + time_to_question
-  if @is_settled_by_rule() and now < deadline { deadline } else { none }
+  if @is_settled_by_rule() and side != @buyer and now < deadline { deadline } else { none }
 }
 
 // Answers the other partner's offer with a different one, or asks to change an agreement.
@@ -74,8 +75,10 @@ pub fn Expense.countered(self, side: Side, part: Split, note: Note, now: Moment)
 
   if @offer?.by == side { fail not_your_turn() }
 
-  // An offer takes one step, and its answer another.
-  if @steps.size + 2 > max_steps {
+  // An offer takes one step, and its answer another. A buyer mustn't use up the two that their
+  // partner would need to question the purchase.
+  reserved = if @open_to_question_until(side.other(), now) is none { 0 } else { 2 }
+  if @steps.size + 2 + reserved > max_steps {
     fail calls.invalid(
       "This purchase can't have any more offers. Whoever paid can take it back and start again."
     )
@@ -92,7 +95,7 @@ pub fn Expense.countered(self, side: Side, part: Split, note: Note, now: Moment)
   Expense {
     ..self,
     offer: Offer { by: side, split: part },
-    agreed: if @open_to_question_until(now) is none { @agreed } else { none },
+    agreed: if @open_to_question_until(side, now) is none { @agreed } else { none },
     steps: @steps + [Step { by: side, move: :offered, split: part, note, at: now }],
   }
 }

@@ -36,13 +36,26 @@ test "an agreement stands while one partner asks to change it, and either can dr
   expect sofa().kept_as_agreed(:second, now) fails _
 }
 
-test "a proposal undoes what a rule settled for less than 168 hours, whoever makes it" {
+test "a proposal undoes what a rule settled for less than 168 hours, unless it's the buyer's" {
   (settled, side) = (sofa().settled_by_rule("1", now), each(Side.all))
   for age in [0s, 168h - 1ms] {
-    expect settled.countered(side, :percent(100), "", now + age).agreed is none
+    expect settled.countered(side, :percent(100), "", now + age).agreed
+      == if side is :first { settled.agreed } else { none }
   }
 
   for age in [168h, 168h + 1ms, 24h * 36_500] {
     expect settled.countered(side, :percent(100), "", now + age).agreed == settled.agreed
   }
+}
+
+test "a buyer can't stop their partner from questioning by using up the conversation" {
+  var saved = sofa().settled_by_rule("1", now)
+  for _ in 0..48 {
+    saved = saved.countered(:first, :percent(0), "", now).kept_as_agreed(:first, now)
+  }
+
+  expect saved.countered(:first, :percent(0), "", now) fails e
+    and e.message.contains("can't have any more offers")
+  expect saved.countered(:second, :percent(100), "", now).agreed is none
+  expect saved.countered(:first, :percent(0), "", now + 168h).agreed == saved.agreed
 }
