@@ -72,7 +72,8 @@ td .category-icon { width: 1.8rem; height: 1.8rem }
 .split-dialog { width: 30rem }
 .split-dialog .segmented { display: flex; width: 100% }
 .split-dialog .segmented > button { flex: 1 }
-.split-dialog [type=range] { width: 100% }
+.percent-fields { display: grid; grid-template-columns: 8rem minmax(0, 1fr); gap: 1rem; align-items: end }
+.percent-fields [type=range] { width: 100%; height: 2.25rem }
 
 /* Negotiating */
 .with-aside { display: grid; gap: 2.5rem; grid-template-columns: minmax(0, 1fr); align-items: start }

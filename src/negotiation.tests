@@ -171,6 +171,31 @@ test "the dialog shows both shares of whatever is chosen" with scenarios, test_t
   })
 }
 
+test "a percentage can be typed or slid to, and a mistyped one can't be sent"
+    with scenarios, test_tabs {
+  play(() => {
+    tab = couple().0.open_tab("/private")
+    add_by_form(tab, "Market", "10")
+    tab.click("Put forward Market")
+    expect tab.value("Your percentage") == "50"
+    for mistake in ["101", "-1", "33.3", "half", ""] {
+      tab.type("Your percentage", "37%")
+      expect tab.texts(css(".share")) == ["You $3.70 37%", "Bo $6.30 63%"]
+      expect tab.value("Slide to a percentage") == "37"
+      tab.type("Your percentage", mistake)
+      expect tab.is_visible("Enter a whole percentage from 0 to 100.")
+        and tab.is_disabled("Send to Bo")
+      expect tab.value("Your percentage") == mistake
+    }
+
+    tab.click("All mine")
+    expect tab.value("Your percentage") == "100"
+    tab.type("Slide to a percentage", "20")
+    expect tab.value("Your percentage") == "20"
+    expect tab.texts(css(".share")) == ["You $2.00 20%", "Bo $8.00 80%"]
+  })
+}
+
 test "two partners haggle, and each sees the other's moves" with scenarios, test_tabs {
   play(() => {
     (anns_account, bos_account) = couple()

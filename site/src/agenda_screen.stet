@@ -53,7 +53,11 @@ view MyTurn(home: Home, todo: Agenda, open_to_question: List<OpenToQuestion>) {
     }
     for rule in todo.rules_to_sign key rule.terms.category { <RuleCard home={home} rule={rule}/> }
     for item in todo.my_turn key item.version.id {
-      <PurchaseCard home={home} item={item} is_open_to_question={@questionable_ids.has(item.version.id)}/>
+      <PurchaseCard
+        home={home}
+        item={item}
+        is_open_to_question={@questionable_ids.has(item.version.id)}
+      />
     }
   </div>
 }

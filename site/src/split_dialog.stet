@@ -6,6 +6,7 @@ import ../../share/split { Percent, Share, Split, divide }
 import ../../src/model/expense { Note }
 import ../../src/pairing { Home }
 import ./layout { Field }
+import ./percent_picker { PercentFields, PercentPresets }
 import ./purchase_heading { PurchaseHeading }
 import ./split_bar { SplitBar }
 import ./words { cash }
@@ -47,7 +48,7 @@ pub view SplitDialog(
   </dialog.Dialog>
 }
 
-// `my_part` is none while what's typed isn't an amount.
+// `my_part` is none while what's typed isn't a percentage or an amount.
 view SplitPicker(home: Home, price: Price, is_buyer: Bool, edit my_part: Split?) {
   live division = if @my_part is some(part) and part.fits(price) {
     some(divide(price, part, is_buyer))
@@ -55,48 +56,34 @@ view SplitPicker(home: Home, price: Price, is_buyer: Bool, edit my_part: Split?)
     none
   }
 
-  live presets: List<(Percent, Text)> = [
-    (100, "All mine"),
-    (50, "Half each"),
-    (0, "All {home.partner_name}'s"),
-  ]
+  live percent = if @my_part is some(:percent(chosen)) { some(chosen) } else { none }
+  var is_exact = @my_part is some(:amount(_))
 
-  <div class="segmented" role="group" aria-label="Whose is it?">
-    for preset in @presets key preset.0 {
-      <button
-        type="button"
-        aria-pressed={@my_part == Split.percent(preset.0)}
-        on.click={@my_part = Split.percent(preset.0)}
-      >
-        {preset.1}
-      </button>
-    }
-  </div>
+  fn choose_percent(chosen: Percent?) {
+    @is_exact = false
+    @my_part = chosen.map(it => Split.percent(it))
+  }
+
+  fn name_amount() {
+    @my_part = Split.amount(@division?.mine else 0)
+    @is_exact = true
+  }
+
+  <PercentPresets home={home} chosen={@percent} on.choose={choose_percent(value)}/>
   if @division is some(division) {
     <SplitBar home={home} division={division}/>
-  } else {
+  } else if @is_exact {
     <p class="danger" role="alert">"Enter an amount from 0 to {cash(home, price)}."</p>
   }
-  if @my_part is some(:percent(percent)) {
-    <input
-      type="range"
-      aria-label="Your percentage"
-      min="0"
-      max="100"
-      value={percent}
-      on.input={@my_part = Split.percent(value)}
-    />
-    <button type="button" class="link" on.click={@my_part = Split.amount(@division?.mine else 0)}>
-      "Name an exact amount"
-    </button>
+  if not @is_exact {
+    <PercentFields chosen={@percent} on.choose={choose_percent(value)}/>
+    <button type="button" class="link" on.click={name_amount()}>"Name an exact amount"</button>
   } else {
     <AmountField
       start={@division?.mine else 0}
       on.amount={@my_part = value.map(it => Split.amount(it))}
     />
-    <button type="button" class="link" on.click={@my_part = Split.percent(50)}>
-      "Use a percentage"
-    </button>
+    <button type="button" class="link" on.click={choose_percent(50)}>"Use a percentage"</button>
   }
 }
 
