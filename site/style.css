@@ -85,6 +85,7 @@ td .category-icon { width: 1.8rem; height: 1.8rem }
 .conversation li > div { display: grid; gap: 0.25rem }
 
 /* Standing rules */
+main > hgroup + .with-aside { margin-top: 2rem }
 .rule-card { background: color-mix(in srgb, var(--primary) 4%, var(--card)) }
 .signatures { display: grid; grid-template-columns: 1fr 1fr; gap: 2rem; align-items: end }
 .signatures p {
@@ -116,3 +117,8 @@ td .category-icon { width: 1.8rem; height: 1.8rem }
 .repayment { align-items: center }
 .by-category .bar { min-width: 6px }
 .agreed { padding-top: 1.25rem }
+
+/* Several at once. The buttons stay in reach while a long list is ticked. */
+.tick-bar { min-height: 3.25rem; padding-block: 0.5rem; background: var(--background) }
+.tick-bar.has-ticks { position: sticky; top: 3.25rem; z-index: 2 }
+.tick-bar p { margin: 0 }

@@ -9,7 +9,7 @@ import ./negotiation { agree_to, latest, offer }
 import ./pairing { couple, send_invitation }
 import ./purchases { bought }
 import ./repayments { repaying }
-import ./standing_rules { rules_of, sign_grocery_rule }
+import ./standing_rules { couple_with_rule, rules_of, sign_grocery_rule }
 
 const phone_width = 390
 
@@ -101,5 +101,19 @@ test "the longest names fit on an invitation" with scenarios, test_tabs {
     (ann, bo) = (joined(anns_name), joined(bos_name))
     send_invitation(ann, bos_name)
     for person in [ann, bo] { expect_to_fit(open_phone(person)) }
+  })
+}
+
+test "the rules screen leaves room between its introduction and its first heading"
+    with scenarios, test_tabs {
+  set_time_limit(2m)
+  play(() => {
+    tab = open_phone(couple_with_rule().0)
+    tab.visit("/rules")
+    for width in [phone_width, 1280] {
+      tab.resize(width, 800)
+      introduction = tab.bounding_box(css("hgroup"))
+      expect tab.bounding_box(css("h2")).y - (introduction.y + introduction.height) >= 28.0
+    }
   })
 }

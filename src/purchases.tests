@@ -87,7 +87,7 @@ test "the private list shows the latest first, and adds up what's shown" with sc
     tab.type("What kind?", "gifts")
     tab.type("When?", "2027-02-14")
     add_by_form(tab, "Roses", "1200")
-    expect tab.texts(css("td:not(:last-child)")) == [
+    expect tab.texts(css("td:not(:first-child, :last-child)")) == [
       "Milk", "Groceries", "Mar 1, 2027", "$2.50", "Roses", "Gifts", "Feb 14, 2027", "$1,200.00",
     ]
     expect tab.is_visible("2 purchases, $1,202.50")

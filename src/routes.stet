@@ -10,6 +10,7 @@ import ./pairing
 import ./purchases
 import ./repayments
 import ./reset
+import ./several
 import ./shared
 import ./standing_rules
 import ./state { database }
@@ -31,6 +32,7 @@ pub fn add(edit router: backend.Router) {
   purchases.add_routes(edit router)
   repayments.add_routes(edit router)
   reset.add_routes(edit router)
+  several.add_routes(edit router)
   shared.add_routes(edit router)
   standing_rules.add_routes(edit router)
   take_backs.add_routes(edit router)

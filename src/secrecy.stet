@@ -8,6 +8,7 @@ import server/store
 import ../share/money { Currency }
 import ../share/purchase { Purchase }
 import ../share/split { Split }
+import ../share/ticked { Ticked }
 import ./agenda
 import ./model/expense { Note }
 import ./model/ledger { Sum }
@@ -17,6 +18,7 @@ import ./negotiation
 import ./pairing { ReceivedInvitation }
 import ./purchases { OwnPurchase }
 import ./repayments
+import ./several
 import ./shared { Version }
 import ./standing_rules { MyTerms, Rule }
 import ./state { State }
@@ -105,7 +107,7 @@ fn run<T, E>(
   (reply, db)
 }
 
-// A write may depend on one private purchase: the caller's own, which it names.
+// A write may only depend on the private purchases of the caller's own that it names.
 pub spec fn Worlds.agree_about(self, user: User, id: Text) -> Bool {
   identical(@db.purchases.row((user.id, id)), @others.row((user.id, id)))
 }
@@ -167,6 +169,14 @@ pub fn take_back(worlds: Worlds, user: User, seen: Seen<Version>) -> Verdict fai
   claim result
 
   worlds.agree_on((db, tx) => negotiation.take_back(user, edit db, edit tx, seen))
+}
+
+pub fn delete_several(worlds: Worlds, user: User, listed: Ticked<OwnPurchase>) -> Verdict
+    fails nothing {
+  proved require every own in listed { worlds.agree_about(user, own.id) }
+  claim result
+
+  worlds.agree_on((db, _) => several.delete(user, edit db, listed))
 }
 
 pub fn invite(worlds: Worlds, user: User, address: Text, currency: Currency) -> Verdict

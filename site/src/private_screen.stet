@@ -7,11 +7,13 @@ import widgets/menus
 import widgets/toasts
 import ../../src/pairing { Home }
 import ../../src/purchases { OwnPurchase }
+import ../../src/several
 import ../../src/standing_rules
 import ./purchase_forms { NewPurchaseForm, PurchaseEditor }
 import ./purchase_table { PurchaseCell, PurchaseFilters, PurchaseFooter, purchase_columns }
 import ./put_forward { PutForward }
 import ./shell { Shell }
+import ./tick_bar { TickBar }
 import ./words { cash }
 
 view PrivateScreen() at "/private" in Shell {
@@ -67,14 +69,37 @@ view PrivateScreen() at "/private" in Shell {
 
 view PrivateTable(home: Home, mine: List<OwnPurchase>, on.offer: Text) {
   live columns = purchase_columns() + [data_table.actions_column("Actions", 190)]
-  live table = data_table.table(mine, own => own.id, @columns, default_sort: "-purchase.date")
+  live table = data_table.table(
+    mine,
+    own => own.id,
+    @columns,
+    default_sort: "-purchase.date",
+    selectable: true,
+  )
   live shown = @table.matching_rows()
   var edited_id = ""
+
+  fn delete_ticked() {
+    listed = @table.selected_rows()
+    count = listed.size.with_noun("purchase", "purchases")
+    detail = "That's {cash(home, listed.sum(own => own.purchase.price))} in all."
+    if await dialog.confirm(
+      "Delete {count}?",
+      detail: detail,
+      accept: "Delete {count}",
+      is_destructive: true,
+    ) {
+      await Server.several.delete(listed)
+    }
+  }
 
   <PurchaseFilters table={@table}>
     total = @shown.sum(own => own.purchase.price)
     <p class="end muted">"{@shown.size.with_noun("purchase", "purchases")}, {cash(home, total)}"</p>
   </PurchaseFilters>
+  <TickBar table={@table} found_ids={@shown.map(own => own.id)}>
+    <button on.click={await delete_ticked()}>"Delete together"</button>
+  </TickBar>
   <data_table.Table table={@table} label="Private purchases">
     view cell(own, field) {
       if field == "actions" {
