@@ -21,6 +21,19 @@ export mutation put_forward(
   my_part: Split,
   note: Note,
 ) -> Text {
+  move_forward(user, edit db, edit tx, seen, my_part, note, 0)
+}
+
+// `place` is how many purchases this change has already put forward.
+pub fn move_forward(
+  user: User,
+  edit db: State,
+  edit tx: Tx,
+  seen: Seen<OwnPurchase>,
+  my_part: Split,
+  note: Note,
+  place: ids.Place,
+) -> Text {
   viewer = access.viewer(db, user)
   PrivatePurchase { purchase, was_taken_back } = purchases.take_out(user, edit db, seen)
   part = buyers_part(purchase.price, my_part, is_buyer: true)
@@ -33,7 +46,7 @@ export mutation put_forward(
   }
 
   // An id shows when it was made, so the old one would tell how long this was kept private.
-  id = ids.new(edit tx)
+  id = ids.new(edit tx, place: place)
   db.expenses.insert(viewer.key(id), viewer.shared(shared_row))
   id
 }

@@ -7,7 +7,7 @@ import server/private_rows { Private }
 import server/store
 import ../share/money { Currency }
 import ../share/purchase { Purchase }
-import ../share/split { Split }
+import ../share/split { Percent, Split }
 import ../share/ticked { Ticked }
 import ./agenda
 import ./model/expense { Note }
@@ -18,7 +18,7 @@ import ./negotiation
 import ./pairing { ReceivedInvitation }
 import ./purchases { OwnPurchase }
 import ./repayments
-import ./several
+import ./several { Listed }
 import ./shared { Version }
 import ./standing_rules { MyTerms, Rule }
 import ./state { State }
@@ -177,6 +177,18 @@ pub fn delete_several(worlds: Worlds, user: User, listed: Ticked<OwnPurchase>) -
   claim result
 
   worlds.agree_on((db, _) => several.delete(user, edit db, listed))
+}
+
+pub fn put_several_forward(
+  worlds: Worlds,
+  user: User,
+  listed: Ticked<Listed>,
+  percent: Percent,
+) -> Verdict fails nothing {
+  proved require every item in listed { worlds.agree_about(user, item.own.id) }
+  claim result
+
+  worlds.agree_on((db, tx) => several.put_forward(user, edit db, edit tx, listed, percent))
 }
 
 pub fn invite(worlds: Worlds, user: User, address: Text, currency: Currency) -> Verdict

@@ -1,21 +1,68 @@
 // Acting on several purchases at once. Each mutation here makes the single move for each in turn,
 // within one change, so if any is refused then none is saved.
 import calls { CallError, Seen }
-import server/backend { User }
+import server/backend { Tx, User }
+import ../share/split { Percent }
 import ../share/ticked { Ticked }
+import ./access
+import ./negotiation
 import ./purchases { OwnPurchase }
+import ./standing_rules { Rule }
 import ./state { State }
 
 // allow(mass-assignment): `listed` is only compared.
 export mutation delete(user: User, edit db: State, listed: Ticked<OwnPurchase>) {
   for own in listed {
     purchases.delete(user, edit db, Seen.of(own)) catch _ {
-      fail stale("Nothing was deleted", own.purchase.title, "edited, deleted or put forward")
+      fail stale("Nothing was deleted", "“{own.purchase.title}”", "edited, deleted or put forward")
     }
   }
 }
 
-// `title` is the one that the caller sent, so this tells them nothing of what it has become.
-fn stale(outcome: Str, title: Str, changes: Str) -> CallError {
-  calls.invalid("{outcome}, because “{title}” has been {changes} since it was listed.")
+// A purchase as its buyer was shown it, with the rule that they were told would settle it.
+pub data Listed { own: OwnPurchase, rule: Rule? }
+
+// `my_percent` is for those that no rule settles.
+// allow(mass-assignment): `listed` is only compared.
+export mutation put_forward(
+  user: User,
+  edit db: State,
+  edit tx: Tx,
+  listed: Ticked<Listed>,
+  my_percent: Percent,
+) {
+  viewer = access.viewer(db, user)
+  for place, item in listed {
+    Listed { own, rule } = item
+    in_force = standing_rules.rule_in_force(db, viewer, own.purchase.category)
+    if rule != (if own.was_taken_back { none } else { in_force }) {
+      fail stale(
+        "Nothing was put forward",
+        "the rule for {own.purchase.category.label}",
+        "signed or ended",
+      )
+    }
+
+    percent = rule?.terms.my_percent else my_percent
+    _ = negotiation.move_forward(
+      user,
+      edit db,
+      edit tx,
+      Seen.of(own),
+      :percent(percent),
+      "",
+      place,
+    ) catch _ {
+      fail stale(
+        "Nothing was put forward",
+        "“{own.purchase.title}”",
+        "edited, deleted or put forward",
+      )
+    }
+  }
+}
+
+// `subject` comes from what the caller sent, so this tells them nothing of what it has become.
+fn stale(outcome: Str, subject: Str, changes: Str) -> CallError {
+  calls.invalid("{outcome}, because {subject} has been {changes} in the meantime.")
 }

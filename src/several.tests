@@ -1,10 +1,15 @@
 import calls { Edit }
+import tasks
 import test_tabs { css }
 import server/scenarios { TestClient, wait }
 import ../share/purchase { Purchase }
 import ./main { play }
+import ./agenda
 import ./pairing { couple }
 import ./purchases { bought }
+import ./standing_rules {
+  agree_on_groceries, anns_terms, bos_terms, couple_with_sixty_forty, rules_of,
+}
 
 pub fn add_all(buyer: TestClient, wanted: [Purchase]) -> List<OwnPurchase> {
   wanted.map(purchase => buyer.send(Server.purchases.add(purchase)))
@@ -71,5 +76,77 @@ test "a purchase that's edited while the question is open isn't deleted" with sc
     tab.click("Delete 2 purchases")
     expect tab.screen().contains("Nothing was deleted, because “Tea” has been edited")
     expect private_titles(ann) == ["Milk", "Tea"]
+  })
+}
+
+// ## Putting forward
+
+// Lists these as the dialog would now.
+pub fn as_shown(buyer: TestClient, ticked: [OwnPurchase]) -> List<Listed> {
+  in_force = rules_of(buyer).in_force
+  ticked.map(own => Listed {
+    own,
+    rule: in_force.first_where(
+      it => it.terms.category == own.purchase.category and not own.was_taken_back
+    ),
+  })
+}
+
+test "nothing goes forward if a purchase has changed, or a rule has been signed or ended"
+    with scenarios {
+  play(() => {
+    (ann, bo) = couple()
+    agree_on_groceries(ann, bo)
+    ann.send(Server.standing_rules.sign(anns_terms))
+    change = each("edited", "signed", "ended")
+    if change == "ended" { bo.send(Server.standing_rules.sign(bos_terms)) }
+    ticked = add_all(ann, [bought("Lamp", 80.00, :home), bought("Milk", 2.50)])
+    listed = as_shown(ann, ticked)
+    match change {
+      "edited" => _ = ann.send(
+        Server.purchases.update(ticked[1].id, Edit.of(ticked[1].purchase, bought("Milk", 25.00)))
+      )
+      "signed" => bo.send(Server.standing_rules.sign(bos_terms))
+      else => bo.send(Server.standing_rules.set_aside(Seen.of(rules_of(bo).in_force[0])))
+    }
+
+    expect ann.send(Server.several.put_forward(listed, 60)) fails e
+      and e.message.contains(
+        if change == "edited" { "“Milk” has been edited" } else { "the rule for Groceries" }
+      )
+    expect private_titles(ann) == ["Lamp", "Milk"]
+    expect bo.send(Server.agenda.current()).my_turn.is_empty()
+  })
+}
+
+test "if two tabs act on lists that overlap, just one of them does anything" with scenarios {
+  play(() => {
+    (ann, bo) = couple()
+    ticked = add_all(ann, [bought("Jam", 3.00), bought("Milk", 2.50), bought("Tea", 4.00)])
+    calls = [
+      Server.several.put_forward(as_shown(ann, ticked[..2]), 50),
+      Server.several.delete(ticked[1..].reversed()),
+    ]
+    simulate(only: [], () => {
+      worked = tasks.map_index(2, i => ann.post_call(calls[i]).status() == 200)
+      expect worked[0] != worked[1]
+      expect private_titles(ann) == [if worked[0] { "Tea" } else { "Jam" }]
+      expect bo.send(Server.agenda.current()).my_turn.size == if worked[0] { 2 } else { 0 }
+    })
+  })
+}
+
+test "a crash puts all of them forward or none, and they wait in the order listed" with scenarios {
+  play(() => {
+    (ann, bo) = couple_with_sixty_forty()
+    titles = ["F", "A", "E", "B", "D", "C"]
+    ticked = add_all(ann, titles.map(title => bought(title, 10.00, :home)))
+    call = Server.several.put_forward(as_shown(ann, ticked), 50)
+    retrying = ann.with_header("idempotency-key", "several")
+    _ = simulate(() => retrying.post_call(call))
+    expect private_titles(ann).size is 0 | 6
+    retrying.send(call)
+    expect bo.send(Server.agenda.current()).my_turn.map(it => it.purchase.title[..]) == titles
+    expect private_titles(ann).is_empty()
   })
 }

@@ -84,6 +84,11 @@ fn Rulebook.add_habit(edit self, habit: Habit, side: Side) {
   @forming.push(Forming { terms: MyTerms(habit.terms, side), missing })
 }
 
+pub fn rule_in_force(db: State, viewer: Viewer, category: Category) -> Rule? {
+  (_, saved) = try access.current_rule(db, viewer, category)
+  if saved.is_in_force() { Rule(saved, viewer.side) } else { none }
+}
+
 fn habits(db: State, viewer: Viewer) -> List<Habit> {
   precedents = access.expenses(db, viewer).filter_map(((_, saved)) => suggestion.precedent(saved))
   rules = access.standing_rules(db, viewer)

@@ -186,15 +186,14 @@ pub State is saved_state.Stored {
     kept_end = tx.keeps_rule("a conversation has at most 100 steps", has_an_end)
     proved require kept_end
 
+    only_goes_forward = expenses.all_changes(before.expenses, (_, was, _) => was is none)
+      and purchases.all_changes(before.purchases, (_, _, now) => now is none)
     moves_whole = expenses.all_changes(before.expenses, (key, old_row, new_row) => {
-      (old_row is not none and new_row is not none)
-        or moves_just(
-          before,
-          after,
-          key,
-          unwrapped(old_row)?.purchase,
-          unwrapped(new_row)?.purchase,
-        )
+      if old_row is not none and new_row is not none { return true }
+      after.purchase_count() == before.purchase_count() and match unwrapped(new_row) {
+        some(added) => only_goes_forward and extra_copies(before, after, added.purchase) == 0
+        none => takes_back_just(before, after, key, unwrapped(old_row)?.purchase)
+      }
     })
 
     kept_moves = tx.keeps_rule("a purchase is either private or put forward", moves_whole)
@@ -205,15 +204,14 @@ pub State is saved_state.Stored {
       unwrapped(now)?.was_taken_back != false
     })
 
-    settles_none =
-      expenses.all_changes(before.expenses, (_, _, now) => { unwrapped(now)?.agreed is none })
-
-    needs_acceptance = expenses.all_changes(
-      before.expenses,
-      (_, _, now) => now is not none or marks_all,
-    )
+    needs_acceptance = expenses.all_changes(before.expenses, (_, was, now) => {
+      saved = unwrapped(now) else return marks_all
+      was is not none
+        or saved.agreed is none
+        or extra_settlements(before, after, saved.purchase) <= 0
+    })
       and purchases.all_changes(before.purchases, (_, was, _) => {
-        unwrapped(was)?.was_taken_back != true or (marks_all and settles_none)
+        unwrapped(was)?.was_taken_back != true or marks_all
       })
 
     kept_acceptance = tx.keeps_rule("no rule settles what was taken back", needs_acceptance)
@@ -315,19 +313,33 @@ fn State.side_in(self, household_id: Str, user_id: Str) -> Side? {
   @households.get(household_id)?.side_of(user_id)
 }
 
-// Whether the shared row at `key` is the only one to change, and one private row makes up for it.
-fn moves_just(
-  before: State,
-  after: State,
-  key: (Text, Text),
-  taken_back: Purchase?,
-  put_forward: Purchase?,
-) -> Bool {
+// Whether the shared row at `key` is the only one to change, and just its like is made private.
+fn takes_back_just(before: State, after: State, key: (Text, Text), purchase: Purchase?) -> Bool {
   after.expenses.all_changes(before.expenses, (changed, _, _) => changed == key)
     and after.purchases.all_changes(before.purchases, (_, was, now) => {
-      unwrapped(was)?.purchase == put_forward and unwrapped(now)?.purchase == taken_back
+      was is none and unwrapped(now)?.purchase == purchase
     })
-    and after.purchase_count() == before.purchase_count()
+}
+
+// A purchase gets a new id as it's put forward, and several may be alike, so the rules count them.
+// This is how many more there are like this one, private or put forward.
+fn extra_copies(before: State, after: State, like: Purchase) -> i128 {
+  after.purchases.total_change(before.purchases, row => one_if(unwrapped(row)?.purchase == like))
+    + after.expenses.total_change(before.expenses, row => one_if(unwrapped(row)?.purchase == like))
+}
+
+// How many more like this one count, less the private ones that have gone and were never taken
+// back.
+fn extra_settlements(before: State, after: State, like: Purchase) -> i128 {
+  fresh = PrivatePurchase { purchase: like, was_taken_back: false }
+  after.purchases.total_change(before.purchases, row => one_if(unwrapped(row) == fresh))
+    + after.expenses.total_change(before.expenses, row => {
+      one_if(unwrapped(row) is some(saved) and saved.purchase == like and saved.agreed is not none)
+    })
+}
+
+fn one_if(is_so: Bool) -> Int {
+  if is_so { 1 } else { 0 }
 }
 
 fn State.purchase_count(self) -> Int { @purchases.size() + @expenses.size() }

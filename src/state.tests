@@ -248,16 +248,29 @@ fn keep_private(edit db: State, id: Str, purchase: Purchase) {
   db.purchases.put(("ann", id), private_row("ann", purchase))
 }
 
-test "putting forward moves one purchase, unchanged" {
+test "putting forward moves each purchase, unchanged" {
   dearer = Private("home", Expense { ..offered(), purchase: bought("Market", 800.00) })
   again = Private("home", offered())
   expect not is_mismoved(none, offered(), _ => {})
   expect is_mismoved(none, offered(), db => keep_private(edit db, "1", offered().purchase))
   expect is_mismoved(none, offered(), db => db.purchases.remove(("ann", "twin")))
   expect is_mismoved(none, offered(), db => db.expenses.put(key, dearer))
-  expect is_mismoved(none, offered(), db => {
-    db.purchases.remove(("ann", "twin"))
-    db.expenses.put(("home", "2"), again)
+  expect is_mismoved(none, offered(), db => db.expenses.put(("home", "2"), again))
+  for (second, is_altered) in [(again, false), (dearer, true)] {
+    expect is_altered == is_mismoved(none, offered(), db => {
+      db.purchases.remove(("ann", "twin"))
+      db.expenses.put(("home", "2"), second)
+    })
+  }
+}
+
+test "of two purchases that go forward together, one doesn't take the other's place" {
+  var before = state_with(none)
+  keep_private(edit before, "tea", bought("Tea", 4.00))
+  expect "a purchase is either private or put forward" == broken_rule(before, "ann", db => {
+    save(edit db, offered())
+    db.purchases.remove(("ann", "tea"))
+    db.expenses.put(("home", "2"), Private("home", offered()))
   })
 }
 
@@ -448,6 +461,24 @@ test "a purchase that's taken back is marked, stays marked, and isn't settled by
   expect allows(before, "ann", db => save(edit db, again))
   settled = again.settled_by_rule(key.1, today)
   expect overrides == broken_rule(before, "ann", db => save(edit db, settled))
+}
+
+test "a rule settles only as many purchases that are alike as were never taken back" {
+  market = offered().purchase
+  var before = state_with(none)
+  before.standing_rules.put(key, signed_by_both)
+  before.purchases.put(("ann", "2"), private_row("ann", market, was_taken_back: true))
+  proposal = expense.proposed(market, :first, :percent(60), "", today)
+  settled = proposal.settled_by_rule(key.1, today)
+  second = each(copy proposal, copy settled)
+  broken = broken_rule(before, "ann", db => {
+    save(edit db, settled)
+    db.purchases.remove(("ann", "2"))
+    db.expenses.put(("home", "2"), Private("home", second))
+  })
+
+  expect broken
+    == if second == settled { some("no rule settles what was taken back") } else { none }
 }
 
 // ## Repayments
