@@ -122,3 +122,8 @@ main > hgroup + .with-aside { margin-top: 2rem }
 .tick-bar { min-height: 3.25rem; padding-block: 0.5rem; background: var(--background) }
 .tick-bar.has-ticks { position: sticky; top: 3.25rem; z-index: 2 }
 .tick-bar p { margin: 0 }
+.listed { margin: 0; padding: 0; list-style: none; max-height: 40dvh; overflow-y: auto; border-block: 1px solid var(--border) }
+.listed > li { display: grid; grid-template-columns: minmax(0, 1fr); gap: 0.15rem; padding-block: 0.6rem }
+.listed > li + li { border-top: 1px solid var(--border) }
+.listed :is(h3, .price) { font-size: 1rem }
+.listed .row { row-gap: 0 }

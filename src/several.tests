@@ -1,10 +1,14 @@
 import calls { Edit }
 import tasks
-import test_tabs { css }
+import test_tabs { BrowserTab, css }
+import time { YearMonth }
 import server/scenarios { TestClient, wait }
+import ../share/money { Money }
 import ../share/purchase { Purchase }
 import ./main { play }
 import ./agenda
+import ./months
+import ./negotiation { latest, offer }
 import ./pairing { couple }
 import ./purchases { bought }
 import ./standing_rules {
@@ -148,5 +152,78 @@ test "a crash puts all of them forward or none, and they wait in the order liste
     retrying.send(call)
     expect bo.send(Server.agenda.current()).my_turn.map(it => it.purchase.title[..]) == titles
     expect private_titles(ann).is_empty()
+  })
+}
+
+pub fn february_balance(person: TestClient) -> Money {
+  person.send(Server.months.statement(YearMonth { year: 2027, month: 2 })).balance
+}
+
+// Opens Ann's dialog on a purchase that the rule covers, one that she took back and one with no
+// rule.
+fn tick_market_wine_and_lamp(ann: TestClient) -> BrowserTab {
+  wine = offer(ann, bought("Wine", 9.00, on: "2027-02-02"))
+  ann.send(Server.negotiation.take_back(latest(ann, wine)))
+  _ = add_all(ann, [
+    bought("Market", 84.37, on: "2027-02-03"),
+    bought("Lamp", 80.01, :home, on: "2027-02-01"),
+    bought("Ring", 900.00, :gifts),
+  ])
+
+  tab = ann.open_tab("/private")
+  for title in ["Lamp", "Market", "Wine"] { tab.click("Select {title}") }
+  tab.click("Put forward together")
+  tab
+}
+
+test "a rule settles what it can, and the rest wait at the percentage that's typed"
+    with scenarios, test_tabs {
+  play(() => {
+    (ann, bo) = couple_with_sixty_forty()
+    tab = tick_market_wine_and_lamp(ann)
+    tab.type("Your percentage", "25")
+    expect tab.texts(css(".listed .theirs")) == ["Bo $33.74", "Bo $6.75", "Bo $60.00"]
+    tab.type("Your percentage", "101")
+    expect tab.is_disabled("Send to Bo")
+    tab.type("Your percentage", "50%")
+    expect tab.texts(css(".listed :is(h3, .share, .status)")) == [
+      "Market", "You $50.63", "Bo $33.74", "Counts at once, by your rule",
+      "Wine", "You $4.50", "Bo $4.50", "Waits for Bo, since you took it back",
+      "Lamp", "You $40.01", "Bo $40.00", "Waits for Bo",
+    ]
+    expect tab.texts(css("dialog dd")) == ["$95.14", "$78.24", "$173.38"]
+    expect tab.is_visible("$33.74 of Bo's share counts at once.")
+    tab.set_network(each(:ok, :lost_reply(1)))
+    tab.click("Send to Bo")
+    wait(10s)
+    expect tab.count(css("dialog")) == 0 and tab.is_visible("1 purchase, $900.00")
+    expect february_balance(bo) == -33.74
+
+    bos_tab = bo.open_tab("/")
+    expect bos_tab.texts(css("#open-to-question a")) == ["Market"]
+    expect bos_tab.texts(css("#my-turn h3")) == ["Wine", "Lamp"]
+  })
+}
+
+test "if the rule is ended while the dialog is open, sending its terms leaves them all private"
+    with scenarios, test_tabs {
+  play(() => {
+    (ann, bo) = couple_with_sixty_forty()
+    tab = tick_market_wine_and_lamp(ann)
+    bo.send(Server.standing_rules.set_aside(Seen.of(rules_of(bo).in_force[0])))
+    wait(each(0s, 5s))
+    tab.click("Send to Bo")
+    expect tab.has_text(
+      css("dialog"),
+      "Nothing was put forward, because the rule for Groceries has been",
+    )
+    expect private_titles(ann) == ["Lamp", "Market", "Ring", "Wine"]
+
+    wait(2s)
+    tab.click("Cancel")
+    tab.click("Put forward together")
+    expect tab.texts(css(".listed .theirs")) == ["Bo $42.18", "Bo $4.50", "Bo $40.00"]
+    tab.click("Send to Bo")
+    expect private_titles(ann) == ["Ring"] and february_balance(bo) == 0
   })
 }

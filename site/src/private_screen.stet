@@ -7,11 +7,12 @@ import widgets/menus
 import widgets/toasts
 import ../../src/pairing { Home }
 import ../../src/purchases { OwnPurchase }
-import ../../src/several
-import ../../src/standing_rules
+import ../../src/several { Listed }
+import ../../src/standing_rules { Rule }
 import ./purchase_forms { NewPurchaseForm, PurchaseEditor }
 import ./purchase_table { PurchaseCell, PurchaseFilters, PurchaseFooter, purchase_columns }
 import ./put_forward { PutForward }
+import ./put_several_forward { PutSeveralForward, with_rules }
 import ./shell { Shell }
 import ./tick_bar { TickBar }
 import ./words { cash }
@@ -54,7 +55,7 @@ view PrivateScreen() at "/private" in Shell {
       "You have no private purchases. Add one above, and then decide whether to share it."
     </p>
   } else {
-    <PrivateTable home={@home} mine={@mine} on.offer={offer(value)}/>
+    <PrivateTable home={@home} mine={@mine} in_force={@rules.in_force} on.offer={offer(value)}/>
   }
   if @mine.first_where(own => own.id == @offered_id) is some(own) {
     <PutForward
@@ -67,7 +68,7 @@ view PrivateScreen() at "/private" in Shell {
   }
 }
 
-view PrivateTable(home: Home, mine: List<OwnPurchase>, on.offer: Text) {
+view PrivateTable(home: Home, mine: List<OwnPurchase>, in_force: List<Rule>, on.offer: Text) {
   live columns = purchase_columns() + [data_table.actions_column("Actions", 190)]
   live table = data_table.table(
     mine,
@@ -78,6 +79,7 @@ view PrivateTable(home: Home, mine: List<OwnPurchase>, on.offer: Text) {
   )
   live shown = @table.matching_rows()
   var edited_id = ""
+  var going_forward = List<Listed>()
 
   fn delete_ticked() {
     listed = @table.selected_rows()
@@ -98,6 +100,12 @@ view PrivateTable(home: Home, mine: List<OwnPurchase>, on.offer: Text) {
     <p class="end muted">"{@shown.size.with_noun("purchase", "purchases")}, {cash(home, total)}"</p>
   </PurchaseFilters>
   <TickBar table={@table} found_ids={@shown.map(own => own.id)}>
+    <button
+      class="primary"
+      on.click={@going_forward = with_rules(@table.selected_rows(), in_force)}
+    >
+      "Put forward together"
+    </button>
     <button on.click={await delete_ticked()}>"Delete together"</button>
   </TickBar>
   <data_table.Table table={@table} label="Private purchases">
@@ -113,6 +121,9 @@ view PrivateTable(home: Home, mine: List<OwnPurchase>, on.offer: Text) {
 
   if mine.first_where(own => own.id == @edited_id) is some(own) {
     <PurchaseEditor own={own} on.close={@edited_id = ""}/>
+  }
+  if not @going_forward.is_empty() {
+    <PutSeveralForward home={home} listed={@going_forward} on.close={@going_forward = []}/>
   }
 }
 
