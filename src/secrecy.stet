@@ -18,7 +18,7 @@ import ./negotiation
 import ./pairing { ReceivedInvitation }
 import ./purchases { OwnPurchase }
 import ./repayments
-import ./several { Listed }
+import ./several { Listed, ListedOffer }
 import ./shared { Version }
 import ./standing_rules { MyTerms, Rule }
 import ./state { State }
@@ -189,6 +189,13 @@ pub fn put_several_forward(
   claim result
 
   worlds.agree_on((db, tx) => several.put_forward(user, edit db, edit tx, listed, percent))
+}
+
+pub fn accept_several(worlds: Worlds, user: User, listed: Ticked<ListedOffer>) -> Verdict
+    fails nothing {
+  claim result
+
+  worlds.agree_on((db, tx) => several.accept(user, edit db, edit tx, listed))
 }
 
 pub fn invite(worlds: Worlds, user: User, address: Text, currency: Currency) -> Verdict

@@ -2,11 +2,13 @@
 // within one change, so if any is refused then none is saved.
 import calls { CallError, Seen }
 import server/backend { Tx, User }
+import ../share/purchase { Title }
 import ../share/split { Percent }
 import ../share/ticked { Ticked }
 import ./access
 import ./negotiation
 import ./purchases { OwnPurchase }
+import ./shared { Version }
 import ./standing_rules { Rule }
 import ./state { State }
 
@@ -58,6 +60,22 @@ export mutation put_forward(
         "“{own.purchase.title}”",
         "edited, deleted or put forward",
       )
+    }
+  }
+}
+
+pub data ListedOffer { version: Version, title: Title }
+
+export mutation accept(user: User, edit db: State, edit tx: Tx, listed: Ticked<ListedOffer>) {
+  // They're all agreed at one moment, so a suggestion goes by their ids to tell which came last.
+  ids = listed.map(offer => copy offer.version.id)
+  if ids != ids.sorted() {
+    fail calls.invalid("List offers in the order that they were put forward.")
+  }
+
+  for offer in listed {
+    negotiation.accept(user, edit db, edit tx, Seen.of(offer.version)) catch _ {
+      fail stale("Nothing was accepted", "“{offer.title}”", "changed, answered or taken back")
     }
   }
 }

@@ -7,8 +7,8 @@ import ../share/money { Money }
 import ../share/purchase { Purchase }
 import ./main { play }
 import ./agenda
-import ./months
-import ./negotiation { latest, offer }
+import ./months { march_balance }
+import ./negotiation { agree_to, latest, offer }
 import ./pairing { couple }
 import ./purchases { bought }
 import ./standing_rules {
@@ -225,5 +225,54 @@ test "if the rule is ended while the dialog is open, sending its terms leaves th
     expect tab.texts(css(".listed .theirs")) == ["Bo $42.18", "Bo $4.50", "Bo $40.00"]
     tab.click("Send to Bo")
     expect private_titles(ann) == ["Ring"] and february_balance(bo) == 0
+  })
+}
+
+// ## Accepting
+
+pub fn waiting_for(person: TestClient) -> List<ListedOffer> {
+  person.send(Server.agenda.current()).my_turn
+    .map(it => ListedOffer { version: it.version, title: it.purchase.title })
+}
+
+test "of two splits that are accepted together three times, the one listed last is suggested"
+    with scenarios {
+  play(() => {
+    (ann, bo) = couple()
+    percents: List<Percent> =
+      each([50, 50, 50, 70, 70, 70], [70, 50, 70, 50, 70, 50], [50, 70, 70, 70, 50, 50])
+    for percent in percents { _ = offer(ann, bought("Lunch", 10.00), :percent(percent)) }
+    expect bo.send(Server.several.accept(waiting_for(bo).reversed())) fails e
+      and e.message.contains("in the order")
+    bo.send(Server.several.accept(waiting_for(bo)))
+    expect rules_of(ann).to_sign.map(rule => rule.terms.my_percent) == [percents[5]]
+  })
+}
+
+test "nobody accepts their own offer, or another household's, along with others" with scenarios {
+  play(() => {
+    ((ann, bo), (mal, cy)) = (couple(), couple("Mal", "Cy"))
+    _ = offer(ann, bought("Sofa", 800.00))
+    (buyer, partner) = if each(true, false) { (copy bo, ann) } else { (mal, cy) }
+    _ = offer(buyer, bought("Lamp", 30.00))
+    expect bo.send(Server.several.accept(waiting_for(bo) + waiting_for(partner))) fails _
+    expect march_balance(bo) == 0 and march_balance(partner) == 0
+  })
+}
+
+test "if one accepts several as the other takes one back, all are accepted or none" with scenarios {
+  play(() => {
+    (ann, bo) = couple()
+    ids = [offer(ann, bought("Sofa", 800.00)), offer(ann, bought("Lamp", 30.00))]
+    moves = [
+      (copy bo, Server.several.accept(waiting_for(bo))),
+      (copy ann, Server.negotiation.take_back(latest(ann, ids[1]))),
+    ]
+
+    simulate(only: [], () => {
+      worked = tasks.map_index(2, i => moves[i].0.post_call(moves[i].1).status() == 200)
+      expect worked[0] != worked[1]
+      expect march_balance(ann) == if worked[0] { 415.00 } else { 0 }
+    })
   })
 }

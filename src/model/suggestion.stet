@@ -21,7 +21,8 @@ pub fn precedent(saved: Expense) -> Precedent? {
 }
 
 // The split that's nearest to being a rule for a category, unless that already has one. Of those
-// that are as near, it's the one that was agreed on last.
+// that are as near, it's the one that was agreed on last. `precedents` are in the order that they
+// were put forward, which is also the order of any that were accepted together.
 pub fn habit(category: Category, precedents: [Precedent], rules: [StandingRule]) -> Habit? {
   if rules.any(rule => rule.is_current_for(category)) { return none }
 
@@ -29,7 +30,7 @@ pub fn habit(category: Category, precedents: [Precedent], rules: [StandingRule])
   fresh = precedents.filter(it => it.terms.category == category and not is_spent(it, endings))
   var times = Map<Terms, Int>()
   for agreed in fresh { times.get_or_insert(agreed.terms, 0) += 1 }
-  nearest = try fresh.max_by(it => (min(times[it.terms], agreements_needed), it.at))
+  nearest = try fresh.reversed().max_by(it => (min(times[it.terms], agreements_needed), it.at))
   Habit { terms: nearest.terms, times: times[nearest.terms] }
 }
 
