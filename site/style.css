@@ -127,3 +127,9 @@ main > hgroup + .with-aside { margin-top: 2rem }
 .listed > li + li { border-top: 1px solid var(--border) }
 .listed :is(h3, .price) { font-size: 1rem }
 .listed .row { row-gap: 0 }
+.tickable { display: flex }
+.tickable > label { display: block; flex: none; padding: 1.9rem 0.75rem 0 0.1rem }
+.tickable > article { flex: 1; min-width: 0 }
+.movements { display: grid; grid-template-columns: minmax(0, 1fr); gap: 0.6rem; margin: 0 }
+.movements :is(dt, dd) { margin: 0; overflow-wrap: anywhere }
+.movements dt { font-size: inherit; font-weight: 600; color: inherit }

@@ -3,7 +3,7 @@ import tasks
 import test_tabs { BrowserTab, css }
 import time { YearMonth }
 import server/scenarios { TestClient, wait }
-import ../share/money { Money }
+import ../share/money { Money, Price }
 import ../share/purchase { Purchase }
 import ./main { play }
 import ./agenda
@@ -202,6 +202,12 @@ test "a rule settles what it can, and the rest wait at the percentage that's typ
     bos_tab = bo.open_tab("/")
     expect bos_tab.texts(css("#open-to-question a")) == ["Market"]
     expect bos_tab.texts(css("#my-turn h3")) == ["Wine", "Lamp"]
+    bos_tab.click("Tick all 2")
+    bos_tab.click("Accept together")
+    expect bos_tab.texts(css(".movements :is(dt, dd)"))
+      == ["February 2027 moves $44.50 in Ann's favor", "You owe Ann $33.74 → You owe Ann $78.24"]
+    bos_tab.click("Agree to all")
+    expect february_balance(bo) == -78.24
   })
 }
 
@@ -274,5 +280,90 @@ test "if one accepts several as the other takes one back, all are accepted or no
       expect worked[0] != worked[1]
       expect march_balance(ann) == if worked[0] { 415.00 } else { 0 }
     })
+  })
+}
+
+test "offers aren't accepted if one is taken back meanwhile, and three together suggest a rule"
+    with scenarios, test_tabs {
+  play(() => {
+    (ann, bo) = couple_with_sixty_forty()
+    prices: List<Price> = [10.00, 20.00, 30.00]
+    ids = prices.map(
+      price => offer(ann, bought("Meal {price}", price, :eating_out, on: "2027-02-10"))
+    )
+    tab = bo.open_tab("/")
+    for price in prices.reversed() { tab.click("Select Meal {price}") }
+    tab.click("Accept together")
+    expect tab.texts(css(".listed .mine")) == ["You $5.00", "You $10.00", "You $15.00"]
+    ann.send(Server.negotiation.take_back(latest(ann, ids[2])))
+    wait(each(0s, 5s))
+    tab.click("Agree to all")
+    expect tab.screen().contains("Nothing was accepted, because “Meal 30.00” has been")
+    expect waiting_for(bo).size == 2 and february_balance(bo) == 0
+
+    own = copy ann.send(Server.purchases.list())[0]
+    _ = ann.send(Server.negotiation.put_forward(Seen.of(own), :percent(50), ""))
+    wait(2s)
+    tab.click("Tick all 3")
+    tab.click("Accept together")
+    tab.click("Cancel")
+    expect waiting_for(bo).size == 3
+    tab.click("Accept together")
+    tab.click("Agree to all")
+    expect tab.is_visible("You owe Ann $30.00") and tab.count(css("dialog")) == 0
+    expect tab.texts(css("#my-turn h3")) == ["Eating out: half each"]
+    expect bo.send(Server.shared.one(ids[0])).conversation.map(it => it.move)
+      == [:offered, :accepted]
+  })
+}
+
+test "the dialog moves each month by what's new, for the offers that a search finds"
+    with scenarios, test_tabs {
+  play(() => {
+    (ann, bo) = couple()
+    reopened = offer(ann, bought("Shop sofa", 800.00))
+    agree_to(bo, reopened)
+    ann.send(Server.negotiation.counter(latest(ann, reopened), :percent(60), "I use it more"))
+    his_own = offer(bo, bought("Shop gas", 60.00, on: "2027-02-28"))
+    ann.send(Server.negotiation.counter(latest(ann, his_own), :amount(10.00), ""))
+    _ = offer(ann, bought("Shop milk", 2.50))
+    _ = offer(ann, bought("Shop hat", 25.00, on: "2027-01-05"), :percent(100))
+    _ = offer(ann, bought("Ring", 900.00))
+
+    tab = bo.open_tab("/")
+    tab.type("Search", "shop")
+    wait(1s)
+    tab.click("Tick all 4")
+    tab.click("Accept together")
+    expect tab.is_visible("Ann paid. Your share is $400.00 now. Ann: “I use it more”")
+    expect tab.texts(css(".movements :is(dt, dd)")) == [
+      "January 2027 doesn't move",
+      "You're even → You're even",
+      "February 2027 moves $10.00 in your favor",
+      "You're even → Ann owes you $10.00",
+      "March 2027 moves $78.75 in your favor",
+      "You owe Ann $400.00 → You owe Ann $321.25",
+    ]
+    tab.click("Agree to all")
+    expect february_balance(bo) == 10.00 and march_balance(bo) == -321.25
+
+    // The search that hides the last offer can still be cleared.
+    tab.type("Search", "")
+    wait(1s)
+    expect tab.texts(css("#my-turn article:not(.rule-card) h3")) == ["Ring"]
+  })
+}
+
+test "leaving the screen withdraws its question" with scenarios, test_tabs {
+  play(() => {
+    (ann, bo) = couple()
+    for title in ["Milk", "Tea"] { _ = offer(ann, bought(title, 2.50)) }
+    tab = bo.open_tab("/rules")
+    tab.click(css("nav a[href='/']"))
+    tab.click("Tick all 2")
+    tab.click("Accept together")
+    tab.back()
+    tab.forward()
+    expect tab.count(css("dialog")) == 0 and waiting_for(bo).size == 2
   })
 }

@@ -5,6 +5,7 @@ import ../../src/months
 import ../../src/pairing { Home }
 import ../../src/shared { SharedPurchase }
 import ./category_icon { CategoryIcon }
+import ./offers { Offers }
 import ./purchase_card { PurchaseCard }
 import ./repayment_parts { RepaymentCard }
 import ./rule_card { RuleCard }
@@ -25,7 +26,14 @@ view AgendaScreen() at "/" in Shell {
   </header>
   <div class="with-aside">
     <div class="stack">
-      <MyTurn home={@home} todo={@todo} open_to_question={@open_to_question}/>
+      <MyTurn home={@home} todo={@todo}>
+        <Offers
+          home={@home}
+          offers={@todo.my_turn}
+          open_to_question={@open_to_question}
+          unsettled={@unsettled}
+        />
+      </MyTurn>
       if not @open_to_question.is_empty() {
         <SettledThisWeek home={@home} items={@open_to_question}/>
       }
@@ -38,9 +46,7 @@ view AgendaScreen() at "/" in Shell {
   </div>
 }
 
-view MyTurn(home: Home, todo: Agenda, open_to_question: List<OpenToQuestion>) {
-  live questionable_ids = Set.of(open_to_question.map(it => it.id))
-
+view MyTurn(home: Home, todo: Agenda, children: view()) {
   <div class="stack" id="my-turn">
     <h2>"Your turn"</h2>
     if decision_count(todo) == 0 {
@@ -52,13 +58,7 @@ view MyTurn(home: Home, todo: Agenda, open_to_question: List<OpenToQuestion>) {
       <RepaymentCard home={home} repayment={repayment}/>
     }
     for rule in todo.rules_to_sign key rule.terms.category { <RuleCard home={home} rule={rule}/> }
-    for item in todo.my_turn key item.version.id {
-      <PurchaseCard
-        home={home}
-        item={item}
-        is_open_to_question={@questionable_ids.has(item.version.id)}
-      />
-    }
+    children()
   </div>
 }
 

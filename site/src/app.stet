@@ -7,11 +7,13 @@ import widgets/dialog
 import ../../src/negotiation
 import ../../src/pairing
 import ../../src/repayments
+import ../../src/several
 import ../../src/standing_rules
 import ./layout { Layout, Porch }
 import ./account_screen
 import ./agenda_screen
 import ./month_screen
+import ./offers
 import ./pairing_screen
 import ./private_screen
 import ./reset_screens
@@ -23,6 +25,7 @@ import ./sign_in { SignInForm }
 claim before Server.negotiation.accept { dialog.confirm returned true }
 claim before Server.pairing.accept { dialog.confirm returned true }
 claim before Server.repayments.confirm { dialog.confirm returned true }
+claim before Server.several.accept { offers.Offers.confirm returned true }
 claim before Server.standing_rules.sign { dialog.confirm returned true }
 
 // The page's settings, which an ordinary app leaves as they are.
