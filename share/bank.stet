@@ -1,0 +1,28 @@
+// What's read from a bank's file, and the choices that say how to read it. The page reads the file,
+// so its other columns, such as a balance, never reach the server.
+import time
+import ./money { Price }
+import ./purchase { Title }
+
+pub const max_file_rows = 1000
+
+// A row that's spending.
+pub data BankRow { date: time.Date, title: Title, price: Price }
+
+pub table DateOrder | label: Str {
+  year_first        | "Year first"
+  month_first       | "Month first"
+  day_first         | "Day first"
+}
+
+pub table DecimalMark | label: Str {
+  point               | "Point, as in 1,234.50"
+  comma               | "Comma, as in 1.234,50"
+}
+
+pub table SpendingSign | label: Str {
+  negative             | "Negative"
+  positive             | "Positive"
+}
+
+pub data Formats { order: DateOrder, mark: DecimalMark, sign: SpendingSign }
