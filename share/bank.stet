@@ -6,6 +6,8 @@ import ./purchase { Title }
 
 pub const max_file_rows = 1000
 
+pub type FileRows<T> = List<T> where it.size <= max_file_rows, "A file can have up to 1,000 rows."
+
 // A row that's spending.
 pub data BankRow { date: time.Date, title: Title, price: Price }
 

@@ -3,10 +3,12 @@
 import calls
 import server/backend { User }
 import server/private_rows { Private, Reader }
+import ../share/bank { BankRow }
 import ../share/purchase { Category }
 import ./lemmas
 import ./model/expense { Expense }
 import ./model/household { Household, Invitation, Person, Side }
+import ./model/imported
 import ./model/ledger { Repayment }
 import ./model/mailbox
 import ./model/private_purchase { PrivatePurchase }
@@ -182,4 +184,11 @@ pub fn own_purchase(db: State, user: User, id: Str) -> PrivatePurchase {
   }
 
   fail calls.not_found("That purchase has been deleted or put forward.")
+}
+
+// ## Imports
+
+// How many rows just like this one the user has imported.
+pub fn times_imported(db: State, user: User, row: BankRow) -> Size {
+  db.imported.get((user.id, imported.fingerprint(row))) else 0
 }

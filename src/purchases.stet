@@ -34,8 +34,13 @@ export mutation add(user: User, edit db: State, edit tx: Tx, purchase: Purchase)
   save_new(edit db, edit tx, PrivatePurchase { purchase, was_taken_back: false })
 }
 
-pub fn save_new(edit db: State, edit tx: Tx, row: PrivatePurchase) -> OwnPurchase {
-  id = ids.new(edit tx)
+pub fn save_new(
+  edit db: State,
+  edit tx: Tx,
+  row: PrivatePurchase,
+  place: ids.Place = 0,
+) -> OwnPurchase {
+  id = ids.new(edit tx, place: place)
   db.purchases.insert((tx.user_id, id), Private(tx.user_id, row))
   OwnPurchase(id, row)
 }
@@ -89,7 +94,7 @@ spec fn sets_only(before: State, after: State, key: (Text, Text), row: PrivatePu
 }
 
 // A slip in the year would file a purchase under a month that nobody looks at.
-fn check_date(date: time.Date, now: Moment) {
+pub fn check_date(date: time.Date, now: Moment) {
   if date.year < 2000 {
     fail calls.invalid("Enter a date in 2000 or later.", field: "date")
   }

@@ -4,6 +4,7 @@ import server/http
 import ./account
 import ./account_mail
 import ./agenda
+import ./imports
 import ./months
 import ./negotiation
 import ./pairing
@@ -26,6 +27,7 @@ pub fn config() -> http.Config {
 pub fn add(edit router: backend.Router) {
   account.add_routes(edit router)
   agenda.add_routes(edit router)
+  imports.add_routes(edit router)
   months.add_routes(edit router)
   negotiation.add_routes(edit router)
   pairing.add_routes(edit router)

@@ -1,15 +1,19 @@
-// Proves that no query or write gives away a private purchase. Nothing calls these functions.
-// secrecy.tests fails if a route is left out. Pass a route all its arguments, even optional ones.
+// Proves that no query or write gives away a private purchase or an import. Nothing calls these
+// functions. secrecy.tests fails if a route is left out. Pass a route all its arguments, even
+// optional ones.
 import calls { Edit, Seen }
 import time { YearMonth }
 import server/backend { Now, Tx, User }
 import server/private_rows { Private }
 import server/store
+import ../share/bank { BankRow, FileRows }
 import ../share/money { Currency }
 import ../share/purchase { Purchase }
 import ../share/split { Percent, Split }
 import ../share/ticked { Ticked }
+import ./access
 import ./agenda
+import ./imports { TickedRow }
 import ./model/expense { Note }
 import ./model/ledger { Sum }
 import ./model/private_purchase { PrivatePurchase }
@@ -21,18 +25,26 @@ import ./repayments
 import ./several { Listed, ListedOffer }
 import ./shared { Version }
 import ./standing_rules { MyTerms, Rule }
-import ./state { State }
+import ./state { ImportIndexes, State }
 import ./take_backs
 
-// Everybody's private purchases.
-pub type Secrets = store.Table<(Text, Text), Private<PrivatePurchase>>
+// Everybody's private purchases and imports.
+pub data Secrets {
+  purchases: store.Table<(Text, Text), Private<PrivatePurchase>>,
+  imported: store.Table<(Text, Text), Size, store.InMemory, ImportIndexes>,
+}
+
+fn with_secrets(take db: State, take secrets: Secrets) -> State {
+  State { ..db, purchases: secrets.purchases, imported: secrets.imported }
+}
 
 pub type Verdict = ProofOnly<Bool>
 
 // ## Queries
 
-// Replace everybody's private purchases with any others, and each of these queries gives the same
-// answer or the same refusal. They're all the queries but `purchases.list`.
+// Replace everybody's secrets with any others, and each of these queries gives the same
+// answer or the same refusal. They're all the queries but `purchases.list` and
+// those of an import, which show their caller's own.
 pub fn hides_private_purchases(
   edit db: State,
   take others: Secrets,
@@ -57,7 +69,7 @@ pub fn hides_private_purchases(
     outcome(() => take_backs.list(user, db, month)),
   )
 
-  db.purchases = others
+  db = with_secrets(copy db, others)
   after = (
     outcome(() => agenda.current(user, db)),
     outcome(() => agenda.open_to_question(user, db, now)),
@@ -78,20 +90,29 @@ pub fn hides_private_purchases(
 // ## Writes
 
 // Two servers that are about to make the same change. One has `db`, and the other has the same but
-// for its private purchases, which are `others`.
+// for its secrets, which are `others`.
 pub data Worlds { db: State, others: Secrets, tx: Tx }
 
 // Whether a write gets the same answer or the same refusal in both worlds, and leaves them
 // differing only where they did before. So no later query or write can tell them apart either.
 fn Worlds.agree_on<T, E>(self, write: fn(edit State, edit Tx) -> T fails E) -> Verdict {
   (reply, saved) = run(copy @db, copy @tx, write)
-  (other_reply, other_saved) = run(State { ..copy @db, purchases: copy @others }, copy @tx, write)
+  (other_reply, other_saved) = run(with_secrets(copy @db, copy @others), copy @tx, write)
   proof_only(
     identical(reply, other_reply)
-      and identical(saved, State { ..other_saved, purchases: saved.purchases })
+      and identical(saved, State {
+        ..other_saved,
+        purchases: saved.purchases,
+        imported: saved.imported,
+      })
       and every key: (Text, Text) {
-        if identical(@db.purchases.row(key), @others.row(key)) {
+        if identical(@db.purchases.row(key), @others.purchases.row(key)) {
           identical(saved.purchases.row(key), other_saved.purchases.row(key))
+        }
+      }
+      and every key: (Text, Text) {
+        if @db.imported.row(key) == @others.imported.row(key) {
+          saved.imported.row(key) == other_saved.imported.row(key)
         }
       }
   )
@@ -109,7 +130,14 @@ fn run<T, E>(
 
 // A write may only depend on the private purchases of the caller's own that it names.
 pub spec fn Worlds.agree_about(self, user: User, id: Text) -> Bool {
-  identical(@db.purchases.row((user.id, id)), @others.row((user.id, id)))
+  identical(@db.purchases.row((user.id, id)), @others.purchases.row((user.id, id)))
+}
+
+// An import may also depend on what its caller has imported before.
+pub spec fn Worlds.agree_on_imports_of(self, user: User) -> Bool {
+  every row: Text {
+    @db.imported.row((user.id, row)) == @others.imported.row((user.id, row))
+  }
 }
 
 pub fn add(worlds: Worlds, user: User, purchase: Purchase) -> Verdict fails nothing {
@@ -196,6 +224,25 @@ pub fn accept_several(worlds: Worlds, user: User, listed: Ticked<ListedOffer>) -
   claim result
 
   worlds.agree_on((db, tx) => several.accept(user, edit db, edit tx, listed))
+}
+
+pub fn confirm_import(worlds: Worlds, user: User, ticked: FileRows<TickedRow>) -> Verdict
+    fails nothing {
+  proved require worlds.agree_on_imports_of(user)
+  claim result
+
+  worlds.agree_on((db, tx) => imports.confirm(user, edit db, edit tx, ticked))
+}
+
+// A preview only learns of private purchases from its caller's own list.
+pub fn preview_import(worlds: Worlds, user: User, now: Now, rows: FileRows<BankRow>) -> Verdict
+    fails nothing {
+  proved require worlds.agree_on_imports_of(user)
+  claim result
+
+  other = with_secrets(copy worlds.db, copy worlds.others)
+  if access.purchases(worlds.db, user) != access.purchases(other, user) { return proof_only(true) }
+  worlds.agree_on((db, _) => imports.preview(user, db, now, rows))
 }
 
 pub fn invite(worlds: Worlds, user: User, address: Text, currency: Currency) -> Verdict

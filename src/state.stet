@@ -24,6 +24,10 @@ pub type State {
   // What hasn't been put forward, by its buyer and its id. The buyer owns the row.
   pub purchases: store.Table<(Text, Text), Private<PrivatePurchase>> = store.Table(),
 
+  // How many identical rows of a bank's file someone has imported, by their id and the rows'
+  // fingerprint. It outlasts the purchases that they became.
+  pub imported: store.Table<(Text, Text), Size, store.InMemory, ImportIndexes> = store.Table(),
+
   // What has been put forward, by its household and its id. The household owns the row.
   pub expenses: store.Table<(Text, Text), Private<Expense>> = store.Table(),
 
@@ -54,6 +58,12 @@ pub HouseholdIndexes is store.Indexes<Text, Household> {
     @partner.add_unique(home.first)
     @partner.add_unique(home.second)
   }
+}
+
+pub data ImportIndexes { user: store.Index<Text> }
+
+pub ImportIndexes is store.Indexes<(Text, Text), Size> {
+  fn add_keys(edit self, key: (Text, Text), times: Size) { @user.add_amount(key.0, times) }
 }
 
 pub data RuleIndexes { current: store.Index<(Text, Text)> }
@@ -102,6 +112,7 @@ pub State is saved_state.Stored {
       invitations,
       households,
       purchases,
+      imported,
       expenses,
       take_backs,
       repayments,
@@ -144,15 +155,27 @@ pub State is saved_state.Stored {
     kept_own_purchases = tx.keeps_rule("only its buyer changes a private purchase", own_purchases)
     proved require kept_own_purchases
 
-    leaves_no_trace = purchases.all_changes(before.purchases, (_, _, _) => {
-      people.all_changes(before.people, (_, _, _) => false)
-        and invitations.all_changes(before.invitations, (_, _, _) => false)
-        and households.all_changes(before.households, (_, _, _) => false)
-        and repayments.all_changes(before.repayments, (_, _, _) => false)
-        and standing_rules.all_changes(before.standing_rules, (_, _, _) => false)
-        // It may be put forward or taken back, which `moves_whole` and `true_records` judge.
-        and expenses.all_changes(before.expenses, (_, was, now) => was is none or now is none)
+    never_forgets = imported.all_changes(before.imported, (key, was, now) => {
+      key.0 == tx.user_id and (was else 0) < (now else 0)
     })
+
+    kept_imports =
+      tx.keeps_rule("what someone has imported is theirs, and is never forgotten", never_forgets)
+    proved require kept_imports
+
+    is_all_else_unchanged = people.all_changes(before.people, (_, _, _) => false)
+      and invitations.all_changes(before.invitations, (_, _, _) => false)
+      and households.all_changes(before.households, (_, _, _) => false)
+      and repayments.all_changes(before.repayments, (_, _, _) => false)
+      and standing_rules.all_changes(before.standing_rules, (_, _, _) => false)
+
+    // A purchase may be put forward or taken back, which `moves_whole` and `true_records` judge.
+    only_moves = expenses.all_changes(before.expenses, (_, was, now) => was is none or now is none)
+    moves_none = expenses.all_changes(before.expenses, (_, _, _) => false)
+    leaves_no_trace = purchases.all_changes(
+      before.purchases,
+      (_, _, _) => is_all_else_unchanged and only_moves,
+    ) and imported.all_changes(before.imported, (_, _, _) => is_all_else_unchanged and moves_none)
 
     kept_no_trace = tx.keeps_rule("a private change leaves no trace elsewhere", leaves_no_trace)
     proved require kept_no_trace
@@ -265,6 +288,19 @@ pub State is saved_state.Stored {
     kept_repayments = tx.keeps_rule("a repayment counts on its receiver's word", fair_repayments)
     proved require kept_repayments
 
+    imports_nothing = imported.all_changes(before.imported, (_, _, _) => false)
+    tx.guard_rule(
+      "what someone imports has a limit",
+      imports_nothing or imported.sum_by(it => it.user, tx.user_id) <= max_imported,
+      message: "Nothing was added, because nobody can import over 40,000 rows in all.",
+    )
+
+    tx.guard_rule(
+      "an import has to fit in the private list",
+      imports_nothing or purchases.count_under(tx.user_id) <= max_rows,
+      message: "Nothing was added, because you'd have over 20,000 private purchases.",
+    )
+
     // Taking a purchase back makes no new one, so it works even when the private list is full.
     tx.guard_rule(
       "a private list has a limit",
@@ -302,6 +338,7 @@ pub State is saved_state.Stored {
 // The limit for one owner in one table. If private purchases shared theirs with anything that a
 // partner can add, a refusal would count them.
 const max_rows = 20_000
+const max_imported = 40_000
 
 fn is_filed<T>(key: (Text, Text), row: Private<T>?) -> Bool { row is none or row?.owner == key.0 }
 

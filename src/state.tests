@@ -116,6 +116,24 @@ test "a change to a private purchase leaves no trace in any other table" {
   expect broken == "a private change leaves no trace elsewhere"
 }
 
+test "an import leaves no trace in any table that a partner can see" {
+  var before = state_with(offered())
+  before.invitations.put("mal", to_bo)
+  place = each("people", "invitations", "households", "expenses", "repayments", "rules")
+  expect "a private change leaves no trace elsewhere" == broken_rule(before, "bo", db => {
+    db.imported.put(("bo", "coffee"), 1)
+    leave_trace(edit db, place)
+  })
+}
+
+test "nobody forgets what was imported, or imports for someone else" {
+  var before = paired_state()
+  before.imported.put(("ann", "coffee"), 2)
+  expect who_may(before, db => db.imported.put(("ann", "coffee"), 3)) == "ann"
+  expect who_may(before, db => db.imported.put(("ann", "coffee"), 1)) == ""
+  expect who_may(before, db => db.imported.remove(("ann", "coffee"))) == ""
+}
+
 fn leave_trace(edit db: State, place: Str) {
   match place {
     "people" => db.people.put("bo", Person { ..person("bo"), name: "Big spender" })
@@ -579,4 +597,13 @@ test "nobody adds to a table in which they have 20,000 rows, and that hinders no
     "bo",
     db => db.purchases.put(("bo", "1"), private_row("bo", bought("Tea", 4.00))),
   )
+}
+
+test "nobody imports over 40,000 rows, and that doesn't hinder their partner" {
+  var before = paired_state()
+  before.imported.put(("ann", "coffee"), 39_998)
+  expect allows(before, "ann", db => db.imported.put(("ann", "tea"), 2))
+  expect broken_rule(before, "ann", db => db.imported.put(("ann", "tea"), 3))?.contains("40,000")
+    == true
+  expect allows(before, "bo", db => db.imported.put(("bo", "tea"), 3))
 }

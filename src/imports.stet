@@ -1,0 +1,62 @@
+// Importing a bank's statement as private purchases. Nothing here touches what a partner can see.
+import calls
+import server/backend { Now, Tx, User }
+import ../share/bank { BankRow, FileRows }
+import ../share/purchase { Category, Purchase }
+import ./access
+import ./model/imported { Standing, fingerprint }
+import ./model/private_purchase { PrivatePurchase }
+import ./purchases
+import ./state { State }
+
+// Says what would become of each row.
+export query preview(user: User, db: State, now: Now, rows: FileRows<BankRow>) -> List<Standing> {
+  viewer = access.viewer(db, user)
+  private = access.purchases(db, user).map(((_, own)) => own.purchase)
+  put_forward = access.expenses(db, viewer)
+    .filter(((_, saved)) => saved.buyer == viewer.side)
+    .map(((_, saved)) => saved.purchase)
+  counted = rows.map(row => (row, access.times_imported(db, user, row)))
+  without_bad_dates(rows, imported.standings(counted, private + put_forward), now)
+}
+
+fn without_bad_dates(
+  rows: [BankRow],
+  take standings: List<Standing>,
+  now: Moment,
+) -> List<Standing> {
+  for i, row in rows {
+    purchases.check_date(row.date, now) catch refusal { standings[i] = :unusable(refusal.message) }
+  }
+
+  standings
+}
+
+// `times_imported` is what the preview said.
+pub data TickedRow { row: BankRow, category: Category, times_imported: Size }
+
+export mutation confirm(user: User, edit db: State, edit tx: Tx, ticked: FileRows<TickedRow>) {
+  _ = access.viewer(db, user)  // A price means nothing until a household gives it a currency.
+
+  // A count only ever goes up, so a preview can't be confirmed twice, by this tab or another.
+  for it in ticked {
+    purchases.check_date(it.row.date, tx.now)
+    if access.times_imported(db, user, it.row) != it.times_imported {
+      fail calls.invalid(
+        "Nothing was added, because some of these rows have been imported in the meantime."
+      ).with_code("already_imported")
+    }
+  }
+
+  for place, it in ticked {
+    BankRow { date, title, price } = it.row
+    purchase = Purchase { title, price, category: it.category, date }
+    _ = purchases.save_new(
+      edit db,
+      edit tx,
+      PrivatePurchase { purchase, was_taken_back: false },
+      place: place,
+    )
+    db.imported.put((user.id, fingerprint(it.row)), access.times_imported(db, user, it.row) + 1)
+  }
+}
