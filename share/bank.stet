@@ -1,5 +1,6 @@
 // What's read from a bank's file, and the choices that say how to read it. The page reads the file,
 // so its other columns, such as a balance, never reach the server.
+import json { Json }
 import time
 import ./money { Price }
 import ./purchase { Title }
@@ -28,3 +29,13 @@ pub table SpendingSign | label: Str {
 }
 
 pub data Formats { order: DateOrder, mark: DecimalMark, sign: SpendingSign }
+
+pub type Heading = Text where it.char_count() <= 80
+
+// `position` tells apart two columns that have the same heading.
+pub data Column { heading: Heading, position: Size }
+
+pub data Choices { date: Column, description: Column, amount: Column, formats: Formats }
+
+// The person chooses every field, so the page may send these whole. Their owner is in their key.
+pub Choices is Json

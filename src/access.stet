@@ -3,7 +3,7 @@
 import calls
 import server/backend { User }
 import server/private_rows { Private, Reader }
-import ../share/bank { BankRow }
+import ../share/bank { BankRow, Choices }
 import ../share/purchase { Category }
 import ./lemmas
 import ./model/expense { Expense }
@@ -187,6 +187,8 @@ pub fn own_purchase(db: State, user: User, id: Str) -> PrivatePurchase {
 }
 
 // ## Imports
+
+pub fn import_choices(db: State, user: User) -> Choices? { db.import_choices.get(user.id) }
 
 // How many rows just like this one the user has imported.
 pub fn times_imported(db: State, user: User, row: BankRow) -> Size {

@@ -1,13 +1,21 @@
 // Importing a bank's statement as private purchases. Nothing here touches what a partner can see.
 import calls
 import server/backend { Now, Tx, User }
-import ../share/bank { BankRow, FileRows }
+import ../share/bank { BankRow, Choices, FileRows }
 import ../share/purchase { Category, Purchase }
 import ./access
 import ./model/imported { Standing, fingerprint }
 import ./model/private_purchase { PrivatePurchase }
 import ./purchases
 import ./state { State }
+
+// How the user's last file was read.
+export query last_choices(user: User, db: State) -> Choices? { access.import_choices(db, user) }
+
+// allow(mass-assignment): the user sets every field of their Choices.
+export mutation remember(user: User, edit db: State, choices: Choices) {
+  db.import_choices.put(user.id, choices)
+}
 
 // Says what would become of each row.
 export query preview(user: User, db: State, now: Now, rows: FileRows<BankRow>) -> List<Standing> {

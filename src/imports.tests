@@ -1,6 +1,7 @@
 import calls { Edit, Seen }
 import tasks
 import server/scenarios { TestClient, kill, start }
+import ../share/bank { Column, Formats }
 import ../share/money { Price }
 import ./account { joined }
 import ./main { play }
@@ -12,6 +13,13 @@ import ./several { add_all, private_titles }
 
 pub fn spent(title: Str, price: Price, on: Str = "2027-02-04") -> BankRow {
   BankRow { title, price, date: bought(title, price, on: on).date }
+}
+
+pub const usual_choices = Choices {
+  date: Column { heading: "Date", position: 0 },
+  description: Column { heading: "Details", position: 1 },
+  amount: Column { heading: "Amount", position: 2 },
+  formats: Formats { order: :day_first, mark: :point, sign: :negative },
 }
 
 // Ticks every row that the preview says is new.
@@ -137,5 +145,14 @@ test "an import that's sent again after a crash, as a new request, adds each row
     expect private_titles(ann).size is 0 | 3
     _ = ann.post_call(call)
     expect private_titles(ann) == ["Jam", "Tea", "Tea"]
+  })
+}
+
+test "each person's choices are remembered for them alone" with scenarios {
+  play(() => {
+    (ann, bo) = couple()
+    ann.send(Server.imports.remember(usual_choices))
+    expect ann.send(Server.imports.last_choices()) == usual_choices
+    expect bo.send(Server.imports.last_choices()) is none
   })
 }

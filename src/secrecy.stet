@@ -6,7 +6,7 @@ import time { YearMonth }
 import server/backend { Now, Tx, User }
 import server/private_rows { Private }
 import server/store
-import ../share/bank { BankRow, FileRows }
+import ../share/bank { BankRow, Choices, FileRows }
 import ../share/money { Currency }
 import ../share/purchase { Purchase }
 import ../share/split { Percent, Split }
@@ -32,10 +32,16 @@ import ./take_backs
 pub data Secrets {
   purchases: store.Table<(Text, Text), Private<PrivatePurchase>>,
   imported: store.Table<(Text, Text), Size, store.InMemory, ImportIndexes>,
+  import_choices: store.Table<Text, Choices>,
 }
 
 fn with_secrets(take db: State, take secrets: Secrets) -> State {
-  State { ..db, purchases: secrets.purchases, imported: secrets.imported }
+  State {
+    ..db,
+    purchases: secrets.purchases,
+    imported: secrets.imported,
+    import_choices: secrets.import_choices,
+  }
 }
 
 pub type Verdict = ProofOnly<Bool>
@@ -104,6 +110,7 @@ fn Worlds.agree_on<T, E>(self, write: fn(edit State, edit Tx) -> T fails E) -> V
         ..other_saved,
         purchases: saved.purchases,
         imported: saved.imported,
+        import_choices: saved.import_choices,
       })
       and every key: (Text, Text) {
         if identical(@db.purchases.row(key), @others.purchases.row(key)) {
@@ -113,6 +120,11 @@ fn Worlds.agree_on<T, E>(self, write: fn(edit State, edit Tx) -> T fails E) -> V
       and every key: (Text, Text) {
         if @db.imported.row(key) == @others.imported.row(key) {
           saved.imported.row(key) == other_saved.imported.row(key)
+        }
+      }
+      and every id: Text {
+        if @db.import_choices.row(id) == @others.import_choices.row(id) {
+          saved.import_choices.row(id) == other_saved.import_choices.row(id)
         }
       }
   )
@@ -243,6 +255,19 @@ pub fn preview_import(worlds: Worlds, user: User, now: Now, rows: FileRows<BankR
   other = with_secrets(copy worlds.db, copy worlds.others)
   if access.purchases(worlds.db, user) != access.purchases(other, user) { return proof_only(true) }
   worlds.agree_on((db, _) => imports.preview(user, db, now, rows))
+}
+
+pub fn remember_choices(worlds: Worlds, user: User, choices: Choices) -> Verdict fails nothing {
+  claim result
+
+  worlds.agree_on((db, _) => imports.remember(user, edit db, choices))
+}
+
+pub fn last_choices(worlds: Worlds, user: User) -> Verdict fails nothing {
+  proved require worlds.db.import_choices.row(user.id) == worlds.others.import_choices.row(user.id)
+  claim result
+
+  worlds.agree_on((db, _) => imports.last_choices(user, db))
 }
 
 pub fn invite(worlds: Worlds, user: User, address: Text, currency: Currency) -> Verdict

@@ -4,6 +4,7 @@ import server/members
 import server/private_rows { Private }
 import server/saved_state
 import server/store
+import ../share/bank { Choices }
 import ../share/purchase { Purchase }
 import ./consent
 import ./model/expense { Expense }
@@ -27,6 +28,7 @@ pub type State {
   // How many identical rows of a bank's file someone has imported, by their id and the rows'
   // fingerprint. It outlasts the purchases that they became.
   pub imported: store.Table<(Text, Text), Size, store.InMemory, ImportIndexes> = store.Table(),
+  pub import_choices: store.Table<Text, Choices> = store.Table(),  // by user id
 
   // What has been put forward, by its household and its id. The household owns the row.
   pub expenses: store.Table<(Text, Text), Private<Expense>> = store.Table(),
@@ -113,6 +115,7 @@ pub State is saved_state.Stored {
       households,
       purchases,
       imported,
+      import_choices,
       expenses,
       take_backs,
       repayments,
@@ -163,6 +166,10 @@ pub State is saved_state.Stored {
       tx.keeps_rule("what someone has imported is theirs, and is never forgotten", never_forgets)
     proved require kept_imports
 
+    own_choices = import_choices.all_changes(before.import_choices, (id, _, _) => id == tx.user_id)
+    kept_choices = tx.keeps_rule("nobody sets how someone else's files are read", own_choices)
+    proved require kept_choices
+
     is_all_else_unchanged = people.all_changes(before.people, (_, _, _) => false)
       and invitations.all_changes(before.invitations, (_, _, _) => false)
       and households.all_changes(before.households, (_, _, _) => false)
@@ -175,7 +182,12 @@ pub State is saved_state.Stored {
     leaves_no_trace = purchases.all_changes(
       before.purchases,
       (_, _, _) => is_all_else_unchanged and only_moves,
-    ) and imported.all_changes(before.imported, (_, _, _) => is_all_else_unchanged and moves_none)
+    )
+      and imported.all_changes(before.imported, (_, _, _) => is_all_else_unchanged and moves_none)
+      and import_choices.all_changes(
+        before.import_choices,
+        (_, _, _) => is_all_else_unchanged and moves_none,
+      )
 
     kept_no_trace = tx.keeps_rule("a private change leaves no trace elsewhere", leaves_no_trace)
     proved require kept_no_trace

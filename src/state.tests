@@ -1,6 +1,7 @@
 // These tests break each rule in `State.rules` on purpose. The mutations never do, so nothing else
 // would notice if a rule were weakened or removed.
 import ../share/split { Percent, Shares }
+import ./imports { usual_choices }
 import ./model/expense { Agreement, Move, Step }
 import ./model/standing_rule { Ending, Terms }
 import ./months { march }
@@ -120,8 +121,14 @@ test "an import leaves no trace in any table that a partner can see" {
   var before = state_with(offered())
   before.invitations.put("mal", to_bo)
   place = each("people", "invitations", "households", "expenses", "repayments", "rules")
+  is_a_row = each(true, false)
   expect "a private change leaves no trace elsewhere" == broken_rule(before, "bo", db => {
-    db.imported.put(("bo", "coffee"), 1)
+    if is_a_row {
+      db.imported.put(("bo", "coffee"), 1)
+    } else {
+      db.import_choices.put("bo", usual_choices)
+    }
+
     leave_trace(edit db, place)
   })
 }
@@ -132,6 +139,7 @@ test "nobody forgets what was imported, or imports for someone else" {
   expect who_may(before, db => db.imported.put(("ann", "coffee"), 3)) == "ann"
   expect who_may(before, db => db.imported.put(("ann", "coffee"), 1)) == ""
   expect who_may(before, db => db.imported.remove(("ann", "coffee"))) == ""
+  expect who_may(before, db => db.import_choices.put("ann", usual_choices)) == "ann"
 }
 
 fn leave_trace(edit db: State, place: Str) {
