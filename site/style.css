@@ -133,3 +133,13 @@ main > hgroup + .with-aside { margin-top: 2rem }
 .movements { display: grid; grid-template-columns: minmax(0, 1fr); gap: 0.6rem; margin: 0 }
 .movements :is(dt, dd) { margin: 0; overflow-wrap: anywhere }
 .movements dt { font-size: inherit; font-weight: 600; color: inherit }
+
+/* Importing */
+.import-choices { display: grid; grid-template-columns: repeat(2, minmax(0, 1fr)); gap: 1rem }
+@media (min-width: 56rem) { .import-choices { grid-template-columns: repeat(3, minmax(0, 1fr)) } }
+.import-choices select { width: 100%; min-width: 0 }
+.import p { margin: 0 }
+.import-buttons > .alert { flex-basis: 100% }
+.preview label { display: flex; gap: 0.6rem; align-items: center; font-weight: inherit }
+.preview label input { flex: none }
+.preview :is(.wrap, .as-written, .row-status) { white-space: normal; overflow-wrap: anywhere }

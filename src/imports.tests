@@ -1,6 +1,7 @@
 import calls { Edit, Seen }
 import tasks
-import server/scenarios { TestClient, kill, start }
+import test_tabs { BrowserTab, css }
+import server/scenarios { TestClient, kill, start, wait }
 import ../share/bank { Column, Formats }
 import ../share/money { Price }
 import ./account { joined }
@@ -9,7 +10,8 @@ import ./model/imported { NewRow }
 import ./negotiation { latest, offer }
 import ./pairing { couple }
 import ./purchases { bought }
-import ./several { add_all, private_titles }
+import ./several { add_all, february_balance, private_titles }
+import ./standing_rules { couple_with_sixty_forty }
 
 pub fn spent(title: Str, price: Price, on: Str = "2027-02-04") -> BankRow {
   BankRow { title, price, date: bought(title, price, on: on).date }
@@ -154,5 +156,184 @@ test "each person's choices are remembered for them alone" with scenarios {
     ann.send(Server.imports.remember(usual_choices))
     expect ann.send(Server.imports.last_choices()) == usual_choices
     expect bo.send(Server.imports.last_choices()) is none
+  })
+}
+
+// ## Through the page
+
+pub const header = "Date,Details,Amount,Balance\n"
+
+pub const february = header + """
+  03/02/2027,CORNER MARKET,-84.37,915.63
+  04/02/2027,Coffee,-3.50,912.13
+  04/02/2027,Coffee,-3.50,908.63
+  05/02/2027,Salary,"2,000.00","2,908.63"
+  06/02/2027,"Rent, February","-1,200.00","1,708.63"
+  30/02/2027,Gym,-25.00,"1,683.63"
+  07/02/2027,Fee,-1.005,
+  """
+
+pub fn choose_file(tab: BrowserTab, contents: [u8]) {
+  tab.add_file("bank.csv", "text/csv", contents)
+  tab.type(css("input[type=file]"), "bank.csv")
+}
+
+fn make_choices(tab: BrowserTab, mark: Str, sign: Str) {
+  for i, label in ["Date column", "Description column", "Amount column"] { tab.type(label, "{i}") }
+  tab.type("Dates are", "day_first")
+  tab.type("Decimal mark", mark)
+  tab.type("Spending is", sign)
+}
+
+fn statuses(tab: BrowserTab) -> List<Text> { tab.texts(css("td.row-status")) }
+
+fn filed(person: TestClient) -> List<Text> {
+  person.send(Server.purchases.list()).reversed().map(own => {
+    Purchase { date, title, price, category } = own.purchase
+    "{date} {title} {price} {category.name}"
+  })
+}
+
+test "a statement is previewed and imported, and the next one knows what it overlaps"
+    with scenarios, test_tabs {
+  play(() => {
+    (ann, bo) = couple_with_sixty_forty()
+    (tab, bos_tab) = (ann.open_tab("/private"), bo.open_tab("/months/2027-02"))
+    choose_file(tab, february)
+    make_choices(tab, "point", "negative")
+    expect statuses(tab) == [
+      "New Line 2.",
+      "New Line 3.",
+      "New Line 4.",
+      "Not spending Line 5. It's money in.",
+      "New Line 6.",
+      "Unusable Line 7. The date isn't a real one with the day first and a four-digit year.",
+      "Unusable Line 8. The amount must be from 0.01 to 1,000,000, with up to two decimals.",
+    ]
+    expect tab.is_visible("4 new, 0 already imported, 1 not spending, 2 unusable")
+    for (line, category) in [
+      (2, "groceries"), (3, "eating_out"), (4, "eating_out"), (6, "housing"),
+    ] {
+      expect tab.is_checked("Import line {line}")
+        and tab.value("Category of line {line}") == "other"
+      tab.type("Category of line {line}", category)
+    }
+
+    expect filed(ann).is_empty()
+    tab.click("Add privately")
+    expect tab.is_visible("4 purchases, $1,291.37")
+    expect filed(ann) == [
+      "2027-02-03 CORNER MARKET 84.37 groceries",
+      "2027-02-04 Coffee 3.50 eating_out",
+      "2027-02-04 Coffee 3.50 eating_out",
+      "2027-02-06 Rent, February 1200.00 housing",
+    ]
+    wait(1s)
+    expect bos_tab.is_visible("You're even") and february_balance(bo) == 0
+
+    [rent, coffee, _, market] = ann.send(Server.purchases.list()) else panic("there are four")
+    renamed = Purchase { ..market.purchase, title: "Weekly shop" }
+    _ = ann.send(Server.purchases.update(market.id, Edit.of(market.purchase, renamed)))
+    _ = ann.send(Server.negotiation.put_forward(Seen.of(rent), :percent(50), ""))
+    ann.send(Server.purchases.delete(Seen.of(coffee)))
+    tab.reload()
+    choose_file(tab, february)
+    expect tab.is_visible("0 new, 4 already imported, 1 not spending, 2 unusable")
+    expect tab.is_disabled("Add privately")
+    tab.click("Cancel")
+
+    choose_file(tab, header + "04/02/2027,Coffee,-3.50,\n".repeat(3) + "10/02/2027,COFFEE,-4.00,")
+    expect statuses(tab) == [
+      "Already imported Line 2.",
+      "Already imported Line 3.",
+      "New Line 4. You already have a purchase of $3.50 on that day: Coffee.",
+      "New Line 5.",
+    ]
+    expect not tab.is_checked("Import line 4") and tab.is_checked("Import line 5")
+    expect tab.value("Category of line 5") == "eating_out" and tab.is_visible("1 ticked, $4.00")
+    tab.click("Import line 4")
+    tab.click("Import line 5")
+    tab.click("Add privately")
+    expect private_titles(ann) == ["Coffee", "Coffee", "Weekly shop"]
+  })
+}
+
+test "the preview follows the choices, and a column that a file lacks is asked for again"
+    with scenarios, test_tabs {
+  play(() => {
+    ann = couple().0
+    ann.send(Server.imports.remember(usual_choices))
+    tab = ann.open_tab("/private")
+    choose_file(tab, "Balance,Amount,Details,Date\n-5.00,-3.50,Coffee,04/02/2027")
+    cells = css("td:is(.wrap, .as-written)")
+    expect tab.texts(cells) == ["Coffee", "Feb 4, 2027", "$3.50"]
+    tab.click("Cancel")
+
+    choose_file(tab, "\u{feff}Datum;Text;Betrag\n01.02.2027; Bäckerei ;1.234,50")
+    expect tab.value("Amount column") == "" and tab.count(css("table")) == 0
+    make_choices(tab, "comma", "positive")
+    expect tab.texts(cells) == ["Bäckerei", "Feb 1, 2027", "$1,234.50"]
+    tab.type("Dates are", "month_first")
+    expect tab.texts(cells) == ["Bäckerei", "Jan 2, 2027", "$1,234.50"]
+    tab.type("Spending is", "negative")
+    expect statuses(tab) == ["Not spending Line 2. It's money in."]
+    tab.type("Amount column", "0")
+    expect tab.count(css("table")) == 0 and tab.is_disabled("Add privately")
+  })
+}
+
+pub fn shops(count: Int) -> Text {
+  header + List.filled_by(count, i => "03/02/2027,Shop {i},-1.00,\n").join("")
+}
+
+test "a file of 1,000 rows is imported, and a longer or larger one is refused"
+    with scenarios, test_tabs {
+  set_time_limit(5m)
+  play(() => {
+    ann = couple().0
+    ann.send(Server.imports.remember(usual_choices))
+    tab = ann.open_tab("/private")
+    choose_file(tab, shops(1001))
+    expect tab.is_visible("That file has over 1,000 rows.")
+    choose_file(tab, shops(1) + "\n".repeat(1_000_000))
+    expect tab.is_visible("That file is over 1 MB.")
+    choose_file(tab, shops(1000))
+    tab.click("Add privately")
+    expect tab.is_visible("1,000 purchases, $1,000.00")
+  })
+}
+
+test "nothing is imported twice from a second tab, or after a lost reply"
+    with scenarios, test_tabs {
+  play(() => {
+    ann = couple().0
+    ann.send(Server.imports.remember(usual_choices))
+    (first, second) = (ann.open_tab("/private"), ann.open_tab("/private"))
+    choose_file(first, shops(2))
+    choose_file(second, shops(3))
+    first.set_network(each(:ok, :lost_request(1), :lost_reply(1)))
+    first.click("Add privately")
+    wait(10s)
+    expect first.is_visible("2 purchases, $2.00")
+
+    second.click("Add privately")
+    expect second.has_text(css(".alert"), "Nothing was added, because some of these rows have been")
+    expect second.is_visible("1 new, 2 already imported, 0 not spending, 0 unusable")
+    second.click("Import line 4")
+    second.click("Add privately")
+    expect private_titles(ann) == ["Shop 0", "Shop 1", "Shop 2"]
+  })
+}
+
+test "a preview that couldn't be fetched can be tried again" with scenarios, test_tabs {
+  play(() => {
+    tab = couple().0.open_tab("/private")
+    choose_file(tab, shops(2))
+    tab.set_network(:offline)
+    make_choices(tab, "point", "negative")
+    wait(1m)
+    tab.set_network(:ok)
+    tab.click(css(".import button", text: "Try again"))
+    expect tab.is_visible("2 ticked, $2.00")
   })
 }

@@ -9,6 +9,7 @@ import ../../src/pairing { Home }
 import ../../src/purchases { OwnPurchase }
 import ../../src/several { Listed }
 import ../../src/standing_rules { Rule }
+import ./import_statement { ImportButton, ImportStatement, OpenedFile }
 import ./purchase_forms { NewPurchaseForm, PurchaseEditor }
 import ./purchase_table { PurchaseCell, PurchaseFilters, PurchaseFooter, purchase_columns }
 import ./put_forward { PutForward }
@@ -23,6 +24,7 @@ view PrivateScreen() at "/private" in Shell {
   live rules = await Server.standing_rules.list()
   var offered_id = ""
   var just_added: OwnPurchase? = none
+  var importing: OpenedFile? = none
 
   // This saves looking for the new row, which an old date or a filter may have put out of sight.
   task announce {
@@ -49,13 +51,18 @@ view PrivateScreen() at "/private" in Shell {
       "{@home.partner_name} sees nothing of a purchase, even in a total, until you put it forward."
     </p>
   </hgroup>
-  <NewPurchaseForm on.add={@just_added = value}/>
-  if @mine.is_empty() {
-    <p class="empty">
-      "You have no private purchases. Add one above, and then decide whether to share it."
-    </p>
+  if @importing is some(file) {
+    <ImportStatement home={@home} file={file} on.close={@importing = none}/>
   } else {
-    <PrivateTable home={@home} mine={@mine} in_force={@rules.in_force} on.offer={offer(value)}/>
+    <NewPurchaseForm on.add={@just_added = value}/>
+    <ImportButton on.open={@importing = value}/>
+    if @mine.is_empty() {
+      <p class="empty">
+        "You have no private purchases. Add one above, and then decide whether to share it."
+      </p>
+    } else {
+      <PrivateTable home={@home} mine={@mine} in_force={@rules.in_force} on.offer={offer(value)}/>
+    }
   }
   if @mine.first_where(own => own.id == @offered_id) is some(own) {
     <PutForward
