@@ -19,8 +19,8 @@ pub table DateOrder | label: Str {
 }
 
 pub table DecimalMark | label: Str {
-  point               | "Point, as in 1,234.50"
-  comma               | "Comma, as in 1.234,50"
+  point               | "Point (1.50)"
+  comma               | "Comma (1,50)"
 }
 
 pub table SpendingSign | label: Str {

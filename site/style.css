@@ -52,6 +52,7 @@ fieldset[name=code] { display: contents }
 }
 td .category-icon { width: 1.8rem; height: 1.8rem }
 .row-actions { flex-wrap: nowrap; justify-content: end; --gap: 0.25rem }
+td:has(> .row-actions) { margin-inline-start: auto }
 .purchase-form { display: grid; grid-template-columns: 1fr 1fr; align-items: start; max-width: none }
 .purchase-form > :first-child { grid-column: span 2 }
 .purchase-form > button { margin-top: 1.7rem; justify-self: stretch }
@@ -85,7 +86,7 @@ td .category-icon { width: 1.8rem; height: 1.8rem }
 .conversation li > div { display: grid; gap: 0.25rem }
 
 /* Standing rules */
-main > hgroup + .with-aside { margin-top: 2rem }
+main > hgroup + :is(.with-aside, .import) { margin-top: 2rem }
 .rule-card { background: color-mix(in srgb, var(--primary) 4%, var(--card)) }
 .signatures { display: grid; grid-template-columns: 1fr 1fr; gap: 2rem; align-items: end }
 .signatures p {
@@ -120,9 +121,11 @@ main > hgroup + .with-aside { margin-top: 2rem }
 
 /* Several at once. The buttons stay in reach while a long list is ticked. */
 .tick-bar { min-height: 3.25rem; padding-block: 0.5rem; background: var(--background) }
-.tick-bar.has-ticks { position: sticky; top: 3.25rem; z-index: 2 }
+.tick-bar.pinned { position: sticky; top: 3.25rem; z-index: 2 }
 .tick-bar p { margin: 0 }
-.listed { margin: 0; padding: 0; list-style: none; max-height: 40dvh; overflow-y: auto; border-block: 1px solid var(--border) }
+form:has(> .listed) { display: flex; flex-direction: column; gap: 0.75rem; max-height: calc(100dvh - 6rem) }
+form:has(> .listed) > :not(.listed) { flex: none; margin-block: 0 }
+.listed { margin: 0; padding: 0; list-style: none; min-height: 10rem; overflow-y: auto; border-block: 1px solid var(--border) }
 .listed > li { display: grid; grid-template-columns: minmax(0, 1fr); gap: 0.15rem; padding-block: 0.6rem }
 .listed > li + li { border-top: 1px solid var(--border) }
 .listed :is(h3, .price) { font-size: 1rem }
@@ -139,7 +142,7 @@ main > hgroup + .with-aside { margin-top: 2rem }
 @media (min-width: 56rem) { .import-choices { grid-template-columns: repeat(3, minmax(0, 1fr)) } }
 .import-choices select { width: 100%; min-width: 0 }
 .import p { margin: 0 }
-.import-buttons > .alert { flex-basis: 100% }
-.preview label { display: flex; gap: 0.6rem; align-items: center; font-weight: inherit }
-.preview label input { flex: none }
+.tick-bar > .alert { flex-basis: 100% }
+.preview td label { display: flex; gap: 0.6rem; align-items: center; font-weight: inherit }
+.preview td label input { flex: none }
 .preview :is(.wrap, .as-written, .row-status) { white-space: normal; overflow-wrap: anywhere }

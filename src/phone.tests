@@ -3,13 +3,16 @@ import calls { Seen }
 import test_tabs { BrowserTab, css }
 import server/scenarios { TestClient }
 import ./account { joined }
+import ./imports { choose_file, february, usual_choices }
 import ./main { play }
 import ./months { march_balance }
 import ./negotiation { agree_to, latest, offer }
 import ./pairing { couple, send_invitation }
 import ./purchases { bought }
 import ./repayments { repaying }
-import ./standing_rules { couple_with_rule, rules_of, sign_grocery_rule }
+import ./several { add_all }
+import ./standing_rules { couple_with_rule, rules_of, sign_grocery_rule, sign_sixty_forty }
+import ./agenda
 
 const phone_width = 390
 
@@ -115,5 +118,53 @@ test "the rules screen leaves room between its introduction and its first headin
       introduction = tab.bounding_box(css("hgroup"))
       expect tab.bounding_box(css("h2")).y - (introduction.y + introduction.height) >= 28.0
     }
+  })
+}
+
+test "the longest descriptions and names fit in the preview, and in each dialog about several"
+    with scenarios, test_tabs {
+  set_time_limit(5m)
+  play(() => {
+    (anns_name, bos_name) = name_pairs[1]
+    (ann, bo) = couple(anns_name, bos_name)
+    (long, price) = ("W".repeat(80), "-1000000")
+    sign_sixty_forty(ann, bo)
+    _ = offer(ann, bought(long, 1_000_000, :home), note: "W".repeat(200))
+    _ = add_all(ann, [bought(long, 1_000_000), bought(long, 1_000_000, :home)])
+    ann.send(Server.imports.remember(usual_choices))
+    tab = open_phone(ann)
+    tab.visit("/private")
+    rows = ["01/03/2027,{long},{price}", "01/02/2027,{long},{price}", "{long},{long},{long}"]
+    choose_file(
+      tab,
+      "Date,Details,Amount,{long}\n{rows.join("\n")}\n" + "1/1/2027,Tea,-1\n".repeat(200),
+    )
+    for width in [1280, 900, phone_width] {
+      tab.resize(width, 800)
+      boxes = tab.bounding_boxes(css("table, td, select, input[type=checkbox]"))
+      expect boxes.all(it => it.x >= 0.0 and it.x + it.width <= F64(width))
+    }
+
+    expect_to_fit(tab)
+    tab.click("Cancel")
+    tab.click("Tick all 2")
+    expect_to_fit(tab)
+    tab.click("Delete together")
+    expect_to_fit(tab)
+    tab.click("Cancel")
+    tab.click("Put forward together")
+    expect_to_fit(tab)
+    tab.click("Send to {bos_name}")
+
+    bos_tab = open_phone(bo)
+    bos_tab.click("Tick all 2")
+    expect_to_fit(bos_tab)
+    bos_tab.click("Accept together")
+    expect_to_fit(bos_tab)
+    ann.send(
+      Server.negotiation.take_back(Seen.of(bo.send(Server.agenda.current()).my_turn[0].version))
+    )
+    bos_tab.click("Agree to all")
+    expect_to_fit(bos_tab)
   })
 }

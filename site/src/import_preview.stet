@@ -76,12 +76,19 @@ fn Preview.add_spending(edit self, shown: PreviewRow, row: BankRow, standing: St
 pub view PreviewTable(edit preview: Preview) {
   var query = Query { page_size: 100 }
   live columns = [
-    data_table.column("description", "Description", cell_class: "wrap"),
+    data_table.column("description", "Description", sortable: false, cell_class: "wrap"),
     data_table.column("date", "Date", sortable: false, cell_class: "as-written"),
-    data_table.column("amount", "Amount", sortable: false, numeric: true, cell_class: "as-written"),
+    data_table.column(
+      "amount",
+      "Amount",
+      sortable: false,
+      numeric: true,
+      cell_class: "as-written card-top",
+    ),
     data_table.column(
       "status",
       "Status",
+      sortable: false,
       options: Status.all.map(it => FilterOption { value: it.name, label: it.label }),
       cell_class: "row-status",
     ),

@@ -104,18 +104,7 @@ pub view ImportStatement(home: Home, file: OpenedFile, on.close) {
         show_rows()
       }
     />
-    if @choices is none {
-      <p class="empty">
-        "Choose three different columns and how they're written, and you'll see each row here before any is saved."
-      </p>
-    } else if not @preview.rows.is_empty() {
-      <PreviewTable preview={edit @preview}/>
-    } else if show_rows.running {
-      <p class="empty">"Reading the rows…"</p>
-    } else {
-      <button on.click={show_rows()}>"Try again"</button>
-    }
-    <div class="row import-buttons">
+    <div class="row tick-bar pinned">
       if not @notice.is_empty() { <p class="alert danger" role="alert">{@notice}</p> }
       <p role="status">
         "{@ticked.size.with_commas()} ticked, {cash(home, @ticked.sum(it => it.row.price))}"
@@ -127,6 +116,17 @@ pub view ImportStatement(home: Home, file: OpenedFile, on.close) {
         </button>
       </div>
     </div>
+    if @choices is none {
+      <p class="empty">
+        "Choose three different columns and how they're written, and you'll see each row here before any is saved."
+      </p>
+    } else if not @preview.rows.is_empty() {
+      <PreviewTable preview={edit @preview}/>
+    } else if show_rows.running {
+      <p class="empty">"Reading the rows…"</p>
+    } else {
+      <button on.click={show_rows()}>"Try again"</button>
+    }
   </div>
 }
 

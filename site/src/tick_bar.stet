@@ -24,7 +24,7 @@ pub view TickBar<T: fields.Fields + Owned + Copy>(
     table.set_shown(none)
   }
 
-  <div class="row tick-bar" class.has-ticks={@count > 0}>
+  <div class="row tick-bar" class.pinned={@count > 0}>
     if @count > 0 { <strong role="status">"{@count} ticked"</strong> }
     if @count < min(@found, max_ticked) {
       <button class="small" on.click={tick_found()}>
