@@ -1,0 +1,88 @@
+"""Ann imports the largest files until she meets each limit, and acts on 200 purchases at a time until
+the household is full. Whatever would pass a limit does nothing, and Bo can still import."""
+import itertools, tempfile, time
+from pathlib import Path
+
+from built_server import couple, running_server
+
+numbers = itertools.count()
+slowest = {}
+
+
+def timed(person, export, **arguments):
+    start = time.monotonic()
+    result = person.call(export, **arguments)
+    slowest[export] = max(slowest.get(export, 0), time.monotonic() - start)
+    return result
+
+
+def statement(size):
+    titles = (f"{next(numbers):05}" + "😀" * 75 for _ in range(size))
+    return [{"date": "2024-01-01", "title": title, "price": 1_000_000} for title in titles]
+
+
+def confirm(person, rows, status=200):
+    ticked = [{"row": row, "category": "fun", "times_imported": 0} for row in rows]
+    return timed(person, "imports/confirm", status=status, ticked=ticked)
+
+
+def import_rows(person, count):
+    for done in range(0, count, 1000):
+        confirm(person, statement(min(1000, count - done)))
+
+
+def are_new(person, rows):
+    return all("new" in standing for standing in timed(person, "imports/preview", rows=rows))
+
+
+def put_forward(person, ticked, status=200):
+    listed = [{"own": own, "rule": None} for own in ticked]
+    return timed(person, "several/put_forward", status=status, listed=listed, my_percent=50)
+
+
+def fill_private_list(ann):
+    confirm(ann, statement(1001), status=400)
+    import_rows(ann, 19_998)
+    three = statement(3)
+    assert "over 20,000 private" in confirm(ann, three, status=409)["message"]
+    private = ann.call("purchases/list")
+    assert len(private) == 19_998
+    ann.call("purchases/delete", seen=private[0])
+    assert are_new(ann, three)
+    confirm(ann, three)
+    assert len(ann.call("purchases/list")) == 20_000
+
+
+def fill_household(ann, bo):
+    private = ann.call("purchases/list")
+    put_forward(ann, private[:201], status=400)
+    for start in range(1, 20_000, 200):
+        put_forward(ann, private[start : start + 200])
+
+    import_rows(ann, 19_999)
+    private = ann.call("purchases/list")
+    assert "no room" in put_forward(ann, private[:2], status=409)["message"]
+    assert len(ann.call("purchases/list")) == 20_000
+    put_forward(ann, private[:1])
+    timed(ann, "several/delete", listed=private[1:201])
+
+    waiting = timed(bo, "agenda/current")["my_turn"]
+    assert len(waiting) == 20_000
+    listed = [{"version": it["version"], "title": it["purchase"]["title"]} for it in waiting[:200]]
+    timed(bo, "several/accept", listed=listed)
+    assert ann.call("months/statement", month="2024-01")["balance"] == 200 * 500_000
+
+
+def main(folder):
+    ann, bo = couple(folder)
+    fill_private_list(ann)
+    fill_household(ann, bo)
+    assert are_new(ann, statement(1000))
+    assert "over 40,000 rows" in confirm(ann, statement(1), status=409)["message"]
+    import_rows(bo, 1000)
+    for export, seconds in slowest.items():
+        print(f"{export} took up to {1000 * seconds:.0f} ms")
+
+
+with tempfile.TemporaryDirectory() as scratch, running_server(Path(scratch)):
+    main(Path(scratch))
