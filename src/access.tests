@@ -2,7 +2,9 @@ import calls { Seen }
 import server/access_test { Customer }
 import server/scenarios { TestClient, anonymous, checkpoint }
 import server/two_worlds
+import ../share/bank { Choices, Column }
 import ./account { joined, mailed_code }
+import ./imports { import_all, spent, usual_choices }
 import ./main { play }
 import ./months { couple_with_history, march_balance }
 import ./negotiation { agree_to, latest, offer }
@@ -10,6 +12,7 @@ import ./pairing { first_invitation, send_invitation }
 import ./purchases { bought }
 import ./repayments { first_repayment, repaying }
 import ./reset
+import ./several { as_shown, waiting_for }
 import ./standing_rules { agree_on_groceries, bos_terms, rules_of, sign_grocery_rule }
 
 // This finds each export by itself, and fails if a stranger can use it to see or change anything.
@@ -36,6 +39,7 @@ test "nobody else can tell that a private purchase exists" with scenarios {
     bo.send(repaying(1.00, march_balance(bo)))
     bo.send(Server.repayments.remove(Seen.of(first_repayment(bo))))
     negotiate(ann, bo, "Ann")
+    import_and_share(bo, ann, "Bo")
     send_invitation(mal, "Ann")
     mal.send(Server.pairing.withdraw())
     since = checkpoint()
@@ -50,6 +54,7 @@ fn set_up_users(name: Str) -> Customer {
   expect signed_out.post("/_calls/sign_out", "").status() == 204
   pair_at_the_third_try(user, partner, "partner-{name}")
   _ = user.send(Server.purchases.add(bought("Milk for {name}", 2.50)))
+  import_and_share(user, partner, name)
   negotiate(user, partner, name)
   sign_grocery_rule(user, partner)
   _ = offer(partner, bought("Bread for {name}", 5.00), :percent(40))
@@ -78,4 +83,14 @@ fn negotiate(user: TestClient, partner: TestClient, name: Str) {
   user.send(Server.negotiation.counter(latest(user, id), :percent(40), "From {name}"))
   partner.send(Server.negotiation.keep_as_agreed(latest(partner, id)))
   _ = offer(partner, bought("Lamp for {name}", 30.00), :amount(10.00))
+}
+
+fn import_and_share(user: TestClient, partner: TestClient, name: Str) {
+  amount = Column { heading: "Spent by {name}", position: 2 }
+  user.send(Server.imports.remember(Choices { ..usual_choices, amount }))
+  import_all(user, ["Jam", "Tea", "Gum"].map(title => spent("{title} for {name}", 3.00)))
+  imported = user.send(Server.purchases.list())
+  user.send(Server.several.delete(imported[..1]))
+  user.send(Server.several.put_forward(as_shown(user, imported[1..2]), 50))
+  partner.send(Server.several.accept(waiting_for(partner)))
 }

@@ -1,10 +1,12 @@
 import test_tabs
 import server/scenarios { Reply, TestClient, wait }
 import server/two_worlds
+import ./imports { all_new, import_all, spent, usual_choices }
 import ./main { play }
 import ./negotiation { agree_to, latest, offer }
 import ./pairing { couple }
 import ./purchases { bought }
+import ./several { as_shown, waiting_for }
 import ./standing_rules { sign_grocery_rule }
 
 const proofs: [u8] = embed "secrecy.stet"
@@ -47,6 +49,7 @@ type Secret =
   | edited_once_taken_back
   | deleted_once_taken_back
   | offered_and_taken_back
+  | imported
 
 // `ring` was never put forward. `wine` was settled by a rule, and then taken back, which left a
 // record.
@@ -63,6 +66,8 @@ fn set_scene() -> Scene {
   Scene { ann, bo, ring, wine }
 }
 
+const caviar_row = spent("Caviar", 75.00, on: "2027-02-14")
+
 fn Scene.make(self, secret: Secret) -> Reply {
   caviar = bought("Caviar", 75.00, on: "2027-02-14")
   match secret {
@@ -75,6 +80,10 @@ fn Scene.make(self, secret: Secret) -> Reply {
     :offered_and_taken_back => {
       id = offer(@ann, caviar, :percent(50))  // At the rule's split, it would leave a record.
       @ann.post_call(Server.negotiation.take_back(latest(@ann, id)))
+    }
+    :imported => {
+      @ann.send(Server.imports.remember(usual_choices))
+      @ann.post_call(Server.imports.confirm(all_new(@ann, [caviar_row])))
     }
   }
 }
@@ -92,13 +101,22 @@ test "a partner can't tell what's done to a private purchase, even one that a ru
     _ = bo.post_call(Server.purchases.update(ring.id, Edit.of(ring.purchase, ring.purchase)))
     _ = bo.post_call(Server.negotiation.put_forward(Seen.of(ring), :percent(40), ""))
     _ = bo.post_call(Server.purchases.delete(Seen.of(ring)))
+    _ = bo.post_call(Server.several.delete([ring]))
+    _ = bo.post_call(Server.several.put_forward(as_shown(bo, [ring]), 40))
     id = offer(bo, ring.purchase, :percent(40))
+
+    // He also imports the row that she may have.
+    import_all(bo, [caviar_row, caviar_row])
 
     // The test can only try a write that it has seen work.
     ann.send(Server.negotiation.counter(latest(ann, id), :percent(50), ""))
     agree_to(bo, id)
     bo.send(Server.negotiation.counter(latest(bo, id), :percent(40), ""))
     bo.send(Server.negotiation.keep_as_agreed(latest(bo, id)))
+    imported = bo.send(Server.purchases.list())
+    bo.send(Server.several.delete(imported[..1]))
+    bo.send(Server.several.put_forward(as_shown(bo, imported[1..]), 50))
+    ann.send(Server.several.accept(waiting_for(ann)))
   })
 }
 
@@ -109,7 +127,7 @@ test "a partner's open page is sent nothing when a private purchase changes"
     tab = scene.bo.open_tab("/")
     wait(2s)
     before = tab.received_text()
-    expect scene.make(each(:added, :edited, :deleted)).status() == 200
+    expect scene.make(each(:added, :edited, :deleted, :imported)).status() == 200
     wait(2s)
     expect tab.received_text() == before
 

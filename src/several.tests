@@ -1,18 +1,20 @@
 import calls { Edit }
+import random
 import tasks
 import test_tabs { BrowserTab, css }
 import time { YearMonth }
 import server/scenarios { TestClient, wait }
 import ../share/money { Money, Price }
-import ../share/purchase { Purchase }
+import ../share/purchase { Category, Purchase }
+import ../share/split { Split }
 import ./main { play }
 import ./agenda
-import ./months { march_balance }
+import ./months { march, march_balance }
 import ./negotiation { agree_to, latest, offer }
 import ./pairing { couple }
 import ./purchases { bought }
 import ./standing_rules {
-  agree_on_groceries, anns_terms, bos_terms, couple_with_sixty_forty, rules_of,
+  agree_on_groceries, anns_terms, bos_terms, couple_with_sixty_forty, rules_of, sign_sixty_forty,
 }
 
 pub fn add_all(buyer: TestClient, wanted: [Purchase]) -> List<OwnPurchase> {
@@ -365,5 +367,92 @@ test "leaving the screen withdraws its question" with scenarios, test_tabs {
     tab.back()
     tab.forward()
     expect tab.count(css("dialog")) == 0 and waiting_for(bo).size == 2
+  })
+}
+
+// ## Against the single moves
+
+// All that someone can see, without its ids and times.
+fn everything(person: TestClient) -> List<Text> {
+  (agenda, book) = (person.send(Server.agenda.current()), rules_of(person))
+  agreed = person.send(Server.months.statement(march)).lines
+    .map(it => person.send(Server.shared.one(it.id)))
+  shared = (agenda.my_turn + agenda.their_turn + agenda.lately_agreed + agreed).map(it => {
+    turns = it.conversation.map(
+      turn => "{turn.is_mine} {turn.move.name} {turn.division.mine} {turn.note}"
+    )
+    "{it.purchase.title} {it.is_by_rule} {turns.join(", ")}"
+  })
+
+  suggested = book.to_sign.map(it => it.terms) + book.forming.map(it => it.terms)
+  shared
+    + private_titles(person)
+    + suggested.map(it => "{it.category.name} {it.my_percent}")
+    + ["{march_balance(person)}"]
+}
+
+// One of the two enters, takes back, deletes and puts forward at random, and the other accepts.
+fn shop_at_random(people: (TestClient, TestClient), seed: u32, is_together: Bool) {
+  sign_sixty_forty(people.0, people.1)
+  var dice = random.new(seed)
+  categories: List<Category> = [:groceries, :pets]
+  for round in 0..4 {
+    (buyer, partner, rules_percent) = if dice.below(2) == 0 {
+      (people.0, people.1, 60)
+    } else {
+      (people.1, people.0, 40)
+    }
+
+    for i in 0..6 {
+      purchase = bought(
+        "Shop {round}.{i / 2}",
+        Money.units(1 + dice.below(3) * 500),
+        categories[dice.below(2)],
+      )
+      if dice.below(3) > 0 {
+        _ = buyer.send(Server.purchases.add(purchase))
+      } else {
+        buyer.send(Server.negotiation.take_back(latest(buyer, offer(buyer, purchase))))
+      }
+    }
+
+    var ticked = buyer.send(Server.purchases.list())
+    dice.shuffle(edit ticked)
+    (deleted, offered, percent) =
+      (ticked[..1], ticked[1..2 + dice.below(5)], 50 + 10 * dice.below(2))
+    if is_together {
+      buyer.send(Server.several.delete(deleted))
+      buyer.send(Server.several.put_forward(as_shown(buyer, offered), percent))
+    } else {
+      for own in deleted { buyer.send(Server.purchases.delete(Seen.of(own))) }
+      for own in offered {
+        is_covered = own.purchase.category is :groceries and not own.was_taken_back
+        part = Split.percent(if is_covered { rules_percent } else { percent })
+        _ = buyer.send(Server.negotiation.put_forward(Seen.of(own), part, ""))
+      }
+    }
+
+    var accepted = List<ListedOffer>()
+    for it in waiting_for(partner) {
+      if dice.below(4) > 0 { accepted.push(it) }
+    }
+
+    if is_together and not accepted.is_empty() {
+      partner.send(Server.several.accept(accepted))
+    } else {
+      for it in accepted { agree_to(partner, it.version.id) }
+    }
+  }
+}
+
+test "acting on several leaves a household as acting on each in turn does" (seed: u32)
+    with scenarios {
+  set_time_limit(5m)
+  play(() => {
+    (together, in_turn) = (couple(), couple("Cy", "Di"))
+    shop_at_random(together, seed, true)
+    shop_at_random(in_turn, seed, false)
+    expect everything(together.0) == everything(in_turn.0)
+    expect everything(together.1) == everything(in_turn.1)
   })
 }
