@@ -49,14 +49,12 @@ pub check Viewer {
   pub readonly household: Household,
   pub readonly side: Side,
   reader: Reader,
-}
+} where reader.owner == household_id
 
 pub fn viewer(db: State, user: User) -> Viewer {
   claim if succeeds {
     db.households.row(result.household_id)?.side_of(user.id) == result.side
   }
-
-  claim if succeeds { result.reader.owner == result.household_id }
 
   (household_id, home) = db.households.find(it => it.partner, user.id)
     else fail calls.forbidden("Set up a household with your partner first.").with_code("unpaired")

@@ -57,6 +57,11 @@ export mutation confirm(user: User, edit db: State, edit tx: Tx, ticked: FileRow
   }
 
   for place, it in ticked {
+    invariant every key: (Text, Text) {
+      identical(db.purchases.row(key), (old db).purchases.row(key))
+        or (old db).purchases.row(key) is none
+    }
+
     BankRow { date, title, price } = it.row
     purchase = Purchase { title, price, category: it.category, date }
     _ = purchases.save_new(

@@ -20,6 +20,7 @@ import ./negotiation
 import ./negotiation_spec  // so that a release proves it
 import ./routes
 import ./secrecy  // so that a release proves it
+import ./several
 import ./standing_rules
 import ./state { database }
 
@@ -32,7 +33,7 @@ claim never uses saved_state.Tx.new_id except [ids.new]
 
 // `State.rules` can tell who gave their consent, but not whether they asked to.
 claim never uses standing_rule.StandingRule.signed except [standing_rules.sign]
-claim never uses expense.Expense.accepted except [negotiation.accept]
+claim never uses expense.Expense.accepted except [negotiation.accept, several.accept]
 
 fn main() {
   system.private_file_modes()  // so that this machine's other users can't read what it saves

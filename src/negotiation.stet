@@ -21,12 +21,13 @@ export mutation put_forward(
   my_part: Split,
   note: Note,
 ) -> Text {
-  move_forward(user, edit db, edit tx, seen, my_part, note, 0)
+  move_forward(user, access.viewer(db, user), edit db, edit tx, seen, my_part, note, 0)
 }
 
 // `place` is how many purchases this change has already put forward.
 pub fn move_forward(
   user: User,
+  viewer: Viewer,
   edit db: State,
   edit tx: Tx,
   seen: Seen<OwnPurchase>,
@@ -34,7 +35,6 @@ pub fn move_forward(
   note: Note,
   place: ids.Place,
 ) -> Text {
-  viewer = access.viewer(db, user)
   PrivatePurchase { purchase, was_taken_back } = purchases.take_out(user, edit db, seen)
   part = buyers_part(purchase.price, my_part, is_buyer: true)
   var shared_row = expense.proposed(purchase, viewer.side, part, note, tx.now)
@@ -52,8 +52,11 @@ pub fn move_forward(
 }
 
 export mutation accept(user: User, edit db: State, edit tx: Tx, seen: Seen<Version>) {
-  viewer = access.viewer(db, user)
-  agreed = as_seen(db, viewer, seen).accepted(viewer.side, tx.now)
+  accept_as(access.viewer(db, user), edit db, tx.now, seen)
+}
+
+pub fn accept_as(viewer: Viewer, edit db: State, now: Moment, seen: Seen<Version>) {
+  agreed = as_seen(db, viewer, seen).accepted(viewer.side, now)
   db.expenses.put(viewer.key(seen.value.id), viewer.shared(agreed))
 }
 

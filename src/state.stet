@@ -1,7 +1,7 @@
 // What the server saves, and the rules that every change has to follow. Rows are held in memory,
 // and each change is synced to a log on disk before the reply is sent.
 import server/members
-import server/private_rows { Private }
+import server/private_rows { Private, read_as }
 import server/saved_state
 import server/store
 import ../share/bank { Choices }
@@ -226,7 +226,7 @@ pub State is saved_state.Stored {
     moves_whole = expenses.all_changes(before.expenses, (key, old_row, new_row) => {
       if old_row is not none and new_row is not none { return true }
       after.purchase_count() == before.purchase_count() and match unwrapped(new_row) {
-        some(added) => only_goes_forward and extra_copies(before, after, added.purchase) == 0
+        some(added) => only_goes_forward and shares_as_many(before, after, added.purchase)
         none => takes_back_just(before, after, key, unwrapped(old_row)?.purchase)
       }
     })
@@ -241,9 +241,7 @@ pub State is saved_state.Stored {
 
     needs_acceptance = expenses.all_changes(before.expenses, (_, was, now) => {
       saved = unwrapped(now) else return marks_all
-      was is not none
-        or saved.agreed is none
-        or extra_settlements(before, after, saved.purchase) <= 0
+      was is not none or saved.agreed is none or settles_only_fresh(before, after, saved.purchase)
     })
       and purchases.all_changes(before.purchases, (_, was, _) => {
         unwrapped(was)?.was_taken_back != true or marks_all
@@ -371,24 +369,48 @@ fn takes_back_just(before: State, after: State, key: (Text, Text), purchase: Pur
 }
 
 // A purchase gets a new id as it's put forward, and several may be alike, so the rules count them.
-// This is how many more there are like this one, private or put forward.
-fn extra_copies(before: State, after: State, like: Purchase) -> i128 {
-  after.purchases.total_change(before.purchases, row => one_if(unwrapped(row)?.purchase == like))
-    + after.expenses.total_change(before.expenses, row => one_if(unwrapped(row)?.purchase == like))
+// This says whether as many like this one were shared as left the private lists. It reads the rows
+// itself, since a proof can't follow a total through `unwrapped`.
+fn shares_as_many(before: State, after: State, like: Purchase) -> Bool {
+  left = after.purchases.total_change(before.purchases, row => {
+    if row.read(read_as(row.owner))?.purchase == like { -1 } else { 0 }
+  })
+
+  shared = after.expenses.total_change(before.expenses, row => {
+    if row.read(read_as(row.owner))?.purchase == like { 1 } else { 0 }
+  })
+
+  shared == left
 }
 
-// How many more like this one count, less the private ones that have gone and were never taken
-// back.
-fn extra_settlements(before: State, after: State, like: Purchase) -> i128 {
-  fresh = PrivatePurchase { purchase: like, was_taken_back: false }
-  after.purchases.total_change(before.purchases, row => one_if(unwrapped(row) == fresh))
-    + after.expenses.total_change(before.expenses, row => {
-      one_if(unwrapped(row) is some(saved) and saved.purchase == like and saved.agreed is not none)
-    })
+// Whether each like this one that came to count can be one that had never been taken back.
+fn settles_only_fresh(before: State, after: State, like: Purchase) -> Bool {
+  fresh_left = after.purchases.total_change(before.purchases, row => {
+    if row.read(read_as(row.owner)) is some(own)
+        and own.purchase == like
+        and not own.was_taken_back {
+      -1
+    } else {
+      0
+    }
+  })
+
+  settled = after.expenses.total_change(before.expenses, row => {
+    if row.read(read_as(row.owner)) is some(it) and it.purchase == like and it.agreed is not none {
+      1
+    } else {
+      0
+    }
+  })
+
+  settled <= fresh_left
 }
 
-fn one_if(is_so: Bool) -> Int {
-  if is_so { 1 } else { 0 }
+// What the rules ask of those counts, for a loop that puts purchases forward.
+pub spec fn keeps_counts(before: State, after: State) -> Bool {
+  after.purchase_count() == before.purchase_count()
+    and every like: Purchase { shares_as_many(before, after, like) }
+    and every like: Purchase { settles_only_fresh(before, after, like) }
 }
 
 fn State.purchase_count(self) -> Int { @purchases.size() + @expenses.size() }
@@ -396,5 +418,5 @@ fn State.purchase_count(self) -> Int { @purchases.size() + @expenses.size() }
 // This reads anyone's row. The claim in main.stet keeps all but the rules from calling it.
 fn unwrapped<T: Copy>(row: Private<T>?) -> T? {
   stored = try row
-  stored.read(private_rows.read_as(stored.owner))
+  stored.read(read_as(stored.owner))
 }
