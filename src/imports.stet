@@ -4,6 +4,8 @@ import server/backend { Now, Tx, User }
 import ../share/bank { BankRow, Choices, FileRows }
 import ../share/purchase { Category, Purchase }
 import ./access
+import ./ids
+import ./imports_spec
 import ./model/imported { Standing, fingerprint }
 import ./model/private_purchase { PrivatePurchase }
 import ./purchases
@@ -46,30 +48,46 @@ pub data TickedRow { row: BankRow, category: Category, times_imported: Size }
 export mutation confirm(user: User, edit db: State, edit tx: Tx, ticked: FileRows<TickedRow>) {
   _ = access.viewer(db, user)  // A price means nothing until a household gives it a currency.
 
-  // A count only ever goes up, so a preview can't be confirmed twice, by this tab or another.
-  for it in ticked {
-    purchases.check_date(it.row.date, tx.now)
-    if access.times_imported(db, user, it.row) != it.times_imported {
+  check_as_previewed(ticked, ticked.map(it => access.times_imported(db, user, it.row)), tx.now)
+  for place, it in ticked {
+    invariant tx.user_id == old tx.user_id
+    invariant imports_spec.only_imports(old db, db, user)
+    invariant imports_spec.adds_just(old db, db, tx.user_id, ticked[..place])
+    invariant imports_spec.remembers_just(old db, db, user, ticked[..place])
+
+    _ = add_row(user, edit db, edit tx, it, place)
+  }
+}
+
+fn add_row(user: User, edit db: State, edit tx: Tx, ticked: TickedRow, place: ids.Place) -> Text {
+  claim tx.user_id == old tx.user_id
+  claim imports_spec.adds_one(old db, db, user, (tx.user_id, result), ticked)
+
+  db.imported.put(
+    (user.id, fingerprint(ticked.row)),
+    access.times_imported(db, user, ticked.row) + 1,
+  )
+  BankRow { date, title, price } = ticked.row
+  own = PrivatePurchase {
+    purchase: Purchase { title, price, category: ticked.category, date },
+    was_taken_back: false,
+  }
+
+  purchases.save_new(edit db, edit tx, own, place: place).id
+}
+
+// A count only ever goes up, so a preview can't be confirmed twice, by this tab or another.
+fn check_as_previewed(ticked: [TickedRow], counts: [Size], now: Moment) {
+  claim if succeeds {
+    every i, it in ticked { counts[i] == it.times_imported }
+  }
+
+  for i, it in ticked {
+    purchases.check_date(it.row.date, now)
+    if counts[i] != it.times_imported {
       fail calls.invalid(
         "Nothing was added, because some of these rows have been imported in the meantime."
       ).with_code("already_imported")
     }
-  }
-
-  for place, it in ticked {
-    invariant every key: (Text, Text) {
-      identical(db.purchases.row(key), (old db).purchases.row(key))
-        or (old db).purchases.row(key) is none
-    }
-
-    BankRow { date, title, price } = it.row
-    purchase = Purchase { title, price, category: it.category, date }
-    _ = purchases.save_new(
-      edit db,
-      edit tx,
-      PrivatePurchase { purchase, was_taken_back: false },
-      place: place,
-    )
-    db.imported.put((user.id, fingerprint(it.row)), access.times_imported(db, user, it.row) + 1)
   }
 }

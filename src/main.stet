@@ -14,6 +14,7 @@ import server/private_rows
 import server/saved_state
 import ./access
 import ./ids
+import ./imports_spec  // so that a release proves it
 import ./model/expense
 import ./model/standing_rule
 import ./negotiation
@@ -21,6 +22,7 @@ import ./negotiation_spec  // so that a release proves it
 import ./routes
 import ./secrecy  // so that a release proves it
 import ./several
+import ./several_spec  // so that a release proves it
 import ./standing_rules
 import ./state { database }
 

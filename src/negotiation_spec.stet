@@ -26,7 +26,12 @@ pub fn put_forward(
   my_part: Split,
   note: Note,
 ) -> Text {
-  // The rules say that just one purchase moves. This says that it's the one that was named.
+  // The rules say that purchases move unchanged. This says that just the one that was named does.
+  claim if succeeds {
+    db.purchases.differs_only_at((old db).purchases, (user.id, seen.value.id))
+      and db.expenses.differs_only_at((old db).expenses, access.viewer(db, user).key(result))
+  }
+
   claim if succeeds {
     inside(old db.purchases.row((user.id, seen.value.id)))?.purchase == seen.value.purchase
       and db.purchases.row((user.id, seen.value.id)) is none

@@ -48,9 +48,8 @@ pub type Verdict = ProofOnly<Bool>
 
 // ## Queries
 
-// Replace everybody's secrets with any others, and each of these queries gives the same
-// answer or the same refusal. They're all the queries but `purchases.list` and
-// those of an import, which show their caller's own.
+// Replace everybody's secrets with any others, and each of these queries gives the same answer or
+// the same refusal. They're all but `purchases.list` and an import's, which show the caller's own.
 pub fn hides_private_purchases(
   edit db: State,
   take others: Secrets,
@@ -104,30 +103,31 @@ pub data Worlds { db: State, others: Secrets, tx: Tx }
 fn Worlds.agree_on<T, E>(self, write: fn(edit State, edit Tx) -> T fails E) -> Verdict {
   (reply, saved) = run(copy @db, copy @tx, write)
   (other_reply, other_saved) = run(with_secrets(copy @db, copy @others), copy @tx, write)
-  proof_only(
-    identical(reply, other_reply)
-      and identical(saved, State {
-        ..other_saved,
-        purchases: saved.purchases,
-        imported: saved.imported,
-        import_choices: saved.import_choices,
-      })
-      and every key: (Text, Text) {
-        if identical(@db.purchases.row(key), @others.purchases.row(key)) {
-          identical(saved.purchases.row(key), other_saved.purchases.row(key))
-        }
+  proof_only(identical(reply, other_reply) and @are_in_step(saved, other_saved))
+}
+
+spec fn Worlds.are_in_step(self, saved: State, other_saved: State) -> Bool {
+  identical(saved, State {
+    ..other_saved,
+    purchases: saved.purchases,
+    imported: saved.imported,
+    import_choices: saved.import_choices,
+  })
+    and every key: (Text, Text) {
+      if identical(@db.purchases.row(key), @others.purchases.row(key)) {
+        identical(saved.purchases.row(key), other_saved.purchases.row(key))
       }
-      and every key: (Text, Text) {
-        if @db.imported.row(key) == @others.imported.row(key) {
-          saved.imported.row(key) == other_saved.imported.row(key)
-        }
+    }
+    and every key: (Text, Text) {
+      if @db.imported.row(key) == @others.imported.row(key) {
+        saved.imported.row(key) == other_saved.imported.row(key)
       }
-      and every id: Text {
-        if @db.import_choices.row(id) == @others.import_choices.row(id) {
-          saved.import_choices.row(id) == other_saved.import_choices.row(id)
-        }
+    }
+    and every id: Text {
+      if @db.import_choices.row(id) == @others.import_choices.row(id) {
+        saved.import_choices.row(id) == other_saved.import_choices.row(id)
       }
-  )
+    }
 }
 
 fn run<T, E>(
@@ -211,65 +211,6 @@ pub fn take_back(worlds: Worlds, user: User, seen: Seen<Version>) -> Verdict fai
   worlds.agree_on((db, tx) => negotiation.take_back(user, edit db, edit tx, seen))
 }
 
-pub fn delete_several(worlds: Worlds, user: User, listed: Ticked<OwnPurchase>) -> Verdict
-    fails nothing {
-  proved require every own in listed { worlds.agree_about(user, own.id) }
-  claim result
-
-  worlds.agree_on((db, _) => several.delete(user, edit db, listed))
-}
-
-pub fn put_several_forward(
-  worlds: Worlds,
-  user: User,
-  listed: Ticked<Listed>,
-  percent: Percent,
-) -> Verdict fails nothing {
-  proved require every item in listed { worlds.agree_about(user, item.own.id) }
-  claim result
-
-  worlds.agree_on((db, tx) => several.put_forward(user, edit db, edit tx, listed, percent))
-}
-
-pub fn accept_several(worlds: Worlds, user: User, listed: Ticked<ListedOffer>) -> Verdict
-    fails nothing {
-  claim result
-
-  worlds.agree_on((db, tx) => several.accept(user, edit db, edit tx, listed))
-}
-
-pub fn confirm_import(worlds: Worlds, user: User, ticked: FileRows<TickedRow>) -> Verdict
-    fails nothing {
-  proved require worlds.agree_on_imports_of(user)
-  claim result
-
-  worlds.agree_on((db, tx) => imports.confirm(user, edit db, edit tx, ticked))
-}
-
-// A preview only learns of private purchases from its caller's own list.
-pub fn preview_import(worlds: Worlds, user: User, now: Now, rows: FileRows<BankRow>) -> Verdict
-    fails nothing {
-  proved require worlds.agree_on_imports_of(user)
-  claim result
-
-  other = with_secrets(copy worlds.db, copy worlds.others)
-  if access.purchases(worlds.db, user) != access.purchases(other, user) { return proof_only(true) }
-  worlds.agree_on((db, _) => imports.preview(user, db, now, rows))
-}
-
-pub fn remember_choices(worlds: Worlds, user: User, choices: Choices) -> Verdict fails nothing {
-  claim result
-
-  worlds.agree_on((db, _) => imports.remember(user, edit db, choices))
-}
-
-pub fn last_choices(worlds: Worlds, user: User) -> Verdict fails nothing {
-  proved require worlds.db.import_choices.row(user.id) == worlds.others.import_choices.row(user.id)
-  claim result
-
-  worlds.agree_on((db, _) => imports.last_choices(user, db))
-}
-
 pub fn invite(worlds: Worlds, user: User, address: Text, currency: Currency) -> Verdict
     fails nothing {
   claim result
@@ -330,6 +271,229 @@ pub fn set_aside(worlds: Worlds, user: User, seen: Seen<Rule>) -> Verdict fails 
   claim result
 
   worlds.agree_on((db, tx) => standing_rules.set_aside(user, edit db, edit tx, seen))
+}
+
+// ## What an import reads and remembers
+
+// A preview only learns of private purchases from its caller's own list.
+pub fn preview_import(worlds: Worlds, user: User, now: Now, rows: FileRows<BankRow>) -> Verdict
+    fails nothing {
+  proved require worlds.agree_on_imports_of(user)
+  claim result
+
+  other = with_secrets(copy worlds.db, copy worlds.others)
+  if access.purchases(worlds.db, user) != access.purchases(other, user) { return proof_only(true) }
+  worlds.agree_on((db, _) => imports.preview(user, db, now, rows))
+}
+
+pub fn remember_choices(worlds: Worlds, user: User, choices: Choices) -> Verdict fails nothing {
+  claim result
+
+  worlds.agree_on((db, _) => imports.remember(user, edit db, choices))
+}
+
+pub fn last_choices(worlds: Worlds, user: User) -> Verdict fails nothing {
+  proved require worlds.db.import_choices.row(user.id) == worlds.others.import_choices.row(user.id)
+  claim result
+
+  worlds.agree_on((db, _) => imports.last_choices(user, db))
+}
+
+// ## Writes that loop
+// For each, a lemma shows that the two worlds are still in step after `n` passes of its loop. So
+// neither can stop before the other.
+
+pub fn delete_several(worlds: Worlds, user: User, listed: Ticked<OwnPurchase>) -> Verdict
+    fails nothing {
+  proved require every own in listed { worlds.agree_about(user, own.id) }
+  claim result
+
+  (db, other) = (copy worlds.db, with_secrets(copy worlds.db, copy worlds.others))
+  verdict = worlds.agree_on((saved, _) => several.delete(user, edit saved, listed))
+  proof {
+    if several.delete.given(user, db, listed).reaches(0)
+        and several.delete.given(user, other, listed).reaches(0) {
+      spec here = several.delete.given(user, db, listed).passes()
+      spec there = several.delete.given(user, other, listed).passes()
+      deletes_in_step(worlds, db, other, user, listed, min(here, there))
+      prove here <= there
+      prove here >= there
+    }
+  }
+
+  verdict
+}
+
+proof fn deletes_in_step(
+  worlds: Worlds,
+  db: State,
+  other: State,
+  user: User,
+  listed: Ticked<OwnPurchase>,
+  n: Int,
+) {
+  require worlds.are_in_step(db, other) and every own in listed { worlds.agree_about(user, own.id) }
+  require n >= 0
+    and several.delete.given(user, db, listed).reaches(n)
+    and several.delete.given(user, other, listed).reaches(n)
+  decreases n
+
+  spec here = several.delete.given(user, db, listed).after(n).db
+  spec there = several.delete.given(user, other, listed).after(n).db
+  claim worlds.are_in_step(here, there)
+  claim if listed.get(n) is some(next) {
+    identical(here.purchases.row((user.id, next.id)), there.purchases.row((user.id, next.id)))
+  }
+
+  if n > 0 { deletes_in_step(worlds, db, other, user, listed, n - 1) }
+}
+
+pub fn put_several_forward(
+  worlds: Worlds,
+  user: User,
+  listed: Ticked<Listed>,
+  percent: Percent,
+) -> Verdict fails nothing {
+  proved require every item in listed { worlds.agree_about(user, item.own.id) }
+  claim result
+
+  (db, other) = (copy worlds.db, with_secrets(copy worlds.db, copy worlds.others))
+  verdict =
+    worlds.agree_on((saved, tx) => several.put_forward(user, edit saved, edit tx, listed, percent))
+  proof {
+    if several.put_forward.given(user, db, worlds.tx, listed, percent).reaches(0)
+        and several.put_forward.given(user, other, worlds.tx, listed, percent).reaches(0) {
+      spec here = several.put_forward.given(user, db, worlds.tx, listed, percent).passes()
+      spec there = several.put_forward.given(user, other, worlds.tx, listed, percent).passes()
+      puts_forward_in_step(worlds, db, other, user, listed, percent, min(here, there))
+      prove here <= there
+      prove here >= there
+    }
+  }
+
+  verdict
+}
+
+proof fn puts_forward_in_step(
+  worlds: Worlds,
+  db: State,
+  other: State,
+  user: User,
+  listed: Ticked<Listed>,
+  percent: Percent,
+  n: Int,
+) {
+  require worlds.are_in_step(db, other)
+    and every item in listed { worlds.agree_about(user, item.own.id) }
+  require n >= 0
+    and several.put_forward.given(user, db, worlds.tx, listed, percent).reaches(n)
+    and several.put_forward.given(user, other, worlds.tx, listed, percent).reaches(n)
+  decreases n
+
+  spec here = several.put_forward.given(user, db, worlds.tx, listed, percent).after(n).db
+  spec there = several.put_forward.given(user, other, worlds.tx, listed, percent).after(n).db
+  claim worlds.are_in_step(here, there)
+  claim identical(
+    several.put_forward.given(user, db, worlds.tx, listed, percent).after(n).tx,
+    several.put_forward.given(user, other, worlds.tx, listed, percent).after(n).tx,
+  )
+  claim if listed.get(n) is some(next) {
+    identical(
+      here.purchases.row((user.id, next.own.id)),
+      there.purchases.row((user.id, next.own.id)),
+    )
+  }
+
+  if n > 0 {
+    puts_forward_in_step(worlds, db, other, user, listed, percent, n - 1)
+  }
+}
+
+pub fn accept_several(worlds: Worlds, user: User, listed: Ticked<ListedOffer>) -> Verdict
+    fails nothing {
+  claim result
+
+  (db, other) = (copy worlds.db, with_secrets(copy worlds.db, copy worlds.others))
+  verdict = worlds.agree_on((saved, tx) => several.accept(user, edit saved, edit tx, listed))
+  proof {
+    if several.accept.given(user, db, worlds.tx, listed).reaches(0)
+        and several.accept.given(user, other, worlds.tx, listed).reaches(0) {
+      spec here = several.accept.given(user, db, worlds.tx, listed).passes()
+      spec there = several.accept.given(user, other, worlds.tx, listed).passes()
+      accepts_in_step(worlds, db, other, user, listed, min(here, there))
+      prove here <= there
+      prove here >= there
+    }
+  }
+
+  verdict
+}
+
+proof fn accepts_in_step(
+  worlds: Worlds,
+  db: State,
+  other: State,
+  user: User,
+  listed: Ticked<ListedOffer>,
+  n: Int,
+) {
+  require worlds.are_in_step(db, other)
+  require n >= 0
+    and several.accept.given(user, db, worlds.tx, listed).reaches(n)
+    and several.accept.given(user, other, worlds.tx, listed).reaches(n)
+  decreases n
+
+  spec here = several.accept.given(user, db, worlds.tx, listed).after(n).db
+  spec there = several.accept.given(user, other, worlds.tx, listed).after(n).db
+  claim worlds.are_in_step(here, there)
+
+  if n > 0 { accepts_in_step(worlds, db, other, user, listed, n - 1) }
+}
+
+pub fn confirm_import(worlds: Worlds, user: User, ticked: FileRows<TickedRow>) -> Verdict
+    fails nothing {
+  proved require worlds.agree_on_imports_of(user)
+  claim result
+
+  (db, other) = (copy worlds.db, with_secrets(copy worlds.db, copy worlds.others))
+  verdict = worlds.agree_on((saved, tx) => imports.confirm(user, edit saved, edit tx, ticked))
+  proof {
+    if imports.confirm.given(user, db, worlds.tx, ticked).reaches(0)
+        and imports.confirm.given(user, other, worlds.tx, ticked).reaches(0) {
+      spec here = imports.confirm.given(user, db, worlds.tx, ticked).passes()
+      spec there = imports.confirm.given(user, other, worlds.tx, ticked).passes()
+      imports_in_step(worlds, db, other, user, ticked, min(here, there))
+      prove here <= there
+      prove here >= there
+    }
+  }
+
+  verdict
+}
+
+proof fn imports_in_step(
+  worlds: Worlds,
+  db: State,
+  other: State,
+  user: User,
+  ticked: FileRows<TickedRow>,
+  n: Int,
+) {
+  require worlds.are_in_step(db, other) and worlds.agree_on_imports_of(user)
+  require n >= 0
+    and imports.confirm.given(user, db, worlds.tx, ticked).reaches(n)
+    and imports.confirm.given(user, other, worlds.tx, ticked).reaches(n)
+  decreases n
+
+  spec here = imports.confirm.given(user, db, worlds.tx, ticked).after(n).db
+  spec there = imports.confirm.given(user, other, worlds.tx, ticked).after(n).db
+  claim worlds.are_in_step(here, there)
+  claim identical(
+    imports.confirm.given(user, db, worlds.tx, ticked).after(n).tx,
+    imports.confirm.given(user, other, worlds.tx, ticked).after(n).tx,
+  )
+
+  if n > 0 { imports_in_step(worlds, db, other, user, ticked, n - 1) }
 }
 
 type Outcome<T, E> = replied(T) | refused(E)

@@ -3,24 +3,35 @@
 import calls { CallError, Seen }
 import server/backend { Tx, User }
 import ../share/purchase { Title }
-import ../share/split { Percent }
+import ../share/split { Percent, Split }
 import ../share/ticked { Ticked }
 import ./access { Viewer }
 import ./ids { Place }
 import ./negotiation
 import ./purchases { OwnPurchase }
-import ./several_spec
+import ./several_spec {
+  accepts_one, agrees_just, has_terms, is_as_listed, is_fair_at, is_waiting, makes_fair_moves,
+  moves_one, only_accepts, only_moves_forward, removes_just, removes_one, shares_just,
+}
 import ./shared { Version }
 import ./standing_rules { Rule }
 import ./state { State }
 
 // allow(mass-assignment): `listed` is only compared.
 export mutation delete(user: User, edit db: State, listed: Ticked<OwnPurchase>) {
-  for own in listed {
-    purchases.delete(user, edit db, Seen.of(own)) catch _ {
-      fail stale("Nothing was deleted", "“{own.purchase.title}”", "edited, deleted or put forward")
-    }
+  for place, own in listed {
+    invariant identical(db, State { ..old db, purchases: db.purchases })
+    invariant removes_just(old db, db, user, listed[..place])
+
+    delete_one(user, edit db, own) catch _ { fail stale_purchase("deleted", own) }
   }
+}
+
+fn delete_one(user: User, edit db: State, own: OwnPurchase) {
+  claim succeeds == is_as_listed(old db, user, own)
+  claim if fails { identical(db, old db) } else { removes_one(old db, db, (user.id, own.id)) }
+
+  _ = purchases.take_out(user, edit db, Seen.of(own))
 }
 
 // A purchase as its buyer was shown it, with the rule that they were told would settle it.
@@ -38,11 +49,16 @@ export mutation put_forward(
   viewer = access.viewer(db, user)
   for place, item in listed {
     invariant tx.now == old tx.now and tx.user_id == old tx.user_id
-    invariant several_spec.only_moves_forward(old db, db, user)
+    invariant only_moves_forward(old db, db, user)
+    invariant removes_just(old db, db, user, listed[..place].map(it => it.own))
+    invariant shares_just(old db, db, listed[..place], my_percent)
     invariant state.keeps_counts(old db, db)
-    invariant several_spec.makes_fair_moves(old db, db, viewer, tx.now)
+    invariant makes_fair_moves(old db, db, viewer, tx.now)
 
-    _ = put_one_forward(user, viewer, edit db, edit tx, item, my_percent, place)
+    if item.rule != settling_rule(db, viewer, item.own) { fail stale_rule(item.own) }
+    _ = put_one_forward(user, viewer, edit db, edit tx, item, my_percent, place) catch _ {
+      fail stale_purchase("put forward", item.own)
+    }
   }
 }
 
@@ -55,42 +71,24 @@ fn put_one_forward(
   my_percent: Percent,
   place: Place,
 ) -> Text {
+  proved require item.rule == settling_rule(db, viewer, item.own)
   claim tx.now == old tx.now and tx.user_id == old tx.user_id
-  claim if succeeds {
-    several_spec.moves_one(old db, db, user, viewer.key(result), item)
+  claim succeeds == is_as_listed(old db, user, item.own)
+  claim if fails {
+    identical(db, old db)
+  } else {
+    moves_one(old db, db, user, viewer.key(result), item)
+      and has_terms(db, viewer.key(result), item, my_percent)
+      and is_fair_at(old db, db, viewer, tx.now, viewer.key(result))
   }
 
-  claim if succeeds {
-    several_spec.is_fair_at(old db, db, viewer, tx.now, viewer.key(result))
-  }
+  part = Split.percent(item.rule?.terms.my_percent else my_percent)
+  negotiation.move_forward(user, viewer, edit db, edit tx, Seen.of(item.own), part, "", place)
+}
 
-  Listed { own, rule } = item
-  in_force = standing_rules.rule_in_force(db, viewer, own.purchase.category)
-  if rule != (if own.was_taken_back { none } else { in_force }) {
-    fail stale(
-      "Nothing was put forward",
-      "the rule for {own.purchase.category.label}",
-      "signed or ended",
-    )
-  }
-
-  percent = rule?.terms.my_percent else my_percent
-  negotiation.move_forward(
-    user,
-    viewer,
-    edit db,
-    edit tx,
-    Seen.of(own),
-    :percent(percent),
-    "",
-    place,
-  ) catch _ {
-    fail stale(
-      "Nothing was put forward",
-      "“{own.purchase.title}”",
-      "edited, deleted or put forward",
-    )
-  }
+fn settling_rule(db: State, viewer: Viewer, own: OwnPurchase) -> Rule? {
+  if own.was_taken_back { return none }
+  standing_rules.rule_in_force(db, viewer, own.purchase.category)
 }
 
 pub data ListedOffer { version: Version, title: Title }
@@ -103,29 +101,42 @@ export mutation accept(user: User, edit db: State, edit tx: Tx, listed: Ticked<L
   }
 
   viewer = access.viewer(db, user)
-  for offer in listed {
-    invariant several_spec.only_accepts(old db, db)
-    invariant several_spec.makes_fair_moves(old db, db, viewer, tx.now)
+  for place, offer in listed {
+    invariant agrees_just(old db, db, viewer, listed[..place])
+    invariant only_accepts(old db, db)
+    invariant makes_fair_moves(old db, db, viewer, tx.now)
 
-    accept_one(viewer, edit db, tx.now, offer)
+    accept_one(viewer, edit db, tx.now, offer) catch _ { fail stale_offer(offer) }
   }
 }
 
 fn accept_one(viewer: Viewer, edit db: State, now: Moment, offer: ListedOffer) {
-  claim if succeeds {
-    several_spec.accepts_one(old db, db, viewer.key(offer.version.id))
+  spec key = viewer.key(offer.version.id)
+  claim succeeds == is_waiting(old db, viewer, offer)
+  claim if fails {
+    identical(db, old db)
+  } else {
+    accepts_one(old db, db, key, offer) and is_fair_at(old db, db, viewer, now, key)
   }
 
-  claim if succeeds {
-    several_spec.is_fair_at(old db, db, viewer, now, viewer.key(offer.version.id))
-  }
-
-  negotiation.accept_as(viewer, edit db, now, Seen.of(offer.version)) catch _ {
-    fail stale("Nothing was accepted", "“{offer.title}”", "changed, answered or taken back")
-  }
+  negotiation.accept_as(viewer, edit db, now, Seen.of(offer.version))
 }
 
-// `subject` comes from what the caller sent, so this tells them nothing of what it has become.
-fn stale(outcome: Str, subject: Str, changes: Str) -> CallError {
-  calls.invalid("{outcome}, because {subject} has been {changes} in the meantime.")
+// ## Refusals
+// Each repeats what the caller sent, so it tells them nothing of what a purchase has become.
+
+fn stale_purchase(deed: Str, own: OwnPurchase) -> CallError {
+  stale(deed, "“{own.purchase.title}” has been edited, deleted or put forward")
+}
+
+fn stale_rule(own: OwnPurchase) -> CallError {
+  stale("put forward", "the rule for {own.purchase.category.label} has been signed or ended")
+}
+
+fn stale_offer(offer: ListedOffer) -> CallError {
+  stale("accepted", "“{offer.title}” has been changed, answered or taken back")
+}
+
+fn stale(deed: Str, change: Str) -> CallError {
+  calls.invalid("Nothing was {deed}, because {change} in the meantime.")
 }

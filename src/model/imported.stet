@@ -19,12 +19,25 @@ pub type Standing = new(NewRow) | already_imported | unusable(reason: Text)
 
 // Each row comes with how many like it have been imported. `owned` is all that the user has bought.
 pub fn standings(rows: [(BankRow, Size)], owned: [Purchase]) -> List<Standing> {
+  claim result.size == rows.size
+
+  // Of identical rows, as many as have been imported come first, and the rest are new.
+  claim every i, standing in result { is_counted(rows[..i], rows[i], standing) }
+
   by_date = owned.sorted_by(it => it.date)
   categories = Map.of(by_date, it => (ignoring_case(it.title), it.category))
   lookalikes = Map.of(by_date, it => ((it.date, it.price.units), copy it.title))
 
   var seen = Map<BankRow, Int>(), found = List<Standing>()
-  for (row, times_imported) in rows {
+  for at, counted in rows {
+    invariant every like: BankRow {
+      (seen.get(like) else 0) == rows[..at].count(it => it.0 == like)
+    }
+
+    invariant found.size == at
+      and every i, standing in found { is_counted(rows[..i], rows[i], standing) }
+
+    (row, times_imported) = counted
     seen.get_or_insert(row, 0) += 1
     found.push(
       if seen[row] <= times_imported {
@@ -40,6 +53,16 @@ pub fn standings(rows: [(BankRow, Size)], owned: [Purchase]) -> List<Standing> {
   }
 
   found
+}
+
+spec fn is_counted(
+  earlier: [(BankRow, Size)],
+  counted: (BankRow, Size),
+  standing: Standing,
+) -> Bool {
+  (row, times_imported) = counted
+  if earlier.count(it => it.0 == row) < times_imported { return standing is :already_imported }
+  standing is :new(fresh) and fresh.times_imported == times_imported
 }
 
 // A typed description isn't trimmed, and a phone's keyboard often leaves a space after it.
