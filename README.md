@@ -1,6 +1,6 @@
 # Yours, Mine or Ours
 
-A household expense app for two. Each partner enters purchases privately and puts some forward with a split, which the other accepts or counters. After three agreements on one split for a category, the app suggests a standing rule for both to sign. What a rule settles is open to question for a week, and then binds. A monthly page has one figure for who owes whom, shows how it adds up, and records repayments and what was taken back.
+A household expense app for two. Each partner enters purchases privately, or imports a bank statement, and puts some forward with a split, which the other accepts or counters. Up to 200 can be put forward, deleted or accepted together. After three agreements on one split for a category, the app suggests a standing rule for both to sign. What a rule settles is open to question for a week, and then binds. A monthly page has one figure for who owes whom, shows how it adds up, and records repayments and what was taken back.
 
     stet run --watch    # serves it at http://127.0.0.1:8081, with no settings or data
     stet prove
@@ -8,61 +8,73 @@ A household expense app for two. Each partner enters purchases privately and put
 
 Create two accounts, in two browsers. `stet run` prints the codes that it would mail. Then have one invite the other's address. A server can hold many households, and has no admin. NOTES.md has the rules in full, and the open questions.
 
+## Importing a statement
+Choose your bank's file on the Private screen. It's read in your browser, and the server is only sent the date, description and amount of each row that's spending.
+- **The file** is CSV in UTF-8, with a header row first, and commas or semicolons. It has at most 1,000 rows under the header, not counting blank lines, and 1 MB (1,000,000 bytes). Any other is refused with a reason.
+- **A date** is three numbers with `/`, `-` or `.` between them, in the order that you choose. Its year has four digits, and it's from 2000 to today.
+- **An amount** is from 0.01 to 1,000,000, with a decimal point or comma, and any sign in front. It may have thousands separators where they belong, as in 1,234.50, 1.234,50, 1 234,50, 1'234.50 or 1,23,456.50. Nothing is rounded, so 1.005 is unusable, and so is an amount with a currency symbol or brackets.
+- **A description** is trimmed and cut to 80 characters, and can't be blank.
+- **An import is refused** if you'd have over 20,000 private purchases, or have imported over 40,000 rows in all. Deleting a purchase doesn't make its row new again, or give back any of the 40,000.
+
 ## What it doesn't protect you from
 - **Anyone may join.** Each account is limited, but a script with several of them, or with long conversations on many purchases, can fill the server and stop everyone from saving.
-- **Whoever runs the server can read its files,** which aren't encrypted, and so can read every private purchase. Its log also shows when someone adds one. That matters most if it's one of the partners.
-- **A purchase that's typed in afresh is a new purchase.** So a buyer who takes back a disputed one can type it in again, and a rule will settle it. Their partner then has a new week to question it.
+- **Whoever runs the server can read its files,** which aren't encrypted, and so can read every private purchase. Its log also shows when someone adds or imports one. That matters most if it's one of the partners.
+- **A purchase that's typed in afresh is a new purchase.** So a buyer who takes back a disputed one can type it in again, or import a row for it, and a rule will settle it. Their partner then has a new week to question it.
 
 ## What's proved
-- **No query gives away a private purchase.** Each gives the same answer or refusal whatever private purchases anyone has, apart from your own list, which can only read your own.
-- **Nor does a write.** Adding, editing or deleting a private purchase changes no other purchase or table. Each write to purchases, invitations, rules or repayments answers and saves the same whatever private purchases there are, apart from the one of your own that it names. The store can still refuse an addition if your own list is full.
-- **A purchase is either private or put forward.** Putting forward and taking back move just the one that was named, unchanged. Only its buyer can do that, and nobody can alter it in between.
+- **No query gives away a private purchase or an import.** Each gives the same answer or refusal whatever anyone has kept private, imported or chosen for their files. The exceptions are your own list, preview and choices, which can only read your own.
+- **Nor does a write.** Adding, editing or deleting a private purchase changes no other purchase or table, and importing changes no table that your partner sees. Each write to purchases, imports, invitations, rules or repayments answers and saves the same whatever is private, apart from the purchases of your own that it names and, for an import, what you've imported before. The store can still refuse an addition at one of your own limits.
+- **A purchase is either private or put forward.** Putting forward and taking back move just those that were named, unchanged. Only a purchase's buyer can do that, and nobody can alter it in between.
+- **A preview can't import a row twice.** An import only succeeds if no row like a ticked one has been imported since its preview. It adds one private purchase for each ticked row, and counts just those as imported. No count ever goes down. Given those counts, a preview calls just as many identical rows already imported. Looking the counts up for it, and that the page only lets you tick new rows, are only tested.
+- **Acting on several changes just those that were listed, on their terms.** It only succeeds if each purchase or offer is as it was listed. What's put forward counts at the split of the rule that it was listed with, or else waits at your percentage. What's accepted is agreed at the listed offer. Every other rule here holds of these moves too.
 - **Two shares add up to the price exactly,** and neither is negative. An offer gives you the amount that you sent, or your percentage to within a cent. Whoever didn't pay is never asked for more than their percentage.
 - **No standing rule applies until both have signed it,** and then only to its own category and split. Signing touches no rule but one with the terms that were sent. Nobody can sign for their partner, erase a signature or change a rule's terms. An ended rule is saved with who really ended it, and when.
 - **Any other split takes one partner's offer and the other's acceptance** of the version that their page names.
-- **A split that counts keeps counting** until both agree on another, or its buyer takes the purchase back and leaves a record. The one exception is a proposal less than 168 hours after a rule settled it. The page is told to warn of just those proposals, and your first screen is sent just your partner's purchases that are in that week, each with when it ends.
+- **A split that counts keeps counting** until both agree on another, or its buyer takes the purchase back and leaves a record. The one exception is a proposal by whoever didn't pay, less than 168 hours after a rule settled it. The page is told to warn of just those proposals, and your first screen is sent just your partner's purchases that are in that week, each with when it ends.
 - **No rule settles a purchase that was taken back,** even after it's edited. It only counts again once one partner accepts the other's offer.
 - **A record is true, and it stays.** It has who took the purchase back and when, the purchase and the shares that counted, and nothing else. There's none for a purchase that wasn't counting, and nobody can change or remove one. A month's page is sent all of that month's records, and no others.
-- **The page asks before it consents for you.** It only accepts an offer or an invitation, signs a rule or confirms a repayment after a yes in a dialog. What that dialog says is only tested.
+- **The page asks before it consents for you.** It only accepts an offer, several offers or an invitation, signs a rule or confirms a repayment after a yes in a dialog. What that dialog says is only tested.
 - **A conversation is never rewritten.** Each move saves one step, which says who made it, what it was and when. No offer is saved unless its answer would fit within 100 steps. Taking the purchase back erases them all.
 - **Only its receiver can confirm a repayment,** and then only its sender can remove it, unless the receiver recorded it less than 15 minutes ago. It's saved with the month and amount that were sent, as coming from whoever the page showed to owe.
 - **A household only comes from an accepted invitation, and has its currency.** Nobody outside it can change its purchases, rules or repayments, and nobody can set another's name or address, or change their own address.
 - **A month's page is sent each of its agreed purchases and repayments once,** and none from another month or household. Its figure is what you paid for those, less your shares, and adjusted by the confirmed repayments. What one partner is owed, the other owes. The list of unsettled months has the same figures, and leaves out only those that are zero.
 
 ### Where the proofs stop
-- Apart from the one about dialogs, they're about what the server's functions return and save, in calls that don't panic. They take Stet's store, sign-in and page runtime on trust.
+- Apart from the one about dialogs, they're about what the server's functions return and save, in calls that don't panic. They take Stet's store, sign-in and page runtime on trust, and with them that a refused change saves nothing.
 - The proofs of privacy don't see a refusal by the store's limits. That a full private list doesn't hinder a partner is only tested.
 - The proofs of privacy name each route, and a test fails if one is left out. It excuses the routes for accounts and passwords, and Stet's own, such as live updates.
 - They say nothing of timing. They take new ids as given. The compiler checks that those all come from src/ids.stet, which is tested to show only when each was made.
-- They take it as given which spellings are the same email address, and they go by the server's clock.
+- They take it as given which spellings are the same email address, and that rows with the same SHA-256 hash are the same row, and they go by the server's clock.
 - The rules about changes don't vouch for rows that an earlier build saved.
 
 ## What's only tested
-- Everything that the page draws or sends, and the spreadsheet. src/phone.tests measures the screens at 390 pixels, with names of 40 wide letters.
+- Everything that the page draws or sends, and the spreadsheet. src/phone.tests measures the screens at 390 pixels, with names of 40 wide letters, and the preview and the dialogs about several with descriptions of 80 too.
+- Reading a bank's file, each row's starting tick and category, and that a good import is accepted.
+- That acting on several is accepted when nothing has changed, is refused if a rule has come into force, and leaves the same order and suggestions as acting on each in turn. src/several.tests plays both ways at random, and compares them.
 - That any address that can join can be invited, and that a lookalike of it isn't shown the invitation.
-- That a fair move is accepted, that a signature or a repayment is saved at all, and that a signed rule does settle what it covers. src/routes.tests plays random moves against a plain model. It also covers taking turns, the limits on a repayment, and undoing one in time.
+- That a fair move is accepted, that a signature or a repayment is saved at all, and that a signed rule does settle what it covers. src/routes.tests plays random moves against a plain model. It also covers taking turns, the limits on a repayment, and undoing one in time. That a buyer can't use up the steps that their partner needs to question a purchase is only tested too.
 - Which rule is suggested, and how the saved offers, conversations and rules are listed for each partner.
 - That your private list leaves out none of your purchases, and has no hint of anyone else's, such as a count.
-- That headers, ids, live updates and the routes for accounts give away no private purchase. The tests hide an added, an edited and a deleted one, and one that was taken back, while a rule would cover them. Setting a password by a mailed link is only tried with an added one, and for a stranger's account.
+- That headers, ids, live updates and the routes for accounts give away no private purchase. The tests hide an added, an imported, an edited and a deleted one, and one that was taken back, while a rule would cover them. Setting a password by a mailed link is only tried with an added one, and for a stranger's account.
 - That one household can't read another's rules or repayments by any other query, or an invitation to someone else.
-- Old screens, two people acting at once, lost replies and crashes. test/five_years.sh runs 3,000 purchases through the built server, and test/full_list.sh fills a private list. slow/full_records.sh, which is run by hand, fills a household's records.
+- Old screens, two people acting at once, lost replies and crashes. test/five_years.sh runs 3,000 purchases through the built server, test/full_list.sh fills a private list, and test/full_imports.sh imports 40,000 rows and puts 20,000 forward. slow/full_records.sh, which is run by hand, fills a household's records.
 
 ## What's checked as it runs
 The store refuses a write that would put someone in two households, give a category two rules at once, or go over the limits on rows in NOTES.md. It also checks the proved rules in src/state.stet again at each write, and a new build doesn't start unless every purchase and record is filed under its owner.
 
 ## Reading the code
-- share/ has money and splits, which both the server and the page use.
-- src/model/ has the negotiation, the suggestions and the month's figure, as plain functions.
+- share/ has money, splits and a statement's rows, which both the server and the page use.
+- src/model/ has the negotiation, the suggestions, the month's figure and an import's preview, as plain functions.
 - src/state.stet has the tables and the rules for every change, which src/consent.stet spells out. src/access.stet says who may see what. Most other files in src/ export what the page calls.
-- src/secrecy.stet, src/negotiation_spec.stet and src/statement_spec.stet never run. They say what's proved of privacy, of each move and of a month.
-- site/ is the page, which starts in site/src/app.stet.
+- src/secrecy.stet and the files that end in _spec.stet never run. They say what's proved of privacy, of each move, of several at once, of an import and of a month.
+- site/ is the page, which starts in site/src/app.stet. site/src/bank_file.stet reads a bank's file.
 
-The page uses Stet's look, data table, dialogs, menus, toasts, avatars, icons and relative times. It leaves out tabs, since each screen has an address of its own, and the combobox, since a select suits 14 fixed categories. It has no tooltips or shortcuts, since nearly every button has its words on it, and it's meant for a phone as much as a desk. The bars are drawn by hand, since Stet has no part for charts.
+The page uses Stet's look, data table, dialogs, menus, toasts, file button, avatars, icons and relative times. It leaves out tabs, since each screen has an address of its own, and the combobox, since a select suits 14 fixed categories. It has no tooltips or shortcuts, since nearly every button has its words on it, and it's meant for a phone as much as a desk. Offers stay cards, over the data table's search and selection. A file isn't uploaded, so it needs no queue, and the preview keeps its own ticks, since the table's would be cleared by its filter. The bars are drawn by hand, since Stet has no part for charts.
 
 ## Putting it online
 Stet's pages are experimental.
 
-Back up before upgrading from a build that kept no records, since it can't read this one's data. This build reads all of its data, but can't tell which purchases it had taken back, or who recorded its repayments. So those purchases count as new, and those repayments, once confirmed, are only their sender's to remove.
+Back up before upgrading, since a build from before imports can't read this one's data. This build reads all of theirs. If it's from a build that kept no records, it can't tell which purchases that had taken back, or who recorded its repayments. So those purchases count as new, and those repayments, once confirmed, are only their sender's to remove.
 
 For a hosting service, run `stet release --verify --target x86_64-linux-gnu` and then `stet deploy docker`, which adds a Dockerfile and out/backup. Ship everything in out/, and give it these settings. `stet doc DEPLOY BACKUPS` has the rest.
 - HOST=0.0.0.0 serves other machines, and PORT is 8080 by default. HOSTS lists the names that people call it by, separated by commas, such as notes.example.com or a router's nas.lan or nas.fritz.box. The server refuses any other, apart from an address or a local name such as localhost.
