@@ -303,6 +303,37 @@ test "a file of 1,000 rows is imported, and a longer or larger one is refused"
   })
 }
 
+test "an import that wouldn't fit adds nothing, and its rows are still new"
+    with scenarios, test_tabs {
+  set_time_limit(10m)
+  play(() => {
+    ann = couple().0
+    ann.send(Server.imports.remember(usual_choices))
+    earlier = List.filled_by(19_998, i => TickedRow {
+      row: spent("Old {i}", 2.00),
+      category: :other,
+      times_imported: 0,
+    })
+
+    for file in earlier.chunks(1000) { ann.send(Server.imports.confirm(file)) }
+    tab = ann.open_tab("/private")
+    choose_file(tab, shops(3))
+    tab.click("Add privately")
+    expect tab.is_visible("Nothing was added, because you'd have over 20,000 private purchases.")
+    tab.click("Cancel")
+    expect tab.is_visible("19,998 purchases, $39,996.00")
+
+    // The server stops short a query this long if it comes with a page's save, and the page asks
+    // again. A scene takes that for a failure, so the rest is done without the page.
+    tab.close()
+    ann.send(Server.purchases.delete(Seen.of(ann.send(Server.purchases.list())[0])))
+    rows = List.filled_by(3, i => spent("Shop {i}", 1.00, on: "2027-02-03"))
+    expect previewed(ann, rows) == ["other", "other", "other"]
+    import_all(ann, rows)
+    expect private_titles(ann).size == 20_000
+  })
+}
+
 test "nothing is imported twice from a second tab, or after a lost reply"
     with scenarios, test_tabs {
   play(() => {

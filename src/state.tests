@@ -613,5 +613,6 @@ test "nobody imports over 40,000 rows, and that doesn't hinder their partner" {
   expect allows(before, "ann", db => db.imported.put(("ann", "tea"), 2))
   expect broken_rule(before, "ann", db => db.imported.put(("ann", "tea"), 3))?.contains("40,000")
     == true
+  expect not allows(before, "ann", db => db.imported.put(("ann", "coffee"), 40_001))
   expect allows(before, "bo", db => db.imported.put(("bo", "tea"), 3))
 }
