@@ -1,9 +1,7 @@
 # Notes
 
 ## Open questions
-The brief doesn't settle these. Each says what the app does today.
-
-- **Should two accounts' statements be told apart?** They aren't. If two of my cards each have a 3.50 coffee with the same description on one day, the second file shows it as already imported, and I have to type it in. One set of choices is remembered too, so I make them again when I change banks.
+There are none.
 
 ## Rules that always hold
 
@@ -37,6 +35,12 @@ The brief doesn't settle these. Each says what the app does today.
 17. No row is imported twice, even from two tabs at once or after a lost reply. An import adds all of its ticked rows or none.
 18. Acting on several purchases does just what acting on each in turn would, on the terms that I was shown, or does nothing.
 
+### Possible repeats
+A private purchase of mine, or a new row in my preview, is a **possible repeat** if my partner has put forward a purchase with its date and price. The description and category don't matter, nor whether we've agreed on it. By rule 1, what my partner keeps private marks nothing.
+
+19. A warning never changes a purchase, a share or a month's figure, and never stops a move, even if it comes or goes while a dialog is open.
+20. The preview, the private list and both dialogs for putting forward agree on what's a possible repeat.
+
 ## Other rules that a user would notice
 - An invitation isn't mailed. It's shown to whoever signs in with that address. Each person has one out at a time.
 - Any address that can join can be invited. As in signing in, É and é are the same letter, but é and e aren't.
@@ -63,12 +67,14 @@ The brief doesn't settle these. Each says what the app does today.
 - Either partner can decline a suggestion, withdraw their signature before the other signs, or end a rule, and both read which it was. What it settled stays settled, and it takes three new agreements for that split to be suggested again.
 - A purchase belongs to the month of its date, whenever it's agreed. So a late agreement can unsettle a month. A debt doesn't carry into the next month.
 - A repayment is for one month, and for no more than is owed. A month has one unconfirmed repayment at a time.
+- On a narrow screen, a passing message, such as the one after an import, is hidden while a dialog is open.
 
 ### Importing
 - A preview shows each row as new, already imported, not spending (money in, zero or blank) or unusable, with its line and the reason. README.md says which files, dates and amounts can be read.
 - A description is trimmed and cut to 80 characters. Otherwise a typed purchase's rules apply, and nothing is rounded.
 - A row is already imported if I've imported one with that date, amount and description, in the same case, whatever has since become of it. Identical rows are counted: if the file has three and I've imported two, the last is new. Unticked rows aren't remembered.
-- A new row starts ticked, unless I have a purchase with its date and price, private or put forward. It starts in the category of my latest-dated purchase with its description, ignoring case, or else in Other. My partner's purchases play no part in either.
+- A new row starts ticked, unless I have a purchase with its date and price, private or put forward, or it's a possible repeat. It then names my purchase, or else my partner and theirs. That goes by what we had when the rows were shown.
+- A new row starts in the category of my latest-dated purchase with its description, ignoring case, or else in Other. My partner's purchases play no part in that.
 - If a row like a ticked one has been imported since the preview, nothing is added, and I'm shown the rows afresh.
 - My choices of columns and formats are remembered with my account once they've been previewed, even if I import nothing. A column is remembered by its heading, so I'm asked again if a file doesn't have it.
 
@@ -77,3 +83,9 @@ The brief doesn't settle these. Each says what the app does today.
 - Those that a rule in force can settle go forward at its split, and the rest at one percentage that I choose, with no note.
 - A dialog keeps the terms that it opened with. If a listed purchase, offer or rule has changed since, a rule has come into force for one, or a limit would be passed, nothing is done and I'm told why.
 - Offers are listed, and accepted, in the order that they were put forward. So of those that are accepted together, the last is the one agreed most recently.
+
+### Marks on possible repeats
+- My private list and both dialogs for putting forward mark each possible repeat with my partner's name and their description, and keep up with changes. If several of theirs match, any one is named, and one of theirs can mark several of mine.
+- A purchase that my partner has taken back marks nothing, even if it left a record.
+- The dialog for several says how many are possible repeats, above its list.
+- A filter on my private list finds just the possible repeats. While it's on, a purchase that loses its mark is no longer ticked.

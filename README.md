@@ -15,6 +15,7 @@ Choose your bank's file on the Private screen. It's read in your browser, and th
 - **An amount** is from 0.01 to 1,000,000, with a decimal point or comma, and any sign in front. It may have thousands separators where they belong, as in 1,234.50, 1.234,50, 1 234,50, 1'234.50 or 1,23,456.50. Nothing is rounded, so 1.005 is unusable, and so is an amount with a currency symbol or brackets.
 - **A description** is trimmed and cut to 80 characters, and can't be blank.
 - **An import is refused** if you'd have over 20,000 private purchases, or have imported over 40,000 rows in all. Deleting a purchase doesn't make its row new again, or give back any of the 40,000.
+- **Your own cards aren't told apart.** If two of them each have a 3.50 coffee with the same description on one day, the second file shows it as already imported, and you have to type it in. One set of choices is remembered too, so you make them again when you change banks.
 
 ## What it doesn't protect you from
 - **Anyone may join.** Each account is limited, but a script with several of them, or with long conversations on many purchases, can fill the server and stop everyone from saving.
