@@ -6,6 +6,7 @@ import ../share/purchase { Category, Purchase }
 import ./access
 import ./ids
 import ./imports_spec
+import ./model/expense
 import ./model/imported { Standing, fingerprint }
 import ./model/private_purchase { PrivatePurchase }
 import ./purchases
@@ -23,11 +24,11 @@ export mutation remember(user: User, edit db: State, choices: Choices) {
 export query preview(user: User, db: State, now: Now, rows: FileRows<BankRow>) -> List<Standing> {
   viewer = access.viewer(db, user)
   private = access.purchases(db, user).map(((_, own)) => own.purchase)
-  put_forward = access.expenses(db, viewer)
-    .filter(((_, saved)) => saved.buyer == viewer.side)
-    .map(((_, saved)) => saved.purchase)
+  shared = access.expenses(db, viewer)
+  owned = private + expense.paid_by(viewer.side, shared)
+  partners = expense.paid_by(viewer.side.other(), shared)
   counted = rows.map(row => (row, access.times_imported(db, user, row)))
-  without_bad_dates(rows, imported.standings(counted, private + put_forward), now)
+  without_bad_dates(rows, imported.standings(counted, owned, partners), now)
 }
 
 fn without_bad_dates(

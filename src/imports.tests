@@ -7,7 +7,7 @@ import ../share/money { Price }
 import ./account { joined }
 import ./main { play }
 import ./model/imported { NewRow }
-import ./negotiation { latest, offer }
+import ./negotiation { agree_to, latest, offer }
 import ./pairing { couple }
 import ./purchases { bought }
 import ./several { add_all, february_balance, private_titles }
@@ -41,7 +41,9 @@ pub fn import_all(person: TestClient, rows: [BankRow]) {
 
 fn previewed(person: TestClient, rows: [BankRow]) -> List<Text> {
   person.send(Server.imports.preview(rows)).map(standing => match standing {
-    :new(NewRow { category, lookalike: some(title), .. }) => "{category.name}, like {title}"
+    :new(NewRow { category, lookalike: some(:mine(title)), .. }) => "{category.name}, like {title}"
+    :new(NewRow { category, lookalike: some(:partners(title)), .. }) =>
+      "{category.name}, repeats {title}"
     :new(NewRow { category, .. }) => "{category.name}"
     :already_imported => "imported"
     :unusable(reason) => reason
@@ -55,11 +57,12 @@ test "a row stays imported whatever becomes of its purchase, and only for whoeve
     coffee = spent("Coffee", 3.50)
     import_all(ann, [coffee])
     own = copy ann.send(Server.purchases.list())[0]
-    match each("edited", "deleted", "put forward", "taken back") {
+    fate = each("edited", "deleted", "put forward", "taken back")
+    match fate {
       "edited" =>
         _ = ann.send(Server.purchases.update(own.id, Edit.of(own.purchase, bought("Tea", 4.00))))
       "deleted" => ann.send(Server.purchases.delete(Seen.of(own)))
-      fate => {
+      else => {
         id = ann.send(Server.negotiation.put_forward(Seen.of(own), :percent(50), ""))
         if fate == "taken back" { ann.send(Server.negotiation.take_back(latest(ann, id))) }
       }
@@ -67,7 +70,8 @@ test "a row stays imported whatever becomes of its purchase, and only for whoeve
 
     kill()
     start([])
-    expect previewed(ann, [coffee]) == ["imported"] and previewed(bo, [coffee]) == ["other"]
+    for_bo = if fate == "put forward" { "other, repeats Coffee" } else { "other" }
+    expect previewed(ann, [coffee]) == ["imported"] and previewed(bo, [coffee]) == [for_bo]
     unlike = [spent("COFFEE", 3.50), spent("Coffee", 3.51), spent("Coffee", 3.50, on: "2027-02-05")]
     expect not previewed(ann, unlike).has("imported")
   })
@@ -85,7 +89,7 @@ test "identical rows are counted, and one that isn't ticked isn't remembered" wi
   })
 }
 
-test "a row's category and its lookalike come from one's own purchases, and never a partner's"
+test "a row's category comes from one's own purchases, and its lookalike is never a partner's secret"
     with scenarios {
   play(() => {
     (ann, bo) = couple()
@@ -103,7 +107,7 @@ test "a row's category and its lookalike come from one's own purchases, and neve
       spent("Ring", 900.00),
       spent("Club", 25.00),
     ]
-    expect previewed(ann, rows) == ["groceries", "health", "other", "other, like gym"]
+    expect previewed(ann, rows) == ["groceries", "health, repeats Gym", "other", "other, like gym"]
   })
 }
 
@@ -366,5 +370,66 @@ test "a preview that couldn't be fetched can be tried again" with scenarios, tes
     tab.set_network(:ok)
     tab.click(css(".import button", text: "Try again"))
     expect tab.is_visible("2 ticked, $2.00")
+  })
+}
+
+// ## Possible repeats
+
+pub const gas_statement = """
+  Date,Details,Amount
+  08/02/2027,BRITISH GAS DD,-60.00
+  09/02/2027,BRITISH GAS DD,-60.00
+  08/02/2027,Gas,-60.01
+  """
+
+pub const gas = bought("Gas", 60.00, :bills, on: "2027-02-08")
+pub const gas_mark = "Possible repeat: Bo put forward “Gas”, with the same date and price."
+
+pub fn open_preview(person: TestClient, contents: Str) -> BrowserTab {
+  person.send(Server.imports.remember(usual_choices))
+  tab = person.open_tab("/private")
+  choose_file(tab, contents)
+  tab
+}
+
+test "a row that a partner has put forward starts unticked and names theirs, agreed or not"
+    with scenarios, test_tabs {
+  play(() => {
+    (ann, bo) = couple_with_sixty_forty()
+    match each("accepted", "waiting", "countered", "settled by the rule") {
+      "accepted" => agree_to(ann, offer(bo, gas))
+      "waiting" => _ = offer(bo, gas)
+      "countered" =>
+        ann.send(Server.negotiation.counter(latest(ann, offer(bo, gas)), :percent(40), ""))
+      else => {
+        _ = offer(bo, Purchase { ..gas, category: :groceries }, :percent(40))
+        expect february_balance(ann) == -36.00
+      }
+    }
+
+    tab = open_preview(ann, gas_statement)
+    expect statuses(tab) == ["New Line 2. {gas_mark}", "New Line 3.", "New Line 4."]
+    expect [2, 3, 4].map(line => tab.is_checked("Import line {line}")) == [false, true, true]
+    expect [2, 3, 4].all(line => tab.value("Category of line {line}") == "other")
+    tab.click("Add privately")
+    expect tab.is_visible("2 purchases, $120.01") and not tab.screen().contains("Possible repeat:")
+
+    choose_file(tab, gas_statement)
+    expect statuses(tab)
+      == ["New Line 2. {gas_mark}", "Already imported Line 3.", "Already imported Line 4."]
+    expect not tab.is_checked("Import line 2")
+  })
+}
+
+test "a row that both partners have names one's own purchase" with scenarios, test_tabs {
+  play(() => {
+    (ann, bo) = couple()
+    _ = offer(bo, gas)
+    heating = Purchase { ..gas, title: "Heating" }
+    if each(true, false) { _ = add_all(ann, [heating]) } else { _ = offer(ann, heating) }
+    tab = open_preview(ann, gas_statement)
+    expect statuses(tab)[0]
+      == "New Line 2. You already have a purchase of $60.00 on that day: Heating."
+    expect not tab.is_checked("Import line 2")
   })
 }

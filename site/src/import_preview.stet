@@ -8,7 +8,7 @@ import ../../src/imports { TickedRow }
 import ../../src/model/imported { Standing }
 import ../../src/pairing { Home }
 import ./bank_cells { Reading }
-import ./words { cash }
+import ./words { cash, repeat_text }
 
 pub table Status   | label: Str {
   new              | "New"
@@ -47,7 +47,7 @@ pub fn Preview.of(home: Home, readings: [(PreviewRow, Reading)], standings: [Sta
       :unusable(reason) => preview.rows.push(PreviewRow { ..shown, status: :unusable, reason })
       :spending(row) => {
         read = PreviewRow { ..shown, date: locale.date(row.date), amount: cash(home, row.price) }
-        preview.add_spending(read, row, standings[answered])
+        preview.add_spending(home, read, row, standings[answered])
         answered += 1
       }
     }
@@ -56,14 +56,15 @@ pub fn Preview.of(home: Home, readings: [(PreviewRow, Reading)], standings: [Sta
   preview
 }
 
-fn Preview.add_spending(edit self, shown: PreviewRow, row: BankRow, standing: Standing) {
+fn Preview.add_spending(edit self, home: Home, shown: PreviewRow, row: BankRow, standing: Standing) {
   match standing {
     :already_imported => @rows.push(PreviewRow { ..shown, status: :already_imported })
     :unusable(reason) => @rows.push(PreviewRow { ..shown, status: :unusable, reason })
     :new(fresh) => {
-      reason = fresh.lookalike.map(
-        title => "You already have a purchase of {shown.amount} on that day: {title}."
-      )
+      reason = fresh.lookalike.map(lookalike => match lookalike {
+        :mine(title) => "You already have a purchase of {shown.amount} on that day: {title}."
+        :partners(title) => repeat_text(home, title)
+      })
       @rows.push(PreviewRow { ..shown, reason: reason else "" })
       @new[shown.line] = Candidate {
         row: TickedRow { row, category: fresh.category, times_imported: fresh.times_imported },

@@ -2,6 +2,7 @@
 import locale
 import time
 import ../../share/money { Money }
+import ../../share/purchase { Title }
 import ../../src/pairing { Home }
 import ../../src/standing_rules { MyTerms }
 
@@ -18,6 +19,11 @@ pub fn direction(home: Home, balance: Money) -> Text {
 // The subject of a sentence.
 pub fn who(home: Home, is_me: Bool) -> Text {
   if is_me { "You" } else { home.partner_name }
+}
+
+// `theirs` describes the partner's purchase that has the same date and price.
+pub fn repeat_text(home: Home, theirs: Title) -> Text {
+  "Possible repeat: {home.partner_name} put forward “{theirs}”, with the same date and price."
 }
 
 pub fn terms_text(home: Home, terms: MyTerms) -> Text {

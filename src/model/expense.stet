@@ -35,6 +35,11 @@ pub data Expense {
 
 pub fn Expense.month(self) -> time.YearMonth { @purchase.date.year_month() }
 
+// The purchases that one partner has put forward, whether or not they're agreed.
+pub fn paid_by(buyer: Side, shared: [(Text, Expense)]) -> List<Purchase> {
+  shared.filter(((_, saved)) => saved.buyer == buyer).map(((_, saved)) => saved.purchase)
+}
+
 pub fn proposed(purchase: Purchase, buyer: Side, part: Split, note: Note, now: Moment) -> Expense {
   require part.fits(purchase.price)
 

@@ -4,6 +4,7 @@ import sha256
 import unicode
 import ../../share/bank { BankRow }
 import ../../share/purchase { Category, Purchase, Title }
+import ./lookalikes { Lookalikes }
 
 // Rows that have the same date, amount and description have the same fingerprint. It's a hash, so
 // that the description of a deleted purchase isn't kept.
@@ -11,14 +12,17 @@ pub fn fingerprint(row: BankRow) -> Text {
   codec.hex(sha256.sha256("{row.date} {row.price} {row.title}"))
 }
 
-// `lookalike` names a purchase that has this row's date and price. `times_imported` counts the rows
-// just like it that have been imported.
-pub data NewRow { category: Category, lookalike: Title?, times_imported: Size }
+// Names a purchase that has a row's date and price. If it's a partner's, that's a possible repeat.
+pub type Lookalike = mine(Title) | partners(Title)
+
+// `times_imported` counts the rows just like this one that have been imported.
+pub data NewRow { category: Category, lookalike: Lookalike?, times_imported: Size }
 
 pub type Standing = new(NewRow) | already_imported | unusable(reason: Text)
 
-// Each row comes with how many like it have been imported. `owned` is all that the user has bought.
-pub fn standings(rows: [(BankRow, Size)], owned: [Purchase]) -> List<Standing> {
+// Each row comes with how many like it have been imported. `owned` is all that the user has bought,
+// and `partners` is all that their partner has put forward.
+pub fn standings(rows: [(BankRow, Size)], owned: [Purchase], partners: [Purchase]) -> List<Standing> {
   claim result.size == rows.size
 
   // Of identical rows, as many as have been imported come first, and the rest are new.
@@ -26,7 +30,7 @@ pub fn standings(rows: [(BankRow, Size)], owned: [Purchase]) -> List<Standing> {
 
   by_date = owned.sorted_by(it => it.date)
   categories = Map.of(by_date, it => (ignoring_case(it.title), it.category))
-  lookalikes = Map.of(by_date, it => ((it.date, it.price.units), copy it.title))
+  (mine, theirs) = (Lookalikes.among(by_date), Lookalikes.among(partners))
 
   var seen = Map<BankRow, Int>(), found = List<Standing>()
   for at, counted in rows {
@@ -45,7 +49,7 @@ pub fn standings(rows: [(BankRow, Size)], owned: [Purchase]) -> List<Standing> {
       } else {
         :new(NewRow {
           category: categories.get(ignoring_case(row.title)) else :other,
-          lookalike: lookalikes.get((row.date, row.price.units)),
+          lookalike: lookalike(row, mine, theirs),
           times_imported,
         })
       }
@@ -53,6 +57,11 @@ pub fn standings(rows: [(BankRow, Size)], owned: [Purchase]) -> List<Standing> {
   }
 
   found
+}
+
+fn lookalike(row: BankRow, mine: Lookalikes, theirs: Lookalikes) -> Lookalike? {
+  if mine.title_of(row.date, row.price) is some(title) { return Lookalike.mine(title) }
+  Lookalike.partners(try theirs.title_of(row.date, row.price))
 }
 
 spec fn is_counted(
