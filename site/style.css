@@ -146,3 +146,6 @@ form:has(> .listed) > :not(.listed) { flex: none; margin-block: 0 }
 .preview td label { display: flex; gap: 0.6rem; align-items: center; font-weight: inherit }
 .preview td label input { flex: none }
 .preview :is(.wrap, .as-written, .row-status) { white-space: normal; overflow-wrap: anywhere }
+
+/* Possible repeats */
+.repeat { display: block }

@@ -10,6 +10,7 @@ import ./negotiation
 import ./pairing
 import ./purchases
 import ./repayments
+import ./repeats
 import ./reset
 import ./several
 import ./shared
@@ -33,6 +34,7 @@ pub fn add(edit router: backend.Router) {
   pairing.add_routes(edit router)
   purchases.add_routes(edit router)
   repayments.add_routes(edit router)
+  repeats.add_routes(edit router)
   reset.add_routes(edit router)
   several.add_routes(edit router)
   shared.add_routes(edit router)

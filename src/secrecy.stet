@@ -22,6 +22,7 @@ import ./negotiation
 import ./pairing { ReceivedInvitation }
 import ./purchases { OwnPurchase }
 import ./repayments
+import ./repeats
 import ./several { Listed, ListedOffer }
 import ./shared { Version }
 import ./standing_rules { MyTerms, Rule }
@@ -49,7 +50,8 @@ pub type Verdict = ProofOnly<Bool>
 // ## Queries
 
 // Replace everybody's secrets with any others, and each of these queries gives the same answer or
-// the same refusal. They're all but `purchases.list` and an import's, which show the caller's own.
+// the same refusal. They're all but `purchases.list`, `repeats.marks` and an import's, which show
+// the caller's own.
 pub fn hides_private_purchases(
   edit db: State,
   take others: Secrets,
@@ -271,6 +273,17 @@ pub fn set_aside(worlds: Worlds, user: User, seen: Seen<Rule>) -> Verdict fails 
   claim result
 
   worlds.agree_on((db, tx) => standing_rules.set_aside(user, edit db, edit tx, seen))
+}
+
+// ## Possible repeats
+
+// The marks only learn of private purchases from their caller's own list.
+pub fn mark_repeats(worlds: Worlds, user: User) -> Verdict fails nothing {
+  claim result
+
+  other = with_secrets(copy worlds.db, copy worlds.others)
+  if access.purchases(worlds.db, user) != access.purchases(other, user) { return proof_only(true) }
+  worlds.agree_on((db, _) => repeats.marks(user, db))
 }
 
 // ## What an import reads and remembers

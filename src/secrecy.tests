@@ -6,6 +6,7 @@ import ./main { play }
 import ./negotiation { agree_to, latest, offer }
 import ./pairing { couple }
 import ./purchases { bought }
+import ./repeats
 import ./several { as_shown, waiting_for }
 import ./standing_rules { sign_grocery_rule }
 
@@ -105,8 +106,9 @@ test "a partner can't tell what's done to a private purchase, even one that a ru
     _ = bo.post_call(Server.several.put_forward(as_shown(bo, [ring]), 40))
     id = offer(bo, ring.purchase, :percent(40))
 
-    // He also imports the row that she may have.
+    // He also imports the row that she may have, and looks for a mark on it.
     import_all(bo, [caviar_row, caviar_row])
+    _ = bo.send(Server.repeats.marks())
 
     // The test can only try a write that it has seen work.
     ann.send(Server.negotiation.counter(latest(ann, id), :percent(50), ""))

@@ -5,8 +5,10 @@ import extra/data_table
 import widgets/dialog
 import widgets/menus
 import widgets/toasts
+import ../../share/purchase { Title }
 import ../../src/pairing { Home }
 import ../../src/purchases { OwnPurchase }
+import ../../src/repeats
 import ../../src/several { Listed }
 import ../../src/standing_rules { Rule }
 import ./import_statement { ImportButton, ImportStatement, OpenedFile }
@@ -14,6 +16,7 @@ import ./purchase_forms { NewPurchaseForm, PurchaseEditor }
 import ./purchase_table { PurchaseCell, PurchaseFilters, PurchaseFooter, purchase_columns }
 import ./put_forward { PutForward }
 import ./put_several_forward { PutSeveralForward, with_rules }
+import ./repeat_mark { RepeatMark }
 import ./shell { Shell }
 import ./tick_bar { TickBar }
 import ./words { cash }
@@ -21,6 +24,7 @@ import ./words { cash }
 view PrivateScreen() at "/private" in Shell {
   live home = await Server.pairing.home()
   live mine = await Server.purchases.list()
+  live marks = await Server.repeats.marks()
   live rules = await Server.standing_rules.list()
   var offered_id = ""
   var just_added: OwnPurchase? = none
@@ -61,7 +65,7 @@ view PrivateScreen() at "/private" in Shell {
         "You have no private purchases. Add one above, and then decide whether to share it."
       </p>
     } else {
-      <PrivateTable home={@home} mine={@mine} in_force={@rules.in_force} on.offer={offer(value)}/>
+      <PrivateTable home={@home} mine={@mine} marks={@marks} in_force={@rules.in_force} on.offer={offer(value)}/>
     }
   }
   if @mine.first_where(own => own.id == @offered_id) is some(own) {
@@ -75,7 +79,7 @@ view PrivateScreen() at "/private" in Shell {
   }
 }
 
-view PrivateTable(home: Home, mine: List<OwnPurchase>, in_force: List<Rule>, on.offer: Text) {
+view PrivateTable(home: Home, mine: List<OwnPurchase>, marks: Map<Text, Title>, in_force: List<Rule>, on.offer: Text) {
   live columns = purchase_columns() + [data_table.actions_column("Actions", 190)]
   live table = data_table.table(
     mine,
@@ -121,6 +125,7 @@ view PrivateTable(home: Home, mine: List<OwnPurchase>, in_force: List<Rule>, on.
         <RowActions own={own} on.offer={on.offer(own.id)} on.change={@edited_id = own.id}/>
       } else {
         <PurchaseCell home={home} purchase={own.purchase} field={field}/>
+        if field == "purchase.title" { <RepeatMark home={home} theirs={marks.get(own.id)}/> }
       }
     }
   </data_table.Table>

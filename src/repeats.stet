@@ -1,0 +1,21 @@
+// Warns of private purchases that a partner may already have put forward. No move asks about this.
+import server/backend { User }
+import ../share/purchase { Title }
+import ./access
+import ./model/expense
+import ./model/lookalikes { Lookalikes }
+import ./state { State }
+
+// The partner's description for each possible repeat, by the id of the user's own purchase. These
+// aren't part of an OwnPurchase, since a move is refused if that has changed since it was shown.
+export query marks(user: User, db: State) -> Map<Text, Title> {
+  viewer = access.viewer(db, user)
+  theirs = Lookalikes.among(expense.paid_by(viewer.side.other(), access.expenses(db, viewer)))
+
+  var found = Map<Text, Title>()
+  for (id, own) in access.purchases(db, user) {
+    if theirs.title_of(own.purchase.date, own.purchase.price) is some(title) { found[id] = title }
+  }
+
+  found
+}
