@@ -5,8 +5,9 @@ import ./imports { gas, gas_mark, gas_statement, open_preview }
 import ./main { play }
 import ./negotiation { agree_to, latest, offer }
 import ./pairing { couple }
-import ./purchases { bought }
-import ./several { add_all }
+import ./purchases { add_by_form, bought }
+import ./several { add_all, private_titles, waiting_for }
+import ./standing_rules { couple_with_sixty_forty }
 
 const heating = Purchase { ..gas, title: "Heating" }
 
@@ -63,5 +64,53 @@ test "an imported repeat is marked, and the mark follows its date" with scenario
       tab.click("Save")
       expect marks_in_list(tab).size == count
     }
+  })
+}
+
+// ## The filter
+
+const filter = "Only possible repeats"
+
+test "the filter finds just the repeats, which can be deleted together" with scenarios, test_tabs {
+  play(() => {
+    (ann, bo) = couple_with_sixty_forty()
+    _ = offer(bo, bought("Cafe", 3.50, :eating_out, on: "2027-02-04"))
+    tab = ann.open_tab("/private")
+    for (title, price) in [("Coffee", "3.50"), ("Bus", "2"), ("Coffee", "3.50"), ("Bus", "2")] {
+      tab.type("When?", "2027-02-04")
+      add_by_form(tab, title, price)
+    }
+
+    mark = "Possible repeat: Bo put forward “Cafe”, with the same date and price."
+    expect marks_in_list(tab) == [mark, mark]
+    expect tab.texts(css("td:has(.repeat) .titled")) == ["Coffee", "Coffee"]
+    tab.click("Tick all 4")
+    tab.click(filter)
+    expect tab.is_visible("2 purchases, $7.00") and not tab.screen().contains("ticked")
+    tab.click("Tick all 2")
+    tab.click("Delete together")
+    tab.click("Delete 2 purchases")
+    expect tab.is_visible("0 purchases, $0.00")
+    tab.click(filter)
+    expect tab.is_visible("2 purchases, $4.00") and private_titles(ann) == ["Bus", "Bus"]
+    expect waiting_for(ann).map(it => it.title) == ["Cafe"]
+  })
+}
+
+test "a ticked purchase that leaves the filter isn't deleted with the rest"
+    with scenarios, test_tabs {
+  play(() => {
+    (ann, bo) = couple()
+    (id, _) = (offer(bo, gas), offer(bo, bought("Cafe", 3.50)))
+    _ = add_all(ann, [heating, bought("Coffee", 3.50)])
+    tab = ann.open_tab("/private")
+    tab.click(filter)
+    tab.click("Tick all 2")
+    bo.send(Server.negotiation.take_back(latest(bo, id)))
+    wait(2s)
+    expect tab.is_visible("1 ticked")
+    tab.click("Delete together")
+    tab.click("Delete 1 purchase")
+    expect private_titles(ann) == ["Heating"]
   })
 }

@@ -1,7 +1,7 @@
 // The purchases that only this person can see.
 import calls
 import icons { Icon }
-import extra/data_table
+import extra/data_table { Query }
 import widgets/dialog
 import widgets/menus
 import widgets/toasts
@@ -81,12 +81,20 @@ view PrivateScreen() at "/private" in Shell {
 
 view PrivateTable(home: Home, mine: List<OwnPurchase>, marks: Map<Text, Title>, in_force: List<Rule>, on.offer: Text) {
   live columns = purchase_columns() + [data_table.actions_column("Actions", 190)]
+  var query = Query {}
+  live only_repeats = not @query.filter_value("repeats").is_empty()
+
+  // The table isn't given the rest, so a purchase that loses its mark can't stay ticked unseen.
+  live rows = if @only_repeats { mine.filter(own => marks.has(own.id)) } else { mine }
   live table = data_table.table(
-    mine,
+    @rows,
     own => own.id,
     @columns,
+    @query,
     default_sort: "-purchase.date",
     selectable: true,
+    own_filters: ["repeats"],
+    on.query: @query = value,
   )
   live shown = @table.matching_rows()
   var edited_id = ""
@@ -107,6 +115,14 @@ view PrivateTable(home: Home, mine: List<OwnPurchase>, marks: Map<Text, Title>, 
   }
 
   <PurchaseFilters table={@table}>
+    <label>
+      <input
+        type="checkbox"
+        checked={@only_repeats}
+        on.change={@table.show(@query.with_filter_value("repeats", if checked { "only" } else { "" }))}
+      />
+      "Only possible repeats"
+    </label>
     total = @shown.sum(own => own.purchase.price)
     <p class="end muted">"{@shown.size.with_noun("purchase", "purchases")}, {cash(home, total)}"</p>
   </PurchaseFilters>
