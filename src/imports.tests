@@ -426,10 +426,13 @@ test "a row that both partners have names one's own purchase" with scenarios, te
     (ann, bo) = couple()
     _ = offer(bo, gas)
     heating = Purchase { ..gas, title: "Heating" }
-    if each(true, false) { _ = add_all(ann, [heating]) } else { _ = offer(ann, heating) }
+    is_private = each(true, false)
+    if is_private { _ = add_all(ann, [heating]) } else { _ = offer(ann, heating) }
     tab = open_preview(ann, gas_statement)
     expect statuses(tab)[0]
       == "New Line 2. You already have a purchase of $60.00 on that day: Heating."
     expect not tab.is_checked("Import line 2")
+    tab.click("Cancel")
+    expect tab.is_visible(gas_mark) == is_private
   })
 }

@@ -6,12 +6,14 @@ import ./main { play }
 import ./negotiation { agree_to, latest, offer }
 import ./pairing { couple }
 import ./purchases { add_by_form, bought }
-import ./several { add_all, private_titles, waiting_for }
+import ./several { add_all, february_balance, private_titles, waiting_for }
 import ./standing_rules { couple_with_sixty_forty }
+import ./agenda
 
 const heating = Purchase { ..gas, title: "Heating" }
 
 fn marks_in_list(tab: BrowserTab) -> List<Text> { tab.texts(css("td .repeat")) }
+fn marks_in_dialog(tab: BrowserTab) -> List<Text> { tab.texts(css("dialog .repeat")) }
 
 test "nothing is marked by one's own purchase, a partner's secret, a record or another household's"
     with scenarios {
@@ -49,7 +51,8 @@ test "a mark comes and goes with the partner's purchase, without a reload"
   })
 }
 
-test "an imported repeat is marked, and the mark follows its date" with scenarios, test_tabs {
+test "an imported repeat is marked while its date matches, and can still be put forward"
+    with scenarios, test_tabs {
   play(() => {
     (ann, bo) = couple()
     agree_to(ann, offer(bo, gas))
@@ -64,6 +67,15 @@ test "an imported repeat is marked, and the mark follows its date" with scenario
       tab.click("Save")
       expect marks_in_list(tab).size == count
     }
+
+    expect february_balance(ann) == -30.00
+    tab.click("Put forward BRITISH GAS DD")
+    expect marks_in_dialog(tab) == [gas_mark]
+    tab.click("Send to Bo")
+    agree_to(bo, waiting_for(bo)[0].version.id)
+    tab.visit("/months/2027-02")
+    expect february_balance(ann) == 0 and tab.is_visible("You're even")
+    expect tab.texts(css("td a")).sorted() == ["BRITISH GAS DD", "Gas"]
   })
 }
 
@@ -112,5 +124,62 @@ test "a ticked purchase that leaves the filter isn't deleted with the rest"
     tab.click("Delete together")
     tab.click("Delete 1 purchase")
     expect private_titles(ann) == ["Heating"]
+  })
+}
+
+// ## The dialogs
+
+test "the dialog for several marks and counts the repeats, and a rule settles one as usual"
+    with scenarios, test_tabs {
+  play(() => {
+    (ann, bo) = couple_with_sixty_forty()
+    _ = offer(bo, bought("Supermarket", 84.37, on: "2027-02-03"), :percent(40))
+    expect february_balance(ann) == -50.62
+    market = bought("Market", 84.37, on: "2027-02-03")
+    _ = add_all(ann, [
+      market,
+      bought("Lamp", 80.00, :home, on: "2027-02-09"),
+      Purchase { ..market, title: "Unticked" },
+    ])
+    tab = ann.open_tab("/private")
+    for title in ["Market", "Lamp"] { tab.click("Select {title}") }
+    tab.click("Put forward together")
+    expect tab.texts(css(".listed :is(h3, .status, .repeat)")) == [
+      "Lamp",
+      "Waits for Bo",
+      "Market",
+      "Counts at once, by your rule",
+      "Possible repeat: Bo put forward “Supermarket”, with the same date and price.",
+    ]
+    expect tab.texts(css("dialog form > .warning")) == ["1 is a possible repeat."]
+    tab.click("Send to Bo")
+    expect february_balance(ann) == -16.88 and waiting_for(bo).map(it => it.title) == ["Lamp"]
+  })
+}
+
+test "a mark that comes or goes while a dialog is open doesn't stop the send"
+    with scenarios, test_tabs {
+  play(() => {
+    (ann, bo) = couple()
+    _ = add_all(ann, [heating])
+    earlier = if each(true, false) { some(offer(bo, gas)) } else { none }
+    tab = ann.open_tab("/private")
+    tab.click("Select Heating")
+    tab.click(each("Put forward Heating", "Put forward together"))
+    tab.type("Your percentage", "25")
+    match earlier {
+      some(id) => bo.send(Server.negotiation.take_back(latest(bo, id)))
+      none => _ = offer(bo, gas)
+    }
+
+    // She sends before the page has heard, or after.
+    if each(true, false) {
+      expect becomes_true(2s, () => marks_in_dialog(tab).is_empty() == (earlier is not none))
+      expect tab.has_text(css("dialog"), "ossible repeat") == (earlier is none)
+    }
+
+    tab.click("Send to Bo")
+    expect tab.count(css("dialog")) == 0 and private_titles(ann).is_empty()
+    expect bo.send(Server.agenda.current()).my_turn.map(it => it.offer?.division.mine) == [45.00]
   })
 }

@@ -73,6 +73,7 @@ view PrivateScreen() at "/private" in Shell {
       key={own.id}
       home={@home}
       own={own}
+      mark={@marks.get(own.id)}
       in_force={@rules.in_force}
       on.close={@offered_id = ""}
     />
@@ -151,7 +152,7 @@ view PrivateTable(home: Home, mine: List<OwnPurchase>, marks: Map<Text, Title>, 
     <PurchaseEditor own={own} on.close={@edited_id = ""}/>
   }
   if not @going_forward.is_empty() {
-    <PutSeveralForward home={home} listed={@going_forward} on.close={@going_forward = []}/>
+    <PutSeveralForward home={home} listed={@going_forward} marks={marks} on.close={@going_forward = []}/>
   }
 }
 

@@ -1,14 +1,15 @@
 // The dialog that shares a private purchase.
 import calls
 import widgets/toasts
+import ../../share/purchase { Title }
 import ../../src/negotiation
 import ../../src/pairing { Home }
 import ../../src/purchases { OwnPurchase }
 import ../../src/standing_rules { Rule }
 import ./split_dialog { Proposal, SplitDialog }
-import ./words { terms_text }
+import ./words { repeat_text, terms_text }
 
-pub view PutForward(home: Home, own: OwnPurchase, in_force: List<Rule>, on.close) {
+pub view PutForward(home: Home, own: OwnPurchase, mark: Title?, in_force: List<Rule>, on.close) {
   live decision = calls.deciding_on(own)
   live terms = in_force.first_where(rule => rule.terms.category == own.purchase.category)?.terms
 
@@ -26,6 +27,9 @@ pub view PutForward(home: Home, own: OwnPurchase, in_force: List<Rule>, on.close
     on.send={await send(value)}
     on.close={on.close()}
   >
+    if mark is some(theirs) {
+      <p class="alert warning repeat" role="status">{repeat_text(home, theirs)}</p>
+    }
     if own.was_taken_back {
       <p class="alert">
         "You took this back, so no standing rule applies to it. It goes forward as an ordinary offer, and waits for {home.partner_name}."

@@ -1,6 +1,7 @@
 // The dialog that shares several private purchases.
 import widgets/dialog
 import widgets/toasts
+import ../../share/purchase { Title }
 import ../../share/split { Division, Percent, divide }
 import ../../src/pairing { Home }
 import ../../src/purchases { OwnPurchase }
@@ -8,6 +9,7 @@ import ../../src/several { Listed }
 import ../../src/standing_rules { Rule }
 import ./listed_terms { ListedTerms, Totals }
 import ./percent_picker { PercentFields, PercentPresets }
+import ./repeat_mark { RepeatMark }
 import ./words { cash }
 
 pub fn with_rules(ticked: [OwnPurchase], in_force: [Rule]) -> List<Listed> {
@@ -22,10 +24,12 @@ fn division(item: Listed, chosen: Percent) -> Division {
 }
 
 // `listed` stays as it was when the dialog opened, and the server refuses it if it's out of date.
-pub view PutSeveralForward(home: Home, listed: List<Listed>, on.close) {
+// `marks` keeps up with changes, and isn't sent.
+pub view PutSeveralForward(home: Home, listed: List<Listed>, marks: Map<Text, Title>, on.close) {
   var percent: Percent? = 50
   live count = listed.size.with_noun("purchase", "purchases")
   live by_rule = listed.filter(item => item.rule is not none)
+  live repeat_count = listed.count(item => marks.has(item.own.id))
 
   fn send() {
     chosen = @percent else return
@@ -38,6 +42,11 @@ pub view PutSeveralForward(home: Home, listed: List<Listed>, on.close) {
   <dialog.Dialog aria-label="Put forward together" class="split-dialog" on.close={on.close()}>
     <form on.submit={await send()}>
       <h2>"Put forward {@count}"</h2>
+      if @repeat_count > 0 {
+        <p class="alert warning" role="status">
+          "{@repeat_count.with_noun("is a possible repeat", "are possible repeats")}."
+        </p>
+      }
       if @by_rule.size < listed.size {
         <p class="muted">"Choose a split for those that no standing rule settles."</p>
         <PercentPresets home={home} chosen={@percent} on.choose={@percent = value}/>
@@ -52,6 +61,7 @@ pub view PutSeveralForward(home: Home, listed: List<Listed>, on.close) {
               division={division(item, percent)}
             >
               <p class="status" class.success={item.rule is not none}>{fate(home, item)}</p>
+              <RepeatMark home={home} theirs={marks.get(item.own.id)}/>
             </ListedTerms>
           }
         </ul>
