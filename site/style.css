@@ -148,4 +148,5 @@ form:has(> .listed) > :not(.listed) { flex: none; margin-block: 0 }
 .preview :is(.wrap, .as-written, .row-status) { white-space: normal; overflow-wrap: anywhere }
 
 /* Possible repeats */
-.repeat { display: block }
+small.repeat { display: block; margin-top: 0.2rem }
+form:has(> .listed) > .alert.warning { padding-block: 0.35rem }

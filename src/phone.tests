@@ -168,3 +168,42 @@ test "the longest descriptions and names fit in the preview, and in each dialog 
     expect_to_fit(bos_tab)
   })
 }
+
+test "the longest marks fit in the preview, the list and both dialogs" with scenarios, test_tabs {
+  set_time_limit(5m)
+  play(() => {
+    (ann, bo) = couple(name_pairs[1].0, name_pairs[1].1)
+    sign_sixty_forty(ann, bo)
+    long = "W".repeat(80)
+    _ = offer(bo, bought(long, 1_000_000))
+    ann.send(Server.imports.remember(usual_choices))
+    tab = open_phone(ann)
+    tab.visit("/private")
+    choose_file(tab, "Date,Details,Amount\n" + "01/03/2027,{long},-1000000\n".repeat(8))
+    expect tab.count(css("td small", showing: "Possible repeat")) == 8
+    expect_to_fit(tab)
+    for line in 2..=9 { tab.click("Import line {line}") }
+    tab.type("Category of line 2", "groceries")
+    tab.click("Add privately")
+
+    expect tab.count(css("td .repeat")) == 8
+    for width in [1280, 900, phone_width] {
+      tab.resize(width, 800)
+      boxes = tab.bounding_boxes(css("table, td, .repeat"))
+      expect boxes.all(it => it.x >= 0.0 and it.x + it.width <= F64(width))
+    }
+
+    expect_to_fit(tab)
+    tab.click(css("tbody tr:first-child .row-actions > .small:first-child"))
+    expect tab.count(css("dialog .repeat")) == 1
+    expect_to_fit(tab)
+    tab.click("Cancel")
+
+    tab.click("Tick all 8")
+    tab.click("Put forward together")
+    expect tab.count(css("dialog .repeat")) == 8
+    expect_to_fit(tab)
+    count = tab.bounding_box(css("dialog p", text: "8 are possible repeats."))
+    expect count.y >= 0.0 and count.y + count.height <= tab.bounding_box(css(".listed")).y
+  })
+}
