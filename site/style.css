@@ -150,3 +150,6 @@ form:has(> .listed) > :not(.listed) { flex: none; margin-block: 0 }
 /* Possible repeats */
 small.repeat { display: block; margin-top: 0.2rem }
 form:has(> .listed) > .alert.warning { padding-block: 0.35rem }
+
+/* Toasts are drawn over a dialog, and in a window this narrow they can reach its buttons. */
+@media (width < 80rem) { body:has(dialog[open]) .toasts { display: none } }

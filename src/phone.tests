@@ -3,7 +3,7 @@ import calls { Seen }
 import test_tabs { BrowserTab, css }
 import server/scenarios { TestClient }
 import ./account { joined }
-import ./imports { choose_file, february, usual_choices }
+import ./imports { choose_file, february, open_preview, usual_choices }
 import ./main { play }
 import ./months { march_balance }
 import ./negotiation { agree_to, latest, offer }
@@ -11,7 +11,9 @@ import ./pairing { couple, send_invitation }
 import ./purchases { bought }
 import ./repayments { repaying }
 import ./several { add_all }
-import ./standing_rules { couple_with_rule, rules_of, sign_grocery_rule, sign_sixty_forty }
+import ./standing_rules {
+  couple_with_rule, couple_with_sixty_forty, rules_of, sign_grocery_rule, sign_sixty_forty,
+}
 import ./agenda
 
 const phone_width = 390
@@ -205,5 +207,34 @@ test "the longest marks fit in the preview, the list and both dialogs" with scen
     expect_to_fit(tab)
     count = tab.bounding_box(css("dialog p", text: "8 are possible repeats."))
     expect count.y >= 0.0 and count.y + count.height <= tab.bounding_box(css(".listed")).y
+  })
+}
+
+test "the message that follows an import doesn't cover the next dialog" with scenarios, test_tabs {
+  set_time_limit(5m)
+  play(() => {
+    (ann, bo) = couple_with_sixty_forty()
+    _ = offer(bo, bought("Rent", 1200.00, on: "2027-02-06"))
+    tab = open_preview(ann, february)
+    tab.resize(phone_width, 800)
+    tab.click("Import line 6")
+    tab.type("Category of line 2", "groceries")
+    tab.click("Add privately")
+    message = "4 purchases are saved privately."
+    expect tab.is_visible(message)
+
+    tab.click("Tick all 4")
+    for button in ["Put forward together", "Delete together", "Put forward Rent, February"] {
+      tab.click(button)
+      expect tab.bounding_boxes(css("dialog button")).all(it => it.y + it.height <= 800.0)
+      expect not tab.is_visible(message)
+      tab.click("Cancel")
+    }
+
+    // It was still due to be showing, so the dialogs weren't clear just because it had gone.
+    expect tab.is_visible(message)
+    tab.click("Put forward together")
+    tab.click("Send to Bo")
+    expect tab.is_visible("Bo can now see 4 purchases.")
   })
 }
