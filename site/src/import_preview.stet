@@ -56,7 +56,13 @@ pub fn Preview.of(home: Home, readings: [(PreviewRow, Reading)], standings: [Sta
   preview
 }
 
-fn Preview.add_spending(edit self, home: Home, shown: PreviewRow, row: BankRow, standing: Standing) {
+fn Preview.add_spending(
+  edit self,
+  home: Home,
+  shown: PreviewRow,
+  row: BankRow,
+  standing: Standing,
+) {
   match standing {
     :already_imported => @rows.push(PreviewRow { ..shown, status: :already_imported })
     :unusable(reason) => @rows.push(PreviewRow { ..shown, status: :unusable, reason })
@@ -65,6 +71,7 @@ fn Preview.add_spending(edit self, home: Home, shown: PreviewRow, row: BankRow, 
         :mine(title) => "You already have a purchase of {shown.amount} on that day: {title}."
         :partners(title) => repeat_text(home, title)
       })
+
       @rows.push(PreviewRow { ..shown, reason: reason else "" })
       @new[shown.line] = Candidate {
         row: TickedRow { row, category: fresh.category, times_imported: fresh.times_imported },

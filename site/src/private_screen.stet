@@ -65,7 +65,13 @@ view PrivateScreen() at "/private" in Shell {
         "You have no private purchases. Add one above, and then decide whether to share it."
       </p>
     } else {
-      <PrivateTable home={@home} mine={@mine} marks={@marks} in_force={@rules.in_force} on.offer={offer(value)}/>
+      <PrivateTable
+        home={@home}
+        mine={@mine}
+        marks={@marks}
+        in_force={@rules.in_force}
+        on.offer={offer(value)}
+      />
     }
   }
   if @mine.first_where(own => own.id == @offered_id) is some(own) {
@@ -80,7 +86,13 @@ view PrivateScreen() at "/private" in Shell {
   }
 }
 
-view PrivateTable(home: Home, mine: List<OwnPurchase>, marks: Map<Text, Title>, in_force: List<Rule>, on.offer: Text) {
+view PrivateTable(
+  home: Home,
+  mine: List<OwnPurchase>,
+  marks: Map<Text, Title>,
+  in_force: List<Rule>,
+  on.offer: Text,
+) {
   live columns = purchase_columns() + [data_table.actions_column("Actions", 190)]
   var query = Query {}
   live only_repeats = not @query.filter_value("repeats").is_empty()
@@ -120,7 +132,9 @@ view PrivateTable(home: Home, mine: List<OwnPurchase>, marks: Map<Text, Title>, 
       <input
         type="checkbox"
         checked={@only_repeats}
-        on.change={@table.show(@query.with_filter_value("repeats", if checked { "only" } else { "" }))}
+        on.change={@table.show(
+          @query.with_filter_value("repeats", if checked { "only" } else { "" })
+        )}
       />
       "Only possible repeats"
     </label>
@@ -152,7 +166,12 @@ view PrivateTable(home: Home, mine: List<OwnPurchase>, marks: Map<Text, Title>, 
     <PurchaseEditor own={own} on.close={@edited_id = ""}/>
   }
   if not @going_forward.is_empty() {
-    <PutSeveralForward home={home} listed={@going_forward} marks={marks} on.close={@going_forward = []}/>
+    <PutSeveralForward
+      home={home}
+      listed={@going_forward}
+      marks={marks}
+      on.close={@going_forward = []}
+    />
   }
 }
 

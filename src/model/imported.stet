@@ -22,7 +22,11 @@ pub type Standing = new(NewRow) | already_imported | unusable(reason: Text)
 
 // Each row comes with how many like it have been imported. `owned` is all that the user has bought,
 // and `partners` is all that their partner has put forward.
-pub fn standings(rows: [(BankRow, Size)], owned: [Purchase], partners: [Purchase]) -> List<Standing> {
+pub fn standings(
+  rows: [(BankRow, Size)],
+  owned: [Purchase],
+  partners: [Purchase],
+) -> List<Standing> {
   claim result.size == rows.size
 
   // Of identical rows, as many as have been imported come first, and the rest are new.
