@@ -36,7 +36,13 @@ fn without_bad_dates(
   take standings: List<Standing>,
   now: Moment,
 ) -> List<Standing> {
+  claim result.size == (old standings).size
+  claim every i, it in result { it is :unusable(_) or it == (old standings)[i] }
+
   for i, row in rows {
+    invariant standings.size == (old standings).size
+    invariant every at, it in standings { it is :unusable(_) or it == (old standings)[at] }
+
     purchases.check_date(row.date, now) catch refusal { standings[i] = :unusable(refusal.message) }
   }
 

@@ -14,11 +14,15 @@ import server/private_rows
 import server/saved_state
 import ./access
 import ./ids
+import ./imports
 import ./imports_spec  // so that a release proves it
 import ./model/expense
+import ./model/lookalikes
 import ./model/standing_rule
 import ./negotiation
 import ./negotiation_spec  // so that a release proves it
+import ./repeats
+import ./repeats_spec  // so that a release proves it
 import ./routes
 import ./secrecy  // so that a release proves it
 import ./several
@@ -36,6 +40,11 @@ claim never uses saved_state.Tx.new_id except [ids.new]
 // `State.rules` can tell who gave their consent, but not whether they asked to.
 claim never uses standing_rule.StandingRule.signed except [standing_rules.sign]
 claim never uses expense.Expense.accepted except [negotiation.accept, several.accept]
+
+// A possible repeat is only a warning, so no move and no figure may look for one.
+claim never uses lookalikes.Lookalikes.title_of except [imports.preview, repeats.marks]
+claim never uses repeats.marks except [repeats.add_routes]
+claim never uses imports.preview except [imports.add_routes]
 
 fn main() {
   system.private_file_modes()  // so that this machine's other users can't read what it saves

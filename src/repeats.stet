@@ -11,11 +11,7 @@ import ./state { State }
 export query marks(user: User, db: State) -> Map<Text, Title> {
   viewer = access.viewer(db, user)
   theirs = Lookalikes.among(expense.paid_by(viewer.side.other(), access.expenses(db, viewer)))
-
-  var found = Map<Text, Title>()
-  for (id, own) in access.purchases(db, user) {
-    if theirs.title_of(own.purchase.date, own.purchase.price) is some(title) { found[id] = title }
-  }
-
-  found
+  marked = access.purchases(db, user)
+    .filter_map(((id, own)) => (id, try theirs.title_of(own.purchase.date, own.purchase.price)))
+  Map.of(marked, it => it)
 }

@@ -4,7 +4,7 @@ import sha256
 import unicode
 import ../../share/bank { BankRow }
 import ../../share/purchase { Category, Purchase, Title }
-import ./lookalikes { Lookalikes }
+import ./lookalikes { Lookalikes, names_one }
 
 // Rows that have the same date, amount and description have the same fingerprint. It's a hash, so
 // that the description of a deleted purchase isn't kept.
@@ -31,6 +31,9 @@ pub fn standings(
 
   // Of identical rows, as many as have been imported come first, and the rest are new.
   claim every i, standing in result { is_counted(rows[..i], rows[i], standing) }
+  claim every i, standing in result {
+    if standing is :new(fresh) { is_like(rows[i].0, fresh.lookalike, owned, partners) }
+  }
 
   by_date = owned.sorted_by(it => it.date)
   categories = Map.of(by_date, it => (ignoring_case(it.title), it.category))
@@ -44,6 +47,9 @@ pub fn standings(
 
     invariant found.size == at
       and every i, standing in found { is_counted(rows[..i], rows[i], standing) }
+    invariant every i, standing in found {
+      if standing is :new(fresh) { is_like(rows[i].0, fresh.lookalike, owned, partners) }
+    }
 
     (row, times_imported) = counted
     seen.get_or_insert(row, 0) += 1
@@ -66,6 +72,17 @@ pub fn standings(
 fn lookalike(row: BankRow, mine: Lookalikes, theirs: Lookalikes) -> Lookalike? {
   if mine.title_of(row.date, row.price) is some(title) { return Lookalike.mine(title) }
   Lookalike.partners(try theirs.title_of(row.date, row.price))
+}
+
+// The user's own purchase is named if there is one, and otherwise their partner's.
+spec fn is_like(row: BankRow, named: Lookalike?, owned: [Purchase], partners: [Purchase]) -> Bool {
+  BankRow { date, price, .. } = row
+  match named {
+    some(:mine(title)) => names_one(title, owned, date, price)
+    some(:partners(title)) =>
+      names_one(none, owned, date, price) and names_one(title, partners, date, price)
+    none => names_one(none, owned, date, price) and names_one(none, partners, date, price)
+  }
 }
 
 spec fn is_counted(
