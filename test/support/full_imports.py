@@ -1,5 +1,6 @@
 """Ann imports the largest files until she meets each limit, and acts on 200 purchases at a time until
-the household is full. Whatever would pass a limit does nothing, and Bo can still import."""
+the household is full. Whatever would pass a limit does nothing, and Bo can still import. He fills
+his list with rows that are each a possible repeat of hers."""
 import itertools, tempfile, time
 from pathlib import Path
 
@@ -73,13 +74,21 @@ def fill_household(ann, bo):
     assert ann.call("months/statement", month="2024-01")["balance"] == 200 * 500_000
 
 
+def mark_repeats(ann, bo):
+    previewed = timed(bo, "imports/preview", rows=statement(1000))
+    assert all("partners" in standing["new"]["lookalike"] for standing in previewed)
+    import_rows(bo, 20_000)
+    assert set(timed(bo, "repeats/marks")) == {own["id"] for own in timed(bo, "purchases/list")}
+    assert not timed(ann, "repeats/marks")
+
+
 def main(folder):
     ann, bo = couple(folder)
     fill_private_list(ann)
     fill_household(ann, bo)
     assert are_new(ann, statement(1000))
     assert "over 40,000 rows" in confirm(ann, statement(1), status=409)["message"]
-    import_rows(bo, 1000)
+    mark_repeats(ann, bo)
     for export, seconds in slowest.items():
         print(f"{export} took up to {1000 * seconds:.0f} ms")
 
