@@ -1,12 +1,12 @@
 # Yours, Mine or Ours
 
-A household expense app for two. Each partner enters purchases privately, or imports a bank statement, and puts some forward with a split, which the other accepts or counters. Up to 200 can be put forward, deleted or accepted together. After three agreements on one split for a category, the app suggests a standing rule for both to sign. What a rule settles is open to question for a week, and then binds. A monthly page has one figure for who owes whom, shows how it adds up, and records repayments and what was taken back.
+A household expense app for two. Each partner enters purchases privately, or imports a bank statement, and puts some forward with a split, which the other accepts or counters. Up to 200 can be put forward, deleted or accepted together. You're warned if your partner has already put forward one with the same date and price. After three agreements on one split for a category, the app suggests a standing rule for both to sign. What a rule settles is open to question for a week, and then binds. A monthly page has one figure for who owes whom, shows how it adds up, and records repayments and what was taken back.
 
     stet run --watch    # serves it at http://127.0.0.1:8081, with no settings or data
     stet prove
     stet test --scripts # needs Node 22.15 or later, Chromium and Python 3
 
-Create two accounts, in two browsers. `stet run` prints the codes that it would mail. Then have one invite the other's address. A server can hold many households, and has no admin. NOTES.md has the rules in full, and the open questions.
+Create two accounts, in two browsers. `stet run` prints the codes that it would mail. Then have one invite the other's address. A server can hold many households, and has no admin. NOTES.md has the rules in full.
 
 ## Importing a statement
 Choose your bank's file on the Private screen. It's read in your browser, and the server is only sent the date, description and amount of each row that's spending.
@@ -17,16 +17,20 @@ Choose your bank's file on the Private screen. It's read in your browser, and th
 - **An import is refused** if you'd have over 20,000 private purchases, or have imported over 40,000 rows in all. Deleting a purchase doesn't make its row new again, or give back any of the 40,000.
 - **Your own cards aren't told apart.** If two of them each have a 3.50 coffee with the same description on one day, the second file shows it as already imported, and you have to type it in. One set of choices is remembered too, so you make them again when you change banks.
 
+## Possible repeats
+A joint bill can turn up in both partners' statements. If your partner has put forward a purchase with the same date and price as one of yours, then the preview, your private list and both dialogs for putting forward name theirs. Such a row starts unticked, and "Only possible repeats" filters your list to them. It's only a warning. There's none for what your partner still keeps private, or if your banks give the payment different dates.
+
 ## What it doesn't protect you from
 - **Anyone may join.** Each account is limited, but a script with several of them, or with long conversations on many purchases, can fill the server and stop everyone from saving.
 - **Whoever runs the server can read its files,** which aren't encrypted, and so can read every private purchase. Its log also shows when someone adds or imports one. That matters most if it's one of the partners.
 - **A purchase that's typed in afresh is a new purchase.** So a buyer who takes back a disputed one can type it in again, or import a row for it, and a rule will settle it. Their partner then has a new week to question it.
 
 ## What's proved
-- **No query gives away a private purchase or an import.** Each gives the same answer or refusal whatever anyone has kept private, imported or chosen for their files. The exceptions are your own list, preview and choices, which can only read your own.
+- **No query gives away a private purchase or an import.** Each gives the same answer or refusal whatever anyone has kept private, imported or chosen for their files. The exceptions are your own list, its marks, and your preview and choices, which can only read your own.
 - **Nor does a write.** Adding, editing or deleting a private purchase changes no other purchase or table, and importing changes no table that your partner sees. Each write to purchases, imports, invitations, rules or repayments answers and saves the same whatever is private, apart from the purchases of your own that it names and, for an import, what you've imported before. The store can still refuse an addition at one of your own limits.
 - **A purchase is either private or put forward.** Putting forward and taking back move just those that were named, unchanged. Only a purchase's buyer can do that, and nobody can alter it in between.
 - **A preview can't import a row twice.** An import only succeeds if no row like a ticked one has been imported since its preview. It adds one private purchase for each ticked row, and counts just those as imported. No count ever goes down. Given those counts, a preview calls just as many identical rows already imported. Looking the counts up for it, and that the page only lets you tick new rows, are only tested.
+- **You're warned of just the possible repeats.** A private purchase is sent a mark exactly when your partner has put forward one with its date and price, and the mark has the description of one such. A new row in a preview follows the same rule, unless it names a purchase of your own with that date and price. The compiler checks that no move and no figure uses that search. How the page shows the marks, and that it still lets you send, are only tested.
 - **Acting on several changes just those that were listed, on their terms.** It only succeeds if each purchase or offer is as it was listed. What's put forward counts at the split of the rule that it was listed with, or else waits at your percentage. What's accepted is agreed at the listed offer. Every other rule here holds of these moves too.
 - **Two shares add up to the price exactly,** and neither is negative. An offer gives you the amount that you sent, or your percentage to within a cent. Whoever didn't pay is never asked for more than their percentage.
 - **No standing rule applies until both have signed it,** and then only to its own category and split. Signing touches no rule but one with the terms that were sent. Nobody can sign for their partner, erase a signature or change a rule's terms. An ended rule is saved with who really ended it, and when.
@@ -49,7 +53,7 @@ Choose your bank's file on the Private screen. It's read in your browser, and th
 - The rules about changes don't vouch for rows that an earlier build saved.
 
 ## What's only tested
-- Everything that the page draws or sends, and the spreadsheet. src/phone.tests measures the screens at 390 pixels, with names of 40 wide letters, and the preview and the dialogs about several with descriptions of 80 too.
+- Everything that the page draws or sends, and the spreadsheet. src/phone.tests measures the screens at 390 pixels, with names of 40 wide letters, and the preview, the marks and the dialogs about several with descriptions of 80 too.
 - Reading a bank's file, each row's starting tick and category, and that a good import is accepted.
 - That acting on several is accepted when nothing has changed, is refused if a rule has come into force, and leaves the same order and suggestions as acting on each in turn. src/several.tests plays both ways at random, and compares them.
 - That any address that can join can be invited, and that a lookalike of it isn't shown the invitation.
@@ -58,7 +62,7 @@ Choose your bank's file on the Private screen. It's read in your browser, and th
 - That your private list leaves out none of your purchases, and has no hint of anyone else's, such as a count.
 - That headers, ids, live updates and the routes for accounts give away no private purchase. The tests hide an added, an imported, an edited and a deleted one, and one that was taken back, while a rule would cover them. Setting a password by a mailed link is only tried with an added one, and for a stranger's account.
 - That one household can't read another's rules or repayments by any other query, or an invitation to someone else.
-- Old screens, two people acting at once, lost replies and crashes. test/five_years.sh runs 3,000 purchases through the built server, test/full_list.sh fills a private list, and test/full_imports.sh imports 40,000 rows and puts 20,000 forward. slow/full_records.sh, which is run by hand, fills a household's records.
+- Old screens, two people acting at once, lost replies and crashes. test/five_years.sh runs 3,000 purchases through the built server, test/full_list.sh fills a private list, and test/full_imports.sh imports 40,000 rows, puts 20,000 forward and marks as many repeats. slow/full_records.sh, which is run by hand, fills a household's records.
 
 ## What's checked as it runs
 The store refuses a write that would put someone in two households, give a category two rules at once, or go over the limits on rows in NOTES.md. It also checks the proved rules in src/state.stet again at each write, and a new build doesn't start unless every purchase and record is filed under its owner.
@@ -67,7 +71,7 @@ The store refuses a write that would put someone in two households, give a categ
 - share/ has money, splits and a statement's rows, which both the server and the page use.
 - src/model/ has the negotiation, the suggestions, the month's figure and an import's preview, as plain functions.
 - src/state.stet has the tables and the rules for every change, which src/consent.stet spells out. src/access.stet says who may see what. Most other files in src/ export what the page calls.
-- src/secrecy.stet and the files that end in _spec.stet never run. They say what's proved of privacy, of each move, of several at once, of an import and of a month.
+- src/secrecy.stet and the files that end in _spec.stet never run. They say what's proved of privacy, of each move, of several at once, of an import, of possible repeats and of a month.
 - site/ is the page, which starts in site/src/app.stet. site/src/bank_file.stet reads a bank's file.
 
 The page uses Stet's look, data table, dialogs, menus, toasts, file button, avatars, icons and relative times. It leaves out tabs, since each screen has an address of its own, and the combobox, since a select suits 14 fixed categories. It has no tooltips or shortcuts, since nearly every button has its words on it, and it's meant for a phone as much as a desk. Offers stay cards, over the data table's search and selection. A file isn't uploaded, so it needs no queue, and the preview keeps its own ticks, since the table's would be cleared by its filter. The bars are drawn by hand, since Stet has no part for charts.
