@@ -40,9 +40,6 @@ fn without_bad_dates(
   claim every i, it in result { it is :unusable(_) or it == (old standings)[i] }
 
   for i, row in rows {
-    invariant standings.size == (old standings).size
-    invariant every at, it in standings { it is :unusable(_) or it == (old standings)[at] }
-
     purchases.check_date(row.date, now) catch refusal { standings[i] = :unusable(refusal.message) }
   }
 
