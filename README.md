@@ -26,30 +26,31 @@ A joint bill can turn up in both partners' statements. If your partner has put f
 - **A purchase that's typed in afresh is a new purchase.** So a buyer who takes back a disputed one can type it in again, or import a row for it, and a rule will settle it. Their partner then has a new week to question it.
 
 ## What's proved
-- **No query gives away a private purchase or an import.** Each gives the same answer or refusal whatever anyone has kept private, imported or chosen for their files. The exceptions are your own list, its marks, and your preview and choices, which can only read your own.
-- **Nor does a write.** Adding, editing or deleting a private purchase changes no other purchase or table, and importing changes no table that your partner sees. Each write to purchases, imports, invitations, rules or repayments answers and saves the same whatever is private, apart from the purchases of your own that it names and, for an import, what you've imported before. The store can still refuse an addition at one of your own limits.
+- **Nobody else can look up your private purchases or imports, even in a total.** They get the same answer or refusal whatever you've kept private, imported or chosen for your files. For their own private list, it's only proved that it can't show a purchase of yours. That it has no hint of one, such as a count, is tested.
+- **Saving doesn't give them away either.** Adding, editing or deleting a private purchase changes nothing else, and importing changes nothing that your partner sees. When someone else acts on a purchase, an import, an invitation, a rule or a repayment, the result is the same whatever you've kept private.
 - **A purchase is either private or put forward.** Putting forward and taking back move just those that were named, unchanged. Only a purchase's buyer can do that, and nobody can alter it in between.
-- **A preview can't import a row twice.** An import only succeeds if no row like a ticked one has been imported since its preview. It adds one private purchase for each ticked row, and counts just those as imported. No count ever goes down. Given those counts, a preview calls just as many identical rows already imported. Looking the counts up for it, and that the page only lets you tick new rows, are only tested.
-- **You're warned of just the possible repeats.** A private purchase is sent a mark exactly when your partner has put forward one with its date and price, and the mark has the description of one such. A new row in a preview follows the same rule, unless it names a purchase of your own with that date and price. The compiler checks that no move and no figure uses that search. How the page shows the marks, and that it still lets you send, are only tested.
+- **A preview can't import a row twice.** An import is refused if a row like a ticked one has been imported since its preview. One that succeeds adds a private purchase for each ticked row, and remembers just those rows, for good. Which rows count as alike, and so which ones a preview calls already imported and lets you tick, is only tested.
+- **Just the possible repeats are marked.** A purchase in your private list has a mark exactly when your partner has put forward one with its date and price, and the mark names one of those. The same goes for a new row at the time that its preview opens, unless it names a purchase of your own with that date and price. No move and no month's figure looks for repeats. That the page shows the marks, and still lets you send, is only tested.
 - **Acting on several changes just those that were listed, on their terms.** It only succeeds if each purchase or offer is as it was listed. What's put forward counts at the split of the rule that it was listed with, or else waits at your percentage. What's accepted is agreed at the listed offer. Every other rule here holds of these moves too.
 - **Two shares add up to the price exactly,** and neither is negative. An offer gives you the amount that you sent, or your percentage to within a cent. Whoever didn't pay is never asked for more than their percentage.
 - **No standing rule applies until both have signed it,** and then only to its own category and split. Signing touches no rule but one with the terms that were sent. Nobody can sign for their partner, erase a signature or change a rule's terms. An ended rule is saved with who really ended it, and when.
-- **Any other split takes one partner's offer and the other's acceptance** of the version that their page names.
-- **A split that counts keeps counting** until both agree on another, or its buyer takes the purchase back and leaves a record. The one exception is a proposal by whoever didn't pay, less than 168 hours after a rule settled it. The page is told to warn of just those proposals, and your first screen is sent just your partner's purchases that are in that week, each with when it ends.
+- **Any other split takes one partner's offer and the other's acceptance.** You can't accept an offer that has changed since your page showed it.
+- **A split that counts keeps counting** until both agree on another, or its buyer takes the purchase back and leaves a record. The one exception is that for a week (168 hours) after a rule settles a purchase, whoever didn't pay takes it out of the figure by proposing another split. The page is told to warn of just those proposals. Your first screen is sent just the purchases that are in that week, each with its deadline.
 - **No rule settles a purchase that was taken back,** even after it's edited. It only counts again once one partner accepts the other's offer.
 - **A record is true, and it stays.** It has who took the purchase back and when, the purchase and the shares that counted, and nothing else. There's none for a purchase that wasn't counting, and nobody can change or remove one. A month's page is sent all of that month's records, and no others.
-- **The page asks before it consents for you.** It only accepts an offer, several offers or an invitation, signs a rule or confirms a repayment after a yes in a dialog. What that dialog says is only tested.
+- **The page asks before it consents for you.** It only accepts a single offer or an invitation, signs a rule or confirms a repayment after a yes in a dialog. What each dialog says is only tested, and so is that accepting several offers takes a yes.
 - **A conversation is never rewritten.** Each move saves one step, which says who made it, what it was and when. No offer is saved unless its answer would fit within 100 steps. Taking the purchase back erases them all.
-- **Only its receiver can confirm a repayment,** and then only its sender can remove it, unless the receiver recorded it less than 15 minutes ago. It's saved with the month and amount that were sent, as coming from whoever the page showed to owe.
+- **Only its receiver can confirm a repayment,** and then only its sender can remove it, unless the receiver recorded it less than 15 minutes ago. It's saved with the month and amount that were sent, as coming from whoever the page showed as owing.
 - **A household only comes from an accepted invitation, and has its currency.** Nobody outside it can change its purchases, rules or repayments, and nobody can set another's name or address, or change their own address.
 - **A month's page is sent each of its agreed purchases and repayments once,** and none from another month or household. Its figure is what you paid for those, less your shares, and adjusted by the confirmed repayments. What one partner is owed, the other owes. The list of unsettled months has the same figures, and leaves out only those that are zero.
 
 ### Where the proofs stop
 - Apart from the one about dialogs, they're about what the server's functions return and save, in calls that don't panic. They take Stet's store, sign-in and page runtime on trust, and with them that a refused change saves nothing.
+- They don't show that accepting one offer leaves the other offers alone, or that the repayment which gets confirmed is the one that you chose.
 - The proofs of privacy don't see a refusal by the store's limits. That a full private list doesn't hinder a partner is only tested.
 - The proofs of privacy name each route, and a test fails if one is left out. It excuses the routes for accounts and passwords, and Stet's own, such as live updates.
 - They say nothing of timing. They take new ids as given. The compiler checks that those all come from src/ids.stet, which is tested to show only when each was made.
-- They take it as given which spellings are the same email address, and that rows with the same SHA-256 hash are the same row, and they go by the server's clock.
+- They take it as given which spellings are the same email address, and they go by the server's clock.
 - The rules about changes don't vouch for rows that an earlier build saved.
 
 ## What's only tested
@@ -59,7 +60,7 @@ A joint bill can turn up in both partners' statements. If your partner has put f
 - That any address that can join can be invited, and that a lookalike of it isn't shown the invitation.
 - That a fair move is accepted, that a signature or a repayment is saved at all, and that a signed rule does settle what it covers. src/routes.tests plays random moves against a plain model. It also covers taking turns, the limits on a repayment, and undoing one in time. That a buyer can't use up the steps that their partner needs to question a purchase is only tested too.
 - Which rule is suggested, and how the saved offers, conversations and rules are listed for each partner.
-- That your private list leaves out none of your purchases, and has no hint of anyone else's, such as a count.
+- That your private list leaves out none of your purchases.
 - That headers, ids, live updates and the routes for accounts give away no private purchase. The tests hide an added, an imported, an edited and a deleted one, and one that was taken back, while a rule would cover them. Setting a password by a mailed link is only tried with an added one, and for a stranger's account.
 - That one household can't read another's rules or repayments by any other query, or an invitation to someone else.
 - Old screens, two people acting at once, lost replies and crashes. test/five_years.sh runs 3,000 purchases through the built server, test/full_list.sh fills a private list, and test/full_imports.sh imports 40,000 rows, puts 20,000 forward and marks as many repeats. slow/full_records.sh, which is run by hand, fills a household's records.
