@@ -3,7 +3,7 @@ import test_tabs { css, open_tab }
 import server/scenarios { TestClient, anonymous, becomes_true, checkpoint, wait }
 import ./account { join_by_form, joined, mailed_code, sign_in_by_form }
 import ./main { play }
-import ./purchases { add_by_form }
+import ./purchases { add_by_form, bought }
 
 // Two people who have joined, and set up a household in dollars.
 pub fn couple(first: Str = "Ann", second: Str = "Bo") -> (TestClient, TestClient) {
@@ -62,6 +62,20 @@ test "an invitation that was changed, withdrawn or declined can't be accepted" w
 
     expect bo.send(Server.pairing.accept(seen)) fails _
     expect not bo.send(Server.pairing.progress()).is_paired
+  })
+}
+
+test "a stranger who accepts a mistyped invitation doesn't become a partner" with scenarios {
+  play(() => {
+    (ann, bob) = (joined("Ann"), joined("Bob"))
+    send_invitation(ann, "Bob")
+    bob.send(Server.pairing.accept(first_invitation(bob)))
+    for person in [copy ann, bob] {
+      expect person.send(Server.purchases.add(bought("Milk", 2.50))) fails e
+        and e.code == "unpaired"
+    }
+
+    send_invitation(ann, "Bo")
   })
 }
 
