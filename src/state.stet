@@ -134,23 +134,28 @@ pub State is saved_state.Stored {
     kept_address = tx.keeps_rule("a saved address never changes", same_address)
     proved require kept_address
 
+    // Someone else may accept it or decline it if it's to them, or remove it if it's too late.
     own_invitations = invitations.all_changes(before.invitations, (sender_id, was, now) => {
-      sender_id == tx.user_id or (now is none and before.is_invited(tx.user_id, was))
+      if sender_id == tx.user_id { return now?.accepted_by is none }
+      is_invited = before.is_invited(tx.user_id, was)
+      if now is none { return is_invited or after.is_paired(sender_id) }
+      is_invited and was is some(sent) and now == Invitation { ..sent, accepted_by: tx.user_id }
     })
 
-    kept_invitations = tx.keeps_rule("nobody invites in someone else's name", own_invitations)
+    kept_invitations =
+      tx.keeps_rule("nobody invites or accepts in someone else's name", own_invitations)
     proved require kept_invitations
 
     by_consent = households.all_changes(before.households, (_, was, now) => {
       was is none
         and now is some(home)
-        and home.second == tx.user_id
+        and home.first == tx.user_id
         and before.invitations.get(home.first) is some(invitation)
-        and before.is_invited(tx.user_id, invitation)
+        and invitation.accepted_by == home.second
         and invitation.currency == home.currency
     })
 
-    kept_consent = tx.keeps_rule("a household comes from an accepted invitation", by_consent)
+    kept_consent = tx.keeps_rule("a household takes a yes from both partners", by_consent)
     proved require kept_consent
 
     own_purchases = purchases.all_old_rows(before.purchases, row => row.owner == tx.user_id)

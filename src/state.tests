@@ -43,6 +43,14 @@ fn invited_state() -> State {
   db
 }
 
+const accepted_by_bo = Invitation { ..to_bo, accepted_by: "bo" }
+
+fn accepted_state() -> State {
+  var db = invited_state()
+  db.invitations.put("ann", accepted_by_bo)
+  db
+}
+
 fn paired_state() -> State {
   var db = invited_state()
   db.households.put("home", ann_and_bo)
@@ -68,19 +76,33 @@ test "nobody invites in someone else's name" {
   expect allows(before, user, db => db.invitations.remove("ann")) == (user != "mal")
 }
 
-test "a household comes from an accepted invitation, and never changes" {
-  user = each("ann", "bo", "mal")
+test "only whoever is invited accepts, and only on the invitation's terms" {
+  expect who_may(invited_state(), db => db.invitations.put("ann", accepted_by_bo)) == "bo"
+  for before in [invited_state(), accepted_state()] {
+    for forged in [
+      Invitation { ..to_bo, accepted_by: "mal" },
+      Invitation { ..accepted_by_bo, currency: :eur },
+      Invitation { ..accepted_by_bo, email: "mal@example.com" },
+    ] {
+      expect who_may(before, db => db.invitations.put("ann", forged)) == ""
+    }
+  }
+}
+
+test "a household comes from its inviter's yes to whoever accepted, and never changes" {
   with_mal = Household { ..ann_and_bo, second: "mal" }
-  expect allows(invited_state(), user, db => db.households.put("home", ann_and_bo))
-    == (user == "bo")
-  expect not allows(invited_state(), user, db => db.households.put("home", with_mal))
-  expect not allows(paired_state(), user, db => db.households.put("home", with_mal))
-  expect not allows(paired_state(), user, db => db.households.remove("home"))
+  expect who_may(accepted_state(), db => db.households.put("home", ann_and_bo)) == "ann"
+  expect who_may(invited_state(), db => db.households.put("home", ann_and_bo)) == ""
+  for before in [invited_state(), accepted_state(), paired_state()] {
+    expect who_may(before, db => db.households.put("home", with_mal)) == ""
+  }
+
+  expect who_may(paired_state(), db => db.households.remove("home")) == ""
 }
 
 test "a household has its invitation's currency" {
   in_euros = Household { ..ann_and_bo, currency: :eur }
-  expect not allows(invited_state(), "bo", db => db.households.put("home", in_euros))
+  expect who_may(accepted_state(), db => db.households.put("home", in_euros)) == ""
 }
 
 test "only its buyer changes a private purchase" {
@@ -105,8 +127,7 @@ test "a purchase is filed under its owner" {
 }
 
 test "a change to a private purchase leaves no trace in any other table" {
-  var before = state_with(offered())
-  before.invitations.put("mal", to_bo)
+  before = ready_for_traces()
   place = each("people", "invitations", "households", "expenses", "repayments", "rules")
   expect allows(before, "bo", db => leave_trace(edit db, place))
   broken = broken_rule(before, "bo", db => {
@@ -118,8 +139,7 @@ test "a change to a private purchase leaves no trace in any other table" {
 }
 
 test "an import leaves no trace in any table that a partner can see" {
-  var before = state_with(offered())
-  before.invitations.put("mal", to_bo)
+  before = ready_for_traces()
   place = each("people", "invitations", "households", "expenses", "repayments", "rules")
   is_a_row = each(true, false)
   expect "a private change leaves no trace elsewhere" == broken_rule(before, "bo", db => {
@@ -142,11 +162,19 @@ test "nobody forgets what was imported, or imports for someone else" {
   expect who_may(before, db => db.import_choices.put("ann", usual_choices)) == "ann"
 }
 
+// Bo could make a move in each table.
+fn ready_for_traces() -> State {
+  var db = state_with(offered())
+  db.invitations.put("mal", to_bo)
+  db.invitations.put("bo", Invitation { ..to_bo, email: "mal@example.com", accepted_by: "mal" })
+  db
+}
+
 fn leave_trace(edit db: State, place: Str) {
   match place {
     "people" => db.people.put("bo", Person { ..person("bo"), name: "Big spender" })
     "invitations" => db.invitations.remove("mal")
-    "households" => db.households.put("new", Household { ..ann_and_bo, first: "mal" })
+    "households" => db.households.put("new", Household { ..ann_and_bo, first: "bo", second: "mal" })
     "expenses" => save(edit db, countered())
     "repayments" => db.repayments.put(key, from_bo)
     else => db.standing_rules.put(key, unsigned)

@@ -8,7 +8,8 @@ pub type UserName = Text
 // Every saved email address has its ASCII letters in lower case. Compare two by `mailbox.key`.
 pub data Person { name: UserName, email: Text }
 
-pub data Invitation { email: Text, currency: Currency }
+// `accepted_by` is the id of the user who has said yes to it.
+pub data Invitation { email: Text, currency: Currency, accepted_by: Text? = none }
 
 pub fn Invitation.is_for(self, person: Person) -> Bool {
   mailbox.key(@email) == mailbox.key(person.email)
