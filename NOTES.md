@@ -7,7 +7,7 @@ There are none.
 
 ### Who may see and do what
 - A **visitor** can create an account, sign in and reset a password, and sees nothing else.
-- **Someone with no partner yet** can invite one by email address, and answer the invitations to their own address.
+- **Someone with no partner yet** can invite one by email address, and answer the invitations to their own address. They see the name and address of whoever has accepted theirs.
 - A **partner** sees their own private purchases and imports, and all that either of the two has put forward, signed or repaid, and the records of what was taken back. They see nothing of any other household.
 - Nobody is in charge. There's no admin who can look at a household.
 
@@ -17,7 +17,7 @@ There are none.
 3. No standing rule settles a purchase until we've both signed it.
 
 ### So that an agreement means something
-4. Nobody becomes my partner unless one of us invited the other, who accepted. An invitation goes by the address that someone joined with, which never changes. I'm in one household at most, and it has its invitation's currency.
+4. A new household begins only once each of us has seen the other's address and said yes: one invites, the other accepts, and the first confirms. That holds only for the person and currency that were shown. An invitation goes by the address that someone joined with, which never changes. I'm in one household at most, and it has its invitation's currency.
 5. Only I can add, change, delete, put forward or take back a purchase of mine. Putting forward and taking back move just those that I name, unchanged, so none is ever in both places or in neither.
 6. A purchase's price, date, category and description don't change while it's put forward.
 7. Nobody makes an offer, or signs or ends a rule, in my name. A rule's terms and signatures never change once they're there.
@@ -43,6 +43,8 @@ A private purchase of mine, or a new row in my preview, is a **possible repeat**
 
 ## Other rules that a user would notice
 - An invitation isn't mailed. It's shown to whoever signs in with that address. Each person has one out at a time.
+- Until an acceptance is confirmed, neither person has a partner, and both screens say whose turn it is. It's canceled if the invitation is withdrawn, replaced or declined, or if either finds another partner. Someone can accept several invitations, and the first to be confirmed wins.
+- If whoever accepted finds another partner, the invitation goes back to waiting, and its sender isn't told why.
 - Any address that can join can be invited. As in signing in, É and é are the same letter, but é and e aren't.
 - The inviter chooses the household's currency, which can't be changed. Purchases can be entered once there's a household.
 - A household can't be ended, and an account can't be deleted.
@@ -52,7 +54,7 @@ A private purchase of mine, or a new row in my preview, is a **possible repeat**
 - Whoever paid also pays a cent that can't be split.
 - Partners take turns: I can't accept or counter my own offer, and a counter has to differ from what it answers.
 - A conversation has at most 100 steps. Its last offer can still be accepted, and the purchase can still be taken back. While a purchase is open to question, its buyer can't use up the steps that questioning it would take.
-- Accepting an offer, signing a rule and confirming a repayment each ask first, and repeat the terms, since a partner can replace a card just before it's pressed.
+- Accepting an offer or an invitation, signing a rule, and confirming a partner or a repayment each ask first, and repeat the terms, since a partner can replace a card just before it's pressed.
 - There's no "reject". To say that something isn't a household expense, counter that it's all the buyer's.
 - Whoever paid can take a purchase back. It's private again, and its conversation is erased. If it was counting, its month's page shows both partners a record, and the buyer is told so first. Otherwise it leaves none.
 - Once a household has 20,000 records, a purchase that counts can't be taken back.

@@ -33,12 +33,20 @@ pub fn received_invitations(db: State, user: User) -> List<(Text, Person, Invita
   rows.map(((sender_id, invitation)) => (sender_id, profile(db, sender_id), invitation))
 }
 
-pub fn received_invitation(db: State, user_id: Str, sender_id: Str) -> Invitation {
+pub fn received_invitation(db: State, user_id: Str, sender_id: Str) -> (Person, Invitation) {
   if db.invitations.get(sender_id) is some(invitation) and invitation.is_for(profile(db, user_id)) {
-    return invitation
+    return (profile(db, sender_id), invitation)
   }
 
-  fail calls.not_found("That invitation has been withdrawn.")
+  fail calls.not_found("That invitation has been withdrawn or answered.")
+}
+
+// The user's invitation, with the id and profile of whoever has accepted it. An acceptance lapses
+// if that person finds another partner.
+pub fn accepted_invitation(db: State, user_id: Str) -> (Text, Person, Invitation)? {
+  invitation = try db.invitations.get(user_id)
+  id = try invitation.accepted_by
+  if db.is_paired(id) { none } else { (id, profile(db, id), invitation) }
 }
 
 // ## Households

@@ -8,7 +8,7 @@ import ./imports { import_all, spent, usual_choices }
 import ./main { play }
 import ./months { couple_with_history, march_balance }
 import ./negotiation { agree_to, latest, offer }
-import ./pairing { first_invitation, send_invitation }
+import ./pairing { accept_and_confirm, first_invitation, send_invitation }
 import ./purchases { bought }
 import ./repayments { first_repayment, repaying }
 import ./reset
@@ -75,7 +75,7 @@ fn pair_at_the_third_try(user: TestClient, partner: TestClient, partner_name: St
   send_invitation(user, partner_name)
   partner.send(Server.pairing.decline(first_invitation(partner).value.sender_id))
   send_invitation(user, partner_name)
-  partner.send(Server.pairing.accept(first_invitation(partner)))
+  accept_and_confirm(user, partner)
 }
 
 fn negotiate(user: TestClient, partner: TestClient, name: Str) {

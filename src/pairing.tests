@@ -1,6 +1,6 @@
 import tasks
 import test_tabs { css, open_tab }
-import server/scenarios { TestClient, anonymous, becomes_true, checkpoint, wait }
+import server/scenarios { TestClient, anonymous, becomes_true, checkpoint, kill, start, wait }
 import ./account { join_by_form, joined, mailed_code, sign_in_by_form }
 import ./main { play }
 import ./purchases { add_by_form, bought }
@@ -9,7 +9,7 @@ import ./purchases { add_by_form, bought }
 pub fn couple(first: Str = "Ann", second: Str = "Bo") -> (TestClient, TestClient) {
   (inviter, invited) = (joined(first), joined(second))
   send_invitation(inviter, second)
-  invited.send(Server.pairing.accept(first_invitation(invited)))
+  accept_and_confirm(inviter, invited)
   (inviter, invited)
 }
 
@@ -21,13 +21,26 @@ pub fn first_invitation(person: TestClient) -> Seen<ReceivedInvitation> {
   Seen.of(person.send(Server.pairing.progress()).received[0])
 }
 
+fn accept_first(person: TestClient) { person.send(Server.pairing.accept(first_invitation(person))) }
+
+fn shown_acceptance(sender: TestClient) -> Seen<Acceptance> {
+  Seen.of(sender.send(Server.pairing.progress()).acceptance else panic("nobody has accepted"))
+}
+
+pub fn accept_and_confirm(inviter: TestClient, invited: TestClient) {
+  accept_first(invited)
+  inviter.send(Server.pairing.confirm(shown_acceptance(inviter)))
+}
+
+fn is_paired(person: TestClient) -> Bool { person.send(Server.pairing.progress()).is_paired }
+
 test "an invitation waits for its address to join, however that's capitalized" with scenarios {
   play(() => {
     ann = joined("Ann")
     send_invitation(ann, "bO", :eur)
     expect ann.send(Server.pairing.home()) fails e and e.code == "unpaired"
     bo = joined("Bo")
-    bo.send(Server.pairing.accept(first_invitation(bo)))
+    accept_and_confirm(ann, bo)
     expect ann.send(Server.pairing.home())
       == Home { my_name: "Ann", partner_name: "Bo", currency: :eur }
     expect bo.send(Server.pairing.home())
@@ -61,7 +74,7 @@ test "an invitation that was changed, withdrawn or declined can't be accepted" w
     }
 
     expect bo.send(Server.pairing.accept(seen)) fails _
-    expect not bo.send(Server.pairing.progress()).is_paired
+    expect not is_paired(bo) and ann.send(Server.pairing.progress()).acceptance is none
   })
 }
 
@@ -69,7 +82,7 @@ test "a stranger who accepts a mistyped invitation doesn't become a partner" wit
   play(() => {
     (ann, bob) = (joined("Ann"), joined("Bob"))
     send_invitation(ann, "Bob")
-    bob.send(Server.pairing.accept(first_invitation(bob)))
+    accept_first(bob)
     for person in [copy ann, bob] {
       expect person.send(Server.purchases.add(bought("Milk", 2.50))) fails e
         and e.code == "unpaired"
@@ -86,44 +99,136 @@ test "nobody pairs with themselves, or invites a second partner" with scenarios 
   })
 }
 
-test "of three acceptances at once that all involve Bo, just one succeeds" with scenarios {
+test "of three confirmations at once that all involve Bo, just one succeeds" with scenarios {
   play(() => {
     (ann, bo, cy, di) = (joined("Ann"), joined("Bo"), joined("Cy"), joined("Di"))
     send_invitation(ann, "Bo")
     send_invitation(cy, "Bo")
     send_invitation(bo, "Di")
-    to_bo = bo.send(Server.pairing.progress()).received
-    answers = [
-      (copy bo, Seen.of(to_bo[0])),
-      (bo, Seen.of(to_bo[1])),
-      (copy di, first_invitation(di)),
-    ]
+    accept_first(di)
+    for invitation in bo.send(Server.pairing.progress()).received {
+      bo.send(Server.pairing.accept(Seen.of(invitation)))
+    }
+
+    answers = [ann, bo, cy].map(sender => (copy sender, shown_acceptance(sender)))
     simulate(only: [], () => {
-      replies = tasks.map_index(3, i => answers[i].0.post_call(Server.pairing.accept(answers[i].1)))
+      replies =
+        tasks.map_index(3, i => answers[i].0.post_call(Server.pairing.confirm(answers[i].1)))
       expect replies.count(reply => reply.status() == 200) == 1
     })
   })
 }
 
-test "two newcomers pair up through the page, and both move in" with scenarios, test_tabs {
+test "if Bo declines as Ann confirms, just one of them succeeds" with scenarios {
   play(() => {
-    (ann, bo) = (open_tab("/"), joined("Bo").open_tab("/"))
+    (ann, bo) = (joined("Ann"), joined("Bo"))
+    send_invitation(ann, "Bo")
+    accept_first(bo)
+    answers = [
+      (copy ann, Server.pairing.confirm(shown_acceptance(ann))),
+      (copy bo, Server.pairing.decline(first_invitation(bo).value.sender_id)),
+    ]
+    simulate(only: [], () => {
+      worked = tasks.map_index(2, i => answers[i].0.post_call(answers[i].1).status() == 200)
+      expect worked[0] != worked[1] and is_paired(bo) == worked[0]
+    })
+  })
+}
+
+test "an acceptance outlasts a restart, and Bo can't confirm it himself" with scenarios {
+  play(() => {
+    (ann, bo) = (joined("Ann"), joined("Bo"))
+    send_invitation(ann, "Bo")
+    accept_first(bo)
+    kill()
+    start([])
+    seen = shown_acceptance(ann)
+    for forged in [
+      copy seen.value,
+      Acceptance { ..seen.value, name: "Ann", email: "ann@example.com" },
+    ] {
+      expect bo.send(Server.pairing.confirm(Seen.of(forged))) fails e and e.kind is :not_found
+    }
+
+    expect not is_paired(bo)
+    ann.send(Server.pairing.confirm(seen))
+    expect is_paired(bo)
+  })
+}
+
+// What can happen after Bo has accepted Ann's invitation in dollars.
+type Upset = declined | replaced | accepted_in_pounds | accepted_by_cy | bo_chose_cy
+
+test "Ann's yes holds only for the person and currency that she was shown"
+    with scenarios, test_tabs {
+  play(() => {
+    (ann, bo, cy) = (joined("Ann"), joined("Bo"), joined("Cy"))
+    send_invitation(ann, "Bo")
+    accept_first(bo)
+    (seen, tab) = (shown_acceptance(ann), ann.open_tab("/welcome"))
+    tab.click("Confirm")
+    expect tab.has_text(css("dialog"), "Share a household with bo@example.com?")
+
+    upset = each(Upset.all)
+    match upset {
+      :declined => bo.send(Server.pairing.decline(first_invitation(bo).value.sender_id))
+      :replaced => send_invitation(ann, "Bo", :gbp)
+      :accepted_in_pounds => {
+        send_invitation(ann, "Bo", :gbp)
+        accept_first(bo)
+      }
+      :accepted_by_cy => {
+        send_invitation(ann, "Cy")
+        accept_first(cy)
+      }
+      :bo_chose_cy => {
+        send_invitation(cy, "Bo")
+        from_cy = bo.send(Server.pairing.progress()).received.filter(it => it.name == "Cy")
+        bo.send(Server.pairing.accept(Seen.of(from_cy[0])))
+        cy.send(Server.pairing.confirm(shown_acceptance(cy)))
+      }
+    }
+
+    // She answers before her page has heard, or after. A question goes when its card does.
+    if each(true, false) { wait(2s) }
+    if tab.is_visible("Move in") { tab.click("Move in") }
+    expect ann.send(Server.pairing.confirm(seen)) fails _
+    wait(2s)
+    expect not is_paired(ann) and is_paired(bo) == (upset is :bo_chose_cy)
+    expect tab.is_visible("It's your turn") == (upset is :accepted_in_pounds | :accepted_by_cy)
+  })
+}
+
+test "two newcomers pair up through the page, after a stranger has accepted"
+    with scenarios, test_tabs {
+  play(() => {
+    (ann, bo, bob) = (open_tab("/"), joined("Bo").open_tab("/"), joined("Bob").open_tab("/"))
     join_by_form(ann, "Ann")
     ann.type("Their email", "bob@example.com")
     ann.click("Invite")
     expect ann.has_text(css("article"), "as bob@example.com")
+    wait(2s)
+    bob.click("Accept")
+    bob.click("Move in")
+    wait(2s)
+    expect bob.is_visible("It's Ann's turn") and bob.is_visible("Decline")
+    expect ann.is_visible("It's your turn")
+    expect ann.has_text(css("article"), "Bob has accepted your invitation, as bob@example.com.")
+
     ann.click("Withdraw the invitation")
     ann.type("Their email", "bo@example.com")
     ann.type("Your currency", "eur")
     ann.click("Invite")
-
     wait(2s)
-    expect bo.is_visible("Ann has invited you")
+    expect bob.count(css("article")) == 0 and bo.is_visible("Ann has invited you")
     bo.click("Accept")
     bo.click("Move in")
+    wait(2s)
+    ann.click("Confirm")
+    ann.click("Move in")
     expect becomes_true(5s, () => ann.address() == "/private" and bo.address() == "/private")
     add_by_form(bo, "Milk", "2")
-    expect bo.is_visible("1 purchase, €2.00")
+    expect bo.is_visible("1 purchase, €2.00") and bob.address() == "/welcome"
     ann.click("Your menu")
     ann.click("Sign out")
     expect ann.is_visible("Sign in") and ann.has_text(css("main"), "Yours, Mine or Ours")
@@ -142,6 +247,9 @@ test "two people whose addresses have accents pair up" with scenarios, test_tabs
     wait(2s)
     zoe.click("Accept")
     zoe.click("Move in")
+    wait(2s)
+    emile.click("Confirm")
+    emile.click("Move in")
     expect becomes_true(5s, () => emile.address() == "/private" and zoe.address() == "/private")
   })
 }
@@ -150,7 +258,7 @@ test "two people whose addresses have accents pair up" with scenarios, test_tabs
 fn is_reached(person: TestClient, address: Str) -> Bool {
   joined("Ann").send(Server.pairing.invite(address, :usd))
   if person.send(Server.pairing.progress()).received.is_empty() { return false }
-  person.send(Server.pairing.accept(first_invitation(person)))
+  accept_first(person)
   true
 }
 

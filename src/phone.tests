@@ -7,7 +7,7 @@ import ./imports { choose_file, february, open_preview, usual_choices }
 import ./main { play }
 import ./months { march_balance }
 import ./negotiation { agree_to, latest, offer }
-import ./pairing { couple, send_invitation }
+import ./pairing { couple, first_invitation, send_invitation }
 import ./purchases { bought }
 import ./repayments { repaying }
 import ./several { add_all }
@@ -105,7 +105,18 @@ test "the longest names fit on an invitation" with scenarios, test_tabs {
     (anns_name, bos_name) = name_pairs[1]
     (ann, bo) = (joined(anns_name), joined(bos_name))
     send_invitation(ann, bos_name)
-    for person in [ann, bo] { expect_to_fit(open_phone(person)) }
+    tabs = [open_phone(ann), open_phone(bo)]
+    for tab in tabs { expect_to_fit(tab) }
+
+    bo.send(Server.pairing.accept(first_invitation(bo)))
+    for tab in tabs {
+      tab.reload()
+      expect tab.has_text(css("main"), " turn")
+      expect_to_fit(tab)
+    }
+
+    tabs[0].click("Confirm")
+    expect_to_fit(tabs[0])
   })
 }
 

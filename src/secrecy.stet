@@ -19,7 +19,7 @@ import ./model/ledger { Sum }
 import ./model/private_purchase { PrivatePurchase }
 import ./months { MonthBalance, ShownRepayment }
 import ./negotiation
-import ./pairing { ReceivedInvitation }
+import ./pairing { Acceptance, ReceivedInvitation }
 import ./purchases { OwnPurchase }
 import ./repayments
 import ./repeats
@@ -231,6 +231,13 @@ pub fn accept_invitation(worlds: Worlds, user: User, seen: Seen<ReceivedInvitati
   claim result
 
   worlds.agree_on((db, tx) => pairing.accept(user, edit db, edit tx, seen))
+}
+
+pub fn confirm_partner(worlds: Worlds, user: User, seen: Seen<Acceptance>) -> Verdict
+    fails nothing {
+  claim result
+
+  worlds.agree_on((db, tx) => pairing.confirm(user, edit db, edit tx, seen))
 }
 
 pub fn decline_invitation(worlds: Worlds, sender_id: Text) -> Verdict fails nothing {

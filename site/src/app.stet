@@ -24,6 +24,7 @@ import ./sign_in { SignInForm }
 // Someone else can replace a card just before it's pressed, so consent always takes a second yes.
 claim before Server.negotiation.accept { dialog.confirm returned true }
 claim before Server.pairing.accept { dialog.confirm returned true }
+claim before Server.pairing.confirm { dialog.confirm returned true }
 claim before Server.repayments.confirm { dialog.confirm returned true }
 claim before Server.several.accept { offers.Offers.confirm returned true }
 claim before Server.standing_rules.sign { dialog.confirm returned true }

@@ -1,9 +1,9 @@
 // Where someone with no partner yet invites one, or answers an invitation.
-import calls
+import calls { Seen }
 import router
 import widgets/dialog
 import ../../share/money { Currency }
-import ../../src/pairing { ReceivedInvitation }
+import ../../src/pairing { Acceptance, ReceivedInvitation }
 import ./layout { Doorstep, Field }
 
 view PairingScreen() at "/welcome" in Doorstep {
@@ -20,10 +20,22 @@ view PairingScreen() at "/welcome" in Doorstep {
   <title>"Find your partner"</title>
   <hgroup>
     <h1>"It takes two"</h1>
-    <p>"One of you invites the other. Then you can both start entering purchases."</p>
+    <p>"One of you invites, the other accepts, and the first confirms. Then you can both start entering purchases."</p>
   </hgroup>
-  for invitation in @progress.received { <InvitationCard invitation={invitation}/> }
-  if @progress.invited is some(address) { <Waiting address={address}/> } else { <InviteForm/> }
+  for invitation in @progress.received {
+    if invitation.is_accepted {
+      <AcceptedCard invitation={invitation}/>
+    } else {
+      <InvitationCard invitation={invitation}/>
+    }
+  }
+  if @progress.acceptance is some(acceptance) {
+    <ConfirmCard acceptance={acceptance}/>
+  } else if @progress.invited is some(address) {
+    <Waiting address={address}/>
+  } else {
+    <InviteForm/>
+  }
   <p class="muted">
     "You're signed in as {@progress.my_email}. "
     <button class="link" on.click={Server.sign_out("/")}>"Sign out"</button>
@@ -37,7 +49,8 @@ view InvitationCard(invitation: ReceivedInvitation) {
     skip if running
 
     question = "Share a household with {invitation.email}?"
-    if await dialog.confirm(question, detail: "This can't be undone.", accept: "Move in") {
+    detail = "They'll see your name and address. Once they confirm, this can't be undone."
+    if await dialog.confirm(question, detail: detail, accept: "Move in") {
       await Server.pairing.accept(@decision.seen)
     }
   }
@@ -50,6 +63,41 @@ view InvitationCard(invitation: ReceivedInvitation) {
     <div class="row">
       <button class="primary" on.click={accept()}>"Accept"</button>
       <button on.click={await Server.pairing.decline(invitation.sender_id)}>"Decline"</button>
+    </div>
+  </article>
+}
+
+view AcceptedCard(invitation: ReceivedInvitation) {
+  <article class="card stack">
+    <h2>"It's {invitation.name}'s turn"</h2>
+    <p>
+      "You've accepted. Your household begins when {invitation.email} confirms that it's you. Currency: {invitation.currency.label}."
+    </p>
+    <div><button on.click={await Server.pairing.decline(invitation.sender_id)}>"Decline"</button></div>
+  </article>
+}
+
+view ConfirmCard(acceptance: Acceptance) {
+  fn confirm() {
+    // The card may change while the question is open.
+    asked = copy acceptance
+    question = "Share a household with {asked.email}?"
+    detail = "They joined as {asked.name}. Currency: {asked.currency.label}. This can't be undone."
+    if await dialog.confirm(question, detail: detail, accept: "Move in") {
+      await Server.pairing.confirm(Seen.of(asked))
+    }
+  }
+
+  <article class="card stack">
+    <h2>"It's your turn"</h2>
+    <p>
+      "{acceptance.name} has accepted your invitation, as "
+      <strong>{acceptance.email}</strong>
+      ". If that's your partner, confirm it and your household begins. Currency: {acceptance.currency.label}."
+    </p>
+    <div class="row">
+      <button class="primary" on.click={await confirm()}>"Confirm"</button>
+      <button on.click={await Server.pairing.withdraw()}>"Withdraw the invitation"</button>
     </div>
   </article>
 }

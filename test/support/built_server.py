@@ -67,4 +67,5 @@ def couple(folder):
     ann, bo = Person("ann", folder / "log"), Person("bo", folder / "log")
     ann.call("pairing/invite", address="bo@example.com", currency="usd")
     bo.call("pairing/accept", seen=bo.call("pairing/progress")["received"][0])
+    ann.call("pairing/confirm", seen=ann.call("pairing/progress")["acceptance"])
     return ann, bo
