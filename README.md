@@ -38,10 +38,10 @@ A joint bill can turn up in both partners' statements. If your partner has put f
 - **A split that counts keeps counting** until both agree on another, or its buyer takes the purchase back and leaves a record. The one exception is that for a week (168 hours) after a rule settles a purchase, whoever didn't pay takes it out of the figure by proposing another split. The page is told to warn of just those proposals. Your first screen is sent just the purchases that are in that week, each with its deadline.
 - **No rule settles a purchase that was taken back,** even after it's edited. It only counts again once one partner accepts the other's offer.
 - **A record is true, and it stays.** It has who took the purchase back and when, the purchase and the shares that counted, and nothing else. There's none for a purchase that wasn't counting, and nobody can change or remove one. A month's page is sent all of that month's records, and no others.
-- **The page asks before it consents for you.** It only accepts a single offer or an invitation, signs a rule or confirms a repayment after a yes in a dialog. What each dialog says is only tested, and so is that accepting several offers takes a yes.
+- **The page asks before it consents for you.** It only accepts a single offer or an invitation, signs a rule, or confirms a partner or a repayment after a yes in a dialog. What each dialog says is only tested, and so is that accepting several offers takes a yes.
 - **A conversation is never rewritten.** Each move saves one step, which says who made it, what it was and when. No offer is saved unless its answer would fit within 100 steps. Taking the purchase back erases them all.
 - **Only its receiver can confirm a repayment,** and then only its sender can remove it, unless the receiver recorded it less than 15 minutes ago. It's saved with the month and amount that were sent, as coming from whoever the page showed as owing.
-- **A household only comes from an accepted invitation, and has its currency.** Nobody outside it can change its purchases, rules or repayments, and nobody can set another's name or address, or change their own address.
+- **A household takes a yes from both.** Only whoever is invited can accept, and only the inviter can then begin the household, with that person and in the invitation's currency. Each yes is refused unless it has the other's true address and that currency. Nobody outside a household can change its purchases, rules or repayments, and nobody can set another's name or address, or change their own address.
 - **A month's page is sent each of its agreed purchases and repayments once,** and none from another month or household. Its figure is what you paid for those, less your shares, and adjusted by the confirmed repayments. What one partner is owed, the other owes. The list of unsettled months has the same figures, and leaves out only those that are zero.
 
 ### Where the proofs stop
@@ -58,6 +58,7 @@ A joint bill can turn up in both partners' statements. If your partner has put f
 - Reading a bank's file, each row's starting tick and category, and that a good import is accepted.
 - That acting on several is accepted when nothing has changed, is refused if a rule has come into force, and leaves the same order and suggestions as acting on each in turn. src/several.tests plays both ways at random, and compares them.
 - That any address that can join can be invited, and that a lookalike of it isn't shown the invitation.
+- That a fair pairing goes through, and what cancels an acceptance. src/pairing.tests plays four people at random against a plain model.
 - That a fair move is accepted, that a signature or a repayment is saved at all, and that a signed rule does settle what it covers. src/routes.tests plays random moves against a plain model. It also covers taking turns, the limits on a repayment, and undoing one in time. That a buyer can't use up the steps that their partner needs to question a purchase is only tested too.
 - Which rule is suggested, and how the saved offers, conversations and rules are listed for each partner.
 - That your private list leaves out none of your purchases.
@@ -72,7 +73,7 @@ The store refuses a write that would put someone in two households, give a categ
 - share/ has money, splits and a statement's rows, which both the server and the page use.
 - src/model/ has the negotiation, the suggestions, the month's figure and an import's preview, as plain functions.
 - src/state.stet has the tables and the rules for every change, which src/consent.stet spells out. src/access.stet says who may see what. Most other files in src/ export what the page calls.
-- src/secrecy.stet and the files that end in _spec.stet never run. They say what's proved of privacy, of each move, of several at once, of an import, of possible repeats and of a month.
+- src/secrecy.stet and the files that end in _spec.stet never run. They say what's proved of privacy, of pairing, of each move, of several at once, of an import, of possible repeats and of a month.
 - site/ is the page, which starts in site/src/app.stet. site/src/bank_file.stet reads a bank's file.
 
 The page uses Stet's look, data table, dialogs, menus, toasts, file button, avatars, icons and relative times. It leaves out tabs, since each screen has an address of its own, and the combobox, since a select suits 14 fixed categories. It has no tooltips or shortcuts, since nearly every button has its words on it, and it's meant for a phone as much as a desk. Offers stay cards, over the data table's search and selection. A file isn't uploaded, so it needs no queue, and the preview keeps its own ticks, since the table's would be cleared by its filter. The bars are drawn by hand, since Stet has no part for charts.

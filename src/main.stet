@@ -17,10 +17,13 @@ import ./ids
 import ./imports
 import ./imports_spec  // so that a release proves it
 import ./model/expense
+import ./model/household
 import ./model/lookalikes
 import ./model/standing_rule
 import ./negotiation
 import ./negotiation_spec  // so that a release proves it
+import ./pairing
+import ./pairing_spec  // so that a release proves it
 import ./repeats
 import ./repeats_spec  // so that a release proves it
 import ./routes
@@ -39,6 +42,7 @@ claim never uses saved_state.Tx.new_id except [ids.new]
 
 // `State.rules` can tell who gave their consent, but not whether they asked to.
 claim never uses standing_rule.StandingRule.signed except [standing_rules.sign]
+claim never uses household.Invitation.accepted except [pairing.accept]
 claim never uses expense.Expense.accepted except [negotiation.accept, several.accept]
 
 // A possible repeat is only a warning, so no move and no figure may look for one.

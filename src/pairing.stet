@@ -98,7 +98,7 @@ export mutation accept(user: User, edit db: State, edit tx: Tx, seen: Seen<Recei
   sender_id = seen.value.sender_id
   (sender, invitation) = access.received_invitation(db, tx.user_id, sender_id)
   seen.check_unchanged(ReceivedInvitation(sender_id, sender, invitation, tx.user_id))
-  db.invitations.put(sender_id, Invitation { ..invitation, accepted_by: tx.user_id })
+  db.invitations.put(sender_id, invitation.accepted(tx.user_id))
 }
 
 export mutation confirm(user: User, edit db: State, edit tx: Tx, seen: Seen<Acceptance>) {

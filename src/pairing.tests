@@ -1,3 +1,4 @@
+import random
 import tasks
 import test_tabs { css, open_tab }
 import server/scenarios { TestClient, anonymous, becomes_true, checkpoint, kill, start, wait }
@@ -232,6 +233,98 @@ test "two newcomers pair up through the page, after a stranger has accepted"
     ann.click("Your menu")
     ann.click("Sign out")
     expect ann.is_visible("Sign in") and ann.has_text(css("main"), "Yours, Mine or Ours")
+  })
+}
+
+// ## Against a plain model of NOTES.md
+
+const names: List<Text> = ["Ann", "Bo", "Cy", "Di"]
+
+type Move = invite | withdraw | accept | decline | confirm
+
+// People go by their places in `names`.
+data Asked { to: Int, currency: Currency, is_accepted: Bool = false }
+data Model { sent: Map<Int, Asked> = Map(), homes: Map<Int, (Int, Currency)> = Map() }
+
+// Returns whether the move is allowed. A yes is to `other` and `currency`, whatever is on offer.
+fn Model.play(edit self, who: Int, move: Move, other: Int, currency: Currency) -> Bool {
+  if @homes.has(who) and move is not :decline { return false }
+  match move {
+    :invite => @sent[who] = Asked { to: other, currency }
+    :withdraw => _ = @sent.swap_remove(who)
+    :accept if @sent.get(other) == Asked { to: who, currency } => @sent[other].is_accepted = true
+    :decline if @sent.get(other)?.to == who => _ = @sent.swap_remove(other)
+    :confirm if @sent.get(who) == Asked { to: other, currency, is_accepted: true } => {
+      for (one, partner) in [(who, other), (other, who)] {
+        @homes[one] = (partner, currency)
+        _ = @sent.swap_remove(one)
+        for sender in @sent.keys() {
+          if @sent[sender].to == one { @sent[sender].is_accepted = false }
+        }
+      }
+    }
+    else => return false
+  }
+
+  true
+}
+
+fn address_of(who: Int) -> Text { "{names[who].lower_ascii()}@example.com" }
+
+test "four people pair up just as the notes allow, whatever their screens showed" (seed: u32)
+    with scenarios {
+  set_time_limit(2m)
+  play(() => {
+    people = names.map(name => joined(name))
+    var model = Model {}, dice = random.new(seed), ids = List.filled(4, Text("nobody"))
+    for _ in 0..80 {
+      who = dice.below(4)
+      (move, currency) = (Move.all[dice.below(5)], Currency.all[dice.below(8) / 7])
+
+      // Most answers are to an invitation that's there.
+      likely = if move is :confirm {
+        model.sent.get(who)?.to
+      } else {
+        model.sent.keys().first_where(it => model.sent[it].to == who)
+      }
+
+      anyone = (who + 1 + dice.below(3)) % 4
+      other = if dice.below(4) > 0 { likely else anyone } else { anyone }
+      (sender_id, name, email) = (copy ids[other], copy names[other], address_of(other))
+      reply = people[who].post_call(match move {
+        :invite => Server.pairing.invite(email, currency)
+        :withdraw => Server.pairing.withdraw()
+        :accept => Server.pairing.accept(Seen.of(ReceivedInvitation {
+          sender_id,
+          name,
+          email,
+          currency,
+          is_accepted: false,
+        }))
+        :decline => Server.pairing.decline(sender_id)
+        :confirm => Server.pairing.confirm(Seen.of(Acceptance { name, email, currency }))
+      })
+
+      expect reply.status() < 500
+      expect (reply.status() == 200) == model.play(who, move, other, currency)
+      for i, person in people {
+        shown = person.send(Server.pairing.progress())
+        for it in shown.received {
+          ids[names.find(it.name) else panic("it's one of them")] = it.sender_id
+        }
+
+        sent = model.sent.get(i)
+        expect shown.is_paired == model.homes.has(i)
+        expect shown.invited == sent.map(it => address_of(it.to))
+        expect shown.acceptance?.email
+          == if sent?.is_accepted == true { shown.invited } else { none }
+      }
+    }
+
+    for who, (partner, currency) in model.homes {
+      expect people[who].send(Server.pairing.home())
+        == Home { my_name: names[who], partner_name: names[partner], currency }
+    }
   })
 }
 

@@ -136,7 +136,7 @@ pub State is saved_state.Stored {
 
     // Someone else may accept it or decline it if it's to them, or remove it if it's too late.
     own_invitations = invitations.all_changes(before.invitations, (sender_id, was, now) => {
-      if sender_id == tx.user_id { return now?.accepted_by is none }
+      if sender_id == tx.user_id and now?.accepted_by is none { return true }
       is_invited = before.is_invited(tx.user_id, was)
       if now is none { return is_invited or after.is_paired(sender_id) }
       is_invited and was is some(sent) and now == Invitation { ..sent, accepted_by: tx.user_id }

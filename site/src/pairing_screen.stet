@@ -79,11 +79,11 @@ view AcceptedCard(invitation: ReceivedInvitation) {
 
 view ConfirmCard(acceptance: Acceptance) {
   fn confirm() {
-    // The card may change while the question is open.
     asked = copy acceptance
     question = "Share a household with {asked.email}?"
     detail = "They joined as {asked.name}. Currency: {asked.currency.label}. This can't be undone."
     if await dialog.confirm(question, detail: detail, accept: "Move in") {
+      // allow(unchecked-edit): this is what the question showed, whatever the card has become.
       await Server.pairing.confirm(Seen.of(asked))
     }
   }

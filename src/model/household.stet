@@ -11,6 +11,10 @@ pub data Person { name: UserName, email: Text }
 // `accepted_by` is the id of the user who has said yes to it.
 pub data Invitation { email: Text, currency: Currency, accepted_by: Text? = none }
 
+pub fn Invitation.accepted(self, user_id: Str) -> Invitation {
+  Invitation { ..self, accepted_by: Text(user_id) }
+}
+
 pub fn Invitation.is_for(self, person: Person) -> Bool {
   mailbox.key(@email) == mailbox.key(person.email)
 }
