@@ -37,6 +37,17 @@ test "a repayment counts once its receiver confirms it, who then can't remove it
   })
 }
 
+test "its receiver can't remove a repayment that's waiting" with scenarios {
+  play(() => {
+    (ann, bo) = couple()
+    agree_to(ann, offer(bo, bought("Sofa", 800.00)))
+    ann.send(repaying(400.00, -400.00))
+    expect bo.send(Server.repayments.remove(Seen.of(first_repayment(bo)))) fails e
+      and e.kind is :forbidden
+    expect first_repayment(ann).amount == 400.00
+  })
+}
+
 test "a repayment that both partners record at once is saved once" with scenarios {
   play(() => {
     (ann, bo) = couple_with_history()
