@@ -108,7 +108,7 @@ fn Model.play(edit self, turn: Turn) -> Bool {
       @payments[@payments.size - 1].is_confirmed = true
     }
     :remove => {
-      if @payments.last() is some(last) and last.is_confirmed and last.sender != who {
+      if @payments.last() is some(last) and last.sender != who {
         if last.recorder != who or last.age >= 15m { return false }
       }
 

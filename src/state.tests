@@ -555,13 +555,13 @@ fn who_may_change_repayment(was: Repayment?, now: Repayment?) -> Text {
   })
 }
 
-test "only its receiver confirms a repayment, and then only its sender removes it" {
+test "only its receiver confirms a repayment, and only its sender removes it" {
   confirmed = Repayment { ..from_bo, is_confirmed: true }
   expect who_may_change_repayment(none, received) == "ann"
   expect who_may_change_repayment(from_bo, confirmed) == "ann"
   expect who_may_change_repayment(from_bo, Repayment { ..confirmed, amount: 1.00 }) == ""
   expect who_may_change_repayment(confirmed, from_bo) == ""
-  expect who_may_change_repayment(from_bo, none) == "ann bo"
+  expect who_may_change_repayment(from_bo, none) == "bo"
   expect who_may_change_repayment(confirmed, none) == "bo"
 }
 
