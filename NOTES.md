@@ -23,7 +23,7 @@ There are none.
 7. Nobody makes an offer, or signs or ends a rule, in my name. A rule's terms and signatures never change once they're there.
 8. A split only counts if one of us offered it and the other accepted, or it's the split of a standing rule in force.
 9. A split that counts keeps counting until we both agree on another, or its buyer takes the purchase back and leaves a record. The one exception is a proposal by whoever didn't pay, less than 168 hours after a rule settled it.
-10. A repayment only counts once whoever received it says so. After that, only its sender can remove it, except that a receiver who recorded it can for less than 15 minutes from then.
+10. A repayment that I recorded as sent stays listed until I remove it, and counts only if its receiver confirmed it. Their answer can't be changed. One that its receiver recorded counts at once, and either can remove it for less than 15 minutes, and after that only its sender.
 11. We both see the same figure for a month: what I'm owed is what my partner owes. It counts each of that month's agreed purchases and confirmed repayments once, and they're all listed under it.
 12. Each move adds one step to a purchase's conversation, which says who did what and when. No step is ever rewritten.
 13. A purchase that has been taken back only counts again once one of us has accepted the other's offer, even if it has been edited.
@@ -68,7 +68,8 @@ A private purchase of mine, or a new row in my preview, is a **possible repeat**
 - A category has one rule at a time. It shares nothing by itself, and settles only what's put forward at its split after the second signature. Any other split is an ordinary offer.
 - Either partner can decline a suggestion, withdraw their signature before the other signs, or end a rule, and both read which it was. What it settled stays settled, and it takes three new agreements for that split to be suggested again.
 - A purchase belongs to the month of its date, whenever it's agreed. So a late agreement can unsettle a month. A debt doesn't carry into the next month.
-- A repayment is for one month, and for no more than is owed. A month has one unconfirmed repayment at a time.
+- A repayment is for one month, and for no more than is owed. A month has one repayment waiting for an answer at a time.
+- The receiver of a waiting repayment can say, after being asked, that it didn't arrive. It then stays on the month's page for both, marked so, and under "Your turn" on its sender's first screen, until the sender removes it. It doesn't stop either of them recording another.
 - On a narrow screen, a passing message, such as the one after an import, is hidden while a dialog is open.
 
 ### Importing

@@ -38,9 +38,9 @@ A joint bill can turn up in both partners' statements. If your partner has put f
 - **A split that counts keeps counting** until both agree on another, or its buyer takes the purchase back and leaves a record. The one exception is that for a week (168 hours) after a rule settles a purchase, whoever didn't pay takes it out of the figure by proposing another split. The page is told to warn of just those proposals. Your first screen is sent just the purchases that are in that week, each with its deadline.
 - **No rule settles a purchase that was taken back,** even after it's edited. It only counts again once one partner accepts the other's offer.
 - **A record is true, and it stays.** It has who took the purchase back and when, the purchase and the shares that counted, and nothing else. There's none for a purchase that wasn't counting, and nobody can change or remove one. A month's page is sent all of that month's records, and no others.
-- **The page asks before it consents for you.** It only accepts a single offer or an invitation, signs a rule, or confirms a partner or a repayment after a yes in a dialog. What each dialog says is only tested, and so is that accepting several offers takes a yes.
+- **The page asks before it consents for you.** It only accepts a single offer or an invitation, signs a rule, confirms a partner or answers a repayment after a yes in a dialog. What each dialog says is only tested, and so is that accepting several offers takes a yes.
 - **A conversation is never rewritten.** Each move saves one step, which says who made it, what it was and when. No offer is saved unless its answer would fit within 100 steps. Taking the purchase back erases them all.
-- **Only its receiver can confirm a repayment,** and then only its sender can remove it, unless the receiver recorded it less than 15 minutes ago. It's saved with the month and amount that were sent, as coming from whoever the page showed as owing.
+- **Only its receiver can confirm a repayment, or say that it didn't arrive,** and neither answer can be changed. Only its sender can remove it, unless the receiver recorded it less than 15 minutes ago. It's saved with the month and amount that were sent, as coming from whoever the page showed as owing.
 - **A household takes a yes from both.** Only whoever is invited can accept, and only the inviter can then begin the household, with that person and in the invitation's currency. Each yes is refused unless it has the other's true address and that currency. Nobody outside a household can change its purchases, rules or repayments, and nobody can set another's name or address, or change their own address.
 - **A month's page is sent each of its agreed purchases and repayments once,** and none from another month or household. Its figure is what you paid for those, less your shares, and adjusted by the confirmed repayments. What one partner is owed, the other owes. The list of unsettled months has the same figures, and leaves out only those that are zero.
 

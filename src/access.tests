@@ -37,6 +37,7 @@ test "nobody else can tell that a private purchase exists" with scenarios {
     bo.send(Server.standing_rules.sign(bos_terms))
     bo.send(Server.standing_rules.set_aside(Seen.of(rules_of(bo).waiting_for_partner[0])))
     bo.send(repaying(1.00, march_balance(bo)))
+    ann.send(Server.repayments.report_missing(first_repayment(ann).id))
     bo.send(Server.repayments.remove(Seen.of(first_repayment(bo))))
     negotiate(ann, bo, "Ann")
     import_and_share(bo, ann, "Bo")
@@ -62,6 +63,7 @@ fn set_up_users(name: Str) -> Customer {
   wine = offer(user, bought("Wine for {name}", 9.00), :percent(60))
   user.send(Server.negotiation.take_back(latest(user, wine)))
   partner.send(repaying(1.00, march_balance(partner)))
+  user.send(Server.repayments.report_missing(first_repayment(user).id))
   partner.send(Server.repayments.remove(Seen.of(first_repayment(partner))))
   user.send(repaying(3.00, march_balance(user)))
   partner.send(repaying(2.00, march_balance(partner)))

@@ -18,6 +18,7 @@ pub data Agenda {
   rules_to_sign: List<Rule>,
   rules_for_partner: List<Rule>,
   unconfirmed: List<ShownRepayment>,
+  missing: List<ShownRepayment>,
   lately_agreed: List<SharedPurchase>,
 }
 
@@ -41,7 +42,8 @@ export query current(user: User, db: State) -> Agenda {
     their_turn: open.filter(item => item.offer?.is_mine == true),
     rules_to_sign: book.to_sign,
     rules_for_partner: book.waiting_for_partner,
-    unconfirmed: repayments.filter(it => not it.is_confirmed),
+    unconfirmed: repayments.filter(it => it.arrival is :waiting),
+    missing: repayments.filter(it => it.arrival is :missing and it.is_mine),
     lately_agreed: agreed.map(((id, saved)) => SharedPurchase(id, saved, viewer.side)),
   }
 }

@@ -100,17 +100,19 @@ pub fn ends_for_self(side: Side, at: Moment, was: StandingRule?, now: StandingRu
   keeps_signatures and (later.ended == was?.ended or later.ended == Ending { by: side, at })
 }
 
-// Only its receiver confirms a repayment, and only its sender can remove it. But if it was the
-// receiver who recorded it, they can too for 15 minutes.
+// Only its receiver says whether a repayment arrived, and that answer stands. Only its sender can
+// remove it. But if it was the receiver who recorded it, they can too for 15 minutes.
 pub fn respects_receiver(side: Side, at: Moment, was: Repayment?, now: Repayment?) -> Bool {
   match (was, now) {
     (none, none) => true
     (none, some(added)) => (not added.is_confirmed or added.sender != side)
       and added.is_recorded_by_receiver == (added.sender != side)
+      and not added.is_missing
       and added.at == at
-    (some(removed), none) => removed.sender == side
-      or (removed.is_recorded_by_receiver and at < removed.at + 15m)
+    (some(removed), none) =>
+      removed.sender == side or (removed.is_recorded_by_receiver and at < removed.at + 15m)
     (some(earlier), some(later)) => earlier.sender != side
-      and later == Repayment { ..earlier, is_confirmed: true }
+      and ((not earlier.is_missing and later == Repayment { ..earlier, is_confirmed: true })
+        or (not earlier.is_confirmed and later == Repayment { ..earlier, is_missing: true }))
   }
 }

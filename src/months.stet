@@ -27,18 +27,29 @@ pub data Line {
 
 pub Line is fields.Fields
 
+// What a repayment's receiver has said of it.
+pub type Arrival = waiting | confirmed | missing
+
 pub data ShownRepayment {
   key id: Text,
   month: YearMonth,
   is_mine: Bool,
   amount: Money,
   at: Moment,
-  is_confirmed: Bool,
+  arrival: Arrival,
 }
 
 pub fn ShownRepayment.new(id: Str, saved: Repayment, side: Side) -> ShownRepayment {
-  Repayment { month, sender, amount, at, is_confirmed, .. } = saved
-  ShownRepayment { id, month, is_mine: sender == side, amount, at, is_confirmed }
+  Repayment { month, sender, amount, at, is_confirmed, is_missing, .. } = saved
+  arrival: Arrival = if is_confirmed {
+    :confirmed
+  } else if is_missing {
+    :missing
+  } else {
+    :waiting
+  }
+
+  ShownRepayment { id, month, is_mine: sender == side, amount, at, arrival }
 }
 
 // `balance` is what the reader is owed. `open_count` is how many of the month's purchases have an

@@ -9,7 +9,7 @@ import ./months { march_balance }
 import ./negotiation { agree_to, latest, offer }
 import ./pairing { couple, first_invitation, send_invitation }
 import ./purchases { bought }
-import ./repayments { repaying }
+import ./repayments { first_repayment, repaying }
 import ./several { add_all }
 import ./standing_rules {
   couple_with_rule, couple_with_sixty_forty, rules_of, sign_grocery_rule, sign_sixty_forty,
@@ -50,6 +50,8 @@ fn fill_screens(ann: TestClient, bo: TestClient) -> Text {
   ann.send(
     Server.negotiation.take_back(latest(ann, offer(ann, bought("Wine", 9.00), :percent(60))))
   )
+  bo.send(repaying(1.00, march_balance(bo)))
+  ann.send(Server.repayments.report_missing(first_repayment(ann).id))
   for person in [copy ann, copy bo] {
     person.send(repaying(1.00, march_balance(person)))
     _ = person.send(Server.purchases.add(bought("Milk", 2.50)))
@@ -75,6 +77,7 @@ test "the longest names fit on every screen and dialog of a household" with scen
     for (tab, address, button) in [
       (copy anns_tab, "/", "Take back Sofa"),
       (copy anns_tab, "/", "It arrived"),
+      (copy anns_tab, "/", "It didn't arrive"),
       (copy anns_tab, "/", "Sign the rule for Pets"),
       (copy anns_tab, "/months/2027-02", "Settle up"),
       (copy anns_tab, "/private", "Put forward Milk"),

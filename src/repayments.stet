@@ -19,7 +19,7 @@ export mutation record(
   month = seen.value.month
   current = months.statement_for(db, viewer, month)
   seen.check_unchanged(MonthBalance { month, balance: current.balance })
-  if current.repayments.any(it => not it.is_confirmed) {
+  if current.repayments.any(it => it.arrival is :waiting) {
     fail calls.invalid("A repayment for this month is already waiting to be confirmed.")
   }
 
@@ -48,7 +48,22 @@ export mutation confirm(user: User, edit db: State, id: Text) {
     fail calls.forbidden("Only your partner can say that it arrived.")
   }
 
+  if saved.is_missing {
+    fail calls.invalid("You've said that this didn't arrive. If it has since, record it afresh.")
+  }
+
   db.repayments.put(viewer.key(id), Repayment { ..saved, is_confirmed: true })
+}
+
+export mutation report_missing(user: User, edit db: State, id: Text) {
+  viewer = access.viewer(db, user)
+  saved = access.repayment(db, viewer, id)
+  if saved.sender == viewer.side {
+    fail calls.forbidden("Only your partner can say that it didn't arrive.")
+  }
+
+  if saved.is_confirmed { fail calls.invalid("You've already said that this arrived.") }
+  db.repayments.put(viewer.key(id), Repayment { ..saved, is_missing: true })
 }
 
 // The ids of the repayments that the user recorded as received, and can still remove.
@@ -64,10 +79,8 @@ export mutation remove(user: User, edit db: State, now: Now, seen: Seen<ShownRep
   id = seen.value.id
   saved = access.repayment(db, viewer, id)
   seen.check_unchanged(ShownRepayment(id, saved, viewer.side))
-  if saved.is_confirmed
-      and saved.sender != viewer.side
-      and not saved.can_be_undone_by(viewer.side, now) {
-    fail calls.forbidden("Your partner would owe this again, so only they can remove it.")
+  if saved.sender != viewer.side and not saved.can_be_undone_by(viewer.side, now) {
+    fail calls.forbidden("Your partner sent this, so only they can remove it.")
   }
 
   db.repayments.remove(viewer.key(id))

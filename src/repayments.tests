@@ -1,7 +1,7 @@
 import calls { ExportCall }
 import tasks
 import test_tabs { css }
-import server/scenarios { TestClient, becomes_true, wait }
+import server/scenarios { TestClient, becomes_true, kill, start, wait }
 import ../share/money { Money }
 import ./main { play }
 import ./months { couple_with_history, march, march_balance }
@@ -55,6 +55,19 @@ test "a repayment that both partners record at once is saved once" with scenario
     simulate(only: [], () => {
       _ = tasks.map_index(2, i => both[i].0.post_call(both[i].1))
       expect ann.send(Server.months.statement(march)).repayments.size == 1
+    })
+  })
+}
+
+test "of two answers to one repayment at once, just one stands" with scenarios {
+  play(() => {
+    (ann, bo) = couple_with_history()
+    bo.send(repaying(300.00, -382.50))
+    id = first_repayment(ann).id
+    answers = [Server.repayments.confirm(id), Server.repayments.report_missing(id)]
+    simulate(only: [], () => {
+      worked = tasks.map_index(2, i => ann.post_call(answers[i]).status() == 200)
+      expect worked[0] != worked[1] and march_balance(ann) == if worked[0] { 82.50 } else { 382.50 }
     })
   })
 }
@@ -152,14 +165,59 @@ test "Bo repays part of March, Ann confirms it, and she records the rest"
   })
 }
 
-test "a repayment that never came is removed" with scenarios, test_tabs {
+test "a repayment that didn't arrive stays listed, and counts for nothing, until Ann removes it"
+    with scenarios, test_tabs {
   play(() => {
-    (ann, bo) = couple_with_history()
-    bo.send(repaying(300.00, -382.50))
-    expect ann.send(repaying(300.00, 382.50)) fails e and e.message.contains("already waiting")
-    tab = ann.open_tab("/months/2027-03")
-    tab.click("Remove")
-    tab.click("Remove it")
-    expect tab.is_visible("Settle up") and tab.texts(css("#figure")) == ["Bo owes you $382.50"]
+    (ann, bo) = couple()
+    agree_to(ann, offer(bo, bought("Sofa", 800.00)))
+    ann.send(repaying(400.00, -400.00))
+    expect bo.send(repaying(400.00, 400.00)) fails e and e.message.contains("already waiting")
+    earlier = first_repayment(bo)
+    (anns_tab, bos_tab) = (ann.open_tab("/months/2027-03"), bo.open_tab("/"))
+    expect bos_tab.texts(css(".repayment button")) == ["It arrived", "It didn't arrive"]
+    bos_tab.click("It didn't arrive")
+    bos_tab.click("Cancel")
+    expect first_repayment(bo) == earlier
+    bos_tab.click("It didn't arrive")
+    bos_tab.click("It didn't")
+    expect bos_tab.count(css(".repayment, nav .badge")) == 0
+
+    kill()
+    start([])
+    wait(5s)
+    (told, first_screen) =
+      ("Bo said that it didn't arrive, so it doesn't count.", ann.open_tab("/"))
+    expect first_screen.texts(css("#my-turn .repayment :is(h3, p)"))
+      == ["You paid Bo $400.00", told]
+    expect first_screen.texts(css("nav .badge")) == ["1"]
+      and not first_screen.is_visible("Waiting for Bo")
+    expect anns_tab.is_visible(told) and anns_tab.texts(css("#figure")) == ["You owe Bo $400.00"]
+    bos_tab.click("Month")
+    expect bos_tab.is_visible("Didn't arrive") and bos_tab.count(css(".repayment button")) == 0
+    expect bos_tab.is_visible("Settle up")
+    expect bo.send(Server.repayments.confirm(earlier.id)) fails e and e.kind is :invalid
+    for seen in [earlier, first_repayment(bo)] {
+      expect bo.send(Server.repayments.remove(Seen.of(seen))) fails _
+    }
+
+    anns_tab.click("Settle up")
+    anns_tab.click("Record it")
+    wait(2s)
+    bos_tab.click("It arrived")
+    bos_tab.click("I did")
+    wait(2s)
+    for tab in [copy anns_tab, copy bos_tab] {
+      expect tab.is_visible("You're even") and tab.count(css(".repayment")) == 2
+    }
+
+    anns_tab.click(css(".repayment:has(.danger) button"))
+    anns_tab.click("Remove it")
+    wait(2s)
+    for tab in [anns_tab, bos_tab] {
+      expect tab.is_visible("You're even") and not tab.is_visible("Didn't arrive")
+      expect tab.count(css(".repayment")) == 1
+    }
+
+    expect first_screen.count(css(".repayment")) == 0
   })
 }

@@ -28,7 +28,18 @@ fn Terms.percent_of(self, who: Who) -> Percent {
 }
 
 // Each is about the latest purchase or repayment.
-type Action = buy | accept | counter | keep | take_back | offer_again | repay | confirm | remove
+type Action =
+  | buy
+  | accept
+  | counter
+  | keep
+  | take_back
+  | offer_again
+  | repay
+  | confirm
+  | report_missing
+  | remove
+
 data Turn { who: Who, action: Action, terms: Terms }
 
 // One of these passes before each turn.
@@ -47,7 +58,13 @@ data Item {
   age: Duration = 0s,
 }
 
-data Payment { sender: Who, is_confirmed: Bool, recorder: Who, age: Duration = 0s }
+data Payment {
+  sender: Who,
+  is_confirmed: Bool,
+  recorder: Who,
+  is_missing: Bool = false,
+  age: Duration = 0s,
+}
 
 data Model {
   items: List<Item> = [],
@@ -99,13 +116,23 @@ fn Model.play(edit self, turn: Turn) -> Bool {
     }
     :repay => {
       owed = @owed_to_ann()
-      if owed.abs() < repaid_cents or @payments.any(it => not it.is_confirmed) { return false }
+      if owed.abs() < repaid_cents
+          or @payments.any(it => not it.is_confirmed and not it.is_missing) {
+        return false
+      }
+
       sender: Who = if owed > 0 { :bo } else { :ann }
       @payments.push(Payment { sender, is_confirmed: sender != who, recorder: who })
     }
     :confirm => {
-      if @payments.last()?.sender == who { return false }
-      @payments[@payments.size - 1].is_confirmed = true
+      edit last = @payments[@payments.size - 1]
+      if last.sender == who or last.is_missing { return false }
+      last.is_confirmed = true
+    }
+    :report_missing => {
+      edit last = @payments[@payments.size - 1]
+      if last.sender == who or last.is_confirmed { return false }
+      last.is_missing = true
     }
     :remove => {
       if @payments.last() is some(last) and last.sender != who {
@@ -165,6 +192,7 @@ fn is_served(person: TestClient, turn: Turn, edit ids: List<Text>) -> Bool? {
     }
     :repay => person.post_call(repaying(Money.units(repaid_cents), march_balance(person)))
     :confirm => person.post_call(Server.repayments.confirm((try repayment).id))
+    :report_missing => person.post_call(Server.repayments.report_missing((try repayment).id))
     :remove => person.post_call(Server.repayments.remove(Seen.of(try repayment)))
   }
 
@@ -196,6 +224,13 @@ test "the server allows what the notes allow, and gives the same figure" (seed: 
       expect is_allowed == model.play(turn)
       owed = model.owed_to_ann()
       expect people.map(person => march_balance(person).units) == [owed, -owed]
+      for i, person in people {
+        listed = person.send(Server.months.statement(march)).repayments
+        expect listed.map(it => it.arrival is :missing) == model.payments.map(it => it.is_missing)
+        expect person.send(Server.agenda.current()).missing.size
+          == model.payments.count(it => it.is_missing and Int(it.sender) == i)
+      }
+
       expect march_records(people[1]).size == model.record_count
     }
 

@@ -263,6 +263,12 @@ pub fn confirm_repayment(worlds: Worlds, user: User, id: Text) -> Verdict fails 
   worlds.agree_on((db, _) => repayments.confirm(user, edit db, id))
 }
 
+pub fn report_missing(worlds: Worlds, user: User, id: Text) -> Verdict fails nothing {
+  claim result
+
+  worlds.agree_on((db, _) => repayments.report_missing(user, edit db, id))
+}
+
 pub fn remove_repayment(worlds: Worlds, user: User, now: Now, seen: Seen<ShownRepayment>) -> Verdict
     fails nothing {
   claim result

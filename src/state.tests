@@ -565,6 +565,16 @@ test "only its receiver confirms a repayment, and only its sender removes it" {
   expect who_may_change_repayment(confirmed, none) == "bo"
 }
 
+test "only its receiver says that a repayment didn't arrive, and neither answer is changed" {
+  (missing, confirmed) =
+    (Repayment { ..from_bo, is_missing: true }, Repayment { ..from_bo, is_confirmed: true })
+  expect who_may_change_repayment(from_bo, missing) == "ann"
+  expect who_may_change_repayment(from_bo, Repayment { ..missing, amount: 1.00 }) == ""
+  expect who_may_change_repayment(each(none, some(confirmed)), missing) == ""
+  expect who_may_change_repayment(missing, each(from_bo, confirmed)) == ""
+  expect who_may_change_repayment(missing, none) == "bo"
+}
+
 test "a receiver who recorded a repayment can remove it for less than 15 minutes" {
   age = each(0s, 15m - 1ms, 15m, 9000h)
   expect who_may_change_repayment(Repayment { ..received, at: today - age }, none)

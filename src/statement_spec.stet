@@ -24,7 +24,7 @@ pub spec fn line_cents(line: Line) -> Int {
 }
 
 pub spec fn repaid_cents(shown: ShownRepayment) -> Int {
-  if not shown.is_confirmed { return 0 }
+  if shown.arrival is not :confirmed { return 0 }
   if shown.is_mine { shown.amount.units } else { 0 - shown.amount.units }
 }
 
@@ -99,7 +99,8 @@ spec fn is_shown_for(
   saved.month == month
     and shown.amount == saved.amount
     and shown.is_mine == (saved.sender == side)
-    and shown.is_confirmed == saved.is_confirmed
+    and (shown.arrival is :confirmed) == saved.is_confirmed
+    and (shown.arrival is :missing) == saved.is_missing
 }
 
 // ## The same, of rows that have been read from the store

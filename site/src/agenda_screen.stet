@@ -54,6 +54,7 @@ view MyTurn(home: Home, todo: Agenda, children: view()) {
         "Nothing needs your answer. What {home.partner_name} puts forward will show here."
       </p>
     }
+    for repayment in todo.missing { <RepaymentCard home={home} repayment={repayment}/> }
     for repayment in todo.unconfirmed if not repayment.is_mine {
       <RepaymentCard home={home} repayment={repayment}/>
     }

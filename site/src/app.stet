@@ -26,6 +26,7 @@ claim before Server.negotiation.accept { dialog.confirm returned true }
 claim before Server.pairing.accept { dialog.confirm returned true }
 claim before Server.pairing.confirm { dialog.confirm returned true }
 claim before Server.repayments.confirm { dialog.confirm returned true }
+claim before Server.repayments.report_missing { dialog.confirm returned true }
 claim before Server.several.accept { offers.Offers.confirm returned true }
 claim before Server.standing_rules.sign { dialog.confirm returned true }
 

@@ -14,7 +14,7 @@ import ./words { cash, direction, who }
 
 pub view Working(home: Home, statement: Statement) {
   live paid = statement.lines.filter(line => line.is_mine).sum(line => line.purchase.price)
-  live confirmed = statement.repayments.filter(it => it.is_confirmed)
+  live confirmed = statement.repayments.filter(it => it.arrival is :confirmed)
   live sent = @confirmed.filter(it => it.is_mine).sum(it => it.amount)
   live received = @confirmed.filter(it => not it.is_mine).sum(it => it.amount)
 

@@ -40,7 +40,9 @@ view MonthScreen(month: YearMonth) at "/months/{month}" in Shell {
     <div class="stack">
       <Figure home={@home} month={month} statement={@statement}/>
       for repayment in @statement.repayments {
+        // Removing it is the answer to its going missing, so that change mustn't stop the press.
         <RepaymentCard
+          key={repayment.arrival is :missing}
           home={@home}
           repayment={repayment}
           is_undoable={@undoable.has(repayment.id)}
@@ -72,7 +74,7 @@ view Figure(home: Home, month: YearMonth, statement: Statement) {
       {direction(home, statement.balance)}
       if statement.balance != 0 { " " <strong>{cash(home, statement.balance.abs())}</strong> }
     </p>
-    if statement.balance != 0 and statement.repayments.all(it => it.is_confirmed) {
+    if statement.balance != 0 and statement.repayments.all(it => it.arrival is not :waiting) {
       <SettleUp home={home} owed={MonthBalance { month, balance: statement.balance }}/>
     }
     if statement.open_count > 0 {

@@ -20,7 +20,9 @@ view PairingScreen() at "/welcome" in Doorstep {
   <title>"Find your partner"</title>
   <hgroup>
     <h1>"It takes two"</h1>
-    <p>"One of you invites, the other accepts, and the first confirms. Then you can both start entering purchases."</p>
+    <p>
+      "One of you invites, the other accepts, and the first confirms. Then you can both start entering purchases."
+    </p>
   </hgroup>
   for invitation in @progress.received {
     if invitation.is_accepted {
@@ -73,7 +75,9 @@ view AcceptedCard(invitation: ReceivedInvitation) {
     <p>
       "You've accepted. Your household begins when {invitation.email} confirms that it's you. Currency: {invitation.currency.label}."
     </p>
-    <div><button on.click={await Server.pairing.decline(invitation.sender_id)}>"Decline"</button></div>
+    <div>
+      <button on.click={await Server.pairing.decline(invitation.sender_id)}>"Decline"</button>
+    </div>
   </article>
 }
 

@@ -6,7 +6,7 @@ import ../../src/months { MonthBalance, ShownRepayment }
 import ../../src/pairing { Home }
 import ../../src/repayments
 import ./layout { Field }
-import ./words { cash, month_name }
+import ./words { cash, month_name, who }
 
 pub view SettleUp(home: Home, owed: MonthBalance) {
   live decision = calls.deciding_on(owed)
@@ -56,6 +56,18 @@ pub view RepaymentCard(home: Home, repayment: ShownRepayment, is_undoable: Bool 
     }
   }
 
+  fn report_missing() {
+    detail = "{home.partner_name} will see that it didn't, and you can't confirm it afterwards."
+    if await dialog.confirm(
+      "Say that {@amount} didn't arrive?",
+      detail: detail,
+      accept: "It didn't",
+      is_destructive: true,
+    ) {
+      await Server.repayments.report_missing(repayment.id)
+    }
+  }
+
   fn remove() {
     if await dialog.confirm(
       "Remove the repayment of {@amount}?",
@@ -77,14 +89,22 @@ pub view RepaymentCard(home: Home, repayment: ShownRepayment, is_undoable: Bool 
       </h3>
       <small class="muted">
         "For {month_name(repayment.month)} · {locale.moment_date(repayment.at)} · "
-        if repayment.is_confirmed { "Received" } else { "Not confirmed yet" }
+        match repayment.arrival {
+          :waiting => "Not confirmed yet"
+          :confirmed => "Received"
+          :missing => <strong class="danger">"Didn't arrive"</strong>
+        }
       </small>
+      if repayment.arrival is :missing {
+        <p>"{who(home, not repayment.is_mine)} said that it didn't arrive, so it doesn't count."</p>
+      }
     </div>
     <div class="row end">
-      if not repayment.is_confirmed and not repayment.is_mine {
+      if repayment.arrival is :waiting and not repayment.is_mine {
         <button class="primary" on.click={await confirm()}>"It arrived"</button>
+        <button on.click={await report_missing()}>"It didn't arrive"</button>
       }
-      if not repayment.is_confirmed or repayment.is_mine or is_undoable {
+      if repayment.is_mine or is_undoable {
         <button class="ghost" on.click={await remove()}>"Remove"</button>
       }
     </div>

@@ -40,7 +40,8 @@ pub view Shell(children: view()) in Layout {
 
 // How many things are waiting for the reader's answer.
 pub fn decision_count(todo: Agenda) -> Int {
-  todo.my_turn.size + todo.rules_to_sign.size + todo.unconfirmed.count(it => not it.is_mine)
+  repayments = todo.unconfirmed.count(it => not it.is_mine) + todo.missing.size
+  todo.my_turn.size + todo.rules_to_sign.size + repayments
 }
 
 // `section` is the first segment of the paths that this link stands for.

@@ -9,7 +9,8 @@ const time_to_undo = 15m
 
 pub type Sum = Money where it > 0, "Enter an amount above zero."
 
-// Money that one partner has sent the other. It's confirmed once the receiver says that it came.
+// Money that one partner has sent the other. It's confirmed once the receiver says that it came,
+// and missing once they say that it didn't.
 pub data Repayment {
   month: YearMonth,
   sender: Side,
@@ -17,7 +18,8 @@ pub data Repayment {
   at: Moment,
   is_confirmed: Bool,
   is_recorded_by_receiver: Bool = false,
-}
+  is_missing: Bool = false,
+} where not (is_confirmed and is_missing)
 
 // Whether `side` recorded this as received, and is still in time to correct a slip.
 pub fn Repayment.can_be_undone_by(self, side: Side, now: Moment) -> Bool {
