@@ -40,13 +40,13 @@ A joint bill can turn up in both partners' statements. If your partner has put f
 - **A record is true, and it stays.** It has who took the purchase back and when, the purchase and the shares that counted, and nothing else. There's none for a purchase that wasn't counting, and nobody can change or remove one. A month's page is sent all of that month's records, and no others.
 - **The page asks before it consents for you.** It only accepts a single offer or an invitation, signs a rule, confirms a partner or answers a repayment after a yes in a dialog. What each dialog says is only tested, and so is that accepting several offers takes a yes.
 - **A conversation is never rewritten.** Each move saves one step, which says who made it, what it was and when. No offer is saved unless its answer would fit within 100 steps. Taking the purchase back erases them all.
-- **Only its receiver can confirm a repayment, or say that it didn't arrive,** and neither answer can be changed. Only its sender can remove it, unless the receiver recorded it less than 15 minutes ago. It's saved with the month and amount that were sent, as coming from whoever the page showed as owing.
+- **Only its receiver can confirm a repayment, or say that it didn't arrive,** and neither answer can be changed. An answer changes just the repayment that it names. Its sender's first screen is sent each one that didn't arrive. Only its sender can remove it, unless the receiver recorded it less than 15 minutes ago. It's saved with the month and amount that were sent, as coming from whoever the page showed as owing.
 - **A household takes a yes from both.** Only whoever is invited can accept, and only the inviter can then begin the household, with that person and in the invitation's currency. Each yes is refused unless it has the other's true address and that currency. Nobody outside a household can change its purchases, rules or repayments, and nobody can set another's name or address, or change their own address.
 - **A month's page is sent each of its agreed purchases and repayments once,** and none from another month or household. Its figure is what you paid for those, less your shares, and adjusted by the confirmed repayments. What one partner is owed, the other owes. The list of unsettled months has the same figures, and leaves out only those that are zero.
 
 ### Where the proofs stop
 - Apart from the one about dialogs, they're about what the server's functions return and save, in calls that don't panic. They take Stet's store, sign-in and page runtime on trust, and with them that a refused change saves nothing.
-- They don't show that accepting one offer leaves the other offers alone, or that the repayment which gets confirmed is the one that you chose.
+- They don't show that accepting one offer leaves the other offers alone.
 - The proofs of privacy don't see a refusal by the store's limits. That a full private list doesn't hinder a partner is only tested.
 - The proofs of privacy name each route, and a test fails if one is left out. It excuses the routes for accounts and passwords, and Stet's own, such as live updates.
 - They say nothing of timing. They take new ids as given. The compiler checks that those all come from src/ids.stet, which is tested to show only when each was made.

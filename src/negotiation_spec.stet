@@ -6,6 +6,7 @@ import server/backend { Tx, User }
 import ../share/money { Price }
 import ../share/split { Split, divide, shares }
 import ./access
+import ./agenda { Agenda }
 import ./model/expense { Expense, Note }
 import ./model/household { Side }
 import ./model/ledger { Sum }
@@ -123,6 +124,37 @@ pub fn repay(user: User, edit db: State, edit tx: Tx, seen: Seen<MonthBalance>, 
   }
 
   repayments.record(user, edit db, edit tx, seen, amount)
+}
+
+pub fn confirm_repayment(user: User, edit db: State, id: Text) {
+  claim if succeeds {
+    db.repayments.differs_only_at((old db).repayments, access.viewer(db, user).key(id))
+      and db.repayments.row(access.viewer(db, user).key(id))?.is_confirmed == true
+  }
+
+  repayments.confirm(user, edit db, id)
+}
+
+pub fn report_missing(user: User, edit db: State, id: Text) {
+  claim if succeeds {
+    db.repayments.differs_only_at((old db).repayments, access.viewer(db, user).key(id))
+      and db.repayments.row(access.viewer(db, user).key(id))?.is_missing == true
+  }
+
+  repayments.report_missing(user, edit db, id)
+}
+
+// Its sender is then told, on their first screen.
+pub fn first_screen(user: User, db: State) -> Agenda {
+  claim if succeeds {
+    every (id, saved) in access.repayments(db, access.viewer(db, user)) {
+      if saved.is_missing and saved.sender == access.viewer(db, user).side {
+        any shown in result.missing { shown.id == id and shown.amount == saved.amount }
+      }
+    }
+  }
+
+  agenda.current(user, db)
 }
 
 // The purchase that has this id in the user's household.
