@@ -43,6 +43,24 @@ test "an amount that's split by its own comma isn't read as a smaller one" {
   expect lines("{header}1/2/2027,Tea,-1,\n1/2/2027,Jam,-2,") == ["2: Tea 1.00", "3: Jam 2.00"]
 }
 
+test "nor is it when every row ends with a comma, or it's the only row" {
+  rent = "Date,Details,Amount,Balance\n01/02/2027,Rent,-1,200.00,\n"
+  unusable = "2: The amount and the next cell could be one amount that's split at its comma."
+  expect lines(rent) == [unusable]
+  expect lines(rent + "02/02/2027,Coffee,-3.50,912.13,") == [unusable, "3: Coffee 3.50"]
+}
+
+test "a closing line doesn't spoil the rows that end with a comma" {
+  rows = """
+    01/02/2027,Tea,-4.00,
+    02/02/2027,Jam,-3,
+    03/02/2027,Rent,"-1,200.00",
+    Closing balance 100.00
+    """
+  expect lines(header + rows)
+    == ["2: Tea 4.00", "3: Jam 3.00", "4: Rent 1200.00", "5: It has too few cells."]
+}
+
 test "a file can have 1,000 rows and 1 MB, and no more" {
   row = "1/2/2027,Tea,-1\n"
   expect lines(header + row.repeat(1000) + "\n\n").size == 1000
