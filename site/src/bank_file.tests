@@ -1,3 +1,5 @@
+import ../../share/bank { DecimalMark }
+
 const header = "Date,Details,Amount\n"
 
 fn refusal(bytes: [u8]) -> Text {
@@ -6,11 +8,11 @@ fn refusal(bytes: [u8]) -> Text {
 }
 
 // Each row's line, and its description and price or else what's wrong with it.
-fn lines(text: Str) -> List<Text> {
+fn lines(text: Str, mark: DecimalMark = :point) -> List<Text> {
   file = BankFile.read(text)
   (at, formats) = (
     Positions { date: 0, description: 1, amount: 2 },
-    Formats { order: :day_first, mark: :point, sign: :negative },
+    Formats { order: :day_first, mark, sign: :negative },
   )
   file.rows.map(row => match file.reading(row, at, formats) {
     :spending(spent) => "{row.line}: {spent.title} {spent.price}"
@@ -85,4 +87,74 @@ test "any other file is refused with a reason" {
 test "no file makes the reader panic" (pieces: List<u8>) {
   parts = [",", ";", "\"", "\n", "\r", "1/2/2027", "-1", ".", "é", " ", header]
   _ = lines(pieces.map(n => parts[Int(n) % parts.size]).join("")) catch _ { return }
+}
+
+// ## Statements that a bank might write
+
+data Bank { separator: Text, mark: DecimalMark, ends_rows: Bool, quotes_amounts: Bool }
+
+// Amounts are given here with a decimal point. A careless bank doesn't quote one that has the
+// file's separator in it.
+fn Bank.row(self, amount: Str, balance: Str) -> Text {
+  figures = [amount, balance].map(figure => {
+    swapped = figure.replace(",", "_").replace(".", ",").replace("_", ".")
+    local = if @mark is :point { Text(figure) } else { swapped }
+    if @quotes_amounts { "\"{local}\"" } else { local }
+  })
+
+  ending = if @ends_rows { @separator } else { "" }
+  ["1/2/2027", "Shop", figures[0], figures[1]].join(@separator) + ending
+}
+
+// What each row is read as.
+fn Bank.read(self, rows: [Text]) -> List<Text> {
+  heading = ["Date", "Details", "Amount", "Balance"].join(@separator)
+  lines("{heading}\n{rows.join("\n")}", mark: @mark).map(it => Text(it.cut(' ').1 else it))
+}
+
+fn each_bank() -> Bank {
+  Bank {
+    separator: each(",", ";"),
+    mark: each(DecimalMark.all),
+    ends_rows: each(true, false),
+    quotes_amounts: each(true, false),
+  }
+}
+
+// How each is written, and its price.
+const amounts: List<(Text, Text)> = [
+  ("-3", "3.00"),
+  ("-3.50", "3.50"),
+  ("-1,200", "1200.00"),
+  ("-1,200.50", "1200.50"),
+  ("-1,23,456", "123456.00"),
+  ("-1,000,000.00", "1000000.00"),
+]
+
+const balances: List<Text> = ["", "50", "912.13", "1,912.13", "-912.13"]
+
+test "a row is read at its true price or not at all, whatever is beside it" {
+  bank = each_bank()
+  rows =
+    amounts.flat_map(((amount, price)) => balances.map(it => (bank.row(amount, it), copy price)))
+  for (row, price) in rows {
+    for beside in ["", "Closing balance"] + rows.map(it => copy it.0) {
+      reading = copy bank.read([copy row, beside])[0]
+      expect reading == "Shop {price}" or not reading.starts_with("Shop")
+    }
+  }
+}
+
+test "a row that can only mean one thing is read, and a short line spoils no other" {
+  bank = Bank { ..each_bank(), quotes_amounts: true }
+  plain = amounts.filter(it => it.0.contains("."))
+  for short in ["Closing balance 100.00", " ", "Total{bank.separator}"] {
+    for place in 0..=plain.size {
+      var rows = plain.map(it => bank.row(it.0, "912.13"))
+      var expected = plain.map(it => "Shop {it.1}")
+      rows.insert(place, Text(short))
+      expected.insert(place, "It has too few cells.")
+      expect bank.read(rows) == expected
+    }
+  }
 }
