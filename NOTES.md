@@ -1,7 +1,7 @@
 # Notes
 
 ## Open questions
-There are none.
+- Should a line that ends with a separator, and with it has exactly as many cells as the header, count as ending with an extra one? Today it doesn't, since it looks like an ordinary row whose last cell is blank, and beside such a row a longer one may be misaligned. So under `Date,Details,Amount`, a last line of `Closing balance,100.00,` leaves the rows that end with a comma unusable.
 
 ## Rules that always hold
 

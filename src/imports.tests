@@ -286,6 +286,20 @@ test "the preview follows the choices, and a column that a file lacks is asked f
   })
 }
 
+test "a comma at the end of each row neither shrinks an amount nor spoils the file"
+    with scenarios, test_tabs {
+  play(() => {
+    rows = "01/02/2027,Rent,-1,200.00,\n02/02/2027,Coffee,-3.50,912.13,\nClosing balance 912.13"
+    tab = open_preview(couple().0, header + rows)
+    expect statuses(tab) == [
+      "Unusable Line 2. The amount and the next cell could be one amount that's split at its comma.",
+      "New Line 3.",
+      "Unusable Line 4. It has too few cells.",
+    ]
+    expect tab.is_visible("1 ticked, $3.50")
+  })
+}
+
 pub fn shops(count: Int) -> Text {
   header + List.filled_by(count, i => "03/02/2027,Shop {i},-1.00,\n").join("")
 }

@@ -51,6 +51,9 @@ pub fn read_date(cell: Str, order: DateOrder) -> time.Date? {
   time.Date.of(try year.parse_digits(10), try month.parse_digits(10), try day.parse_digits(10))
 }
 
+// Whether this is written as an amount is, whatever its size or sign.
+pub fn is_amount(text: Str, mark: DecimalMark) -> Bool { signed_digits(text, mark) is not none }
+
 fn exact_price(digits: Str) -> Price? { Price.of(try Money.read(digits)) }
 
 // Returns whether an amount is negative, and its digits with a decimal point and no separators.

@@ -1,7 +1,7 @@
 // Splits a bank's CSV file into its header and its rows.
 import csv
 import ../../share/bank { DateOrder, Formats, max_file_rows }
-import ./bank_cells { Reading, clipped, read_date, read_row }
+import ./bank_cells { Reading, clipped, is_amount, read_date, read_row }
 
 pub const max_file_bytes = 1_000_000
 
@@ -9,7 +9,9 @@ pub const max_file_bytes = 1_000_000
 pub data Refusal { reason: Text }
 
 pub data FileRow { line: Int, cells: List<Text> }
-pub data BankFile { headings: List<Text>, rows: List<FileRow> }
+
+// `row_ending` is the separator that was dropped from the end of each row, if one was.
+pub data BankFile { headings: List<Text>, rows: List<FileRow>, row_ending: csv.Separator? }
 
 // Where the three cells that matter are in a row.
 pub data Positions { date: Size, description: Size, amount: Size }
@@ -44,12 +46,19 @@ pub fn BankFile.read(bytes: [u8]) -> BankFile fails Refusal {
 
   if rows.size > max_file_rows { fail Refusal { reason: "That file has over 1,000 rows." } }
 
-  // Some banks end every row but the header with a separator.
-  if rows.all(row => row.cells.size > header.size and row.cells.last() == "") {
-    for edit row in rows { _ = row.cells.pop() }
+  // Some banks end every row but the header with a separator, and add a short line for a total.
+  full = rows.filter(row => row.cells.size >= header.size)
+  has_ending =
+    not full.is_empty() and full.all(row => row.cells.size > header.size and row.cells.last() == "")
+  for edit row in rows {
+    if has_ending and row.cells.size > header.size { _ = row.cells.pop() }
   }
 
-  BankFile { headings: header.map(clipped), rows }
+  BankFile {
+    headings: header.map(clipped),
+    rows,
+    row_ending: if has_ending { separator } else { none },
+  }
 }
 
 fn not_text() -> Refusal { Refusal { reason: "That file isn't text in UTF-8." } }
@@ -80,6 +89,13 @@ pub fn BankFile.reading(self, row: FileRow, at: Positions, formats: Formats) -> 
   if row.cells.size > @headings.size { return :unusable("It has more cells than the header.") }
   if row.cells.size <= max(at.date, max(at.description, at.amount)) {
     return :unusable("It has too few cells.")
+  }
+
+  // What was dropped may have been a blank last cell, which a split amount had pushed along.
+  if @row_ending is some(separator)
+      and row.cells.get(at.amount + 1) is some(next)
+      and is_amount("{row.cells[at.amount]}{Char(separator)}{next}", formats.mark) {
+    return :unusable("The amount and the next cell could be one amount that's split at its comma.")
   }
 
   read_row(row.cells[at.date], row.cells[at.description], row.cells[at.amount], formats)

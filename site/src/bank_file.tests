@@ -52,6 +52,14 @@ test "nor is it when every row ends with a comma, or it's the only row" {
   expect lines(rent + "02/02/2027,Coffee,-3.50,912.13,") == [unusable, "3: Coffee 3.50"]
 }
 
+test "a whole amount is read beside a balance if no comma was dropped, or it couldn't join them" {
+  expect lines("Date,Details,Amount,Balance\n1/2/2027,Tea,-4,912.13") == ["2: Tea 4.00"]
+  expect lines("Date,Details,Amount,Balance,Note\n1/2/2027,Tea,-4,912.13,") == ["2: Tea 4.00"]
+  expect lines("Date,Details,Amount,Balance,Note\n1/2/2027,Tea,-4,912.13") == ["2: Tea 4.00"]
+  expect lines("Date,Details,Amount,Balance\n1/2/2027,Tea,-4,12.13,") == ["2: Tea 4.00"]
+  expect lines("Date;Details;Amount;Balance\n1/2/2027;Tea;-4;912.13;") == ["2: Tea 4.00"]
+}
+
 test "a closing line doesn't spoil the rows that end with a comma" {
   rows = """
     01/02/2027,Tea,-4.00,
