@@ -183,3 +183,33 @@ test "a mark that comes or goes while a dialog is open doesn't stop the send"
     expect bo.send(Server.agenda.current()).my_turn.map(it => it.offer?.division.mine) == [45.00]
   })
 }
+
+// ## Offers
+
+const direct_debit = Purchase { ..gas, title: "BRITISH GAS DD" }
+
+fn offer_mark(payer: Str, title: Str) -> Text {
+  "Possible repeat: {payer} paid for “{title}”, which has the same date and price."
+}
+
+fn marks_on_cards(tab: BrowserTab) -> List<Text> { tab.texts(css("article .repeat")) }
+
+test "an offer of a bill that both have put forward is marked, until one is taken back"
+    with scenarios, test_tabs {
+  play(() => {
+    (ann, bo) = couple()
+    (_, anns) = (offer(bo, gas), offer(ann, direct_debit))
+    (anns_tab, bos_tab) = (ann.open_tab("/"), bo.open_tab("/"))
+    expect marks_on_cards(bos_tab) == [offer_mark("You", "Gas")]
+    bos_tab.click("Accept BRITISH GAS DD")
+    expect bos_tab.has_text(css("dialog"), offer_mark("You", "Gas"))
+    bos_tab.click("Agree")
+    wait(2s)
+    expect february_balance(bo) == -30.00 and marks_on_cards(bos_tab).is_empty()
+    expect marks_on_cards(anns_tab) == [offer_mark("You", "BRITISH GAS DD")]
+
+    ann.send(Server.negotiation.take_back(latest(ann, anns)))
+    expect becomes_true(2s, () => marks_on_cards(anns_tab).is_empty())
+    expect anns_tab.is_visible("Accept Gas")
+  })
+}
