@@ -1,6 +1,7 @@
 import test_tabs { BrowserTab, css }
-import server/scenarios { becomes_true, wait }
+import server/scenarios { TestClient, becomes_true, wait }
 import ../share/purchase { Purchase }
+import ../share/split { Percent }
 import ./imports { gas, gas_mark, gas_statement, open_preview }
 import ./main { play }
 import ./negotiation { agree_to, latest, offer }
@@ -211,5 +212,77 @@ test "an offer of a bill that both have put forward is marked, until one is take
     ann.send(Server.negotiation.take_back(latest(ann, anns)))
     expect becomes_true(2s, () => marks_on_cards(anns_tab).is_empty())
     expect anns_tab.is_visible("Accept Gas")
+  })
+}
+
+// The ways in which an offer about the gas can come to wait for Bo.
+type Asking = put_forward | countered | reopened
+
+fn ask_bo(asking: Asking, ann: TestClient, bo: TestClient) -> Text {
+  if asking is :put_forward { return offer(ann, gas) }
+  id = offer(bo, gas)
+  if asking is :reopened { agree_to(ann, id) }
+  ann.send(Server.negotiation.counter(latest(ann, id), :percent(10), ""))
+  id
+}
+
+// What the partner who didn't pay for the gas has done with a bill like it.
+table Twin    | is_marked: Bool {
+  waiting     | true
+  agreed      | true
+  by_rule     | true
+  private     | false
+  taken_back  | false
+  other_day   | false
+  other_price | false
+  same_buyer  | false
+}
+
+fn add_twin(twin: Twin, buyer: TestClient, partner: TestClient, rules_part: Percent) {
+  match twin {
+    :waiting => _ = offer(buyer, heating)
+    :agreed => agree_to(partner, offer(buyer, heating))
+    :by_rule => _ = offer(buyer, Purchase { ..heating, category: :groceries }, :percent(rules_part))
+    :private => _ = add_all(buyer, [heating])
+    :taken_back => {
+      id = offer(buyer, heating)
+      agree_to(partner, id)
+      buyer.send(Server.negotiation.take_back(latest(buyer, id)))
+    }
+    :other_day => _ = offer(buyer, bought("Heating", 60.00, on: "2027-02-09"))
+    :other_price => _ = offer(buyer, Purchase { ..heating, price: 60.01 })
+    :same_buyer => _ = offer(partner, heating)
+  }
+}
+
+test "wherever an offer can be accepted, it's marked just if each has put forward its like"
+    with scenarios, test_tabs {
+  set_time_limit(5m)
+  play(() => {
+    (ann, bo) = couple_with_sixty_forty()
+    _ = offer(ann, bought("Lamp", 80.00, :home))
+    (asking, twin) = (each(Asking.all), each(Twin.all))
+    id = ask_bo(asking, ann, bo)
+    if asking is :put_forward { add_twin(twin, bo, ann, 40) } else { add_twin(twin, ann, bo, 60) }
+    mark = offer_mark(if asking is :put_forward { "You" } else { "Ann" }, "Heating")
+    expected: List<Text> = if twin.is_marked { [copy mark] } else { [] }
+
+    tab = bo.open_tab("/shared/{id}")
+    for address in ["/shared/{id}", "/"] {
+      tab.visit(address)
+      expect tab.texts(css("article:has([href$='{id}']) .repeat")) == expected
+      tab.click("Accept Gas")
+      expect tab.has_text(css("dialog"), mark) == twin.is_marked
+      expect tab.has_text(css("dialog"), "repeat") == twin.is_marked
+      tab.click("Cancel")
+    }
+
+    for title in ["Gas", "Lamp"] { tab.click("Select {title}") }
+    tab.click("Accept together")
+    expect marks_in_dialog(tab) == expected
+    expect tab.is_visible("1 is a possible repeat.") == twin.is_marked
+
+    // It's Ann's own offer, so there's nothing to warn her of.
+    expect marks_on_cards(ann.open_tab("/shared/{id}")).is_empty()
   })
 }
