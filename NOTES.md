@@ -36,10 +36,10 @@
 18. Acting on several purchases does just what acting on each in turn would, on the terms that I was shown, or does nothing.
 
 ### Possible repeats
-A private purchase of mine, or a new row in my preview, is a **possible repeat** if my partner has put forward a purchase with its date and price. The description and category don't matter, nor whether we've agreed on it. By rule 1, what my partner keeps private marks nothing.
+A private purchase of mine, or a new row in my preview, is a **possible repeat** if my partner has put forward a purchase with its date and price. The description and category don't matter, nor whether we've agreed on it. By rule 1, what my partner keeps private marks nothing. An offer that waits for me is one if each of us has put forward a purchase with its date and price, agreed or not. Neither one's private purchases play a part in that.
 
 19. A warning never changes a purchase, a share or a month's figure, and never stops a move, even if it comes or goes while a dialog is open.
-20. The preview, the private list and both dialogs for putting forward agree on what's a possible repeat.
+20. The preview, the private list and both dialogs for putting forward agree on what's a possible repeat. So do an offer's card and both dialogs for accepting.
 
 ## Other rules that a user would notice
 - An invitation isn't mailed. It's shown to whoever signs in with that address. Each person has one out at a time.
@@ -90,5 +90,6 @@ A private purchase of mine, or a new row in my preview, is a **possible repeat**
 ### Marks on possible repeats
 - My private list and both dialogs for putting forward mark each possible repeat with my partner's name and their description, and keep up with changes. If several of theirs match, any one is named, and one of theirs can mark several of mine.
 - A purchase that my partner has taken back marks nothing, even if it left a record.
-- The dialog for several says how many are possible repeats, above its list.
+- An offer's card and both dialogs for accepting name the other buyer's purchase and who paid for it, and keep up with changes. So if my partner counters on a purchase of mine, the mark names theirs. If several match, any one is named. An offer that waits for my partner has no mark on my page.
+- Each dialog for several says how many are possible repeats, above its list.
 - A filter on my private list finds just the possible repeats. While it's on, a purchase that loses its mark is no longer ticked.

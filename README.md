@@ -20,7 +20,7 @@ Choose your bank's file on the Private screen. It's read in your browser, and th
 - **Your own cards aren't told apart.** If two of them each have a 3.50 coffee with the same description on one day, the second file shows it as already imported, and you have to type it in. One set of choices is remembered too, so you make them again when you change banks.
 
 ## Possible repeats
-A joint bill can turn up in both partners' statements. If your partner has put forward a purchase with the same date and price as one of yours, then the preview, your private list and both dialogs for putting forward name theirs. Such a row starts unticked, and "Only possible repeats" filters your list to them. It's only a warning. There's none for what your partner still keeps private, or if your banks give the payment different dates.
+A joint bill can turn up in both partners' statements. If your partner has put forward a purchase with the same date and price as one of yours, then the preview, your private list and both dialogs for putting forward name theirs. Such a row starts unticked, and "Only possible repeats" filters your list to them. If you've each put one forward, an offer on either that waits for you names the other, on its card and when you're asked to accept it. It's only a warning. There's none for what your partner still keeps private, or if your banks give the payment different dates.
 
 ## What it doesn't protect you from
 - **Anyone may join.** Each account is limited, but a script with several of them, or with long conversations on many purchases, can fill the server and stop everyone from saving.

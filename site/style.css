@@ -149,6 +149,7 @@ form:has(> .listed) > :not(.listed) { flex: none; margin-block: 0 }
 
 /* Possible repeats */
 small.repeat { display: block; margin-top: 0.2rem }
+dialog.confirm p { white-space: pre-line }
 form:has(> .listed) > .alert.warning { padding-block: 0.35rem }
 
 /* Toasts are drawn over a dialog, and in a window this narrow they can reach its buttons. */

@@ -46,8 +46,14 @@ claim never uses household.Invitation.accepted except [pairing.accept]
 claim never uses expense.Expense.accepted except [negotiation.accept, several.accept]
 
 // A possible repeat is only a warning, so no move and no figure may look for one.
-claim never uses lookalikes.Lookalikes.title_of except [imports.preview, repeats.marks]
+claim never uses lookalikes.Lookalikes.title_of except [
+  imports.preview,
+  repeats.marks,
+  repeats.offer_marks,
+]
+
 claim never uses repeats.marks except [repeats.add_routes]
+claim never uses repeats.offer_marks except [repeats.add_routes]
 claim never uses imports.preview except [imports.add_routes]
 
 fn main() {

@@ -224,6 +224,35 @@ test "the longest marks fit in the preview, the list and both dialogs" with scen
   })
 }
 
+test "the longest marks fit on an offer, and in both dialogs for accepting"
+    with scenarios, test_tabs {
+  set_time_limit(5m)
+  play(() => {
+    (ann, bo) = couple(name_pairs[1].0, name_pairs[1].1)
+    bill = bought("W".repeat(80), 1_000_000)
+    _ = offer(ann, bill)
+    for _ in 0..8 {
+      ann.send(Server.negotiation.counter(latest(ann, offer(bo, bill)), :percent(10), ""))
+    }
+
+    tab = open_phone(bo)
+    expect tab.count(css("article .repeat")) == 9
+    expect_to_fit(tab)
+    tab.click(css(".tickable:last-of-type .primary"))
+    expect tab.has_text(css("dialog"), "Possible repeat: {name_pairs[1].0} paid for")
+    expect_to_fit(tab)
+    tab.click("Cancel")
+
+    tab.click("Tick all 9")
+    tab.click("Accept together")
+    expect tab.count(css("dialog .repeat")) == 9
+    expect_to_fit(tab)
+    count = tab.bounding_box(css("dialog p", text: "9 are possible repeats."))
+    expect count.y >= 0.0 and count.y + count.height <= tab.bounding_box(css(".listed")).y
+    expect tab.bounding_boxes(css("dialog button")).all(it => it.y + it.height <= 800.0)
+  })
+}
+
 test "the message that follows an import doesn't cover the next dialog" with scenarios, test_tabs {
   set_time_limit(5m)
   play(() => {

@@ -1,4 +1,4 @@
-// Warns of private purchases that a partner may already have put forward. No move asks about this.
+// Warns of purchases that both partners may have entered. No move asks about this.
 import server/backend { User }
 import ../share/purchase { Title }
 import ./access
@@ -13,5 +13,21 @@ export query marks(user: User, db: State) -> Map<Text, Title> {
   theirs = Lookalikes.among(expense.paid_by(viewer.side.other(), access.expenses(db, viewer)))
   marked = access.purchases(db, user)
     .filter_map(((id, own)) => (id, try theirs.title_of(own.purchase.date, own.purchase.price)))
+  Map.of(marked, it => it)
+}
+
+// The other buyer's description for each possible repeat among the offers that wait for the user,
+// by the id of the offer's purchase.
+export query offer_marks(user: User, db: State) -> Map<Text, Title> {
+  viewer = access.viewer(db, user)
+  shared = access.expenses(db, viewer)
+  mine = Lookalikes.among(expense.paid_by(viewer.side, shared))
+  theirs = Lookalikes.among(expense.paid_by(viewer.side.other(), shared))
+  marked = shared.filter_map(((id, saved)) => {
+    if saved.offer?.by != viewer.side.other() { return none }
+    others = if saved.buyer == viewer.side { theirs } else { mine }
+    (id, try others.title_of(saved.purchase.date, saved.purchase.price))
+  })
+
   Map.of(marked, it => it)
 }

@@ -286,3 +286,81 @@ test "wherever an offer can be accepted, it's marked just if each has put forwar
     expect marks_on_cards(ann.open_tab("/shared/{id}")).is_empty()
   })
 }
+
+test "the dialog for several counts the repeats, and still works when a mark goes"
+    with scenarios, test_tabs {
+  play(() => {
+    (ann, bo) = couple()
+    cafe = offer(bo, bought("Cafe", 3.50, on: "2027-02-04"))
+    _ = add_all(bo, [bought("Bus", 2.00, on: "2027-02-04")])
+    _ = offer(ann, bought("Coffee", 3.50, on: "2027-02-04"))
+    for _ in 0..2 { _ = offer(ann, bought("Fare", 2.00, on: "2027-02-04")) }
+    _ = offer(ann, bought("Coffee", 3.50, on: "2027-02-05"))
+    tab = bo.open_tab("/")
+    tab.click("Tick all 4")
+    tab.click("Accept together")
+    expect tab.texts(css("dialog :is(h3, .warning)"))
+      == ["1 is a possible repeat.", "Coffee", offer_mark("You", "Cafe"), "Fare", "Fare", "Coffee"]
+
+    // He agrees before the page has heard, or after.
+    bo.send(Server.negotiation.take_back(latest(bo, cafe)))
+    if each(true, false) {
+      expect becomes_true(2s, () => not tab.has_text(css("dialog"), "repeat"))
+    }
+
+    tab.click("Agree to all")
+    expect february_balance(bo) == -5.50
+  })
+}
+
+test "the question about one offer keeps up with its mark, which doesn't stop the answer"
+    with scenarios, test_tabs {
+  play(() => {
+    (ann, bo) = couple()
+    _ = offer(ann, direct_debit)
+    earlier = if each(true, false) { some(offer(bo, gas)) } else { none }
+    tab = bo.open_tab("/")
+    tab.click("Accept BRITISH GAS DD")
+    match earlier {
+      some(id) => bo.send(Server.negotiation.take_back(latest(bo, id)))
+      none => _ = offer(bo, gas)
+    }
+
+    if each(true, false) {
+      wait(2s)
+      expect tab.has_text(css("dialog"), offer_mark("You", "Gas")) == (earlier is none)
+    }
+
+    answer = each("Agree", "Cancel")
+    tab.click(answer)
+    wait(2s)
+    expect tab.count(css("dialog")) == 0
+    expect february_balance(bo) == if answer == "Agree" { -30.00 } else { 0 }
+  })
+}
+
+test "a question that's put again doesn't outlast its offer" with scenarios, test_tabs {
+  play(() => {
+    (ann, bo) = couple()
+    id = offer(ann, direct_debit)
+    tab = bo.open_tab(each("/", "/shared/{id}"))
+    tab.click("Accept BRITISH GAS DD")
+    _ = offer(bo, gas)
+    wait(2s)
+    if each(true, false) {
+      ann.send(Server.negotiation.take_back(latest(ann, id)))
+    } else {
+      bo.send(Server.negotiation.counter(latest(bo, id), :percent(10), ""))
+      if each(true, false) { wait(2s) }
+      ann.send(Server.negotiation.counter(latest(ann, id), :percent(0), ""))
+    }
+
+    wait(2s)
+    if tab.count(css("dialog")) > 0 {
+      expect tab.has_text(css("dialog"), "$30.00 of $60.00")
+      tab.click("Agree")
+    }
+
+    expect tab.count(css("dialog")) == 0 and february_balance(bo) == 0
+  })
+}

@@ -70,6 +70,7 @@ pub fn hides_private_purchases(
     outcome(() => pairing.home(user, db)),
     outcome(() => pairing.progress(user, db)),
     outcome(() => repayments.undoable(user, db, now)),
+    outcome(() => repeats.offer_marks(user, db)),
     outcome(() => shared.is_open_to_question(user, db, now, id)),
     outcome(() => shared.one(user, db, id)),
     outcome(() => standing_rules.list(user, db)),
@@ -85,6 +86,7 @@ pub fn hides_private_purchases(
     outcome(() => pairing.home(user, db)),
     outcome(() => pairing.progress(user, db)),
     outcome(() => repayments.undoable(user, db, now)),
+    outcome(() => repeats.offer_marks(user, db)),
     outcome(() => shared.is_open_to_question(user, db, now, id)),
     outcome(() => shared.one(user, db, id)),
     outcome(() => standing_rules.list(user, db)),

@@ -3,6 +3,7 @@ import locale
 import ../../src/agenda { Agenda, OpenToQuestion }
 import ../../src/months
 import ../../src/pairing { Home }
+import ../../src/repeats
 import ../../src/shared { SharedPurchase }
 import ./category_icon { CategoryIcon }
 import ./offers { Offers }
@@ -16,6 +17,7 @@ import ./words { cash }
 view AgendaScreen() at "/" in Shell {
   live home = await Server.pairing.home()
   live todo = await Server.agenda.current()
+  live marks = await Server.repeats.offer_marks()
   live open_to_question = await Server.agenda.open_to_question()
   live unsettled = await Server.months.unsettled()
 
@@ -30,6 +32,7 @@ view AgendaScreen() at "/" in Shell {
         <Offers
           home={@home}
           offers={@todo.my_turn}
+          marks={@marks}
           open_to_question={@open_to_question}
           unsettled={@unsettled}
         />

@@ -3,7 +3,7 @@
 import fields
 import extra/data_table
 import widgets/toasts
-import ../../share/purchase { Purchase }
+import ../../share/purchase { Purchase, Title }
 import ../../src/agenda { OpenToQuestion }
 import ../../src/months { MonthBalance }
 import ../../src/pairing { Home }
@@ -22,6 +22,7 @@ Searchable is fields.Fields
 pub view Offers(
   home: Home,
   offers: List<SharedPurchase>,
+  marks: Map<Text, Title>,
   open_to_question: List<OpenToQuestion>,
   unsettled: List<MonthBalance>,
 ) {
@@ -71,11 +72,18 @@ pub view Offers(
       <PurchaseCard
         home={home}
         item={item}
+        twin={marks.get(item.version.id)}
         is_open_to_question={@questionable_ids.has(item.version.id)}
       />
     </div>
   }
   if not @asked.is_empty() {
-    <AcceptDialog home={home} listed={@asked} unsettled={unsettled} on.answer={@answer = value}/>
+    <AcceptDialog
+      home={home}
+      listed={@asked}
+      marks={marks}
+      unsettled={unsettled}
+      on.answer={@answer = value}
+    />
   }
 }

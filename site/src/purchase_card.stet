@@ -3,20 +3,29 @@ import calls
 import router
 import widgets/dialog
 import widgets/toasts
+import ../../share/purchase { Title }
 import ../../src/negotiation
 import ../../src/pairing { Home }
-import ../../src/shared { SharedPurchase }
+import ../../src/shared { SharedPurchase, Version }
 import ./purchase_heading { PurchaseHeading }
+import ./repeat_mark { OfferMark }
 import ./split_bar { SplitBar }
 import ./split_dialog { Proposal, SplitDialog }
-import ./words { cash, month_name, who }
+import ./words { cash, month_name, offer_repeat_text, who }
 
-// `is_open_to_question` says that a proposal by the reader would take it out of the figure.
-pub view PurchaseCard(home: Home, item: SharedPurchase, is_open_to_question: Bool = false) {
+// `twin` describes the other buyer's purchase, if this is a possible repeat. `is_open_to_question`
+// says that a proposal by the reader would take it out of the figure.
+pub view PurchaseCard(
+  home: Home,
+  item: SharedPurchase,
+  twin: Title? = none,
+  is_open_to_question: Bool = false,
+) {
   <article class="card stack">
     <PurchaseHeading home={home} purchase={item.purchase} is_mine={item.is_mine}>
       <h3><a href="/shared/{item.version.id}">{item.purchase.title}</a></h3>
     </PurchaseHeading>
+    <OfferMark home={home} item={item} twin={twin}/>
     if item.offer is some(offer) {
       <SplitBar home={home} division={offer.division}/>
       if not offer.note.is_blank() {
@@ -30,23 +39,44 @@ pub view PurchaseCard(home: Home, item: SharedPurchase, is_open_to_question: Boo
     } else if item.agreed is some(agreed) {
       <SplitBar home={home} division={agreed}/>
     }
-    <Moves home={home} item={item} is_open_to_question={is_open_to_question}/>
+    <Moves home={home} item={item} twin={twin} is_open_to_question={is_open_to_question}/>
   </article>
 }
 
-view Moves(home: Home, item: SharedPurchase, is_open_to_question: Bool) {
+view Moves(home: Home, item: SharedPurchase, twin: Title?, is_open_to_question: Bool) {
   live decision = calls.deciding_on(item.version)
   live title = item.purchase.title
+  live warning = twin.map(it => offer_repeat_text(home, item, it))
   var is_countering = false
+  var asking_about: Version? = none
 
-  fn accept() {
+  action ask_to_accept() {
+    restart if running
+
     offer = item.offer else return
     terms = "{cash(home, offer.division.mine)} of {cash(home, item.purchase.price)}"
-    done = "You've agreed on {@title}."
-    if await dialog.confirm("Agree that your share is {terms}?", detail: @title, accept: "Agree") {
+    (question, done) = ("Agree that your share is {terms}?", "You've agreed on {@title}.")
+    var detail = one_line(@title)
+    if @warning is some(text) { detail += "\n\n{one_line(text)}" }
+    @asking_about = item.version
+    is_agreed = await dialog.confirm(question, detail: detail, accept: "Agree")
+    @asking_about = none
+    if is_agreed {
       await Server.negotiation.accept(@decision.seen)
       toasts.show(done, kind: :success)
     }
+  }
+
+  // A question's words can't change, so it's put again if just the mark does.
+  task follow_mark {
+    restart on @warning
+
+    if @asking_about == item.version { ask_to_accept() }
+  }
+
+  fn accept() {
+    ask_to_accept()
+    await until not ask_to_accept.running  // so that the button takes no more presses
   }
 
   fn counter(proposal: Proposal) {
@@ -107,3 +137,6 @@ view Moves(home: Home, item: SharedPurchase, is_open_to_question: Bool) {
     </SplitDialog>
   }
 }
+
+// A question keeps its line breaks, so a description mustn't push the warning out of sight.
+fn one_line(text: Str) -> Text { text.replace("\n", " ") }

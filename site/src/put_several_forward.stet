@@ -9,7 +9,7 @@ import ../../src/several { Listed }
 import ../../src/standing_rules { Rule }
 import ./listed_terms { ListedTerms, Totals }
 import ./percent_picker { PercentFields, PercentPresets }
-import ./repeat_mark { RepeatMark }
+import ./repeat_mark { RepeatCount, RepeatMark }
 import ./words { cash }
 
 pub fn with_rules(ticked: [OwnPurchase], in_force: [Rule]) -> List<Listed> {
@@ -29,7 +29,6 @@ pub view PutSeveralForward(home: Home, listed: List<Listed>, marks: Map<Text, Ti
   var percent: Percent? = 50
   live count = listed.size.with_noun("purchase", "purchases")
   live by_rule = listed.filter(item => item.rule is not none)
-  live repeat_count = listed.count(item => marks.has(item.own.id))
 
   fn send() {
     chosen = @percent else return
@@ -42,11 +41,7 @@ pub view PutSeveralForward(home: Home, listed: List<Listed>, marks: Map<Text, Ti
   <dialog.Dialog aria-label="Put forward together" class="split-dialog" on.close={on.close()}>
     <form on.submit={await send()}>
       <h2>"Put forward {@count}"</h2>
-      if @repeat_count > 0 {
-        <p class="alert warning" role="status">
-          "{@repeat_count.with_noun("is a possible repeat", "are possible repeats")}."
-        </p>
-      }
+      <RepeatCount count={listed.count(item => marks.has(item.own.id))}/>
       if @by_rule.size < listed.size {
         <p class="muted">"Choose a split for those that no standing rule settles."</p>
         <PercentPresets home={home} chosen={@percent} on.choose={@percent = value}/>

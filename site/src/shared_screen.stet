@@ -3,6 +3,7 @@ import avatar { Avatar }
 import widgets/relative_time { RelativeTime }
 import ../../src/model/expense { Move }
 import ../../src/pairing { Home }
+import ../../src/repeats
 import ../../src/shared { Turn }
 import ./purchase_card { PurchaseCard }
 import ./shell { Shell }
@@ -11,6 +12,7 @@ import ./words { cash, who }
 view SharedScreen(id: Text) at "/shared/{id}" in Shell {
   live home = await Server.pairing.home()
   live item = await Server.shared.one(id)
+  live marks = await Server.repeats.offer_marks()
   live is_open_to_question = await Server.shared.is_open_to_question(id)
 
   <title>{@item.purchase.title}</title>
@@ -22,7 +24,14 @@ view SharedScreen(id: Text) at "/shared/{id}" in Shell {
     }
   </h1>
   <div class="columns">
-    <div><PurchaseCard home={@home} item={@item} is_open_to_question={@is_open_to_question}/></div>
+    <div>
+      <PurchaseCard
+        home={@home}
+        item={@item}
+        twin={@marks.get(id)}
+        is_open_to_question={@is_open_to_question}
+      />
+    </div>
     <div class="stack">
       <h2>"How you got here"</h2>
       <ol class="conversation">
