@@ -32,7 +32,7 @@ A joint bill can turn up in both partners' statements. If your partner has put f
 - **Saving doesn't give them away either.** Adding, editing or deleting a private purchase changes nothing else, and importing changes nothing that your partner sees. When someone else acts on a purchase, an import, an invitation, a rule or a repayment, the result is the same whatever you've kept private.
 - **A purchase is either private or put forward.** Putting forward and taking back move just those that were named, unchanged. Only a purchase's buyer can do that, and nobody can alter it in between.
 - **A preview can't import a row twice.** An import is refused if a row like a ticked one has been imported since its preview. One that succeeds adds a private purchase for each ticked row, and remembers just those rows, for good. Which rows count as alike, and so which ones a preview calls already imported and lets you tick, is only tested.
-- **Just the possible repeats are marked.** A purchase in your private list has a mark exactly when your partner has put forward one with its date and price, and the mark names one of those. The same goes for a new row at the time that its preview opens, unless it names a purchase of your own with that date and price. No move and no month's figure looks for repeats. That the page shows the marks, and still lets you send, is only tested.
+- **Just the possible repeats are marked.** A purchase in your private list has a mark exactly when your partner has put forward one with its date and price, and the mark names one of those. The same goes for a new row at the time that its preview opens, unless it names a purchase of your own with that date and price. An offer has a mark exactly when it waits for you and whoever didn't pay for it has put forward a purchase with its date and price, and the mark names one of those. No move and no month's figure looks for repeats. That the page shows the marks, says who paid, and still lets you send or accept, is only tested.
 - **Acting on several changes just those that were listed, on their terms.** It only succeeds if each purchase or offer is as it was listed. What's put forward counts at the split of the rule that it was listed with, or else waits at your percentage. What's accepted is agreed at the listed offer. Every other rule here holds of these moves too.
 - **Two shares add up to the price exactly,** and neither is negative. An offer gives you the amount that you sent, or your percentage to within a cent. Whoever didn't pay is never asked for more than their percentage.
 - **No standing rule applies until both have signed it,** and then only to its own category and split. Signing touches no rule but one with the terms that were sent. Nobody can sign for their partner, erase a signature or change a rule's terms. An ended rule is saved with who really ended it, and when.
@@ -66,7 +66,7 @@ A joint bill can turn up in both partners' statements. If your partner has put f
 - That your private list leaves out none of your purchases.
 - That headers, ids, live updates and the routes for accounts give away no private purchase. The tests hide an added, an imported, an edited and a deleted one, and one that was taken back, while a rule would cover them. Setting a password by a mailed link is only tried with an added one, and for a stranger's account.
 - That one household can't read another's rules or repayments by any other query, or an invitation to someone else.
-- Old screens, two people acting at once, lost replies and crashes. test/five_years.sh runs 3,000 purchases through the built server, test/full_list.sh fills a private list, and test/full_imports.sh imports 40,000 rows, puts 20,000 forward and marks as many repeats. slow/full_records.sh, which is run by hand, fills a household's records.
+- Old screens, two people acting at once, lost replies and crashes. test/five_years.sh runs 3,000 purchases through the built server, test/full_list.sh fills a private list, and test/full_imports.sh imports 40,000 rows, puts 20,000 forward and marks as many repeats, both private and offered. slow/full_records.sh, which is run by hand, fills a household's records.
 
 ## What's checked as it runs
 The store refuses a write that would put someone in two households, give a category two rules at once, or go over the limits on rows in NOTES.md. It also checks the proved rules in src/state.stet again at each write, and a new build doesn't start unless every purchase and record is filed under its owner.

@@ -2,8 +2,9 @@
 import server/backend { User }
 import ../share/purchase { Title }
 import ./access
-import ./model/expense
-import ./model/lookalikes { Lookalikes }
+import ./model/expense { Expense }
+import ./model/household { Side }
+import ./model/lookalikes { Lookalikes, names_one }
 import ./state { State }
 
 // The partner's description for each possible repeat, by the id of the user's own purchase. These
@@ -20,12 +21,33 @@ export query marks(user: User, db: State) -> Map<Text, Title> {
 // by the id of the offer's purchase.
 export query offer_marks(user: User, db: State) -> Map<Text, Title> {
   viewer = access.viewer(db, user)
-  shared = access.expenses(db, viewer)
-  mine = Lookalikes.among(expense.paid_by(viewer.side, shared))
-  theirs = Lookalikes.among(expense.paid_by(viewer.side.other(), shared))
+  marks_among(access.expenses(db, viewer), viewer.side)
+}
+
+fn marks_among(shared: [(Text, Expense)], side: Side) -> Map<Text, Title> {
+  proved require shared.all_distinct(row => row.0)
+  claim every (id, saved) in shared {
+    if saved.offer?.by == side.other() {
+      names_one(
+        result.get(id),
+        expense.paid_by(saved.buyer.other(), shared),
+        saved.purchase.date,
+        saved.purchase.price,
+      )
+    } else {
+      result.get(id) is none
+    }
+  }
+
+  claim every id, _ in result {
+    any row in shared { row.0 == id }
+  }
+
+  mine = Lookalikes.among(expense.paid_by(side, shared))
+  theirs = Lookalikes.among(expense.paid_by(side.other(), shared))
   marked = shared.filter_map(((id, saved)) => {
-    if saved.offer?.by != viewer.side.other() { return none }
-    others = if saved.buyer == viewer.side { theirs } else { mine }
+    if saved.offer?.by != side.other() { return none }
+    others = if saved.buyer == side { theirs } else { mine }
     (id, try others.title_of(saved.purchase.date, saved.purchase.price))
   })
 

@@ -7,6 +7,7 @@ import ../share/money { Price }
 import ../share/purchase { Purchase, Title }
 import ./access { Viewer }
 import ./imports
+import ./model/expense { Expense }
 import ./model/imported { Standing }
 import ./repeats
 import ./state { State }
@@ -25,6 +26,38 @@ pub fn marks(user: User, db: State) -> Map<Text, Title> {
   }
 
   repeats.marks(user, db)
+}
+
+pub fn offer_marks(user: User, db: State) -> Map<Text, Title> {
+  claim if succeeds {
+    every (id, saved) in access.expenses(db, access.viewer(db, user)) {
+      is_right_for_offer(result.get(id), db, access.viewer(db, user), saved)
+    }
+  }
+
+  claim if succeeds {
+    every id, _ in result {
+      access.saved_expense(db, access.viewer(db, user), id) is not none
+    }
+  }
+
+  repeats.offer_marks(user, db)
+}
+
+// Only an offer that waits for the viewer has a mark. That describes a purchase of the other
+// buyer's with its date and price, and there's only none if there's no such purchase.
+spec fn is_right_for_offer(mark: Title?, db: State, viewer: Viewer, offered: Expense) -> Bool {
+  if offered.offer is none or offered.offer?.by == viewer.side { return mark is none }
+  match mark {
+    some(title) => any id: Text { twin(db, viewer, id, offered)?.title == title }
+    none => every id: Text { twin(db, viewer, id, offered) is none }
+  }
+}
+
+spec fn twin(db: State, viewer: Viewer, id: Text, offered: Expense) -> Purchase? {
+  Expense { purchase, buyer, .. } = try access.saved_expense(db, viewer, id)
+  is_alike = purchase.date == offered.purchase.date and purchase.price == offered.purchase.price
+  if is_alike and buyer != offered.buyer { purchase } else { none }
 }
 
 pub fn preview(user: User, db: State, now: Now, rows: FileRows<BankRow>) -> List<Standing> {

@@ -82,6 +82,15 @@ def mark_repeats(ann, bo):
     assert not timed(ann, "repeats/marks")
 
 
+def mark_offers(ann, bo):
+    """Ann takes one back to make room for one of Bo's, which marks all that wait for either."""
+    waiting = [it["version"] for it in bo.call("agenda/current")["my_turn"]]
+    ann.call("negotiation/take_back", seen=waiting.pop())
+    put_forward(bo, bo.call("purchases/list")[:1])
+    assert set(timed(bo, "repeats/offer_marks")) == {version["id"] for version in waiting}
+    assert len(timed(ann, "repeats/offer_marks")) == 1
+
+
 def main(folder):
     ann, bo = couple(folder)
     fill_private_list(ann)
@@ -89,6 +98,7 @@ def main(folder):
     assert are_new(ann, statement(1000))
     assert "over 40,000 rows" in confirm(ann, statement(1), status=409)["message"]
     mark_repeats(ann, bo)
+    mark_offers(ann, bo)
     for export, seconds in slowest.items():
         print(f"{export} took up to {1000 * seconds:.0f} ms")
 
