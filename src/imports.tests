@@ -374,6 +374,23 @@ test "nothing is imported twice from a second tab, or after a lost reply"
   })
 }
 
+pub const tea_statement = "Date,Details,Amount\n01/02/2027,Tea,-4.00"
+
+test "Cancel does nothing while an import is on its way" with scenarios, test_tabs {
+  play(() => {
+    ann = couple().0
+    tab = open_preview(ann, tea_statement)
+    tab.set_network(:offline)
+    tab.click("Add privately")
+    if tab.is_enabled("Cancel") { tab.click("Cancel") }
+    expect tab.is_visible("Import bank.csv") and tab.is_disabled("Cancel")
+    wait(3s)
+    tab.set_network(:ok)
+    wait(10s)
+    expect not tab.is_visible("Import bank.csv") and private_titles(ann) == ["Tea"]
+  })
+}
+
 test "a preview that couldn't be fetched can be tried again" with scenarios, test_tabs {
   play(() => {
     tab = couple().0.open_tab("/private")
