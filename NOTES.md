@@ -79,6 +79,7 @@ A private purchase of mine, or a new row in my preview, is a **possible repeat**
 - A new row starts ticked, unless I have a purchase with its date and price, private or put forward, or it's a possible repeat. It then names my purchase, or else my partner and theirs. That goes by what we had when the rows were shown.
 - A new row starts in the category of my latest-dated purchase with its description, ignoring case, or else in Other. My partner's purchases play no part in that.
 - If a row like a ticked one has been imported since the preview, nothing is added, and I'm shown the rows afresh.
+- While an import is on its way, Cancel is grayed out and does nothing. It works again if the import is refused or fails.
 - My choices of columns and formats are remembered with my account once they've been previewed, even if I import nothing. A column is remembered by its heading, so I'm asked again if a file doesn't have it.
 
 ### Several at once

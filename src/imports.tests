@@ -368,6 +368,7 @@ test "nothing is imported twice from a second tab, or after a lost reply"
     second.click("Add privately")
     expect second.has_text(css(".alert"), "Nothing was added, because some of these rows have been")
     expect second.is_visible("1 new, 2 already imported, 0 not spending, 0 unusable")
+    expect second.is_enabled("Cancel")
     second.click("Import line 4")
     second.click("Add privately")
     expect private_titles(ann) == ["Shop 0", "Shop 1", "Shop 2"]
@@ -382,12 +383,26 @@ test "Cancel does nothing while an import is on its way" with scenarios, test_ta
     tab = open_preview(ann, tea_statement)
     tab.set_network(:offline)
     tab.click("Add privately")
-    if tab.is_enabled("Cancel") { tab.click("Cancel") }
     expect tab.is_visible("Import bank.csv") and tab.is_disabled("Cancel")
     wait(3s)
     tab.set_network(:ok)
     wait(10s)
     expect not tab.is_visible("Import bank.csv") and private_titles(ann) == ["Tea"]
+  })
+}
+
+test "nor does it after a long outage, if the import may have arrived" with scenarios, test_tabs {
+  play(() => {
+    ann = couple().0
+    tab = open_preview(ann, tea_statement)
+    tab.set_network(:lost_reply(1))
+    tab.click("Add privately")
+    tab.set_network(:offline)
+    wait(2m)
+    expect tab.is_disabled("Cancel") and private_titles(ann) == ["Tea"]
+    tab.set_network(:ok)
+    wait(1m)
+    expect tab.is_visible("1 purchase, $4.00")
   })
 }
 

@@ -53,6 +53,7 @@ pub view ImportStatement(home: Home, file: OpenedFile, on.close) {
   var choices: Choices? = none
   var preview = Preview {}
   var notice = ""
+  var is_sending = false
   live ticked = @preview.ticked()
 
   action show_rows() {
@@ -83,6 +84,8 @@ pub view ImportStatement(home: Home, file: OpenedFile, on.close) {
   fn confirm() {
     done = "{@ticked.size.with_noun("purchase is", "purchases are")} saved privately."
     @notice = ""
+    @is_sending = true
+    on_exit(() => @is_sending = false)
     await Server.imports.confirm(@ticked) catch refusal {
       if refusal.kind is not :invalid { fail refusal }
       @notice = refusal.message
@@ -110,7 +113,7 @@ pub view ImportStatement(home: Home, file: OpenedFile, on.close) {
         "{@ticked.size.with_commas()} ticked, {cash(home, @ticked.sum(it => it.row.price))}"
       </p>
       <div class="row end">
-        <button on.click={on.close()}>"Cancel"</button>
+        <button disabled={@is_sending} on.click={on.close()}>"Cancel"</button>
         <button class="primary" disabled={@ticked.is_empty()} on.click={await confirm()}>
           "Add privately"
         </button>
