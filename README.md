@@ -56,8 +56,9 @@ A joint bill can turn up in both partners' statements. If your partner has put f
 - The rules about changes don't vouch for rows that an earlier build saved.
 
 ## What's only tested
-- Everything that the page draws or sends, and the spreadsheet. src/phone.tests measures the screens at 390 pixels, with names of 40 wide letters, and the preview, the marks and the dialogs about several with descriptions of 80 too.
+- Everything that the page draws or sends, and the spreadsheet. src/phone.tests measures the screens at 390 pixels, with names of 40 wide letters, and the preview, the marks, the question about an offer and the dialogs about several with descriptions of 80 too.
 - Reading a bank's file, each row's starting tick and category, and that a good import is accepted.
+- That Cancel doesn't close a form or a preview whose save is on its way. If a reply is lost and the outage lasts over 30 seconds, Stet lets a dialog be closed, though its save may have been made.
 - That acting on several is accepted when nothing has changed, is refused if a rule has come into force, and leaves the same order and suggestions as acting on each in turn. src/several.tests plays both ways at random, and compares them.
 - That any address that can join can be invited, and that a lookalike of it isn't shown the invitation.
 - That a fair pairing goes through, and what cancels an acceptance. src/pairing.tests plays four people at random against a plain model.
@@ -83,7 +84,7 @@ The page uses Stet's look, data table, dialogs, menus, toasts, file button, avat
 ## Putting it online
 Stet's pages are experimental.
 
-Back up before upgrading, since a build from before imports can't read this one's data. This build reads all of theirs. If it's from a build that kept no records, it can't tell which purchases that had taken back, or who recorded its repayments. So those purchases count as new, and those repayments, once confirmed, are only their sender's to remove.
+Back up before upgrading, since an earlier build may refuse this one's data. This build reads all of theirs. If it's from a build that kept no records, it can't tell which purchases that had taken back, or who recorded its repayments. So those purchases count as new, and those repayments, once confirmed, are only their sender's to remove.
 
 For a hosting service, run `stet release --verify --target x86_64-linux-gnu` and then `stet deploy docker`, which adds a Dockerfile and out/backup. Ship everything in out/, and give it these settings. `stet doc DEPLOY BACKUPS` has the rest.
 - HOST=0.0.0.0 serves other machines, and PORT is 8080 by default. HOSTS lists the names that people call it by, separated by commas, such as notes.example.com or a router's nas.lan or nas.fritz.box. The server refuses any other, apart from an address or a local name such as localhost.

@@ -67,12 +67,14 @@ export query progress(user: User, db: State) -> Progress {
     invited: access.sent_invitation(db, user)?.email,
     acceptance: access.accepted_invitation(db, user.id)
       .map(((_, person, invitation)) => Acceptance(person, invitation)),
-    received: access.received_invitations(db, user).map(
-      ((sender_id, sender, invitation)) => ReceivedInvitation(
-        sender_id, sender, invitation, user.id,
-      )
-    ),
+    received: received(db, user),
   }
+}
+
+fn received(db: State, user: User) -> List<ReceivedInvitation> {
+  access.received_invitations(db, user).map(((sender_id, sender, invitation)) => {
+    ReceivedInvitation(sender_id, sender, invitation, user.id)
+  })
 }
 
 // This replaces any earlier invitation, even an accepted one. It doesn't tell whether the address

@@ -134,7 +134,7 @@ pub State is saved_state.Stored {
     kept_address = tx.keeps_rule("a saved address never changes", same_address)
     proved require kept_address
 
-    // Someone else may accept it or decline it if it's to them, or remove it if it's too late.
+    // Whoever it's to may accept or decline it, and it may go once its sender has a partner.
     own_invitations = invitations.all_changes(before.invitations, (sender_id, was, now) => {
       if sender_id == tx.user_id and now?.accepted_by is none { return true }
       is_invited = before.is_invited(tx.user_id, was)
