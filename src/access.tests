@@ -60,7 +60,7 @@ fn set_up_users(name: Str) -> Customer {
   sign_grocery_rule(user, partner)
   _ = offer(partner, bought("Bread for {name}", 5.00), :percent(40))
   _ = offer(partner, bought("Cream for {name}", 2.50))  // This marks the milk.
-  _ = offer(user, bought("Rolls for {name}", 5.00))     // This has the bread's date and price.
+  _ = offer(user, bought("Rolls for {name}", 2.50))     // This marks the offer of cream.
   wine = offer(user, bought("Wine for {name}", 9.00), :percent(60))
   user.send(Server.negotiation.take_back(latest(user, wine)))
   partner.send(repaying(1.00, march_balance(partner)))
