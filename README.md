@@ -11,7 +11,7 @@ Create two accounts, in two browsers. `stet run` prints the codes that it would 
 ## Importing a statement
 Choose your bank's file on the Private screen. It's read in your browser, and the server is only sent the date, description and amount of each row that's spending.
 - **The file** is CSV in UTF-8, with a header row first, and commas or semicolons. It has at most 1,000 rows under the header, not counting blank lines, and 1 MB (1,000,000 bytes). Any other is refused with a reason.
-- **A row** is unusable if it has more cells than the header. But a separator that adds a blank cell to the end of every row except the header is ignored, and lines with fewer cells than the header play no part in deciding that. In such a file, a row is unusable if its amount and the next cell, joined by that separator, would read as one amount. So `-1,200.00,` is never taken for 1.00, but a true -1 beside a balance of 200.00 is unusable too, and you have to type it in.
+- **A row** is unusable if it has more cells than the header. But a separator that adds a blank cell to the end of every row except the header is ignored, and lines with fewer cells than the header play no part in deciding that. In such a file, a row is unusable if its amount and the next cell, joined by that separator, would read as one amount. So there `-1,200.00` isn't taken for 1.00, but a true -1 beside a balance of 200.00 is unusable too, and you have to type it in.
 - **That can't catch** an unquoted `-1,200.00` in a row that leaves out a later cell and so has no more cells than the header. Under `Date,Details,Amount,Balance`, `01/02/2027,Rent,-1,200.00` is a purchase of 1.00. Nor can it catch a comma in an earlier cell that pushes another number into the amount's place, if the row still seems to have the right number of cells. So check the preview.
 - **A date** is three numbers with `/`, `-` or `.` between them, in the order that you choose. Its year has four digits, and it's from 2000 to today.
 - **An amount** is from 0.01 to 1,000,000, with a decimal point or comma, and any sign in front. It may have thousands separators where they belong, as in 1,234.50, 1.234,50, 1 234,50, 1'234.50 or 1,23,456.50. Nothing is rounded, so 1.005 is unusable, and so is an amount with a currency symbol or brackets.

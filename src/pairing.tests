@@ -223,6 +223,8 @@ test "two newcomers pair up through the page, after a stranger has accepted"
     wait(2s)
     expect bob.count(css("article")) == 0 and bo.is_visible("Ann has invited you")
     bo.click("Accept")
+    expect bo.has_text(css("dialog"), "ann@example.com")
+      and bo.has_text(css("dialog"), Currency.eur.label)
     bo.click("Move in")
     wait(2s)
     ann.click("Confirm")

@@ -51,7 +51,7 @@ view InvitationCard(invitation: ReceivedInvitation) {
     skip if running
 
     question = "Share a household with {invitation.email}?"
-    detail = "They'll see your name and address. Once they confirm, this can't be undone."
+    detail = "Currency: {invitation.currency.label}. They'll see your name and address. Once they confirm, this can't be undone."
     if await dialog.confirm(question, detail: detail, accept: "Move in") {
       await Server.pairing.accept(@decision.seen)
     }
