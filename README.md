@@ -6,7 +6,7 @@ A household expense app for two. Each partner enters purchases privately, or imp
     stet prove
     stet test --scripts # needs Node 22.15 or later, Chromium and Python 3
 
-Create two accounts, in two browsers. `stet run` prints the codes that it would mail. Then have one invite the other's address, and confirm once the other has accepted. A server can hold many households, and has no admin. NOTES.md has the rules in full.
+Create two accounts, in two browsers. `stet run` prints the codes that it would mail. Then have one invite the other's address, and confirm once the other has accepted. A server can hold many households, and has no admin. An invitation isn't mailed, but is shown to whoever signs in with that address. A household can't be ended, its currency can't be changed, and an account can't be deleted. NOTES.md has the other rules.
 
 ## Importing a statement
 Choose your bank's file on the Private screen. It's read in your browser, and the server is only sent the date, description and amount of each row that's spending.
