@@ -286,6 +286,23 @@ test "the preview follows the choices, and a column that a file lacks is asked f
   })
 }
 
+test "a file with the same headings is read by the last choices, without asking"
+    with scenarios, test_tabs {
+  play(() => {
+    tab = couple().0.open_tab("/private")
+    choose_file(tab, tea_statement)
+    make_choices(tab, "point", "negative")
+    tab.click("Add privately")
+
+    // This card has the month first, and spending positive.
+    rows = "11/04/2026,Dinner,60.00\n11/05/2026,PAYMENT THANK YOU,-500.00"
+    choose_file(tab, "Date,Details,Amount\n{rows}")
+    expect statuses(tab) == ["Not spending Line 2. It's money in.", "New Line 3."]
+    expect tab.texts(css("tr:last-child .as-written")) == ["May 11, 2026", "$500.00"]
+    expect tab.is_checked("Import line 3") and tab.is_visible("1 ticked, $500.00")
+  })
+}
+
 test "a comma at the end of each row neither shrinks an amount nor spoils the file"
     with scenarios, test_tabs {
   play(() => {
@@ -297,6 +314,17 @@ test "a comma at the end of each row neither shrinks an amount nor spoils the fi
       "Unusable Line 4. It has too few cells.",
     ]
     expect tab.is_visible("1 ticked, $3.50")
+  })
+}
+
+test "a closing line that's as wide as the header leaves a row that ends with a comma unusable"
+    with scenarios, test_tabs {
+  play(() => {
+    contents = "Date,Details,Amount\n01/02/2027,Tea,-4.00,\nClosing balance,100.00,"
+    expect statuses(open_preview(couple().0, contents)) == [
+      "Unusable Line 2. It has more cells than the header.",
+      "Not spending Line 3. It has no amount.",
+    ]
   })
 }
 

@@ -238,6 +238,29 @@ test "two newcomers pair up through the page, after a stranger has accepted"
   })
 }
 
+test "if Bo accepts two invitations and Cy confirms, Ann goes back to waiting and isn't told why"
+    with scenarios, test_tabs {
+  play(() => {
+    (ann, bo, cy) = (joined("Ann"), joined("Bo"), joined("Cy"))
+    send_invitation(ann, "Bo", :usd)
+    send_invitation(cy, "Bo", :gbp)
+    (anns_tab, bos_tab, cys_tab) = (ann.open_tab("/"), bo.open_tab("/"), cy.open_tab("/"))
+    for invitation in bo.send(Server.pairing.progress()).received {
+      bo.send(Server.pairing.accept(Seen.of(invitation)))
+    }
+
+    wait(2s)
+    expect anns_tab.is_visible("It's your turn")
+    cys_tab.click("Confirm")
+    cys_tab.click("Move in")
+    wait(2s)
+    add_by_form(bos_tab, "Milk", "2")
+    expect bos_tab.is_visible("1 purchase, £2.00")
+    expect anns_tab.texts(css("article h2")) == ["Now tell your partner"]
+    expect not anns_tab.screen().contains("Cy") and not anns_tab.screen().contains("cy@")
+  })
+}
+
 // ## Against a plain model of NOTES.md
 
 const names: List<Text> = ["Ann", "Bo", "Cy", "Di"]

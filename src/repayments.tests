@@ -1,6 +1,6 @@
 import calls { ExportCall }
 import tasks
-import test_tabs { css }
+import test_tabs { BrowserTab, css }
 import server/scenarios { TestClient, becomes_true, kill, start, wait }
 import ../share/money { Money }
 import ./main { play }
@@ -219,5 +219,87 @@ test "a repayment that didn't arrive stays listed, and counts for nothing, until
     }
 
     expect first_screen.count(css(".repayment")) == 0
+  })
+}
+
+// ## Whose turn it is
+
+// What a first screen has under "Your turn", under "Waiting for" and in its badge.
+fn turns(tab: BrowserTab) -> List<Text> {
+  ["#my-turn .repayment h3", "#their-turn .repayment h3", "nav .badge"].map(
+    part => tab.texts(css(part)).join(", ")
+  )
+}
+
+test "a repayment is its receiver's turn, and then its sender's if it didn't arrive"
+    with scenarios, test_tabs {
+  play(() => {
+    (ann, bo) = couple()
+    agree_to(ann, offer(bo, bought("Gas", 60.00, on: "2027-02-08")))
+    agree_to(ann, offer(bo, bought("Sofa", 800.00)))
+    anns_tab = ann.open_tab("/")
+    for month in ["2027-02", "2027-03"] {
+      anns_tab.visit("/months/{month}")
+      anns_tab.click("Settle up")
+      anns_tab.click("Record it")
+    }
+
+    anns_tab.visit("/")
+    bos_tab = bo.open_tab("/")
+    expect turns(anns_tab) == ["", "You paid Bo $30.00, You paid Bo $400.00", ""]
+    expect anns_tab.is_visible("Waiting for Bo")
+    expect turns(bos_tab) == ["Ann paid you $30.00, Ann paid you $400.00", "", "2"]
+
+    bos_tab.click(css("#my-turn .repayment:first-of-type button", text: "It didn't arrive"))
+    bos_tab.click("It didn't")
+    wait(2s)
+    expect turns(anns_tab) == ["You paid Bo $30.00", "You paid Bo $400.00", "1"]
+    expect turns(bos_tab) == ["Ann paid you $400.00", "", "1"]
+  })
+}
+
+test "a repayment that didn't arrive comes before an older one that's waiting"
+    with scenarios, test_tabs {
+  play(() => {
+    (ann, bo) = couple_with_history()
+    february = MonthBalance {
+      month: march.plus_months(-1) else panic("it's 2027"),
+      balance: -30.00,
+    }
+
+    ann.send(Server.repayments.record(Seen.of(february), 30.00))
+    wait(1m)
+    bo.send(repaying(300.00, -382.50))
+    ann.send(Server.repayments.report_missing(first_repayment(ann).id))
+    expect turns(bo.open_tab("/")) == ["You paid Ann $300.00, Ann paid you $30.00", "", "2"]
+  })
+}
+
+test "a repayment that didn't arrive stays so, when its receiver records it and removes that"
+    with scenarios, test_tabs {
+  play(() => {
+    (ann, bo) = couple()
+    agree_to(ann, offer(bo, bought("Sofa", 800.00)))
+    ann.send(repaying(400.00, -400.00))
+    (anns_tab, bos_tab) = (ann.open_tab("/months/2027-03"), bo.open_tab("/months/2027-03"))
+    for label in ["It didn't arrive", "It didn't", "Settle up", "Record it"] {
+      bos_tab.click(label)
+    }
+
+    wait(2s)
+    (missing, received) =
+      ("For March 2027 · Mar 1, 2027 · Didn't arrive", "For March 2027 · Mar 1, 2027 · Received")
+    parts = css("#figure, .repayment small")
+    for tab in [copy anns_tab, copy bos_tab] {
+      expect tab.texts(parts) == ["You're even", missing, received]
+    }
+
+    wait(14m)
+    bos_tab.click("Remove")
+    bos_tab.click("Remove it")
+    wait(2s)
+    expect anns_tab.texts(parts) == ["You owe Bo $400.00", missing]
+    anns_tab.visit("/")
+    expect turns(anns_tab) == ["You paid Bo $400.00", "", "1"]
   })
 }

@@ -80,6 +80,19 @@ test "an imported repeat is marked while its date matches, and can still be put 
   })
 }
 
+test "an open preview goes by what there was when its rows were shown" with scenarios, test_tabs {
+  play(() => {
+    (ann, bo) = couple()
+    tab = open_preview(ann, "Date,Details,Amount\n01/02/2027,WATER CO,-20.00")
+    _ = offer(bo, bought("Water", 20.00, on: "2027-02-01"))
+    wait(5s)
+    expect tab.is_checked("Import line 2") and tab.texts(css("td.row-status")) == ["New Line 2."]
+    tab.click("Add privately")
+    expect marks_in_list(tab)
+      == ["Possible repeat: Bo put forward “Water”, with the same date and price."]
+  })
+}
+
 // ## The filter
 
 const filter = "Only possible repeats"
@@ -212,6 +225,28 @@ test "an offer of a bill that both have put forward is marked, until one is take
     ann.send(Server.negotiation.take_back(latest(ann, anns)))
     expect becomes_true(2s, () => marks_on_cards(anns_tab).is_empty())
     expect anns_tab.is_visible("Accept Gas")
+  })
+}
+
+test "a private list and an offer each name their own lookalike, and a counter moves the mark"
+    with scenarios, test_tabs {
+  play(() => {
+    (ann, bo) = couple()
+    _ = offer(bo, gas)
+    _ = offer(ann, direct_debit)
+    _ = add_all(bo, [heating])
+    (anns_tab, bos_tab) = (ann.open_tab("/"), bo.open_tab("/private"))
+    expect marks_in_list(bos_tab)
+      == ["Possible repeat: Ann put forward “BRITISH GAS DD”, with the same date and price."]
+    bos_tab.visit("/")
+    cards = css("#my-turn article :is(h3, .repeat)")
+    expect bos_tab.texts(cards) == ["BRITISH GAS DD", offer_mark("You", "Gas")]
+
+    for label in ["Counter BRITISH GAS DD", "All Ann's", "Send to Ann"] { bos_tab.click(label) }
+    wait(2s)
+    expect marks_on_cards(bos_tab).is_empty()
+    expect anns_tab.texts(cards)
+      == ["Gas", offer_mark("You", "BRITISH GAS DD"), "BRITISH GAS DD", offer_mark("Bo", "Gas")]
   })
 }
 

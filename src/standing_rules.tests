@@ -343,6 +343,28 @@ test "the dialog starts at the rule's split, and the rule can be ended" with sce
   })
 }
 
+test "what was taken back starts at the rule's split by itself, but not among several, and waits"
+    with scenarios, test_tabs {
+  play(() => {
+    (ann, bo) = couple_with_sixty_forty()
+    ann.send(Server.negotiation.take_back(latest(ann, offer(ann, bought("Wine", 10.00)))))
+    tab = ann.open_tab("/private")
+    tab.click("Select Wine")
+    tab.click("Put forward together")
+    expect tab.texts(css(".listed .share")) == ["You $5.00", "Bo $5.00"]
+    tab.click("Cancel")
+
+    tab.click("Put forward Wine")
+    expect tab.texts(css("dialog .share")) == ["You $6.00 60%", "Bo $4.00 40%"]
+    tab.click("Send to Bo")
+    tab.visit("/")
+    expect tab.texts(css("#their-turn :is(h3, .share)"))
+      == ["Wine", "You $6.00 60%", "Bo $4.00 40%"]
+    tab.click("Month")
+    expect tab.texts(css("#figure")) == ["You're even"] and march_balance(bo) == 0
+  })
+}
+
 test "whoever signed is told that their partner declined" with scenarios, test_tabs {
   play(() => {
     (ann, bo) = couple()
