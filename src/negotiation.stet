@@ -90,8 +90,8 @@ export mutation take_back(user: User, edit db: State, edit tx: Tx, seen: Seen<Ve
   }
 
   db.expenses.remove(viewer.key(seen.value.id))
-  marked = PrivatePurchase { purchase: saved.purchase, was_taken_back: true }
-  _ = purchases.save_new(edit db, edit tx, marked)
+  own = PrivatePurchase { purchase: saved.purchase, was_taken_back: true }
+  _ = purchases.save_new(edit db, edit tx, own)
   if saved.record_if_taken_back(tx.now) is some(record) {
     db.take_backs.insert(viewer.key(seen.value.id), viewer.shared(record))
   }

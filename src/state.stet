@@ -2,7 +2,7 @@
 // and each change is synced to a log on disk before the reply is sent.
 import server/members
 import server/private_rows { Private, read_as }
-import server/saved_state
+import server/saved_state { Tx }
 import server/store
 import ../share/bank { Choices }
 import ../share/purchase { Purchase }
@@ -14,6 +14,8 @@ import ./model/mailbox
 import ./model/private_purchase { PrivatePurchase }
 import ./model/standing_rule { StandingRule }
 import ./model/take_back { TakeBack }
+
+// ## The tables
 
 pub type State {
   pub people: store.Table<Text, Person> = store.Table(),  // by user id
@@ -91,6 +93,8 @@ pub const store_options: saved_state.Options = saved_state.Options {
   members: members.Options { token_transport: :cookie, names: :confirmed_emails },
 }
 
+// ## The rules
+
 pub State is saved_state.Stored {
   keeps_members = true
   keeps_jobs = true
@@ -102,267 +106,235 @@ pub State is saved_state.Stored {
     filed_by_owner = purchases.all_changes(before.purchases, (key, _, row) => is_filed(key, row))
       and expenses.all_changes(before.expenses, (key, _, row) => is_filed(key, row))
       and take_backs.all_changes(before.take_backs, (key, _, row) => is_filed(key, row))
-    kept_filing = checks.keeps_rule("a purchase is filed under its owner", filed_by_owner)
-    proved require kept_filing
+    kept = checks.keeps_rule("a purchase is filed under its owner", filed_by_owner)
+    proved require kept
   }
 
-  // This runs after every change, and nothing is saved if a rule is broken. Each `proved require`
-  // has `stet prove` show that no mutation can break that rule.
-  fn rules(before: State, after: State, edit tx: saved_state.Tx) {
+  // This runs after every change, and nothing is saved if a rule is broken. Only the first to be
+  // broken is reported. The limits come last, so that a bug is never taken for a full list. Before
+  // them, the order only decides which rule the log names, as state.tests expects.
+  fn rules(before: State, after: State, edit tx: Tx) {
+    // Beside each table is all that guards it. A new one won't compile until it's listed here.
     State {
-      people,
-      invitations,
-      households,
-      purchases,
-      imported,
-      import_choices,
-      expenses,
-      take_backs,
-      repayments,
-      standing_rules,
+      people: _,          // guard_people
+      invitations: _,     // guard_invitations
+      households: _,      // guard_households
+      purchases: _,       // guard_purchases, guard_traces, guard_moves, guard_limits
+      imported: _,        // guard_imports, guard_traces, guard_limits
+      import_choices: _,  // guard_imports, guard_traces
+      expenses: _,        // guard_expenses, guard_moves, guard_take_backs, guard_limits
+      take_backs: _,      // guard_take_backs, guard_limits
+      repayments: _,      // guard_repayments, guard_limits
+      standing_rules: _,  // guard_standing_rules, guard_limits
     } = after
 
-    own_profile = people.all_changes(before.people, (id, _, _) => id == tx.user_id)
-    kept_profile = tx.keeps_rule("nobody sets someone else's name or address", own_profile)
-    proved require kept_profile
+    guard_people(before, after, edit tx)
+    guard_invitations(before, after, edit tx)
+    guard_households(before, after, edit tx)
+    guard_purchases(before, after, edit tx)
+    guard_imports(before, after, edit tx)
+    guard_traces(before, after, edit tx)
+    guard_expenses(before, after, edit tx)
+    guard_moves(before, after, edit tx)
+    guard_take_backs(before, after, edit tx)
+    guard_standing_rules(before, after, edit tx)
+    guard_repayments(before, after, edit tx)
+    guard_limits(before, after, edit tx)
 
-    // An invitation goes by this address, which a mailed code confirmed as its owner joined.
-    same_address = people.all_changes(before.people, (_, was, now) => {
-      was is none or now?.email == was?.email
-    })
+    // In those functions, each `proved require` has `stet prove` show that no mutation can break
+    // its rule. Those only reach the mutations if this function has such a line too.
+    proved require true
+  }
+}
 
-    kept_address = tx.keeps_rule("a saved address never changes", same_address)
-    proved require kept_address
+fn is_filed<T>(key: (Text, Text), row: Private<T>?) -> Bool { row is none or row?.owner == key.0 }
 
-    // Whoever it's to may accept or decline it, and it may go once its sender has a partner.
-    own_invitations = invitations.all_changes(before.invitations, (sender_id, was, now) => {
+// ## Pairing
+
+fn guard_people(before: State, after: State, edit tx: Tx) {
+  var kept = tx.keeps_rule(
+    "nobody sets someone else's name or address",
+    after.people.all_changes(before.people, (id, _, _) => id == tx.user_id),
+  )
+  proved require kept
+
+  // An invitation goes by this address, which a mailed code confirmed as its owner joined.
+  kept = tx.keeps_rule(
+    "a saved address never changes",
+    after.people.all_changes(
+      before.people,
+      (_, was, now) => was is none or now?.email == was?.email,
+    ),
+  )
+  proved require kept
+}
+
+// Whoever it's to may accept or decline it, and it may go once its sender has a partner.
+fn guard_invitations(before: State, after: State, edit tx: Tx) {
+  kept = tx.keeps_rule(
+    "nobody invites or accepts in someone else's name",
+    after.invitations.all_changes(before.invitations, (sender_id, was, now) => {
       if sender_id == tx.user_id and now?.accepted_by is none { return true }
       is_invited = before.is_invited(tx.user_id, was)
       if now is none { return is_invited or after.is_paired(sender_id) }
       is_invited and was is some(sent) and now == Invitation { ..sent, accepted_by: tx.user_id }
-    })
+    }),
+  )
+  proved require kept
+}
 
-    kept_invitations =
-      tx.keeps_rule("nobody invites or accepts in someone else's name", own_invitations)
-    proved require kept_invitations
+fn State.is_invited(self, user_id: Str, invitation: Invitation?) -> Bool {
+  invitation is some(sent) and @people.get(user_id) is some(person) and sent.is_for(person)
+}
 
-    by_consent = households.all_changes(before.households, (_, was, now) => {
+fn guard_households(before: State, after: State, edit tx: Tx) {
+  kept = tx.keeps_rule(
+    "a household takes a yes from both partners",
+    after.households.all_changes(before.households, (_, was, now) => {
       was is none
         and now is some(home)
         and home.first == tx.user_id
         and before.invitations.get(home.first) is some(invitation)
         and invitation.accepted_by == home.second
         and invitation.currency == home.currency
-    })
+    }),
+  )
+  proved require kept
+}
 
-    kept_consent = tx.keeps_rule("a household takes a yes from both partners", by_consent)
-    proved require kept_consent
+// ## What's private
 
-    own_purchases = purchases.all_old_rows(before.purchases, row => row.owner == tx.user_id)
-      and purchases.all_new_values(before.purchases, row => row.owner, id => id == tx.user_id)
-    kept_own_purchases = tx.keeps_rule("only its buyer changes a private purchase", own_purchases)
-    proved require kept_own_purchases
+fn guard_purchases(before: State, after: State, edit tx: Tx) {
+  kept = tx.keeps_rule(
+    "only its buyer changes a private purchase",
+    after.purchases.all_old_rows(before.purchases, row => row.owner == tx.user_id)
+      and after.purchases.all_new_values(
+        before.purchases,
+        row => row.owner,
+        id => id == tx.user_id,
+      ),
+  )
+  proved require kept
+}
 
-    never_forgets = imported.all_changes(before.imported, (key, was, now) => {
+fn guard_imports(before: State, after: State, edit tx: Tx) {
+  var kept = tx.keeps_rule(
+    "what someone has imported is theirs, and is never forgotten",
+    after.imported.all_changes(before.imported, (key, was, now) => {
       key.0 == tx.user_id and (was else 0) < (now else 0)
-    })
+    }),
+  )
+  proved require kept
 
-    kept_imports =
-      tx.keeps_rule("what someone has imported is theirs, and is never forgotten", never_forgets)
-    proved require kept_imports
+  kept = tx.keeps_rule(
+    "nobody sets how someone else's files are read",
+    after.import_choices.all_changes(before.import_choices, (id, _, _) => id == tx.user_id),
+  )
+  proved require kept
+}
 
-    own_choices = import_choices.all_changes(before.import_choices, (id, _, _) => id == tx.user_id)
-    kept_choices = tx.keeps_rule("nobody sets how someone else's files are read", own_choices)
-    proved require kept_choices
+fn guard_traces(before: State, after: State, edit tx: Tx) {
+  is_all_else_unchanged = after.people.all_changes(before.people, (_, _, _) => false)
+    and after.invitations.all_changes(before.invitations, (_, _, _) => false)
+    and after.households.all_changes(before.households, (_, _, _) => false)
+    and after.repayments.all_changes(before.repayments, (_, _, _) => false)
+    and after.standing_rules.all_changes(before.standing_rules, (_, _, _) => false)
+  shares_nothing =
+    is_all_else_unchanged and after.expenses.all_changes(before.expenses, (_, _, _) => false)
 
-    is_all_else_unchanged = people.all_changes(before.people, (_, _, _) => false)
-      and invitations.all_changes(before.invitations, (_, _, _) => false)
-      and households.all_changes(before.households, (_, _, _) => false)
-      and repayments.all_changes(before.repayments, (_, _, _) => false)
-      and standing_rules.all_changes(before.standing_rules, (_, _, _) => false)
+  // A purchase may be put forward or taken back, which `guard_moves` and `guard_take_backs` judge.
+  only_moves = is_all_else_unchanged
+    and after.expenses.all_changes(before.expenses, (_, was, now) => was is none or now is none)
+  kept = tx.keeps_rule(
+    "a private change leaves no trace elsewhere",
+    after.purchases.all_changes(before.purchases, (_, _, _) => only_moves)
+      and after.imported.all_changes(before.imported, (_, _, _) => shares_nothing)
+      and after.import_choices.all_changes(before.import_choices, (_, _, _) => shares_nothing),
+  )
+  proved require kept
+}
 
-    // A purchase may be put forward or taken back, which `moves_whole` and `true_records` judge.
-    only_moves = expenses.all_changes(before.expenses, (_, was, now) => was is none or now is none)
-    moves_none = expenses.all_changes(before.expenses, (_, _, _) => false)
-    leaves_no_trace = purchases.all_changes(
-      before.purchases,
-      (_, _, _) => is_all_else_unchanged and only_moves,
-    )
-      and imported.all_changes(before.imported, (_, _, _) => is_all_else_unchanged and moves_none)
-      and import_choices.all_changes(
-        before.import_choices,
-        (_, _, _) => is_all_else_unchanged and moves_none,
-      )
+// ## What has been put forward
 
-    kept_no_trace = tx.keeps_rule("a private change leaves no trace elsewhere", leaves_no_trace)
-    proved require kept_no_trace
-
-    fair_expenses = expenses.all_changes(before.expenses, (key, old_row, new_row) => {
+fn guard_expenses(before: State, after: State, edit tx: Tx) {
+  var kept = tx.keeps_rule(
+    "a split takes both partners",
+    after.expenses.all_changes(before.expenses, (key, old_row, new_row) => {
       side = before.side_in(key.0, tx.user_id) else return false
       (was, now) = (unwrapped(old_row), unwrapped(new_row))
       consent.respects_buyer(side, was, now)
         and consent.offers_for_self(side, was, now)
         and consent.is_mutual(side, tx.now, was, now)
-    })
+    }),
+  )
+  proved require kept
 
-    kept_expenses = tx.keeps_rule("a split takes both partners", fair_expenses)
-    proved require kept_expenses
-
-    true_steps = expenses.all_changes(before.expenses, (key, old_row, new_row) => {
+  kept = tx.keeps_rule(
+    "a conversation says who did what",
+    after.expenses.all_changes(before.expenses, (key, old_row, new_row) => {
       side = before.side_in(key.0, tx.user_id) else return false
       (was, now) = (unwrapped(old_row), unwrapped(new_row))
       consent.adds_own_step(side, tx.now, was, now) and consent.records_the_move(was, now)
-    })
+    }),
+  )
+  proved require kept
 
-    kept_steps = tx.keeps_rule("a conversation says who did what", true_steps)
-    proved require kept_steps
-
-    // Each move saves the whole row again. Any step but an offer answers one, so this bounds both.
-    has_an_end = expenses.all_changes(before.expenses, (_, _, new_row) => {
+  // Each move saves the whole row again. Any step but an offer answers one, so this bounds both.
+  kept = tx.keeps_rule(
+    "a conversation has at most 100 steps",
+    after.expenses.all_changes(before.expenses, (_, _, new_row) => {
       saved = unwrapped(new_row) else return true
       saved.offer is none or saved.steps.size < 100
-    })
+    }),
+  )
+  proved require kept
 
-    kept_end = tx.keeps_rule("a conversation has at most 100 steps", has_an_end)
-    proved require kept_end
-
-    only_goes_forward = expenses.all_changes(before.expenses, (_, was, _) => was is none)
-      and purchases.all_changes(before.purchases, (_, _, now) => now is none)
-    moves_whole = expenses.all_changes(before.expenses, (key, old_row, new_row) => {
-      if old_row is not none and new_row is not none { return true }
-      after.purchase_count() == before.purchase_count() and match unwrapped(new_row) {
-        some(added) => only_goes_forward and shares_as_many(before, after, added.purchase)
-        none => takes_back_just(before, after, key, unwrapped(old_row)?.purchase)
-      }
-    })
-
-    kept_moves = tx.keeps_rule("a purchase is either private or put forward", moves_whole)
-    proved require kept_moves
-
-    // It's marked as it's taken back, keeps the mark through edits, and goes forward unsettled.
-    marks_all = purchases.all_changes(before.purchases, (_, _, now) => {
-      unwrapped(now)?.was_taken_back != false
-    })
-
-    needs_acceptance = expenses.all_changes(before.expenses, (_, was, now) => {
-      saved = unwrapped(now) else return marks_all
-      was is not none or saved.agreed is none or settles_only_fresh(before, after, saved.purchase)
-    })
-      and purchases.all_changes(before.purchases, (_, was, _) => {
-        unwrapped(was)?.was_taken_back != true or marks_all
-      })
-
-    kept_acceptance = tx.keeps_rule("no rule settles what was taken back", needs_acceptance)
-    proved require kept_acceptance
-
-    true_records = expenses.all_changes(before.expenses, (key, was, now) => {
-      now is not none
-        or unwrapped(was)?.agreed is none
-        or consent.is_record_of(tx.now, unwrapped(was), unwrapped(take_backs.get(key)))
-    })
-      and take_backs.all_changes(before.take_backs, (key, was, _) => {
-        was is none
-          and unwrapped(before.expenses.get(key))?.agreed is not none
-          and not expenses.has(key)
-      })
-
-    kept_records = tx.keeps_rule("taking back what counts leaves a lasting record", true_records)
-    proved require kept_records
-
-    own_signatures = standing_rules.all_changes(before.standing_rules, (key, was, now) => {
-      before.side_in(key.0, tx.user_id) is some(side) and consent.signs_for_self(side, was, now)
-    })
-
-    kept_signatures = tx.keeps_rule("nobody signs for their partner", own_signatures)
-    proved require kept_signatures
-
-    own_endings = standing_rules.all_changes(before.standing_rules, (key, was, now) => {
-      before.side_in(key.0, tx.user_id) is some(side)
-        and consent.ends_for_self(side, tx.now, was, now)
-    })
-
-    kept_endings = tx.keeps_rule("a standing rule says who ended it", own_endings)
-    proved require kept_endings
-
-    both_signed = expenses.all_changes(before.expenses, (key, old_row, new_row) => {
+  kept = tx.keeps_rule(
+    "no standing rule applies until both have signed",
+    after.expenses.all_changes(before.expenses, (key, old_row, new_row) => {
       saved = unwrapped(new_row) else return true
       rule_id = saved.agreed?.rule_id else return true
       saved.agreed == unwrapped(old_row)?.agreed
         or (before.standing_rules.get((key.0, rule_id)) is some(rule)
           and consent.is_covered(saved, rule))
+    }),
+  )
+  proved require kept
+}
+
+// ## Putting forward and taking back
+
+fn guard_moves(before: State, after: State, edit tx: Tx) {
+  only_goes_forward = after.expenses.all_changes(before.expenses, (_, was, _) => was is none)
+    and after.purchases.all_changes(before.purchases, (_, _, now) => now is none)
+  var kept = tx.keeps_rule(
+    "a purchase is either private or put forward",
+    after.expenses.all_changes(before.expenses, (key, old_row, new_row) => {
+      if old_row is not none and new_row is not none { return true }
+      after.purchase_count() == before.purchase_count() and match unwrapped(new_row) {
+        some(added) => only_goes_forward and shares_as_many(before, after, added.purchase)
+        none => takes_back_just(before, after, key, unwrapped(old_row)?.purchase)
+      }
+    }),
+  )
+  proved require kept
+
+  // It's saved as taken back, stays so through edits, and goes forward unsettled.
+  saves_only_taken_back = after.purchases.all_changes(before.purchases, (_, _, now) => {
+    unwrapped(now)?.was_taken_back != false
+  })
+
+  kept = tx.keeps_rule(
+    "no rule settles what was taken back",
+    after.expenses.all_changes(before.expenses, (_, was, now) => {
+      saved = unwrapped(now) else return saves_only_taken_back
+      was is not none or saved.agreed is none or settles_only_fresh(before, after, saved.purchase)
     })
-
-    kept_both_signed = tx.keeps_rule("no standing rule applies until both have signed", both_signed)
-    proved require kept_both_signed
-
-    fair_repayments = repayments.all_changes(before.repayments, (key, was, now) => {
-      before.side_in(key.0, tx.user_id) is some(side)
-        and consent.respects_receiver(side, tx.now, was, now)
-    })
-
-    kept_repayments = tx.keeps_rule("a repayment counts on its receiver's word", fair_repayments)
-    proved require kept_repayments
-
-    imports_nothing = imported.all_changes(before.imported, (_, _, _) => false)
-    tx.guard_rule(
-      "what someone imports has a limit",
-      imports_nothing or imported.sum_by(it => it.user, tx.user_id) <= max_imported,
-      message: "Nothing was added, because nobody can import over 40,000 rows in all.",
-    )
-
-    tx.guard_rule(
-      "an import has to fit in the private list",
-      imports_nothing or purchases.count_under(tx.user_id) <= max_rows,
-      message: "Nothing was added, because you'd have over 20,000 private purchases.",
-    )
-
-    // Taking a purchase back makes no new one, so it works even when the private list is full.
-    tx.guard_rule(
-      "a private list has a limit",
-      after.purchase_count() <= before.purchase_count()
-        or purchases.count_under(tx.user_id) <= max_rows,
-      message: "Your private list is full. Delete a purchase, or put one forward.",
-    )
-
-    household_has_room = expenses.all_changes(before.expenses, (key, was, _) => {
-      was is not none or expenses.count_under(key.0) <= max_rows
-    })
-      and repayments.all_changes(before.repayments, (key, was, _) => {
-        was is not none or repayments.count_under(key.0) <= max_rows
-      })
-      and standing_rules.all_changes(before.standing_rules, (key, was, _) => {
-        was is not none or standing_rules.count_under(key.0) <= max_rows
-      })
-
-    tx.guard_rule(
-      "a household's rows have a limit",
-      household_has_room,
-      message: "Your household has no room for any more of these.",
-    )
-
-    tx.guard_rule(
-      "a household's records have a limit",
-      take_backs.all_changes(before.take_backs, (key, _, _) => {
-        take_backs.count_under(key.0) <= max_rows
+      and after.purchases.all_changes(before.purchases, (_, was, _) => {
+        unwrapped(was)?.was_taken_back != true or saves_only_taken_back
       }),
-      message: "Your household has no room for another record, so this can't be taken back.",
-    )
-  }
-}
-
-// The limit for one owner in one table. If private purchases shared theirs with anything that a
-// partner can add, a refusal would count them.
-const max_rows = 20_000
-const max_imported = 40_000
-
-fn is_filed<T>(key: (Text, Text), row: Private<T>?) -> Bool { row is none or row?.owner == key.0 }
-
-fn State.is_invited(self, user_id: Str, invitation: Invitation?) -> Bool {
-  invitation is some(sent) and @people.get(user_id) is some(person) and sent.is_for(person)
-}
-
-fn State.side_in(self, household_id: Str, user_id: Str) -> Side? {
-  @households.get(household_id)?.side_of(user_id)
+  )
+  proved require kept
 }
 
 // Whether the shared row at `key` is the only one to change, and just its like is made private.
@@ -416,6 +388,115 @@ pub spec fn keeps_counts(before: State, after: State) -> Bool {
   after.purchase_count() == before.purchase_count()
     and every like: Purchase { shares_as_many(before, after, like) }
     and every like: Purchase { settles_only_fresh(before, after, like) }
+}
+
+fn guard_take_backs(before: State, after: State, edit tx: Tx) {
+  kept = tx.keeps_rule(
+    "taking back what counts leaves a lasting record",
+    after.expenses.all_changes(before.expenses, (key, was, now) => {
+      now is not none
+        or unwrapped(was)?.agreed is none
+        or consent.is_record_of(tx.now, unwrapped(was), unwrapped(after.take_backs.get(key)))
+    })
+      and after.take_backs.all_changes(before.take_backs, (key, was, _) => {
+        was is none
+          and unwrapped(before.expenses.get(key))?.agreed is not none
+          and not after.expenses.has(key)
+      }),
+  )
+  proved require kept
+}
+
+// ## Standing rules and repayments
+
+fn guard_standing_rules(before: State, after: State, edit tx: Tx) {
+  var kept = tx.keeps_rule(
+    "nobody signs for their partner",
+    after.standing_rules.all_changes(before.standing_rules, (key, was, now) => {
+      before.side_in(key.0, tx.user_id) is some(side) and consent.signs_for_self(side, was, now)
+    }),
+  )
+  proved require kept
+
+  kept = tx.keeps_rule(
+    "a standing rule says who ended it",
+    after.standing_rules.all_changes(before.standing_rules, (key, was, now) => {
+      before.side_in(key.0, tx.user_id) is some(side)
+        and consent.ends_for_self(side, tx.now, was, now)
+    }),
+  )
+  proved require kept
+}
+
+fn guard_repayments(before: State, after: State, edit tx: Tx) {
+  kept = tx.keeps_rule(
+    "a repayment counts on its receiver's word",
+    after.repayments.all_changes(before.repayments, (key, was, now) => {
+      before.side_in(key.0, tx.user_id) is some(side)
+        and consent.respects_receiver(side, tx.now, was, now)
+    }),
+  )
+  proved require kept
+}
+
+// ## Limits
+
+// The limit for one owner in one table. If private purchases shared theirs with anything that a
+// partner can add, a refusal would count them.
+const max_rows = 20_000
+const max_imported = 40_000
+
+// An honest request can go over one of these, so each has a message and none is proved.
+fn guard_limits(before: State, after: State, edit tx: Tx) {
+  // One import can go over all of the first three, so their order decides which message it gets.
+  imports_nothing = after.imported.all_changes(before.imported, (_, _, _) => false)
+  tx.guard_rule(
+    "what someone imports has a limit",
+    imports_nothing or after.imported.sum_by(it => it.user, tx.user_id) <= max_imported,
+    message: "Nothing was added, because nobody can import over 40,000 rows in all.",
+  )
+
+  tx.guard_rule(
+    "an import has to fit in the private list",
+    imports_nothing or after.purchases.count_under(tx.user_id) <= max_rows,
+    message: "Nothing was added, because you'd have over 20,000 private purchases.",
+  )
+
+  // Taking a purchase back makes no new one, so it works even when the private list is full.
+  tx.guard_rule(
+    "a private list has a limit",
+    after.purchase_count() <= before.purchase_count()
+      or after.purchases.count_under(tx.user_id) <= max_rows,
+    message: "Your private list is full. Delete a purchase, or put one forward.",
+  )
+
+  tx.guard_rule(
+    "a household's rows have a limit",
+    after.expenses.all_changes(before.expenses, (key, was, _) => {
+      was is not none or after.expenses.count_under(key.0) <= max_rows
+    })
+      and after.repayments.all_changes(before.repayments, (key, was, _) => {
+        was is not none or after.repayments.count_under(key.0) <= max_rows
+      })
+      and after.standing_rules.all_changes(before.standing_rules, (key, was, _) => {
+        was is not none or after.standing_rules.count_under(key.0) <= max_rows
+      }),
+    message: "Your household has no room for any more of these.",
+  )
+
+  tx.guard_rule(
+    "a household's records have a limit",
+    after.take_backs.all_changes(before.take_backs, (key, _, _) => {
+      after.take_backs.count_under(key.0) <= max_rows
+    }),
+    message: "Your household has no room for another record, so this can't be taken back.",
+  )
+}
+
+// ## What several rules ask
+
+fn State.side_in(self, household_id: Str, user_id: Str) -> Side? {
+  @households.get(household_id)?.side_of(user_id)
 }
 
 fn State.purchase_count(self) -> Int { @purchases.size() + @expenses.size() }

@@ -491,7 +491,7 @@ test "no standing rule applies until both have signed, and then only on its term
   expect not settles(StandingRule { ..signed_by_both, terms: for_pets })
 }
 
-test "a purchase that's taken back is marked, stays marked, and isn't settled by a rule" {
+test "a purchase that's taken back is saved as such, stays so, and isn't settled by a rule" {
   overrides = "no rule settles what was taken back"
   (market, edited) = (offered().purchase, bought("Big shop", 79.00))
   var before = state_with(offered())
@@ -502,8 +502,8 @@ test "a purchase that's taken back is marked, stays marked, and isn't settled by
   })
 
   save(edit before, none)
-  still_marked = private_row("ann", edited, was_taken_back: true)
-  expect allows(before, "ann", db => db.purchases.put(("ann", "1"), still_marked))
+  still_taken_back = private_row("ann", edited, was_taken_back: true)
+  expect allows(before, "ann", db => db.purchases.put(("ann", "1"), still_taken_back))
   for id in ["1", "another"] {
     expect overrides == broken_rule(before, "ann", db => {
       db.purchases.remove(("ann", "1"))
