@@ -7,15 +7,16 @@ import ../share/money { Price }
 import ../share/purchase { Purchase, Title }
 import ./access { Viewer }
 import ./imports
-import ./model/expense { Expense }
+import ./model/household { Side }
 import ./model/imported { Standing }
 import ./repeats
 import ./state { State }
 
 pub fn marks(user: User, db: State) -> Map<Text, Title> {
+  spec viewer = access.viewer(db, user)
   claim if succeeds {
     every (id, own) in access.purchases(db, user) {
-      is_right(result.get(id), db, access.viewer(db, user), own.purchase.date, own.purchase.price)
+      is_right(result.get(id), db, viewer, viewer.side, own.purchase.date, own.purchase.price)
     }
   }
 
@@ -29,45 +30,34 @@ pub fn marks(user: User, db: State) -> Map<Text, Title> {
 }
 
 pub fn offer_marks(user: User, db: State) -> Map<Text, Title> {
+  spec viewer = access.viewer(db, user)
+
+  // Only an offer that waits for the viewer has a mark.
   claim if succeeds {
-    every (id, saved) in access.expenses(db, access.viewer(db, user)) {
-      is_right_for_offer(result.get(id), db, access.viewer(db, user), saved)
+    every (id, saved) in access.expenses(db, viewer) {
+      if saved.offer is none or saved.offer?.by == viewer.side {
+        result.get(id) is none
+      } else {
+        is_right(result.get(id), db, viewer, saved.buyer, saved.purchase.date, saved.purchase.price)
+      }
     }
   }
 
   claim if succeeds {
-    every id, _ in result {
-      access.saved_expense(db, access.viewer(db, user), id) is not none
-    }
+    every id, _ in result { access.saved_expense(db, viewer, id) is not none }
   }
 
   repeats.offer_marks(user, db)
 }
 
-// Only an offer that waits for the viewer has a mark. That describes a purchase of the other
-// buyer's with its date and price, and there's only none if there's no such purchase.
-spec fn is_right_for_offer(mark: Title?, db: State, viewer: Viewer, offered: Expense) -> Bool {
-  if offered.offer is none or offered.offer?.by == viewer.side { return mark is none }
-  match mark {
-    some(title) => any id: Text { twin(db, viewer, id, offered)?.title == title }
-    none => every id: Text { twin(db, viewer, id, offered) is none }
-  }
-}
-
-spec fn twin(db: State, viewer: Viewer, id: Text, offered: Expense) -> Purchase? {
-  Expense { purchase, buyer, .. } = try access.saved_expense(db, viewer, id)
-  is_alike = purchase.date == offered.purchase.date and purchase.price == offered.purchase.price
-  if is_alike and buyer != offered.buyer { purchase } else { none }
-}
-
 pub fn preview(user: User, db: State, now: Now, rows: FileRows<BankRow>) -> List<Standing> {
+  spec viewer = access.viewer(db, user)
   claim if succeeds {
     result.size == rows.size and every i, row in rows {
       if result[i] is :new(fresh) {
         match fresh.lookalike {
-          none => is_right(none, db, access.viewer(db, user), row.date, row.price)
-          some(:partners(title)) =>
-            is_right(title, db, access.viewer(db, user), row.date, row.price)
+          none => is_right(none, db, viewer, viewer.side, row.date, row.price)
+          some(:partners(title)) => is_right(title, db, viewer, viewer.side, row.date, row.price)
           some(:mine(title)) => is_own(title, db, user, row)
         }
       }
@@ -77,19 +67,36 @@ pub fn preview(user: User, db: State, now: Now, rows: FileRows<BankRow>) -> List
   imports.preview(user, db, now, rows)
 }
 
-// A mark describes a purchase with this date and price that the viewer's partner paid for and put
-// forward. There's only no mark if there's no such purchase.
-spec fn is_right(mark: Title?, db: State, viewer: Viewer, date: time.Date, price: Price) -> Bool {
-  match mark {
-    some(title) => any id: Text { partners(db, viewer, id, date, price)?.title == title }
-    none => every id: Text { partners(db, viewer, id, date, price) is none }
+// Whether `named` describes a lookalike of what `buyer` paid on this date, or is none because
+// there isn't one.
+spec fn is_right(
+  named: Title?,
+  db: State,
+  viewer: Viewer,
+  buyer: Side,
+  date: time.Date,
+  price: Price,
+) -> Bool {
+  match named {
+    some(title) => any id: Text {
+      lookalike(db, viewer, id, buyer, date, price)?.title == title
+    }
+    none => every id: Text { lookalike(db, viewer, id, buyer, date, price) is none }
   }
 }
 
-spec fn partners(db: State, viewer: Viewer, id: Text, date: time.Date, price: Price) -> Purchase? {
+// The purchase with this id, if it has this date and price, and `buyer`'s partner put it forward.
+spec fn lookalike(
+  db: State,
+  viewer: Viewer,
+  id: Text,
+  buyer: Side,
+  date: time.Date,
+  price: Price,
+) -> Purchase? {
   saved = try access.saved_expense(db, viewer, id)
   is_alike = saved.purchase.date == date and saved.purchase.price == price
-  if is_alike and saved.buyer != viewer.side { saved.purchase } else { none }
+  if is_alike and saved.buyer != buyer { saved.purchase } else { none }
 }
 
 // Whether the user has a purchase with this description, and the row's date and price.

@@ -37,7 +37,7 @@ pub fn standings(
 
   by_date = owned.sorted_by(it => it.date)
   categories = Map.of(by_date, it => (ignoring_case(it.title), it.category))
-  (mine, theirs) = (Lookalikes.among(by_date), Lookalikes.among(partners))
+  (among_owned, among_partners) = (Lookalikes.among(by_date), Lookalikes.among(partners))
 
   var seen = Map<BankRow, Int>(), found = List<Standing>()
   for at, counted in rows {
@@ -59,7 +59,7 @@ pub fn standings(
       } else {
         :new(NewRow {
           category: categories.get(ignoring_case(row.title)) else :other,
-          lookalike: lookalike(row, mine, theirs),
+          lookalike: lookalike(row, among_owned, among_partners),
           times_imported,
         })
       }
@@ -69,9 +69,9 @@ pub fn standings(
   found
 }
 
-fn lookalike(row: BankRow, mine: Lookalikes, theirs: Lookalikes) -> Lookalike? {
-  if mine.title_of(row.date, row.price) is some(title) { return Lookalike.mine(title) }
-  Lookalike.partners(try theirs.title_of(row.date, row.price))
+fn lookalike(row: BankRow, owned: Lookalikes, partners: Lookalikes) -> Lookalike? {
+  if owned.title_of(row.date, row.price) is some(title) { return Lookalike.mine(title) }
+  Lookalike.partners(try partners.title_of(row.date, row.price))
 }
 
 // The user's own purchase is named if there is one, and otherwise their partner's.

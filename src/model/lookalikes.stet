@@ -1,4 +1,5 @@
-// Finds a purchase by its date and price, which are all that two statements of one payment share.
+// Finds a purchase's lookalike, which is another with its date and price. Those are all that two
+// banks' rows for one payment share.
 import time
 import ../../share/money { Price }
 import ../../share/purchase { Purchase, Title }
