@@ -262,19 +262,19 @@ fn ask_bo(asking: Asking, ann: TestClient, bo: TestClient) -> Text {
 }
 
 // What the partner who didn't pay for the gas has done with a bill like it.
-table Twin    | is_marked: Bool {
-  waiting     | true
-  agreed      | true
-  by_rule     | true
-  private     | false
-  taken_back  | false
-  other_day   | false
-  other_price | false
-  same_buyer  | false
+table OtherBill | is_marked: Bool {
+  waiting       | true
+  agreed        | true
+  by_rule       | true
+  private       | false
+  taken_back    | false
+  other_day     | false
+  other_price   | false
+  same_buyer    | false
 }
 
-fn add_twin(twin: Twin, buyer: TestClient, partner: TestClient, rules_part: Percent) {
-  match twin {
+fn add_other_bill(bill: OtherBill, buyer: TestClient, partner: TestClient, rules_part: Percent) {
+  match bill {
     :waiting => _ = offer(buyer, heating)
     :agreed => agree_to(partner, offer(buyer, heating))
     :by_rule => _ = offer(buyer, Purchase { ..heating, category: :groceries }, :percent(rules_part))
@@ -296,26 +296,31 @@ test "wherever an offer can be accepted, it's marked just if each has put forwar
   play(() => {
     (ann, bo) = couple_with_sixty_forty()
     _ = offer(ann, bought("Lamp", 80.00, :home))
-    (asking, twin) = (each(Asking.all), each(Twin.all))
+    (asking, bill) = (each(Asking.all), each(OtherBill.all))
     id = ask_bo(asking, ann, bo)
-    if asking is :put_forward { add_twin(twin, bo, ann, 40) } else { add_twin(twin, ann, bo, 60) }
+    if asking is :put_forward {
+      add_other_bill(bill, bo, ann, 40)
+    } else {
+      add_other_bill(bill, ann, bo, 60)
+    }
+
     mark = offer_mark(if asking is :put_forward { "You" } else { "Ann" }, "Heating")
-    expected: List<Text> = if twin.is_marked { [copy mark] } else { [] }
+    expected: List<Text> = if bill.is_marked { [copy mark] } else { [] }
 
     tab = bo.open_tab("/shared/{id}")
     for address in ["/shared/{id}", "/"] {
       tab.visit(address)
       expect tab.texts(css("article:has([href$='{id}']) .repeat")) == expected
       tab.click("Accept Gas")
-      expect tab.has_text(css("dialog"), mark) == twin.is_marked
-      expect tab.has_text(css("dialog"), "repeat") == twin.is_marked
+      expect tab.has_text(css("dialog"), mark) == bill.is_marked
+      expect tab.has_text(css("dialog"), "repeat") == bill.is_marked
       tab.click("Cancel")
     }
 
     for title in ["Gas", "Lamp"] { tab.click("Select {title}") }
     tab.click("Accept together")
     expect marks_in_dialog(tab) == expected
-    expect tab.is_visible("1 is a possible repeat.") == twin.is_marked
+    expect tab.is_visible("1 is a possible repeat.") == bill.is_marked
 
     // It's Ann's own offer, so there's nothing to warn her of.
     expect marks_on_cards(ann.open_tab("/shared/{id}")).is_empty()

@@ -8,21 +8,21 @@ import ../../src/months { MonthBalance }
 import ../../src/pairing { Home }
 import ../../src/shared { SharedPurchase }
 import ./listed_terms { ListedTerms }
-import ./repeat_mark { OfferMark, RepeatCount }
+import ./repeat_mark { RepeatCount, RepeatMark, offer_mark }
 import ./words { cash, direction, month_name, who }
 
-// `listed` stays as it was when the dialog opened, and `marks` keeps up with changes.
+// `listed` stays as it was when the dialog opened, and `offer_marks` keeps up with changes.
 pub view AcceptDialog(
   home: Home,
   listed: List<SharedPurchase>,
-  marks: Map<Text, Title>,
+  offer_marks: Map<Text, Title>,
   unsettled: List<MonthBalance>,
   on.answer: Bool,
 ) {
   <dialog.Dialog aria-label="Accept together" class="split-dialog" on.close={on.answer(false)}>
     <form on.submit={on.answer(true)}>
       <h2>"Accept {listed.size.with_noun("offer", "offers")}?"</h2>
-      <RepeatCount count={listed.count(item => marks.has(item.version.id))}/>
+      <RepeatCount count={listed.count(item => offer_marks.has(item.version.id))}/>
       <ul class="listed">
         for item in listed key item.version.id {
           offer = item.offer else continue
@@ -32,7 +32,7 @@ pub view AcceptDialog(
               if item.agreed is some(agreed) { " Your share is {cash(home, agreed.mine)} now." }
               if not offer.note.is_blank() { " {home.partner_name}: “{offer.note}”" }
             </small>
-            <OfferMark home={home} item={item} twin={marks.get(item.version.id)}/>
+            <RepeatMark mark={offer_mark(home, item, offer_marks.get(item.version.id))}/>
           </ListedTerms>
         }
       </ul>

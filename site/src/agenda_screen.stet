@@ -17,7 +17,7 @@ import ./words { cash }
 view AgendaScreen() at "/" in Shell {
   live home = await Server.pairing.home()
   live todo = await Server.agenda.current()
-  live marks = await Server.repeats.offer_marks()
+  live offer_marks = await Server.repeats.offer_marks()
   live open_to_question = await Server.agenda.open_to_question()
   live unsettled = await Server.months.unsettled()
 
@@ -32,7 +32,7 @@ view AgendaScreen() at "/" in Shell {
         <Offers
           home={@home}
           offers={@todo.my_turn}
-          marks={@marks}
+          offer_marks={@offer_marks}
           open_to_question={@open_to_question}
           unsettled={@unsettled}
         />

@@ -8,7 +8,8 @@ import ../../src/imports { TickedRow }
 import ../../src/model/imported { Standing }
 import ../../src/pairing { Home }
 import ./bank_cells { Reading }
-import ./words { cash, repeat_text }
+import ./repeat_mark { private_mark }
+import ./words { cash }
 
 pub table Status   | label: Str {
   new              | "New"
@@ -67,10 +68,11 @@ fn Preview.add_spending(
     :already_imported => @rows.push(PreviewRow { ..shown, status: :already_imported })
     :unusable(reason) => @rows.push(PreviewRow { ..shown, status: :unusable, reason })
     :new(fresh) => {
-      reason = fresh.lookalike.map(lookalike => match lookalike {
-        :mine(title) => "You already have a purchase of {shown.amount} on that day: {title}."
-        :partners(title) => repeat_text(home, title)
-      })
+      reason: Text? = match fresh.lookalike {
+        none => none
+        some(:mine(title)) => "You already have a purchase of {shown.amount} on that day: {title}."
+        some(:partners(title)) => private_mark(home, title)
+      }
 
       @rows.push(PreviewRow { ..shown, reason: reason else "" })
       @new[shown.line] = Candidate {

@@ -22,7 +22,7 @@ Searchable is fields.Fields
 pub view Offers(
   home: Home,
   offers: List<SharedPurchase>,
-  marks: Map<Text, Title>,
+  offer_marks: Map<Text, Title>,
   open_to_question: List<OpenToQuestion>,
   unsettled: List<MonthBalance>,
 ) {
@@ -72,7 +72,7 @@ pub view Offers(
       <PurchaseCard
         home={home}
         item={item}
-        twin={marks.get(item.version.id)}
+        lookalike={offer_marks.get(item.version.id)}
         is_open_to_question={@questionable_ids.has(item.version.id)}
       />
     </div>
@@ -81,7 +81,7 @@ pub view Offers(
     <AcceptDialog
       home={home}
       listed={@asked}
-      marks={marks}
+      offer_marks={offer_marks}
       unsettled={unsettled}
       on.answer={@answer = value}
     />

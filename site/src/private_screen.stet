@@ -16,7 +16,7 @@ import ./purchase_forms { NewPurchaseForm, PurchaseEditor }
 import ./purchase_table { PurchaseCell, PurchaseFilters, PurchaseFooter, purchase_columns }
 import ./put_forward { PutForward }
 import ./put_several_forward { PutSeveralForward, with_rules }
-import ./repeat_mark { RepeatMark }
+import ./repeat_mark { RepeatMark, private_mark }
 import ./shell { Shell }
 import ./tick_bar { TickBar }
 import ./words { cash }
@@ -24,7 +24,7 @@ import ./words { cash }
 view PrivateScreen() at "/private" in Shell {
   live home = await Server.pairing.home()
   live mine = await Server.purchases.list()
-  live marks = await Server.repeats.marks()
+  live private_marks = await Server.repeats.marks()
   live rules = await Server.standing_rules.list()
   var offered_id = ""
   var just_added: OwnPurchase? = none
@@ -68,7 +68,7 @@ view PrivateScreen() at "/private" in Shell {
       <PrivateTable
         home={@home}
         mine={@mine}
-        marks={@marks}
+        private_marks={@private_marks}
         in_force={@rules.in_force}
         on.offer={offer(value)}
       />
@@ -79,7 +79,7 @@ view PrivateScreen() at "/private" in Shell {
       key={own.id}
       home={@home}
       own={own}
-      mark={@marks.get(own.id)}
+      lookalike={@private_marks.get(own.id)}
       in_force={@rules.in_force}
       on.close={@offered_id = ""}
     />
@@ -89,7 +89,7 @@ view PrivateScreen() at "/private" in Shell {
 view PrivateTable(
   home: Home,
   mine: List<OwnPurchase>,
-  marks: Map<Text, Title>,
+  private_marks: Map<Text, Title>,
   in_force: List<Rule>,
   on.offer: Text,
 ) {
@@ -98,7 +98,7 @@ view PrivateTable(
   live only_repeats = not @query.filter_value("repeats").is_empty()
 
   // The table isn't given the rest, so a purchase that loses its mark can't stay ticked unseen.
-  live rows = if @only_repeats { mine.filter(own => marks.has(own.id)) } else { mine }
+  live rows = if @only_repeats { mine.filter(own => private_marks.has(own.id)) } else { mine }
   live table = data_table.table(
     @rows,
     own => own.id,
@@ -156,7 +156,9 @@ view PrivateTable(
         <RowActions own={own} on.offer={on.offer(own.id)} on.change={@edited_id = own.id}/>
       } else {
         <PurchaseCell home={home} purchase={own.purchase} field={field}/>
-        if field == "purchase.title" { <RepeatMark home={home} theirs={marks.get(own.id)}/> }
+        if field == "purchase.title" {
+          <RepeatMark mark={private_mark(home, private_marks.get(own.id))}/>
+        }
       }
     }
   </data_table.Table>
@@ -169,7 +171,7 @@ view PrivateTable(
     <PutSeveralForward
       home={home}
       listed={@going_forward}
-      marks={marks}
+      private_marks={private_marks}
       on.close={@going_forward = []}
     />
   }

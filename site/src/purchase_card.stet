@@ -8,24 +8,25 @@ import ../../src/negotiation
 import ../../src/pairing { Home }
 import ../../src/shared { SharedPurchase, Version }
 import ./purchase_heading { PurchaseHeading }
-import ./repeat_mark { OfferMark }
+import ./repeat_mark { RepeatMark, offer_mark }
 import ./split_bar { SplitBar }
 import ./split_dialog { Proposal, SplitDialog }
-import ./words { cash, month_name, offer_repeat_text, who }
+import ./words { cash, month_name, who }
 
-// `twin` describes the other buyer's purchase, if this is a possible repeat. `is_open_to_question`
-// says that a proposal by the reader would take it out of the figure.
+// `is_open_to_question` says that a proposal by the reader would take it out of the figure.
 pub view PurchaseCard(
   home: Home,
   item: SharedPurchase,
-  twin: Title? = none,
+  lookalike: Title? = none,
   is_open_to_question: Bool = false,
 ) {
+  live mark = offer_mark(home, item, lookalike)
+
   <article class="card stack">
     <PurchaseHeading home={home} purchase={item.purchase} is_mine={item.is_mine}>
       <h3><a href="/shared/{item.version.id}">{item.purchase.title}</a></h3>
     </PurchaseHeading>
-    <OfferMark home={home} item={item} twin={twin}/>
+    <RepeatMark mark={@mark}/>
     if item.offer is some(offer) {
       <SplitBar home={home} division={offer.division}/>
       if not offer.note.is_blank() {
@@ -39,14 +40,13 @@ pub view PurchaseCard(
     } else if item.agreed is some(agreed) {
       <SplitBar home={home} division={agreed}/>
     }
-    <Moves home={home} item={item} twin={twin} is_open_to_question={is_open_to_question}/>
+    <Moves home={home} item={item} mark={@mark} is_open_to_question={is_open_to_question}/>
   </article>
 }
 
-view Moves(home: Home, item: SharedPurchase, twin: Title?, is_open_to_question: Bool) {
+view Moves(home: Home, item: SharedPurchase, mark: Text?, is_open_to_question: Bool) {
   live decision = calls.deciding_on(item.version)
   live title = item.purchase.title
-  live warning = twin.map(it => offer_repeat_text(home, item, it))
   var is_countering = false
   var asking_about: Version? = none
 
@@ -57,7 +57,7 @@ view Moves(home: Home, item: SharedPurchase, twin: Title?, is_open_to_question: 
     terms = "{cash(home, offer.division.mine)} of {cash(home, item.purchase.price)}"
     (question, done) = ("Agree that your share is {terms}?", "You've agreed on {@title}.")
     var detail = one_line(@title)
-    if @warning is some(text) { detail += "\n\n{one_line(text)}" }
+    if mark is some(text) { detail += "\n\n{one_line(text)}" }
     @asking_about = item.version
     is_agreed = await dialog.confirm(question, detail: detail, accept: "Agree")
     @asking_about = none
@@ -69,7 +69,7 @@ view Moves(home: Home, item: SharedPurchase, twin: Title?, is_open_to_question: 
 
   // A question's words can't change, so it's put again if just the mark does.
   task follow_mark {
-    restart on @warning
+    restart on mark
 
     if @asking_about == item.version { ask_to_accept() }
   }

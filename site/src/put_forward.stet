@@ -6,10 +6,17 @@ import ../../src/negotiation
 import ../../src/pairing { Home }
 import ../../src/purchases { OwnPurchase }
 import ../../src/standing_rules { Rule }
+import ./repeat_mark { private_mark }
 import ./split_dialog { Proposal, SplitDialog }
-import ./words { repeat_text, terms_text }
+import ./words { terms_text }
 
-pub view PutForward(home: Home, own: OwnPurchase, mark: Title?, in_force: List<Rule>, on.close) {
+pub view PutForward(
+  home: Home,
+  own: OwnPurchase,
+  lookalike: Title?,
+  in_force: List<Rule>,
+  on.close,
+) {
   live decision = calls.deciding_on(own)
   live terms = in_force.first_where(rule => rule.terms.category == own.purchase.category)?.terms
 
@@ -27,8 +34,8 @@ pub view PutForward(home: Home, own: OwnPurchase, mark: Title?, in_force: List<R
     on.send={await send(value)}
     on.close={on.close()}
   >
-    if mark is some(theirs) {
-      <p class="alert warning repeat" role="status">{repeat_text(home, theirs)}</p>
+    if private_mark(home, lookalike) is some(mark) {
+      <p class="alert warning repeat" role="status">{mark}</p>
     }
     if own.was_taken_back {
       <p class="alert">

@@ -9,7 +9,7 @@ import ../../src/several { Listed }
 import ../../src/standing_rules { Rule }
 import ./listed_terms { ListedTerms, Totals }
 import ./percent_picker { PercentFields, PercentPresets }
-import ./repeat_mark { RepeatCount, RepeatMark }
+import ./repeat_mark { RepeatCount, RepeatMark, private_mark }
 import ./words { cash }
 
 pub fn with_rules(ticked: [OwnPurchase], in_force: [Rule]) -> List<Listed> {
@@ -24,8 +24,13 @@ fn division(item: Listed, chosen: Percent) -> Division {
 }
 
 // `listed` stays as it was when the dialog opened, and the server refuses it if it's out of date.
-// `marks` keeps up with changes, and isn't sent.
-pub view PutSeveralForward(home: Home, listed: List<Listed>, marks: Map<Text, Title>, on.close) {
+// `private_marks` keeps up with changes, and isn't sent.
+pub view PutSeveralForward(
+  home: Home,
+  listed: List<Listed>,
+  private_marks: Map<Text, Title>,
+  on.close,
+) {
   var percent: Percent? = 50
   live count = listed.size.with_noun("purchase", "purchases")
   live by_rule = listed.filter(item => item.rule is not none)
@@ -41,7 +46,7 @@ pub view PutSeveralForward(home: Home, listed: List<Listed>, marks: Map<Text, Ti
   <dialog.Dialog aria-label="Put forward together" class="split-dialog" on.close={on.close()}>
     <form on.submit={await send()}>
       <h2>"Put forward {@count}"</h2>
-      <RepeatCount count={listed.count(item => marks.has(item.own.id))}/>
+      <RepeatCount count={listed.count(item => private_marks.has(item.own.id))}/>
       if @by_rule.size < listed.size {
         <p class="muted">"Choose a split for those that no standing rule settles."</p>
         <PercentPresets home={home} chosen={@percent} on.choose={@percent = value}/>
@@ -56,7 +61,7 @@ pub view PutSeveralForward(home: Home, listed: List<Listed>, marks: Map<Text, Ti
               division={division(item, percent)}
             >
               <p class="status" class.success={item.rule is not none}>{fate(home, item)}</p>
-              <RepeatMark home={home} theirs={marks.get(item.own.id)}/>
+              <RepeatMark mark={private_mark(home, private_marks.get(item.own.id))}/>
             </ListedTerms>
           }
         </ul>

@@ -1,20 +1,21 @@
+// A possible repeat's mark, which is a sentence that names its lookalike. The server sends the
+// lookalike's description, and a purchase that has none gets no mark.
 import ../../share/purchase { Title }
 import ../../src/pairing { Home }
 import ../../src/shared { SharedPurchase }
-import ./words { offer_repeat_text, repeat_text }
+import ./words { who }
 
-// Draws nothing unless the partner has a purchase like this one, which `theirs` describes.
-pub view RepeatMark(home: Home, theirs: Title?) {
-  if theirs is some(title) {
-    <small class="warning repeat">{repeat_text(home, title)}</small>
-  }
+// For a private purchase, or a row of a preview.
+pub fn private_mark(home: Home, lookalike: Title?) -> Text? {
+  "Possible repeat: {home.partner_name} put forward “{try lookalike}”, with the same date and price."
 }
 
-// The same for an offer, where `twin` describes the other buyer's purchase.
-pub view OfferMark(home: Home, item: SharedPurchase, twin: Title?) {
-  if twin is some(title) {
-    <small class="warning repeat">{offer_repeat_text(home, item, title)}</small>
-  }
+pub fn offer_mark(home: Home, item: SharedPurchase, lookalike: Title?) -> Text? {
+  "Possible repeat: {who(home, not item.is_mine)} paid for “{try lookalike}”, which has the same date and price."
+}
+
+pub view RepeatMark(mark: Text?) {
+  if mark is some(text) { <small class="warning repeat">{text}</small> }
 }
 
 // Goes above a dialog's list.

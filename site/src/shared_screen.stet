@@ -12,7 +12,7 @@ import ./words { cash, who }
 view SharedScreen(id: Text) at "/shared/{id}" in Shell {
   live home = await Server.pairing.home()
   live item = await Server.shared.one(id)
-  live marks = await Server.repeats.offer_marks()
+  live offer_marks = await Server.repeats.offer_marks()
   live is_open_to_question = await Server.shared.is_open_to_question(id)
 
   <title>{@item.purchase.title}</title>
@@ -28,7 +28,7 @@ view SharedScreen(id: Text) at "/shared/{id}" in Shell {
       <PurchaseCard
         home={@home}
         item={@item}
-        twin={@marks.get(id)}
+        lookalike={@offer_marks.get(id)}
         is_open_to_question={@is_open_to_question}
       />
     </div>

@@ -2,9 +2,7 @@
 import locale
 import time
 import ../../share/money { Money }
-import ../../share/purchase { Title }
 import ../../src/pairing { Home }
-import ../../src/shared { SharedPurchase }
 import ../../src/standing_rules { MyTerms }
 
 pub fn cash(home: Home, amount: Money) -> Text { locale.money(amount, home.currency.code) }
@@ -20,16 +18,6 @@ pub fn direction(home: Home, balance: Money) -> Text {
 // The subject of a sentence.
 pub fn who(home: Home, is_me: Bool) -> Text {
   if is_me { "You" } else { home.partner_name }
-}
-
-// `theirs` describes the partner's purchase that has the same date and price.
-pub fn repeat_text(home: Home, theirs: Title) -> Text {
-  "Possible repeat: {home.partner_name} put forward “{theirs}”, with the same date and price."
-}
-
-// `twin` describes the other buyer's purchase that has the same date and price as this offer's.
-pub fn offer_repeat_text(home: Home, item: SharedPurchase, twin: Title) -> Text {
-  "Possible repeat: {who(home, not item.is_mine)} paid for “{twin}”, which has the same date and price."
 }
 
 pub fn terms_text(home: Home, terms: MyTerms) -> Text {
