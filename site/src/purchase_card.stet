@@ -2,11 +2,11 @@
 import calls
 import router
 import widgets/dialog
-import widgets/toasts
 import ../../share/purchase { Title }
 import ../../src/negotiation
 import ../../src/pairing { Home }
-import ../../src/shared { SharedPurchase, Version }
+import ../../src/shared { SharedPurchase }
+import ./accept_one { accept_question }
 import ./purchase_heading { PurchaseHeading }
 import ./repeat_mark { RepeatMark, offer_mark }
 import ./split_bar { SplitBar }
@@ -46,38 +46,9 @@ pub view PurchaseCard(
 
 view Moves(home: Home, item: SharedPurchase, mark: Text?, is_open_to_question: Bool) {
   live decision = calls.deciding_on(item.version)
+  live question = accept_question(home, item, mark, @decision)
   live title = item.purchase.title
   var is_countering = false
-  var asking_about: Version? = none
-
-  action ask_to_accept() {
-    restart if running
-
-    offer = item.offer else return
-    terms = "{cash(home, offer.division.mine)} of {cash(home, item.purchase.price)}"
-    (question, done) = ("Agree that your share is {terms}?", "You've agreed on {@title}.")
-    var detail = one_line(@title)
-    if mark is some(text) { detail += "\n\n{one_line(text)}" }
-    @asking_about = item.version
-    is_agreed = await dialog.confirm(question, detail: detail, accept: "Agree")
-    @asking_about = none
-    if is_agreed {
-      await Server.negotiation.accept(@decision.seen)
-      toasts.show(done, kind: :success)
-    }
-  }
-
-  // A question's words can't change, so it's put again if just the mark does.
-  task follow_mark {
-    restart on mark
-
-    if @asking_about == item.version { ask_to_accept() }
-  }
-
-  fn accept() {
-    ask_to_accept()
-    await until not ask_to_accept.running  // so that the button takes no more presses
-  }
 
   fn counter(proposal: Proposal) {
     await Server.negotiation.counter(@decision.seen, proposal.my_part, proposal.note)
@@ -102,7 +73,7 @@ view Moves(home: Home, item: SharedPurchase, mark: Text?, is_open_to_question: B
     if item.offer is none {
       <button on.click={@is_countering = true}>"Propose another split"</button>
     } else if item.offer?.is_mine == false {
-      <button class="primary" aria-label="Accept {@title}" on.click={await accept()}>
+      <button class="primary" aria-label="Accept {@title}" on.click={await @question.ask()}>
         "Accept"
       </button>
       <button aria-label="Counter {@title}" on.click={@is_countering = true}>"Counter"</button>
@@ -137,6 +108,3 @@ view Moves(home: Home, item: SharedPurchase, mark: Text?, is_open_to_question: B
     </SplitDialog>
   }
 }
-
-// A question keeps its line breaks, so a description mustn't push the warning out of sight.
-fn one_line(text: Str) -> Text { text.replace("\n", " ") }
