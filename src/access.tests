@@ -4,6 +4,7 @@ import server/scenarios { TestClient, anonymous, checkpoint }
 import server/two_worlds
 import ../share/bank { Choices, Column }
 import ./account { joined, mailed_code }
+import ./agenda { waiting_for }
 import ./imports { import_all, spent, usual_choices }
 import ./main { play }
 import ./months { couple_with_history, march_balance }
@@ -12,8 +13,8 @@ import ./pairing { accept_and_confirm, first_invitation, send_invitation }
 import ./purchases { bought }
 import ./repayments { first_repayment, repaying }
 import ./reset
-import ./several { as_shown, waiting_for }
-import ./standing_rules { agree_on_groceries, bos_terms, rules_of, sign_grocery_rule }
+import ./several { as_shown }
+import ./standing_rules { agree_on_groceries, bos_terms, rules_of, sign_sixty_forty_with_debt }
 
 // This finds each export by itself, and fails if a stranger can use it to see or change anything.
 test "each route keeps strangers apart" with scenarios {
@@ -57,7 +58,7 @@ fn set_up_users(name: Str) -> Customer {
   _ = user.send(Server.purchases.add(bought("Milk for {name}", 2.50)))
   import_and_share(user, partner, name)
   negotiate(user, partner, name)
-  sign_grocery_rule(user, partner)
+  sign_sixty_forty_with_debt(user, partner)
   _ = offer(partner, bought("Bread for {name}", 5.00), :percent(40))
   _ = offer(partner, bought("Cream for {name}", 2.50))  // This marks the milk.
   _ = offer(user, bought("Rolls for {name}", 2.50))     // This marks the offer of cream.

@@ -8,7 +8,13 @@ import ./negotiation { agree_to, latest, offer }
 import ./pairing { couple }
 import ./purchases { add_by_form, bought }
 import ./repayments { first_repayment, repaying }
-import ./standing_rules { agree_on_groceries, couple_with_rule, rules_of }
+import ./several { ListedOffer }
+import ./standing_rules { agree_on_groceries, even_couple_with_halves, rules_of }
+
+pub fn waiting_for(person: TestClient) -> List<ListedOffer> {
+  person.send(Server.agenda.current()).my_turn
+    .map(it => ListedOffer { version: it.version, title: it.purchase.title })
+}
 
 test "a purchase reaches the partner's browser only once it's put forward"
     with scenarios, test_tabs {
@@ -65,7 +71,7 @@ test "only the six latest agreements are listed" with scenarios, test_tabs {
 test "the first screen lists all ten purchases that a rule settled, until their week is over"
     with scenarios, test_tabs {
   play(() => {
-    (ann, bo) = couple_with_rule()
+    (ann, bo) = even_couple_with_halves()
     titles = List.filled_by(10, i => "Shop {i}")
     for title in titles {
       _ = offer(ann, bought(title, 10.00))
@@ -87,7 +93,7 @@ test "the first screen lists all ten purchases that a rule settled, until their 
 test "it lists only a partner's purchases, and only those that a proposal would take out"
     with scenarios, test_tabs {
   play(() => {
-    (ann, bo) = couple_with_rule()
+    (ann, bo) = even_couple_with_halves()
     _ = offer(ann, bought("Last week's", 10.00))
     wait(168h)
     _ = offer(bo, bought("His own", 10.00))

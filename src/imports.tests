@@ -7,11 +7,11 @@ import ../share/money { Price }
 import ./account { joined }
 import ./main { play }
 import ./model/imported { NewRow }
+import ./months { february_balance }
 import ./negotiation { agree_to, latest, offer }
 import ./pairing { couple }
-import ./purchases { bought }
-import ./several { add_all, february_balance, private_titles }
-import ./standing_rules { couple_with_sixty_forty }
+import ./purchases { add_all, bought, private_titles }
+import ./standing_rules { even_couple_with_sixty_forty }
 
 pub fn spent(title: Str, price: Price, on: Str = "2027-02-04") -> BankRow {
   BankRow { title, price, date: bought(title, price, on: on).date }
@@ -167,7 +167,7 @@ test "each person's choices are remembered for them alone" with scenarios {
 
 pub const header = "Date,Details,Amount,Balance\n"
 
-pub const february = header + """
+pub const february_file = header + """
   03/02/2027,CORNER MARKET,-84.37,915.63
   04/02/2027,Coffee,-3.50,912.13
   04/02/2027,Coffee,-3.50,908.63
@@ -201,9 +201,9 @@ fn filed(person: TestClient) -> List<Text> {
 test "a statement is previewed and imported, and the next one knows what it overlaps"
     with scenarios, test_tabs {
   play(() => {
-    (ann, bo) = couple_with_sixty_forty()
+    (ann, bo) = even_couple_with_sixty_forty()
     (tab, bos_tab) = (ann.open_tab("/private"), bo.open_tab("/months/2027-02"))
-    choose_file(tab, february)
+    choose_file(tab, february_file)
     make_choices(tab, "point", "negative")
     expect statuses(tab) == [
       "New Line 2.",
@@ -241,7 +241,7 @@ test "a statement is previewed and imported, and the next one knows what it over
     _ = ann.send(Server.negotiation.put_forward(Seen.of(rent), :percent(50), ""))
     ann.send(Server.purchases.delete(Seen.of(coffee)))
     tab.reload()
-    choose_file(tab, february)
+    choose_file(tab, february_file)
     expect tab.is_visible("0 new, 4 already imported, 1 not spending, 2 unusable")
     expect tab.is_disabled("Add privately")
     tab.click("Cancel")
@@ -469,7 +469,7 @@ pub fn open_preview(person: TestClient, contents: Str) -> BrowserTab {
 test "a row that a partner has put forward starts unticked and names theirs, agreed or not"
     with scenarios, test_tabs {
   play(() => {
-    (ann, bo) = couple_with_sixty_forty()
+    (ann, bo) = even_couple_with_sixty_forty()
     match each("accepted", "waiting", "countered", "settled by the rule") {
       "accepted" => agree_to(ann, offer(bo, gas))
       "waiting" => _ = offer(bo, gas)

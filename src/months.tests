@@ -5,6 +5,7 @@ import ./negotiation { agree_to, latest, offer }
 import ./pairing { couple }
 import ./purchases { bought }
 
+pub const february = YearMonth { year: 2027, month: 2 }
 pub const march = YearMonth { year: 2027, month: 3 }
 
 // For March, Bo owes 400.00 for rent and 5.00 for the market, and Ann owes 22.50 for cheese, which
@@ -18,6 +19,10 @@ pub fn couple_with_history() -> (TestClient, TestClient) {
   _ = offer(bo, bought("Unanswered", 77.00))
   _ = ann.send(Server.purchases.add(bought("Secret", 55.00)))
   (ann, bo)
+}
+
+pub fn february_balance(person: TestClient) -> Money {
+  person.send(Server.months.statement(february)).balance
 }
 
 pub fn march_balance(person: TestClient) -> Money {

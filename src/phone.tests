@@ -3,18 +3,18 @@ import calls { Seen }
 import test_tabs { BrowserTab, css }
 import server/scenarios { TestClient }
 import ./account { joined }
-import ./imports { choose_file, february, open_preview, usual_choices }
+import ./agenda
+import ./imports { choose_file, february_file, open_preview, usual_choices }
 import ./main { play }
 import ./months { march_balance }
 import ./negotiation { agree_to, latest, offer }
 import ./pairing { couple, first_invitation, send_invitation }
-import ./purchases { bought }
+import ./purchases { add_all, bought }
 import ./repayments { first_repayment, repaying }
-import ./several { add_all }
 import ./standing_rules {
-  couple_with_rule, couple_with_sixty_forty, rules_of, sign_grocery_rule, sign_sixty_forty,
+  even_couple_with_halves, even_couple_with_sixty_forty, rules_of, sign_sixty_forty_with_debt,
+  sign_sixty_forty_without_debt,
 }
-import ./agenda
 
 const phone_width = 390
 
@@ -37,7 +37,7 @@ fn expect_to_fit(tab: BrowserTab) {
 
 // Gives each screen one of everything that has a name in it. Returns an offer that waits for Bo.
 fn fill_screens(ann: TestClient, bo: TestClient) -> Text {
-  sign_grocery_rule(ann, bo)
+  sign_sixty_forty_with_debt(ann, bo)
   for _ in 0..3 {
     agree_to(bo, offer(ann, bought("Lunch", 20.00, :eating_out), :percent(0)))
     agree_to(ann, offer(bo, bought("Vet", 20.00, :pets), :percent(70)))
@@ -127,7 +127,7 @@ test "the rules screen leaves room between its introduction and its first headin
     with scenarios, test_tabs {
   set_time_limit(2m)
   play(() => {
-    tab = open_phone(couple_with_rule().0)
+    tab = open_phone(even_couple_with_halves().0)
     tab.visit("/rules")
     for width in [phone_width, 1280] {
       tab.resize(width, 800)
@@ -144,7 +144,7 @@ test "the longest descriptions and names fit in the preview, and in each dialog 
     (anns_name, bos_name) = name_pairs[1]
     (ann, bo) = couple(anns_name, bos_name)
     (long, price) = ("W".repeat(80), "-1000000")
-    sign_sixty_forty(ann, bo)
+    sign_sixty_forty_without_debt(ann, bo)
     _ = offer(ann, bought(long, 1_000_000, :home), note: "W".repeat(200))
     _ = add_all(ann, [bought(long, 1_000_000), bought(long, 1_000_000, :home)])
     ann.send(Server.imports.remember(usual_choices))
@@ -189,7 +189,7 @@ test "the longest marks fit in the preview, the list and both dialogs" with scen
   set_time_limit(5m)
   play(() => {
     (ann, bo) = couple(name_pairs[1].0, name_pairs[1].1)
-    sign_sixty_forty(ann, bo)
+    sign_sixty_forty_without_debt(ann, bo)
     long = "W".repeat(80)
     _ = offer(bo, bought(long, 1_000_000))
     ann.send(Server.imports.remember(usual_choices))
@@ -256,9 +256,9 @@ test "the longest marks fit on an offer, and in both dialogs for accepting"
 test "the message that follows an import doesn't cover the next dialog" with scenarios, test_tabs {
   set_time_limit(5m)
   play(() => {
-    (ann, bo) = couple_with_sixty_forty()
+    (ann, bo) = even_couple_with_sixty_forty()
     _ = offer(bo, bought("Rent", 1200.00, on: "2027-02-06"))
-    tab = open_preview(ann, february)
+    tab = open_preview(ann, february_file)
     tab.resize(phone_width, 800)
     tab.click("Import line 6")
     tab.type("Category of line 2", "groceries")

@@ -1,5 +1,5 @@
 import test_tabs { BrowserTab, css, open_blank_tab }
-import server/scenarios { anonymous, wait }
+import server/scenarios { TestClient, anonymous, wait }
 import ../share/money { Price }
 import ../share/purchase { Category }
 import ./account { joined, sign_in_by_form }
@@ -14,6 +14,14 @@ pub fn bought(
   on: Str = "2027-03-01",
 ) -> Purchase {
   Purchase { title, price, category, date: time.Date.parse(on) else panic("that isn't a date") }
+}
+
+pub fn add_all(buyer: TestClient, wanted: [Purchase]) -> List<OwnPurchase> {
+  wanted.map(purchase => buyer.send(Server.purchases.add(purchase)))
+}
+
+pub fn private_titles(person: TestClient) -> List<Text> {
+  person.send(Server.purchases.list()).map(own => own.purchase.title).sorted()
 }
 
 test "each person's list has only their own purchases" with scenarios {

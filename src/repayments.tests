@@ -4,7 +4,7 @@ import test_tabs { BrowserTab, css }
 import server/scenarios { TestClient, becomes_true, kill, start, wait }
 import ../share/money { Money }
 import ./main { play }
-import ./months { couple_with_history, march, march_balance }
+import ./months { couple_with_history, february, march, march_balance }
 import ./negotiation { agree_to, latest, offer }
 import ./pairing { couple }
 import ./purchases { bought }
@@ -262,12 +262,9 @@ test "a repayment that didn't arrive comes before an older one that's waiting"
     with scenarios, test_tabs {
   play(() => {
     (ann, bo) = couple_with_history()
-    february = MonthBalance {
-      month: march.plus_months(-1) else panic("it's 2027"),
-      balance: -30.00,
-    }
-
-    ann.send(Server.repayments.record(Seen.of(february), 30.00))
+    ann.send(
+      Server.repayments.record(Seen.of(MonthBalance { month: february, balance: -30.00 }), 30.00)
+    )
     wait(1m)
     bo.send(repaying(300.00, -382.50))
     ann.send(Server.repayments.report_missing(first_repayment(ann).id))

@@ -2,14 +2,14 @@ import test_tabs { BrowserTab, css }
 import server/scenarios { TestClient, becomes_true, wait }
 import ../share/purchase { Purchase }
 import ../share/split { Percent }
+import ./agenda { waiting_for }
 import ./imports { gas, gas_mark, gas_statement, open_preview }
 import ./main { play }
+import ./months { february_balance }
 import ./negotiation { agree_to, latest, offer }
 import ./pairing { couple }
-import ./purchases { add_by_form, bought }
-import ./several { add_all, february_balance, private_titles, waiting_for }
-import ./standing_rules { couple_with_sixty_forty }
-import ./agenda
+import ./purchases { add_all, add_by_form, bought, private_titles }
+import ./standing_rules { even_couple_with_sixty_forty }
 
 const heating = Purchase { ..gas, title: "Heating" }
 
@@ -99,7 +99,7 @@ const filter = "Only possible repeats"
 
 test "the filter finds just the repeats, which can be deleted together" with scenarios, test_tabs {
   play(() => {
-    (ann, bo) = couple_with_sixty_forty()
+    (ann, bo) = even_couple_with_sixty_forty()
     _ = offer(bo, bought("Cafe", 3.50, :eating_out, on: "2027-02-04"))
     tab = ann.open_tab("/private")
     for (title, price) in [("Coffee", "3.50"), ("Bus", "2"), ("Coffee", "3.50"), ("Bus", "2")] {
@@ -146,7 +146,7 @@ test "a ticked purchase that leaves the filter isn't deleted with the rest"
 test "the dialog for several marks and counts the repeats, and a rule settles one as usual"
     with scenarios, test_tabs {
   play(() => {
-    (ann, bo) = couple_with_sixty_forty()
+    (ann, bo) = even_couple_with_sixty_forty()
     _ = offer(bo, bought("Supermarket", 84.37, on: "2027-02-03"), :percent(40))
     expect february_balance(ann) == -50.62
     market = bought("Market", 84.37, on: "2027-02-03")
@@ -294,7 +294,7 @@ test "wherever an offer can be accepted, it's marked just if each has put forwar
     with scenarios, test_tabs {
   set_time_limit(5m)
   play(() => {
-    (ann, bo) = couple_with_sixty_forty()
+    (ann, bo) = even_couple_with_sixty_forty()
     _ = offer(ann, bought("Lamp", 80.00, :home))
     (asking, bill) = (each(Asking.all), each(OtherBill.all))
     id = ask_bo(asking, ann, bo)

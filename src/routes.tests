@@ -12,7 +12,7 @@ import ./negotiation { latest, offer }
 import ./pairing { couple }
 import ./purchases { bought }
 import ./repayments { repaying }
-import ./standing_rules { sign_grocery_rule }
+import ./standing_rules { sign_sixty_forty_with_debt }
 import ./take_backs { march_records }
 
 type Who = ann | bo
@@ -206,7 +206,7 @@ test "the server allows what the notes allow, and gives the same figure" (seed: 
   set_time_limit(5m)
   play(() => {
     (ann, bo) = couple()
-    sign_grocery_rule(ann, bo)
+    sign_sixty_forty_with_debt(ann, bo)
     var people = [ann, bo]
     var model = Model {}, ids = List<Text>(), dice = random.new(seed)
     for _ in 0..40 {

@@ -1,14 +1,15 @@
 import test_tabs
 import server/scenarios { Reply, TestClient, wait }
 import server/two_worlds
+import ./agenda { waiting_for }
 import ./imports { all_new, import_all, spent, usual_choices }
 import ./main { play }
 import ./negotiation { agree_to, latest, offer }
 import ./pairing { couple }
 import ./purchases { bought }
 import ./repeats
-import ./several { as_shown, waiting_for }
-import ./standing_rules { sign_grocery_rule }
+import ./several { as_shown }
+import ./standing_rules { sign_sixty_forty_with_debt }
 
 const proofs: [u8] = embed "secrecy.stet"
 
@@ -59,7 +60,7 @@ data Scene { ann: TestClient, bo: TestClient, ring: OwnPurchase, wine: OwnPurcha
 // A rule is in force, which would cover every purchase here.
 fn set_scene() -> Scene {
   (ann, bo) = couple()
-  sign_grocery_rule(ann, bo)
+  sign_sixty_forty_with_debt(ann, bo)
   id = offer(ann, bought("Wine", 40.00), :percent(60))
   ann.send(Server.negotiation.take_back(latest(bo, id)))
   wine = copy ann.send(Server.purchases.list())[0]

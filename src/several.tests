@@ -2,27 +2,19 @@ import calls { Edit }
 import random
 import tasks
 import test_tabs { BrowserTab, css }
-import time { YearMonth }
 import server/scenarios { TestClient, wait }
 import ../share/money { Money, Price }
 import ../share/purchase { Category, Purchase }
 import ../share/split { Split }
+import ./agenda { waiting_for }
 import ./main { play }
-import ./agenda
-import ./months { march, march_balance }
+import ./months { february_balance, march, march_balance }
 import ./negotiation { agree_to, latest, offer }
 import ./pairing { couple }
-import ./purchases { bought }
+import ./purchases { add_all, bought, private_titles }
 import ./standing_rules {
-  agree_on_groceries, anns_terms, bos_terms, couple_with_sixty_forty, rules_of, sign_sixty_forty,
-}
-
-pub fn add_all(buyer: TestClient, wanted: [Purchase]) -> List<OwnPurchase> {
-  wanted.map(purchase => buyer.send(Server.purchases.add(purchase)))
-}
-
-pub fn private_titles(person: TestClient) -> List<Text> {
-  person.send(Server.purchases.list()).map(own => own.purchase.title).sorted()
+  agree_on_groceries, anns_terms, bos_terms, even_couple_with_sixty_forty, rules_of,
+  sign_sixty_forty_without_debt,
 }
 
 // ## Deleting
@@ -144,7 +136,7 @@ test "if two tabs act on lists that overlap, just one of them does anything" wit
 
 test "a crash puts all of them forward or none, and they wait in the order listed" with scenarios {
   play(() => {
-    (ann, bo) = couple_with_sixty_forty()
+    (ann, bo) = even_couple_with_sixty_forty()
     titles = ["F", "A", "E", "B", "D", "C"]
     ticked = add_all(ann, titles.map(title => bought(title, 10.00, :home)))
     call = Server.several.put_forward(as_shown(ann, ticked), 50)
@@ -155,10 +147,6 @@ test "a crash puts all of them forward or none, and they wait in the order liste
     expect bo.send(Server.agenda.current()).my_turn.map(it => it.purchase.title[..]) == titles
     expect private_titles(ann).is_empty()
   })
-}
-
-pub fn february_balance(person: TestClient) -> Money {
-  person.send(Server.months.statement(YearMonth { year: 2027, month: 2 })).balance
 }
 
 // Opens Ann's dialog on a purchase that the rule covers, one that she took back and one with no
@@ -181,7 +169,7 @@ fn tick_market_wine_and_lamp(ann: TestClient) -> BrowserTab {
 test "a rule settles what it can, and the rest wait at the percentage that's typed"
     with scenarios, test_tabs {
   play(() => {
-    (ann, bo) = couple_with_sixty_forty()
+    (ann, bo) = even_couple_with_sixty_forty()
     tab = tick_market_wine_and_lamp(ann)
     tab.type("Your percentage", "25")
     expect tab.texts(css(".listed .theirs")) == ["Bo $33.74", "Bo $6.75", "Bo $60.00"]
@@ -216,7 +204,7 @@ test "a rule settles what it can, and the rest wait at the percentage that's typ
 test "if the rule is ended while the dialog is open, sending its terms leaves them all private"
     with scenarios, test_tabs {
   play(() => {
-    (ann, bo) = couple_with_sixty_forty()
+    (ann, bo) = even_couple_with_sixty_forty()
     tab = tick_market_wine_and_lamp(ann)
     bo.send(Server.standing_rules.set_aside(Seen.of(rules_of(bo).in_force[0])))
     wait(each(0s, 5s))
@@ -237,11 +225,6 @@ test "if the rule is ended while the dialog is open, sending its terms leaves th
 }
 
 // ## Accepting
-
-pub fn waiting_for(person: TestClient) -> List<ListedOffer> {
-  person.send(Server.agenda.current()).my_turn
-    .map(it => ListedOffer { version: it.version, title: it.purchase.title })
-}
 
 test "of two splits that are accepted together three times, the one listed last is suggested"
     with scenarios {
@@ -288,7 +271,7 @@ test "if one accepts several as the other takes one back, all are accepted or no
 test "offers aren't accepted if one is taken back meanwhile, and three together suggest a rule"
     with scenarios, test_tabs {
   play(() => {
-    (ann, bo) = couple_with_sixty_forty()
+    (ann, bo) = even_couple_with_sixty_forty()
     prices: List<Price> = [10.00, 20.00, 30.00]
     ids = prices.map(
       price => offer(ann, bought("Meal {price}", price, :eating_out, on: "2027-02-10"))
@@ -393,7 +376,7 @@ fn everything(person: TestClient) -> List<Text> {
 
 // One of the two enters, takes back, deletes and puts forward at random, and the other accepts.
 fn shop_at_random(people: (TestClient, TestClient), seed: u32, is_together: Bool) {
-  sign_sixty_forty(people.0, people.1)
+  sign_sixty_forty_without_debt(people.0, people.1)
   var dice = random.new(seed)
   categories: List<Category> = [:groceries, :pets]
   for round in 0..4 {

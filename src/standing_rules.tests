@@ -22,14 +22,31 @@ pub fn agree_on_groceries(ann: TestClient, bo: TestClient, times: Int = 3) {
   }
 }
 
-pub fn sign_grocery_rule(ann: TestClient, bo: TestClient) {
+// The three agreements that led to it leave Bo owing 12.00 for March.
+pub fn sign_sixty_forty_with_debt(ann: TestClient, bo: TestClient) {
   agree_on_groceries(ann, bo)
   ann.send(Server.standing_rules.sign(anns_terms))
   bo.send(Server.standing_rules.sign(bos_terms))
 }
 
-// They've signed for half each of the groceries. They're even, and have nothing in March.
-pub fn couple_with_rule() -> (TestClient, TestClient) {
+// Bo's share of each agreement is under a cent, and they're all from 2026.
+pub fn sign_sixty_forty_without_debt(ann: TestClient, bo: TestClient) {
+  for _ in 0..3 {
+    agree_to(bo, offer(ann, bought("Sweet", 0.01, on: "2026-12-01"), :percent(60)))
+  }
+
+  ann.send(Server.standing_rules.sign(anns_terms))
+  bo.send(Server.standing_rules.sign(bos_terms))
+}
+
+pub fn even_couple_with_sixty_forty() -> (TestClient, TestClient) {
+  (ann, bo) = couple()
+  sign_sixty_forty_without_debt(ann, bo)
+  (ann, bo)
+}
+
+// They've signed for half each of the groceries, and have nothing in March.
+pub fn even_couple_with_halves() -> (TestClient, TestClient) {
   (ann, bo) = couple()
   for _ in 0..3 {
     agree_to(bo, offer(ann, bought("Sweet", 0.01, on: "2027-01-01")))
@@ -40,22 +57,6 @@ pub fn couple_with_rule() -> (TestClient, TestClient) {
   }
 
   (ann, bo)
-}
-
-// They've signed for groceries that are 60% Ann's. They're even, and have nothing in 2027.
-pub fn couple_with_sixty_forty() -> (TestClient, TestClient) {
-  (ann, bo) = couple()
-  sign_sixty_forty(ann, bo)
-  (ann, bo)
-}
-
-pub fn sign_sixty_forty(ann: TestClient, bo: TestClient) {
-  for _ in 0..3 {
-    agree_to(bo, offer(ann, bought("Sweet", 0.01, on: "2026-12-01"), :percent(60)))
-  }
-
-  ann.send(Server.standing_rules.sign(anns_terms))
-  bo.send(Server.standing_rules.sign(bos_terms))
 }
 
 pub fn rules_of(person: TestClient) -> Rulebook { person.send(Server.standing_rules.list()) }
@@ -141,7 +142,7 @@ test "every category can have a rule, which another household can't see or sign"
 test "a purchase that a rule settled stops counting if it's questioned" with scenarios {
   play(() => {
     (ann, bo) = couple()
-    sign_grocery_rule(ann, bo)
+    sign_sixty_forty_with_debt(ann, bo)
     id = offer(ann, bought("Television", 900.00), :percent(60))
     bo.send(Server.negotiation.counter(latest(bo, id), :percent(0), "That isn't food"))
     expect agreed_shares(bo, id) is none
@@ -151,7 +152,7 @@ test "a purchase that a rule settled stops counting if it's questioned" with sce
 test "after a week, what a rule settled is the rule's until they agree on another split"
     with scenarios {
   play(() => {
-    (ann, bo) = couple_with_rule()
+    (ann, bo) = even_couple_with_halves()
     id = offer(ann, bought("Television", 800.00))
     bo.send(Server.standing_rules.set_aside(Seen.of(rules_of(bo).in_force[0])))
     wait(168h)
@@ -175,7 +176,7 @@ test "after a week, what a rule settled is the rule's until they agree on anothe
 test "a purchase that's questioned, taken back and edited has to be accepted"
     with scenarios, test_tabs {
   play(() => {
-    (ann, bo) = couple_with_rule()
+    (ann, bo) = even_couple_with_halves()
     id = offer(ann, bought("Television", 800.00))
     expect march_balance(ann) == 400.00
     wait(167h + 59m)
@@ -211,7 +212,7 @@ test "a purchase that's questioned, taken back and edited has to be accepted"
 test "a proposal after 168 hours changes a repaid month only if it's accepted"
     with scenarios, test_tabs {
   play(() => {
-    (ann, bo) = couple_with_rule()
+    (ann, bo) = even_couple_with_halves()
     address = "/shared/{offer(ann, bought("Television", 800.00))}"
     ann.send(repaying(400.00, 400.00))
     wait(168h)
@@ -242,7 +243,7 @@ test "a proposal after 168 hours changes a repaid month only if it's accepted"
 test "a buyer's own proposal leaves it counting and open to question, and spares them no record"
     with scenarios, test_tabs {
   play(() => {
-    (ann, bo) = couple_with_sixty_forty()
+    (ann, bo) = even_couple_with_sixty_forty()
     address = "/shared/{offer(ann, bought("Feast", 100.00), :percent(60))}"
     ann.send(repaying(40.00, 40.00))
     wait(1h)
@@ -280,7 +281,7 @@ test "a buyer's own proposal leaves it counting and open to question, and spares
 
 test "the warning leaves an open dialog when the week ends" with scenarios, test_tabs {
   play(() => {
-    (ann, bo) = couple_with_rule()
+    (ann, bo) = even_couple_with_halves()
     id = offer(ann, bought("Television", 800.00))
     wait(167h + 59m)
     tab = bo.open_tab("/shared/{id}")
@@ -322,7 +323,7 @@ test "a habit becomes a suggestion, which each partner signs" with scenarios, te
 test "the dialog starts at the rule's split, and the rule can be ended" with scenarios, test_tabs {
   play(() => {
     (ann, bo) = couple()
-    sign_grocery_rule(ann, bo)
+    sign_sixty_forty_with_debt(ann, bo)
     tab = bo.open_tab("/private")
     add_by_form(tab, "Bread", "5")
     tab.click("Put forward Bread")
@@ -346,7 +347,7 @@ test "the dialog starts at the rule's split, and the rule can be ended" with sce
 test "what was taken back starts at the rule's split by itself, but not among several, and waits"
     with scenarios, test_tabs {
   play(() => {
-    (ann, bo) = couple_with_sixty_forty()
+    (ann, bo) = even_couple_with_sixty_forty()
     ann.send(Server.negotiation.take_back(latest(ann, offer(ann, bought("Wine", 10.00)))))
     tab = ann.open_tab("/private")
     tab.click("Select Wine")
@@ -407,7 +408,7 @@ test "whoever has signed, both partners read what the button that set a rule asi
 test "the dialog warns of just those proposals that change the figure" with scenarios, test_tabs {
   play(() => {
     (ann, bo) = couple()
-    sign_grocery_rule(ann, bo)
+    sign_sixty_forty_with_debt(ann, bo)
     stage = each("by rule", "by rule a week ago", "accepted", "offered")
     proposer = if stage == "offered" or each(false, true) { bo } else { ann }
     anns_part = Split.percent(if stage.starts_with("by rule") { 60 } else { 50 })

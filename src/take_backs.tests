@@ -9,7 +9,7 @@ import ./negotiation { agree_to, latest, offer }
 import ./pairing { couple }
 import ./purchases { bought }
 import ./repayments { repaying }
-import ./standing_rules { couple_with_rule }
+import ./standing_rules { even_couple_with_halves }
 
 // Each has the person's own share, and then their partner's.
 pub fn march_records(person: TestClient) -> List<Text> {
@@ -18,7 +18,7 @@ pub fn march_records(person: TestClient) -> List<Text> {
 
 test "a record is left just if the purchase counted, and has the shares that did" with scenarios {
   play(() => {
-    (ann, bo) = couple_with_rule()
+    (ann, bo) = even_couple_with_halves()
     (stage, is_countered) = (each("offered", "accepted", "by rule", "bound"), each(false, true))
     anns_percent = if stage is "offered" | "accepted" { 75 } else { 50 }
     id = offer(ann, bought("Market", 10.01), :percent(anns_percent))
@@ -44,7 +44,7 @@ test "a record is left just if the purchase counted, and has the shares that did
 test "if one questions as the other takes back, there's a record just if it was taken back"
     with scenarios {
   play(() => {
-    (ann, bo) = couple_with_rule()
+    (ann, bo) = even_couple_with_halves()
     seen = latest(bo, offer(ann, bought("Television", 800.00)))
     moves = [
       (copy ann, Server.negotiation.take_back(seen)),
@@ -61,7 +61,7 @@ test "if one questions as the other takes back, there's a record just if it was 
 
 test "a record isn't lost or doubled by a crash" with scenarios {
   play(() => {
-    (ann, bo) = couple_with_rule()
+    (ann, bo) = even_couple_with_halves()
     call = Server.negotiation.take_back(latest(ann, offer(ann, bought("Television", 800.00))))
     retrying = ann.with_header("idempotency-key", "television")
     _ = simulate(() => retrying.post_call(call))
@@ -119,7 +119,7 @@ test "a repaid month shows both partners what was taken back, whatever then beco
 test "the buyer is told just when a record will stay, and the latest is listed first"
     with scenarios, test_tabs {
   play(() => {
-    (ann, bo) = couple_with_rule()
+    (ann, bo) = even_couple_with_halves()
     sofa = offer(ann, bought("Sofa", 800.00), :percent(60))
     agree_to(bo, sofa)
     (milk, rug) = (offer(ann, bought("Milk", 2.00)), offer(ann, bought("Rug", 90.00, :home)))
