@@ -1,11 +1,12 @@
 // A save can't be called back, so no Cancel may seem to do that. Add any new one to `Sender`.
 import test_tabs { BrowserTab, css }
 import server/scenarios { TestClient, wait }
-import ./imports { open_preview, tea_statement }
+import ./agenda
+import ./imports { open_preview, tea_file }
 import ./main { play }
 import ./months { couple_with_history, march }
-import ./agenda
-import ./purchases
+import ./pairing { couple }
+import ./purchases { private_titles }
 
 table Sender  | button: Str {
   importing   | "Add privately"
@@ -18,7 +19,7 @@ table Sender  | button: Str {
 
 // Takes Ann as far as the button that sends.
 fn Sender.open(self, ann: TestClient) -> BrowserTab {
-  if self is :importing { return open_preview(ann, tea_statement) }
+  if self is :importing { return open_preview(ann, tea_file) }
   (address, presses): (Str, List<Text>) = match self {
     :editing => ("/private", ["More for Secret", "Edit"])
     :one_forward => ("/private", ["Put forward Secret"])
@@ -64,5 +65,36 @@ test "Cancel closes a form just if nothing will be saved" with scenarios, test_t
     wait(1m)
     expect not tab.is_visible("Cancel")
     expect (all_saved(ann) != before) == (timing is :on_its_way)
+  })
+}
+
+// ## An import
+
+test "Cancel does nothing while an import is on its way" with scenarios, test_tabs {
+  play(() => {
+    ann = couple().0
+    tab = open_preview(ann, tea_file)
+    tab.set_network(:offline)
+    tab.click("Add privately")
+    expect tab.is_visible("Import bank.csv") and tab.is_disabled("Cancel")
+    wait(3s)
+    tab.set_network(:ok)
+    wait(10s)
+    expect not tab.is_visible("Import bank.csv") and private_titles(ann) == ["Tea"]
+  })
+}
+
+test "nor does it after a long outage, if the import may have arrived" with scenarios, test_tabs {
+  play(() => {
+    ann = couple().0
+    tab = open_preview(ann, tea_file)
+    tab.set_network(:lost_reply(1))
+    tab.click("Add privately")
+    tab.set_network(:offline)
+    wait(2m)
+    expect tab.is_disabled("Cancel") and private_titles(ann) == ["Tea"]
+    tab.set_network(:ok)
+    wait(1m)
+    expect tab.is_visible("1 purchase, $4.00")
   })
 }

@@ -8,7 +8,7 @@ import ./account { joined }
 import ./main { play }
 import ./model/imported { NewRow }
 import ./months { february_balance }
-import ./negotiation { agree_to, latest, offer }
+import ./negotiation { latest, offer }
 import ./pairing { couple }
 import ./purchases { add_all, bought, private_titles }
 import ./standing_rules { even_couple_with_sixty_forty }
@@ -165,7 +165,7 @@ test "each person's choices are remembered for them alone" with scenarios {
 
 // ## Through the page
 
-pub const header = "Date,Details,Amount,Balance\n"
+const header = "Date,Details,Amount,Balance\n"
 
 pub const february_file = header + """
   03/02/2027,CORNER MARKET,-84.37,915.63
@@ -177,9 +177,18 @@ pub const february_file = header + """
   07/02/2027,Fee,-1.005,
   """
 
+pub const tea_file = "Date,Details,Amount\n01/02/2027,Tea,-4.00"
+
 pub fn choose_file(tab: BrowserTab, contents: [u8]) {
   tab.add_file("bank.csv", "text/csv", contents)
   tab.type(css("input[type=file]"), "bank.csv")
+}
+
+pub fn open_preview(person: TestClient, contents: Str) -> BrowserTab {
+  person.send(Server.imports.remember(usual_choices))
+  tab = person.open_tab("/private")
+  choose_file(tab, contents)
+  tab
 }
 
 fn make_choices(tab: BrowserTab, mark: Str, sign: Str) {
@@ -189,7 +198,7 @@ fn make_choices(tab: BrowserTab, mark: Str, sign: Str) {
   tab.type("Spending is", sign)
 }
 
-fn statuses(tab: BrowserTab) -> List<Text> { tab.texts(css("td.row-status")) }
+pub fn statuses(tab: BrowserTab) -> List<Text> { tab.texts(css("td.row-status")) }
 
 fn filed(person: TestClient) -> List<Text> {
   person.send(Server.purchases.list()).reversed().map(own => {
@@ -290,7 +299,7 @@ test "a file with the same headings is read by the last choices, without asking"
     with scenarios, test_tabs {
   play(() => {
     tab = couple().0.open_tab("/private")
-    choose_file(tab, tea_statement)
+    choose_file(tab, tea_file)
     make_choices(tab, "point", "negative")
     tab.click("Add privately")
 
@@ -328,7 +337,7 @@ test "a closing line that's as wide as the header leaves a row that ends with a 
   })
 }
 
-pub fn shops(count: Int) -> Text {
+fn shops(count: Int) -> Text {
   header + List.filled_by(count, i => "03/02/2027,Shop {i},-1.00,\n").join("")
 }
 
@@ -403,37 +412,6 @@ test "nothing is imported twice from a second tab, or after a lost reply"
   })
 }
 
-pub const tea_statement = "Date,Details,Amount\n01/02/2027,Tea,-4.00"
-
-test "Cancel does nothing while an import is on its way" with scenarios, test_tabs {
-  play(() => {
-    ann = couple().0
-    tab = open_preview(ann, tea_statement)
-    tab.set_network(:offline)
-    tab.click("Add privately")
-    expect tab.is_visible("Import bank.csv") and tab.is_disabled("Cancel")
-    wait(3s)
-    tab.set_network(:ok)
-    wait(10s)
-    expect not tab.is_visible("Import bank.csv") and private_titles(ann) == ["Tea"]
-  })
-}
-
-test "nor does it after a long outage, if the import may have arrived" with scenarios, test_tabs {
-  play(() => {
-    ann = couple().0
-    tab = open_preview(ann, tea_statement)
-    tab.set_network(:lost_reply(1))
-    tab.click("Add privately")
-    tab.set_network(:offline)
-    wait(2m)
-    expect tab.is_disabled("Cancel") and private_titles(ann) == ["Tea"]
-    tab.set_network(:ok)
-    wait(1m)
-    expect tab.is_visible("1 purchase, $4.00")
-  })
-}
-
 test "a preview that couldn't be fetched can be tried again" with scenarios, test_tabs {
   play(() => {
     tab = couple().0.open_tab("/private")
@@ -444,69 +422,5 @@ test "a preview that couldn't be fetched can be tried again" with scenarios, tes
     tab.set_network(:ok)
     tab.click(css(".import button", text: "Try again"))
     expect tab.is_visible("2 ticked, $2.00")
-  })
-}
-
-// ## Possible repeats
-
-pub const gas_statement = """
-  Date,Details,Amount
-  08/02/2027,BRITISH GAS DD,-60.00
-  09/02/2027,BRITISH GAS DD,-60.00
-  08/02/2027,Gas,-60.01
-  """
-
-pub const gas = bought("Gas", 60.00, :bills, on: "2027-02-08")
-pub const gas_mark = "Possible repeat: Bo put forward “Gas”, with the same date and price."
-
-pub fn open_preview(person: TestClient, contents: Str) -> BrowserTab {
-  person.send(Server.imports.remember(usual_choices))
-  tab = person.open_tab("/private")
-  choose_file(tab, contents)
-  tab
-}
-
-test "a row that a partner has put forward starts unticked and names theirs, agreed or not"
-    with scenarios, test_tabs {
-  play(() => {
-    (ann, bo) = even_couple_with_sixty_forty()
-    match each("accepted", "waiting", "countered", "settled by the rule") {
-      "accepted" => agree_to(ann, offer(bo, gas))
-      "waiting" => _ = offer(bo, gas)
-      "countered" =>
-        ann.send(Server.negotiation.counter(latest(ann, offer(bo, gas)), :percent(40), ""))
-      else => {
-        _ = offer(bo, Purchase { ..gas, category: :groceries }, :percent(40))
-        expect february_balance(ann) == -36.00
-      }
-    }
-
-    tab = open_preview(ann, gas_statement)
-    expect statuses(tab) == ["New Line 2. {gas_mark}", "New Line 3.", "New Line 4."]
-    expect [2, 3, 4].map(line => tab.is_checked("Import line {line}")) == [false, true, true]
-    expect [2, 3, 4].all(line => tab.value("Category of line {line}") == "other")
-    tab.click("Add privately")
-    expect tab.is_visible("2 purchases, $120.01") and not tab.screen().contains("Possible repeat:")
-
-    choose_file(tab, gas_statement)
-    expect statuses(tab)
-      == ["New Line 2. {gas_mark}", "Already imported Line 3.", "Already imported Line 4."]
-    expect not tab.is_checked("Import line 2")
-  })
-}
-
-test "a row that both partners have names one's own purchase" with scenarios, test_tabs {
-  play(() => {
-    (ann, bo) = couple()
-    _ = offer(bo, gas)
-    heating = Purchase { ..gas, title: "Heating" }
-    is_private = each(true, false)
-    if is_private { _ = add_all(ann, [heating]) } else { _ = offer(ann, heating) }
-    tab = open_preview(ann, gas_statement)
-    expect statuses(tab)[0]
-      == "New Line 2. You already have a purchase of $60.00 on that day: Heating."
-    expect not tab.is_checked("Import line 2")
-    tab.click("Cancel")
-    expect tab.is_visible(gas_mark) == is_private
   })
 }

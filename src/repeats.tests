@@ -3,7 +3,7 @@ import server/scenarios { TestClient, becomes_true, wait }
 import ../share/purchase { Purchase }
 import ../share/split { Percent }
 import ./agenda { waiting_for }
-import ./imports { gas, gas_mark, gas_statement, open_preview }
+import ./imports { choose_file, open_preview, statuses }
 import ./main { play }
 import ./months { february_balance }
 import ./negotiation { agree_to, latest, offer }
@@ -11,7 +11,16 @@ import ./pairing { couple }
 import ./purchases { add_all, add_by_form, bought, private_titles }
 import ./standing_rules { even_couple_with_sixty_forty }
 
+const gas_file = """
+  Date,Details,Amount
+  08/02/2027,BRITISH GAS DD,-60.00
+  09/02/2027,BRITISH GAS DD,-60.00
+  08/02/2027,Gas,-60.01
+  """
+
+const gas = bought("Gas", 60.00, :bills, on: "2027-02-08")
 const heating = Purchase { ..gas, title: "Heating" }
+const gas_mark = "Possible repeat: Bo put forward “Gas”, with the same date and price."
 
 fn marks_in_list(tab: BrowserTab) -> List<Text> { tab.texts(css("td .repeat")) }
 fn marks_in_dialog(tab: BrowserTab) -> List<Text> { tab.texts(css("dialog .repeat")) }
@@ -52,12 +61,58 @@ test "a mark comes and goes with the partner's purchase, without a reload"
   })
 }
 
+// ## Importing
+
+test "a row that a partner has put forward starts unticked and names theirs, agreed or not"
+    with scenarios, test_tabs {
+  play(() => {
+    (ann, bo) = even_couple_with_sixty_forty()
+    match each("accepted", "waiting", "countered", "settled by the rule") {
+      "accepted" => agree_to(ann, offer(bo, gas))
+      "waiting" => _ = offer(bo, gas)
+      "countered" =>
+        ann.send(Server.negotiation.counter(latest(ann, offer(bo, gas)), :percent(40), ""))
+      else => {
+        _ = offer(bo, Purchase { ..gas, category: :groceries }, :percent(40))
+        expect february_balance(ann) == -36.00
+      }
+    }
+
+    tab = open_preview(ann, gas_file)
+    expect statuses(tab) == ["New Line 2. {gas_mark}", "New Line 3.", "New Line 4."]
+    expect [2, 3, 4].map(line => tab.is_checked("Import line {line}")) == [false, true, true]
+    expect [2, 3, 4].all(line => tab.value("Category of line {line}") == "other")
+    tab.click("Add privately")
+    expect tab.is_visible("2 purchases, $120.01") and not tab.screen().contains("Possible repeat:")
+
+    choose_file(tab, gas_file)
+    expect statuses(tab)
+      == ["New Line 2. {gas_mark}", "Already imported Line 3.", "Already imported Line 4."]
+    expect not tab.is_checked("Import line 2")
+  })
+}
+
+test "a row that both partners have names one's own purchase" with scenarios, test_tabs {
+  play(() => {
+    (ann, bo) = couple()
+    _ = offer(bo, gas)
+    is_private = each(true, false)
+    if is_private { _ = add_all(ann, [heating]) } else { _ = offer(ann, heating) }
+    tab = open_preview(ann, gas_file)
+    expect statuses(tab)[0]
+      == "New Line 2. You already have a purchase of $60.00 on that day: Heating."
+    expect not tab.is_checked("Import line 2")
+    tab.click("Cancel")
+    expect tab.is_visible(gas_mark) == is_private
+  })
+}
+
 test "an imported repeat is marked while its date matches, and can still be put forward"
     with scenarios, test_tabs {
   play(() => {
     (ann, bo) = couple()
     agree_to(ann, offer(bo, gas))
-    tab = open_preview(ann, gas_statement)
+    tab = open_preview(ann, gas_file)
     for line in [2, 3, 4] { tab.click("Import line {line}") }
     tab.click("Add privately")
     expect tab.is_visible("1 purchase, $60.00") and marks_in_list(tab) == [gas_mark]
@@ -86,7 +141,7 @@ test "an open preview goes by what there was when its rows were shown" with scen
     tab = open_preview(ann, "Date,Details,Amount\n01/02/2027,WATER CO,-20.00")
     _ = offer(bo, bought("Water", 20.00, on: "2027-02-01"))
     wait(5s)
-    expect tab.is_checked("Import line 2") and tab.texts(css("td.row-status")) == ["New Line 2."]
+    expect tab.is_checked("Import line 2") and statuses(tab) == ["New Line 2."]
     tab.click("Add privately")
     expect marks_in_list(tab)
       == ["Possible repeat: Bo put forward “Water”, with the same date and price."]
