@@ -8,7 +8,7 @@ import ./agenda { waiting_for }
 import ./imports { import_all, spent, usual_choices }
 import ./main { play }
 import ./months { couple_with_history, march_balance }
-import ./negotiation { agree_to, latest, offer }
+import ./negotiation { agree_to, latest, offer, take_it_back }
 import ./pairing { accept_and_confirm, first_invitation, send_invitation }
 import ./purchases { bought }
 import ./repayments { first_repayment, repaying }
@@ -63,7 +63,7 @@ fn set_up_users(name: Str) -> Customer {
   _ = offer(partner, bought("Cream for {name}", 2.50))  // This marks the milk.
   _ = offer(user, bought("Rolls for {name}", 2.50))     // This marks the offer of cream.
   wine = offer(user, bought("Wine for {name}", 9.00), :percent(60))
-  user.send(Server.negotiation.take_back(latest(user, wine)))
+  take_it_back(user, wine)
   partner.send(repaying(1.00, march_balance(partner)))
   user.send(Server.repayments.report_missing(first_repayment(user).id))
   partner.send(Server.repayments.remove(Seen.of(first_repayment(partner))))

@@ -4,7 +4,7 @@ import server/scenarios { TestClient, becomes_true, kill, start, wait }
 import ../share/money { Money }
 import ./main { play }
 import ./months { march_balance }
-import ./negotiation { agree_to, latest, offer }
+import ./negotiation { agree_to, latest, offer, take_it_back }
 import ./pairing { couple }
 import ./purchases { add_by_form, bought }
 import ./repayments { first_repayment, repaying }
@@ -138,7 +138,7 @@ fn swap_card(swap: Swap, ann: TestClient, bo: TestClient, meanwhile: fn()) {
     :price => {
       id = offer(ann, bought("Sofa", 80.00))
       meanwhile()
-      ann.send(Server.negotiation.take_back(latest(ann, id)))
+      take_it_back(ann, id)
       _ = offer(ann, bought("Sofa", 800.00))
     }
     :rule => {

@@ -8,7 +8,7 @@ import ./account { joined }
 import ./main { play }
 import ./model/imported { NewRow }
 import ./months { february_balance }
-import ./negotiation { latest, offer }
+import ./negotiation { offer, take_it_back }
 import ./pairing { couple }
 import ./purchases { add_all, bought, private_titles }
 import ./standing_rules { even_couple_with_sixty_forty }
@@ -64,7 +64,7 @@ test "a row stays imported whatever becomes of its purchase, and only for whoeve
       "deleted" => ann.send(Server.purchases.delete(Seen.of(own)))
       else => {
         id = ann.send(Server.negotiation.put_forward(Seen.of(own), :percent(50), ""))
-        if fate == "taken back" { ann.send(Server.negotiation.take_back(latest(ann, id))) }
+        if fate == "taken back" { take_it_back(ann, id) }
       }
     }
 

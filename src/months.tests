@@ -1,7 +1,7 @@
 import test_tabs { css }
 import server/scenarios { TestClient }
 import ./main { play }
-import ./negotiation { agree_to, latest, offer }
+import ./negotiation { agree_to, latest, offer, take_it_back }
 import ./pairing { couple }
 import ./purchases { bought }
 
@@ -39,7 +39,7 @@ test "the figure follows an agreement, and not a request to change it" with scen
     expect (march_balance(ann), march_balance(bo)) == (400.00, -400.00)
     agree_to(ann, id)
     expect (march_balance(ann), march_balance(bo)) == (200.00, -200.00)
-    ann.send(Server.negotiation.take_back(latest(ann, id)))
+    take_it_back(ann, id)
     expect march_balance(bo) == 0
   })
 }

@@ -1,3 +1,4 @@
+import calls { ExportCall }
 import tasks
 import test_tabs { css }
 import server/scenarios { TestClient, wait }
@@ -25,6 +26,13 @@ pub fn latest(person: TestClient, id: Str) -> Seen<Version> {
 pub fn agree_to(person: TestClient, id: Str) {
   person.send(Server.negotiation.accept(latest(person, id)))
 }
+
+// The call to take a purchase back, from a screen that's up to date.
+pub fn taking_back(person: TestClient, id: Str) -> ExportCall<()> {
+  Server.negotiation.take_back(latest(person, id))
+}
+
+pub fn take_it_back(person: TestClient, id: Str) { person.send(taking_back(person, id)) }
 
 // The person's own share, and then their partner's.
 pub fn agreed_shares(person: TestClient, id: Str) -> Text? {
@@ -79,7 +87,7 @@ test "one partner can't make a conversation grow for ever" with scenarios {
     expect bo.send(Server.negotiation.counter(latest(bo, id), :percent(10), "")) fails e
       and e.message.contains("can't have any more offers")
     expect agreed_shares(bo, id) == "400.00 and 400.00"
-    ann.send(Server.negotiation.take_back(latest(ann, id)))
+    take_it_back(ann, id)
   })
 }
 
@@ -87,8 +95,8 @@ test "only the buyer can take a purchase back, and then it's private again" with
   play(() => {
     (ann, bo) = couple()
     id = offer(ann, bought("Ring", 900.00))
-    expect bo.send(Server.negotiation.take_back(latest(bo, id))) fails e and e.kind is :forbidden
-    ann.send(Server.negotiation.take_back(latest(ann, id)))
+    expect take_it_back(bo, id) fails e and e.kind is :forbidden
+    take_it_back(ann, id)
     expect latest(bo, id) fails e and e.kind is :not_found
     [ring] = ann.send(Server.purchases.list()) else panic("it should be listed once")
     expect bo.send(Server.negotiation.put_forward(Seen.of(ring), :percent(0), "")) fails e
@@ -104,7 +112,7 @@ test "of two purchases that are alike, only the one that's named moves" with sce
     (first, second) = (offer(ann, milk), offer(ann, milk))
     expect ann.send(Server.purchases.list()) == [kept_private]
 
-    ann.send(Server.negotiation.take_back(latest(ann, second)))
+    take_it_back(ann, second)
     expect bo.send(Server.agenda.current()).my_turn.map(it => it.version.id) == [first]
     expect ann.send(Server.purchases.list()).map(own => own.purchase) == [milk, milk]
   })
@@ -137,7 +145,7 @@ test "a purchase isn't lost or doubled by a crash as it's put forward" with scen
 test "a purchase isn't lost or doubled by a crash as it's taken back" with scenarios {
   play(() => {
     (ann, bo) = couple()
-    call = Server.negotiation.take_back(latest(ann, offer(ann, bought("Sofa", 800.00))))
+    call = taking_back(ann, offer(ann, bought("Sofa", 800.00)))
     retrying = ann.with_header("idempotency-key", "sofa")
     _ = simulate(() => retrying.post_call(call))
     retrying.send(call)

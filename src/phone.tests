@@ -3,11 +3,11 @@ import calls { Seen }
 import test_tabs { BrowserTab, css }
 import server/scenarios { TestClient }
 import ./account { joined }
-import ./agenda
+import ./agenda { waiting_for }
 import ./imports { choose_file, february_file, open_preview, usual_choices }
 import ./main { play }
 import ./months { march_balance }
-import ./negotiation { agree_to, latest, offer }
+import ./negotiation { agree_to, latest, offer, take_it_back }
 import ./pairing { couple, first_invitation, send_invitation }
 import ./purchases { add_all, bought }
 import ./repayments { first_repayment, repaying }
@@ -47,9 +47,7 @@ fn fill_screens(ann: TestClient, bo: TestClient) -> Text {
   agree_to(bo, offer(ann, bought("House", 1_000_000.00, :housing), :percent(10)))
   agree_to(ann, offer(bo, bought("Gas", 60.00, :bills, on: "2027-02-28")))
   _ = offer(ann, bought("Bread", 5.00), :percent(60))
-  ann.send(
-    Server.negotiation.take_back(latest(ann, offer(ann, bought("Wine", 9.00), :percent(60))))
-  )
+  take_it_back(ann, offer(ann, bought("Wine", 9.00), :percent(60)))
   bo.send(repaying(1.00, march_balance(bo)))
   ann.send(Server.repayments.report_missing(first_repayment(ann).id))
   for person in [copy ann, copy bo] {
@@ -177,9 +175,7 @@ test "the longest descriptions and names fit in the preview, and in each dialog 
     expect_to_fit(bos_tab)
     bos_tab.click("Accept together")
     expect_to_fit(bos_tab)
-    ann.send(
-      Server.negotiation.take_back(Seen.of(bo.send(Server.agenda.current()).my_turn[0].version))
-    )
+    take_it_back(ann, waiting_for(bo)[0].version.id)
     bos_tab.click("Agree to all")
     expect_to_fit(bos_tab)
   })

@@ -5,7 +5,7 @@ import server/scenarios { TestClient, becomes_true, kill, start, wait }
 import ../share/money { Money }
 import ./main { play }
 import ./months { couple_with_history, february, march, march_balance }
-import ./negotiation { agree_to, latest, offer }
+import ./negotiation { agree_to, offer, take_it_back }
 import ./pairing { couple }
 import ./purchases { bought }
 
@@ -79,7 +79,7 @@ test "if a purchase is taken back after it was repaid, the money is owed back" w
     agree_to(bo, id)
     ann.send(repaying(400.00, 400.00))
     expect ann.send(repaying(0.01, 0)) fails e and e.message == "That's more than is owed."
-    ann.send(Server.negotiation.take_back(latest(ann, id)))
+    take_it_back(ann, id)
     expect bo.send(Server.months.unsettled()) == [MonthBalance { month: march, balance: 400.00 }]
   })
 }

@@ -6,7 +6,7 @@ import ./agenda { waiting_for }
 import ./imports { choose_file, open_preview, statuses }
 import ./main { play }
 import ./months { february_balance }
-import ./negotiation { agree_to, latest, offer }
+import ./negotiation { agree_to, latest, offer, take_it_back }
 import ./pairing { couple }
 import ./purchases { add_all, add_by_form, bought, private_titles }
 import ./standing_rules { even_couple_with_sixty_forty }
@@ -33,7 +33,7 @@ test "nothing is marked by one's own purchase, a partner's secret, a record or a
     _ = add_all(bo, [gas])
     taken_back = offer(bo, gas)
     agree_to(ann, taken_back)
-    bo.send(Server.negotiation.take_back(latest(bo, taken_back)))
+    take_it_back(bo, taken_back)
     for stranger in [couple("Cy", "Di").1, couple("Ed", "Flo").0] { _ = offer(stranger, gas) }
     _ = add_all(ann, [heating, heating])
     expect ann.send(Server.repeats.marks()).is_empty()
@@ -56,7 +56,7 @@ test "a mark comes and goes with the partner's purchase, without a reload"
     id = offer(bo, gas)
     expect becomes_true(2s, () => marks_in_list(tab) == [gas_mark])
     expect tab.has_text(css("td:has(.repeat)"), "Heating")
-    bo.send(Server.negotiation.take_back(latest(bo, id)))
+    take_it_back(bo, id)
     expect becomes_true(2s, () => marks_in_list(tab).is_empty())
   })
 }
@@ -187,7 +187,7 @@ test "a ticked purchase that leaves the filter isn't deleted with the rest"
     tab = ann.open_tab("/private")
     tab.click(filter)
     tab.click("Tick all 2")
-    bo.send(Server.negotiation.take_back(latest(bo, id)))
+    take_it_back(bo, id)
     wait(2s)
     expect tab.is_visible("1 ticked")
     tab.click("Delete together")
@@ -237,7 +237,7 @@ test "a mark that comes or goes while a dialog is open doesn't stop the send"
     tab.click(each("Put forward Heating", "Put forward together"))
     tab.type("Your percentage", "25")
     match earlier {
-      some(id) => bo.send(Server.negotiation.take_back(latest(bo, id)))
+      some(id) => take_it_back(bo, id)
       none => _ = offer(bo, gas)
     }
 
@@ -277,7 +277,7 @@ test "an offer of a bill that both have put forward is marked, until one is take
     expect february_balance(bo) == -30.00 and marks_on_cards(bos_tab).is_empty()
     expect marks_on_cards(anns_tab) == [offer_mark("You", "BRITISH GAS DD")]
 
-    ann.send(Server.negotiation.take_back(latest(ann, anns)))
+    take_it_back(ann, anns)
     expect becomes_true(2s, () => marks_on_cards(anns_tab).is_empty())
     expect anns_tab.is_visible("Accept Gas")
   })
@@ -337,7 +337,7 @@ fn add_other_bill(bill: OtherBill, buyer: TestClient, partner: TestClient, rules
     :taken_back => {
       id = offer(buyer, heating)
       agree_to(partner, id)
-      buyer.send(Server.negotiation.take_back(latest(buyer, id)))
+      take_it_back(buyer, id)
     }
     :other_day => _ = offer(buyer, bought("Heating", 60.00, on: "2027-02-09"))
     :other_price => _ = offer(buyer, Purchase { ..heating, price: 60.01 })
@@ -398,7 +398,7 @@ test "the dialog for several counts the repeats, and still works when a mark goe
       == ["1 is a possible repeat.", "Coffee", offer_mark("You", "Cafe"), "Fare", "Fare", "Coffee"]
 
     // He agrees before the page has heard, or after.
-    bo.send(Server.negotiation.take_back(latest(bo, cafe)))
+    take_it_back(bo, cafe)
     if each(true, false) {
       expect becomes_true(2s, () => not tab.has_text(css("dialog"), "repeat"))
     }
@@ -417,7 +417,7 @@ test "the question about one offer keeps up with its mark, which doesn't stop th
     tab = bo.open_tab("/")
     tab.click("Accept BRITISH GAS DD")
     match earlier {
-      some(id) => bo.send(Server.negotiation.take_back(latest(bo, id)))
+      some(id) => take_it_back(bo, id)
       none => _ = offer(bo, gas)
     }
 
@@ -443,7 +443,7 @@ test "a question that's put again doesn't outlast its offer" with scenarios, tes
     _ = offer(bo, gas)
     wait(2s)
     if each(true, false) {
-      ann.send(Server.negotiation.take_back(latest(ann, id)))
+      take_it_back(ann, id)
     } else {
       bo.send(Server.negotiation.counter(latest(bo, id), :percent(10), ""))
       if each(true, false) { wait(2s) }

@@ -4,7 +4,7 @@ import server/two_worlds
 import ./agenda { waiting_for }
 import ./imports { all_new, import_all, spent, usual_choices }
 import ./main { play }
-import ./negotiation { agree_to, latest, offer }
+import ./negotiation { agree_to, latest, offer, taking_back }
 import ./pairing { couple }
 import ./purchases { bought }
 import ./repeats
@@ -81,7 +81,7 @@ fn Scene.make(self, secret: Secret) -> Reply {
     :deleted_once_taken_back => @ann.post_call(Server.purchases.delete(Seen.of(@wine)))
     :offered_and_taken_back => {
       id = offer(@ann, caviar, :percent(50))  // At the rule's split, it would leave a record.
-      @ann.post_call(Server.negotiation.take_back(latest(@ann, id)))
+      @ann.post_call(taking_back(@ann, id))
     }
     :imported => {
       @ann.send(Server.imports.remember(usual_choices))

@@ -9,7 +9,7 @@ import ../share/split { Split }
 import ./agenda { waiting_for }
 import ./main { play }
 import ./months { february_balance, march, march_balance }
-import ./negotiation { agree_to, latest, offer }
+import ./negotiation { agree_to, latest, offer, take_it_back, taking_back }
 import ./pairing { couple }
 import ./purchases { add_all, bought, private_titles }
 import ./standing_rules {
@@ -153,7 +153,7 @@ test "a crash puts all of them forward or none, and they wait in the order liste
 // rule.
 fn tick_market_wine_and_lamp(ann: TestClient) -> BrowserTab {
   wine = offer(ann, bought("Wine", 9.00, on: "2027-02-02"))
-  ann.send(Server.negotiation.take_back(latest(ann, wine)))
+  take_it_back(ann, wine)
   _ = add_all(ann, [
     bought("Market", 84.37, on: "2027-02-03"),
     bought("Lamp", 80.01, :home, on: "2027-02-01"),
@@ -257,7 +257,7 @@ test "if one accepts several as the other takes one back, all are accepted or no
     ids = [offer(ann, bought("Sofa", 800.00)), offer(ann, bought("Lamp", 30.00))]
     moves = [
       (copy bo, Server.several.accept(waiting_for(bo))),
-      (copy ann, Server.negotiation.take_back(latest(ann, ids[1]))),
+      (copy ann, taking_back(ann, ids[1])),
     ]
 
     simulate(only: [], () => {
@@ -280,7 +280,7 @@ test "offers aren't accepted if one is taken back meanwhile, and three together 
     for price in prices.reversed() { tab.click("Select Meal {price}") }
     tab.click("Accept together")
     expect tab.texts(css(".listed .mine")) == ["You $5.00", "You $10.00", "You $15.00"]
-    ann.send(Server.negotiation.take_back(latest(ann, ids[2])))
+    take_it_back(ann, ids[2])
     wait(each(0s, 5s))
     tab.click("Agree to all")
     expect tab.screen().contains("Nothing was accepted, because “Meal 30.00” has been")
@@ -395,7 +395,7 @@ fn shop_at_random(people: (TestClient, TestClient), seed: u32, is_together: Bool
       if dice.below(3) > 0 {
         _ = buyer.send(Server.purchases.add(purchase))
       } else {
-        buyer.send(Server.negotiation.take_back(latest(buyer, offer(buyer, purchase))))
+        take_it_back(buyer, offer(buyer, purchase))
       }
     }
 

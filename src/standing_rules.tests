@@ -6,7 +6,7 @@ import ../share/split { Split }
 import ./agenda
 import ./main { play }
 import ./months { march, march_balance }
-import ./negotiation { agree_to, agreed_shares, latest, offer }
+import ./negotiation { agree_to, agreed_shares, latest, offer, take_it_back }
 import ./pairing { couple }
 import ./purchases { add_by_form, bought }
 import ./repayments { repaying }
@@ -348,7 +348,7 @@ test "what was taken back starts at the rule's split by itself, but not among se
     with scenarios, test_tabs {
   play(() => {
     (ann, bo) = even_couple_with_sixty_forty()
-    ann.send(Server.negotiation.take_back(latest(ann, offer(ann, bought("Wine", 10.00)))))
+    take_it_back(ann, offer(ann, bought("Wine", 10.00)))
     tab = ann.open_tab("/private")
     tab.click("Select Wine")
     tab.click("Put forward together")

@@ -5,7 +5,7 @@ import server/scenarios { TestClient, wait }
 import ./account { signed_in }
 import ./main { play }
 import ./months { march, march_balance }
-import ./negotiation { agree_to, latest, offer }
+import ./negotiation { agree_to, latest, offer, take_it_back, taking_back }
 import ./pairing { couple }
 import ./purchases { bought }
 import ./repayments { repaying }
@@ -28,7 +28,7 @@ test "a record is left just if the purchase counted, and has the shares that did
       bo.send(Server.negotiation.counter(latest(bo, id), :percent(0), ""))
     }
 
-    ann.send(Server.negotiation.take_back(latest(ann, id)))
+    take_it_back(ann, id)
 
     expect (march_records(ann) + march_records(bo)).join(", ") == match (stage, is_countered) {
       ("offered", _) | ("by rule", true) => ""
@@ -62,7 +62,7 @@ test "if one questions as the other takes back, there's a record just if it was 
 test "a record isn't lost or doubled by a crash" with scenarios {
   play(() => {
     (ann, bo) = even_couple_with_halves()
-    call = Server.negotiation.take_back(latest(ann, offer(ann, bought("Television", 800.00))))
+    call = taking_back(ann, offer(ann, bought("Television", 800.00)))
     retrying = ann.with_header("idempotency-key", "television")
     _ = simulate(() => retrying.post_call(call))
     retrying.send(call)
@@ -81,7 +81,7 @@ test "a repaid month shows both partners what was taken back, whatever then beco
     ann.send(repaying(40.00, 40.00))
     wait(24h * 32)
     (ann, bo) = (signed_in("Ann"), signed_in("Bo"))
-    ann.send(Server.negotiation.take_back(latest(ann, id)))
+    take_it_back(ann, id)
 
     (anns_tab, bos_tab) = (ann.open_tab("/months/2027-03"), bo.open_tab("/months/2027-03"))
     parts = css("#figure, #taken-back article :is(h3, small, .price, p)")
