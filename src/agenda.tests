@@ -19,19 +19,19 @@ pub fn waiting_for(person: TestClient) -> List<ListedOffer> {
 test "a purchase reaches the partner's browser only once it's put forward"
     with scenarios, test_tabs {
   play(() => {
-    (anns_account, bos_account) = couple()
-    (ann, bo) = (anns_account.open_tab("/private"), bos_account.open_tab("/"))
-    add_by_form(ann, "Teapot", "30")
+    (ann, bo) = couple()
+    (anns_tab, bos_tab) = (ann.open_tab("/private"), bo.open_tab("/"))
+    add_by_form(anns_tab, "Teapot", "30")
     wait(5s)
-    expect bo.has_text(css("#my-turn"), "Nothing needs your answer.")
-    expect not bo.received_text().contains("Teapot")
+    expect bos_tab.has_text(css("#my-turn"), "Nothing needs your answer.")
+    expect not bos_tab.received_text().contains("Teapot")
 
-    ann.click("Put forward Teapot")
-    ann.set_network(each(:ok, :lost_request(1), :lost_reply(1)))
-    ann.click("Send to Bo")
+    anns_tab.click("Put forward Teapot")
+    anns_tab.set_network(each(:ok, :lost_request(1), :lost_reply(1)))
+    anns_tab.click("Send to Bo")
     wait(45s)
-    expect bo.texts(css("#my-turn h3")) == ["Teapot"]
-    expect ann.has_text(css(".empty"), "You have no private purchases.")
+    expect bos_tab.texts(css("#my-turn h3")) == ["Teapot"]
+    expect anns_tab.has_text(css(".empty"), "You have no private purchases.")
   })
 }
 

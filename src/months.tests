@@ -59,22 +59,22 @@ test "a purchase counts in the month of its date, and a month that's even isn't 
 
 test "both partners see one figure, and how it adds up" with scenarios, test_tabs {
   play(() => {
-    (anns_account, bos_account) = couple_with_history()
-    (ann, bo) = (anns_account.open_tab("/"), bos_account.open_tab("/months/2027-03"))
-    expect ann.texts(css(".month-link > *"))
+    (ann, bo) = couple_with_history()
+    (anns_tab, bos_tab) = (ann.open_tab("/"), bo.open_tab("/months/2027-03"))
+    expect anns_tab.texts(css(".month-link > *"))
       == ["March 2027", "Bo owes you $382.50", "February 2027", "You owe Bo $30.00"]
-    ann.click("Month")
-    expect ann.texts(css("#figure")) == ["Bo owes you $382.50"]
-    expect bo.texts(css("#figure")) == ["You owe Ann $382.50"]
-    expect ann.texts(css(".working dd")) == ["$1,010.01", "$627.51", "$382.50"]
-    expect bo.texts(css(".working dd")) == ["$30.00", "$412.50", "$382.50"]
-    expect bo.is_visible("1 open offer isn't counted")
-    expect bo.texts(css(".month-link > *")) == ["February 2027", "Ann owes you $30.00"]
+    anns_tab.click("Month")
+    expect anns_tab.texts(css("#figure")) == ["Bo owes you $382.50"]
+    expect bos_tab.texts(css("#figure")) == ["You owe Ann $382.50"]
+    expect anns_tab.texts(css(".working dd")) == ["$1,010.01", "$627.51", "$382.50"]
+    expect bos_tab.texts(css(".working dd")) == ["$30.00", "$412.50", "$382.50"]
+    expect bos_tab.is_visible("1 open offer isn't counted")
+    expect bos_tab.texts(css(".month-link > *")) == ["February 2027", "Ann owes you $30.00"]
 
-    ann.click("Previous month")
-    expect ann.texts(css("#figure")) == ["You owe Bo $30.00"]
-    bo.click("Next month")
-    expect bo.texts(css("h1, #figure")) == ["April 2027", "You're even"]
+    anns_tab.click("Previous month")
+    expect anns_tab.texts(css("#figure")) == ["You owe Bo $30.00"]
+    bos_tab.click("Next month")
+    expect bos_tab.texts(css("h1, #figure")) == ["April 2027", "You're even"]
   })
 }
 

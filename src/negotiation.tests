@@ -206,25 +206,26 @@ test "a percentage can be typed or slid to, and a mistyped one can't be sent"
 
 test "two partners haggle, and each sees the other's moves" with scenarios, test_tabs {
   play(() => {
-    (anns_account, bos_account) = couple()
-    address = "/shared/{offer(anns_account, bought("Market", 10.01))}"
-    (ann, bo) = (anns_account.open_tab(address), bos_account.open_tab(address))
-    expect not ann.is_visible("Accept Market") and not bo.is_visible("Take back Market")
-    expect bo.is_visible("Ann paid · Mar 1, 2027 · Groceries")
-    expect ann.texts(css("h1")) == ["Waiting for Bo"] and bo.texts(css("h1")) == ["Your turn"]
-    bo.click("Counter Market")
-    bo.click("Send to Ann")
-    expect bo.is_visible("That's what was offered. Accept it, or choose another split.")
-    bo.type("Your percentage", "30")
-    expect bo.texts(css("dialog .share")) == ["You $3.00 30%", "Ann $7.01 70%"]
-    bo.type("Say why (optional)", "Mostly your wine")
-    bo.click("Send to Ann")
+    (ann, bo) = couple()
+    address = "/shared/{offer(ann, bought("Market", 10.01))}"
+    (anns_tab, bos_tab) = (ann.open_tab(address), bo.open_tab(address))
+    expect not anns_tab.is_visible("Accept Market") and not bos_tab.is_visible("Take back Market")
+    expect bos_tab.is_visible("Ann paid · Mar 1, 2027 · Groceries")
+    expect anns_tab.texts(css("h1")) == ["Waiting for Bo"]
+      and bos_tab.texts(css("h1")) == ["Your turn"]
+    bos_tab.click("Counter Market")
+    bos_tab.click("Send to Ann")
+    expect bos_tab.is_visible("That's what was offered. Accept it, or choose another split.")
+    bos_tab.type("Your percentage", "30")
+    expect bos_tab.texts(css("dialog .share")) == ["You $3.00 30%", "Ann $7.01 70%"]
+    bos_tab.type("Say why (optional)", "Mostly your wine")
+    bos_tab.click("Send to Ann")
 
     wait(2s)
-    expect ann.is_visible("Bo: “Mostly your wine”")
-    ann.click("Accept Market")
-    ann.click("Agree")
-    expect ann.texts(css(".conversation p")) == [
+    expect anns_tab.is_visible("Bo: “Mostly your wine”")
+    anns_tab.click("Accept Market")
+    anns_tab.click("Agree")
+    expect anns_tab.texts(css(".conversation p")) == [
       "You offered $5.01 for you and $5.00 for Bo",
       "Bo offered $7.01 for you and $3.00 for Bo",
       "“Mostly your wine”",

@@ -203,38 +203,45 @@ test "Ann's yes holds only for the person and currency that she was shown"
 test "two newcomers pair up through the page, after a stranger has accepted"
     with scenarios, test_tabs {
   play(() => {
-    (ann, bo, bob) = (open_tab("/"), joined("Bo").open_tab("/"), joined("Bob").open_tab("/"))
-    join_by_form(ann, "Ann")
-    ann.type("Their email", "bob@example.com")
-    ann.click("Invite")
-    expect ann.has_text(css("article"), "as bob@example.com")
+    (anns_tab, bos_tab, bobs_tab) =
+      (open_tab("/"), joined("Bo").open_tab("/"), joined("Bob").open_tab("/"))
+    join_by_form(anns_tab, "Ann")
+    anns_tab.type("Their email", "bob@example.com")
+    anns_tab.click("Invite")
+    expect anns_tab.has_text(css("article"), "as bob@example.com")
     wait(2s)
-    bob.click("Accept")
-    bob.click("Move in")
+    bobs_tab.click("Accept")
+    bobs_tab.click("Move in")
     wait(2s)
-    expect bob.is_visible("It's Ann's turn") and bob.is_visible("Decline")
-    expect ann.is_visible("It's your turn")
-    expect ann.has_text(css("article"), "Bob has accepted your invitation, as bob@example.com.")
+    expect bobs_tab.is_visible("It's Ann's turn") and bobs_tab.is_visible("Decline")
+    expect anns_tab.is_visible("It's your turn")
+    expect anns_tab.has_text(
+      css("article"),
+      "Bob has accepted your invitation, as bob@example.com.",
+    )
 
-    ann.click("Withdraw the invitation")
-    ann.type("Their email", "bo@example.com")
-    ann.type("Your currency", "eur")
-    ann.click("Invite")
+    anns_tab.click("Withdraw the invitation")
+    anns_tab.type("Their email", "bo@example.com")
+    anns_tab.type("Your currency", "eur")
+    anns_tab.click("Invite")
     wait(2s)
-    expect bob.count(css("article")) == 0 and bo.is_visible("Ann has invited you")
-    bo.click("Accept")
-    expect bo.has_text(css("dialog"), "ann@example.com")
-      and bo.has_text(css("dialog"), Currency.eur.label)
-    bo.click("Move in")
+    expect bobs_tab.count(css("article")) == 0 and bos_tab.is_visible("Ann has invited you")
+    bos_tab.click("Accept")
+    expect bos_tab.has_text(css("dialog"), "ann@example.com")
+      and bos_tab.has_text(css("dialog"), Currency.eur.label)
+    bos_tab.click("Move in")
     wait(2s)
-    ann.click("Confirm")
-    ann.click("Move in")
-    expect becomes_true(5s, () => ann.address() == "/private" and bo.address() == "/private")
-    add_by_form(bo, "Milk", "2")
-    expect bo.is_visible("1 purchase, €2.00") and bob.address() == "/welcome"
-    ann.click("Your menu")
-    ann.click("Sign out")
-    expect ann.is_visible("Sign in") and ann.has_text(css("main"), "Yours, Mine or Ours")
+    anns_tab.click("Confirm")
+    anns_tab.click("Move in")
+    expect becomes_true(
+      5s,
+      () => anns_tab.address() == "/private" and bos_tab.address() == "/private",
+    )
+    add_by_form(bos_tab, "Milk", "2")
+    expect bos_tab.is_visible("1 purchase, €2.00") and bobs_tab.address() == "/welcome"
+    anns_tab.click("Your menu")
+    anns_tab.click("Sign out")
+    expect anns_tab.is_visible("Sign in") and anns_tab.has_text(css("main"), "Yours, Mine or Ours")
   })
 }
 
@@ -357,18 +364,21 @@ test "four people pair up just as the notes allow, whatever their screens showed
 
 test "two people whose addresses have accents pair up" with scenarios, test_tabs {
   play(() => {
-    (emile, zoe) = (joined("émile").open_tab("/"), joined("zoë").open_tab("/"))
-    emile.type("Their email", "zoë@example.com")
-    emile.click("Invite")
-    expect emile.is_visible("Now tell your partner")
+    (emiles_tab, zoes_tab) = (joined("émile").open_tab("/"), joined("zoë").open_tab("/"))
+    emiles_tab.type("Their email", "zoë@example.com")
+    emiles_tab.click("Invite")
+    expect emiles_tab.is_visible("Now tell your partner")
 
     wait(2s)
-    zoe.click("Accept")
-    zoe.click("Move in")
+    zoes_tab.click("Accept")
+    zoes_tab.click("Move in")
     wait(2s)
-    emile.click("Confirm")
-    emile.click("Move in")
-    expect becomes_true(5s, () => emile.address() == "/private" and zoe.address() == "/private")
+    emiles_tab.click("Confirm")
+    emiles_tab.click("Move in")
+    expect becomes_true(
+      5s,
+      () => emiles_tab.address() == "/private" and zoes_tab.address() == "/private",
+    )
   })
 }
 

@@ -133,35 +133,35 @@ test "Ann has 15 minutes to remove a repayment that she mistyped, and none for o
 test "Bo repays part of March, Ann confirms it, and she records the rest"
     with scenarios, test_tabs {
   play(() => {
-    (anns_account, bos_account) = couple_with_history()
-    (ann, bo) = (anns_account.open_tab("/"), bos_account.open_tab("/months/2027-03"))
-    bo.click("Settle up")
-    bo.type("Amount", "382.51")
-    bo.click("Record it")
-    expect bo.is_visible("That's more than is owed.")
-    bo.type("Amount", "300")
-    bo.click("Record it")
-    expect bo.is_visible("You paid Ann $300.00") and not bo.is_visible("It arrived")
-    expect not bo.is_visible("Settle up")
-    expect bo.texts(css(".working dd")) == ["$30.00", "$412.50", "$382.50"]
+    (ann, bo) = couple_with_history()
+    (anns_tab, bos_tab) = (ann.open_tab("/"), bo.open_tab("/months/2027-03"))
+    bos_tab.click("Settle up")
+    bos_tab.type("Amount", "382.51")
+    bos_tab.click("Record it")
+    expect bos_tab.is_visible("That's more than is owed.")
+    bos_tab.type("Amount", "300")
+    bos_tab.click("Record it")
+    expect bos_tab.is_visible("You paid Ann $300.00") and not bos_tab.is_visible("It arrived")
+    expect not bos_tab.is_visible("Settle up")
+    expect bos_tab.texts(css(".working dd")) == ["$30.00", "$412.50", "$382.50"]
 
     wait(2s)
-    expect ann.texts(css("#my-turn h3")) == ["Bo paid you $300.00", "Unanswered"]
-    expect ann.texts(css("nav .badge")) == ["2"]
-    ann.click("It arrived")
-    ann.click("I did")
-    ann.click("Month")
-    expect ann.texts(css(".working dt"))
+    expect anns_tab.texts(css("#my-turn h3")) == ["Bo paid you $300.00", "Unanswered"]
+    expect anns_tab.texts(css("nav .badge")) == ["2"]
+    anns_tab.click("It arrived")
+    anns_tab.click("I did")
+    anns_tab.click("Month")
+    expect anns_tab.texts(css(".working dt"))
       == ["You paid", "Less your share", "Less what Bo repaid", "Bo owes you"]
-    expect not ann.is_visible("Remove")
-    ann.click("Settle up")
-    expect ann.value("Amount") == "82.50"
-    ann.set_network(:lost_reply(1))
-    ann.click("Record it")
+    expect not anns_tab.is_visible("Remove")
+    anns_tab.click("Settle up")
+    expect anns_tab.value("Amount") == "82.50"
+    anns_tab.set_network(:lost_reply(1))
+    anns_tab.click("Record it")
 
     wait(45s)
-    expect bo.texts(css("#figure")) == ["You're even"]
-    expect bo.texts(css(".working dd")) == ["$30.00", "$412.50", "$382.50", "$0.00"]
+    expect bos_tab.texts(css("#figure")) == ["You're even"]
+    expect bos_tab.texts(css(".working dd")) == ["$30.00", "$412.50", "$382.50", "$0.00"]
   })
 }
 

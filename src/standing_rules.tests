@@ -297,26 +297,26 @@ test "the warning leaves an open dialog when the week ends" with scenarios, test
 
 test "a habit becomes a suggestion, which each partner signs" with scenarios, test_tabs {
   play(() => {
-    (anns_account, bos_account) = couple()
-    agree_on_groceries(anns_account, bos_account, times: 1)
-    (ann, bo) = (anns_account.open_tab("/"), bos_account.open_tab("/rules"))
-    expect bo.texts(css("aside p, aside small"))
+    (ann, bo) = couple()
+    agree_on_groceries(ann, bo, times: 1)
+    (anns_tab, bos_tab) = (ann.open_tab("/"), bo.open_tab("/rules"))
+    expect bos_tab.texts(css("aside p, aside small"))
       == ["Groceries: you 40%, Ann 60%", "2 more agreements to go"]
 
-    agree_on_groceries(anns_account, bos_account, times: 2)
+    agree_on_groceries(ann, bo, times: 2)
     wait(2s)
-    expect ann.texts(css("#my-turn h3")) == ["Groceries: you 60%, Bo 40%"]
-    expect ann.texts(css("nav .badge")) == ["1"]
-    ann.click("Sign the rule for Groceries")
-    ann.click("Sign it")
-    expect ann.texts(css("#their-turn h3")) == ["Groceries: you 60%, Bo 40%"]
+    expect anns_tab.texts(css("#my-turn h3")) == ["Groceries: you 60%, Bo 40%"]
+    expect anns_tab.texts(css("nav .badge")) == ["1"]
+    anns_tab.click("Sign the rule for Groceries")
+    anns_tab.click("Sign it")
+    expect anns_tab.texts(css("#their-turn h3")) == ["Groceries: you 60%, Bo 40%"]
 
     wait(2s)
-    expect bo.texts(css("#suggested .signatures small"))
+    expect bos_tab.texts(css("#suggested .signatures small"))
       == ["Bo hasn't signed", "Ann signed on Mar 1, 2027"]
-    bo.click("Sign the rule for Groceries")
-    bo.click("Sign it")
-    expect bo.texts(css("#in-force h3")) == ["Groceries: you 40%, Ann 60%"]
+    bos_tab.click("Sign the rule for Groceries")
+    bos_tab.click("Sign it")
+    expect bos_tab.texts(css("#in-force h3")) == ["Groceries: you 40%, Ann 60%"]
   })
 }
 
