@@ -10,6 +10,10 @@ def free_port():
 
 
 PORT = free_port()
+MAX_ROWS = 20_000
+LARGEST = {"title": "😀" * 80, "price": 1_000_000, "category": "fun", "date": "2024-01-01"}
+
+slowest = {}  # in seconds, by export
 
 
 def wait_for(attempt):
@@ -61,6 +65,17 @@ class Person:
         assert reply.status == status, (export, reply.status, body)
         self.cookie = reply.getheader("Set-Cookie", self.cookie).split(";")[0]
         return json.loads(body, parse_float=Decimal)
+
+    def timed(self, export, /, **arguments):
+        start = time.monotonic()
+        result = self.call(export, **arguments)
+        slowest[export] = max(slowest.get(export, 0), time.monotonic() - start)
+        return result
+
+
+def print_times():
+    for export, seconds in slowest.items():
+        print(f"{export} took up to {1000 * seconds:.0f} ms")
 
 
 def couple(folder):

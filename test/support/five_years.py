@@ -1,10 +1,10 @@
 """Two partners enter 3,000 purchases at the same time. The server is then killed and restarted,
 and each month's figure has to equal one that's worked out here, in whole cents."""
-import collections, random, tempfile, time
+import collections, random, tempfile
 from concurrent.futures import ThreadPoolExecutor
 from pathlib import Path
 
-from built_server import couple, running_server
+from built_server import couple, print_times, running_server
 
 PURCHASES_EACH = 1500
 
@@ -46,9 +46,8 @@ def main(folder):
         check_figures(ann, to_ann, to_bo)
         check_figures(bo, to_bo, to_ann)
         for export in ["agenda/current", "months/unsettled"]:
-            start = time.monotonic()
-            ann.call(export)
-            print(f"{export} took {1000 * (time.monotonic() - start):.0f} ms")
+            ann.timed(export)
+    print_times()
 
 
 with tempfile.TemporaryDirectory() as scratch:

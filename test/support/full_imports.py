@@ -1,20 +1,12 @@
 """Ann imports the largest files until she meets each limit, and acts on 200 purchases at a time until
 the household is full. Whatever would pass a limit does nothing, and Bo can still import. He fills
 his list with rows that are each a possible repeat of hers."""
-import itertools, tempfile, time
+import itertools, tempfile
 from pathlib import Path
 
-from built_server import couple, running_server
+from built_server import couple, print_times, running_server
 
 numbers = itertools.count()
-slowest = {}
-
-
-def timed(person, export, **arguments):
-    start = time.monotonic()
-    result = person.call(export, **arguments)
-    slowest[export] = max(slowest.get(export, 0), time.monotonic() - start)
-    return result
 
 
 def statement(size):
@@ -24,7 +16,7 @@ def statement(size):
 
 def confirm(person, rows, status=200):
     ticked = [{"row": row, "category": "fun", "times_imported": 0} for row in rows]
-    return timed(person, "imports/confirm", status=status, ticked=ticked)
+    return person.timed("imports/confirm", status=status, ticked=ticked)
 
 
 def import_rows(person, count):
@@ -33,12 +25,12 @@ def import_rows(person, count):
 
 
 def are_new(person, rows):
-    return all("new" in standing for standing in timed(person, "imports/preview", rows=rows))
+    return all("new" in standing for standing in person.timed("imports/preview", rows=rows))
 
 
 def put_forward(person, ticked, status=200):
     listed = [{"own": own, "rule": None} for own in ticked]
-    return timed(person, "several/put_forward", status=status, listed=listed, my_percent=50)
+    return person.timed("several/put_forward", status=status, listed=listed, my_percent=50)
 
 
 def fill_private_list(ann):
@@ -65,21 +57,21 @@ def fill_household(ann, bo):
     assert "no room" in put_forward(ann, private[:2], status=409)["message"]
     assert len(ann.call("purchases/list")) == 20_000
     put_forward(ann, private[:1])
-    timed(ann, "several/delete", listed=private[1:201])
+    ann.timed("several/delete", listed=private[1:201])
 
-    waiting = timed(bo, "agenda/current")["my_turn"]
+    waiting = bo.timed("agenda/current")["my_turn"]
     assert len(waiting) == 20_000
     listed = [{"version": it["version"], "title": it["purchase"]["title"]} for it in waiting[:200]]
-    timed(bo, "several/accept", listed=listed)
+    bo.timed("several/accept", listed=listed)
     assert ann.call("months/statement", month="2024-01")["balance"] == 200 * 500_000
 
 
 def mark_repeats(ann, bo):
-    previewed = timed(bo, "imports/preview", rows=statement(1000))
+    previewed = bo.timed("imports/preview", rows=statement(1000))
     assert all("partners" in standing["new"]["lookalike"] for standing in previewed)
     import_rows(bo, 20_000)
-    assert set(timed(bo, "repeats/marks")) == {own["id"] for own in timed(bo, "purchases/list")}
-    assert not timed(ann, "repeats/marks")
+    assert set(bo.timed("repeats/marks")) == {own["id"] for own in bo.timed("purchases/list")}
+    assert not ann.timed("repeats/marks")
 
 
 def mark_offers(ann, bo):
@@ -87,8 +79,8 @@ def mark_offers(ann, bo):
     waiting = [it["version"] for it in bo.call("agenda/current")["my_turn"]]
     ann.call("negotiation/take_back", seen=waiting.pop())
     put_forward(bo, bo.call("purchases/list")[:1])
-    assert set(timed(bo, "repeats/offer_marks")) == {version["id"] for version in waiting}
-    assert len(timed(ann, "repeats/offer_marks")) == 1
+    assert set(bo.timed("repeats/offer_marks")) == {version["id"] for version in waiting}
+    assert len(ann.timed("repeats/offer_marks")) == 1
 
 
 def main(folder):
@@ -99,8 +91,7 @@ def main(folder):
     assert "over 40,000 rows" in confirm(ann, statement(1), status=409)["message"]
     mark_repeats(ann, bo)
     mark_offers(ann, bo)
-    for export, seconds in slowest.items():
-        print(f"{export} took up to {1000 * seconds:.0f} ms")
+    print_times()
 
 
 with tempfile.TemporaryDirectory() as scratch, running_server(Path(scratch)):

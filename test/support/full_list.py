@@ -4,10 +4,7 @@ import tempfile
 from concurrent.futures import ThreadPoolExecutor
 from pathlib import Path
 
-from built_server import couple, running_server
-
-LIMIT = 20_000
-LARGEST = {"title": "😀" * 80, "price": 1_000_000, "category": "fun", "date": "2024-01-01"}
+from built_server import LARGEST, MAX_ROWS, couple, running_server
 
 
 def put_forward(buyer, own):
@@ -22,14 +19,14 @@ def main(folder):
     ann, bo = couple(folder)
     offered = put_forward(ann, ann.call("purchases/add", purchase=LARGEST))
     with ThreadPoolExecutor(4) as pool:
-        list(pool.map(lambda _: ann.call("purchases/add", purchase=LARGEST), range(LIMIT)))
+        list(pool.map(lambda _: ann.call("purchases/add", purchase=LARGEST), range(MAX_ROWS)))
     refusal = ann.call("purchases/add", status=409, purchase=LARGEST)
     assert "list is full" in refusal["message"], refusal
 
     take_back(bo, put_forward(bo, bo.call("purchases/add", purchase=LARGEST)))
     take_back(ann, offered)
     listed = ann.call("purchases/list")
-    assert len(listed) == LIMIT + 1
+    assert len(listed) == MAX_ROWS + 1
     put_forward(ann, listed[0])
     ann.call("purchases/delete", seen=listed[1])
     ann.call("purchases/add", purchase=LARGEST)
