@@ -105,14 +105,15 @@ pub fn ends_for_self(side: Side, at: Moment, was: StandingRule?, now: StandingRu
 pub fn respects_receiver(side: Side, at: Moment, was: Repayment?, now: Repayment?) -> Bool {
   match (was, now) {
     (none, none) => true
-    (none, some(added)) => (not added.is_confirmed or added.sender != side)
+    (none, some(added)) => (added.arrival is not :confirmed or added.sender != side)
       and added.is_recorded_by_receiver == (added.sender != side)
-      and not added.is_missing
+      and added.arrival is not :missing
       and added.at == at
     (some(removed), none) =>
       removed.sender == side or (removed.is_recorded_by_receiver and at < removed.at + 15m)
     (some(earlier), some(later)) => earlier.sender != side
-      and ((not earlier.is_missing and later == Repayment { ..earlier, is_confirmed: true })
-        or (not earlier.is_confirmed and later == Repayment { ..earlier, is_missing: true }))
+      and later.arrival is not :waiting
+      and (earlier.arrival is :waiting or earlier.arrival == later.arrival)
+      and later == Repayment { ..earlier, arrival: later.arrival }
   }
 }

@@ -8,7 +8,7 @@ import ./access { Viewer }
 import ./lemmas
 import ./model/expense { Expense }
 import ./model/household { Side }
-import ./model/ledger { Repayment, owed_cents }
+import ./model/ledger { Arrival, Repayment, owed_cents }
 import ./shared
 import ./state { State }
 import ./statement_spec {
@@ -27,9 +27,6 @@ pub data Line {
 
 pub Line is fields.Fields
 
-// What a repayment's receiver has said of it.
-pub type Arrival = waiting | confirmed | missing
-
 pub data ShownRepayment {
   key id: Text,
   month: YearMonth,
@@ -40,15 +37,7 @@ pub data ShownRepayment {
 }
 
 pub fn ShownRepayment.new(id: Str, saved: Repayment, side: Side) -> ShownRepayment {
-  Repayment { month, sender, amount, at, is_confirmed, is_missing, .. } = saved
-  arrival: Arrival = if is_confirmed {
-    :confirmed
-  } else if is_missing {
-    :missing
-  } else {
-    :waiting
-  }
-
+  Repayment { month, sender, amount, at, arrival, .. } = saved
   ShownRepayment { id, month, is_mine: sender == side, amount, at, arrival }
 }
 

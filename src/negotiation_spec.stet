@@ -129,7 +129,7 @@ pub fn repay(user: User, edit db: State, edit tx: Tx, seen: Seen<MonthBalance>, 
 pub fn confirm_repayment(user: User, edit db: State, id: Text) {
   claim if succeeds {
     db.repayments.differs_only_at((old db).repayments, access.viewer(db, user).key(id))
-      and db.repayments.row(access.viewer(db, user).key(id))?.is_confirmed == true
+      and db.repayments.row(access.viewer(db, user).key(id))?.arrival is some(:confirmed)
   }
 
   repayments.confirm(user, edit db, id)
@@ -138,7 +138,7 @@ pub fn confirm_repayment(user: User, edit db: State, id: Text) {
 pub fn report_missing(user: User, edit db: State, id: Text) {
   claim if succeeds {
     db.repayments.differs_only_at((old db).repayments, access.viewer(db, user).key(id))
-      and db.repayments.row(access.viewer(db, user).key(id))?.is_missing == true
+      and db.repayments.row(access.viewer(db, user).key(id))?.arrival is some(:missing)
   }
 
   repayments.report_missing(user, edit db, id)
@@ -148,7 +148,7 @@ pub fn report_missing(user: User, edit db: State, id: Text) {
 pub fn first_screen(user: User, db: State) -> Agenda {
   claim if succeeds {
     every (id, saved) in access.repayments(db, access.viewer(db, user)) {
-      if saved.is_missing and saved.sender == access.viewer(db, user).side {
+      if saved.arrival is :missing and saved.sender == access.viewer(db, user).side {
         any shown in result.missing { shown.id == id and shown.amount == saved.amount }
       }
     }

@@ -34,7 +34,7 @@ export mutation record(
     sender,
     amount,
     at: tx.now,
-    is_confirmed: is_owed,
+    arrival: if is_owed { :confirmed } else { :waiting },
     is_recorded_by_receiver: is_owed,
   }
 
@@ -48,11 +48,11 @@ export mutation confirm(user: User, edit db: State, id: Text) {
     fail calls.forbidden("Only your partner can say that it arrived.")
   }
 
-  if saved.is_missing {
+  if saved.arrival is :missing {
     fail calls.invalid("You've said that this didn't arrive. If it has since, record it afresh.")
   }
 
-  db.repayments.put(viewer.key(id), Repayment { ..saved, is_confirmed: true })
+  db.repayments.put(viewer.key(id), Repayment { ..saved, arrival: :confirmed })
 }
 
 export mutation report_missing(user: User, edit db: State, id: Text) {
@@ -62,8 +62,8 @@ export mutation report_missing(user: User, edit db: State, id: Text) {
     fail calls.forbidden("Only your partner can say that it didn't arrive.")
   }
 
-  if saved.is_confirmed { fail calls.invalid("You've already said that this arrived.") }
-  db.repayments.put(viewer.key(id), Repayment { ..saved, is_missing: true })
+  if saved.arrival is :confirmed { fail calls.invalid("You've already said that this arrived.") }
+  db.repayments.put(viewer.key(id), Repayment { ..saved, arrival: :missing })
 }
 
 // The ids of the repayments that the user recorded as received, and can still remove.

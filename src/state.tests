@@ -542,10 +542,10 @@ const from_bo = Repayment {
   sender: :second,
   amount: 5.00,
   at: today,
-  is_confirmed: false,
+  arrival: :waiting,
 }
 
-const received = Repayment { ..from_bo, is_confirmed: true, is_recorded_by_receiver: true }
+const received = Repayment { ..from_bo, arrival: :confirmed, is_recorded_by_receiver: true }
 
 fn who_may_change_repayment(was: Repayment?, now: Repayment?) -> Text {
   var before = paired_state()
@@ -556,7 +556,7 @@ fn who_may_change_repayment(was: Repayment?, now: Repayment?) -> Text {
 }
 
 test "only its receiver confirms a repayment, and only its sender removes it" {
-  confirmed = Repayment { ..from_bo, is_confirmed: true }
+  confirmed = Repayment { ..from_bo, arrival: :confirmed }
   expect who_may_change_repayment(none, received) == "ann"
   expect who_may_change_repayment(from_bo, confirmed) == "ann"
   expect who_may_change_repayment(from_bo, Repayment { ..confirmed, amount: 1.00 }) == ""
@@ -567,7 +567,7 @@ test "only its receiver confirms a repayment, and only its sender removes it" {
 
 test "only its receiver says that a repayment didn't arrive, and neither answer is changed" {
   (missing, confirmed) =
-    (Repayment { ..from_bo, is_missing: true }, Repayment { ..from_bo, is_confirmed: true })
+    (Repayment { ..from_bo, arrival: :missing }, Repayment { ..from_bo, arrival: :confirmed })
   expect who_may_change_repayment(from_bo, missing) == "ann"
   expect who_may_change_repayment(from_bo, Repayment { ..missing, amount: 1.00 }) == ""
   expect who_may_change_repayment(each(none, some(confirmed)), missing) == ""
@@ -583,7 +583,7 @@ test "a receiver who recorded a repayment can remove it for less than 15 minutes
 
 test "a repayment says who really recorded it, and when" {
   expect who_may_change_repayment(none, from_bo) == "bo"
-  expect who_may_change_repayment(none, Repayment { ..from_bo, is_confirmed: true }) == ""
+  expect who_may_change_repayment(none, Repayment { ..from_bo, arrival: :confirmed }) == ""
   expect who_may_change_repayment(from_bo, received) == ""
   postdated = Repayment { ..received, at: today + 1h }
   expect who_may_change_repayment(each(none, some(received)), postdated) == ""

@@ -99,8 +99,7 @@ spec fn is_shown_for(
   saved.month == month
     and shown.amount == saved.amount
     and shown.is_mine == (saved.sender == side)
-    and (shown.arrival is :confirmed) == saved.is_confirmed
-    and (shown.arrival is :missing) == saved.is_missing
+    and shown.arrival == saved.arrival
 }
 
 // ## The same, of rows that have been read from the store

@@ -1,5 +1,6 @@
 // Who owes whom for a month.
 import time { YearMonth }
+import server/store
 import ../../share/money { Money }
 import ../../share/split { shares }
 import ./expense { Expense }
@@ -9,17 +10,18 @@ const time_to_undo = 15m
 
 pub type Sum = Money where it > 0, "Enter an amount above zero."
 
-// Money that one partner has sent the other. It's confirmed once the receiver says that it came,
-// and missing once they say that it didn't.
+// What a repayment's receiver has said of it.
+pub type Arrival = waiting | confirmed | missing
+
+// Money that one partner has sent the other. It only counts once it's confirmed.
 pub data Repayment {
   month: YearMonth,
   sender: Side,
   amount: Sum,
   at: Moment,
-  is_confirmed: Bool,
+  arrival: Arrival,
   is_recorded_by_receiver: Bool = false,
-  is_missing: Bool = false,
-} where not (is_confirmed and is_missing)
+}
 
 // Whether `side` recorded this as received, and is still in time to correct a slip.
 pub fn Repayment.can_be_undone_by(self, side: Side, now: Moment) -> Bool {
@@ -44,7 +46,7 @@ pub fn balance(
   }
 
   for repayment in repayments {
-    if repayment.month != month or not repayment.is_confirmed { continue }
+    if repayment.month != month or repayment.arrival is not :confirmed { continue }
     if repayment.sender == side { total += repayment.amount } else { total -= repayment.amount }
   }
 
@@ -71,7 +73,7 @@ pub spec fn overpaid_cents(side: Side, month: YearMonth, saved: Expense) -> Int 
 }
 
 pub spec fn sent_cents(side: Side, month: YearMonth, repayment: Repayment) -> Int {
-  counts = repayment.is_confirmed and repayment.sender == side and repayment.month == month
+  counts = repayment.arrival is :confirmed and repayment.sender == side and repayment.month == month
   if counts { repayment.amount.units } else { 0 }
 }
 
@@ -91,4 +93,37 @@ pub proof fn empty_month_is_even(
   require every saved in expenses { saved.month() != month }
   require every repayment in repayments { repayment.month != month }
   claim owed_cents(side, month, expenses, repayments) == 0
+}
+
+// ## What earlier builds saved
+
+data RepaymentV1 {
+  month: YearMonth,
+  sender: Side,
+  amount: Sum,
+  at: Moment,
+  is_confirmed: Bool,
+  is_recorded_by_receiver: Bool = false,
+  is_missing: Bool = false,
+} where not (is_confirmed and is_missing)
+
+pub Repayment is store.Row {
+  version = 2
+
+  fn upgrade(take old: RepaymentV1) -> Repayment {
+    Repayment {
+      month: old.month,
+      sender: old.sender,
+      amount: old.amount,
+      at: old.at,
+      arrival: if old.is_confirmed {
+        :confirmed
+      } else if old.is_missing {
+        :missing
+      } else {
+        :waiting
+      },
+      is_recorded_by_receiver: old.is_recorded_by_receiver,
+    }
+  }
 }
