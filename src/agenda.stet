@@ -12,13 +12,14 @@ import ./state { State }
 
 const recent_count = 6
 
+// Offers, rules and repayments each have a list for the reader's turn, and one for their partner's.
 pub data Agenda {
   my_turn: List<SharedPurchase>,
   their_turn: List<SharedPurchase>,
   rules_to_sign: List<Rule>,
   rules_for_partner: List<Rule>,
-  unconfirmed: List<ShownRepayment>,
-  missing: List<ShownRepayment>,
+  repayments_for_me: List<ShownRepayment>,
+  repayments_for_partner: List<ShownRepayment>,
   lately_agreed: List<SharedPurchase>,
 }
 
@@ -34,16 +35,20 @@ export query current(user: User, db: State) -> Agenda {
   agreed.reverse()
   agreed.truncate(recent_count)
 
+  // A waiting repayment is its receiver's turn. One that didn't arrive is its sender's, and its
+  // receiver isn't kept waiting for that.
   repayments =
     access.repayments(db, viewer).map(((id, saved)) => ShownRepayment(id, saved, viewer.side))
+  to_remove = repayments.filter(it => it.arrival is :missing and it.is_mine)
+  to_answer = repayments.filter(it => it.arrival is :waiting and not it.is_mine)
   book = standing_rules.rulebook(db, viewer)
   Agenda {
     my_turn: open.filter(item => item.offer?.is_mine == false),
     their_turn: open.filter(item => item.offer?.is_mine == true),
     rules_to_sign: book.to_sign,
     rules_for_partner: book.waiting_for_partner,
-    unconfirmed: repayments.filter(it => it.arrival is :waiting),
-    missing: repayments.filter(it => it.arrival is :missing and it.is_mine),
+    repayments_for_me: to_remove + to_answer,
+    repayments_for_partner: repayments.filter(it => it.arrival is :waiting and it.is_mine),
     lately_agreed: agreed.map(((id, saved)) => SharedPurchase(id, saved, viewer.side)),
   }
 }

@@ -149,7 +149,9 @@ pub fn first_screen(user: User, db: State) -> Agenda {
   claim if succeeds {
     every (id, saved) in access.repayments(db, access.viewer(db, user)) {
       if saved.arrival is :missing and saved.sender == access.viewer(db, user).side {
-        any shown in result.missing { shown.id == id and shown.amount == saved.amount }
+        any shown in result.repayments_for_me {
+          shown.id == id and shown.amount == saved.amount and shown.arrival is :missing
+        }
       }
     }
   }

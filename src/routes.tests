@@ -227,8 +227,12 @@ test "the server allows what the notes allow, and gives the same figure" (seed: 
       for i, person in people {
         listed = person.send(Server.months.statement(march)).repayments
         expect listed.map(it => it.arrival is :missing) == model.payments.map(it => it.is_missing)
-        expect person.send(Server.agenda.current()).missing.size
-          == model.payments.count(it => it.is_missing and Int(it.sender) == i)
+        todo = person.send(Server.agenda.current())
+        missing = model.payments.count(it => it.is_missing and Int(it.sender) == i)
+        waiting = model.payments.filter(it => not it.is_confirmed and not it.is_missing)
+        expect todo.repayments_for_me.count(it => it.arrival is :missing) == missing
+        expect todo.repayments_for_me.size == missing + waiting.count(it => Int(it.sender) != i)
+        expect todo.repayments_for_partner.size == waiting.count(it => Int(it.sender) == i)
       }
 
       expect march_records(people[1]).size == model.record_count

@@ -57,10 +57,7 @@ view MyTurn(home: Home, todo: Agenda, children: view()) {
         "Nothing needs your answer. What {home.partner_name} puts forward will show here."
       </p>
     }
-    for repayment in todo.missing { <RepaymentCard home={home} repayment={repayment}/> }
-    for repayment in todo.unconfirmed if not repayment.is_mine {
-      <RepaymentCard home={home} repayment={repayment}/>
-    }
+    for repayment in todo.repayments_for_me { <RepaymentCard home={home} repayment={repayment}/> }
     for rule in todo.rules_to_sign key rule.terms.category { <RuleCard home={home} rule={rule}/> }
     children()
   </div>
@@ -90,12 +87,12 @@ view SettledThisWeek(home: Home, items: List<OpenToQuestion>) {
 }
 
 view TheirTurn(home: Home, todo: Agenda) {
-  live sent = todo.unconfirmed.filter(it => it.is_mine)
-
-  if todo.their_turn.size + todo.rules_for_partner.size + @sent.size > 0 {
+  if todo.their_turn.size + todo.rules_for_partner.size + todo.repayments_for_partner.size > 0 {
     <div class="stack" id="their-turn">
       <h2>"Waiting for {home.partner_name}"</h2>
-      for repayment in @sent { <RepaymentCard home={home} repayment={repayment}/> }
+      for repayment in todo.repayments_for_partner {
+        <RepaymentCard home={home} repayment={repayment}/>
+      }
       for rule in todo.rules_for_partner key rule.terms.category {
         <RuleCard home={home} rule={rule}/>
       }

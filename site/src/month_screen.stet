@@ -40,7 +40,9 @@ view MonthScreen(month: YearMonth) at "/months/{month}" in Shell {
     <div class="stack">
       <Figure home={@home} month={month} statement={@statement}/>
       for repayment in @statement.repayments {
-        // Removing it is the answer to its going missing, so that change mustn't stop the press.
+        // If the partner changes a repayment while its card is shown, the card refuses the next
+        // Remove once, in case that wasn't noticed. But Remove is just the answer to "It didn't
+        // arrive". The key changes then, so the card starts afresh and the first press works.
         <RepaymentCard
           key={repayment.arrival is :missing}
           home={@home}

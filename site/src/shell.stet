@@ -40,8 +40,7 @@ pub view Shell(children: view()) in Layout {
 
 // How many things are waiting for the reader's answer.
 pub fn decision_count(todo: Agenda) -> Int {
-  repayments = todo.unconfirmed.count(it => not it.is_mine) + todo.missing.size
-  todo.my_turn.size + todo.rules_to_sign.size + repayments
+  todo.my_turn.size + todo.rules_to_sign.size + todo.repayments_for_me.size
 }
 
 // `section` is the first segment of the paths that this link stands for.
