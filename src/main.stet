@@ -13,6 +13,7 @@ import server/http
 import server/private_rows
 import server/saved_state
 import ./access
+import ./agenda_spec  // so that a release proves it
 import ./ids
 import ./imports
 import ./imports_spec  // so that a release proves it
@@ -23,7 +24,8 @@ import ./model/standing_rule
 import ./negotiation
 import ./negotiation_spec  // so that a release proves it
 import ./pairing
-import ./pairing_spec  // so that a release proves it
+import ./pairing_spec     // so that a release proves it
+import ./repayments_spec  // so that a release proves it
 import ./repeats
 import ./repeats_spec  // so that a release proves it
 import ./routes
@@ -31,6 +33,7 @@ import ./secrecy  // so that a release proves it
 import ./several
 import ./several_spec  // so that a release proves it
 import ./standing_rules
+import ./standing_rules_spec  // so that a release proves it
 import ./state { database }
 
 // Only these can look inside a private row. The first two have claims about whom they read for, and

@@ -11,7 +11,7 @@ import ./model/household { Side }
 import ./model/ledger { Arrival, Repayment, owed_cents }
 import ./shared
 import ./state { State }
-import ./statement_spec {
+import ./months_spec {
   adds_up, figure, has_the_purchases, has_the_repayments, lists_purchases, lists_repayments,
 }
 
@@ -95,9 +95,9 @@ fn Statement.new(
     )
   }
 
-  prove lines.sum(statement_spec.line_cents)
+  prove lines.sum(months_spec.line_cents)
     == in_month.map(row => row.1).sum(saved => ledger.overpaid_cents(side, month, saved))
-  prove shown.sum(statement_spec.repaid_cents) == repaid
+  prove shown.sum(months_spec.repaid_cents) == repaid
     .map(row => row.1)
     .sum(it => ledger.sent_cents(side, month, it) - ledger.sent_cents(side.other(), month, it))
   Statement {

@@ -1,22 +1,15 @@
-// Proves that each move does what its caller asked for, which `State.rules` can't see. Nothing
-// calls these functions. If their claims were on the mutations, the proof of the rules would go by
-// those, and not by the code.
+// Proves that each move on a purchase does what its caller asked for, which `State.rules` can't
+// see. Nothing calls these functions. If their claims were on the mutations, the proof of the rules
+// would go by those, and not by the code.
 import calls { Seen }
 import server/backend { Tx, User }
 import ../share/money { Price }
 import ../share/split { Split, divide, shares }
 import ./access
-import ./agenda { Agenda }
 import ./model/expense { Expense, Note }
-import ./model/household { Side }
-import ./model/ledger { Sum }
-import ./model/standing_rule { StandingRule }
-import ./months { MonthBalance }
 import ./negotiation
 import ./purchases { OwnPurchase }
-import ./repayments
 import ./shared { Version }
-import ./standing_rules { MyTerms }
 import ./state { State, inside }
 
 pub fn put_forward(
@@ -89,74 +82,6 @@ pub fn accept(user: User, edit db: State, edit tx: Tx, seen: Seen<Version>) {
   }
 
   negotiation.accept(user, edit db, edit tx, seen)
-}
-
-pub fn sign(user: User, edit db: State, edit tx: Tx, terms: MyTerms) {
-  // No rule changes but one with the terms that were sent, which then has the user's signature.
-  claim if succeeds {
-    every key: (Text, Text) {
-      db.standing_rules.row(key) == (old db).standing_rules.row(key)
-        or (db.standing_rules.row(key) is some(rule)
-          and is_signed_for(rule, access.viewer(db, user).side, terms))
-    }
-  }
-
-  standing_rules.sign(user, edit db, edit tx, terms)
-}
-
-spec fn is_signed_for(rule: StandingRule, side: Side, terms: MyTerms) -> Bool {
-  rule.terms.category == terms.category and match side {
-    :first => rule.first_signed is not none and rule.terms.first_percent == terms.my_percent
-    :second => rule.second_signed is not none and rule.terms.first_percent + terms.my_percent == 100
-  }
-}
-
-pub fn repay(user: User, edit db: State, edit tx: Tx, seen: Seen<MonthBalance>, amount: Sum) {
-  // What's saved has the month and amount that were sent, and is from whoever was shown to owe.
-  claim if succeeds {
-    every key: (Text, Text) {
-      db.repayments.row(key) == (old db).repayments.row(key)
-        or (db.repayments.row(key) is some(saved)
-          and saved.month == seen.value.month
-          and saved.amount == amount
-          and (saved.sender == access.viewer(db, user).side) == (seen.value.balance < 0))
-    }
-  }
-
-  repayments.record(user, edit db, edit tx, seen, amount)
-}
-
-pub fn confirm_repayment(user: User, edit db: State, id: Text) {
-  claim if succeeds {
-    db.repayments.differs_only_at((old db).repayments, access.viewer(db, user).key(id))
-      and db.repayments.row(access.viewer(db, user).key(id))?.arrival is some(:confirmed)
-  }
-
-  repayments.confirm(user, edit db, id)
-}
-
-pub fn report_missing(user: User, edit db: State, id: Text) {
-  claim if succeeds {
-    db.repayments.differs_only_at((old db).repayments, access.viewer(db, user).key(id))
-      and db.repayments.row(access.viewer(db, user).key(id))?.arrival is some(:missing)
-  }
-
-  repayments.report_missing(user, edit db, id)
-}
-
-// Its sender is then told, on their first screen.
-pub fn first_screen(user: User, db: State) -> Agenda {
-  claim if succeeds {
-    every (id, saved) in access.repayments(db, access.viewer(db, user)) {
-      if saved.arrival is :missing and saved.sender == access.viewer(db, user).side {
-        any shown in result.repayments_for_me {
-          shown.id == id and shown.amount == saved.amount and shown.arrival is :missing
-        }
-      }
-    }
-  }
-
-  agenda.current(user, db)
 }
 
 // The purchase that has this id in the user's household.

@@ -11,7 +11,7 @@ import ../../src/purchases { OwnPurchase }
 import ../../src/repeats
 import ../../src/several { Listed }
 import ../../src/standing_rules { Rule }
-import ./import_statement { ImportButton, ImportStatement, OpenedFile }
+import ./import_bank_file { ImportBankFile, ImportButton, OpenedFile }
 import ./purchase_forms { NewPurchaseForm, PurchaseEditor }
 import ./purchase_table { PurchaseCell, PurchaseFilters, PurchaseFooter, purchase_columns }
 import ./put_forward { PutForward }
@@ -56,7 +56,7 @@ view PrivateScreen() at "/private" in Shell {
     </p>
   </hgroup>
   if @importing is some(file) {
-    <ImportStatement home={@home} file={file} on.close={@importing = none}/>
+    <ImportBankFile home={@home} file={file} on.close={@importing = none}/>
   } else {
     <NewPurchaseForm on.add={@just_added = value}/>
     <ImportButton on.open={@importing = value}/>

@@ -49,7 +49,7 @@ fn read(file: File) -> BankFile {
   BankFile.read(bytes)
 }
 
-pub view ImportStatement(home: Home, file: OpenedFile, on.close) {
+pub view ImportBankFile(home: Home, file: OpenedFile, on.close) {
   var choices: Choices? = none
   var preview = Preview {}
   var notice = ""
