@@ -167,7 +167,8 @@ pub fn repayment(db: State, viewer: Viewer, id: Str) -> Repayment {
 
 // ## Private purchases
 
-// This is the only way to look inside a private purchase.
+// This is the only way for a query or a mutation to look inside a private purchase. The store's
+// rules can read anyone's, by `state.unwrapped`, but they return nothing.
 pub fn read_own(user: User, stored: Private<PrivatePurchase>) -> PrivatePurchase? {
   claim (result is not none) == (stored.owner == user.id)
 

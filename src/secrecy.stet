@@ -29,6 +29,8 @@ import ./standing_rules { MyTerms, Rule }
 import ./state { ImportIndexes, State }
 import ./take_backs
 
+// ## Comparing two worlds
+
 // Everybody's private purchases and imports.
 pub data Secrets {
   purchases: store.Table<(Text, Text), Private<PrivatePurchase>>,
@@ -47,11 +49,74 @@ fn with_secrets(take db: State, take secrets: Secrets) -> State {
 
 pub type Verdict = ProofOnly<Bool>
 
-// ## Queries
+type Outcome<T, E> = replied(T) | refused(E)
+
+fn outcome<T, E>(query: fn() -> T fails E) -> Outcome<T, E> {
+  :replied(query() catch failure { return :refused(failure) })
+}
+
+// Two servers that are about to get the same call. One has `db`, and the other has the same but for
+// its secrets, which are `others`.
+pub data Worlds { db: State, others: Secrets, tx: Tx }
+
+// Whether a call gets the same answer or the same refusal in both worlds, and leaves them differing
+// only where they did before. So no later query or write can tell them apart either.
+fn Worlds.agree_on<T, E>(self, call: fn(edit State, edit Tx) -> T fails E) -> Verdict {
+  (reply, saved) = run(copy @db, copy @tx, call)
+  (other_reply, other_saved) = run(with_secrets(copy @db, copy @others), copy @tx, call)
+  proof_only(identical(reply, other_reply) and @are_in_step(saved, other_saved))
+}
+
+spec fn Worlds.are_in_step(self, saved: State, other_saved: State) -> Bool {
+  identical(saved, State {
+    ..other_saved,
+    purchases: saved.purchases,
+    imported: saved.imported,
+    import_choices: saved.import_choices,
+  })
+    and every key: (Text, Text) {
+      if identical(@db.purchases.row(key), @others.purchases.row(key)) {
+        identical(saved.purchases.row(key), other_saved.purchases.row(key))
+      }
+    }
+    and every key: (Text, Text) {
+      if @db.imported.row(key) == @others.imported.row(key) {
+        saved.imported.row(key) == other_saved.imported.row(key)
+      }
+    }
+    and every id: Text {
+      if @db.import_choices.row(id) == @others.import_choices.row(id) {
+        saved.import_choices.row(id) == other_saved.import_choices.row(id)
+      }
+    }
+}
+
+fn run<T, E>(
+  take db: State,
+  take tx: Tx,
+  call: fn(edit State, edit Tx) -> T fails E,
+) -> (Outcome<T, E>, State) {
+  // allow(lost-edit): only the reply and the tables are compared.
+  reply = outcome(() => call(edit db, edit tx))
+  (reply, db)
+}
+
+// A write may only depend on the private purchases of the caller's own that it names.
+pub spec fn Worlds.agree_about(self, user: User, id: Text) -> Bool {
+  identical(@db.purchases.row((user.id, id)), @others.purchases.row((user.id, id)))
+}
+
+// An import may also depend on what its caller has imported before.
+pub spec fn Worlds.agree_on_imports_of(self, user: User) -> Bool {
+  every row: Text {
+    @db.imported.row((user.id, row)) == @others.imported.row((user.id, row))
+  }
+}
+
+// ## Queries that show no secret
 
 // Replace everybody's secrets with any others, and each of these queries gives the same answer or
-// the same refusal. They're all but `purchases.list`, `repeats.marks` and an import's, which show
-// the caller's own.
+// the same refusal.
 pub fn hides_private_purchases(
   edit db: State,
   take others: Secrets,
@@ -96,65 +161,37 @@ pub fn hides_private_purchases(
   proof_only(identical(before, after))
 }
 
+// ## Queries that show the caller's own
+// `purchases.list` is one too, and `access.purchases` has its claim.
+
+// The marks only learn of private purchases from their caller's own list.
+pub fn mark_repeats(worlds: Worlds, user: User) -> Verdict fails nothing {
+  claim result
+
+  other = with_secrets(copy worlds.db, copy worlds.others)
+  if access.purchases(worlds.db, user) != access.purchases(other, user) { return proof_only(true) }
+  worlds.agree_on((db, _) => repeats.marks(user, db))
+}
+
+// A preview only learns of private purchases from its caller's own list.
+pub fn preview_import(worlds: Worlds, user: User, now: Now, rows: FileRows<BankRow>) -> Verdict
+    fails nothing {
+  proved require worlds.agree_on_imports_of(user)
+  claim result
+
+  other = with_secrets(copy worlds.db, copy worlds.others)
+  if access.purchases(worlds.db, user) != access.purchases(other, user) { return proof_only(true) }
+  worlds.agree_on((db, _) => imports.preview(user, db, now, rows))
+}
+
+pub fn last_choices(worlds: Worlds, user: User) -> Verdict fails nothing {
+  proved require worlds.db.import_choices.row(user.id) == worlds.others.import_choices.row(user.id)
+  claim result
+
+  worlds.agree_on((db, _) => imports.last_choices(user, db))
+}
+
 // ## Writes
-
-// Two servers that are about to make the same change. One has `db`, and the other has the same but
-// for its secrets, which are `others`.
-pub data Worlds { db: State, others: Secrets, tx: Tx }
-
-// Whether a write gets the same answer or the same refusal in both worlds, and leaves them
-// differing only where they did before. So no later query or write can tell them apart either.
-fn Worlds.agree_on<T, E>(self, write: fn(edit State, edit Tx) -> T fails E) -> Verdict {
-  (reply, saved) = run(copy @db, copy @tx, write)
-  (other_reply, other_saved) = run(with_secrets(copy @db, copy @others), copy @tx, write)
-  proof_only(identical(reply, other_reply) and @are_in_step(saved, other_saved))
-}
-
-spec fn Worlds.are_in_step(self, saved: State, other_saved: State) -> Bool {
-  identical(saved, State {
-    ..other_saved,
-    purchases: saved.purchases,
-    imported: saved.imported,
-    import_choices: saved.import_choices,
-  })
-    and every key: (Text, Text) {
-      if identical(@db.purchases.row(key), @others.purchases.row(key)) {
-        identical(saved.purchases.row(key), other_saved.purchases.row(key))
-      }
-    }
-    and every key: (Text, Text) {
-      if @db.imported.row(key) == @others.imported.row(key) {
-        saved.imported.row(key) == other_saved.imported.row(key)
-      }
-    }
-    and every id: Text {
-      if @db.import_choices.row(id) == @others.import_choices.row(id) {
-        saved.import_choices.row(id) == other_saved.import_choices.row(id)
-      }
-    }
-}
-
-fn run<T, E>(
-  take db: State,
-  take tx: Tx,
-  write: fn(edit State, edit Tx) -> T fails E,
-) -> (Outcome<T, E>, State) {
-  // allow(lost-edit): only the reply and the tables are compared.
-  reply = outcome(() => write(edit db, edit tx))
-  (reply, db)
-}
-
-// A write may only depend on the private purchases of the caller's own that it names.
-pub spec fn Worlds.agree_about(self, user: User, id: Text) -> Bool {
-  identical(@db.purchases.row((user.id, id)), @others.purchases.row((user.id, id)))
-}
-
-// An import may also depend on what its caller has imported before.
-pub spec fn Worlds.agree_on_imports_of(self, user: User) -> Bool {
-  every row: Text {
-    @db.imported.row((user.id, row)) == @others.imported.row((user.id, row))
-  }
-}
 
 pub fn add(worlds: Worlds, user: User, purchase: Purchase) -> Verdict fails nothing {
   claim result
@@ -290,41 +327,10 @@ pub fn set_aside(worlds: Worlds, user: User, seen: Seen<Rule>) -> Verdict fails 
   worlds.agree_on((db, tx) => standing_rules.set_aside(user, edit db, edit tx, seen))
 }
 
-// ## Possible repeats
-
-// The marks only learn of private purchases from their caller's own list.
-pub fn mark_repeats(worlds: Worlds, user: User) -> Verdict fails nothing {
-  claim result
-
-  other = with_secrets(copy worlds.db, copy worlds.others)
-  if access.purchases(worlds.db, user) != access.purchases(other, user) { return proof_only(true) }
-  worlds.agree_on((db, _) => repeats.marks(user, db))
-}
-
-// ## What an import reads and remembers
-
-// A preview only learns of private purchases from its caller's own list.
-pub fn preview_import(worlds: Worlds, user: User, now: Now, rows: FileRows<BankRow>) -> Verdict
-    fails nothing {
-  proved require worlds.agree_on_imports_of(user)
-  claim result
-
-  other = with_secrets(copy worlds.db, copy worlds.others)
-  if access.purchases(worlds.db, user) != access.purchases(other, user) { return proof_only(true) }
-  worlds.agree_on((db, _) => imports.preview(user, db, now, rows))
-}
-
 pub fn remember_choices(worlds: Worlds, user: User, choices: Choices) -> Verdict fails nothing {
   claim result
 
   worlds.agree_on((db, _) => imports.remember(user, edit db, choices))
-}
-
-pub fn last_choices(worlds: Worlds, user: User) -> Verdict fails nothing {
-  proved require worlds.db.import_choices.row(user.id) == worlds.others.import_choices.row(user.id)
-  claim result
-
-  worlds.agree_on((db, _) => imports.last_choices(user, db))
 }
 
 // ## Writes that loop
@@ -522,10 +528,4 @@ proof fn imports_in_step(
   )
 
   if n > 0 { imports_in_step(worlds, db, other, user, ticked, n - 1) }
-}
-
-type Outcome<T, E> = replied(T) | refused(E)
-
-fn outcome<T, E>(query: fn() -> T fails E) -> Outcome<T, E> {
-  :replied(query() catch failure { return :refused(failure) })
 }
