@@ -5,7 +5,7 @@ import extra/data_table { FilterOption, Query }
 import ../../share/bank { BankRow }
 import ../../share/purchase { Category }
 import ../../src/imports { TickedRow }
-import ../../src/model/imported { Standing }
+import ../../src/model/imported { Lookalike, Standing }
 import ../../src/pairing { Home }
 import ./bank_cells { Reading }
 import ./repeat_mark { private_mark }
@@ -68,18 +68,19 @@ fn Preview.add_spending(
     :already_imported => @rows.push(PreviewRow { ..shown, status: :already_imported })
     :unusable(reason) => @rows.push(PreviewRow { ..shown, status: :unusable, reason })
     :new(fresh) => {
-      reason: Text? = match fresh.lookalike {
-        none => none
-        some(:mine(title)) => "You already have a purchase of {shown.amount} on that day: {title}."
-        some(:partners(title)) => private_mark(home, title)
-      }
-
-      @rows.push(PreviewRow { ..shown, reason: reason else "" })
+      @rows.push(PreviewRow { ..shown, reason: warning(home, shown, fresh.lookalike) else "" })
       @new[shown.line] = Candidate {
         row: TickedRow { row, category: fresh.category, times_imported: fresh.times_imported },
-        is_ticked: reason is none,
+        is_ticked: fresh.lookalike is none,
       }
     }
+  }
+}
+
+fn warning(home: Home, shown: PreviewRow, lookalike: Lookalike?) -> Text? {
+  match try lookalike {
+    :mine(title) => "You already have a purchase of {shown.amount} on that day: {title}."
+    :partners(title) => private_mark(home, title)
   }
 }
 

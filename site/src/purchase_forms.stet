@@ -12,6 +12,8 @@ pub view NewPurchaseForm(on.add: OwnPurchase) {
     new.date.set(calendar.today)
   })
 
+  // A form that edits a draft must have a key, and starts afresh when that changes. This one is
+  // never about another record, so any constant will do.
   <form
     class="card purchase-form"
     aria-label="New purchase"

@@ -7,6 +7,7 @@ import ../../src/pairing { Home }
 import ../../src/purchases { OwnPurchase }
 import ../../src/standing_rules { Rule }
 import ./repeat_mark { private_mark }
+import ./rules_in_force { category_rule, settling_rule }
 import ./split_dialog { Proposal, SplitDialog }
 import ./words { terms_text }
 
@@ -18,7 +19,9 @@ pub view PutForward(
   on.close,
 ) {
   live decision = calls.deciding_on(own)
-  live terms = in_force.first_where(rule => rule.terms.category == own.purchase.category)?.terms
+
+  // This follows the category's rule even if that can't settle it, since it's their usual split.
+  live start_percent = category_rule(own, in_force)?.terms.my_percent else 50
 
   fn send(proposal: Proposal) {
     done = "{home.partner_name} can now see {own.purchase.title}."
@@ -30,20 +33,20 @@ pub view PutForward(
     home={home}
     purchase={own.purchase}
     is_mine={true}
-    start={:percent(@terms?.my_percent else 50)}
+    start={:percent(@start_percent)}
     on.send={await send(value)}
     on.close={on.close()}
   >
     if private_mark(home, lookalike) is some(mark) {
       <p class="alert warning repeat" role="status">{mark}</p>
     }
-    if own.was_taken_back {
+    if settling_rule(own, in_force) is some(rule) {
+      <p class="alert">
+        "You have a rule for {terms_text(home, rule.terms)}. That split is agreed at once, and any other waits for {home.partner_name}."
+      </p>
+    } else if own.was_taken_back {
       <p class="alert">
         "You took this back, so no standing rule applies to it. It goes forward as an ordinary offer, and waits for {home.partner_name}."
-      </p>
-    } else if @terms is some(terms) {
-      <p class="alert">
-        "You have a rule for {terms_text(home, terms)}. That split is agreed at once, and any other waits for {home.partner_name}."
       </p>
     }
   </SplitDialog>

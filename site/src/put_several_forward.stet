@@ -10,13 +10,11 @@ import ../../src/standing_rules { Rule }
 import ./listed_terms { ListedTerms, Totals }
 import ./percent_picker { PercentFields, PercentPresets }
 import ./repeat_mark { RepeatCount, RepeatMark, private_mark }
+import ./rules_in_force { settling_rule }
 import ./words { cash }
 
 pub fn with_rules(ticked: [OwnPurchase], in_force: [Rule]) -> List<Listed> {
-  ticked.map(own => {
-    rule = in_force.first_where(it => it.terms.category == own.purchase.category)
-    Listed { own, rule: if own.was_taken_back { none } else { rule } }
-  })
+  ticked.map(own => Listed { own, rule: settling_rule(own, in_force) })
 }
 
 fn division(item: Listed, chosen: Percent) -> Division {
