@@ -1,6 +1,6 @@
 // Splits a bank's CSV file into its header and its rows.
 import csv
-import ../../share/bank { DateOrder, Formats, max_file_rows }
+import ../../share/bank { DateOrder, DecimalMark, Formats, max_file_rows }
 import ./bank_cells { Reading, clipped, is_amount, read_date, read_row }
 
 pub const max_file_bytes = 1_000_000
@@ -10,21 +10,17 @@ pub data Refusal { reason: Text }
 
 pub data FileRow { line: Int, cells: List<Text> }
 
-// `row_ending` is the separator that was dropped from the end of each row, if one was.
-pub data BankFile { headings: List<Text>, rows: List<FileRow>, row_ending: csv.Separator? }
+// The rows have their cells as they were written. `closing` is the separator that adds a blank one
+// to each, if the file has such a thing.
+pub data BankFile { headings: List<Text>, rows: List<FileRow>, closing: csv.Separator? }
 
 // Where the three cells that matter are in a row.
 pub data Positions { date: Size, description: Size, amount: Size }
 
-pub fn check_size(byte_count: Int) {
-  if byte_count > max_file_bytes { fail Refusal { reason: "That file is over 1 MB." } }
-}
+// ## Reading a file
 
 pub fn BankFile.read(bytes: [u8]) -> BankFile fails Refusal {
-  check_size(bytes.size)
-  text = bytes.utf8() else fail not_text()
-  if text.has('\0') { fail not_text() }  // UTF-16 would otherwise pass.
-
+  text = decoded(bytes)
   separator = find_separator(text) else fail Refusal {
     reason: "That file must start with a header of three or more columns, with commas or semicolons between them.",
   }
@@ -36,6 +32,24 @@ pub fn BankFile.read(bytes: [u8]) -> BankFile fails Refusal {
   }
 
   header = rows.remove(0).cells
+  check_layout(header, rows)
+  closing = if ends_each_row(header.size, rows) { some(separator) } else { none }
+  BankFile { headings: header.map(clipped), rows, closing }
+}
+
+pub fn check_size(byte_count: Int) {
+  if byte_count > max_file_bytes { fail Refusal { reason: "That file is over 1 MB." } }
+}
+
+fn decoded(bytes: [u8]) -> Str {
+  check_size(bytes.size)
+
+  // UTF-16 would pass for UTF-8, but for its zeros.
+  if bytes.utf8() is some(text) and not text.has('\0') { return text }
+  fail Refusal { reason: "That file isn't text in UTF-8." }
+}
+
+fn check_layout(header: [Text], rows: [FileRow]) {
   if header.any(cell => DateOrder.all.any(order => read_date(cell, order) is not none)) {
     fail Refusal { reason: "That file must start with a header row that names its columns." }
   }
@@ -45,23 +59,7 @@ pub fn BankFile.read(bytes: [u8]) -> BankFile fails Refusal {
   }
 
   if rows.size > max_file_rows { fail Refusal { reason: "That file has over 1,000 rows." } }
-
-  // Some banks end every row but the header with a separator, and add a short line for a total.
-  full = rows.filter(row => row.cells.size >= header.size)
-  has_ending =
-    not full.is_empty() and full.all(row => row.cells.size > header.size and row.cells.last() == "")
-  for edit row in rows {
-    if has_ending and row.cells.size > header.size { _ = row.cells.pop() }
-  }
-
-  BankFile {
-    headings: header.map(clipped),
-    rows,
-    row_ending: if has_ending { separator } else { none },
-  }
 }
-
-fn not_text() -> Refusal { Refusal { reason: "That file isn't text in UTF-8." } }
 
 fn find_separator(text: Str) -> csv.Separator? {
   allowed: List<csv.Separator> = [',', ';']
@@ -84,19 +82,43 @@ fn read_rows(text: Str, separator: csv.Separator, limit: Int) -> List<FileRow> {
   rows
 }
 
+// ## Reading a row
+
 pub fn BankFile.reading(self, row: FileRow, at: Positions, formats: Formats) -> Reading {
+  cells = row.cells[..@cell_count(row)]
+
   // An unquoted 1,200.00 is two cells, and mustn't be read as 1.
-  if row.cells.size > @headings.size { return :unusable("It has more cells than the header.") }
-  if row.cells.size <= max(at.date, max(at.description, at.amount)) {
+  if cells.size > @headings.size { return :unusable("It has more cells than the header.") }
+  if cells.size <= max(at.date, max(at.description, at.amount)) {
     return :unusable("It has too few cells.")
   }
 
-  // What was dropped may have been a blank last cell, which a split amount had pushed along.
-  if @row_ending is some(separator)
-      and row.cells.get(at.amount + 1) is some(next)
-      and is_amount("{row.cells[at.amount]}{Char(separator)}{next}", formats.mark) {
+  if @may_hide_split(cells, at.amount, formats.mark) {
     return :unusable("The amount and the next cell could be one amount that's split at its comma.")
   }
 
-  read_row(row.cells[at.date], row.cells[at.description], row.cells[at.amount], formats)
+  read_row(cells[at.date], cells[at.description], cells[at.amount], formats)
+}
+
+// ## A closing separator
+// Some banks end every row but the header with a separator, which adds a blank cell.
+
+// They may also add a short line for a total, so that has no say.
+fn ends_each_row(column_count: Int, rows: [FileRow]) -> Bool {
+  full = rows.filter(row => row.cells.size >= column_count)
+  not full.is_empty() and full.all(row => row.cells.size > column_count and row.cells.last() == "")
+}
+
+// This leaves out that blank cell.
+fn BankFile.cell_count(self, row: FileRow) -> Int {
+  is_closed = @closing is not none and row.cells.size > @headings.size
+  if is_closed { row.cells.size - 1 } else { row.cells.size }
+}
+
+// What was left out may really have been a blank last column, which a split amount had pushed
+// along.
+fn BankFile.may_hide_split(self, cells: [Text], amount_at: Size, mark: DecimalMark) -> Bool {
+  @closing is some(separator)
+    and cells.get(amount_at + 1) is some(next)
+    and is_amount("{cells[amount_at]}{Char(separator)}{next}", mark)
 }

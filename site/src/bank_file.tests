@@ -1,5 +1,3 @@
-import ../../share/bank { DecimalMark }
-
 const header = "Date,Details,Amount\n"
 
 fn refusal(bytes: [u8]) -> Text {
