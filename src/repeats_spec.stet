@@ -47,7 +47,20 @@ pub fn offer_marks(user: User, db: State) -> Map<Text, Title> {
     every id, _ in result { access.saved_expense(db, viewer, id) is not none }
   }
 
-  repeats.offer_marks(user, db)
+  found = repeats.offer_marks(user, db)
+
+  // Whatever a mark names is one of the household's rows.
+  prove every (id, saved) in access.expenses(db, viewer) {
+    if found.get(id) is some(title) {
+      any (other_id, _) in access.expenses(db, viewer) {
+        lookalike(
+          db, viewer, other_id, saved.buyer, saved.purchase.date, saved.purchase.price,
+        )?.title == title
+      }
+    }
+  }
+
+  found
 }
 
 pub fn preview(user: User, db: State, now: Now, rows: FileRows<BankRow>) -> List<Standing> {
