@@ -6,7 +6,7 @@
 - A **visitor** can create an account, sign in and reset a password, and sees nothing else.
 - **Someone with no partner yet** can invite one by email address, and answer the invitations to their own address. They see the name and address of whoever has accepted theirs.
 - A **partner** sees their own private purchases and imports, and all that either of the two has put forward, signed or repaid, and the records of what was taken back. They see nothing of any other household.
-- Nobody is in charge. There's no admin who can look at a household.
+- Nobody is in charge, so no account can look at another household.
 
 ### From the brief
 1. My partner can't see a purchase of mine, or tell from any total that it exists, until I put it forward.
@@ -46,9 +46,9 @@ A purchase's **lookalike** is one with the same date and price that the other pa
 - Someone can accept several invitations, and the first to be confirmed wins. The others go back to waiting, and their senders aren't told why.
 
 ### Purchases and offers
-- A price is from 0.01 to 1,000,000, so a refund can't be entered. A date is from the year 2000 to today, with a day's grace for time zones.
-- Nobody can enter or import a purchase that would give them over 20,000 private ones. A household can have 20,000 purchases put forward, and as many repayments, records and rules, counting those set aside. Once it has that many records, a purchase that counts can't be taken back.
-- A split is a whole percentage or an exact amount, and either can be typed. An amount that's exactly a whole percentage counts as that percentage. Whoever paid also pays a cent that can't be split.
+- Whether it's typed or imported, a price is from 0.01 to 1,000,000, so a refund can't be entered. A date is from the year 2000 to today, with a day's grace for time zones.
+- Nobody can enter or import a purchase that would give them over 20,000 private ones, or import over 40,000 rows in all, even after deleting some. A household can have 20,000 purchases put forward, and as many repayments, records and rules, counting those set aside. Once it has that many records, a purchase that counts can't be taken back.
+- A split is a whole percentage or an exact amount, and either can be typed. An amount that's exactly a whole percentage counts as that percentage. Whoever paid also pays a cent that can't be split, so the other is never asked for more than their percentage.
 - Partners take turns: I can't accept or counter my own offer, and a counter has to differ from what it answers. There's no "reject". To say that something isn't a household expense, counter that it's all the buyer's.
 - Either partner can propose a new split for an agreed purchase, and either can drop that proposal, except as rule 9 says. Until they agree on another, what a rule settled still says "by rule".
 - A conversation has at most 100 steps. Its last offer can still be accepted, and the purchase can still be taken back. While a purchase is open to question, its buyer can't use up the steps that questioning it would take.
@@ -68,13 +68,17 @@ A purchase's **lookalike** is one with the same date and price that the other pa
 - A waiting repayment is its receiver's turn. If they say that it didn't arrive, it's its sender's turn, and the month's page shows both of them that answer until the sender removes it. It doesn't stop either of them recording another.
 
 ### Importing
+- Blank lines and the header don't count towards a file's 1,000 rows, and 1 MB is 1,000,000 bytes. A file that can't be read is refused with a reason.
 - A preview shows each row as new, already imported, not spending (money in, zero or blank) or unusable, with its line and the reason.
+- A row is unusable if it has more cells than the header. But a separator that adds a blank cell to the end of every row except the header is ignored, and lines with fewer cells than the header play no part in deciding that. In such a file, a row is unusable if its amount and the next cell, joined by that separator, would read as one amount. So `-1,200.00` isn't taken for 1.00, but a true -1 beside a balance of 200.00 has to be typed in.
+- A date is three numbers with `/`, `-` or `.` between them, in the order that I choose, and its year has four digits. A description is trimmed and cut to 80 characters, and can't be blank.
+- An amount has a decimal point or comma, and any sign in front. It may have thousands separators where they belong, as in 1,234.50, 1.234,50, 1 234,50, 1'234.50 or 1,23,456.50. Nothing is rounded, so 1.005 is unusable, and so is an amount with a currency symbol or brackets.
 - A row is already imported if I've imported one with that date, amount and description, in the same case, whatever has since become of it. Identical rows are counted: if the file has three and I've imported two, the last is new. Unticked rows aren't remembered.
 - A new row starts ticked, unless I have a purchase with its date and price, private or put forward, or it's a possible repeat. It then names my purchase, or else its lookalike.
 - A new row starts in the category of my latest-dated purchase with its description, ignoring case, or else in Other. My partner's purchases play no part in that.
 - If a row like a ticked one has been imported since the preview, nothing is added, and I'm shown the rows afresh.
 - While an import is on its way, Cancel is grayed out and does nothing. It works again if the import is refused or fails.
-- My choices of columns and formats are remembered with my account once they've been previewed, even if I import nothing. A column is remembered by its heading, so I'm asked again if a file doesn't have it.
+- My last choices of columns and formats are remembered with my account once they've been previewed, even if I import nothing. A column is remembered by its heading, so I'm asked again if a file doesn't have it.
 
 ### Several at once
 - If a search finds over 200 purchases, I can tick the first 200. Changing the search or the filter clears the ticks, and under "Only possible repeats", a purchase that loses its mark loses its tick.
